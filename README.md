@@ -1,0 +1,3 @@
+# Busiest Window Index
+
+Finds the most and fewest minutes that a fume hood was open in any window of any length.
