@@ -1,0 +1,32 @@
+// The slow and obvious answers, from a list that says whether the hood was open in each minute.
+import ./timeline { Timeline }
+
+pub type StretchLength = Int where 1 <= it <= 40
+pub data Stretch { is_open: Bool, length: StretchLength }
+pub type Stretches = List<Stretch> where it.size <= 16
+
+pub fn each_minute(stretches: [Stretch]) -> List<Bool> {
+  stretches.flat_map(stretch => List.filled(stretch.length, stretch.is_open))
+}
+
+pub fn timeline_of(log: [Bool]) -> Timeline {
+  var hood = Timeline.new()
+  for minute, is_open in log {
+    hood.extend_to(minute + 1, if is_open { :open } else { :closed })
+  }
+
+  hood
+}
+
+// Slides a window over the whole log, and returns the most and fewest open minutes that it held.
+pub fn slide(log: [Bool], length: Int) -> (Int, Int) {
+  var count = log[..length].count(is_open => is_open)
+  var most = count, fewest = count
+  for end in length..log.size {
+    count += Int(log[end]) - Int(log[end - length])
+    most = max(most, count)
+    fewest = min(fewest, count)
+  }
+
+  (most, fewest)
+}

@@ -1,0 +1,43 @@
+// A hood's state in each minute of its log, kept as runs. The log's first minute is minute 0.
+import ./minutes { Minutes }
+
+pub type State = open | closed
+
+// The minutes from start up to, but not including, end.
+pub data Run { start: Minutes, end: Minutes } where start < end
+
+pub type Timeline {
+  pub readonly minutes: Minutes = 0,
+  open_runs: List<Run> = [],  // These are in order, and never touch.
+}
+
+pub fn Timeline.new() -> Timeline { Timeline {} }
+
+// Records the state of every minute from the end of the timeline up to `end`.
+pub fn Timeline.extend_to(edit self, end: Minutes, state: State) {
+  require end > @minutes
+
+  if state is :open {
+    if edit @open_runs.last() is some(last) and last.end == @minutes {
+      last.end = end
+    } else {
+      @open_runs.push(Run { start: @minutes, end })
+    }
+  }
+
+  @minutes = end
+}
+
+// Returns the runs of one state, in order.
+pub fn Timeline.runs(self, state: State) -> List<Run> {
+  if state is :open { return @open_runs }
+
+  var closed_runs = List<Run>(), start: Minutes = 0
+  for run in @open_runs {
+    if start < run.start { closed_runs.push(Run { start, end: run.start }) }
+    start = run.end
+  }
+
+  if start < @minutes { closed_runs.push(Run { start, end: @minutes }) }
+  closed_runs
+}
