@@ -28,6 +28,12 @@ pub fn Timeline.extend_to(edit self, end: Minutes, state: State) {
   @minutes = end
 }
 
+pub fn Timeline.last_state(self) -> State {
+  require @minutes > 0
+
+  if @open_runs.last() is some(last) and last.end == @minutes { :open } else { :closed }
+}
+
 // Returns the runs of one state, in order.
 pub fn Timeline.runs(self, state: State) -> List<Run> {
   if state is :open { return @open_runs }

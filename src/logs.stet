@@ -1,0 +1,128 @@
+// Reads a hood's log. Each line is TIME,STATE for one minute, or START,END,STATE for the minutes
+// from START up to END. A minute that lies between two lines is part of a gap.
+import ./minutes { Minutes, Timestamp, length_text }
+import ./timeline { State, Timeline }
+
+// What a gap is filled with. `previous` is the state of the minute before it.
+pub type Fill = open | closed | previous
+
+pub data Filled { method: Fill, minutes: Minutes }
+
+pub data HoodLog { start: Timestamp, timeline: Timeline, filled: Filled? = none }
+
+pub type Problem =
+  | bad_fields
+  | bad_time
+  | bad_state
+  | backwards
+  | mixed_zones
+  | overlap(last_covered: Timestamp)
+  | gap(start: Timestamp, minutes: Minutes)
+
+pub type Error = in_line(number: Int, Problem) | empty
+
+pub Error is Shown {
+  fn text(self) -> Text {
+    match self {
+      :in_line(number, problem) => "line {number}: {explain(problem)}"
+      :empty => "the log has no entries"
+    }
+  }
+}
+
+fn explain(problem: Problem) -> Text {
+  match problem {
+    :bad_fields => "expected TIME,STATE or START,END,STATE"
+    :bad_time => "expected a time in whole minutes, such as 2027-01-04T08:30Z"
+    :bad_state => "expected the state to be open, closed, 1 or 0"
+    :backwards => "the end isn't after the start"
+    :mixed_zones => "some times have a time zone and some don't"
+    :overlap(last) => "this is out of order, since earlier lines cover the time through {last}"
+    :gap(start, minutes) => "there's a gap of {length_text(minutes)} from {start}. "
+      + "To fill gaps, pass --fill open, --fill closed or --fill previous"
+  }
+}
+
+data Entry { start: Timestamp, minutes: Minutes, state: State } where minutes > 0
+
+fn parse_entry(line: [u8]) -> Entry {
+  (times, some(state_field)) = line.cut_last(',') else fail Problem.bad_fields
+  (start_field, end_field) = times.cut(',')
+  if end_field is some(field) and field.has(',') { fail Problem.bad_fields }
+
+  start = parse_time(start_field)
+  minutes = if end_field is some(field) { minutes_between(start, parse_time(field)) } else { 1 }
+  Entry { start, minutes, state: parse_state(state_field.trim()) }
+}
+
+fn parse_time(field: [u8]) -> Timestamp { Timestamp.parse(field.trim()) else fail Problem.bad_time }
+
+fn minutes_between(start: Timestamp, end: Timestamp) -> Minutes {
+  if start.has_zone != end.has_zone { fail Problem.mixed_zones }
+  if end.time <= start.time { fail Problem.backwards }
+  end.time - start.time
+}
+
+fn parse_state(word: [u8]) -> State {
+  if word == "1" or word.equals_no_case_ascii("open") { return :open }
+  if word == "0" or word.equals_no_case_ascii("closed") { return :closed }
+  fail Problem.bad_state
+}
+
+// Takes a log a line at a time, and keeps only its runs.
+pub type Reader {
+  fill: Fill?,
+  line_number: Int = 0,
+  has_content: Bool = false,
+  log: HoodLog? = none,
+}
+
+pub fn Reader.new(fill: Fill?) -> Reader { Reader { fill } }
+
+pub fn Reader.add_line(edit self, raw_line: [u8]) {
+  @line_number += 1
+  line = raw_line.trim()
+  if line.is_empty() or line[0] == '#' { return }
+
+  // A heading has no digits, so an entry with a mistyped time isn't taken for one.
+  is_heading = not @has_content and not line.any(byte => byte.is_digit())
+  @has_content = true
+  if is_heading { return }
+
+  @add_entry(parse_entry(line)) catch problem { fail Error.in_line(@line_number, problem) }
+}
+
+fn Reader.add_entry(edit self, entry: Entry) {
+  if edit @log is some(log) {
+    log.add(entry, @fill)
+  } else {
+    var log = HoodLog { start: entry.start, timeline: Timeline.new() }
+    log.add(entry, @fill)
+    @log = log
+  }
+}
+
+pub fn Reader.finish(take self) -> HoodLog { (take @log) else fail Error.empty }
+
+fn HoodLog.add(edit self, entry: Entry, fill: Fill?) {
+  if entry.start.has_zone != @start.has_zone { fail Problem.mixed_zones }
+
+  covered = @timeline.minutes
+  first = entry.start.time - @start.time
+  if first < covered { fail Problem.overlap(@start.plus(covered - 1)) }
+  if first > covered {
+    method = fill else fail Problem.gap(@start.plus(covered), first - covered)
+    @timeline.extend_to(first, method.state_after(@timeline.last_state()))
+    @filled = Filled { method, minutes: (@filled?.minutes else 0) + first - covered }
+  }
+
+  @timeline.extend_to(first + entry.minutes, entry.state)
+}
+
+fn Fill.state_after(self, previous: State) -> State {
+  match self {
+    :open => :open
+    :closed => :closed
+    :previous => previous
+  }
+}

@@ -1,0 +1,92 @@
+import ./model { StretchLength, timeline_of }
+
+fn read_log(text: Str, fill: Fill? = none) -> HoodLog {
+  var reader = Reader.new(fill)
+  for line in text.lines() { reader.add_line(line) }
+  reader.finish()
+}
+
+fn refusal(text: Str) -> Text {
+  _ = read_log(text) catch e { return "{e}" }
+  "accepted"
+}
+
+test "minutes and ranges can be mixed, among comments and below a heading" {
+  log = read_log("""
+    # Hood 3
+    start,end,state
+    2027-01-04T08:00Z, 2027-01-04T08:02Z, Open
+
+    2027-01-04T09:02+01:00,1
+    2027-01-04T08:03Z,closed
+    """)
+  expect "{log.start}" == "2027-01-04T08:00Z"
+  expect log.timeline == timeline_of([true, true, true, false]) and log.filled is none
+}
+
+test "a bad line is refused, with its number" {
+  (line, problem) = each(
+    ("time,state", Problem.bad_time),
+    ("2027-01-04T08:01", Problem.bad_fields),
+    ("2027-01-04T08:01,2027-01-04T08:02,open,3", Problem.bad_fields),
+    ("2027-01-04T08:01:30,open", Problem.bad_time),
+    ("2027-01-04T08:01,ajar", Problem.bad_state),
+    ("2027-01-04T08:01,", Problem.bad_state),
+    ("2027-01-04T08:01,2027-01-04T08:01,open", Problem.backwards),
+    ("2027-01-04T08:01Z,open", Problem.mixed_zones),
+    ("2027-01-04T08:01,2027-01-04T08:09Z,open", Problem.mixed_zones),
+  )
+  expect refusal("2027-01-04T08:00,open\n{line}") == "line 2: {explain(problem)}"
+}
+
+test "a first entry with a mistake isn't taken for a heading" {
+  expect read_log("x2027-01-04T08:00,open") fails :in_line(1, :bad_time)
+}
+
+test "a log needs an entry" {
+  expect read_log(each("", "time,state\n# none\n")) fails :empty
+}
+
+test "a minute can't be given twice or out of order, even with a way to fill gaps" {
+  second = each("2027-01-04T08:00", "2027-01-04T07:00")
+  expect read_log("2027-01-04T08:00,open\n{second},open", :open) fails :in_line(2, :overlap(_))
+}
+
+test "a gap is refused, with its place and size" {
+  expect refusal("2027-01-04T08:00,open\n2027-01-04T09:31,open")
+    .starts_with("line 2: there's a gap of 1h30m from 2027-01-04T08:01. To fill")
+}
+
+test "the longest log there can be" {
+  log = read_log("0000-01-01T00:00,open\n9999-12-31T23:59,open", :closed)
+  expect log.timeline.minutes == 3_652_425 * 24 * 60
+}
+
+type GapLength = Int where 0 <= it <= 2
+data Line { gap_before: GapLength, length: StretchLength, is_open: Bool }
+
+test "every minute is recorded, or else filled as the user said" (lines: List<Line>, fill: Fill?) {
+  if lines.is_empty() { return }
+
+  start = Timestamp.parse("2026-12-31T23:00Z") else panic("it's a time")
+  var text = "", expected = List<Bool>(), missing = 0
+  for line in lines {
+    if expected.last() is some(previous) {
+      expected.grow_by(line.gap_before, fill == :open or (fill == :previous and previous))
+      missing += line.gap_before
+    }
+
+    text.add("{start.plus(expected.size)},")
+    expected.grow_by(line.length, line.is_open)
+    if line.length > 1 { text.add("{start.plus(expected.size)},") }
+    text.add(if line.is_open { "open\n" } else { "closed\n" })
+  }
+
+  if missing > 0 and fill is none {
+    expect read_log(text, fill) fails :in_line(_, :gap(_, _))
+  } else {
+    log = read_log(text, fill)
+    expect log.timeline == timeline_of(expected)
+    expect (log.filled?.minutes else 0) == missing
+  }
+}
