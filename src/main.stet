@@ -1,1 +1,94 @@
-fn main() {}
+// The command line, and all of the program's reading and writing.
+import cli
+import io
+import printf
+import ./hoods { Hood }
+import ./logs { Fill }
+import ./minutes { Minutes, Window }
+import ./report
+
+// Finds the most and fewest minutes that a fume hood was open in any window of a given length.
+// Each line of a log is TIME,STATE for one minute, or START,END,STATE for a range of them, as in
+// 2027-01-04T08:00Z,2027-01-04T09:30Z,open.
+data Options {
+  fill: Fill?,  // how to fill a log's gaps, which are otherwise refused
+  command: Command,
+}
+
+type Command =
+  // print the extremes for some lengths, or for 1h, 1d and 1w
+  | query(hood: cli.FileOrDash, lengths: List<Window>)
+  | table(hood: cli.FileOrDash)  // print the extremes for every length, as CSV
+
+Options is cli.Cli { fill as "--fill", command as "COMMAND" }
+
+table Outcome | exit_code: u8 {
+  done        | 0
+  refused     | 2
+  too_short   | 3
+}
+
+// Holds the message for the user.
+type Refusal { message: Text }
+
+const usual_lengths: List<Minutes> = [60, 24 * 60, 7 * 24 * 60]
+
+fn main() -> u8 {
+  options = cli.read<Options>("busiest") catch e { return cli.report(e) }
+  outcome = run(options) catch failure {
+    match failure {
+      Refusal(refusal) => refuse(refusal.message)
+      io.Error(e) => refuse(e.unquoted())
+    }
+  }
+
+  outcome.exit_code
+}
+
+fn run(options: Options) -> Outcome {
+  match options.command {
+    :query(file, windows) => query(file, windows, options.fill)
+    :table(file) => print_table(file, options.fill)
+  }
+}
+
+fn query(file: cli.FileOrDash, windows: [Window], fill: Fill?) -> Outcome {
+  hood = load(file, fill)
+  lengths = if windows.is_empty() { usual_lengths } else { windows.map(window => window.minutes) }
+  io.with_stdout(add => {
+    add("{report.summary(file.text(), hood)}\n")
+    add(report.extremes(hood.index, lengths))
+  })
+
+  if lengths.all(length => length <= hood.index.minutes) { return :done }
+  warn("{file.text()}: the log is shorter than a window, so that window has no answer")
+  :too_short
+}
+
+fn print_table(file: cli.FileOrDash, fill: Fill?) -> Outcome {
+  hood = load(file, fill)
+  if hood.filled is not none { warn(report.summary(file.text(), hood)) }
+  io.with_stdout(add => report.every_length(hood.index, add))
+  :done
+}
+
+fn load(file: cli.FileOrDash, fill: Fill?) -> Hood {
+  read_log(io.reader_or_stdin(file.path()), fill) catch logs.Error(e) {
+    fail Refusal { message: "{file.text()}: {e}" }
+  }
+}
+
+fn read_log(take input: io.Reader, fill: Fill?) -> Hood {
+  var reader = logs.Reader.new(fill)
+  input.each_line(line => reader.add_line(line))
+  Hood.of(reader.finish())
+}
+
+fn refuse(message: Str) -> Outcome {
+  warn(message)
+  :refused
+}
+
+fn warn(message: Str) {
+  io.print_error("busiest: {printf.replace_control_chars(message)}")
+}

@@ -86,3 +86,19 @@ pub fn length_text(length: Minutes) -> Text {
 
   text
 }
+
+// A window's length, as the user gives it.
+pub data Window { minutes: Minutes } where minutes > 0
+
+pub Window is Shown {
+  fn text(self) -> Text { length_text(@minutes) }
+}
+
+pub Window is FromText {
+  misfit = "must be a length of at least a minute, such as 90m, 8h, 1d or 1w"
+
+  fn read(text: Str) -> Window? {
+    minutes = try parse_length(text)
+    if minutes > 0 { Window { minutes } } else { none }
+  }
+}

@@ -1,0 +1,68 @@
+// These tests run the real main on a simulated machine.
+import server/scenarios { CommandResult, run_command }
+
+const morning = """
+  2027-01-04T08:00Z,2027-01-04T08:30Z,open
+  2027-01-04T08:30Z,2027-01-04T08:40Z,closed
+  2027-01-04T08:40Z,2027-01-04T09:10Z,open
+  2027-01-04T09:10Z,2027-01-04T10:00Z,closed
+  """
+
+const with_gap = "2027-01-04T08:00,open\n2027-01-04T08:03,closed\n"
+
+fn with_logs(scene: fn()) {
+  scenarios.run(main, autostart: false, files: [("morning", morning), ("gap", with_gap)], scene)
+}
+
+test "query answers each length" with scenarios {
+  expected = """
+    morning: 2h from 2027-01-04T08:00Z
+    window  minutes  most open  fewest open
+    30m          30         30            0
+    1h           60         50           10
+    2h          120         60           60
+
+    """
+  with_logs(() => {
+    expect run_command("query morning 30 1h 2h") == CommandResult { stdout: expected }
+  })
+}
+
+test "a window longer than the log has no answer" with scenarios {
+  stdout = """
+    -: 2h from 2027-01-04T08:00Z
+    window  minutes  most open  fewest open
+    1h           60         50           10
+    1d         1440          -            -
+    1w        10080          -            -
+
+    """
+  stderr = "busiest: -: the log is shorter than a window, so that window has no answer\n"
+  with_logs(() => {
+    expect run_command("query -", input: morning) == CommandResult { exit_code: 3, stdout, stderr }
+  })
+}
+
+test "a gap is refused unless it's filled, and then the answer says so" with scenarios {
+  with_logs(() => {
+    expect run_command("table gap") == CommandResult {
+      exit_code: 2,
+      stderr: "busiest: gap: line 2: there's a gap of 2m from 2027-01-04T08:01. "
+        + "To fill gaps, pass --fill open, --fill closed or --fill previous\n",
+    }
+
+    expect run_command("table gap --fill previous") == CommandResult {
+      stdout: "minutes,most_open,fewest_open\n1,1,0\n2,2,1\n3,3,2\n4,3,3\n",
+      stderr: "busiest: gap: 4m from 2027-01-04T08:00, with 2m of gaps filled as previous\n",
+    }
+  })
+}
+
+test "a missing file or a bad length is refused" with scenarios {
+  with_logs(() => {
+    expect run_command("query nothing")
+      == CommandResult { exit_code: 2, stderr: "busiest: nothing: no such file or folder\n" }
+    refused = run_command("query morning {each("0", "1x")}")
+    expect refused.exit_code == 2 and refused.stderr.contains("a length of at least a minute")
+  })
+}

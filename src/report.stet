@@ -1,0 +1,47 @@
+// The wording of the answers.
+import printf
+import unicode
+import ./hoods { Hood }
+import ./index { Index }
+import ./minutes { Minutes, length_text }
+
+// Returns a line that says what time a hood's answers cover, and how much of it was filled in.
+pub fn summary(name: Str, hood: Hood) -> Text {
+  var line =
+    "{printf.replace_control_chars(name)}: {length_text(hood.index.minutes)} from {hood.start}"
+  if hood.filled is some(filled) {
+    line.add(", with {length_text(filled.minutes)} of gaps filled as {filled.method.name}")
+  }
+
+  line
+}
+
+// Returns a table of the most and fewest open minutes, with a row for each length.
+pub fn extremes(index: Index, lengths: [Minutes]) -> Text {
+  var rows: List<List<Text>> = [["window", "minutes", "most open", "fewest open"]]
+  for length in lengths {
+    (most, fewest) = if length <= index.minutes {
+      ("{index.most(length)}", "{index.fewest(length)}")
+    } else {
+      ("-", "-")
+    }
+
+    rows.push([length_text(length), "{length}", most, fewest])
+  }
+
+  unicode.format_table(rows, [:left, :right, :right, :right])
+}
+
+// Passes on the extremes for every length as CSV, a piece at a time.
+pub fn every_length<E>(index: Index, add: fn([u8]) fails E) {
+  var piece = "minutes,most_open,fewest_open\n"
+  for length in 1..=index.minutes {
+    piece.add("{length},{index.most(length)},{index.fewest(length)}\n")
+    if piece.size >= 1 << 16 {
+      add(piece)
+      piece.clear()
+    }
+  }
+
+  add(piece)
+}
