@@ -1,0 +1,41 @@
+// Judges a hood against a limit, such as "at most 45 minutes open in any hour".
+import ./index { Index }
+import ./minutes { Minutes, length_text, parse_length }
+
+pub data Limit { allowed: Minutes, window: Minutes } where allowed <= window and window > 0
+
+pub Limit is Shown {
+  fn text(self) -> Text { "{length_text(@allowed)}/{length_text(@window)}" }
+}
+
+pub Limit is FromText {
+  misfit = "must be the most time open and then a window that's no shorter, such as 45m/1h"
+
+  fn read(text: Str) -> Limit? {
+    (before, after) = text.cut('/')
+    allowed = try parse_length(before)
+    window = try parse_length(try after)
+    if allowed <= window and window > 0 { Limit { allowed, window } } else { none }
+  }
+}
+
+// A limit is undecided if the log is shorter than its window and doesn't exceed it yet.
+pub type Verdict = passed | failed(shortest: Minutes) | undecided
+
+// A short window with too many open minutes is part of a full one that has too many, so even a log
+// that's shorter than the limit's window can fail it.
+pub fn Limit.judge(self, index: Index) -> Verdict {
+  longest = min(@window, index.minutes)
+  if index.most(longest) <= @allowed {
+    return if longest == @window { :passed } else { :undecided }
+  }
+
+  // The most open minutes never fall as the window lengthens, so a binary search finds the length.
+  var passing: Minutes = 0, failing: Minutes = longest
+  while failing - passing > 1 {
+    middle = (passing + failing) / 2
+    if index.most(middle) > @allowed { failing = middle } else { passing = middle }
+  }
+
+  :failed(failing)
+}
