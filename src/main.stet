@@ -3,6 +3,7 @@ import cli
 import io
 import printf
 import ./hoods { Hood }
+import ./limits { Limit }
 import ./logs { Fill }
 import ./minutes { Minutes, Window }
 import ./report
@@ -19,13 +20,28 @@ type Command =
   // print the extremes for some lengths, or for 1h, 1d and 1w
   | query(hood: cli.FileOrDash, lengths: List<Window>)
   | table(hood: cli.FileOrDash)  // print the extremes for every length, as CSV
+  | check(hoods: Files, Check)   // check hoods against limits
 
+type Files = List<cli.FileOrDash> where it.size > 0
+type Limits = List<Limit> where it.size > 0, "at least one is needed"
+
+data Check {
+  limits: Limits,  // the most time open in any window, such as 45m/1h
+}
+
+Check is cli.Cli { limits as "-l --limit OPEN/WINDOW" }
 Options is cli.Cli { fill as "--fill", command as "COMMAND" }
 
+// A run with several outcomes ends with the one that's lowest here.
 table Outcome | exit_code: u8 {
   done        | 0
-  refused     | 2
   too_short   | 3
+  failed      | 1
+  refused     | 2
+}
+
+fn Outcome.worse(self, other: Outcome) -> Outcome {
+  if Int(other) > Int(self) { other } else { self }
 }
 
 // Holds the message for the user.
@@ -49,6 +65,7 @@ fn run(options: Options) -> Outcome {
   match options.command {
     :query(file, windows) => query(file, windows, options.fill)
     :table(file) => print_table(file, options.fill)
+    :check(files, check) => check_all(files, check.limits, options.fill)
   }
 }
 
@@ -72,9 +89,43 @@ fn print_table(file: cli.FileOrDash, fill: Fill?) -> Outcome {
   :done
 }
 
+// A hood that can't be read doesn't keep the others from being checked.
+fn check_all(files: [cli.FileOrDash], given: [Limit], fill: Fill?) -> Outcome {
+  shortest_first = given.sorted_by(limit => limit.window)
+  var outcome = Outcome.done
+  for file in files {
+    next = check_one(file, shortest_first, fill) catch Refusal(refusal) { refuse(refusal.message) }
+    outcome = outcome.worse(next)
+  }
+
+  outcome
+}
+
+fn check_one(file: cli.FileOrDash, given: [Limit], fill: Fill?) -> Outcome {
+  hood = load(file, fill)
+  var outcome = Outcome.done, text = "{report.summary(file.text(), hood)}\n"
+  for limit in given {
+    verdict = limit.judge(hood.index)
+    text.add("  {report.verdict_line(hood, limit, verdict)}\n")
+    outcome = outcome.worse(match verdict {
+      :passed => :done
+      :undecided => :too_short
+      :failed(_) => :failed
+    })
+  }
+
+  io.with_stdout(add => add(text))
+  outcome
+}
+
 fn load(file: cli.FileOrDash, fill: Fill?) -> Hood {
-  read_log(io.reader_or_stdin(file.path()), fill) catch logs.Error(e) {
-    fail Refusal { message: "{file.text()}: {e}" }
+  read_log(io.reader_or_stdin(file.path()), fill) catch failure {
+    fail Refusal {
+      message: match failure {
+        logs.Error(e) => "{file.text()}: {e}"
+        io.Error(e) => e.unquoted()
+      },
+    }
   }
 }
 

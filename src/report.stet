@@ -3,6 +3,7 @@ import printf
 import unicode
 import ./hoods { Hood }
 import ./index { Index }
+import ./limits { Limit, Verdict }
 import ./minutes { Minutes, length_text }
 
 // Returns a line that says what time a hood's answers cover, and how much of it was filled in.
@@ -44,4 +45,23 @@ pub fn every_length<E>(index: Index, add: fn([u8]) fails E) {
   }
 
   add(piece)
+}
+
+// Returns a line that gives a verdict and the reason for it.
+pub fn verdict_line(hood: Hood, limit: Limit, verdict: Verdict) -> Text {
+  most = length_text(hood.index.most(min(limit.window, hood.index.minutes)))
+  worst = if limit.window <= hood.index.minutes {
+    "the worst {length_text(limit.window)} has {most} open"
+  } else {
+    "the log covers only {length_text(hood.index.minutes)}, with {most} open"
+  }
+
+  match verdict {
+    :passed => "pass {limit}: {worst}"
+    :undecided => "undecided {limit}: {worst}"
+    :failed(shortest) => {
+      time = hood.failure_time(shortest, limit.allowed)
+      "FAIL {limit}: {worst}; the shortest failing length is {length_text(shortest)}, first at {time}"
+    }
+  }
 }

@@ -6,6 +6,8 @@ pub type State = open | closed
 // The minutes from start up to, but not including, end.
 pub data Run { start: Minutes, end: Minutes } where start < end
 
+pub fn Run.size(self) -> Minutes { @end - @start }
+
 pub type Timeline {
   pub readonly minutes: Minutes = 0,
   open_runs: List<Run> = [],  // These are in order, and never touch.
@@ -46,4 +48,25 @@ pub fn Timeline.runs(self, state: State) -> List<Run> {
 
   if start < @minutes { closed_runs.push(Run { start, end: @minutes }) }
   closed_runs
+}
+
+// Returns the start of the first window of this length that begins with an open run and has more
+// than `allowed` open minutes. Only its part inside the timeline counts.
+pub fn Timeline.first_excess(self, length: Minutes, allowed: Minutes) -> Minutes? {
+  require length > 0
+
+  var next: Size = 0, in_reached_runs = 0
+  for run in @open_runs {
+    end = run.start + length
+    while next < @open_runs.size and @open_runs[next].start < end {
+      in_reached_runs += @open_runs[next].size()
+      next += 1
+    }
+
+    overhang = max(@open_runs[next - 1].end - end, 0)
+    if in_reached_runs - overhang > allowed { return run.start }
+    in_reached_runs -= run.size()
+  }
+
+  none
 }
