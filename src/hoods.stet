@@ -4,7 +4,8 @@ import ./logs { Filled, HoodLog }
 import ./minutes { Minutes, Timestamp }
 import ./timeline { Timeline }
 
-pub data Hood { start: Timestamp, filled: Filled?, index: Index, timeline: Timeline }
+// A hood that was read from a saved index has no timeline.
+pub data Hood { start: Timestamp, filled: Filled?, index: Index, timeline: Timeline? }
 
 pub fn Hood.of(take log: HoodLog) -> Hood {
   Hood {
@@ -17,8 +18,9 @@ pub fn Hood.of(take log: HoodLog) -> Hood {
 
 // Returns when the first window of a limit's shortest failing length begins. It's found in the log
 // and not in the index, so it also shows that the failure is real.
-pub fn Hood.failure_time(self, shortest: Minutes, allowed: Minutes) -> Timestamp {
-  start = @timeline.first_excess(shortest, allowed)
+pub fn Hood.failure_time(self, shortest: Minutes, allowed: Minutes) -> Timestamp? {
+  recorded = try @timeline
+  start = recorded.first_excess(shortest, allowed)
     else panic("the index has a window that the log doesn't")
   @start.plus(start)
 }

@@ -60,8 +60,8 @@ pub fn verdict_line(hood: Hood, limit: Limit, verdict: Verdict) -> Text {
     :passed => "pass {limit}: {worst}"
     :undecided => "undecided {limit}: {worst}"
     :failed(shortest) => {
-      time = hood.failure_time(shortest, limit.allowed)
-      "FAIL {limit}: {worst}; the shortest failing length is {length_text(shortest)}, first at {time}"
+      when = hood.failure_time(shortest, limit.allowed).map(time => ", first at {time}") else ""
+      "FAIL {limit}: {worst}; the shortest failing length is {length_text(shortest)}{when}"
     }
   }
 }

@@ -1,0 +1,73 @@
+import ./logs { HoodLog }
+import ./model { Stretches, each_minute, timeline_of }
+
+fn hood_of(log: [Bool], start: Timestamp, filled: Filled? = none) -> Hood {
+  Hood.of(HoodLog { start, filled, timeline: timeline_of(log) })
+}
+
+fn sample() -> List<u8> {
+  log = "#..##.#.".bytes.map(mark => mark == '#')
+  encode(
+    hood_of(log, Timestamp { time: -2, has_zone: true }, Filled { method: :closed, minutes: 3 })
+  )
+}
+
+fn with_checksum(contents: [u8]) -> List<u8> {
+  concat([contents, crc.crc32(0, contents).le_bytes()])
+}
+
+test "the format, worked by hand" {
+  var contents: List<u8> = [0x89, 'B', 'W', 'I', 1, 1, 2]
+  for number in [u64.wrap(-2), 8, 3, 0b0100_1011, 0b0101_0011] { contents.put_le64(number) }
+  expect sample() == with_checksum(contents)
+}
+
+test "an index reads back, from two bits a length" (
+  stretches: Stretches,
+  start: Timestamp,
+  method: Fill?,
+) {
+  log = each_minute(stretches) + [true, false]
+  hood = hood_of(log, start, method.map(known => Filled { method: known, minutes: 1 }))
+  bytes = encode(hood)
+  expect decode(bytes) == Hood { ..hood, timeline: none }
+  expect bytes.size == 35 + 16 * log.size.ceil_div(64)
+}
+
+test "an index that's cut short, or has any bit flipped, is refused" {
+  bytes = sample()
+  for size in 0..bytes.size { expect decode(bytes[..size]) fails :damaged }
+  for bit in 0..8 * bytes.size {
+    var damaged = copy bytes
+    damaged[bit / 8] ^= u8(1) << (bit % 8)
+    expect decode(damaged) fails :damaged
+  }
+}
+
+test "impossible contents are refused, even with a good checksum" {
+  (at, byte, error) = each(
+    (4, 2, Error.unknown_version),
+    (5, 2, Error.damaged),  // the zone
+    (6, 0, Error.damaged),  // filled minutes with no method
+    (6, 4, Error.damaged),
+    (14, 0, Error.damaged),  // a start outside the calendar
+    (18, 1, Error.damaged),  // more minutes than there are bits for
+    (22, 1, Error.damaged),
+    (23, 8, Error.damaged),  // every minute filled
+    (31, 0, Error.damaged),  // totals that disagree
+    (32, 1, Error.damaged),  // padding
+  )
+  var contents = sample()
+  contents.truncate(contents.size - 4)
+  contents[at] = u8(byte)
+  _ = decode(with_checksum(contents)) catch e {
+    expect e == error
+    return
+  }
+
+  panic("it was accepted")
+}
+
+test "extra bytes are refused, even with a good checksum" {
+  expect decode(with_checksum(sample())) fails :damaged
+}
