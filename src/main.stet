@@ -3,6 +3,7 @@ import cli
 import io
 import printf
 import ./hoods { Hood }
+import ./index_file
 import ./limits { Limit }
 import ./logs { Fill }
 import ./minutes { Minutes, Window }
@@ -10,13 +11,15 @@ import ./report
 
 // Finds the most and fewest minutes that a fume hood was open in any window of a given length.
 // Each line of a log is TIME,STATE for one minute, or START,END,STATE for a range of them, as in
-// 2027-01-04T08:00Z,2027-01-04T09:30Z,open.
+// 2027-01-04T08:00Z,2027-01-04T09:30Z,open. A HOOD is a log or a saved index, or - for
+// standard input.
 data Options {
   fill: Fill?,  // how to fill a log's gaps, which are otherwise refused
   command: Command,
 }
 
 type Command =
+  | index(log: cli.FileOrDash, Save)  // save a log's index, to answer from later
   // print the extremes for some lengths, or for 1h, 1d and 1w
   | query(hood: cli.FileOrDash, lengths: List<Window>)
   | table(hood: cli.FileOrDash)  // print the extremes for every length, as CSV
@@ -25,10 +28,15 @@ type Command =
 type Files = List<cli.FileOrDash> where it.size > 0
 type Limits = List<Limit> where it.size > 0, "at least one is needed"
 
+data Save {
+  out: cli.File,  // where to save the index
+}
+
 data Check {
   limits: Limits,  // the most time open in any window, such as 45m/1h
 }
 
+Save is cli.Cli { out as "-o --out INDEX" }
 Check is cli.Cli { limits as "-l --limit OPEN/WINDOW" }
 Options is cli.Cli { fill as "--fill", command as "COMMAND" }
 
@@ -63,10 +71,30 @@ fn main() -> u8 {
 
 fn run(options: Options) -> Outcome {
   match options.command {
+    :index(file, save) => save_index(file, save.out.path(), options.fill)
     :query(file, windows) => query(file, windows, options.fill)
     :table(file) => print_table(file, options.fill)
     :check(files, check) => check_all(files, check.limits, options.fill)
   }
+}
+
+fn save_index(file: cli.FileOrDash, out: Path, fill: Fill?) -> Outcome {
+  if holds_other_data(out) {
+    fail Refusal { message: "--out names a file that isn't an index, so it was left alone" }
+  }
+
+  hood = load(file, fill)
+  io.save(out, index_file.encode(hood))
+  Console.print(report.summary(file.text(), hood))
+  :done
+}
+
+// Such a file may be a log, which unlike an index can't be made again.
+fn holds_other_data(path: Path) -> Bool {
+  stat = io.stat(path) else return false
+  if stat.kind is not :file or stat.size == 0 { return false }
+  start = io.open(path).read_exact(0, index_file.magic.size) else return true
+  not start.starts_with(index_file.magic)
 }
 
 fn query(file: cli.FileOrDash, windows: [Window], fill: Fill?) -> Outcome {
@@ -119,17 +147,30 @@ fn check_one(file: cli.FileOrDash, given: [Limit], fill: Fill?) -> Outcome {
 }
 
 fn load(file: cli.FileOrDash, fill: Fill?) -> Hood {
-  read_log(io.reader_or_stdin(file.path()), fill) catch failure {
+  hood = read_hood(io.reader_or_stdin(file.path()), fill) catch failure {
     fail Refusal {
       message: match failure {
         logs.Error(e) => "{file.text()}: {e}"
+        index_file.Error(e) => "{file.text()}: {e}"
         io.Error(e) => e.unquoted()
       },
     }
   }
+
+  // A saved index can't be filled again, so its answers wouldn't be the ones that were asked for.
+  if hood.filled is some(filled) and fill is some(method) and method != filled.method {
+    fail Refusal {
+      message: "{file.text()}: this index's gaps were already filled as {filled.method.name}",
+    }
+  }
+
+  hood
 }
 
-fn read_log(take input: io.Reader, fill: Fill?) -> Hood {
+fn read_hood(take input: io.Reader, fill: Fill?) -> Hood {
+  _ = input.fill(index_file.magic.size)
+  if input.buffered().starts_with(index_file.magic) { return index_file.decode(input.read_all()) }
+
   var reader = logs.Reader.new(fill)
   input.each_line(line => reader.add_line(line))
   Hood.of(reader.finish())

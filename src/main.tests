@@ -1,5 +1,7 @@
 // These tests run the real main on a simulated machine.
-import server/scenarios { CommandResult, run_command }
+import server/scenarios {
+  CommandResult, check_all_or_nothing, read_file, read_file_bytes, run_command, write_file,
+}
 
 const morning = """
   2027-01-04T08:00Z,2027-01-04T08:30Z,open
@@ -103,5 +105,63 @@ test "check goes on past a hood that it can't read" with scenarios {
       stdout: "morning: 2h from 2027-01-04T08:00Z\n  pass 1h/1h: the worst 1h has 50m open\n",
       stderr: "busiest: nothing: no such file or folder\n",
     }
+  })
+}
+
+test "a saved index answers as its log does, apart from a failure's time" with scenarios {
+  with_logs(() => {
+    expect run_command("index morning -o saved")
+      == CommandResult { stdout: "morning: 2h from 2027-01-04T08:00Z\n" }
+    expect run_command("table saved") == run_command("table morning")
+    expect run_command("check saved -l 45m/1h") == CommandResult {
+      exit_code: 1,
+      stdout: "saved: 2h from 2027-01-04T08:00Z\n"
+        + "  FAIL 45m/1h: the worst 1h has 50m open; the shortest failing length is 56m\n",
+    }
+  })
+}
+
+test "a saved index remembers how it was filled" with scenarios {
+  with_logs(() => {
+    expect run_command("index gap -o saved").exit_code == 2 and read_file_bytes("saved") is none
+    expect run_command("index gap -o saved --fill closed").exit_code == 0
+    expect run_command("query saved 1m{each("", " --fill closed")}").stdout
+      .starts_with("saved: 4m from 2027-01-04T08:00, with 2m of gaps filled as closed\n")
+    expect run_command("query saved 1m --fill open") == CommandResult {
+      exit_code: 2,
+      stderr: "busiest: saved: this index's gaps were already filled as closed\n",
+    }
+  })
+}
+
+test "a damaged index is refused" with scenarios {
+  with_logs(() => {
+    _ = run_command("index morning -o saved")
+    var bytes = read_file_bytes("saved") else panic("it wasn't saved")
+    bytes[40] ^= 1
+    write_file("saved", bytes)
+    expect run_command("query saved") == CommandResult {
+      exit_code: 2,
+      stderr: "busiest: saved: the index is damaged, so build it again from its log\n",
+    }
+  })
+}
+
+test "an index doesn't overwrite a log" with scenarios {
+  with_logs(() => {
+    expect run_command("index {each("morning", "-", "gap --fill open")} -o morning", input: morning)
+      == CommandResult {
+        exit_code: 2,
+        stderr: "busiest: --out names a file that isn't an index, so it was left alone\n",
+      }
+
+    expect read_file("morning") == morning
+  })
+}
+
+test "whatever fails, a saved index is the old one or the new one" with scenarios {
+  with_logs(() => {
+    _ = run_command("index gap -o saved --fill open")
+    check_all_or_nothing("index morning -o saved", reads: ["query saved 1m"])
   })
 }
