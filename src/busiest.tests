@@ -1,0 +1,88 @@
+import random
+import ./model { Stretches, each_minute, slide, timeline_of }
+
+// Tries every start at every length, with nothing skipped.
+fn plain_rises(runs: [Run], minutes: Minutes) -> List<u64> {
+  var most = List.filled(minutes + 1, 0)
+  for first, first_run in runs {
+    var count = 0
+    for run in runs[first..] {
+      for minute in run.start..run.end {
+        count += 1
+        edit best = most[minute + 1 - first_run.start]
+        best = max(best, count)
+      }
+    }
+  }
+
+  var words = List.filled(minutes.ceil_div(64), u64(0)), height = 0
+  for i in 0..minutes {
+    if most[i + 1] > height {
+      words[i / 64] |= u64(1) << (i % 64)
+      height += 1
+    }
+  }
+
+  words
+}
+
+// A short log has only a tile for each of the usual parts, so it needs fewer to reach the pruning.
+fn expect_matches_plain(log: [Bool]) {
+  hood = timeline_of(log)
+  for runs in [hood.runs(:open), hood.runs(:closed)] {
+    expected = plain_rises(runs, log.size)
+    for parts in [1, 3, parallel_parts] { expect rises_in_parts(runs, log.size, parts) == expected }
+  }
+}
+
+fn random_log(seed: Int, minutes: Size, longest_open: Int, longest_closed: Int) -> List<Bool> {
+  var rng = random.new(seed), log = List<Bool>()
+  var is_open = rng.below(2) == 0
+  while log.size < minutes {
+    log.grow_by(1 + rng.below(if is_open { longest_open } else { longest_closed }), is_open)
+    is_open = not is_open
+  }
+
+  log.truncate(minutes)
+  log
+}
+
+test "a pruned search matches a sliding window" {
+  log = random_log(each(0..4), 700, each(3, 90), each(3, 90))
+  words = rises_in_parts(timeline_of(log).runs(:open), log.size, 1)
+  var most = 0
+  for i in 0..log.size {
+    most += Int((words[i / 64] >> (i % 64)) & 1)
+    expect most == slide(log, i + 1).0
+  }
+}
+
+test "generated logs match the plain version" (stretches: Stretches, repeated: Stretches) {
+  pattern = each_minute(repeated)
+  expect_matches_plain(pattern + pattern + each_minute(stretches) + pattern)
+}
+
+test "busy, quiet and lopsided logs match the plain version" {
+  expect_matches_plain(random_log(each(0..3), 2500, each(1, 8, 60, 600), each(1, 8, 60, 600)))
+}
+
+test "logs that end at the edge of a word or a tile" {
+  minutes = each(63, 64, 65, 127, 128, 129, 255, 256, 257, 384)
+  expect_matches_plain(random_log(1, minutes, each(1, 1000), each(1, 1000)))
+}
+
+// Here a start wins by one minute, or at just one length, so a bound that's off by one loses it.
+test "a regular log with one odd minute" {
+  (open, closed) = each((1, 1), (1, 127), (64, 64), (128, 1), (129, 128))
+  var log = List.filled_by(900, i => i % (open + closed) < open)
+  odd = each(0, 127, 128, 129, 256, 450, 771, 772, 899)
+  log[odd] = not log[odd]
+  expect_matches_plain(log)
+}
+
+// The second start is 127 behind the last one at 256 minutes, and is the only best one at 384.
+test "a start that catches up by a whole tile" {
+  var log = List<Bool>()
+  for i, length in [1, 1, 2, 254, 128, 1000, 129] { log.grow_by(length, i % 2 == 0) }
+  expect_matches_plain(log)
+}
