@@ -1,6 +1,7 @@
 // Judges a hood against a limit, such as "at most 45 minutes open in any hour".
 import ./index { Index }
 import ./minutes { Minutes, length_text, parse_length }
+import ./staircase { never_falls, ones_before }
 
 pub data Limit { allowed: Minutes, window: Minutes } where allowed <= window and window > 0
 
@@ -25,8 +26,17 @@ pub type Verdict = passed | failed(shortest: Minutes) | undecided
 // A short window with too many open minutes is part of a full one that has too many, so even a log
 // that's shorter than the limit's window can fail it.
 pub fn Limit.judge(self, index: Index) -> Verdict {
+  claim match result {
+    :failed(shortest) => 0 < shortest <= min(@window, index.minutes)
+      and index.most(shortest) > @allowed
+      and is_met_up_to(index, @allowed, shortest - 1)
+    :passed => @window <= index.minutes and is_met_up_to(index, @allowed, @window)
+    :undecided => @window > index.minutes and is_met_up_to(index, @allowed, index.minutes)
+  }
+
   longest = min(@window, index.minutes)
   if index.most(longest) <= @allowed {
+    proof shorter_windows_meet(index, @allowed, longest)
     return if longest == @window { :passed } else { :undecided }
   }
 
@@ -37,5 +47,19 @@ pub fn Limit.judge(self, index: Index) -> Verdict {
     if index.most(middle) > @allowed { failing = middle } else { passing = middle }
   }
 
+  proof shorter_windows_meet(index, @allowed, passing)
   :failed(failing)
+}
+
+spec fn is_met_up_to(index: Index, allowed: Int, longest: Int) -> Bool {
+  every length in 0..=longest { ones_before(index.most_open.words, length) <= allowed }
+}
+
+proof fn shorter_windows_meet(index: Index, allowed: Int, longest: Int) {
+  require ones_before(index.most_open.words, longest) <= allowed
+  claim is_met_up_to(index, allowed, longest)
+
+  prove every length in 0..=longest { ones_before(index.most_open.words, length) <= allowed } by {
+    never_falls(index.most_open.words, length, longest)
+  }
 }

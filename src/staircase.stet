@@ -9,8 +9,13 @@ pub type Staircase {
   pub readonly words: List<u64>,  // The lowest bit of each word comes first.
   block_heights: List<Int>,
 } where block_heights.size == words.size / block_words + 1
+  claim every block, height in @block_heights {
+    height == @words[..block * block_words].sum(word => word.count_ones())
+  }
 
 pub fn Staircase.new(take words: List<u64>) -> Staircase {
+  claim result.words == old words
+
   var block_heights: List<Int> = [0], height = 0
   for block in 0..words.size / block_words {
     height += ones_in(words[block * block_words..(block + 1) * block_words])
@@ -24,6 +29,9 @@ pub fn Staircase.steps(self) -> Int { 64 * @words.size }
 
 pub fn Staircase.height(self, step: Int) -> Int {
   require 0 <= step <= @steps()
+  claim result == ones_before(@words, step)
+
+  proof counts_by_words(@words, step)
 
   word = step / 64
   block = word / block_words
@@ -37,4 +45,49 @@ fn ones_below(word: u64, bit: Int) -> Int {
   require 0 <= bit < 64
 
   (word & ((u64(1) << bit) - 1)).count_ones()
+}
+
+// Counts the ones before a position, a bit at a time.
+pub spec fn ones_before(words: [u64], position: Int) -> Int {
+  if position <= 0 { return 0 }
+  last = position - 1
+  ones_before(words, last) + bit_of(words.get(last / 64) else 0, last % 64)
+}
+
+spec fn bit_of(word: u64, bit: Int) -> Int {
+  claim 0 <= result <= 1
+
+  if 0 <= bit < 64 and (word >> bit) & 1 == 1 { 1 } else { 0 }
+}
+
+pub proof fn never_falls(words: [u64], low: Int, high: Int) {
+  require low <= high
+  claim ones_before(words, low) <= ones_before(words, high)
+  decreases high - low
+
+  if low < high { never_falls(words, low, high - 1) }
+}
+
+proof fn one_more_bit(word: u64, bit: Int) {
+  require 0 <= bit < 64
+  claim ones_below(word, 0) == 0 by bits
+  claim if bit < 63 {
+    ones_below(word, bit + 1) == ones_below(word, bit) + bit_of(word, bit)
+  } by {
+    cases bit
+  }
+
+  claim word.count_ones() == ones_below(word, 63) + bit_of(word, 63) by bits
+}
+
+proof fn counts_by_words(words: [u64], position: Int) {
+  require 0 <= position <= 64 * words.size
+  claim ones_before(words, position)
+    == words[..position / 64].sum(word => word.count_ones())
+      + if position % 64 == 0 { 0 } else { ones_below(words[position / 64], position % 64) }
+
+  if position > 0 {
+    counts_by_words(words, position - 1)
+    one_more_bit(words[(position - 1) / 64], (position - 1) % 64)
+  }
 }
