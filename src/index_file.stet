@@ -55,6 +55,8 @@ pub fn encode(hood: Hood) -> List<u8> {
 }
 
 pub fn decode(bytes: [u8]) -> Hood fails Error {
+  claim never panics
+
   if bytes.size < magic.size + 4 or not bytes.starts_with(magic) { fail :damaged }
   contents = bytes[..bytes.size - 4]
   if bytes.le32(contents.size) != crc.crc32(0, contents) { fail :damaged }

@@ -105,6 +105,35 @@ fn Reader.add_entry(edit self, entry: Entry) {
 pub fn Reader.finish(take self) -> HoodLog { (take @log) else fail Error.empty }
 
 fn HoodLog.add(edit self, entry: Entry, fill: Fill?) {
+  spec known = (old @timeline).minutes
+  spec offset = entry.start.time - (old @start).time
+
+  // An entry is accepted just when it follows the last, or there's a way to fill the gap.
+  claim succeeds
+    == (entry.start.has_zone == @start.has_zone
+      and (offset == known or (offset > known and fill is not none)))
+  claim @start == old @start
+
+  // Earlier minutes stay as they were, a gap is filled as asked, and the entry is at its own time.
+  claim every minute in 0..known {
+    @timeline.state_at(minute) == (old @timeline).state_at(minute)
+  }
+
+  claim if succeeds {
+    every minute in known..offset {
+      @timeline.state_at(minute) == match fill {
+        some(:open) => State.open
+        some(:closed) => State.closed
+        else => (old @timeline).state_at(known - 1)
+      }
+    }
+  }
+
+  claim if succeeds {
+    @timeline.minutes == offset + entry.minutes
+      and every minute in offset..@timeline.minutes { @timeline.state_at(minute) == entry.state }
+  }
+
   if entry.start.has_zone != @start.has_zone { fail Problem.mixed_zones }
 
   covered = @timeline.minutes

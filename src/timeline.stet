@@ -8,9 +8,16 @@ pub data Run { start: Minutes, end: Minutes } where start < end
 
 pub fn Run.size(self) -> Minutes { @end - @start }
 
-pub type Timeline {
-  pub readonly minutes: Minutes = 0,
-  open_runs: List<Run> = [],  // These are in order, and never touch.
+pub type Timeline { pub readonly minutes: Minutes = 0, open_runs: List<Run> = [] }
+  claim every run in @open_runs { run.end <= @minutes }
+
+  // The runs are in order, and never touch.
+  claim every later, run in @open_runs {
+    every i in 0..later { @open_runs[i].end < run.start }
+  }
+
+pub spec fn Timeline.state_at(self, minute: Int) -> State {
+  if any run in @open_runs { run.start <= minute < run.end } { :open } else { :closed }
 }
 
 pub fn Timeline.new() -> Timeline { Timeline {} }
@@ -18,6 +25,10 @@ pub fn Timeline.new() -> Timeline { Timeline {} }
 // Records the state of every minute from the end of the timeline up to `end`.
 pub fn Timeline.extend_to(edit self, end: Minutes, state: State) {
   require end > @minutes
+  claim @minutes == end
+  claim every minute in 0..end {
+    @state_at(minute) == if minute < old @minutes { (old self).state_at(minute) } else { state }
+  }
 
   if state is :open {
     if edit @open_runs.last() is some(last) and last.end == @minutes {
@@ -32,6 +43,7 @@ pub fn Timeline.extend_to(edit self, end: Minutes, state: State) {
 
 pub fn Timeline.last_state(self) -> State {
   require @minutes > 0
+  claim result == @state_at(@minutes - 1)
 
   if @open_runs.last() is some(last) and last.end == @minutes { :open } else { :closed }
 }
