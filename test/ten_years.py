@@ -1,0 +1,69 @@
+#!/usr/bin/env python3
+"""Runs the built program, $PROGRAM, on ten-year logs, and compares it with a sliding window."""
+import datetime
+import itertools
+import operator
+import os
+import random
+import subprocess
+
+MINUTES = 10 * 365 * 1440
+START = datetime.datetime(2017, 1, 1)
+
+
+def run(*arguments, exit_code=0, stdin=None):
+    done = subprocess.run([os.environ["PROGRAM"], *arguments], input=stdin, capture_output=True)
+    assert done.returncode == exit_code, (arguments, done.returncode, done.stderr)
+    return done.stdout.decode()
+
+
+def time_text(minute):
+    return (START + datetime.timedelta(minutes=minute)).isoformat(timespec="minutes") + "Z"
+
+
+def write_log(run_length):
+    """Writes a log as a spreadsheet would, and returns the open minutes before each minute."""
+    states = bytearray()
+    with open("log.csv", "w", encoding="utf-8-sig", newline="\r\n") as log:
+        is_open = 0
+        while len(states) < MINUTES:
+            start = len(states)
+            states += bytes([is_open]) * min(run_length(start, is_open), MINUTES - start)
+            log.write(f"{time_text(start)},{time_text(len(states))},{is_open}\n")
+            is_open = 1 - is_open
+    return list(itertools.accumulate(states, initial=0))
+
+
+def slide(before, length):
+    return list(map(operator.sub, before[length:], before))
+
+
+def compare(run_length):
+    before = write_log(run_length)
+    run("index", "log.csv", "-o", "log.bwi")
+    assert os.path.getsize("log.bwi") == 35 + MINUTES // 4
+
+    with open("log.bwi", "rb") as saved:
+        rows = run("table", "-", stdin=saved.read()).splitlines()
+    assert len(rows) == MINUTES + 1
+    for length in [1, 60, 1440, 10080, MINUTES, *random.sample(range(1, MINUTES), 5)]:
+        counts = slide(before, length)
+        assert rows[length] == f"{length},{max(counts)},{min(counts)}", rows[length]
+
+    most = max(slide(before, 10080))
+    run("check", "log.bwi", "--limit", f"{most}/1w")
+    shortest = next(n for n in range(1, 10081) if int(rows[n].split(",")[1]) == most)
+    assert max(slide(before, shortest - 1)) == most - 1
+    first = time_text(slide(before, shortest).index(most))
+    verdict = run("check", "log.csv", "--limit", f"{most - 1}/1w", exit_code=1)
+    assert verdict.endswith(f"first at {first}\n"), verdict
+
+
+def working_days(minute, is_open):
+    is_night = minute % 1440 >= 1080 and not is_open
+    return random.randint(800, 900) if is_night else random.randint(1, 40)
+
+
+random.seed(1)
+compare(working_days)
+compare(lambda minute, is_open: random.randint(1, 20))
