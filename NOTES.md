@@ -11,3 +11,13 @@
 3. The failing length that I'm told is the shortest there is.
 4. No minute is made up: a log with a gap is refused unless I say how to fill it, and filling never changes a recorded minute.
 5. A saved index takes two bits a length, and gives the same answers as its log. A damaged one is refused.
+
+## Other rules
+- A log runs from its first entry to the end of its last, so a final `TIME,STATE` line adds just one minute. Windows lie wholly inside it.
+- Blank lines and lines that begin with `#` are skipped, and so is a first line with no digits, as a heading. Fields can't be quoted, and a state can be in either case.
+- A time may have a space in place of its `T`, and seconds if they're `:00`. Any other seconds are refused, not rounded.
+- A log's times either all have a zone or all lack one. Those with a zone are printed in UTC. A day is always 1,440 minutes.
+- A limit that allows more time than its window has is refused, since it's probably backwards. Limits are only on the most time open.
+- `check` lists limits by their windows, shortest first, and goes on past a hood that it can't read.
+- A saved index remembers how it was filled, and is refused with a different `--fill`. `table` reports filling on standard error.
+- `index` won't replace a file that isn't an index, unless it's empty.
