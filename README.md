@@ -50,7 +50,7 @@ The search starts windows only where a run starts, drops whole groups of starts 
 | A coin toss each minute | 0.12 s | 2 s |
 | Open and closed on alternate minutes | 0.5 s | 51 s |
 
-The last is the worst case, and is quadratic, since every start ties with every other. Indexing needs about 1.3 bytes of memory a minute, and up to 100 for each opening.
+The last is the worst case, and is quadratic, since every start ties with every other. Indexing needs about 1.3 bytes of memory a minute, and 60 for each opening.
 
 ## What's proved
 - The most open minutes read from an index equal a bit-by-bit count of its string.

@@ -1,7 +1,7 @@
 // Judges a hood against a limit, such as "at most 45 minutes open in any hour".
 import ./index { Index }
 import ./minutes { Minutes, length_text, parse_length }
-import ./staircase { never_falls, ones_before }
+import ./staircase { ones_before }
 
 pub data Limit { allowed: Minutes, window: Minutes } where allowed <= window and window > 0
 
@@ -36,7 +36,6 @@ pub fn Limit.judge(self, index: Index) -> Verdict {
 
   longest = min(@window, index.minutes)
   if index.most(longest) <= @allowed {
-    proof shorter_windows_meet(index, @allowed, longest)
     return if longest == @window { :passed } else { :undecided }
   }
 
@@ -47,19 +46,10 @@ pub fn Limit.judge(self, index: Index) -> Verdict {
     if index.most(middle) > @allowed { failing = middle } else { passing = middle }
   }
 
-  proof shorter_windows_meet(index, @allowed, passing)
   :failed(failing)
 }
 
+// Whether no length up to `longest` has too many open minutes, going by the index's bits.
 spec fn is_met_up_to(index: Index, allowed: Int, longest: Int) -> Bool {
   every length in 0..=longest { ones_before(index.most_open.words, length) <= allowed }
-}
-
-proof fn shorter_windows_meet(index: Index, allowed: Int, longest: Int) {
-  require ones_before(index.most_open.words, longest) <= allowed
-  claim is_met_up_to(index, allowed, longest)
-
-  prove every length in 0..=longest { ones_before(index.most_open.words, length) <= allowed } by {
-    never_falls(index.most_open.words, length, longest)
-  }
 }

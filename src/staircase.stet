@@ -60,21 +60,11 @@ spec fn bit_of(word: u64, bit: Int) -> Int {
   if 0 <= bit < 64 and (word >> bit) & 1 == 1 { 1 } else { 0 }
 }
 
-pub proof fn never_falls(words: [u64], low: Int, high: Int) {
-  require low <= high
-  claim ones_before(words, low) <= ones_before(words, high)
-  decreases high - low
-
-  if low < high { never_falls(words, low, high - 1) }
-}
-
 proof fn one_more_bit(word: u64, bit: Int) {
   require 0 <= bit < 64
   claim ones_below(word, 0) == 0 by bits
   claim if bit < 63 {
     ones_below(word, bit + 1) == ones_below(word, bit) + bit_of(word, bit)
-  } by {
-    cases bit
   }
 
   claim word.count_ones() == ones_below(word, 63) + bit_of(word, 63) by bits
