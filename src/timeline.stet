@@ -1,4 +1,5 @@
-// A hood's state in each minute of its log, kept as runs. The log's first minute is minute 0.
+// A hood's state in each minute of its log, kept as the lengths of its runs. The log's first minute
+// is minute 0.
 import ./minutes { Minutes }
 
 pub type State = open | closed
@@ -8,16 +9,37 @@ pub data Run { start: Minutes, end: Minutes } where start < end
 
 pub fn Run.size(self) -> Minutes { @end - @start }
 
-pub type Timeline { pub readonly minutes: Minutes = 0, open_runs: List<Run> = [] }
-  claim every run in @open_runs { run.end <= @minutes }
+const longest_span = 32_767
 
-  // The runs are in order, and never touch.
-  claim every later, run in @open_runs {
-    every i in 0..later { @open_runs[i].end < run.start }
-  }
+// A run in two bytes, or a part of one that's too long for that. Closed minutes are negative.
+pub type Span { signed_minutes: i16 } where signed_minutes != 0
 
-pub spec fn Timeline.state_at(self, minute: Int) -> State {
-  if any run in @open_runs { run.start <= minute < run.end } { :open } else { :closed }
+fn Span.new(minutes: Int, state: State) -> Span {
+  require 0 < minutes <= longest_span
+
+  Span { signed_minutes: i16(if state is :open { minutes } else { -minutes }) }
+}
+
+pub fn Span.minutes(self) -> Int { Int(@signed_minutes).abs() }
+
+pub fn Span.state(self) -> State {
+  if @signed_minutes > 0 { :open } else { :closed }
+}
+
+pub fn Span.minutes_in(self, state: State) -> Int {
+  max(if state is :open { Int(@signed_minutes) } else { -Int(@signed_minutes) }, 0)
+}
+
+pub type Timeline { pub readonly minutes: Minutes = 0, pub readonly spans: List<Span> = [] }
+
+pub spec fn Timeline.state_at(self, minute: Int) -> State { state_among(@spans, @minutes, minute) }
+
+// The state at a minute, going by spans whose last one ends at `end`.
+spec fn state_among(spans: [Span], end: Int, minute: Int) -> State {
+  if spans.is_empty() { return :closed }
+  last = spans[spans.size - 1]
+  if minute >= end - last.minutes() { return last.state() }
+  state_among(spans[..spans.size - 1], end - last.minutes(), minute)
 }
 
 pub fn Timeline.new() -> Timeline { Timeline {} }
@@ -26,40 +48,49 @@ pub fn Timeline.new() -> Timeline { Timeline {} }
 pub fn Timeline.extend_to(edit self, end: Minutes, state: State) {
   require end > @minutes
   claim @minutes == end
-  claim every minute in 0..end {
+  tested claim every minute in 0..end {
     @state_at(minute) == if minute < old @minutes { (old self).state_at(minute) } else { state }
   }
 
-  if state is :open {
-    if edit @open_runs.last() is some(last) and last.end == @minutes {
-      last.end = end
-    } else {
-      @open_runs.push(Run { start: @minutes, end })
-    }
+  var rest: Int = end - @minutes
+  if @spans.last() is some(last) and last.state() == state {
+    rest += last.minutes()
+    @spans.pop()
   }
 
+  while rest > longest_span {
+    @spans.push(Span.new(longest_span, state))
+    rest -= longest_span
+  }
+
+  @spans.push(Span.new(rest, state))
   @minutes = end
 }
 
 pub fn Timeline.last_state(self) -> State {
   require @minutes > 0
-  claim result == @state_at(@minutes - 1)
+  tested claim result == @state_at(@minutes - 1)
 
-  if @open_runs.last() is some(last) and last.end == @minutes { :open } else { :closed }
+  @spans[@spans.size - 1].state()
 }
 
 // Returns the runs of one state, in order.
 pub fn Timeline.runs(self, state: State) -> List<Run> {
-  if state is :open { return @open_runs }
+  var found = List<Run>(), start: Minutes = 0
+  for span in @spans {
+    end = start + span.minutes()
+    if span.state() == state {
+      if edit found.last() is some(last) and last.end == start {
+        last.end = end
+      } else {
+        found.push(Run { start, end })
+      }
+    }
 
-  var closed_runs = List<Run>(), start: Minutes = 0
-  for run in @open_runs {
-    if start < run.start { closed_runs.push(Run { start, end: run.start }) }
-    start = run.end
+    start = end
   }
 
-  if start < @minutes { closed_runs.push(Run { start, end: @minutes }) }
-  closed_runs
+  found
 }
 
 // Returns the start of the first window of this length that begins with an open run and has more
@@ -67,17 +98,24 @@ pub fn Timeline.runs(self, state: State) -> List<Run> {
 pub fn Timeline.first_excess(self, length: Minutes, allowed: Minutes) -> Minutes? {
   require length > 0
 
-  var next: Size = 0, in_reached_runs = 0
-  for run in @open_runs {
-    end = run.start + length
-    while next < @open_runs.size and @open_runs[next].start < end {
-      in_reached_runs += @open_runs[next].size()
-      next += 1
+  var start = 0, previous = State.closed
+  var next: Size = 0, reached = 0, in_reached_spans = 0
+  for span in @spans {
+    if span.state() is :open and previous is :closed {
+      end = start + length
+      while next < @spans.size and reached < end {
+        reached += @spans[next].minutes()
+        in_reached_spans += @spans[next].minutes_in(:open)
+        next += 1
+      }
+
+      overhang = min(max(reached - end, 0), @spans[next - 1].minutes_in(:open))
+      if in_reached_spans - overhang > allowed { return start }
     }
 
-    overhang = max(@open_runs[next - 1].end - end, 0)
-    if in_reached_runs - overhang > allowed { return run.start }
-    in_reached_runs -= run.size()
+    in_reached_spans -= span.minutes_in(:open)
+    start += span.minutes()
+    previous = span.state()
   }
 
   none
