@@ -1,5 +1,5 @@
 import random
-import ./model { Stretches, each_minute, slide, timeline_of }
+import ./model { Run, Stretches, each_minute, runs_of, slide, timeline_of }
 
 // Tries every start at every length, with nothing skipped.
 fn plain_rises(runs: [Run], minutes: Minutes) -> List<u64> {
@@ -26,12 +26,13 @@ fn plain_rises(runs: [Run], minutes: Minutes) -> List<u64> {
   words
 }
 
-// A short log has only a tile for each of the usual parts, so it needs fewer to reach the pruning.
-fn expect_matches_plain(log: [Bool]) {
-  hood = timeline_of(log)
-  for runs in [hood.runs(:open), hood.runs(:closed)] {
-    expected = plain_rises(runs, log.size)
-    for parts in [1, 3, parallel_parts] { expect rises_in_parts(runs, log.size, parts) == expected }
+fn expect_matches_plain(log: [Bool]) { expect_timeline_matches_plain(timeline_of(log)) }
+
+// A short log is all in one of the usual parts, so it's tried in smaller ones too.
+fn expect_timeline_matches_plain(hood: Timeline) {
+  for state in State.all {
+    expected = plain_rises(runs_of(hood, state), hood.minutes)
+    for rows in [1, 3, parallel_rows] { expect rises_in_parts(hood, state, rows) == expected }
   }
 }
 
@@ -49,7 +50,7 @@ fn random_log(seed: Int, minutes: Size, longest_open: Int, longest_closed: Int) 
 
 test "a pruned search matches a sliding window" {
   log = random_log(each(0..4), 700, each(3, 90), each(3, 90))
-  words = rises_in_parts(timeline_of(log).runs(:open), log.size, 1)
+  words = rises(timeline_of(log), :open)
   var most = 0
   for i in 0..log.size {
     most += Int((words[i / 64] >> (i % 64)) & 1)
@@ -66,8 +67,8 @@ test "busy, quiet and lopsided logs match the plain version" {
   expect_matches_plain(random_log(each(0..3), 2500, each(1, 8, 60, 600), each(1, 8, 60, 600)))
 }
 
-test "logs that end at the edge of a word or a tile" {
-  minutes = each(63, 64, 65, 127, 128, 129, 255, 256, 257, 384)
+test "logs that end at the edge of a word, a block or a tile" {
+  minutes = each(63, 64, 65, 127, 128, 129, 255, 256, 257, 384, 511, 512, 513)
   expect_matches_plain(random_log(1, minutes, each(1, 1000), each(1, 1000)))
 }
 
@@ -81,8 +82,35 @@ test "a regular log with one odd minute" {
 }
 
 // The second start is 127 behind the last one at 256 minutes, and is the only best one at 384.
-test "a start that catches up by a whole tile" {
+test "a start that catches up by a whole block" {
   var log = List<Bool>()
   for i, length in [1, 1, 2, 254, 128, 1000, 129] { log.grow_by(length, i % 2 == 0) }
   expect_matches_plain(log)
+}
+
+// Returns a log whose habits change now and then, so that its average suits no part of it.
+fn changing_log(seed: Int, minutes: Minutes, longest_runs: [Int]) -> Timeline {
+  var rng = random.new(seed), hood = Timeline.new()
+  while hood.minutes < minutes {
+    longest = State.all.map(_ => longest_runs[rng.below(longest_runs.size)])
+    for i in rng.below(2)..rng.below(40) {
+      end = min(hood.minutes + 1 + rng.below(longest[i % 2]), minutes)
+      if end > hood.minutes { hood.extend_to(end, State.all[i % 2]) }
+    }
+  }
+
+  hood
+}
+
+test "logs that end at the edge of a row, a level or a section" {
+  minutes = each(4096, 16_384, 32_768) + each(-1, 0, 1)
+  expect_timeline_matches_plain(changing_log(minutes, minutes, [40, 3000]))
+}
+
+test "generated logs of several levels match the plain version" (seed: u16) {
+  expect_timeline_matches_plain(changing_log(seed, 5000 + seed % 15_000, [3, 40, 300, 2000]))
+}
+
+test "a log whose counts pass 16 bits" {
+  expect_timeline_matches_plain(changing_log(each(0..2), 200_000, [20_000, 70_000]))
 }

@@ -1,52 +1,108 @@
-// Counts how many of the minutes before any given one lie in a set of runs.
+// Says which minutes of a log are in one state, and counts them before any minute.
 //
-// Only each count's low byte is kept, so a vector can load the counts of many minutes at once. A
-// full count for each block of minutes supplies the rest.
+// Those minutes are "covered". Each has a bit, and each lane of 16 minutes has the low bits of the
+// count before it, so a vector can load either for many lanes at once. A full count for each
+// section of the log supplies the rest.
+import parallel
 import ./minutes { Minutes }
-import ./timeline { Run }
+import ./timeline { Span, State, Timeline }
 
-// A count grows by less than 256 within a block, so its low byte says by how much.
-pub const block_minutes = 128
+pub const lane_minutes = 16
+
+// A count grows by less than 2^16 within a section, so its low bits say by how much.
+const section_minutes = 1 << 15
+
+// This many minutes past the end of the log can be read, and aren't covered.
+pub const margin = 8192
 
 pub type Coverage {
   pub readonly minutes: Minutes,
-  low_bytes: List<u8>,
-  block_counts: List<Minutes>,
-}
-  where low_bytes.size == minutes + 1 + block_minutes
-    and block_counts.size > minutes / block_minutes
-
-pub fn Coverage.new(runs: [Run], minutes: Minutes) -> Coverage {
-  var low_bytes = List.filled(minutes + 1 + block_minutes, u8(0))
-  var done: Size = 0, count = u8(0)
-  for run in runs {
-    low_bytes[done..run.start].fill(count)
-    for i, edit byte in low_bytes[run.start..run.end] { byte = count +% u8.wrap(i) }
-    count +%= u8.wrap(run.size())
-    done = run.end
-  }
-
-  low_bytes[done..].fill(count)
-
-  var block_counts: List<Minutes> = [], total: Minutes = 0
-  for minute in 0..=minutes by block_minutes {
-    total += Int(low_bytes[minute] -% u8.wrap(total))
-    block_counts.push(total)
-  }
-
-  Coverage { minutes, low_bytes, block_counts }
+  pub readonly bits: List<u8>,  // The lowest bit of each byte comes first.
+  pub readonly low_counts: List<u16>,
+  sections: List<Section>,
 }
 
-// Minutes past the end of the log are in no run.
+// `span` is the first that ends in or after the section. It starts at `span_start`, which counts
+// from the section's start.
+data Section { covered_before: Minutes, span: Size, span_start: Int }
+
+pub fn Coverage.new(hood: Timeline, state: State) -> Coverage {
+  size = (hood.minutes + margin).round_up(64)
+  sections = find_sections(hood.spans, state, size.ceil_div(section_minutes))
+  var bits = List.filled(size / 8, u8(0)), low_counts = List.filled(size / lane_minutes, u16(0))
+  parallel.each_index(sections.size, i => {
+    edit own_bits = bits.chunk_up_to(i, section_minutes / 8)
+    edit own_counts = low_counts.chunk_up_to(i, section_minutes / lane_minutes)
+    set_bits(edit own_bits, hood.spans[sections[i].span..], sections[i].span_start, state)
+    count_bits(edit own_counts, own_bits, u16.wrap(sections[i].covered_before))
+  })
+
+  Coverage { minutes: hood.minutes, bits, low_counts, sections }
+}
+
+fn find_sections(spans: [Span], state: State, count: Size) -> List<Section> {
+  var next: Size = 0, span_start = 0, covered = 0
+  List.filled_by(count, _ => {
+    while next < spans.size and span_start + spans[next].minutes() <= 0 {
+      span_start += spans[next].minutes()
+      covered += spans[next].minutes_in(state)
+      next += 1
+    }
+
+    begun = if next < spans.size { min(-span_start, spans[next].minutes_in(state)) } else { 0 }
+    section = Section { covered_before: covered + begun, span: next, span_start }
+    span_start -= section_minutes
+    section
+  })
+}
+
+// Each change of state flips the rest of its word, and a word's last bit then flips the next word.
+simd fn set_bits(edit bits: [u8], spans: [Span], first_start: Int, state: State) {
+  require bits.size <= section_minutes / 8
+
+  var flips = [u64(0); section_minutes / 64], start = first_start, before = u64(0)
+  for span in spans {
+    if start >= section_minutes { break }
+    during = if span.state() == state { u64.max_value() } else { 0 }
+    at = max(start, 0)
+    flips[at / 64] ^= (before ^ during) <<% (at % 64)
+    before = during
+    start += span.minutes()
+  }
+
+  if 0 <= start < section_minutes { flips[start / 64] ^= before <<% (start % 64) }
+
+  var carried = u64(0)
+  for i in 0..bits.size / 8 {
+    word = flips[i] ^ carried
+    bits.store_le64(8 * i, word)
+    carried = u64(0) -% (word >> 63)
+  }
+}
+
+simd fn count_bits(edit low_counts: [u16], bits: [u8], first: u16) {
+  require bits.size == 2 * low_counts.size
+
+  var count = first
+  for i in 0..low_counts.size {
+    low_counts[i] = count
+    count +%= u16(bits.load_le16(2 * i).count_ones())
+  }
+}
+
 pub inline fn Coverage.before(self, minute: Size) -> Int {
   at = min(minute, @minutes)
-  block_count = @block_counts[at / block_minutes]
-  block_count + Int(@low_bytes[at] -% u8.wrap(block_count))
+  lane = at / lane_minutes
+  before_section = @sections[at / section_minutes].covered_before
+  in_lane = u32(@bits.load_le16(2 * lane)) & ((u32(1) << (at % lane_minutes)) - 1)
+  before_section + Int(@low_counts[lane] -% u16.wrap(before_section)) + in_lane.count_ones()
 }
 
-// Returns the low bytes of the counts before this minute and each of the next `block_minutes`.
-pub inline fn Coverage.low_bytes_from(self, minute: Size) -> [u8] {
-  require minute <= @minutes
+// Returns the bits of the 64 minutes from 64 * word on.
+pub inline fn Coverage.word(self, word: Size) -> u64 { @bits.load_le64(8 * word) }
 
-  @low_bytes[minute..minute + 1 + block_minutes]
+// Returns those of them at which a run starts.
+pub inline fn Coverage.starts_in(self, word: Size) -> u64 {
+  earlier = if word > 0 { @word(word - 1) >> 63 } else { 0 }
+  @word(word) & ~((@word(word) <<% 1) | earlier)
 }

@@ -11,8 +11,8 @@ pub data Index { minutes: Minutes, most_open: Staircase, most_closed: Staircase 
 pub fn Index.of(hood: Timeline) -> Index {
   Index {
     minutes: hood.minutes,
-    most_open: Staircase.new(busiest.rises(hood.runs(:open), hood.minutes)),
-    most_closed: Staircase.new(busiest.rises(hood.runs(:closed), hood.minutes)),
+    most_open: Staircase.new(busiest.rises(hood, :open)),
+    most_closed: Staircase.new(busiest.rises(hood, :closed)),
   }
 }
 

@@ -1,5 +1,5 @@
 // The slow and obvious answers, from a list that says whether the hood was open in each minute.
-import ./timeline { Timeline }
+import ./timeline { State, Timeline }
 
 pub type StretchLength = Int where 1 <= it <= 40
 pub data Stretch { is_open: Bool, length: StretchLength }
@@ -29,4 +29,26 @@ pub fn slide(log: [Bool], length: Int) -> (Int, Int) {
   }
 
   (most, fewest)
+}
+
+// The minutes from start up to, but not including, end.
+pub data Run { start: Int, end: Int }
+
+// Returns the runs of one state, in order.
+pub fn runs_of(hood: Timeline, state: State) -> List<Run> {
+  var found = List<Run>(), start = 0
+  for span in hood.spans {
+    end = start + span.minutes()
+    if span.state() == state {
+      if edit found.last() is some(last) and last.end == start {
+        last.end = end
+      } else {
+        found.push(Run { start, end })
+      }
+    }
+
+    start = end
+  }
+
+  found
 }

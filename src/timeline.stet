@@ -4,11 +4,6 @@ import ./minutes { Minutes }
 
 pub type State = open | closed
 
-// The minutes from start up to, but not including, end.
-pub data Run { start: Minutes, end: Minutes } where start < end
-
-pub fn Run.size(self) -> Minutes { @end - @start }
-
 const longest_span = 32_767
 
 // A run in two bytes, or a part of one that's too long for that. Closed minutes are negative.
@@ -72,25 +67,6 @@ pub fn Timeline.last_state(self) -> State {
   tested claim result == @state_at(@minutes - 1)
 
   @spans[@spans.size - 1].state()
-}
-
-// Returns the runs of one state, in order.
-pub fn Timeline.runs(self, state: State) -> List<Run> {
-  var found = List<Run>(), start: Minutes = 0
-  for span in @spans {
-    end = start + span.minutes()
-    if span.state() == state {
-      if edit found.last() is some(last) and last.end == start {
-        last.end = end
-      } else {
-        found.push(Run { start, end })
-      }
-    }
-
-    start = end
-  }
-
-  found
 }
 
 // Returns the start of the first window of this length that begins with an open run and has more

@@ -1,4 +1,4 @@
-import ./model { StretchLength, Stretches, each_minute }
+import ./model { Run, StretchLength, Stretches, each_minute, runs_of }
 
 test "the first excess matches trying every run" (
   stretches: Stretches,
@@ -18,8 +18,8 @@ test "a run that's too long for one span is still one run" {
   hood.extend_to(length, :closed)
   hood.extend_to(length + each(1, 32_765), :open)
   hood.extend_to(2 * length, :open)
-  expect hood.runs(:closed) == [Run { start: 0, end: length }]
-  expect hood.runs(:open) == [Run { start: length, end: 2 * length }]
+  expect runs_of(hood, :closed) == [Run { start: 0, end: length }]
+  expect runs_of(hood, :open) == [Run { start: length, end: 2 * length }]
   expect hood.first_excess(length, length - 1) == length
   expect hood.first_excess(length + 1, length) is none
 }
