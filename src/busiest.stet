@@ -9,6 +9,7 @@
 // at each level drops whole blocks of starts that can't win anywhere in the row (surplus.stet). The
 // few that reach a row of the finest level are compared exactly (tiles.stet).
 import ./coverage { Coverage }
+import ./cycles { Cycle }
 import ./minutes { Minutes }
 import ./surplus { Contender, Level, block_minutes, fan_out, row_blocks }
 import ./tiles { Tiles }
@@ -29,7 +30,7 @@ pub fn rises(hood: Timeline, state: State) -> List<u64> {
 
 fn rises_in_parts(hood: Timeline, state: State, part_rows: Int) -> List<u64> {
   covered = Coverage.new(hood, state)
-  search = Search { levels: surplus.levels(covered), covered }
+  search = Search { levels: surplus.levels(covered, Cycle.guess(hood.spans, state)), covered }
   top = search.levels.size - 1
   var words = List.filled(hood.minutes.ceil_div(64), u64(0))
   words.parallel_chunks(part_rows * row_words, (first_word, edit part) => {

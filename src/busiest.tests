@@ -114,3 +114,21 @@ test "generated logs of several levels match the plain version" (seed: u16) {
 test "a log whose counts pass 16 bits" {
   expect_timeline_matches_plain(changing_log(each(0..2), 200_000, [20_000, 70_000]))
 }
+
+// A timer's runs, of which a few are longer or shorter, as when its clock is set.
+test "generated timers match the plain version" (seed: u16) {
+  var rng = random.new(seed), hood = Timeline.new()
+  longest = [20, 130, 700][rng.below(3)]
+  cycle = List.filled_by(2 + 2 * rng.below(3), _ => 3 + rng.below(longest))
+  spans = 40 + rng.below(100)
+  for i in rng.below(2)..spans {
+    usual = cycle[i % cycle.size]
+    odd = [usual - 1, usual + 1, usual + cycle.sum(), 1 + rng.below(longest)][rng.below(4)]
+    hood.extend_to(
+      hood.minutes + (if rng.below(spans) < 3 { odd } else { usual }),
+      State.all[i % 2],
+    )
+  }
+
+  expect_timeline_matches_plain(hood)
+}

@@ -101,7 +101,12 @@ pub inline fn Coverage.before(self, minute: Size) -> Int {
 // Returns the bits of the 64 minutes from 64 * word on.
 pub inline fn Coverage.word(self, word: Size) -> u64 { @bits.load_le64(8 * word) }
 
-// Returns those of them at which a run starts.
+// Returns the bits of the 64 minutes from any minute on.
+pub inline fn Coverage.bits_from(self, minute: Size) -> u64 {
+  (@word(minute / 64) >> (minute % 64)) | (@word(minute / 64 + 1) <<% 1 <<% (63 - minute % 64))
+}
+
+// Returns those of a word's bits at which a run starts.
 pub inline fn Coverage.starts_in(self, word: Size) -> u64 {
   earlier = if word > 0 { @word(word - 1) >> 63 } else { 0 }
   @word(word) & ~((@word(word) <<% 1) | earlier)

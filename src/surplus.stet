@@ -7,6 +7,7 @@
 import masks
 import parallel
 import ./coverage { Coverage, lane_minutes }
+import ./cycles { Cycle }
 
 // The blocks of level 0 are this long, and each level joins `fan_out` blocks of the one below.
 pub const block_minutes = 128
@@ -35,20 +36,26 @@ pub type Level {
   pub readonly blocks: Size,  // how many hold a minute of the log
   highs: List<i32>,
   lows: List<i32>,
+
+  // If the log has a cycle, the highs of just the finest blocks that don't follow it.
+  irregular_highs: List<i32>,
 }
+
+// This is below any surplus, and is the irregular high of a block that follows the cycle.
+const regular: i32 = -(1 << 30)
 
 // A block of starts. Bit k of `wins` is set if one may be the best in block k of a row of lengths.
 pub data Contender { block: u32, wins: u32 }
 
 // Returns the levels from 0 up to one whose row holds every length.
-pub fn levels(covered: Coverage) -> List<Level> {
+pub fn levels(covered: Coverage, cycle: Cycle?) -> List<Level> {
   // The top level's blocks and their margin end within a few times the log's length.
   ticks = (covered.minutes + coverage.margin) * (2 * fan_out) * ticks_per_minute
   average = (covered.before(covered.minutes) * ticks_per_minute + covered.minutes / 2)
     / max(covered.minutes, 1)
   scale = Scale { average: i16(average), shift: max(u64(ticks).bit_width() - 30, 0) }
 
-  var all = [Level.finest(covered, scale)].list()
+  var all = [Level.finest(covered, scale, cycle)].list()
   while all[all.size - 1].blocks > row_blocks {
     all.push(all[all.size - 1].coarser(covered, scale))
   }
@@ -60,7 +67,7 @@ inline fn Scale.ticks_at(self, covered: Coverage, minute: Size) -> Int {
   covered.before(minute) * ticks_per_minute - minute * @average
 }
 
-fn Level.finest(covered: Coverage, scale: Scale) -> Level {
+fn Level.finest(covered: Coverage, scale: Scale, cycle: Cycle?) -> Level {
   blocks = covered.minutes.ceil_div(block_minutes)
   size = (blocks + row_blocks + 1).round_up(group_blocks)
   var highs = List.filled(size, i32(0)), lows = List.filled(size, i32(0))
@@ -70,7 +77,22 @@ fn Level.finest(covered: Coverage, scale: Scale) -> Level {
     find_extremes(edit own_highs, edit own_lows, part * part_blocks, covered, scale)
   })
 
-  Level { block_size: block_minutes, blocks, highs, lows }
+  var irregular_highs = List<i32>()
+  if cycle is some(known) {
+    irregular_highs = highs
+    irregular_highs.parallel_chunks(part_blocks, (first_block, edit part) => {
+      mark_regular(edit part, first_block, covered, known)
+    })
+  }
+
+  Level { block_size: block_minutes, blocks, highs, lows, irregular_highs }
+}
+
+simd fn mark_regular(edit highs: [i32], first_block: Size, covered: Coverage, cycle: Cycle) {
+  words = block_minutes / 64
+  for i, edit high in highs {
+    if cycle.is_followed(covered, (first_block + i) * words, words) { high = regular }
+  }
 }
 
 simd fn find_extremes(
@@ -135,7 +157,15 @@ fn Level.coarser(self, covered: Coverage, scale: Scale) -> Level {
     lows[block] = i32(scale.ticks_at(covered, (block + 1) * block_size - 1) >> scale.shift)
   }
 
-  Level { block_size, blocks, highs, lows }
+  var irregular_highs = List<i32>()
+  if not @irregular_highs.is_empty() {
+    irregular_highs = highs
+    for block in 0..blocks {
+      irregular_highs[block] = @irregular_highs.chunk(block, fan_out).max() else regular
+    }
+  }
+
+  Level { block_size, blocks, highs, lows, irregular_highs }
 }
 
 // Keeps the contenders that may be the best somewhere in the row of lengths that begins `offset`
@@ -158,7 +188,10 @@ pub simd fn Level.narrow(self, edit contenders: List<Contender>, offset: Size) {
   for i in 0..contenders.size {
     block = contenders[i].block
     from = @lows[block] - 1  // Rounding may have lowered the rise by nearly 1.
-    ends = @highs[block + offset..][..row_blocks + 1]
+
+    // A window between two regular blocks only ties with an earlier one.
+    highs = if @irregular_highs.get(block) == regular { @irregular_highs[..] } else { @highs[..] }
+    ends = highs[block + offset..][..row_blocks + 1]
     wins = masks.bitmask_x32(k => max(ends[k], ends[k + 1]) -% from >= floors[k])
     contenders[kept] = Contender { block, wins }
     kept += Int(wins != 0)
