@@ -1,6 +1,7 @@
 // Reads a hood's log. Each line is TIME,STATE for one minute, or START,END,STATE for the minutes
 // from START up to END. A minute that lies between two lines is part of a gap.
 import ./minutes { Minutes, Timestamp, length_text }
+import ./shapes { Shapes }
 import ./timeline { State, Timeline }
 
 // What a gap is filled with. `previous` is the state of the minute before it.
@@ -43,7 +44,7 @@ fn explain(problem: Problem) -> Text {
   }
 }
 
-data Entry { start: Timestamp, minutes: Minutes, state: State } where minutes > 0
+pub data Entry { start: Timestamp, minutes: Minutes, state: State } where minutes > 0
 
 fn parse_entry(line: [u8]) -> Entry {
   (times, some(state_field)) = line.cut_last(',') else fail Problem.bad_fields
@@ -69,27 +70,66 @@ fn parse_state(word: [u8]) -> State {
   fail Problem.bad_state
 }
 
-// Takes a log a line at a time, and keeps only its runs.
+// Takes a log some lines at a time, and keeps only its runs.
 pub type Reader {
   fill: Fill?,
   line_number: Int = 0,
   has_content: Bool = false,
   log: HoodLog? = none,
+  shapes: Shapes? = none,
 }
 
 pub fn Reader.new(fill: Fill?) -> Reader { Reader { fill } }
 
-pub fn Reader.add_line(edit self, raw_line: [u8]) {
+// Adds each line that ends with a line feed, and returns how many bytes they take.
+pub fn Reader.add_lines(edit self, text: [u8]) -> Size {
+  var at: Size = 0
+  loop {
+    if edit @log is some(log) and edit @shapes is some(known) {
+      at += log.add_familiar_lines(text[at..], edit known, @fill, edit @line_number) catch problem {
+        fail Error.in_line(@line_number + 1, problem)
+      }
+    }
+
+    size = text[at..].find('\n') else return at
+    line = text[at..at + size + 1]
+    if @add_line(line) is some(entry) { shapes.learn(edit @shapes, line, entry) }
+    at += line.size
+  }
+}
+
+// Adds lines for as long as their shapes are known, and returns how many bytes they take.
+simd fn HoodLog.add_familiar_lines(
+  edit self,
+  text: [u8],
+  edit known: Shapes,
+  fill: Fill?,
+  edit line_count: Int,
+) -> Size {
+  var at: Size = 0
+  while known.read(text[at..]) is some((entry, lines, bytes)) {
+    @add(entry, fill)
+    line_count += lines
+    at += bytes
+  }
+
+  at
+}
+
+// Returns the line's entry, if it has one.
+pub fn Reader.add_line(edit self, raw_line: [u8]) -> ignorable Entry? {
   @line_number += 1
   line = raw_line.trim()
-  if line.is_empty() or line[0] == '#' { return }
+  if line.is_empty() or line[0] == '#' { return none }
 
   // A heading has no digits, so an entry with a mistyped time isn't taken for one.
   is_heading = not @has_content and not line.any(byte => byte.is_digit())
   @has_content = true
-  if is_heading { return }
+  if is_heading { return none }
 
-  @add_entry(parse_entry(line)) catch problem { fail Error.in_line(@line_number, problem) }
+  entry = parse_entry(line) catch problem { fail Error.in_line(@line_number, problem) }
+  @add_entry(entry) catch problem { fail Error.in_line(@line_number, problem) }
+  entry
 }
 
 fn Reader.add_entry(edit self, entry: Entry) {
@@ -104,7 +144,7 @@ fn Reader.add_entry(edit self, entry: Entry) {
 
 pub fn Reader.finish(take self) -> HoodLog { (take @log) else fail Error.empty }
 
-fn HoodLog.add(edit self, entry: Entry, fill: Fill?) {
+inline fn HoodLog.add(edit self, entry: Entry, fill: Fill?) {
   spec known = (old @timeline).minutes
   spec offset = entry.start.time - (old @start).time
 

@@ -1,8 +1,10 @@
 import ./model { StretchLength, timeline_of }
+import ./sample_logs { any_log, outcome, plain_read }
 
-fn read_log(text: Str, fill: Fill? = none) -> HoodLog {
+fn read_log(text: [u8], fill: Fill? = none) -> HoodLog {
   var reader = Reader.new(fill)
-  for line in text.lines() { reader.add_line(line) }
+  used = reader.add_lines(text)
+  reader.add_line(text[used..])
   reader.finish()
 }
 
@@ -89,4 +91,35 @@ test "every minute is recorded, or else filled as the user said" (lines: List<Li
     expect log.timeline == timeline_of(expected)
     expect (log.filled?.minutes else 0) == missing
   }
+}
+
+fn expect_reads_plainly(text: [u8], fill: Fill? = none) {
+  expect outcome(() => read_log(text, fill)) == outcome(() => plain_read(text, fill))
+}
+
+test "familiar lines are read as the full parser reads them" (seed: u32, fill: Fill?) {
+  expect_reads_plainly(any_log(seed), fill)
+}
+
+test "no wrong byte is missed in a familiar line" {
+  set_time_limit(120s)
+  is_range = each(false, true)
+  start = Timestamp.parse("2027-02-28T23:56Z") else panic("it's a time")
+  var text = ""
+  for minute in 0..10 {
+    text.add("{start.plus(minute)},{if is_range { "{start.plus(minute + 1)}," } else { "" }}1\n")
+  }
+
+  for at in 0..text.size / 2 {
+    for byte in "019:/,\n".bytes {
+      var changed = copy text.bytes
+      changed[at] = byte
+      expect_reads_plainly(changed)
+    }
+  }
+}
+
+test "a run of minutes can't go past the end of the calendar" {
+  lines = List.filled_by(59, minute => "9999-12-31T23:{minute.zero_pad(2)}-00:30,1\n")
+  expect read_log(lines.join("")) fails :in_line(31, :bad_time)
 }

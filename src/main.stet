@@ -5,6 +5,7 @@ import printf
 import ./hoods { Hood }
 import ./index_file
 import ./limits { Limit }
+import ./log_files
 import ./logs { Fill }
 import ./minutes { Minutes, Window }
 import ./report
@@ -171,9 +172,7 @@ fn read_hood(take input: io.Reader, fill: Fill?) -> Hood {
   _ = input.fill(index_file.magic.size)
   if input.buffered().starts_with(index_file.magic) { return index_file.decode(input.read_all()) }
 
-  var reader = logs.Reader.new(fill)
-  input.each_line(line => reader.add_line(line))
-  Hood.of(reader.finish())
+  Hood.of(log_files.read_stream(input, fill))
 }
 
 fn refuse(message: Str) -> Outcome {

@@ -1,11 +1,11 @@
 // Times and lengths of time, which are all in whole minutes, and their text.
 import time
 
-const minutes_per_day = 24 * 60
+pub const minutes_per_day = 24 * 60
 
 // Times count from the start of 1970, and run from the start of the year 0 to the end of 9999.
 const earliest = -719_528 * minutes_per_day
-const latest = 2_932_897 * minutes_per_day - 1
+pub const latest = 2_932_897 * minutes_per_day - 1
 
 pub type Time = Int where earliest <= it <= latest
 

@@ -40,7 +40,7 @@ spec fn state_among(spans: [Span], end: Int, minute: Int) -> State {
 pub fn Timeline.new() -> Timeline { Timeline {} }
 
 // Records the state of every minute from the end of the timeline up to `end`.
-pub fn Timeline.extend_to(edit self, end: Minutes, state: State) {
+pub inline fn Timeline.extend_to(edit self, end: Minutes, state: State) {
   require end > @minutes
   claim @minutes == end
   tested claim every minute in 0..end {
