@@ -142,6 +142,32 @@ fn Reader.add_entry(edit self, entry: Entry) {
   }
 }
 
+// What some lines from the middle of a log hold, read without those before them.
+pub type Excerpt { lines: Int, log: HoodLog? }
+
+// Returns a reader for an excerpt, in which no line is a heading.
+pub fn Reader.midway(fill: Fill?) -> Reader { Reader { fill, has_content: true } }
+
+pub fn Reader.into_excerpt(take self) -> Excerpt { Excerpt { lines: @line_number, log: take @log } }
+
+// Does the same as adding the excerpt's lines. If they'd be refused, it only returns false.
+pub fn Reader.add_excerpt(edit self, excerpt: Excerpt) -> Bool {
+  if excerpt.log is some(later) {
+    first = Entry { start: later.start, minutes: 1, state: later.timeline.spans[0].state() }
+    @add_entry(first) catch _ { return false }
+    @has_content = true
+
+    edit log = @log else panic("it has an entry")
+    log.timeline.carry_on(later.timeline)
+    if later.filled is some(more) {
+      log.filled = Filled { ..more, minutes: (log.filled?.minutes else 0) + more.minutes }
+    }
+  }
+
+  @line_number += excerpt.lines
+  true
+}
+
 pub fn Reader.finish(take self) -> HoodLog { (take @log) else fail Error.empty }
 
 inline fn HoodLog.add(edit self, entry: Entry, fill: Fill?) {

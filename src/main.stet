@@ -94,8 +94,12 @@ fn save_index(file: cli.FileOrDash, out: Path, fill: Fill?) -> Outcome {
 fn holds_other_data(path: Path) -> Bool {
   stat = io.stat(path) else return false
   if stat.kind is not :file or stat.size == 0 { return false }
-  start = io.open(path).read_exact(0, index_file.magic.size) else return true
-  not start.starts_with(index_file.magic)
+  not is_index(io.open(path))
+}
+
+fn is_index(file: io.File) -> Bool {
+  start = file.read_exact(0, index_file.magic.size) else return false
+  start.starts_with(index_file.magic)
 }
 
 fn query(file: cli.FileOrDash, windows: [Window], fill: Fill?) -> Outcome {
@@ -148,7 +152,7 @@ fn check_one(file: cli.FileOrDash, given: [Limit], fill: Fill?) -> Outcome {
 }
 
 fn load(file: cli.FileOrDash, fill: Fill?) -> Hood {
-  hood = read_hood(io.reader_or_stdin(file.path()), fill) catch failure {
+  hood = read_hood(file.path(), fill) catch failure {
     fail Refusal {
       message: match failure {
         logs.Error(e) => "{file.text()}: {e}"
@@ -168,7 +172,17 @@ fn load(file: cli.FileOrDash, fill: Fill?) -> Hood {
   hood
 }
 
-fn read_hood(take input: io.Reader, fill: Fill?) -> Hood {
+fn read_hood(path: Path?, fill: Fill?) -> Hood {
+  file = io.open(path else return read_stream(io.stdin(), fill))
+  stat = file.stat()
+  if log_files.is_large(stat) and not is_index(file) {
+    return Hood.of(log_files.read_large(file, stat.size, fill))
+  }
+
+  read_stream(file.into_reader(), fill)
+}
+
+fn read_stream(take input: io.Reader, fill: Fill?) -> Hood {
   _ = input.fill(index_file.magic.size)
   if input.buffered().starts_with(index_file.magic) { return index_file.decode(input.read_all()) }
 

@@ -62,6 +62,19 @@ pub inline fn Timeline.extend_to(edit self, end: Minutes, state: State) {
   @minutes = end
 }
 
+// Adds a timeline whose first minute is already this one's last.
+pub fn Timeline.carry_on(edit self, later: Timeline) {
+  require @minutes > 0 and later.minutes > 0
+
+  origin = @minutes - 1
+  state = @last_state()
+  first_run = later.spans.find_where(span => span.state() != state) else later.spans.size
+  end = origin + later.spans[..first_run].sum(span => span.minutes())
+  if end > @minutes { @extend_to(end, state) }
+  @spans.extend(later.spans[first_run..])
+  @minutes = origin + later.minutes
+}
+
 pub fn Timeline.last_state(self) -> State {
   require @minutes > 0
   tested claim result == @state_at(@minutes - 1)
