@@ -11,6 +11,7 @@
 import ./coverage { Coverage }
 import ./cycles { Cycle }
 import ./minutes { Minutes }
+import ./staircase
 import ./surplus { Contender, Level, block_minutes, fan_out, row_blocks }
 import ./tiles { Tiles }
 import ./timeline { State, Timeline }
@@ -23,16 +24,18 @@ const parallel_rows = 16
 data Search { covered: Coverage, levels: List<Level> }
 
 // Returns a string of bits, in which bit i is set if a window of i + 1 minutes can hold more than
-// one of i minutes can. The last word is padded with zeros.
-pub fn rises(hood: Timeline, state: State) -> List<u64> {
-  rises_in_parts(hood, state, parallel_rows)
+// one of i minutes can, for windows up to `longest`. The last word is padded with zeros.
+pub fn rises(hood: Timeline, state: State, longest: Minutes) -> List<u64> {
+  rises_in_parts(hood, state, longest, parallel_rows)
 }
 
-fn rises_in_parts(hood: Timeline, state: State, part_rows: Int) -> List<u64> {
+fn rises_in_parts(hood: Timeline, state: State, longest: Minutes, part_rows: Int) -> List<u64> {
+  require longest <= hood.minutes
+
   covered = Coverage.new(hood, state)
   search = Search { levels: surplus.levels(covered, Cycle.guess(hood.spans, state)), covered }
   top = search.levels.size - 1
-  var words = List.filled(hood.minutes.ceil_div(64), u64(0))
+  var words = List.filled(longest.ceil_div(64), u64(0))
   words.parallel_chunks(part_rows * row_words, (first_word, edit part) => {
     var room = Tiles.new()
     all = List.filled_by(search.levels[top].blocks, block => Contender {
@@ -43,6 +46,7 @@ fn rises_in_parts(hood: Timeline, state: State, part_rows: Int) -> List<u64> {
     search.fill(edit part, 64 * first_word, top, all, edit room)
   })
 
+  staircase.clear_padding(edit words, longest)
   words
 }
 

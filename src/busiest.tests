@@ -32,7 +32,9 @@ fn expect_matches_plain(log: [Bool]) { expect_timeline_matches_plain(timeline_of
 fn expect_timeline_matches_plain(hood: Timeline) {
   for state in State.all {
     expected = plain_rises(runs_of(hood, state), hood.minutes)
-    for rows in [1, 3, parallel_rows] { expect rises_in_parts(hood, state, rows) == expected }
+    for rows in [1, 3, parallel_rows] {
+      expect rises_in_parts(hood, state, hood.minutes, rows) == expected
+    }
   }
 }
 
@@ -50,7 +52,7 @@ fn random_log(seed: Int, minutes: Size, longest_open: Int, longest_closed: Int) 
 
 test "a pruned search matches a sliding window" {
   log = random_log(each(0..4), 700, each(3, 90), each(3, 90))
-  words = rises(timeline_of(log), :open)
+  words = rises(timeline_of(log), :open, log.size)
   var most = 0
   for i in 0..log.size {
     most += Int((words[i / 64] >> (i % 64)) & 1)

@@ -1,18 +1,21 @@
 // The most and fewest open minutes for every window length, in two bits a length.
 import ./busiest
-import ./minutes { Minutes }
+import ./minutes { Minutes, longest_log }
 import ./staircase { Staircase }
 import ./timeline { Timeline }
 
-// The fewest open minutes are those left over by the window with the most closed ones.
+// It has the lengths up to `minutes`. The fewest open minutes are those left over by the window
+// with the most closed ones.
 pub data Index { minutes: Minutes, most_open: Staircase, most_closed: Staircase }
   where minutes <= most_open.steps() and minutes <= most_closed.steps()
 
-pub fn Index.of(hood: Timeline) -> Index {
+// Leaves out any lengths above `longest`.
+pub fn Index.of(hood: Timeline, longest: Minutes = longest_log) -> Index {
+  minutes = min(hood.minutes, longest)
   Index {
-    minutes: hood.minutes,
-    most_open: Staircase.new(busiest.rises(hood, :open)),
-    most_closed: Staircase.new(busiest.rises(hood, :closed)),
+    minutes,
+    most_open: Staircase.new(busiest.rises(hood, :open, minutes)),
+    most_closed: Staircase.new(busiest.rises(hood, :closed, minutes)),
   }
 }
 

@@ -24,3 +24,12 @@ test "every log of up to 9 minutes matches a sliding window" {
 test "generated logs match a sliding window" (stretches: Stretches) {
   expect_matches_sliding(each_minute(stretches))
 }
+
+test "an index can stop short of the log's length" (stretches: Stretches, longest: u8) {
+  log = each_minute(stretches)
+  index = Index.of(timeline_of(log), Int(longest))
+  expect index.minutes == min(log.size, longest)
+  for length in 0..=index.minutes {
+    expect (index.most(length), index.fewest(length)) == slide(log, length)
+  }
+}

@@ -12,15 +12,23 @@
 //   the same for the most closed minutes
 //   4 bytes  the CRC-32 of everything above
 import crc
-import cursor { Cursor }
-import ./hoods { Hood }
+import cursor
+import ./hoods { Extent, Hood }
 import ./index { Index }
 import ./logs { Fill, Filled }
-import ./minutes { Minutes, Time, Timestamp }
+import ./minutes { Minutes, Time, Timestamp, longest_log }
 import ./staircase { Staircase }
 
 pub const magic: [u8; 4] = [0x89, 'B', 'W', 'I']
 const version = 1
+pub const header_bytes = 31
+const checksum_bytes = 4
+
+// The CRC-32 of any bytes that are followed by their own.
+const intact_checksum = 0x2144_df1c
+
+// A string of bits is passed on this many words at a time.
+const piece_words = 1 << 14
 
 pub type Error = damaged | unknown_version
 
@@ -39,35 +47,128 @@ table fill_code(method: Fill) -> u8 {
   :previous => 3
 }
 
-pub fn encode(hood: Hood) -> List<u8> {
+pub fn encode<E>(hood: Hood, add: fn([u8]) fails E) {
+  require hood.index.minutes == hood.extent.minutes
+
+  var piece = encode_header(hood.extent), checksum = u32(0)
+  for string in [hood.index.most_open.words[..], hood.index.most_closed.words[..]] {
+    for words in string.chunks(piece_words) {
+      piece.put_le64s(words, word => word)
+      checksum = crc.crc32(checksum, piece)
+      add(piece)
+      piece.clear()
+    }
+  }
+
+  piece.put_le32(crc.crc32(checksum, piece))
+  add(piece)
+}
+
+fn encode_header(extent: Extent) -> List<u8> {
   var out = List<u8>()
   out.extend(magic)
   out.push(version)
-  out.push(if hood.start.has_zone { 1 } else { 0 })
-  out.push(hood.filled.map(filled => fill_code(filled.method)) else 0)
-  out.put_le64(u64.wrap(hood.start.time))
-  out.put_le64(u64(hood.index.minutes))
-  out.put_le64(u64(hood.filled?.minutes else 0))
-  for word in hood.index.most_open.words { out.put_le64(word) }
-  for word in hood.index.most_closed.words { out.put_le64(word) }
-  out.put_le32(crc.crc32(0, out))
+  out.push(if extent.start.has_zone { 1 } else { 0 })
+  out.push(extent.filled.map(filled => fill_code(filled.method)) else 0)
+  out.put_le64(u64.wrap(extent.start.time))
+  out.put_le64(u64(extent.minutes))
+  out.put_le64(u64(extent.filled?.minutes else 0))
   out
 }
 
-pub fn decode(bytes: [u8]) -> Hood fails Error {
-  claim never panics
-
-  if bytes.size < magic.size + 4 or not bytes.starts_with(magic) { fail :damaged }
-  contents = bytes[..bytes.size - 4]
-  if bytes.le32(contents.size) != crc.crc32(0, contents) { fail :damaged }
-
-  var input = cursor.new(contents[magic.size..])
-  hood = read_hood(edit input) catch cursor.Error(_) { fail Error.damaged }
-  if not input.is_at_end() { fail :damaged }
-  hood
+// Takes a saved index a piece at a time. It checks all of it, but keeps only the lengths that are
+// wanted.
+pub type Decoder {
+  header: List<u8>,
+  checksum: u32,
+  longest: Minutes,
+  most_open: BitString,
+  most_closed: BitString,
+  has_extra_words: Bool = false,
 }
 
-fn read_hood(edit input: Cursor) -> Hood {
+// One of the two strings, of which `missing` words are still to come and the first `wanted` are
+// kept.
+data BitString {
+  missing: Minutes,
+  wanted: Minutes,
+  kept: List<u64> = [],
+  ones: Size = 0,
+  last_word: u64 = 0,
+} where ones + 64 * missing < longest_log + 64
+
+// Takes the first `header_bytes` of the file, or all of a shorter one.
+pub fn Decoder.new(header: [u8], longest: Minutes) -> Decoder {
+  tested claim never panics
+
+  // A bad header isn't reported until the checksum has told damage from another version.
+  minutes = decode_header(header).minutes catch _ { 0 }
+  string = BitString { missing: minutes.ceil_div(64), wanted: min(minutes, longest).ceil_div(64) }
+  Decoder {
+    header,
+    checksum: crc.crc32(0, header),
+    longest,
+    most_open: string,
+    most_closed: string,
+  }
+}
+
+// Takes as many whole words as there are, and returns their size in bytes.
+pub fn Decoder.add(edit self, bytes: [u8]) -> Size {
+  tested claim never panics
+
+  words = bytes[..bytes.size / 8 * 8]
+  @checksum = crc.crc32(@checksum, words)
+  rest = words[@most_open.add(words)..]
+  if @most_closed.add(rest) < rest.size { @has_extra_words = true }
+  words.size
+}
+
+// Returns how many of the bytes were this string's.
+simd fn BitString.add(edit self, bytes: [u8]) -> Size {
+  count = min(@missing, bytes.size / 8)
+  var ones = 0
+  for i in 0..count { ones += bytes.load_le64(8 * i).count_ones() }
+  for i in 0..min(count, @wanted - @kept.size) { @kept.push(bytes.load_le64(8 * i)) }
+  if count > 0 { @last_word = bytes.load_le64(8 * (count - 1)) }
+  @missing -= count
+  @ones += ones
+  8 * count
+}
+
+// Takes the bytes that were left over.
+pub fn Decoder.finish(take self, rest: [u8]) -> Hood fails Error {
+  tested claim never panics
+
+  if not @header.starts_with(magic) or crc.crc32(@checksum, rest) != intact_checksum {
+    fail :damaged
+  }
+
+  if @header.size <= magic.size + checksum_bytes { fail :damaged }
+  extent = decode_header(@header) catch cursor.Error(_) { fail Error.damaged }
+  if @has_extra_words or rest.size != checksum_bytes { fail :damaged }
+
+  // The longest window is the whole log, in which every minute is either open or closed.
+  if @most_open.ones + @most_closed.ones != extent.minutes { fail :damaged }
+
+  minutes = min(extent.minutes, @longest)
+  most_open = (take @most_open).finish(extent.minutes, minutes)
+  most_closed = (take @most_closed).finish(extent.minutes, minutes)
+  Hood { extent, index: Index { minutes, most_open, most_closed }, timeline: none }
+}
+
+fn BitString.finish(take self, bits: Minutes, wanted_bits: Minutes) -> Staircase {
+  if @missing > 0 or 64 * @kept.size < wanted_bits { fail Error.damaged }
+  if bits % 64 > 0 and @last_word >> (bits % 64) != 0 { fail Error.damaged }
+
+  var words = take @kept
+  staircase.clear_padding(edit words, wanted_bits)
+  Staircase.new(words)
+}
+
+fn decode_header(header: [u8]) -> Extent {
+  var input = cursor.new(header)
+  _ = input.bytes(magic.size)
   if input.u8() != version { fail Error.unknown_version }
   zone = input.u8()
   code = input.u8()
@@ -78,24 +179,9 @@ fn read_hood(edit input: Cursor) -> Hood {
   if zone > 1 or filled_minutes >= minutes { fail Error.damaged }
   if (code == 0) != (filled_minutes == 0) or (code != 0 and method is none) { fail Error.damaged }
 
-  most_open = read_staircase(edit input, minutes)
-  most_closed = read_staircase(edit input, minutes)
-
-  // The longest window is the whole log, in which every minute is either open or closed.
-  if most_open.height(minutes) + most_closed.height(minutes) != minutes { fail Error.damaged }
-
-  Hood {
+  Extent {
     start: Timestamp { time, has_zone: zone == 1 },
+    minutes,
     filled: method.map(known => Filled { method: known, minutes: filled_minutes }),
-    index: Index { minutes, most_open, most_closed },
-    timeline: none,
   }
-}
-
-fn read_staircase(edit input: Cursor, minutes: Minutes) -> Staircase {
-  size = minutes.ceil_div(64)
-  bytes = input.bytes(8 * size)
-  stairs = Staircase.new(List.filled_by(size, i => bytes.load_le64(8 * i)))
-  if stairs.height(stairs.steps()) != stairs.height(minutes) { fail Error.damaged }
-  stairs
 }

@@ -1,13 +1,27 @@
 import ./logs { HoodLog }
+import ./minutes { longest_log }
 import ./model { Stretches, each_minute, timeline_of }
 
 fn hood_of(log: [Bool], start: Timestamp, filled: Filled? = none) -> Hood {
-  Hood.of(HoodLog { start, filled, timeline: timeline_of(log) })
+  Hood.of(HoodLog { start, filled, timeline: timeline_of(log) }, longest_log)
+}
+
+fn encoded(hood: Hood) -> List<u8> {
+  var bytes = List<u8>()
+  encode(hood, piece => bytes.extend(piece))
+  bytes
+}
+
+fn decode(bytes: [u8], longest: Minutes = longest_log, piece_size: Size = 20) -> Hood {
+  header = bytes.first_items(header_bytes)
+  var decoder = Decoder.new(header, longest), rest = bytes[header.size..]
+  while rest.size >= 8 { rest = rest[decoder.add(rest.first_items(piece_size))..] }
+  decoder.finish(rest)
 }
 
 fn sample() -> List<u8> {
   log = "#..##.#.".bytes.map(mark => mark == '#')
-  encode(
+  encoded(
     hood_of(log, Timestamp { time: -2, has_zone: true }, Filled { method: :closed, minutes: 3 })
   )
 }
@@ -29,18 +43,19 @@ test "an index reads back, from two bits a length" (
 ) {
   log = each_minute(stretches) + [true, false]
   hood = hood_of(log, start, method.map(known => Filled { method: known, minutes: 1 }))
-  bytes = encode(hood)
+  bytes = encoded(hood)
   expect decode(bytes) == Hood { ..hood, timeline: none }
   expect bytes.size == 35 + 16 * log.size.ceil_div(64)
 }
 
 test "an index that's cut short, or has any bit flipped, is refused" {
   bytes = sample()
-  for size in 0..bytes.size { expect decode(bytes[..size]) fails :damaged }
+  longest = each(1, longest_log)
+  for size in 0..bytes.size { expect decode(bytes[..size], longest) fails :damaged }
   for bit in 0..8 * bytes.size {
     var damaged = copy bytes
     damaged[bit / 8] ^= u8(1) << (bit % 8)
-    expect decode(damaged) fails :damaged
+    expect decode(damaged, longest) fails :damaged
   }
 }
 
@@ -70,4 +85,19 @@ test "impossible contents are refused, even with a good checksum" {
 
 test "extra bytes are refused, even with a good checksum" {
   expect decode(with_checksum(sample())) fails :damaged
+  expect decode(with_checksum(with_checksum(sample()))) fails :damaged
+}
+
+test "only the lengths that are wanted are kept, but damage to the rest is noticed" (
+  stretches: Stretches,
+  longest: u8,
+  piece_size: u8,
+) {
+  log = each_minute(stretches) + [true]
+  var bytes = encoded(hood_of(log, Timestamp { time: 0, has_zone: false }))
+  hood = decode(bytes, Int(longest), 8 + Int(piece_size))
+  expect hood.extent.minutes == log.size and hood.index == Index.of(timeline_of(log), Int(longest))
+
+  bytes[bytes.size - 12] ^= 1
+  expect decode(bytes, Int(longest)) fails :damaged
 }

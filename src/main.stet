@@ -7,7 +7,7 @@ import ./index_file
 import ./limits { Limit }
 import ./log_files
 import ./logs { Fill }
-import ./minutes { Minutes, Window }
+import ./minutes { Minutes, Window, longest_log }
 import ./report
 
 // Finds the most and fewest minutes that a fume hood was open in any window of a given length.
@@ -84,9 +84,9 @@ fn save_index(file: cli.FileOrDash, out: Path, fill: Fill?) -> Outcome {
     fail Refusal { message: "--out names a file that isn't an index, so it was left alone" }
   }
 
-  hood = load(file, fill)
-  io.save(out, index_file.encode(hood))
-  Console.print(report.summary(file.text(), hood))
+  hood = load(file, fill, longest_log)
+  io.save_with(out, add => index_file.encode(hood, add))
+  Console.print(report.summary(file.text(), hood.extent))
   :done
 }
 
@@ -103,10 +103,10 @@ fn is_index(file: io.File) -> Bool {
 }
 
 fn query(file: cli.FileOrDash, windows: [Window], fill: Fill?) -> Outcome {
-  hood = load(file, fill)
   lengths = if windows.is_empty() { usual_lengths } else { windows.map(window => window.minutes) }
+  hood = load(file, fill, lengths.max() else 0)
   io.with_stdout(add => {
-    add("{report.summary(file.text(), hood)}\n")
+    add("{report.summary(file.text(), hood.extent)}\n")
     add(report.extremes(hood.index, lengths))
   })
 
@@ -116,8 +116,8 @@ fn query(file: cli.FileOrDash, windows: [Window], fill: Fill?) -> Outcome {
 }
 
 fn print_table(file: cli.FileOrDash, fill: Fill?) -> Outcome {
-  hood = load(file, fill)
-  if hood.filled is not none { warn(report.summary(file.text(), hood)) }
+  hood = load(file, fill, longest_log)
+  if hood.extent.filled is not none { warn(report.summary(file.text(), hood.extent)) }
   io.with_stdout(add => report.every_length(hood.index, add))
   :done
 }
@@ -135,8 +135,8 @@ fn check_all(files: [cli.FileOrDash], given: [Limit], fill: Fill?) -> Outcome {
 }
 
 fn check_one(file: cli.FileOrDash, given: [Limit], fill: Fill?) -> Outcome {
-  hood = load(file, fill)
-  var outcome = Outcome.done, text = "{report.summary(file.text(), hood)}\n"
+  hood = load(file, fill, given.last()?.window else 0)
+  var outcome = Outcome.done, text = "{report.summary(file.text(), hood.extent)}\n"
   for limit in given {
     verdict = limit.judge(hood.index)
     text.add("  {report.verdict_line(hood, limit, verdict)}\n")
@@ -151,8 +151,8 @@ fn check_one(file: cli.FileOrDash, given: [Limit], fill: Fill?) -> Outcome {
   outcome
 }
 
-fn load(file: cli.FileOrDash, fill: Fill?) -> Hood {
-  hood = read_hood(file.path(), fill) catch failure {
+fn load(file: cli.FileOrDash, fill: Fill?, longest: Minutes) -> Hood {
+  hood = read_hood(file.path(), fill, longest) catch failure {
     fail Refusal {
       message: match failure {
         logs.Error(e) => "{file.text()}: {e}"
@@ -163,7 +163,7 @@ fn load(file: cli.FileOrDash, fill: Fill?) -> Hood {
   }
 
   // A saved index can't be filled again, so its answers wouldn't be the ones that were asked for.
-  if hood.filled is some(filled) and fill is some(method) and method != filled.method {
+  if hood.extent.filled is some(filled) and fill is some(method) and method != filled.method {
     fail Refusal {
       message: "{file.text()}: this index's gaps were already filled as {filled.method.name}",
     }
@@ -172,21 +172,29 @@ fn load(file: cli.FileOrDash, fill: Fill?) -> Hood {
   hood
 }
 
-fn read_hood(path: Path?, fill: Fill?) -> Hood {
-  file = io.open(path else return read_stream(io.stdin(), fill))
+fn read_hood(path: Path?, fill: Fill?, longest: Minutes) -> Hood {
+  file = io.open(path else return read_stream(io.stdin(), fill, longest))
   stat = file.stat()
   if log_files.is_large(stat) and not is_index(file) {
-    return Hood.of(log_files.read_large(file, stat.size, fill))
+    return Hood.of(log_files.read_large(file, stat.size, fill), longest)
   }
 
-  read_stream(file.into_reader(), fill)
+  read_stream(file.into_reader(), fill, longest)
 }
 
-fn read_stream(take input: io.Reader, fill: Fill?) -> Hood {
+fn read_stream(take input: io.Reader, fill: Fill?, longest: Minutes) -> Hood {
   _ = input.fill(index_file.magic.size)
-  if input.buffered().starts_with(index_file.magic) { return index_file.decode(input.read_all()) }
+  if input.buffered().starts_with(index_file.magic) { return read_index(input, longest) }
 
-  Hood.of(log_files.read_stream(input, fill))
+  Hood.of(log_files.read_stream(input, fill), longest)
+}
+
+fn read_index(take input: io.Reader, longest: Minutes) -> Hood {
+  header_size = min(input.fill(index_file.header_bytes), index_file.header_bytes)
+  var decoder = index_file.Decoder.new(input.buffered()[..header_size], longest)
+  input.skip(header_size)
+  while input.fill(8) >= 8 { input.skip(decoder.add(input.buffered())) }
+  decoder.finish(input.buffered())
 }
 
 fn refuse(message: Str) -> Outcome {

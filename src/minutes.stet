@@ -10,7 +10,9 @@ pub const latest = 2_932_897 * minutes_per_day - 1
 pub type Time = Int where earliest <= it <= latest
 
 // No log can be longer than the calendar.
-pub type Minutes = Int where 0 <= it <= latest - earliest + 1
+pub const longest_log = latest - earliest + 1
+
+pub type Minutes = Int where 0 <= it <= longest_log
 
 // A time with a zone is kept in UTC. One without is whatever the logger's clock showed.
 pub data Timestamp { time: Time, has_zone: Bool }

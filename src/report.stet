@@ -1,16 +1,16 @@
 // The wording of the answers.
 import printf
 import unicode
-import ./hoods { Hood }
+import ./hoods { Extent, Hood }
 import ./index { Index }
 import ./limits { Limit, Verdict }
 import ./minutes { Minutes, length_text }
 
 // Returns a line that says what time a hood's answers cover, and how much of it was filled in.
-pub fn summary(name: Str, hood: Hood) -> Text {
+pub fn summary(name: Str, extent: Extent) -> Text {
   var line =
-    "{printf.replace_control_chars(name)}: {length_text(hood.index.minutes)} from {hood.start}"
-  if hood.filled is some(filled) {
+    "{printf.replace_control_chars(name)}: {length_text(extent.minutes)} from {extent.start}"
+  if extent.filled is some(filled) {
     line.add(", with {length_text(filled.minutes)} of gaps filled as {filled.method.name}")
   }
 

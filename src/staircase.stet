@@ -13,16 +13,24 @@ pub type Staircase {
     height == @words[..block * block_words].sum(word => word.count_ones())
   }
 
-pub fn Staircase.new(take words: List<u64>) -> Staircase {
+pub simd fn Staircase.new(take words: List<u64>) -> Staircase {
   claim result.words == old words
 
   var block_heights: List<Int> = [0], height = 0
+  block_heights.reserve_exact(words.size / block_words)
   for block in 0..words.size / block_words {
     height += ones_in(words[block * block_words..(block + 1) * block_words])
     block_heights.push(height)
   }
 
   Staircase { words, block_heights }
+}
+
+// Zeroes the rest of the word that the first `steps` bits end in.
+pub fn clear_padding(edit words: [u64], steps: Size) {
+  require steps <= 64 * words.size
+
+  if steps % 64 > 0 { words[steps / 64] &= (u64(1) << (steps % 64)) - 1 }
 }
 
 pub fn Staircase.steps(self) -> Int { 64 * @words.size }
