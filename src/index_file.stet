@@ -154,7 +154,7 @@ pub fn Decoder.finish(take self, rest: [u8]) -> Hood fails Error {
   minutes = min(extent.minutes, @longest)
   most_open = (take @most_open).finish(extent.minutes, minutes)
   most_closed = (take @most_closed).finish(extent.minutes, minutes)
-  Hood { extent, index: Index { minutes, most_open, most_closed }, timeline: none }
+  Hood { extent, index: Index { minutes, most_open, most_closed } }
 }
 
 fn BitString.finish(take self, bits: Minutes, wanted_bits: Minutes) -> Staircase {

@@ -44,7 +44,7 @@ test "an index reads back, from two bits a length" (
   log = each_minute(stretches) + [true, false]
   hood = hood_of(log, start, method.map(known => Filled { method: known, minutes: 1 }))
   bytes = encoded(hood)
-  expect decode(bytes) == Hood { ..hood, timeline: none }
+  expect decode(bytes) == hood
   expect bytes.size == 35 + 16 * log.size.ceil_div(64)
 }
 

@@ -2,6 +2,8 @@
 import ./index { Index }
 import ./minutes { Minutes, length_text, parse_length }
 import ./staircase { ones_before }
+import ./timeline { Timeline }
+import ./windows { Windows }
 
 pub data Limit { allowed: Minutes, window: Minutes } where allowed <= window and window > 0
 
@@ -22,6 +24,44 @@ pub Limit is FromText {
 
 // A limit is undecided if the log is shorter than its window and doesn't exceed it yet.
 pub type Verdict = passed | failed(shortest: Minutes) | undecided
+
+// `most` is for the limit's window, or all of a shorter log. Only a log can give `first_at`, where
+// the first window of the shortest failing length begins.
+pub data Finding { limit: Limit, verdict: Verdict, most: Minutes, first_at: Minutes? = none }
+
+pub fn check_index(index: Index, limits: [Limit]) -> List<Finding> {
+  limits.map(limit => {
+    Finding {
+      limit,
+      verdict: limit.judge(index),
+      most: index.most(min(limit.window, index.minutes)),
+    }
+  })
+}
+
+// Gives the same verdicts as the log's index would, without building it.
+pub fn check_log(hood: Timeline, limits: [Limit]) -> List<Finding> {
+  all = Windows.of(hood)
+  limits.map(limit => {
+    longest = min(limit.window, hood.minutes)
+    most = all.most(longest)
+    if most <= limit.allowed {
+      return Finding {
+        limit,
+        verdict: if longest == limit.window { :passed } else { :undecided },
+        most,
+      }
+    }
+
+    // A plain count of the window shows that the failure is real.
+    excess = all.shortest_excess(limit.allowed, longest) else panic("no window exceeds the limit")
+    if hood.open_between(excess.start, excess.start + excess.length) <= limit.allowed {
+      panic("the search found a window that the log doesn't have")
+    }
+
+    Finding { limit, verdict: :failed(excess.length), most, first_at: excess.start }
+  })
+}
 
 // A short window with too many open minutes is part of a full one that has too many, so even a log
 // that's shorter than the limit's window can fail it.

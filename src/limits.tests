@@ -31,4 +31,8 @@ test "verdicts match trying every window" (stretches: Stretches, allowed: u8, sp
   log = each_minute(stretches)
   limit = Limit { allowed: Int(allowed), window: max(Int(allowed) + Int(spare), 1) }
   expect limit.judge(Index.of(timeline_of(log))) == slow_verdict(log, limit)
+
+  hood = timeline_of(log)
+  from_log = check_log(hood, [limit])[0]
+  expect Finding { ..from_log, first_at: none } == check_index(Index.of(hood), [limit])[0]
 }

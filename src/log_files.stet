@@ -14,7 +14,8 @@ const buffer_bytes = 1 << 16
 // A part's last read goes this far past its end, which usually finishes the line.
 const overrun_bytes = 128
 
-pub fn is_large(stat: io.Stat) -> Bool { stat.kind is :file and stat.size > 8 * smallest_part }
+// Any less input than this is read sooner than the other cores can start.
+pub const large_bytes = 1 << 20
 
 pub fn read_stream(take input: io.Reader, fill: Fill?) -> HoodLog {
   _ = input.fill(byte_order_mark.size)

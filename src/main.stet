@@ -1,8 +1,9 @@
 // The command line, and all of the program's reading and writing.
 import cli
+import cores
 import io
 import printf
-import ./hoods { Hood }
+import ./hoods { Hood, Source }
 import ./index_file
 import ./limits { Limit }
 import ./log_files
@@ -84,7 +85,7 @@ fn save_index(file: cli.FileOrDash, out: Path, fill: Fill?) -> Outcome {
     fail Refusal { message: "--out names a file that isn't an index, so it was left alone" }
   }
 
-  hood = load(file, fill, longest_log)
+  hood = load_index(file, fill, longest_log)
   io.save_with(out, add => index_file.encode(hood, add))
   Console.print(report.summary(file.text(), hood.extent))
   :done
@@ -104,7 +105,7 @@ fn is_index(file: io.File) -> Bool {
 
 fn query(file: cli.FileOrDash, windows: [Window], fill: Fill?) -> Outcome {
   lengths = if windows.is_empty() { usual_lengths } else { windows.map(window => window.minutes) }
-  hood = load(file, fill, lengths.max() else 0)
+  hood = load_index(file, fill, lengths.max() else 0)
   io.with_stdout(add => {
     add("{report.summary(file.text(), hood.extent)}\n")
     add(report.extremes(hood.index, lengths))
@@ -116,43 +117,85 @@ fn query(file: cli.FileOrDash, windows: [Window], fill: Fill?) -> Outcome {
 }
 
 fn print_table(file: cli.FileOrDash, fill: Fill?) -> Outcome {
-  hood = load(file, fill, longest_log)
+  hood = load_index(file, fill, longest_log)
   if hood.extent.filled is not none { warn(report.summary(file.text(), hood.extent)) }
   io.with_stdout(add => report.every_length(hood.index, add))
   :done
 }
 
 // A hood that can't be read doesn't keep the others from being checked.
+type Checked = answer(Outcome, text: Text) | refusal(message: Text)
+
 fn check_all(files: [cli.FileOrDash], given: [Limit], fill: Fill?) -> Outcome {
   shortest_first = given.sorted_by(limit => limit.window)
+  if can_share_out(files) {
+    return cores.fold(
+      files,
+      :in_order,
+      Outcome.done,
+      file => check_one(file, shortest_first, fill),
+      (edit outcome, take checked) => { outcome = outcome.worse(checked.print()) },
+    )
+  }
+
   var outcome = Outcome.done
   for file in files {
-    next = check_one(file, shortest_first, fill) catch Refusal(refusal) { refuse(refusal.message) }
-    outcome = outcome.worse(next)
+    outcome = outcome.worse(check_one(file, shortest_first, fill).print())
   }
 
   outcome
 }
 
-fn check_one(file: cli.FileOrDash, given: [Limit], fill: Fill?) -> Outcome {
-  hood = load(file, fill, given.last()?.window else 0)
-  var outcome = Outcome.done, text = "{report.summary(file.text(), hood.extent)}\n"
-  for limit in given {
-    verdict = limit.judge(hood.index)
-    text.add("  {report.verdict_line(hood, limit, verdict)}\n")
-    outcome = outcome.worse(match verdict {
+// Whether to give each core whole files. Pipes have to be read in turn, and a file that's more than
+// one core's share is quicker with all of them.
+fn can_share_out(files: [cli.FileOrDash]) -> Bool {
+  var total = i128(0), largest = 0
+  for file in files {
+    path = file.path() else return false
+
+    // A file that can't be found is reported when its turn comes.
+    stat = (io.stat(path) catch _ { return false }) else continue
+    if stat.kind is not :file { return false }
+    total += stat.size
+    largest = max(largest, stat.size)
+  }
+
+  total > log_files.large_bytes and largest <= total / cores.count()
+}
+
+fn check_one(file: cli.FileOrDash, given: [Limit], fill: Fill?) -> Checked {
+  longest = given.map(limit => limit.window).max() else 0
+  source = load(file, fill, longest) catch Refusal(refusal) { return :refusal(refusal.message) }
+  var outcome = Outcome.done, text = "{report.summary(file.text(), source.extent())}\n"
+  for finding in source.check(given) {
+    text.add("  {report.verdict_line(source.extent(), finding)}\n")
+    outcome = outcome.worse(match finding.verdict {
       :passed => :done
       :undecided => :too_short
       :failed(_) => :failed
     })
   }
 
-  io.with_stdout(add => add(text))
-  outcome
+  :answer(outcome, text)
 }
 
-fn load(file: cli.FileOrDash, fill: Fill?, longest: Minutes) -> Hood {
-  hood = read_hood(file.path(), fill, longest) catch failure {
+fn Checked.print(self) -> Outcome {
+  match self {
+    :refusal(message) => refuse(message)
+    :answer(outcome, text) => {
+      io.with_stdout(add => add(text))
+      outcome
+    }
+  }
+}
+
+fn load_index(file: cli.FileOrDash, fill: Fill?, longest: Minutes) -> Hood {
+  load(file, fill, longest).indexed(longest)
+}
+
+// Of a saved index, it keeps only the lengths up to `longest`.
+fn load(file: cli.FileOrDash, fill: Fill?, longest: Minutes) -> Source {
+  source = read_source(file.path(), fill, longest) catch failure {
     fail Refusal {
       message: match failure {
         logs.Error(e) => "{file.text()}: {e}"
@@ -163,30 +206,30 @@ fn load(file: cli.FileOrDash, fill: Fill?, longest: Minutes) -> Hood {
   }
 
   // A saved index can't be filled again, so its answers wouldn't be the ones that were asked for.
-  if hood.extent.filled is some(filled) and fill is some(method) and method != filled.method {
+  if source.extent().filled is some(filled) and fill is some(method) and method != filled.method {
     fail Refusal {
       message: "{file.text()}: this index's gaps were already filled as {filled.method.name}",
     }
   }
 
-  hood
+  source
 }
 
-fn read_hood(path: Path?, fill: Fill?, longest: Minutes) -> Hood {
+fn read_source(path: Path?, fill: Fill?, longest: Minutes) -> Source {
   file = io.open(path else return read_stream(io.stdin(), fill, longest))
   stat = file.stat()
-  if log_files.is_large(stat) and not is_index(file) {
-    return Hood.of(log_files.read_large(file, stat.size, fill), longest)
+  if stat.kind is :file and stat.size > log_files.large_bytes and not is_index(file) {
+    return :log(log_files.read_large(file, stat.size, fill))
   }
 
   read_stream(file.into_reader(), fill, longest)
 }
 
-fn read_stream(take input: io.Reader, fill: Fill?, longest: Minutes) -> Hood {
+fn read_stream(take input: io.Reader, fill: Fill?, longest: Minutes) -> Source {
   _ = input.fill(index_file.magic.size)
-  if input.buffered().starts_with(index_file.magic) { return read_index(input, longest) }
+  if input.buffered().starts_with(index_file.magic) { return :saved(read_index(input, longest)) }
 
-  Hood.of(log_files.read_stream(input, fill), longest)
+  :log(log_files.read_stream(input, fill))
 }
 
 fn read_index(take input: io.Reader, longest: Minutes) -> Hood {

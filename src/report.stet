@@ -1,9 +1,9 @@
 // The wording of the answers.
 import printf
 import unicode
-import ./hoods { Extent, Hood }
+import ./hoods { Extent }
 import ./index { Index }
-import ./limits { Limit, Verdict }
+import ./limits { Finding }
 import ./minutes { Minutes, length_text }
 
 // Returns a line that says what time a hood's answers cover, and how much of it was filled in.
@@ -48,19 +48,20 @@ pub fn every_length<E>(index: Index, add: fn([u8]) fails E) {
 }
 
 // Returns a line that gives a verdict and the reason for it.
-pub fn verdict_line(hood: Hood, limit: Limit, verdict: Verdict) -> Text {
-  most = length_text(hood.index.most(min(limit.window, hood.index.minutes)))
-  worst = if limit.window <= hood.index.minutes {
+pub fn verdict_line(extent: Extent, finding: Finding) -> Text {
+  limit = finding.limit
+  most = length_text(finding.most)
+  worst = if limit.window <= extent.minutes {
     "the worst {length_text(limit.window)} has {most} open"
   } else {
-    "the log covers only {length_text(hood.index.minutes)}, with {most} open"
+    "the log covers only {length_text(extent.minutes)}, with {most} open"
   }
 
-  match verdict {
+  match finding.verdict {
     :passed => "pass {limit}: {worst}"
     :undecided => "undecided {limit}: {worst}"
     :failed(shortest) => {
-      when = hood.failure_time(shortest, limit.allowed).map(time => ", first at {time}") else ""
+      when = finding.first_at.map(minute => ", first at {extent.start.plus(minute)}") else ""
       "FAIL {limit}: {worst}; the shortest failing length is {length_text(shortest)}{when}"
     }
   }

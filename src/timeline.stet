@@ -82,30 +82,15 @@ pub fn Timeline.last_state(self) -> State {
   @spans[@spans.size - 1].state()
 }
 
-// Returns the start of the first window of this length that begins with an open run and has more
-// than `allowed` open minutes. Only its part inside the timeline counts.
-pub fn Timeline.first_excess(self, length: Minutes, allowed: Minutes) -> Minutes? {
-  require length > 0
-
-  var start = 0, previous = State.closed
-  var next: Size = 0, reached = 0, in_reached_spans = 0
+// Counts the open minutes from `start` up to `end`.
+pub fn Timeline.open_between(self, start: Minutes, end: Minutes) -> Int {
+  var count = 0, at = 0
   for span in @spans {
-    if span.state() is :open and previous is :closed {
-      end = start + length
-      while next < @spans.size and reached < end {
-        reached += @spans[next].minutes()
-        in_reached_spans += @spans[next].minutes_in(:open)
-        next += 1
-      }
-
-      overhang = min(max(reached - end, 0), @spans[next - 1].minutes_in(:open))
-      if in_reached_spans - overhang > allowed { return start }
-    }
-
-    in_reached_spans -= span.minutes_in(:open)
-    start += span.minutes()
-    previous = span.state()
+    if at >= end { break }
+    next = at + span.minutes()
+    if next > start and span.state() is :open { count += min(next, end) - max(at, start) }
+    at = next
   }
 
-  none
+  count
 }

@@ -1,15 +1,13 @@
 import ./model { Run, StretchLength, Stretches, each_minute, runs_of }
 
-test "the first excess matches trying every run" (
+test "the open minutes between two others" (
   stretches: Stretches,
+  start: u8,
   length: StretchLength,
-  allowed: StretchLength,
 ) {
   log = each_minute(stretches)
-  starts = List.filled_by(log.size, i => i).filter(i => log[i] and (i == 0 or not log[i - 1]))
-  expected =
-    starts.first_where(i => log[i..].first_items(length).count(is_open => is_open) >= allowed)
-  expect model.timeline_of(log).first_excess(length, allowed - 1) == expected.map(i => i)
+  expected = log[min(Int(start), log.size)..].first_items(length).count(is_open => is_open)
+  expect model.timeline_of(log).open_between(Int(start), Int(start) + length) == expected
 }
 
 test "a run that's too long for one span is still one run" {
@@ -20,6 +18,4 @@ test "a run that's too long for one span is still one run" {
   hood.extend_to(2 * length, :open)
   expect runs_of(hood, :closed) == [Run { start: 0, end: length }]
   expect runs_of(hood, :open) == [Run { start: length, end: 2 * length }]
-  expect hood.first_excess(length, length - 1) == length
-  expect hood.first_excess(length + 1, length) is none
 }
