@@ -10,6 +10,7 @@ import ./log_files
 import ./logs { Fill }
 import ./minutes { Minutes, Window, longest_log }
 import ./report
+import ./rows
 
 // Finds the most and fewest minutes that a fume hood was open in any window of a given length.
 // Each line of a log is TIME,STATE for one minute, or START,END,STATE for a range of them, as in
@@ -58,6 +59,9 @@ fn Outcome.worse(self, other: Outcome) -> Outcome {
 type Refusal { message: Text }
 
 const usual_lengths: List<Minutes> = [60, 24 * 60, 7 * 24 * 60]
+
+// A table is printed this many rows at a time. Printing is the slow part, so more cores do no good.
+const piece_rows = 1 << 13
 
 fn main() -> u8 {
   options = cli.read<Options>("busiest") catch e { return cli.report(e) }
@@ -119,7 +123,16 @@ fn query(file: cli.FileOrDash, windows: [Window], fill: Fill?) -> Outcome {
 fn print_table(file: cli.FileOrDash, fill: Fill?) -> Outcome {
   hood = load_index(file, fill, longest_log)
   if hood.extent.filled is not none { warn(report.summary(file.text(), hood.extent)) }
-  io.with_stdout(add => report.every_length(hood.index, add))
+  longest = hood.index.minutes
+  io.with_stdout(add => {
+    add(rows.heading)
+    var piece = rows.Piece.new()
+    for shortest in 0..longest by piece_rows {
+      piece.write(hood.index, shortest, min(shortest + piece_rows, longest))
+      add(piece.text())
+    }
+  })
+
   :done
 }
 

@@ -33,20 +33,6 @@ pub fn extremes(index: Index, lengths: [Minutes]) -> Text {
   unicode.format_table(rows, [:left, :right, :right, :right])
 }
 
-// Passes on the extremes for every length as CSV, a piece at a time.
-pub fn every_length<E>(index: Index, add: fn([u8]) fails E) {
-  var piece = "minutes,most_open,fewest_open\n"
-  for length in 1..=index.minutes {
-    piece.add("{length},{index.most(length)},{index.fewest(length)}\n")
-    if piece.size >= 1 << 16 {
-      add(piece)
-      piece.clear()
-    }
-  }
-
-  add(piece)
-}
-
 // Returns a line that gives a verdict and the reason for it.
 pub fn verdict_line(extent: Extent, finding: Finding) -> Text {
   limit = finding.limit
