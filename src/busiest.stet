@@ -14,36 +14,38 @@ import ./minutes { Minutes }
 import ./staircase
 import ./surplus { Contender, Level, block_minutes, fan_out, row_blocks }
 import ./tiles { Tiles }
-import ./timeline { State, Timeline }
+import ./timeline { Timeline }
 
 const row_words = row_blocks * block_minutes / 64
 
 // The cores take this many of the finest rows at a time.
 const parallel_rows = 16
 
-data Search { covered: Coverage, levels: List<Level> }
+data Search { covered: read Coverage, levels: List<Level> }
 
-// Returns a string of bits, in which bit i is set if a window of i + 1 minutes can hold more than
-// one of i minutes can, for windows up to `longest`. The last word is padded with zeros.
-pub fn rises(hood: Timeline, state: State, longest: Minutes) -> List<u64> {
-  rises_in_parts(hood, state, longest, parallel_rows)
+// Returns a string of bits for the open minutes and one for the closed. Bit i is set if a window of
+// i + 1 minutes can hold more of them than one of i minutes can, for windows up to `longest`. The
+// last word is padded with zeros.
+pub fn rises(
+  hood: Timeline,
+  longest: Minutes,
+  part_rows: Int = parallel_rows,
+) -> (List<u64>, List<u64>) {
+  require longest <= hood.minutes, part_rows > 0
+
+  var covered = Coverage.new(hood)
+  open = covered_rises(covered, Cycle.guess(hood.spans, :open), longest, part_rows)
+  covered.invert()
+  (open, covered_rises(covered, Cycle.guess(hood.spans, :closed), longest, part_rows))
 }
 
-fn rises_in_parts(hood: Timeline, state: State, longest: Minutes, part_rows: Int) -> List<u64> {
-  require longest <= hood.minutes
-
-  covered = Coverage.new(hood, state)
-  search = Search { levels: surplus.levels(covered, Cycle.guess(hood.spans, state)), covered }
+fn covered_rises(covered: Coverage, cycle: Cycle?, longest: Minutes, part_rows: Int) -> List<u64> {
+  search = Search { covered, levels: surplus.levels(covered, cycle) }
   top = search.levels.size - 1
   var words = List.filled(longest.ceil_div(64), u64(0))
   words.parallel_chunks(part_rows * row_words, (first_word, edit part) => {
     var room = Tiles.new()
-    all = List.filled_by(search.levels[top].blocks, block => Contender {
-      block: u32(block),
-      wins: 0,
-    })
-
-    search.fill(edit part, 64 * first_word, top, all, edit room)
+    search.fill(edit part, 64 * first_word, top, search.levels[top].all_starts(), edit room)
   })
 
   staircase.clear_padding(edit words, longest)
@@ -60,8 +62,11 @@ fn Search.fill(
   edit room: Tiles,
 ) {
   level = @levels[height]
-  level.narrow(edit contenders, shortest / level.block_size / row_blocks * row_blocks)
-  if height == 0 { return room.fill(edit words, @covered, shortest, contenders) }
+  offset = shortest / level.block_size / row_blocks * row_blocks
+  bar = level.narrow(edit contenders, offset) else return
+  if height == 0 {
+    return room.fill(edit words, @covered, shortest, level, bar, contenders)
+  }
 
   // Each share of this row's blocks is a whole row of the level below.
   share_blocks = row_blocks / fan_out
@@ -72,23 +77,8 @@ fn Search.fill(
     share = length / share_lengths
     end = min(((share + 1) * share_lengths - shortest) / 64, words.size)
     in_share = ((u32(1) << share_blocks) - 1) << (share % fan_out * share_blocks)
-    @fill(edit words[done..end], length, height - 1, split(contenders, in_share), edit room)
+    finer = @levels[height - 1].starts_within(contenders, in_share)
+    @fill(edit words[done..end], length, height - 1, finer, edit room)
     done = end
   }
-}
-
-// Returns the finer blocks that make up the contenders which may win in some blocks of lengths.
-fn split(contenders: [Contender], wanted: u32) -> List<Contender> {
-  var finer = List.filled(fan_out * contenders.size, Contender { block: 0, wins: 0 })
-  var size: Size = 0
-  for contender in contenders {
-    for k, edit part in finer[size..size + fan_out] {
-      part.block = fan_out * contender.block + u32(k)
-    }
-
-    size += fan_out * Int(contender.wins & wanted != 0)
-  }
-
-  finer.truncate(size)
-  finer
 }

@@ -30,12 +30,9 @@ fn expect_matches_plain(log: [Bool]) { expect_timeline_matches_plain(timeline_of
 
 // A short log is all in one of the usual parts, so it's tried in smaller ones too.
 fn expect_timeline_matches_plain(hood: Timeline) {
-  for state in State.all {
-    expected = plain_rises(runs_of(hood, state), hood.minutes)
-    for rows in [1, 3, parallel_rows] {
-      expect rises_in_parts(hood, state, hood.minutes, rows) == expected
-    }
-  }
+  open = plain_rises(runs_of(hood, :open), hood.minutes)
+  closed = plain_rises(runs_of(hood, :closed), hood.minutes)
+  for rows in [1, 3, parallel_rows] { expect rises(hood, hood.minutes, rows) == (open, closed) }
 }
 
 fn random_log(seed: Int, minutes: Size, longest_open: Int, longest_closed: Int) -> List<Bool> {
@@ -52,7 +49,7 @@ fn random_log(seed: Int, minutes: Size, longest_open: Int, longest_closed: Int) 
 
 test "a pruned search matches a sliding window" {
   log = random_log(each(0..4), 700, each(3, 90), each(3, 90))
-  words = rises(timeline_of(log), :open, log.size)
+  words = rises(timeline_of(log), log.size).0
   var most = 0
   for i in 0..log.size {
     most += Int((words[i / 64] >> (i % 64)) & 1)
@@ -94,10 +91,10 @@ test "a start that catches up by a whole block" {
 fn changing_log(seed: Int, minutes: Minutes, longest_runs: [Int]) -> Timeline {
   var rng = random.new(seed), hood = Timeline.new()
   while hood.minutes < minutes {
-    longest = State.all.map(_ => longest_runs[rng.below(longest_runs.size)])
+    longest = timeline.State.all.map(_ => longest_runs[rng.below(longest_runs.size)])
     for i in rng.below(2)..rng.below(40) {
       end = min(hood.minutes + 1 + rng.below(longest[i % 2]), minutes)
-      if end > hood.minutes { hood.extend_to(end, State.all[i % 2]) }
+      if end > hood.minutes { hood.extend_to(end, timeline.State.all[i % 2]) }
     }
   }
 
@@ -128,7 +125,7 @@ test "generated timers match the plain version" (seed: u16) {
     odd = [usual - 1, usual + 1, usual + cycle.sum(), 1 + rng.below(longest)][rng.below(4)]
     hood.extend_to(
       hood.minutes + (if rng.below(spans) < 3 { odd } else { usual }),
-      State.all[i % 2],
+      timeline.State.all[i % 2],
     )
   }
 

@@ -5,7 +5,7 @@
 // section of the log supplies the rest.
 import parallel
 import ./minutes { Minutes }
-import ./timeline { Span, State, Timeline }
+import ./timeline { Span, Timeline }
 
 pub const lane_minutes = 16
 
@@ -19,37 +19,62 @@ pub type Coverage {
   pub readonly minutes: Minutes,
   pub readonly bits: List<u8>,  // The lowest bit of each byte comes first.
   pub readonly low_counts: List<u16>,
-  sections: List<Section>,
+  section_counts: List<Minutes>,
 }
 
 // `span` is the first that ends in or after the section. It starts at `span_start`, which counts
 // from the section's start.
 data Section { covered_before: Minutes, span: Size, span_start: Int }
 
-pub fn Coverage.new(hood: Timeline, state: State) -> Coverage {
+// Covers the open minutes.
+pub fn Coverage.new(hood: Timeline) -> Coverage {
   size = (hood.minutes + margin).round_up(64)
-  sections = find_sections(hood.spans, state, size.ceil_div(section_minutes))
+  sections = find_sections(hood.spans, size.ceil_div(section_minutes))
   var bits = List.filled(size / 8, u8(0)), low_counts = List.filled(size / lane_minutes, u16(0))
   parallel.each_index(sections.size, i => {
     edit own_bits = bits.chunk_up_to(i, section_minutes / 8)
     edit own_counts = low_counts.chunk_up_to(i, section_minutes / lane_minutes)
-    set_bits(edit own_bits, hood.spans[sections[i].span..], sections[i].span_start, state)
+    set_bits(edit own_bits, hood.spans[sections[i].span..], sections[i].span_start)
     count_bits(edit own_counts, own_bits, u16.wrap(sections[i].covered_before))
   })
 
-  Coverage { minutes: hood.minutes, bits, low_counts, sections }
+  section_counts = sections.map(section => section.covered_before)
+  Coverage { minutes: hood.minutes, bits, low_counts, section_counts }
 }
 
-fn find_sections(spans: [Span], state: State, count: Size) -> List<Section> {
+// Covers the rest of the log's minutes instead.
+pub fn Coverage.invert(edit self) {
+  minutes = @minutes
+  edit bits = @bits[..]
+  edit low_counts = @low_counts[..]
+  parallel.each_index(@section_counts.size, i => {
+    edit own_bits = bits.chunk_up_to(i, section_minutes / 8)
+    edit own_counts = low_counts.chunk_up_to(i, section_minutes / lane_minutes)
+    invert_section(edit own_bits, edit own_counts, min(i * section_minutes, minutes), minutes)
+  })
+
+  for i, edit count in @section_counts { count = min(i * section_minutes, minutes) - count }
+}
+
+simd fn invert_section(edit bits: [u8], edit low_counts: [u16], start: Minutes, end: Minutes) {
+  inside = min(end - start, section_minutes)
+  for edit byte in bits[..inside / 8] { byte = ~byte }
+  if inside % 8 > 0 { bits[inside / 8] ^= (u8(1) << (inside % 8)) - 1 }
+  for lane, edit count in low_counts {
+    count = u16.wrap(start) +% min(u16.wrap(lane) *% lane_minutes, u16(inside)) -% count
+  }
+}
+
+fn find_sections(spans: [Span], count: Size) -> List<Section> {
   var next: Size = 0, span_start = 0, covered = 0
   List.filled_by(count, _ => {
     while next < spans.size and span_start + spans[next].minutes() <= 0 {
       span_start += spans[next].minutes()
-      covered += spans[next].minutes_in(state)
+      covered += spans[next].open_minutes()
       next += 1
     }
 
-    begun = if next < spans.size { min(-span_start, spans[next].minutes_in(state)) } else { 0 }
+    begun = if next < spans.size { min(-span_start, spans[next].open_minutes()) } else { 0 }
     section = Section { covered_before: covered + begun, span: next, span_start }
     span_start -= section_minutes
     section
@@ -57,13 +82,13 @@ fn find_sections(spans: [Span], state: State, count: Size) -> List<Section> {
 }
 
 // Each change of state flips the rest of its word, and a word's last bit then flips the next word.
-simd fn set_bits(edit bits: [u8], spans: [Span], first_start: Int, state: State) {
+simd fn set_bits(edit bits: [u8], spans: [Span], first_start: Int) {
   require bits.size <= section_minutes / 8
 
   var flips = [u64(0); section_minutes / 64], start = first_start, before = u64(0)
   for span in spans {
     if start >= section_minutes { break }
-    during = if span.state() == state { u64.max_value() } else { 0 }
+    during = if span.state() is :open { u64.max_value() } else { 0 }
     at = max(start, 0)
     flips[at / 64] ^= (before ^ during) <<% (at % 64)
     before = during
@@ -93,7 +118,7 @@ simd fn count_bits(edit low_counts: [u16], bits: [u8], first: u16) {
 pub inline fn Coverage.before(self, minute: Size) -> Int {
   at = min(minute, @minutes)
   lane = at / lane_minutes
-  before_section = @sections[at / section_minutes].covered_before
+  before_section = @section_counts[at / section_minutes]
   in_lane = u32(@bits.load_le16(2 * lane)) & ((u32(1) << (at % lane_minutes)) - 1)
   before_section + Int(@low_counts[lane] -% u16.wrap(before_section)) + in_lane.count_ones()
 }
@@ -106,8 +131,5 @@ pub inline fn Coverage.bits_from(self, minute: Size) -> u64 {
   (@word(minute / 64) >> (minute % 64)) | (@word(minute / 64 + 1) <<% 1 <<% (63 - minute % 64))
 }
 
-// Returns those of a word's bits at which a run starts.
-pub inline fn Coverage.starts_in(self, word: Size) -> u64 {
-  earlier = if word > 0 { @word(word - 1) >> 63 } else { 0 }
-  @word(word) & ~((@word(word) <<% 1) | earlier)
-}
+// Returns those of a word's bits at which a run starts, given the word before.
+pub inline fn starts(word: u64, earlier: u64) -> u64 { word & ~((word <<% 1) | (earlier >> 63)) }

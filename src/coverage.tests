@@ -1,7 +1,7 @@
 import ./model { Stretches, each_minute, timeline_of }
 
 fn expect_counts(log: [Bool]) {
-  coverage = Coverage.new(timeline_of(log), :open)
+  coverage = Coverage.new(timeline_of(log))
   var count = 0
   for minute in 0..log.size + 200 {
     expect coverage.before(minute) == count
@@ -22,7 +22,8 @@ test "counts across sections, whose low bits wrap" {
   var hood = Timeline.new()
   hood.extend_to(start, :open)
   hood.extend_to(start + 65_536, :closed)
-  coverage = Coverage.new(hood, :closed)
+  var coverage = Coverage.new(hood)
+  coverage.invert()
   for minute in 0..110_000 {
     expect coverage.before(minute) == (minute - start).clamp(0, 65_536)
   }

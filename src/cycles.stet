@@ -35,7 +35,7 @@ pub fn Cycle.guess(spans: [Span], state: State) -> Cycle? {
     if sample[first + best..].starts_with(turn) {
       return Cycle {
         minutes: turn.sum(span => span.minutes()),
-        covered: turn.sum(span => span.minutes_in(state)),
+        covered: turn.sum(span => if span.state() == state { span.minutes() } else { 0 }),
       }
     }
   }

@@ -5,7 +5,7 @@ test "a timer's cycle is found, and is followed except near a break in it" {
   cycle = Cycle.guess(hood.spans, :open) else panic("it has a cycle")
   expect cycle == Cycle { minutes: 30, covered: 5 }
 
-  log = Coverage.new(hood, :open)
+  log = Coverage.new(hood)
   for word in 0..22 {
     expect cycle.is_followed(log, word, 1) == (word is 1..=9 | 11..=19)
   }

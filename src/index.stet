@@ -12,11 +12,8 @@ pub data Index { minutes: Minutes, most_open: Staircase, most_closed: Staircase 
 // Leaves out any lengths above `longest`.
 pub fn Index.of(hood: Timeline, longest: Minutes = longest_log) -> Index {
   minutes = min(hood.minutes, longest)
-  Index {
-    minutes,
-    most_open: Staircase.new(busiest.rises(hood, :open, minutes)),
-    most_closed: Staircase.new(busiest.rises(hood, :closed, minutes)),
-  }
+  (open, closed) = busiest.rises(hood, minutes)
+  Index { minutes, most_open: Staircase.new(open), most_closed: Staircase.new(closed) }
 }
 
 pub fn Index.most(self, length: Minutes) -> Int {

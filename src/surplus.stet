@@ -13,189 +13,250 @@ import ./cycles { Cycle }
 pub const block_minutes = 128
 pub const fan_out = 4
 
-// A start is bounded at this many blocks of lengths at once.
+// A block of starts is bounded at this many blocks of lengths at once.
 pub const row_blocks = 32
 
-// The average is rounded to this fraction of a minute, so a block's surplus fits in an i16.
+// The average is rounded to a whole number of ticks a minute.
 const ticks_per_minute = 128
+type Average = Int where 0 <= it <= ticks_per_minute
 
 // The blocks of level 0 are worked out this many at a time.
 const group_blocks = 4
+const block_words = block_minutes / 64
 const block_lanes = block_minutes / lane_minutes
 const group_lanes = group_blocks * block_lanes
 
 // A core takes this many blocks at a time.
 const part_blocks = 1024
 
-// The surplus is in ticks, which are rounded down by `shift` bits so that any rise fits in an i32.
-data Scale { average: i16, shift: Int } where 0 <= average <= ticks_per_minute and 0 <= shift < 32
+// A surplus is rounded down to a unit that's this fraction of a block, and only its low 16 bits are
+// kept. That's enough to compare the rises of a row's contenders. Each was within 5 blocks of the
+// best in the level above, so none differ by over 90 of their own level's, or 23,040 units.
+const units_per_block = 256
+const ticks_per_unit = block_minutes * ticks_per_minute / units_per_block  // at level 0
 
-// Each block's highest and lowest surplus. They go on for over a row past the end of the log.
+// The lists go on for over a row past the end of the log.
 pub type Level {
   pub readonly block_size: Size,
-  pub readonly blocks: Size,  // how many hold a minute of the log
-  highs: List<i32>,
-  lows: List<i32>,
-
-  // If the log has a cycle, the highs of just the finest blocks that don't follow it.
-  irregular_highs: List<i32>,
+  blocks: Size,  // how many hold a minute of the log
+  average: Average,
+  highs: List<i16>,
+  lows: List<i16>,
+  traits: List<u8>,
 }
 
-// This is below any surplus, and is the irregular high of a block that follows the cycle.
-const regular: i32 = -(1 << 30)
+// A block's traits: a run starts in it, and it doesn't follow the log's cycle, or there's none.
+const has_start: u8 = 1
+const is_irregular: u8 = 2
 
 // A block of starts. Bit k of `wins` is set if one may be the best in block k of a row of lengths.
-pub data Contender { block: u32, wins: u32 }
+pub data Contender { block: u32, wins: u32 = 0 }
 
 // Returns the levels from 0 up to one whose row holds every length.
 pub fn levels(covered: Coverage, cycle: Cycle?) -> List<Level> {
-  // The top level's blocks and their margin end within a few times the log's length.
-  ticks = (covered.minutes + coverage.margin) * (2 * fan_out) * ticks_per_minute
-  average = (covered.before(covered.minutes) * ticks_per_minute + covered.minutes / 2)
+  average: Average = (covered.before(covered.minutes) * ticks_per_minute + covered.minutes / 2)
     / max(covered.minutes, 1)
-  scale = Scale { average: i16(average), shift: max(u64(ticks).bit_width() - 30, 0) }
-
-  var all = [Level.finest(covered, scale, cycle)].list()
-  while all[all.size - 1].blocks > row_blocks {
-    all.push(all[all.size - 1].coarser(covered, scale))
-  }
+  var all = List<Level>()
+  all.push(Level.finest(covered, average, cycle))
+  while all[all.size - 1].blocks > row_blocks { all.push(all[all.size - 1].coarser(covered)) }
 
   all
 }
 
-inline fn Scale.ticks_at(self, covered: Coverage, minute: Size) -> Int {
-  covered.before(minute) * ticks_per_minute - minute * @average
-}
-
-fn Level.finest(covered: Coverage, scale: Scale, cycle: Cycle?) -> Level {
+fn Level.finest(covered: Coverage, average: Average, cycle: Cycle?) -> Level {
   blocks = covered.minutes.ceil_div(block_minutes)
   size = (blocks + row_blocks + 1).round_up(group_blocks)
-  var highs = List.filled(size, i32(0)), lows = List.filled(size, i32(0))
+  var highs = List.filled(size, i16(0)), lows = List.filled(size, i16(0))
+  var traits = List.filled(size, u8(0))
   parallel.each_index(size.ceil_div(part_blocks), part => {
     edit own_highs = highs.chunk_up_to(part, part_blocks)
     edit own_lows = lows.chunk_up_to(part, part_blocks)
-    find_extremes(edit own_highs, edit own_lows, part * part_blocks, covered, scale)
+    edit own_traits = traits.chunk_up_to(part, part_blocks)
+    find_extremes(edit own_highs, edit own_lows, part * part_blocks, covered, average)
+    find_traits(edit own_traits, part * part_blocks, covered, cycle)
   })
 
-  var irregular_highs = List<i32>()
-  if cycle is some(known) {
-    irregular_highs = highs
-    irregular_highs.parallel_chunks(part_blocks, (first_block, edit part) => {
-      mark_regular(edit part, first_block, covered, known)
-    })
-  }
-
-  Level { block_size: block_minutes, blocks, highs, lows, irregular_highs }
+  Level { block_size: block_minutes, blocks, average, highs, lows, traits }
 }
 
-simd fn mark_regular(edit highs: [i32], first_block: Size, covered: Coverage, cycle: Cycle) {
-  words = block_minutes / 64
-  for i, edit high in highs {
-    if cycle.is_followed(covered, (first_block + i) * words, words) { high = regular }
+simd fn find_traits(edit traits: [u8], first_block: Size, covered: Coverage, cycle: Cycle?) {
+  bits = covered.bits[8 * block_words * first_block..][..8 * block_words * traits.size]
+  var earlier = if first_block > 0 { covered.word(block_words * first_block - 1) } else { 0 }
+  for i, edit own in traits {
+    var starts = u64(0)
+    for k in 0..block_words {
+      word = bits.load_le64(8 * (block_words * i + k))
+      starts |= coverage.starts(word, earlier)
+      earlier = word
+    }
+
+    first_word = (first_block + i) * block_words
+    is_regular = cycle is some(known) and known.is_followed(covered, first_word, block_words)
+    own = (has_start * u8(Int(starts != 0))) | (if is_regular { 0 } else { is_irregular })
   }
 }
 
 simd fn find_extremes(
-  edit highs: [i32],
-  edit lows: [i32],
+  edit highs: [i16],
+  edit lows: [i16],
   first_block: Size,
   covered: Coverage,
-  scale: Scale,
+  average: Average,
 ) {
   require lows.size == highs.size
 
-  var lane_highs = [i16(0); group_lanes], lane_lows = [i16(0); group_lanes]
+  (rise, fall) = (i16(ticks_per_minute - average), i16(-average))
   for group in 0..highs.size / group_blocks {
     first_lane = (first_block + group * group_blocks) * block_lanes
     bytes = covered.bits[2 * first_lane..2 * (first_lane + group_lanes)]
     counts = covered.low_counts[first_lane..first_lane + group_lanes]
 
-    // Each lane follows the surplus through its minutes, from 0 at the start of its block.
-    var bits = [u16(0); group_lanes], now = [i16(0); group_lanes]
+    // Each lane follows the surplus through its minutes, in ticks from the start of its block.
+    var bits = [u16(0); group_lanes]
+    var own_counts = [u16(0); group_lanes]
+    var now = [i16(0); group_lanes]
     for k in 0..group_lanes { bits[k] = bytes.load_le16(2 * k) }
+    for k in 0..group_lanes { own_counts[k] = counts[k] }
     for k in 0..group_lanes {
-      count = i16.wrap(counts[k] -% counts[k / block_lanes * block_lanes])
-      now[k] = count *% ticks_per_minute -% i16(k % block_lanes * lane_minutes) *% scale.average
+      count = i16.wrap(own_counts[k] -% own_counts[k / block_lanes * block_lanes])
+      now[k] = count *% ticks_per_minute +% i16(k % block_lanes * lane_minutes) *% fall
     }
 
     var high = now, low = now
     for minute in 0..lane_minutes - 1 {
       for k in 0..group_lanes {
-        now[k] +%= (if (bits[k] >> minute) & 1 != 0 { i16(ticks_per_minute) } else { 0 })
-          -% scale.average
+        now[k] +%= if bits[k] & (u16(1) << minute) != 0 { rise } else { fall }
         high[k] = max(high[k], now[k])
         low[k] = min(low[k], now[k])
       }
     }
 
-    (lane_highs, lane_lows) = (high, low)
+    for round in 0..3 {
+      var higher = high, lower = low
+      for k in 0..group_lanes { higher[k] = max(high[k], high[k ^ (1 << round)]) }
+      for k in 0..group_lanes { lower[k] = min(low[k], low[k ^ (1 << round)]) }
+      (high, low) = (higher, lower)
+    }
+
+    // The low 16 bits of a count are enough for those of a surplus.
     for i in 0..group_blocks {
-      var highest = i16(0), lowest = i16(0)
-      for k in 0..block_lanes { highest = max(highest, lane_highs[i * block_lanes + k]) }
-      for k in 0..block_lanes { lowest = min(lowest, lane_lows[i * block_lanes + k]) }
-      block = group * group_blocks + i
-      at_start = scale.ticks_at(covered, (first_block + block) * block_minutes)
-      highs[block] = i32((at_start + highest) >> scale.shift)
-      lows[block] = i32((at_start + lowest) >> scale.shift)
+      lane = i * block_lanes
+      first = Int(counts[lane]) * ticks_per_minute - (first_lane + lane) * lane_minutes * average
+      highs[group * group_blocks + i] = i16.wrap((first + high[lane]).floor_div(ticks_per_unit))
+      lows[group * group_blocks + i] = i16.wrap((first + low[lane]).floor_div(ticks_per_unit))
     }
   }
 }
 
-fn Level.coarser(self, covered: Coverage, scale: Scale) -> Level {
+simd fn Level.coarser(self, covered: Coverage) -> Level {
+  average = @average
   block_size = fan_out * @block_size
   blocks = @blocks.ceil_div(fan_out)
-  var highs = List.filled(blocks + row_blocks + 1, i32.min_value())
-  var lows = List.filled(blocks + row_blocks + 1, i32.max_value())
+  size = blocks + row_blocks + 1
+  var highs = List.filled(size, i16(0)), lows = List.filled(size, i16(0))
+  var traits = List.filled(size, is_irregular)
   for block in 0..blocks {
-    for high in @highs.chunk(block, fan_out) { highs[block] = max(highs[block], high) }
-    for low in @lows.chunk(block, fan_out) { lows[block] = min(lows[block], low) }
+    first = surplus_at(covered, average, block * block_size, @block_size)
+    var highest = i16(0), lowest = i16(0), joined = u8(0)
+    for high in @highs.chunk(block, fan_out) { highest = max(highest, high -% i16.wrap(first)) }
+    for low in @lows.chunk(block, fan_out) { lowest = min(lowest, low -% i16.wrap(first)) }
+    for own in @traits.chunk(block, fan_out) { joined |= own }
+    highs[block] = i16.wrap((first + highest).floor_div(fan_out))
+    lows[block] = i16.wrap((first + lowest).floor_div(fan_out))
+    traits[block] = joined
   }
 
   // Past the end of the log, the surplus only falls.
-  for block in blocks..highs.size {
-    highs[block] = i32(scale.ticks_at(covered, block * block_size) >> scale.shift)
-    lows[block] = i32(scale.ticks_at(covered, (block + 1) * block_size - 1) >> scale.shift)
+  for block in blocks..size {
+    highs[block] = i16.wrap(surplus_at(covered, average, block * block_size, block_size))
+    lows[block] = i16.wrap(surplus_at(covered, average, (block + 1) * block_size - 1, block_size))
   }
 
-  var irregular_highs = List<i32>()
-  if not @irregular_highs.is_empty() {
-    irregular_highs = highs
-    for block in 0..blocks {
-      irregular_highs[block] = @irregular_highs.chunk(block, fan_out).max() else regular
+  Level { block_size, blocks, average, highs, lows, traits }
+}
+
+// Returns a minute's surplus, in the units for blocks of this size.
+inline fn surplus_at(covered: Coverage, average: Average, minute: Size, block_size: Size) -> Int {
+  ticks = covered.before(minute) * ticks_per_minute - minute * average
+  ticks >> (block_size / (units_per_block / ticks_per_minute)).trailing_zeros()
+}
+
+// Returns every block that has a start.
+pub fn Level.all_starts(self) -> List<Contender> {
+  all = List.filled_by(@blocks, block => Contender { block: u32(block) })
+  all.filter(contender => @traits[contender.block] & has_start != 0)
+}
+
+// Returns the blocks with a start, within the next level's contenders that have one of these wins.
+pub fn Level.starts_within(self, coarser: [Contender], wanted: u32) -> List<Contender> {
+  var finer = List.filled(fan_out * coarser.size, Contender { block: 0 }), size: Size = 0
+  for contender in coarser {
+    if contender.wins & wanted == 0 { continue }
+    for k, own in @traits.chunk(contender.block, fan_out) {
+      finer[size].block = fan_out * contender.block + u32(k)
+      size += Int(own & has_start != 0)
     }
   }
 
-  Level { block_size, blocks, highs, lows, irregular_highs }
+  finer.truncate(size)
+  finer
 }
+
+// What it takes to be the best in each block of the row of lengths that begins `offset` blocks
+// long. Rises count from `zero`.
+pub type Bar { offset: Size, zero: i16, floors: [i16; row_blocks] }
 
 // Keeps the contenders that may be the best somewhere in the row of lengths that begins `offset`
 // blocks long, and says where. One whose windows all hang off the end of the log is dropped.
-pub simd fn Level.narrow(self, edit contenders: List<Contender>, offset: Size) {
-  contenders.truncate(contenders.partition_point(each => each.block + offset < @blocks))
+pub simd fn Level.narrow(self, edit contenders: List<Contender>, offset: Size) -> Bar? {
+  while contenders.last() is some(last) and last.block + offset >= @blocks { contenders.pop() }
+  first = (try contenders.first()).block
+  zero = @lows[first + offset] -% @lows[first]
 
   // A window from block b with a length in block k ends in block b + k or the next. Some window of
-  // each such length rises by more than floors[k] - 1.
-  var floors = [i32.min_value(); row_blocks]
+  // each such length rises by more than floors[k] - 1, counting from `zero`.
+  var floors = [i16.min_value(); row_blocks]
   for contender in contenders {
-    from = @lows[contender.block]
-    ends = @lows[contender.block + offset..][..row_blocks + 1]
+    from = @lows[contender.block] +% zero
+    ends = @lows[contender.block + offset..contender.block + offset + row_blocks + 1]
     for k in 0..row_blocks {
-      floors[k] = max(floors[k], min(ends[k], ends[k + 1]) -% from)
+      floors[k] = max(floors[k], min(ends[k] -% from, ends[k + 1] -% from))
     }
   }
+
+  // Rounding may also have lowered a contender's rise by nearly 1.
+  for k in 0..row_blocks { floors[k] -%= 1 }
 
   var kept: Size = 0
   for i in 0..contenders.size {
     block = contenders[i].block
-    from = @lows[block] - 1  // Rounding may have lowered the rise by nearly 1.
+    var wins = @wins(block + offset, @lows[block] +% zero, floors)
 
     // A window between two regular blocks only ties with an earlier one.
-    highs = if @irregular_highs.get(block) == regular { @irregular_highs[..] } else { @highs[..] }
-    ends = highs[block + offset..][..row_blocks + 1]
-    wins = masks.bitmask_x32(k => max(ends[k], ends[k + 1]) -% from >= floors[k])
+    if @traits[block] & is_irregular == 0 {
+      traits = @traits[block + offset..][..row_blocks + 1]
+      wins &= masks.bitmask_x32(k => (traits[k] | traits[k + 1]) & is_irregular != 0)
+    }
+
     contenders[kept] = Contender { block, wins }
     kept += Int(wins != 0)
   }
 
   contenders.truncate(kept)
+  Bar { offset, zero, floors }
+}
+
+// Returns the wins of one start in a contender of level 0, from its own surplus.
+pub inline fn Level.wins_from(self, bar: Bar, minute: Size, low_count: u16) -> u32 {
+  ticks = Int(low_count) * ticks_per_minute - minute * @average
+  @wins(
+    minute / block_minutes + bar.offset,
+    i16.wrap(ticks.floor_div(ticks_per_unit)) +% bar.zero,
+    bar.floors,
+  )
+}
+
+inline fn Level.wins(self, first_end: Size, from: i16, floors: [i16; row_blocks]) -> u32 {
+  ends = @highs[first_end..first_end + row_blocks + 1]
+  masks.bitmask_x32(k => max(ends[k] -% from, ends[k + 1] -% from) >= floors[k])
 }

@@ -7,7 +7,7 @@ import hint
 import masks
 import ./coverage { Coverage, lane_minutes }
 import ./minutes { Minutes }
-import ./surplus { Contender, block_minutes, row_blocks }
+import ./surplus { Bar, Contender, Level, block_minutes, row_blocks }
 
 const lanes = 32
 const tile_lengths = lanes * lane_minutes
@@ -16,78 +16,88 @@ const tile_blocks = tile_lengths / block_minutes
 const row_tiles = row_blocks / tile_blocks
 
 // Starts are compared in batches, each of which ends once it has this many.
-const batch_starts = 128
-const batch_room = batch_starts + block_minutes / 2
+const batch_starts = 2048
 
-// A count for each lane, less the row's `base`. A contender is within a few blocks of the best at
-// some length of the row, so these stay within about twice the row's size, far inside an i16.
+// No count from a contender in a row is further than this from another (see `units_per_block`).
+const greatest_lead = 90 * block_minutes
+
+// A count for each lane, less the row's `base`, from which it's within twice the greatest lead.
 type Lanes = [i16; lanes]
 
 // The best counts so far: at each lane's edges, and at 1 to 15 minutes into it.
 data Tile { edges: [i16; lanes + 1], inside: [Lanes; lane_minutes - 1] }
 
-// One start's counts at each lane's edges, and the bits of the minutes between them.
-data Sample { edges: [i16; lanes + 1], bits: [u16; lanes] }
+// One start's counts at the lanes' edges.
+type Sample = [i16; lanes + 1]
 
-// `end` is that of the start's window of the row's `shortest` length. A window's count in Lanes is
-// the low count before its end, less `zero`.
-data Start { end: Minutes, zero: u16, wins: u32 }
+// The start's window of the row's `shortest` length ends in `lane` of the log, after the minutes in
+// `early`. A window's count in Lanes is the low count before its end, less `zero`.
+data Start { lane: u32, early: u16, zero: u16 }
+
+// `wins` are as for a Contender, and are padded to a whole number of vectors before they're used.
+data Batch { starts: List<Start> = [], wins: List<u32> = [] }
+
+// The starts that are being compared in one tile, their samples, and which of them may lead.
+data Scratch { chosen: List<Start> = [], samples: List<Sample> = [], leaders: List<u16> = [] }
 
 // Room to work in, which is reused for each row.
-pub type Tiles { tiles: [Tile; row_tiles], samples: [Sample; batch_room], starts: List<Start> = [] }
+pub type Tiles { tiles: List<Tile> = [], batch: Batch = Batch {}, scratch: Scratch = Scratch {} }
 
 const blank = Tile { edges: [0; lanes + 1], inside: [[0; lanes]; lane_minutes - 1] }
 
-pub fn Tiles.new() -> Tiles {
-  Tiles {
-    tiles: [blank; row_tiles],
-    samples: [Sample { edges: [0; lanes + 1], bits: [0; lanes] }; batch_room],
-  }
-}
+pub fn Tiles.new() -> Tiles { Tiles {} }
 
-// Sets a bit for each length above `shortest` at which the most rises. Each of those lengths needs
-// a best window that starts in a contender, unless the log's last `shortest` minutes do as well.
+// Sets a bit, in words that are zero so far, for each length above `shortest` at which the most
+// rises. Each of those lengths needs a best window that starts in a contender, unless the log's
+// last `shortest` minutes do as well.
 pub simd fn Tiles.fill(
   edit self,
   edit words: [u64],
   covered: Coverage,
   shortest: Minutes,
+  level: Level,
+  bar: Bar,
   contenders: [Contender],
 ) {
   require shortest < covered.minutes, words.size <= row_tiles * tile_words
 
-  // Some window of the shortest length covers this much, so no best count in the row is below it.
-  var base = covered.before(covered.minutes) - covered.before(covered.minutes - shortest)
-  if contenders.first() is some(first) {
-    minute = Int(first.block) * block_minutes
-    base = max(base, covered.before(minute + shortest) - covered.before(minute))
-  }
+  // If the log's last minutes are too far ahead for any contender to pass, the most never rises.
+  minute = Int(contenders.first()?.block else return) * block_minutes
+  from_first = covered.before(minute + shortest) - covered.before(minute)
+  at_end = covered.before(covered.minutes) - covered.before(covered.minutes - shortest)
+  if at_end - from_first > greatest_lead { return }
 
+  // No best count in the row is below this.
+  base = max(from_first, at_end)
   used = words.size.ceil_div(tile_words)
-  @tiles[..used].fill(blank)
+  @tiles.clear()
+  @tiles.grow_to(used, blank)
   for i, contender in contenders {
     for k in 0..block_minutes / 64 {
       word = Int(contender.block) * (block_minutes / 64) + k
       bits = covered.word(word)
-      zero = covered.low_counts[word * (64 / lane_minutes)] +% u16.wrap(base)
-      var rest = covered.starts_in(word)
+      before_word = covered.low_counts[word * (64 / lane_minutes)]
+      var rest = coverage.starts(bits, if word > 0 { covered.word(word - 1) } else { 0 })
       while rest != 0 {
-        @starts.push(Start {
-          end: 64 * word + rest.trailing_zeros() + shortest,
-          zero: zero +% u16((bits & ~rest & (rest - 1)).count_ones()),
-          wins: contender.wins,
+        start = 64 * word + rest.trailing_zeros()
+        before = before_word +% u16((bits & ~rest & (rest - 1)).count_ones())
+        end = start + shortest
+        @batch.starts.push(Start {
+          lane: u32(end / lane_minutes),
+          early: (u16(1) << (end % lane_minutes)) - 1,
+          zero: before +% u16.wrap(base),
         })
 
+        @batch.wins.push(contender.wins & level.wins_from(bar, start, before))
         rest &= rest - 1
       }
     }
 
-    if @starts.size >= batch_starts or i == contenders.size - 1 {
-      for number in 0..used {
-        @tiles[number].compare(covered, number, @starts, edit @samples)
-      }
-
-      @starts.clear()
+    if @batch.starts.size >= batch_starts or i == contenders.size - 1 {
+      @batch.wins.grow_to(@batch.wins.size.round_up(64), 0)
+      for number, edit tile in @tiles { tile.compare(covered, number, @batch, edit @scratch) }
+      @batch.starts.clear()
+      @batch.wins.clear()
     }
   }
 
@@ -102,46 +112,49 @@ simd fn Tile.compare(
   edit self,
   covered: Coverage,
   number: Int,
-  starts: [Start],
-  edit samples: [Sample; batch_room],
+  batch: Batch,
+  edit scratch: Scratch,
 ) {
-  require 0 <= number < row_tiles, starts.size <= batch_room
+  require 0 <= number < row_tiles
 
   hint.no_inline()
+  scratch.chosen.grow_to(batch.starts.size, Start { lane: 0, early: 0, zero: 0 })
+  edit chosen = scratch.chosen[..]
   own_blocks = ((u32(1) << tile_blocks) - 1) <<% (number * tile_blocks)
-  var chosen = [u8(0); batch_room], count: Size = 0
-  for i, start in starts {
-    chosen[count] = u8(i)
-    count += Int(start.wins & own_blocks != 0)
+  var count: Size = 0
+  for first in 0..batch.wins.size by 64 {
+    wins = batch.wins[first..first + 64]
+    var rest = masks.bitmask_x64(k => wins[k] & own_blocks != 0)
+    while rest != 0 {
+      chosen[count] = batch.starts[first + rest.trailing_zeros()]
+      count += 1
+      rest &= rest - 1
+    }
   }
 
+  scratch.samples.grow_to(count, [0; lanes + 1])
+  edit samples = scratch.samples[..count]
   var firsts = [i16(0); lanes], last = @edges[lanes]
   for k in 0..lanes { firsts[k] = @edges[k] }
-  for i in 0..count {
-    start = starts[chosen[i]]
-    lane = start.end / lane_minutes + number * lanes
-    skipped = start.end % lane_minutes
-    bytes = covered.bits[2 * lane..][..2 * (lanes + 1)]
-    counts = covered.low_counts[lane..][..lanes + 1]
-    early = (u16(1) << skipped) - 1
+  low_counts = covered.low_counts[number * lanes..]
+  bits = covered.bits[2 * number * lanes..][..2 * low_counts.size]
+  for i, start in chosen[..count] {
+    lane = Int(start.lane)
+    bytes = bits[2 * lane..2 * (lane + lanes + 1)]
+    counts = low_counts[lane..lane + lanes + 1]
 
-    var own = [u16(0); lanes], next = [u16(0); lanes], edges = [i16(0); lanes]
+    var edges = [i16(0); lanes], own = [u16(0); lanes]
     for k in 0..lanes { own[k] = bytes.load_le16(2 * k) }
-    for k in 0..lanes { next[k] = bytes.load_le16(2 * k + 2) }
     for k in 0..lanes {
-      edges[k] = i16.wrap(counts[k] +% u16((own[k] & early).count_ones()) -% start.zero)
+      edges[k] = i16.wrap(counts[k] +% u16((own[k] & start.early).count_ones()) -% start.zero)
     }
 
     edit sample = samples[i]
-    for k in 0..lanes { sample.edges[k] = edges[k] }
-    for k in 0..lanes {
-      sample.bits[k] = (own[k] >> skipped) | (next[k] <<% 1 <<% (15 - skipped))
-    }
-
+    for k in 0..lanes { sample[k] = edges[k] }
     for k in 0..lanes { firsts[k] = max(firsts[k], edges[k]) }
-    in_last = u16((bytes.load_le16(2 * lanes) & early).count_ones())
-    sample.edges[lanes] = i16.wrap(counts[lanes] +% in_last -% start.zero)
-    last = max(last, sample.edges[lanes])
+    in_last = u16((bytes.load_le16(2 * lanes) & start.early).count_ones())
+    sample[lanes] = i16.wrap(counts[lanes] +% in_last -% start.zero)
+    last = max(last, sample[lanes])
   }
 
   for k in 0..lanes { @edges[k] = firsts[k] }
@@ -149,28 +162,45 @@ simd fn Tile.compare(
 
   // The most never falls as the window lengthens, and rises by at most one a minute. So to lead
   // inside a lane, a start has to end above its first edge, and begin within reach of its second.
+  scratch.leaders.grow_to(count, 0)
+  edit leaders = scratch.leaders[..count]
   var reach = [i16(0); lanes], kept: Size = 0
   for k in 0..lanes { reach[k] = @edges[k + 1] -% lane_minutes }
   for i in 0..count {
-    edges = samples[i].edges
+    edges = samples[i]
     leads = masks.bitmask_x32(k => (edges[k + 1] > firsts[k]) & (edges[k] > reach[k]))
-    chosen[kept] = u8(i)
+    leaders[kept] = u16(i)
     kept += Int(leads != 0)
   }
 
-  var inside = @inside
-  for i in chosen[..kept] {
-    var now = [i16(0); lanes], bits = samples[i].bits
-    for k in 0..lanes { now[k] = samples[i].edges[k] }
+  var inside = [[i16(0); lanes]; lane_minutes - 1]
+  for minute in 0..lane_minutes - 1 {
+    for k in 0..lanes { inside[minute][k] = @inside[minute][k] }
+  }
+
+  for i in leaders[..kept] {
+    lane = Int(chosen[i].lane)
+    skipped = chosen[i].early.count_ones() % lane_minutes
+    bytes = bits[2 * lane..2 * (lane + lanes + 1)]
+    var now = [i16(0); lanes], own = [u16(0); lanes], next = [u16(0); lanes]
+    for k in 0..lanes { now[k] = samples[i][k] }
+    for k in 0..lanes { own[k] = bytes.load_le16(2 * k) }
+    for k in 0..lanes { next[k] = bytes.load_le16(2 * k + 2) }
+    for k in 0..lanes {
+      own[k] = (own[k] >> skipped) | (next[k] <<% 1 <<% (15 - skipped))
+    }
+
     for minute in 0..lane_minutes - 1 {
       for k in 0..lanes {
-        now[k] +%= i16((bits[k] >> minute) & 1)
+        now[k] = if own[k] & (u16(1) << minute) != 0 { now[k] +% 1 } else { now[k] }
         inside[minute][k] = max(inside[minute][k], now[k])
       }
     }
   }
 
-  @inside = inside
+  for minute in 0..lane_minutes - 1 {
+    for k in 0..lanes { @inside[minute][k] = inside[minute][k] }
+  }
 }
 
 // Returns a bit for each of the tile's lengths.

@@ -21,9 +21,7 @@ pub fn Span.state(self) -> State {
   if @signed_minutes > 0 { :open } else { :closed }
 }
 
-pub fn Span.minutes_in(self, state: State) -> Int {
-  max(if state is :open { Int(@signed_minutes) } else { -Int(@signed_minutes) }, 0)
-}
+pub fn Span.open_minutes(self) -> Int { max(Int(@signed_minutes), 0) }
 
 pub type Timeline { pub readonly minutes: Minutes = 0, pub readonly spans: List<Span> = [] }
 

@@ -32,7 +32,7 @@ inline fn Mark.after(self, span: Span) -> Mark {
   Mark {
     span: @span + 1,
     minute: @minute + span.minutes(),
-    open_before: @open_before + span.minutes_in(:open),
+    open_before: @open_before + span.open_minutes(),
   }
 }
 
@@ -40,7 +40,7 @@ inline fn Mark.before(self, span: Span) -> Mark {
   Mark {
     span: @span - 1,
     minute: @minute - span.minutes(),
-    open_before: @open_before - span.minutes_in(:open),
+    open_before: @open_before - span.open_minutes(),
   }
 }
 
@@ -108,7 +108,7 @@ inline fn Windows.near(self, minute: Int, reach: Size) -> Mark {
 inline fn Windows.open_before(self, minute: Int, edit mark: Mark) -> Int {
   while @spans.get(mark.span) is some(span) {
     if minute <= mark.minute + span.minutes() {
-      return mark.open_before + min(minute - mark.minute, span.minutes_in(:open))
+      return mark.open_before + min(minute - mark.minute, span.open_minutes())
     }
 
     mark = mark.after(span)
