@@ -5,7 +5,7 @@
 // section of the log supplies the rest.
 import parallel
 import ./minutes { Minutes }
-import ./timeline { Span, Timeline }
+import ./timeline { Place, Span, Timeline }
 
 pub const lane_minutes = 16
 
@@ -22,23 +22,23 @@ pub type Coverage {
   section_counts: List<Minutes>,
 }
 
-// `span` is the first that ends in or after the section. It starts at `span_start`, which counts
-// from the section's start.
-data Section { covered_before: Minutes, span: Size, span_start: Int }
-
 // Covers the open minutes.
 pub fn Coverage.new(hood: Timeline) -> Coverage {
   size = (hood.minutes + margin).round_up(64)
-  sections = find_sections(hood.spans, size.ceil_div(section_minutes))
+  var place = Place {}, places = List<Place>(), section_counts = List<Minutes>()
+  for start in 0..size by section_minutes {
+    section_counts.push(hood.seek(edit place, start))
+    places.push(place)
+  }
+
   var bits = List.filled(size / 8, u8(0)), low_counts = List.filled(size / lane_minutes, u16(0))
-  parallel.each_index(sections.size, i => {
+  parallel.each_index(places.size, i => {
     edit own_bits = bits.chunk_up_to(i, section_minutes / 8)
     edit own_counts = low_counts.chunk_up_to(i, section_minutes / lane_minutes)
-    set_bits(edit own_bits, hood.spans[sections[i].span..], sections[i].span_start)
-    count_bits(edit own_counts, own_bits, u16.wrap(sections[i].covered_before))
+    set_bits(edit own_bits, hood.spans[places[i].span..], places[i].minute - i * section_minutes)
+    count_bits(edit own_counts, own_bits, u16.wrap(section_counts[i]))
   })
 
-  section_counts = sections.map(section => section.covered_before)
   Coverage { minutes: hood.minutes, bits, low_counts, section_counts }
 }
 
@@ -63,22 +63,6 @@ simd fn invert_section(edit bits: [u8], edit low_counts: [u16], start: Minutes, 
   for lane, edit count in low_counts {
     count = u16.wrap(start) +% min(u16.wrap(lane) *% lane_minutes, u16(inside)) -% count
   }
-}
-
-fn find_sections(spans: [Span], count: Size) -> List<Section> {
-  var next: Size = 0, span_start = 0, covered = 0
-  List.filled_by(count, _ => {
-    while next < spans.size and span_start + spans[next].minutes() <= 0 {
-      span_start += spans[next].minutes()
-      covered += spans[next].open_minutes()
-      next += 1
-    }
-
-    begun = if next < spans.size { min(-span_start, spans[next].open_minutes()) } else { 0 }
-    section = Section { covered_before: covered + begun, span: next, span_start }
-    span_start -= section_minutes
-    section
-  })
 }
 
 // Each change of state flips the rest of its word, and a word's last bit then flips the next word.
@@ -118,9 +102,24 @@ simd fn count_bits(edit low_counts: [u16], bits: [u8], first: u16) {
 pub inline fn Coverage.before(self, minute: Size) -> Int {
   at = min(minute, @minutes)
   lane = at / lane_minutes
-  before_section = @section_counts[at / section_minutes]
   in_lane = u32(@bits.load_le16(2 * lane)) & ((u32(1) << (at % lane_minutes)) - 1)
-  before_section + Int(@low_counts[lane] -% u16.wrap(before_section)) + in_lane.count_ones()
+  @before_lane(lane) + in_lane.count_ones()
+}
+
+pub inline fn Coverage.before_lane(self, lane: Size) -> Int {
+  before_section = @section_counts[lane / (section_minutes / lane_minutes)]
+  before_section + Int(@low_counts[lane] -% u16.wrap(before_section))
+}
+
+pub inline fn Coverage.in_window(self, start: Size, length: Minutes) -> Int {
+  @before(start + length) - @before(start)
+}
+
+// Returns a bit for each of a lane's minutes at which a run starts.
+pub inline fn Coverage.starts_in_lane(self, lane: Size) -> u16 {
+  own = @bits.load_le16(2 * lane)
+  earlier = if lane > 0 { u16(@bits[2 * lane - 1] >> 7) } else { 0 }
+  own & ~((own <<% 1) | earlier)
 }
 
 // Returns the bits of the 64 minutes from 64 * word on.

@@ -1,9 +1,10 @@
 // Judges a hood against a limit, such as "at most 45 minutes open in any hour".
+import ./coverage { Coverage }
 import ./index { Index }
 import ./minutes { Minutes, length_text, parse_length }
 import ./staircase { ones_before }
 import ./timeline { Timeline }
-import ./windows { Windows }
+import ./windows
 
 pub data Limit { allowed: Minutes, window: Minutes } where allowed <= window and window > 0
 
@@ -41,10 +42,10 @@ pub fn check_index(index: Index, limits: [Limit]) -> List<Finding> {
 
 // Gives the same verdicts as the log's index would, without building it.
 pub fn check_log(hood: Timeline, limits: [Limit]) -> List<Finding> {
-  all = Windows.of(hood)
+  open = Coverage.new(hood)
   limits.map(limit => {
     longest = min(limit.window, hood.minutes)
-    most = all.most(longest)
+    most = windows.most(open, longest)
     if most <= limit.allowed {
       return Finding {
         limit,
@@ -54,7 +55,8 @@ pub fn check_log(hood: Timeline, limits: [Limit]) -> List<Finding> {
     }
 
     // A plain count of the window shows that the failure is real.
-    excess = all.shortest_excess(limit.allowed, longest) else panic("no window exceeds the limit")
+    excess = windows.shortest_excess(open, limit.allowed, longest)
+      else panic("no window exceeds the limit")
     if hood.open_between(excess.start, excess.start + excess.length) <= limit.allowed {
       panic("the search found a window that the log doesn't have")
     }

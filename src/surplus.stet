@@ -155,12 +155,22 @@ simd fn Level.coarser(self, covered: Coverage) -> Level {
   size = blocks + row_blocks + 1
   var highs = List.filled(size, i16(0)), lows = List.filled(size, i16(0))
   var traits = List.filled(size, is_irregular)
+  finer_highs = @highs[..fan_out * blocks]
+  finer_lows = @lows[..fan_out * blocks]
+  finer_traits = @traits[..fan_out * blocks]
+
+  // Each block's first low is near the one before, which gives back the bits that weren't kept.
+  var first = 0
   for block in 0..blocks {
-    first = surplus_at(covered, average, block * block_size, @block_size)
+    near = finer_lows[fan_out * block]
+    first += near -% i16.wrap(first)
     var highest = i16(0), lowest = i16(0), joined = u8(0)
-    for high in @highs.chunk(block, fan_out) { highest = max(highest, high -% i16.wrap(first)) }
-    for low in @lows.chunk(block, fan_out) { lowest = min(lowest, low -% i16.wrap(first)) }
-    for own in @traits.chunk(block, fan_out) { joined |= own }
+    for k in 0..fan_out {
+      highest = max(highest, finer_highs[fan_out * block + k] -% near)
+      lowest = min(lowest, finer_lows[fan_out * block + k] -% near)
+      joined |= finer_traits[fan_out * block + k]
+    }
+
     highs[block] = i16.wrap((first + highest).floor_div(fan_out))
     lows[block] = i16.wrap((first + lowest).floor_div(fan_out))
     traits[block] = joined

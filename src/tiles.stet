@@ -63,8 +63,8 @@ pub simd fn Tiles.fill(
 
   // If the log's last minutes are too far ahead for any contender to pass, the most never rises.
   minute = Int(contenders.first()?.block else return) * block_minutes
-  from_first = covered.before(minute + shortest) - covered.before(minute)
-  at_end = covered.before(covered.minutes) - covered.before(covered.minutes - shortest)
+  from_first = covered.in_window(minute, shortest)
+  at_end = covered.in_window(covered.minutes - shortest, shortest)
   if at_end - from_first > greatest_lead { return }
 
   // No best count in the row is below this.

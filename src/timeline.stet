@@ -21,7 +21,10 @@ pub fn Span.state(self) -> State {
   if @signed_minutes > 0 { :open } else { :closed }
 }
 
-pub fn Span.open_minutes(self) -> Int { max(Int(@signed_minutes), 0) }
+fn Span.open_minutes(self) -> Int { max(Int(@signed_minutes), 0) }
+
+// This many spans can be added up in one vector.
+const group_spans = 32
 
 pub type Timeline { pub readonly minutes: Minutes = 0, pub readonly spans: List<Span> = [] }
 
@@ -82,13 +85,41 @@ pub fn Timeline.last_state(self) -> State {
 
 // Counts the open minutes from `start` up to `end`.
 pub fn Timeline.open_between(self, start: Minutes, end: Minutes) -> Int {
-  var count = 0, at = 0
-  for span in @spans {
-    if at >= end { break }
-    next = at + span.minutes()
-    if next > start and span.state() is :open { count += min(next, end) - max(at, start) }
-    at = next
+  require start <= end
+
+  var place = Place {}
+  before_start = @seek(edit place, start)
+  @seek(edit place, end) - before_start
+}
+
+// The start of a span, or the end of the timeline.
+pub data Place { span: Size = 0, minute: Int = 0, open_before: Int = 0 }
+
+// Moves on to the span that holds a minute, and returns the open minutes before that minute.
+pub simd fn Timeline.seek(self, edit place: Place, minute: Size) -> Int {
+  while @spans.slice(place.span, place.span + group_spans) is some(group) {
+    var all = i32(0), open = i32(0)
+    for k in 0..group_spans {
+      signed = i32(group[k].signed_minutes)
+      all += max(signed, -signed)
+      open += max(signed, 0)
+    }
+
+    if place.minute + all > minute { break }
+    place = place.after(group_spans, all, open)
   }
 
-  count
+  while @spans.get(place.span) is some(span) {
+    if place.minute + span.minutes() > minute {
+      return place.open_before + min(minute - place.minute, span.open_minutes())
+    }
+
+    place = place.after(1, span.minutes(), span.open_minutes())
+  }
+
+  place.open_before
+}
+
+inline fn Place.after(self, spans: Size, all: Int, open: Int) -> Place {
+  Place { span: @span + spans, minute: @minute + all, open_before: @open_before + open }
 }

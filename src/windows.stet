@@ -1,118 +1,76 @@
-// Answers for one window length straight from a log's runs, which is much quicker than an index.
+// Answers for one window length straight from a log, which is much quicker than an index.
 //
-// As in busiest.stet, only windows that begin with an open span are tried, and one that hangs off
-// the end of the log counts the part that's inside.
+// As in busiest.stet, only windows that begin with a run are tried, and one that hangs off the end
+// of the log counts the part that's inside.
+import masks
+import ./coverage { Coverage, lane_minutes }
 import ./minutes { Minutes }
-import ./timeline { Span, Timeline }
 
-// The spans are passed over in groups of this many, where none of their windows could matter.
-const group_spans = 16
+// This many lanes of starts are bounded at once.
+const lanes = 32
+const step_minutes = lanes * lane_minutes
 
-// The start of a span, or the end of the log.
-data Mark { span: Size, minute: Int, open_before: Int }
+pub data Excess { start: Minutes, length: Minutes }
 
-// There's a mark for each group, and one for the end.
-pub type Windows { spans: [Span], marks: List<Mark> }
-
-pub data Stretch { start: Minutes, length: Minutes }
-
-pub fn Windows.of(hood: Timeline) -> Windows {
-  var marks = List<Mark>(), mark = Mark { span: 0, minute: 0, open_before: 0 }
-  marks.reserve_exact(hood.spans.size.ceil_div(group_spans) + 1)
-  for group in hood.spans.chunks(group_spans) {
-    marks.push(mark)
-    for span in group { mark = mark.after(span) }
+// Returns the most covered minutes in any window of this length.
+pub fn most(log: Coverage, length: Minutes) -> Minutes {
+  var best: Minutes = 0, from: Size = 0
+  while first_excess(log, from, length, best) is some(start) {
+    best = log.in_window(start, length)
+    from = start + 1
   }
 
-  marks.push(mark)
-  Windows { spans: hood.spans, marks }
+  best
 }
 
-inline fn Mark.after(self, span: Span) -> Mark {
-  Mark {
-    span: @span + 1,
-    minute: @minute + span.minutes(),
-    open_before: @open_before + span.open_minutes(),
-  }
-}
-
-inline fn Mark.before(self, span: Span) -> Mark {
-  Mark {
-    span: @span - 1,
-    minute: @minute - span.minutes(),
-    open_before: @open_before - span.open_minutes(),
-  }
-}
-
-// Returns the most open minutes in any window of this length.
-pub fn Windows.most(self, length: Minutes) -> Minutes {
-  var most = 0, reach: Size = 0
-  for group in 0..@marks.size - 1 {
-    if most == length { break }
-    if @bound(group, length, edit reach) <= most { continue }
-
-    var start = @marks[group], end = @near(start.minute + length, reach)
-    for span in @spans.chunk_up_to(group, group_spans) {
-      if span.state() is :open {
-        most = max(most, @open_before(start.minute + length, edit end) - start.open_before)
-      }
-
-      start = start.after(span)
+// Returns the first of the shortest windows that cover more than `allowed` minutes, unless they're
+// longer than `longest`.
+pub fn shortest_excess(log: Coverage, allowed: Minutes, longest: Minutes) -> Excess? {
+  var found: Excess? = none, length = longest, from: Size = 0
+  while first_excess(log, from, length, allowed) is some(start) {
+    var passing = allowed, failing = length
+    while failing - passing > 1 {
+      middle = (passing + failing) / 2
+      if log.in_window(start, middle) > allowed { failing = middle } else { passing = middle }
     }
-  }
 
-  most
-}
-
-// Returns the first of the shortest windows that have more than `allowed` open minutes, unless
-// they're longer than `longest`.
-pub fn Windows.shortest_excess(self, allowed: Minutes, longest: Minutes) -> Stretch? {
-  var found: Stretch? = none, length = longest, reach: Size = 0
-  for group in 0..@marks.size - 1 {
-    if length <= allowed { break }
-    if @bound(group, length, edit reach) <= allowed { continue }
-
-    var start = @marks[group], end = @near(start.minute + length, reach)
-    for span in @spans.chunk_up_to(group, group_spans) {
-      too_many = start.open_before + allowed + 1
-      if span.state() is :open and @open_before(start.minute + length, edit end) >= too_many {
-        while end.open_before >= too_many { end = end.before(@spans[end.span - 1]) }
-        shortest = end.minute + (too_many - end.open_before) - start.minute
-        found = Stretch { start: start.minute, length: shortest }
-        length = shortest - 1
-      }
-
-      start = start.after(span)
-    }
+    found = Excess { start, length: failing }
+    length = passing
+    from = start + 1
   }
 
   found
 }
 
-// Returns a count that none of a group's windows exceeds, and moves `reach` to a mark past them
-// all.
-inline fn Windows.bound(self, group: Size, length: Minutes, edit reach: Size) -> Int {
-  end = @marks[group + 1].minute + length
-  while reach < @marks.size - 1 and @marks[reach].minute < end { reach += 1 }
-  @marks[reach].open_before - @marks[group].open_before
-}
+// Returns the first start of a run, from `from` on, whose window covers more than `allowed`
+// minutes.
+simd fn first_excess(log: Coverage, from: Size, length: Minutes, allowed: Minutes) -> Minutes? {
+  if length <= allowed { return none }
 
-// Returns the last group's mark, up to `reach`, that isn't after this minute.
-inline fn Windows.near(self, minute: Int, reach: Size) -> Mark {
-  var group = reach
-  while @marks[group].minute > minute { group -= 1 }
-  @marks[group]
-}
+  // A window lies within this many lanes, from the one that it starts in.
+  reach = (length + lane_minutes - 1).ceil_div(lane_minutes)
+  last_lane = log.minutes.ceil_div(lane_minutes)
+  for first in from / lane_minutes..last_lane by lanes {
+    end = min(first + reach, last_lane)
+    spare = allowed - (log.before_lane(end) - log.before_lane(first))
+    if spare >= step_minutes { continue }
 
-// Counts on from a mark that isn't after the minute, and leaves it at that minute's span.
-inline fn Windows.open_before(self, minute: Int, edit mark: Mark) -> Int {
-  while @spans.get(mark.span) is some(span) {
-    if minute <= mark.minute + span.minutes() {
-      return mark.open_before + min(minute - mark.minute, span.open_minutes())
+    // No lane's bound is as much as a step from the first one's, so their low bits compare them.
+    (starts, ends) = (log.low_counts[first..first + lanes], log.low_counts[end..end + lanes])
+    (at_first, enough) = (ends[0] -% starts[0], i16(max(spare, -step_minutes)))
+    var suspects = masks.bitmask_x32(k => i16.wrap(ends[k] -% starts[k] -% at_first) > enough)
+    while suspects != 0 {
+      lane = first + suspects.trailing_zeros()
+      var rest = log.starts_in_lane(lane)
+      while rest != 0 {
+        start = lane * lane_minutes + rest.trailing_zeros()
+        if start >= from and log.in_window(start, length) > allowed { return start }
+        rest &= rest - 1
+      }
+
+      suspects &= suspects - 1
     }
-
-    mark = mark.after(span)
   }
 
-  mark.open_before
+  none
 }
