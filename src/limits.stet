@@ -1,5 +1,4 @@
 // Judges a hood against a limit, such as "at most 45 minutes open in any hour".
-import ./coverage { Coverage }
 import ./index { Index }
 import ./minutes { Minutes, length_text, parse_length }
 import ./staircase { ones_before }
@@ -42,21 +41,15 @@ pub fn check_index(index: Index, limits: [Limit]) -> List<Finding> {
 
 // Gives the same verdicts as the log's index would, without building it.
 pub fn check_log(hood: Timeline, limits: [Limit]) -> List<Finding> {
-  open = Coverage.new(hood)
-  limits.map(limit => {
-    longest = min(limit.window, hood.minutes)
-    most = windows.most(open, longest)
-    if most <= limit.allowed {
-      return Finding {
-        limit,
-        verdict: if longest == limit.window { :passed } else { :undecided },
-        most,
-      }
+  found = windows.worst(hood, limits)
+  List.filled_by(limits.size, i => {
+    (limit, most) = (limits[i], found[i].most)
+    excess = found[i].excess else {
+      verdict = if limit.window <= hood.minutes { Verdict.passed } else { :undecided }
+      return Finding { limit, verdict, most }
     }
 
-    // A plain count of the window shows that the failure is real.
-    excess = windows.shortest_excess(open, limit.allowed, longest)
-      else panic("no window exceeds the limit")
+    // A count from the runs themselves shows that the failure is real.
     if hood.open_between(excess.start, excess.start + excess.length) <= limit.allowed {
       panic("the search found a window that the log doesn't have")
     }

@@ -96,7 +96,7 @@ pub fn Timeline.open_between(self, start: Minutes, end: Minutes) -> Int {
 pub data Place { span: Size = 0, minute: Int = 0, open_before: Int = 0 }
 
 // Moves on to the span that holds a minute, and returns the open minutes before that minute.
-pub simd fn Timeline.seek(self, edit place: Place, minute: Size) -> Int {
+pub simd fn Timeline.seek(self, edit place: Place, minute: Size) -> ignorable Int {
   while @spans.slice(place.span, place.span + group_spans) is some(group) {
     var all = i32(0), open = i32(0)
     for k in 0..group_spans {
@@ -118,6 +118,14 @@ pub simd fn Timeline.seek(self, edit place: Place, minute: Size) -> Int {
   }
 
   place.open_before
+}
+
+// Returns the spans from a place on, through the one that holds a minute.
+pub fn Timeline.part(self, start: Place, minute: Size) -> Timeline {
+  var end = start
+  @seek(edit end, minute)
+  if @spans.get(end.span) is some(span) { end = end.after(1, span.minutes(), span.open_minutes()) }
+  Timeline { minutes: end.minute - start.minute, spans: @spans[start.span..end.span] }
 }
 
 inline fn Place.after(self, spans: Size, all: Int, open: Int) -> Place {

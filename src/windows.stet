@@ -1,45 +1,69 @@
-// Answers for one window length straight from a log, which is much quicker than an index.
+// Answers for a few window lengths straight from a log, which is much quicker than an index.
 //
 // As in busiest.stet, only windows that begin with a run are tried, and one that hangs off the end
 // of the log counts the part that's inside.
 import masks
 import ./coverage { Coverage, lane_minutes }
+import ./limits { Limit }
 import ./minutes { Minutes }
+import ./timeline { Place, Timeline }
 
 // This many lanes of starts are bounded at once.
 const lanes = 32
 const step_minutes = lanes * lane_minutes
 
+// A log is searched in parts of about this many minutes, so that only one's bits are in memory.
+const usual_part = 1 << 19
+
 pub data Excess { start: Minutes, length: Minutes }
 
-// Returns the most covered minutes in any window of this length.
-pub fn most(log: Coverage, length: Minutes) -> Minutes {
-  var best: Minutes = 0, from: Size = 0
-  while first_excess(log, from, length, best) is some(start) {
-    best = log.in_window(start, length)
-    from = start + 1
-  }
+// The most open minutes in a limit's window, and the first of the shortest windows that exceed it.
+pub data Worst { most: Minutes = 0, excess: Excess? = none }
 
-  best
-}
+pub fn worst(hood: Timeline, given: [Limit], part_minutes: Minutes = usual_part) -> List<Worst> {
+  require part_minutes > 0
 
-// Returns the first of the shortest windows that cover more than `allowed` minutes, unless they're
-// longer than `longest`.
-pub fn shortest_excess(log: Coverage, allowed: Minutes, longest: Minutes) -> Excess? {
-  var found: Excess? = none, length = longest, from: Size = 0
-  while first_excess(log, from, length, allowed) is some(start) {
-    var passing = allowed, failing = length
-    while failing - passing > 1 {
-      middle = (passing + failing) / 2
-      if log.in_window(start, middle) > allowed { failing = middle } else { passing = middle }
+  // The parts overlap, so that every window lies within one.
+  overlap = given.map(limit => limit.window).max() else 0
+  step = max(part_minutes, 2 * overlap)
+  var found = List.filled(given.size, Worst {}), place = Place {}
+  for start in 0..hood.minutes by step {
+    hood.seek(edit place, start)
+    part = Coverage.new(hood.part(place, start + step + overlap))
+    for i, limit in given {
+      found[i].raise_most(part, limit.window)
+      found[i].shorten_excess(part, place.minute, limit)
     }
-
-    found = Excess { start, length: failing }
-    length = passing
-    from = start + 1
   }
 
   found
+}
+
+fn Worst.raise_most(edit self, part: Coverage, length: Minutes) {
+  var from: Size = 0
+  while first_excess(part, from, length, @most) is some(start) {
+    @most = part.in_window(start, length)
+    from = start + 1
+  }
+}
+
+fn Worst.shorten_excess(edit self, part: Coverage, origin: Minutes, limit: Limit) {
+  var length = @excess.map(best => best.length - 1) else limit.window, from: Size = 0
+  while first_excess(part, from, length, limit.allowed) is some(start) {
+    var passing = limit.allowed, failing = length
+    while failing - passing > 1 {
+      middle = (passing + failing) / 2
+      if part.in_window(start, middle) > limit.allowed {
+        failing = middle
+      } else {
+        passing = middle
+      }
+    }
+
+    @excess = Excess { start: origin + start, length: failing }
+    length = passing
+    from = start + 1
+  }
 }
 
 // Returns the first start of a run, from `from` on, whose window covers more than `allowed`

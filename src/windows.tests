@@ -26,10 +26,16 @@ test "the answers match trying every window" (
   set_time_limit(120s)
   busy = List.filled_by(192, i => (flickers[i / 64] >> (i % 64)) & 1 == 1)
   log = busy[..100] + each_minute(stretches) + busy[100..]
-  open = Coverage.new(timeline_of(log))
-  longest = min(Int(length), log.size)
-  expect most(open, longest) == slide(log, longest).0
-  expect shortest_excess(open, needed - 1, longest) == slow_excess(log, needed - 1, longest)
+  window = max(Int(length), needed)
+  expected = Worst {
+    most: slide(log, min(window, log.size)).0,
+    excess: slow_excess(log, needed - 1, window),
+  }
+
+  hood = timeline_of(log)
+  for part_minutes in [1, usual_part] {
+    expect worst(hood, [Limit { allowed: needed - 1, window }], part_minutes) == [expected]
+  }
 }
 
 test "a window over a run that's too long for one span" {
@@ -37,8 +43,10 @@ test "a window over a run that's too long for one span" {
   var hood = timeline.Timeline.new()
   hood.extend_to(length, :closed)
   hood.extend_to(2 * length, :open)
-  open = Coverage.new(hood)
-  expect most(open, length + 1) == length
-  expect shortest_excess(open, length - 1, 2 * length) == Excess { start: length, length }
-  expect shortest_excess(open, length, 2 * length) is none
+  given = [
+    Limit { allowed: length - 1, window: length + 1 },
+    Limit { allowed: length, window: 2 * length },
+  ]
+  expect worst(hood, given)
+    == [Worst { most: length, excess: Excess { start: length, length } }, Worst { most: length }]
 }
