@@ -64,6 +64,10 @@ fn Search.fill(
   level = @levels[height]
   offset = shortest / level.block_size / row_blocks * row_blocks
   bar = level.narrow(edit contenders, offset) else return
+  if is_lopsided_crowd(contenders, @covered, level.block_size) {
+    drop_hopeless(edit contenders, @covered, level.block_size, offset * level.block_size)
+  }
+
   if height == 0 {
     return room.fill(edit words, @covered, shortest, level, bar, contenders)
   }
@@ -81,4 +85,39 @@ fn Search.fill(
     @fill(edit words[done..end], length, height - 1, finer, edit room)
     done = end
   }
+}
+
+// Guesses whether `drop_hopeless` is worth its time, from the minutes after the middle contender.
+fn is_lopsided_crowd(contenders: [Contender], covered: Coverage, block_size: Size) -> Bool {
+  if contenders.size <= row_blocks { return false }
+
+  length = row_blocks * block_size
+  count = covered.in_window(Int(contenders[contenders.size / 2].block) * block_size, length)
+  min(count, length - count) < block_size
+}
+
+// The surplus is a poor guide in a part of the log that's far from its average. If that part is
+// nearly all in one state, plain counts do better: as a window lengthens through the row, neither
+// its covered nor its uncovered minutes can fall.
+simd fn drop_hopeless(
+  edit contenders: List<Contender>,
+  covered: Coverage,
+  block_size: Size,
+  shortest: Size,
+) {
+  longest = shortest + row_blocks * block_size
+  var most_covered = 0, fewest_uncovered = longest
+  for contender in contenders {
+    first = Int(contender.block) * block_size
+    most_covered = max(most_covered, covered.in_window(first, shortest))
+    fewest_uncovered = min(fewest_uncovered, longest - covered.in_window(first, longest))
+  }
+
+  // A block's windows all lie within one span of the log, and all include another.
+  shared = max(shortest - block_size, 0)
+  contenders.retain(contender => {
+    first = Int(contender.block) * block_size
+    covered.in_window(first, block_size + longest) >= most_covered
+      and shared - covered.in_window(first + block_size, shared) <= fewest_uncovered
+  })
 }

@@ -131,3 +131,14 @@ test "generated timers match the plain version" (seed: u16) {
 
   expect_timeline_matches_plain(hood)
 }
+
+test "a log that's seldom open, and then never closed" {
+  var rng = random.new(each(0..2)), hood = Timeline.new()
+  for _ in 0..300 {
+    hood.extend_to(hood.minutes + 1 + rng.below(200), :closed)
+    hood.extend_to(hood.minutes + 1, :open)
+  }
+
+  hood.extend_to(hood.minutes + 9000, :open)
+  expect_timeline_matches_plain(hood)
+}

@@ -111,7 +111,7 @@ pub inline fn Coverage.before_lane(self, lane: Size) -> Int {
   before_section + Int(@low_counts[lane] -% u16.wrap(before_section))
 }
 
-pub inline fn Coverage.in_window(self, start: Size, length: Minutes) -> Int {
+pub inline fn Coverage.in_window(self, start: Size, length: Size) -> Int {
   @before(start + length) - @before(start)
 }
 
