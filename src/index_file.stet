@@ -99,7 +99,7 @@ data BitString {
 
 // Takes the first `header_bytes` of the file, or all of a shorter one.
 pub fn Decoder.new(header: [u8], longest: Minutes) -> Decoder {
-  tested claim never panics
+  claim never panics
 
   // A bad header isn't reported until the checksum has told damage from another version.
   minutes = decode_header(header).minutes catch _ { 0 }
@@ -115,7 +115,7 @@ pub fn Decoder.new(header: [u8], longest: Minutes) -> Decoder {
 
 // Takes as many whole words as there are, and returns their size in bytes.
 pub fn Decoder.add(edit self, bytes: [u8]) -> Size {
-  tested claim never panics
+  claim never panics
 
   words = bytes[..bytes.size / 8 * 8]
   @checksum = crc.crc32(@checksum, words)
@@ -138,7 +138,7 @@ simd fn BitString.add(edit self, bytes: [u8]) -> Size {
 
 // Takes the bytes that were left over.
 pub fn Decoder.finish(take self, rest: [u8]) -> Hood fails Error {
-  tested claim never panics
+  claim never panics
 
   if not @header.starts_with(magic) or crc.crc32(@checksum, rest) != intact_checksum {
     fail :damaged

@@ -44,7 +44,7 @@ pub fn Timeline.new() -> Timeline { Timeline {} }
 pub inline fn Timeline.extend_to(edit self, end: Minutes, state: State) {
   require end > @minutes
   claim @minutes == end
-  tested claim every minute in 0..end {
+  claim every minute in 0..end {
     @state_at(minute) == if minute < old @minutes { (old self).state_at(minute) } else { state }
   }
 
@@ -54,13 +54,45 @@ pub inline fn Timeline.extend_to(edit self, end: Minutes, state: State) {
     @spans.pop()
   }
 
+  push_run(edit @spans, rest, state)
+  @minutes = end
+}
+
+inline fn push_run(edit spans: List<Span>, minutes: Int, state: State) {
+  require minutes > 0
+  claim every end: Int {
+    every minute: Int {
+      state_among(spans, end, minute)
+        == if minute >= end - minutes {
+          state
+        } else {
+          state_among(old spans, end - minutes, minute)
+        }
+    }
+  }
+
+  var rest = minutes
   while rest > longest_span {
-    @spans.push(Span.new(longest_span, state))
+    invariant 0 < rest <= minutes
+    invariant if rest == minutes { spans == old spans }
+    invariant if rest < minutes {
+      every end: Int {
+        every minute: Int {
+          state_among(spans, end, minute)
+            == if minute >= end - (minutes - rest) {
+              state
+            } else {
+              state_among(old spans, end - (minutes - rest), minute)
+            }
+        }
+      }
+    }
+
+    spans.push(Span.new(longest_span, state))
     rest -= longest_span
   }
 
-  @spans.push(Span.new(rest, state))
-  @minutes = end
+  spans.push(Span.new(rest, state))
 }
 
 // Adds a timeline whose first minute is already this one's last.
@@ -78,7 +110,7 @@ pub fn Timeline.carry_on(edit self, later: Timeline) {
 
 pub fn Timeline.last_state(self) -> State {
   require @minutes > 0
-  tested claim result == @state_at(@minutes - 1)
+  claim result == @state_at(@minutes - 1)
 
   @spans[@spans.size - 1].state()
 }
