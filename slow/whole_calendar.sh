@@ -1,6 +1,6 @@
 #!/bin/sh
 # Runs the built program, $PROGRAM, on the longest log there can be, in an empty folder.
-# It needs about 7 GB of memory and 1.3 GB of disk.
+# It needs about 3 GB of memory and 1.3 GB of disk.
 set -eu
 
 printf '0000-01-01T00:00,open\n9999-12-31T23:59,open\n' > log.csv

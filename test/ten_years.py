@@ -11,9 +11,10 @@ MINUTES = 10 * 365 * 1440
 START = datetime.datetime(2017, 1, 1)
 
 
-def run(*arguments, exit_code=0, stdin=None):
+def run(*arguments, exit_code=0, stdin=None, stderr=""):
     done = subprocess.run([os.environ["PROGRAM"], *arguments], input=stdin, capture_output=True)
     assert done.returncode == exit_code, (arguments, done.returncode, done.stderr)
+    assert done.stderr.decode() == stderr, (arguments, done.stderr)
     return done.stdout.decode()
 
 
@@ -64,6 +65,44 @@ def working_days(minute, is_open):
     return random.randint(800, 900) if is_night else random.randint(1, 40)
 
 
+def timer(minute, is_open):
+    return 10 if is_open else 110 + (60 if random.random() < 0.0005 else 0)
+
+
+def changing_habits(minute, is_open):
+    longest = [(3000, 2), (20, 20), (1, 400_000), (200, 30), (2, 3000)][minute * 5 // MINUTES]
+    return random.randint(1, longest[is_open])
+
+
+def check_together():
+    """Checks logs of a line a minute, which are large enough for several cores to read at once."""
+    names = []
+    for hood in range(10):
+        lines = [f"{time_text(i)},{'open' if i % 997 < 41 + hood else 'closed'}\n" for i in range(60_000)]
+        if hood == 3:
+            del lines[54_321]
+        names.append(f"hood{hood}.csv")
+        with open(names[-1], "w") as log:
+            log.writelines(lines)
+
+    expected = ""
+    for hood, name in enumerate(names):
+        worst = f"45m/1h: the worst 1h has {41 + hood}m open"
+        failure = f"FAIL {worst}; the shortest failing length is 46m, first at {time_text(0)}"
+        answer = f"{name}: 5w6d16h from {time_text(0)}\n  {failure if hood > 4 else 'pass ' + worst}\n"
+        if hood != 3:
+            assert run("check", name, "-l", "45m/1h", exit_code=int(hood > 4)) == answer
+            expected += answer
+
+    gap = f"busiest: hood3.csv: line 54322: there's a gap of 1m from {time_text(54_321)}. "
+    gap += "To fill gaps, pass --fill open, --fill closed or --fill previous\n"
+    assert run("check", "hood3.csv", "-l", "45m/1h", exit_code=2, stderr=gap) == ""
+    assert run("check", *names, "-l", "45m/1h", exit_code=2, stderr=gap) == expected
+
+
 random.seed(1)
 compare(working_days)
 compare(lambda minute, is_open: random.randint(1, 20))
+compare(timer)
+compare(changing_habits)
+check_together()
