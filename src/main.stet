@@ -1,4 +1,4 @@
-// The command line, and all of the program's reading and writing.
+// The command line, and all of the program's reading and writing but for a log's text.
 import cli
 import cores
 import io

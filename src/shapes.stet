@@ -3,7 +3,6 @@
 // A line that differs from an accepted one only in its dates and clocks has the same fields, zones
 // and state, so just those digits need reading. Nothing is refused here. A line that isn't
 // recognized is left to the full parser in logs.stet.
-import hint
 import masks
 import time
 import ./logs { Entry }
@@ -97,7 +96,6 @@ pub inline fn Shapes.read(edit self, text: [u8]) -> (Entry, Size, Size)? {
   if @known[@last ^ 1].fits(text) {
     @last ^= 1
   } else if not @known[@last].fits(text) {
-    hint.cold_path()
     @last = try @known.find_where(shape => shape.fits(text))
   }
 
@@ -142,10 +140,7 @@ inline fn Recent.read(edit self, text: [u8], place: Place) -> Time? {
   @shown
 }
 
-fn read_midnight(date: [u8]) -> Time? {
-  hint.no_inline()
-  (try time.Date.parse(date)).day_number() * minutes_per_day
-}
+fn read_midnight(date: [u8]) -> Time? { (try time.Date.parse(date)).day_number() * minutes_per_day }
 
 // Reads HH:MM from a word's five low bytes, all digits at once.
 inline fn read_clock(word: u64) -> Int? {

@@ -131,6 +131,7 @@ simd fn find_extremes(
       }
     }
 
+    // Three rounds of pairing give each of a block's eight lanes the extremes of them all.
     for round in 0..3 {
       var higher = high, lower = low
       for k in 0..group_lanes { higher[k] = max(high[k], high[k ^ (1 << round)]) }

@@ -3,7 +3,6 @@
 // The row is cut into tiles, and a tile into lanes of 16 lengths, which fill a vector. The starts
 // are first compared only at the edges of the lanes. The few that could then still lead somewhere
 // inside a lane are followed through it a minute at a time.
-import hint
 import masks
 import ./coverage { Coverage, lane_minutes }
 import ./minutes { Minutes }
@@ -117,7 +116,6 @@ simd fn Tile.compare(
 ) {
   require 0 <= number < row_tiles
 
-  hint.no_inline()
   scratch.chosen.grow_to(batch.starts.size, Start { lane: 0, early: 0, zero: 0 })
   edit chosen = scratch.chosen[..]
   own_blocks = ((u32(1) << tile_blocks) - 1) <<% (number * tile_blocks)
