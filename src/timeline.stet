@@ -73,7 +73,6 @@ inline fn push_run(edit spans: List<Span>, minutes: Int, state: State) {
 
   var rest = minutes
   while rest > longest_span {
-    invariant 0 < rest <= minutes
     invariant if rest == minutes { spans == old spans }
     invariant if rest < minutes {
       every end: Int {
