@@ -42,23 +42,32 @@ Lines have to be in order, and can't overlap. Times are whole minutes, and end w
 A log that skips any minute is refused, unless you pass `--fill open`, `--fill closed` or `--fill previous`. The last keeps the state from before the gap, which also suits a logger that writes a line only when the state changes.
 
 ## Speed
-The search starts windows only where a run starts, drops whole groups of starts that can't win, and compares the rest at 128 lengths at once (src/busiest.stet). These times are for `index` on four cores with AVX-512. A query of a ten-year index then takes 2 ms.
+A building's 40 ten-year logs, 1.7 GB in all, are indexed, checked together and queried, and four of their tables printed, in 1.0 to 1.4 s and under 10 MB. bench/ has the scripts that make and time that load. All times here are on four shared cores with AVX-512, with the logs in the system's cache.
 
-| Log | One year | Ten years |
+| Ten-year log | `index` | Memory |
 |-|-:|-:|
-| A working lab, with 15 openings a day | 0.005 s | 0.03 s |
-| A coin toss each minute | 0.12 s | 2 s |
-| Open and closed on alternate minutes | 0.5 s | 51 s |
+| A working lab, with 15 openings a day, as ranges | 0.015 s | 7 MB |
+| The same, as a line a minute (130 MB) | 0.03 s | 7 MB |
+| A hood that's used around the clock | 0.04 s | 9 MB |
+| A timer | 0.015 s | 6 MB |
+| A coin toss each minute | 0.12 s | 15 MB |
+| Open and closed on alternate minutes | 0.15 s | 18 MB |
+| Open for a random one of each two minutes | 106 s | 19 MB |
 
-The last is the worst case, and is quadratic, since every start ties with every other. Indexing needs about 1.3 bytes of memory a minute, and 60 for each opening.
+The last is the worst case known, and is quadratic, since every start is within a minute of the best and the log never repeats. A query of a ten-year index takes 1 to 2 ms, and its table 0.06 s to a file.
+
+- **Reading.** A line that's laid out like an earlier one has only its digits read (src/shapes.stet), and a large file is read on every core.
+- **Indexing.** The search starts windows only where a run starts, drops whole blocks of starts that can't win or only repeat earlier ones, and compares the rest at 512 lengths at once (src/busiest.stet). It needs a little over half a byte of memory a minute, and 4 bytes for each opening.
+- **Checking** a log builds no index, and looks only at its limits' windows (src/windows.stet).
 
 ## What's proved
-- The most open minutes read from an index equal a bit-by-bit count of its string.
-- Going by the index, a hood fails a limit exactly when some length up to the limit's window has too many open minutes, and the length named is the shortest. It passes only if the log is at least as long as the window.
-- When an entry is added to a log, a gap before it is refused unless there's a way to fill it, and is then filled in that way. The entry lands on its own minutes, and earlier ones don't change. Reading entries from text is only tested.
+- The most open minutes that `query` reads from an index equal a bit-by-bit count of its string.
+- Going by a saved index, a hood fails a limit exactly when some length up to the limit's window has too many open minutes, and the length named is the shortest. It passes only if the index reaches the window's length. Verdicts from a log are only tested.
+- When an entry is added to a log, a gap before it is refused unless there's a way to fill it, and is then filled in that way. The entry lands on its own minutes, and earlier ones don't change. Reading entries from text, and joining the parts of a large file, are only tested.
 - No contents of a saved index can crash the code that decodes it.
 
 ## What's only tested or checked
-- **That the index matches sliding a window over the log is tested, not proved.** It's compared with a sliding window on every log of up to 9 minutes and on generated ones, with an unpruned search on logs of up to 2,500 minutes, and with a sliding window at ten lengths on two ten-year logs.
-- Whenever a log fails a limit, the failing window is looked up in the log itself before it's reported. That's checked on every call, but can't be for a saved index.
+- **That the index matches sliding a window over the log is tested, not proved.** It's compared with a sliding window on every log of up to 9 minutes and on generated ones, with an unpruned search on logs of up to 200,000 minutes, and with a sliding window at ten lengths on four ten-year logs.
+- **So are the verdicts from a log.** They're compared with trying every window, and with the verdicts from its index. Whenever a log fails a limit, the failing window is also counted again from the log's runs before it's reported. That's checked on every call, but can't be for a saved index.
+- The quick ways of reading a log are compared with parsing each line in full and in order, and a table's rows with printing each length's answers.
 - The fewest open minutes, the wording of the answers and the exit codes are tested. So is that a saved index reads back, is refused if it's cut short or has a bit flipped, and is saved whole or not at all.
