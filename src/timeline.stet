@@ -1,6 +1,9 @@
 // A hood's state in each minute of its log, kept as the lengths of its runs. The log's first minute
 // is minute 0.
+part proofs/timeline
+
 import ./minutes { Minutes }
+import ./sliding { count_before, count_in, count_past_end, count_through_run, is_marked, repeated }
 
 pub type State = open | closed
 
@@ -27,15 +30,30 @@ fn Span.open_minutes(self) -> Int { max(Int(@signed_minutes), 0) }
 const group_spans = 32
 
 pub type Timeline { pub readonly minutes: Minutes = 0, pub readonly spans: List<Span> = [] }
+  claim @minutes == minutes_in(@spans)
 
-pub spec fn Timeline.state_at(self, minute: Int) -> State { state_among(@spans, @minutes, minute) }
+// Whether the hood was open, for each minute in order. Every answer is claimed in terms of this.
+pub spec fn Timeline.marks(self) -> [Bool] { marks_of(@spans) }
 
-// The state at a minute, going by spans whose last one ends at `end`.
-spec fn state_among(spans: [Span], end: Int, minute: Int) -> State {
-  if spans.is_empty() { return :closed }
-  last = spans[spans.size - 1]
-  if minute >= end - last.minutes() { return last.state() }
-  state_among(spans[..spans.size - 1], end - last.minutes(), minute)
+pub spec fn marks_of(spans: [Span]) -> [Bool] {
+  opaque
+
+  claim result.size == minutes_in(spans)
+
+  last = spans.last() else return []
+  marks_of(spans[..spans.size - 1]) + repeated(last.state() is :open, last.minutes())
+}
+
+pub spec fn minutes_in(spans: [Span]) -> Int {
+  claim result >= spans.size
+
+  spans.sum(span => span.minutes())
+}
+
+spec fn open_in(spans: [Span]) -> Int { spans.sum(span => span.open_minutes()) }
+
+pub spec fn Timeline.state_at(self, minute: Int) -> State {
+  if is_marked(@marks(), minute) { :open } else { :closed }
 }
 
 pub fn Timeline.new() -> Timeline { Timeline {} }
@@ -44,9 +62,7 @@ pub fn Timeline.new() -> Timeline { Timeline {} }
 pub inline fn Timeline.extend_to(edit self, end: Minutes, state: State) {
   require end > @minutes
   claim @minutes == end
-  claim every minute in 0..end {
-    @state_at(minute) == if minute < old @minutes { (old self).state_at(minute) } else { state }
-  }
+  claim @marks() == (old self).marks() + repeated(state is :open, end - old @minutes)
 
   var rest: Int = end - @minutes
   if @spans.last() is some(last) and last.state() == state {
@@ -60,32 +76,11 @@ pub inline fn Timeline.extend_to(edit self, end: Minutes, state: State) {
 
 inline fn push_run(edit spans: List<Span>, minutes: Int, state: State) {
   require minutes > 0
-  claim every end: Int {
-    every minute: Int {
-      state_among(spans, end, minute)
-        == if minute >= end - minutes {
-          state
-        } else {
-          state_among(old spans, end - minutes, minute)
-        }
-    }
-  }
+  claim marks_of(spans) == marks_of(old spans) + repeated(state is :open, minutes)
 
   var rest = minutes
   while rest > longest_span {
-    invariant if rest == minutes { spans == old spans }
-    invariant if rest < minutes {
-      every end: Int {
-        every minute: Int {
-          state_among(spans, end, minute)
-            == if minute >= end - (minutes - rest) {
-              state
-            } else {
-              state_among(old spans, end - (minutes - rest), minute)
-            }
-        }
-      }
-    }
+    invariant marks_of(spans) == marks_of(old spans) + repeated(state is :open, minutes - rest)
 
     spans.push(Span.new(longest_span, state))
     rest -= longest_span
@@ -97,12 +92,18 @@ inline fn push_run(edit spans: List<Span>, minutes: Int, state: State) {
 // Adds a timeline whose first minute is already this one's last.
 pub fn Timeline.carry_on(edit self, later: Timeline) {
   require @minutes > 0 and later.minutes > 0
+  proved require later.state_at(0) == @state_at(@minutes - 1)
+  claim @marks() == (old self).marks() + later.marks()[1..]
 
   origin = @minutes - 1
   state = @last_state()
   first_run = later.spans.find_where(span => span.state() != state) else later.spans.size
   end = origin + later.spans[..first_run].sum(span => span.minutes())
+  proof marks_join(later.spans[..first_run], later.spans[first_run..])
+  proof marks_of_run(later.spans[..first_run], state)
+  proof marks_of_span(later.spans, 0)
   if end > @minutes { @extend_to(end, state) }
+  proof marks_join(@spans, later.spans[first_run..])
   @spans.extend(later.spans[first_run..])
   @minutes = origin + later.minutes
 }
@@ -117,6 +118,7 @@ pub fn Timeline.last_state(self) -> State {
 // Counts the open minutes from `start` up to `end`.
 pub fn Timeline.open_between(self, start: Minutes, end: Minutes) -> Int {
   require start <= end
+  claim result == count_in(@marks(), start, end - start)
 
   var place = Place {}
   before_start = @seek(edit place, start)
@@ -126,11 +128,26 @@ pub fn Timeline.open_between(self, start: Minutes, end: Minutes) -> Int {
 // The start of a span, or the end of the timeline.
 pub data Place { span: Size = 0, minute: Int = 0, open_before: Int = 0 }
 
+pub spec fn Timeline.has_place(self, place: Place) -> Bool {
+  place.span <= @spans.size
+    and place.minute == minutes_in(@spans[..place.span])
+    and place.open_before == open_in(@spans[..place.span])
+}
+
 // Moves on to the span that holds a minute, and returns the open minutes before that minute.
 pub simd fn Timeline.seek(self, edit place: Place, minute: Size) -> ignorable Int {
+  proved require @has_place(place) and place.minute <= minute
+  claim result == count_before(@marks(), minute)
+  claim @has_place(place) and place.minute <= minute
+  claim place.span == @spans.size or minute < place.minute + @spans[place.span].minutes()
+
   while @spans.slice(place.span, place.span + group_spans) is some(group) {
+    invariant @has_place(place) and place.minute <= minute
+
     var all = i32(0), open = i32(0)
     for k in 0..group_spans {
+      invariant all == minutes_in(group[..k]) and open == open_in(group[..k])
+
       signed = i32(group[k].signed_minutes)
       all += max(signed, -signed)
       open += max(signed, 0)
@@ -141,21 +158,31 @@ pub simd fn Timeline.seek(self, edit place: Place, minute: Size) -> ignorable In
   }
 
   while @spans.get(place.span) is some(span) {
+    invariant @has_place(place) and place.minute <= minute
+
     if place.minute + span.minutes() > minute {
+      proof count_in_span(@spans, place.span, minute - place.minute)
       return place.open_before + min(minute - place.minute, span.open_minutes())
     }
 
     place = place.after(1, span.minutes(), span.open_minutes())
   }
 
+  proof count_before_span(@spans, @spans.size)
+  proof count_past_end(@marks(), minute)
   place.open_before
 }
 
 // Returns the spans from a place on, through the one that holds a minute.
 pub fn Timeline.part(self, start: Place, minute: Size) -> Timeline {
+  proved require @has_place(start) and start.minute <= minute
+  claim min(minute + 1, @minutes) <= start.minute + result.minutes <= @minutes
+  claim result.marks() == @marks()[start.minute..start.minute + result.minutes]
+
   var end = start
   @seek(edit end, minute)
   if @spans.get(end.span) is some(span) { end = end.after(1, span.minutes(), span.open_minutes()) }
+  proof marks_between(@spans, start.span, end.span)
   Timeline { minutes: end.minute - start.minute, spans: @spans[start.span..end.span] }
 }
 
