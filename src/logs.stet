@@ -1,7 +1,10 @@
 // Reads a hood's log. Each line is TIME,STATE for one minute, or START,END,STATE for the minutes
 // from START up to END. A minute that lies between two lines is part of a gap.
+part proofs/logs
+
 import ./minutes { Minutes, Timestamp, length_text }
 import ./shapes { Shapes }
+import ./sliding { repeated }
 import ./timeline { State, Timeline }
 
 // What a gap is filled with. `previous` is the state of the minute before it.
@@ -46,6 +49,60 @@ fn explain(problem: Problem) -> Text {
 
 pub data Entry { start: Timestamp, minutes: Minutes, state: State } where minutes > 0
 
+spec fn Entry.end(self) -> Int { @start.time + @minutes }
+
+// An entry may come straight after another, or later if there's a way to fill the gap.
+spec fn may_follow(earlier: Entry, entry: Entry, fill: Fill?) -> Bool {
+  entry.start.has_zone == earlier.start.has_zone
+    and (entry.start.time == earlier.end()
+      or (entry.start.time > earlier.end() and fill is not none))
+}
+
+spec fn gap_marks(earlier: Entry, entry: Entry, fill: Fill?) -> [Bool] {
+  is_open = fill == :open or (fill == :previous and earlier.state is :open)
+  repeated(is_open, entry.start.time - earlier.end())
+}
+
+// Whether the hood was open in each minute, going by these entries and this way to fill gaps.
+spec fn marks_from(entries: [Entry], fill: Fill?) -> [Bool] {
+  opaque
+
+  last = entries.last() else return []
+  own = repeated(last.state is :open, last.minutes)
+  if entries.size == 1 { return own }
+  marks_from(entries[..entries.size - 1], fill)
+    + gap_marks(entries[entries.size - 2], last, fill)
+    + own
+}
+
+// Whether a log is just these entries with their gaps filled, and says how much that added.
+pub spec fn HoodLog.is_made_of(self, entries: [Entry], fill: Fill?) -> Bool {
+  unrecorded = @timeline.minutes - entries.sum(entry => entry.minutes)
+  entries.size > 0
+    and @start == entries[0].start
+    and @start.time + @timeline.minutes == entries[entries.size - 1].end()
+    and (every i in 1..entries.size { may_follow(entries[i - 1], entries[i], fill) })
+    and @timeline.marks() == marks_from(entries, fill)
+    and match @filled {
+      some(filled) => fill == filled.method and filled.minutes == unrecorded and unrecorded > 0
+      none => unrecorded == 0
+    }
+}
+
+// Filling never changes a recorded minute, and with no way to fill, every minute is a recorded one.
+pub proof fn no_minute_is_made_up(log: HoodLog, entries: [Entry], fill: Fill?) {
+  require log.is_made_of(entries, fill)
+  claim every entry in entries {
+    every time in entry.start.time..entry.end() {
+      log.timeline.state_at(time - log.start.time) == entry.state
+    }
+  }
+
+  claim if fill is none { log.timeline.minutes == entries.sum(entry => entry.minutes) }
+
+  entries_keep_their_minutes(entries, fill)
+}
+
 fn parse_entry(line: [u8]) -> Entry {
   (times, some(state_field)) = line.cut_last(',') else fail Problem.bad_fields
   (start_field, end_field) = times.cut(',')
@@ -77,7 +134,10 @@ pub type Reader {
   has_content: Bool = false,
   log: HoodLog? = none,
   shapes: Shapes? = none,
+  entries: ProofOnly<List<Entry>> = proof_only([]),  // all that have been accepted
 }
+  claim if @log is some(log) { log.is_made_of(@entries, @fill) } else { @entries.is_empty() }
+  claim every method { @fill == old @fill and (old @entries).is_prefix_of(@entries) }
 
 pub fn Reader.new(fill: Fill?) -> Reader { Reader { fill } }
 
@@ -85,8 +145,16 @@ pub fn Reader.new(fill: Fill?) -> Reader { Reader { fill } }
 pub fn Reader.add_lines(edit self, text: [u8]) -> Size {
   var at: Size = 0
   loop {
+    invariant (old @entries).is_prefix_of(@entries)
+
     if edit @log is some(log) and edit @shapes is some(known) {
-      at += log.add_familiar_lines(text[at..], edit known, @fill, edit @line_number) catch problem {
+      at += log.add_familiar_lines(
+        text[at..],
+        edit known,
+        @fill,
+        edit @line_number,
+        edit @entries,
+      ) catch problem {
         fail Error.in_line(@line_number + 1, problem)
       }
     }
@@ -105,10 +173,19 @@ simd fn HoodLog.add_familiar_lines(
   edit known: Shapes,
   fill: Fill?,
   edit line_count: Int,
+  edit entries: ProofOnly<List<Entry>>,
 ) -> Size {
+  proved require @is_made_of(entries, fill)
+  claim @is_made_of(entries, fill) and (old entries).is_prefix_of(entries)
+
   var at: Size = 0
   while known.read(text[at..]) is some((entry, lines, bytes)) {
+    invariant @is_made_of(entries, fill) and (old entries).is_prefix_of(entries)
+
+    spec before = self
     @add(entry, fill)
+    proof one_more_entry(before, self, entries, entry, fill)
+    entries = proof_only(entries + [entry])
     line_count += lines
     at += bytes
   }
@@ -118,6 +195,8 @@ simd fn HoodLog.add_familiar_lines(
 
 // Returns the line's entry, if it has one.
 pub fn Reader.add_line(edit self, raw_line: [u8]) -> ignorable Entry? {
+  claim @entries == old @entries + if succeeds and result is some(entry) { [entry] } else { [] }
+
   @line_number += 1
   line = raw_line.trim()
   if line.is_empty() or line[0] == '#' { return none }
@@ -133,42 +212,76 @@ pub fn Reader.add_line(edit self, raw_line: [u8]) -> ignorable Entry? {
 }
 
 fn Reader.add_entry(edit self, entry: Entry) {
+  claim succeeds
+    == ((old @entries).is_empty()
+      or may_follow((old @entries)[(old @entries).size - 1], entry, @fill))
+  claim @entries == if succeeds { old @entries + [entry] } else { old @entries }
+
   if edit @log is some(log) {
+    spec before = log
+    proof zones_agree(@entries, @fill)
     log.add(entry, @fill)
+    proof one_more_entry(before, log, @entries, entry, @fill)
   } else {
     var log = HoodLog { start: entry.start, timeline: Timeline.new() }
     log.add(entry, @fill)
+    proof unfold marks_from([entry], @fill)
     @log = log
   }
+
+  @entries = proof_only(@entries + [entry])
 }
 
 // What some lines from the middle of a log hold, read without those before them.
-pub type Excerpt { lines: Int, log: HoodLog? }
+pub type Excerpt { lines: Int, log: HoodLog?, fill: Fill?, entries: ProofOnly<List<Entry>> }
+  claim if @log is some(log) { log.is_made_of(@entries, @fill) } else { @entries.is_empty() }
 
 // Returns a reader for an excerpt, in which no line is a heading.
 pub fn Reader.midway(fill: Fill?) -> Reader { Reader { fill, has_content: true } }
 
-pub fn Reader.into_excerpt(take self) -> Excerpt { Excerpt { lines: @line_number, log: take @log } }
+pub fn Reader.into_excerpt(take self) -> Excerpt {
+  claim result.entries == @entries and result.fill == @fill
+
+  Excerpt { lines: @line_number, log: take @log, fill: @fill, entries: @entries }
+}
 
 // Does the same as adding the excerpt's lines. If they'd be refused, it only returns false.
 pub fn Reader.add_excerpt(edit self, excerpt: Excerpt) -> Bool {
+  require excerpt.fill == @fill
+  spec earlier = old @entries
+  claim result
+    == (earlier.is_empty()
+      or excerpt.entries.is_empty()
+      or may_follow(earlier[earlier.size - 1], excerpt.entries[0], @fill))
+  claim @entries == if result { earlier + excerpt.entries } else { earlier }
+
   if excerpt.log is some(later) {
+    proof first_span_is_first_entry(later, excerpt.entries, @fill)
     first = Entry { start: later.start, minutes: 1, state: later.timeline.spans[0].state() }
     @add_entry(first) catch _ { return false }
     @has_content = true
 
     edit log = @log else panic("it has an entry")
+    spec before = log
+    proof ends_with_last_entry(log, @entries, @fill)
     log.timeline.carry_on(later.timeline)
     if later.filled is some(more) {
       log.filled = Filled { ..more, minutes: (log.filled?.minutes else 0) + more.minutes }
     }
+
+    proof excerpt_joins(before, later, log, earlier, first, excerpt.entries, @fill)
+    @entries = proof_only(earlier + excerpt.entries)
   }
 
   @line_number += excerpt.lines
   true
 }
 
-pub fn Reader.finish(take self) -> HoodLog { (take @log) else fail Error.empty }
+pub fn Reader.finish(take self) -> HoodLog {
+  claim if @entries.is_empty() { fails } else { succeeds and result.is_made_of(@entries, @fill) }
+
+  (take @log) else fail Error.empty
+}
 
 inline fn HoodLog.add(edit self, entry: Entry, fill: Fill?) {
   spec known = (old @timeline).minutes
@@ -179,6 +292,10 @@ inline fn HoodLog.add(edit self, entry: Entry, fill: Fill?) {
     == (entry.start.has_zone == @start.has_zone
       and (offset == known or (offset > known and fill is not none)))
   claim @start == old @start
+  claim if fails { self == old self }
+
+  // The filled minutes are counted too.
+  claim if succeeds { has_added(old self, self, entry, fill) }
 
   // Earlier minutes stay as they were, a gap is filled as asked, and the entry is at its own time.
   claim every minute in 0..known {
@@ -213,6 +330,28 @@ inline fn HoodLog.add(edit self, entry: Entry, fill: Fill?) {
 
   @timeline.extend_to(first + entry.minutes, entry.state)
 }
+
+spec fn has_added(before: HoodLog, after: HoodLog, entry: Entry, fill: Fill?) -> Bool {
+  gap = entry.start.time - (before.start.time + before.timeline.minutes)
+  is_gap_open = fill == :open
+    or (fill == :previous and before.timeline.state_at(before.timeline.minutes - 1) is :open)
+  after.start == before.start
+    and entry.start.has_zone == before.start.has_zone
+    and after.timeline.marks()
+      == before.timeline.marks()
+        + repeated(is_gap_open, gap)
+        + repeated(entry.state is :open, entry.minutes)
+    and if gap == 0 {
+      after.filled == before.filled
+    } else {
+      gap > 0
+        and after.filled is some(filled)
+        and fill == filled.method
+        and filled.minutes == before.filled_minutes() + gap
+    }
+}
+
+spec fn HoodLog.filled_minutes(self) -> Int { @filled?.minutes else 0 }
 
 fn Fill.state_after(self, previous: State) -> State {
   match self {
