@@ -28,6 +28,16 @@ pub spec fn repeated(mark: Bool, minutes: Int) -> [Bool] {
   range_list(0, minutes).map(_ => mark)
 }
 
+// The marks for the log's other state.
+pub spec fn inverted(marks: [Bool]) -> [Bool] {
+  opaque
+
+  claim result.size == marks.size
+  claim every i in 0..result.size { result[i] == not marks[i] }
+
+  marks.map(mark => not mark)
+}
+
 pub proof fn count_next(marks: [Bool], minute: Int) {
   claim count_before(marks, minute + 1)
     == count_before(marks, minute) + Int(is_marked(marks, minute))
@@ -64,4 +74,20 @@ pub proof fn count_past_end(marks: [Bool], minute: Int) {
   claim count_before(marks, minute) == count_before(marks, marks.size)
 
   count_through_run(marks, marks.size, minute, false)
+}
+
+pub proof fn count_inverted(marks: [Bool], minute: Int) {
+  require minute >= 0
+  claim count_before(inverted(marks), minute)
+    == min(minute, marks.size) - count_before(marks, minute)
+
+  if minute > 0 {
+    count_inverted(marks, minute - 1)
+    count_next(marks, minute - 1)
+    count_next(inverted(marks), minute - 1)
+  }
+}
+
+pub spec fn starts_run(marks: [Bool], minute: Int) -> Bool {
+  is_marked(marks, minute) and not is_marked(marks, minute - 1)
 }

@@ -134,12 +134,17 @@ pub spec fn Timeline.has_place(self, place: Place) -> Bool {
     and place.open_before == open_in(@spans[..place.span])
 }
 
+pub spec fn Timeline.is_place_of(self, place: Place, minute: Int) -> Bool {
+  @has_place(place)
+    and place.minute <= minute
+    and (place.span == @spans.size or minute < place.minute + @spans[place.span].minutes())
+}
+
 // Moves on to the span that holds a minute, and returns the open minutes before that minute.
 pub simd fn Timeline.seek(self, edit place: Place, minute: Size) -> ignorable Int {
   proved require @has_place(place) and place.minute <= minute
   claim result == count_before(@marks(), minute)
-  claim @has_place(place) and place.minute <= minute
-  claim place.span == @spans.size or minute < place.minute + @spans[place.span].minutes()
+  claim @is_place_of(place, minute)
 
   while @spans.slice(place.span, place.span + group_spans) is some(group) {
     invariant @has_place(place) and place.minute <= minute

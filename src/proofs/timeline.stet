@@ -20,7 +20,7 @@ proof fn marks_of_run(spans: [Span], state: State) {
   unfold marks_of(spans)
 }
 
-proof fn marks_between(spans: [Span], from: Int, to: Int) {
+pub proof fn marks_between(spans: [Span], from: Int, to: Int) {
   require 0 <= from <= to <= spans.size
   claim minutes_in(spans[..from]) + minutes_in(spans[from..to]) == minutes_in(spans[..to])
   claim minutes_in(spans[..to]) <= minutes_in(spans)
