@@ -1,6 +1,7 @@
 // Judges a hood against a limit, such as "at most 45 minutes open in any hour".
 import ./index { Index }
 import ./minutes { Minutes, length_text, parse_length }
+import ./sliding { most_in }
 import ./staircase { ones_before }
 import ./timeline { Timeline }
 import ./windows
@@ -29,6 +30,53 @@ pub type Verdict = passed | failed(shortest: Minutes) | undecided
 // the first window of the shortest failing length begins.
 pub data Finding { limit: Limit, verdict: Verdict, most: Minutes, first_at: Minutes? = none }
 
+// Whether a finding is what sliding windows over a log gives.
+pub spec fn Finding.is_right(self, marks: [Bool], limit: Limit) -> Bool {
+  @limit == limit and @most == most_in(marks, limit.window) and match @verdict {
+    :failed(shortest) => 0 < shortest <= min(limit.window, marks.size)
+      and most_in(marks, shortest) > limit.allowed
+      and most_in(marks, shortest - 1) <= limit.allowed
+      and if @first_at is some(start) {
+        windows.is_first_excess(marks, start, shortest, limit.allowed)
+      }
+    :passed => @most <= limit.allowed and limit.window <= marks.size and @first_at is none
+    :undecided => @most <= limit.allowed and limit.window > marks.size and @first_at is none
+  }
+}
+
+// The harms that a right finding rules out, in terms of nothing but the log's own minutes.
+pub proof fn no_hood_is_misjudged(
+  finding: Finding,
+  marks: [Bool],
+  limit: Limit,
+  start: Int,
+  end: Int,
+) {
+  require finding.is_right(marks, limit), 0 <= start <= end <= marks.size
+
+  // No window that exceeds the limit is missed, or is shorter than the length that's named.
+  claim if end - start <= limit.window
+      and marks[start..end].count(is_open => is_open) > limit.allowed {
+    finding.verdict is :failed(shortest) and shortest <= end - start
+  }
+
+  // No hood fails without such a window.
+  claim if finding.verdict is :failed(shortest) {
+    shortest <= limit.window and any first in 0..=marks.size - shortest {
+      marks[first..first + shortest].count(is_open => is_open) > limit.allowed
+    }
+  }
+
+  sliding.count_of_slice(marks, start, end)
+  sliding.at_most(marks, start, end - start)
+  if end - start <= limit.window { sliding.most_grows(marks, end - start, limit.window) }
+  if finding.verdict is :failed(shortest) {
+    if end - start < shortest { sliding.most_grows(marks, end - start, shortest - 1) }
+    spec first = sliding.best_start(marks, shortest)
+    sliding.count_of_slice(marks, first, first + shortest)
+  }
+}
+
 pub fn check_index(index: Index, limits: [Limit]) -> List<Finding> {
   limits.map(limit => {
     Finding {
@@ -41,6 +89,12 @@ pub fn check_index(index: Index, limits: [Limit]) -> List<Finding> {
 
 // Gives the same verdicts as the log's index would, without building it.
 pub fn check_log(hood: Timeline, limits: [Limit]) -> List<Finding> {
+  claim result.size == limits.size
+  claim every i, finding in result { finding.is_right(hood.marks(), limits[i]) }
+  claim every finding in result {
+    (finding.verdict is :failed(_)) == (finding.first_at is not none)
+  }
+
   found = windows.worst(hood, limits)
   List.filled_by(limits.size, i => {
     (limit, most) = (limits[i], found[i].most)
@@ -50,6 +104,7 @@ pub fn check_log(hood: Timeline, limits: [Limit]) -> List<Finding> {
     }
 
     // A count from the runs themselves shows that the failure is real.
+    proof sliding.at_most(hood.marks(), excess.start, excess.length)
     if hood.open_between(excess.start, excess.start + excess.length) <= limit.allowed {
       panic("the search found a window that the log doesn't have")
     }

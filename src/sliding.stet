@@ -2,6 +2,7 @@
 // and none of this is compiled.
 //
 // A log is a mark for each minute, which is true if the minute counts. Minutes outside it don't.
+part proofs/sliding
 
 pub spec fn is_marked(marks: [Bool], minute: Int) -> Bool {
   0 <= minute < marks.size and marks[minute]
@@ -17,6 +18,24 @@ pub spec fn count_before(marks: [Bool], minute: Int) -> Int {
 
 pub spec fn count_in(marks: [Bool], start: Int, length: Int) -> Int {
   count_before(marks, start + length) - count_before(marks, start)
+}
+
+// The highest count as a window slides over the whole log. One that's longer than the log has all
+// of it.
+pub spec fn most_in(marks: [Bool], length: Int) -> Int {
+  opaque
+
+  most_up_to(marks, length, max(marks.size - length, 0))
+}
+
+spec fn most_up_to(marks: [Bool], length: Int, start: Int) -> Int {
+  own = count_in(marks, start, length)
+  if start <= 0 { own } else { max(own, most_up_to(marks, length, start - 1)) }
+}
+
+// Whether no window of this length that begins before `end` counts more than `allowed`.
+pub spec fn is_met_before(marks: [Bool], end: Int, length: Int, allowed: Int) -> Bool {
+  every start in 0..end { count_in(marks, start, length) <= allowed }
 }
 
 pub spec fn repeated(mark: Bool, minutes: Int) -> [Bool] {
@@ -36,56 +55,6 @@ pub spec fn inverted(marks: [Bool]) -> [Bool] {
   claim every i in 0..result.size { result[i] == not marks[i] }
 
   marks.map(mark => not mark)
-}
-
-pub proof fn count_next(marks: [Bool], minute: Int) {
-  claim count_before(marks, minute + 1)
-    == count_before(marks, minute) + Int(is_marked(marks, minute))
-
-  unfold count_before(marks, minute)
-  unfold count_before(marks, minute + 1)
-}
-
-// A count never falls, and rises by at most one a minute.
-pub proof fn count_grows(marks: [Bool], from: Int, to: Int) {
-  require from <= to
-  decreases to - from
-  claim 0 <= count_before(marks, to) - count_before(marks, from) <= to - from
-
-  if from < to {
-    count_grows(marks, from, to - 1)
-    count_next(marks, to - 1)
-  }
-}
-
-pub proof fn count_through_run(marks: [Bool], from: Int, to: Int, mark: Bool) {
-  require from <= to, every minute in from..to { is_marked(marks, minute) == mark }
-  decreases to - from
-  claim count_before(marks, to) == count_before(marks, from) + if mark { to - from } else { 0 }
-
-  if from < to {
-    count_through_run(marks, from, to - 1, mark)
-    count_next(marks, to - 1)
-  }
-}
-
-pub proof fn count_past_end(marks: [Bool], minute: Int) {
-  require minute >= marks.size
-  claim count_before(marks, minute) == count_before(marks, marks.size)
-
-  count_through_run(marks, marks.size, minute, false)
-}
-
-pub proof fn count_inverted(marks: [Bool], minute: Int) {
-  require minute >= 0
-  claim count_before(inverted(marks), minute)
-    == min(minute, marks.size) - count_before(marks, minute)
-
-  if minute > 0 {
-    count_inverted(marks, minute - 1)
-    count_next(marks, minute - 1)
-    count_next(inverted(marks), minute - 1)
-  }
 }
 
 pub spec fn starts_run(marks: [Bool], minute: Int) -> Bool {

@@ -251,3 +251,32 @@ proof fn word_from_flips(flips: [u64], i: Int, carried: u64, marks: [Bool], orig
   unfold holds_marks(word, 64, marks, 64 * i - origin)
   mark_of_bit(word, 64, marks, 64 * i - origin, 63)
 }
+
+// What a loop over a mask's set bits does at each step.
+pub proof fn lowest_of_16(mask: u16) {
+  require mask != 0
+
+  spec lowest = mask.trailing_zeros()
+  claim has_bit(mask, lowest) and lowest < 16
+  claim every k in 0..16 {
+    if k < lowest { not has_bit(mask, k) }
+  }
+
+  claim every k in 0..16 {
+    has_bit(mask & (mask - 1), k) == (has_bit(mask, k) and k != lowest)
+  }
+}
+
+pub proof fn lowest_of_32(mask: u32) {
+  require mask != 0
+
+  spec lowest = mask.trailing_zeros()
+  claim has_bit(mask, lowest) and lowest < 32
+  claim every k in 0..32 {
+    if k < lowest { not has_bit(mask, k) }
+  }
+
+  claim every k in 0..32 {
+    has_bit(mask & (mask - 1), k) == (has_bit(mask, k) and k != lowest)
+  }
+}
