@@ -3,8 +3,9 @@
 // In such a log nearly every start ties with the best, so no bound can drop it. But a window that
 // starts and ends where the log is repeating covers just as much as the one a cycle earlier, which
 // also starts a run. So only the earliest of them has to be tried.
-import ./coverage { Coverage }
+import ./coverage { Coverage, holds_marks, mark_of_bit }
 import ./minutes { Minutes }
+import ./sliding { count_in, count_next, starts_run }
 import ./timeline { Span, State }
 
 // A cycle is looked for among this many spans, in the middle of the log.
@@ -43,18 +44,74 @@ pub fn Cycle.guess(spans: [Span], state: State) -> Cycle? {
   none
 }
 
+// Whether each minute from the one before `from` through `to` comes after a cycle with the usual
+// count.
+pub spec fn Cycle.holds(self, marks: [Bool], from: Int, to: Int) -> Bool {
+  from > @minutes
+    and every end in from - 1..to + 1 { count_in(marks, end - @minutes, @minutes) == @covered }
+}
+
+// The reason for skipping a window that starts and ends where a cycle holds.
+pub proof fn earlier_window_ties(cycle: Cycle, marks: [Bool], start: Int, length: Int) {
+  require cycle.holds(marks, start, start + 1), starts_run(marks, start)
+  require count_in(marks, start + length - cycle.minutes, cycle.minutes) == cycle.covered
+
+  spec earlier = start - cycle.minutes
+  claim starts_run(marks, earlier)
+    and count_in(marks, earlier, length) == count_in(marks, start, length)
+
+  prove count_in(marks, start - 1 - cycle.minutes, cycle.minutes) == cycle.covered
+  prove count_in(marks, start - cycle.minutes, cycle.minutes) == cycle.covered
+  prove count_in(marks, start + 1 - cycle.minutes, cycle.minutes) == cycle.covered
+  count_next(marks, start)
+  count_next(marks, start - 1)
+  count_next(marks, earlier)
+  count_next(marks, earlier - 1)
+}
+
 // Whether the minutes of these words, and the one before, are as they were a cycle earlier, and
 // each comes after a cycle with the usual count.
 pub inline fn Cycle.is_followed(self, log: Coverage, first_word: Size, words: Size) -> Bool {
+  claim if result {
+    @holds(log.marks, 64 * first_word, 64 * (first_word + words))
+  }
+
   start = 64 * first_word
   if start <= @minutes or start + 64 * words > log.minutes { return false }
-  for end in [start - 1, start] {
+  for end in start - 1..start + 1 {
     if log.before(end) - log.before(end - @minutes) != @covered { return false }
   }
 
   for word in first_word..first_word + words {
-    if log.word(word) != log.bits_from(64 * word - @minutes) { return false }
+    invariant @holds(log.marks, start, 64 * word)
+
+    bits = log.word(word)
+    if bits != log.bits_from(64 * word - @minutes) { return false }
+    proof same_bits_keep_count(self, log.marks, bits, start, 64 * word, 64)
   }
 
   true
+}
+
+proof fn same_bits_keep_count(
+  cycle: Cycle,
+  marks: [Bool],
+  bits: u64,
+  from: Int,
+  to: Int,
+  more: Int,
+) {
+  require from <= to, cycle.holds(marks, from, to), 0 <= more <= 64
+  require holds_marks(bits, 64, marks, to), holds_marks(bits, 64, marks, to - cycle.minutes)
+  decreases more
+  claim cycle.holds(marks, from, to + more)
+
+  if more > 0 {
+    same_bits_keep_count(cycle, marks, bits, from, to, more - 1)
+    mark_of_bit(bits, 64, marks, to, more - 1)
+    mark_of_bit(bits, 64, marks, to - cycle.minutes, more - 1)
+    count_next(marks, to + more - 1)
+    count_next(marks, to + more - 1 - cycle.minutes)
+    prove count_in(marks, to + more - 1 - cycle.minutes, cycle.minutes) == cycle.covered
+  }
 }

@@ -4,10 +4,13 @@
 // windows of one length, the one that covers most is the one over which the surplus rises most. A
 // count grows steadily through a block, but the surplus only wanders, so its highest and lowest
 // values there give much tighter bounds.
+part proofs/levels
+
 import masks
 import parallel
-import ./coverage { Coverage, lane_minutes }
+import ./coverage { Coverage, holds_marks, lane_minutes }
 import ./cycles { Cycle }
+import ./sliding { count_before, count_grows, count_next, starts_run }
 
 // The blocks of level 0 are this long, and each level joins `fan_out` blocks of the one below.
 pub const block_minutes = 128
@@ -43,7 +46,25 @@ pub type Level {
   highs: List<i16>,
   lows: List<i16>,
   traits: List<u8>,
+  pub readonly marks: ProofOnly<List<Bool>>,
+  cycle: ProofOnly<Cycle?>,
 }
+  claim @block_size > 0
+    and @block_size % block_minutes == 0
+    and @blocks * @block_size >= @marks.size
+  claim @lows.size == @highs.size and @traits.size == @highs.size
+  claim every block in 0..@highs.size {
+    are_extremes(
+      @highs[block],
+      @lows[block],
+      Surplus { marks: @marks, average: @average },
+      @block_size,
+      block,
+    )
+  }
+  claim every block in 0..@traits.size {
+    are_traits(@traits[block], @marks, @cycle, @block_size, block)
+  }
 
 // A block's traits: a run starts in it, and it doesn't follow the log's cycle, or there's none.
 const has_start: u8 = 1
@@ -54,21 +75,46 @@ pub data Contender { block: u32, wins: u32 = 0 }
 
 // Returns the levels from 0 up to one whose row holds every length.
 pub fn levels(covered: Coverage, cycle: Cycle?) -> List<Level> {
+  claim are_levels_of(result, covered.marks)
+  claim covered.minutes <= row_blocks * result[result.size - 1].block_size
+
   average: Average = (covered.before(covered.minutes) * ticks_per_minute + covered.minutes / 2)
     / max(covered.minutes, 1)
   var all = List<Level>()
   all.push(Level.finest(covered, average, cycle))
-  while all[all.size - 1].blocks > row_blocks { all.push(all[all.size - 1].coarser(covered)) }
+  while all[all.size - 1].blocks > row_blocks {
+    invariant are_levels_of(all, covered.marks)
+
+    all.push(all[all.size - 1].coarser(covered))
+  }
 
   all
 }
 
+pub spec fn are_levels_of(all: [Level], marks: [Bool]) -> Bool {
+  all.size > 0
+    and all[0].block_size == block_minutes
+    and (every level in all { level.marks == marks })
+    and every i in 1..all.size { all[i].block_size == fan_out * all[i - 1].block_size }
+}
+
 fn Level.finest(covered: Coverage, average: Average, cycle: Cycle?) -> Level {
+  claim result.marks == covered.marks and result.block_size == block_minutes
+
+  spec surplus = Surplus { marks: covered.marks, average }
   blocks = covered.minutes.ceil_div(block_minutes)
   size = (blocks + row_blocks + 1).round_up(group_blocks)
   var highs = List.filled(size, i16(0)), lows = List.filled(size, i16(0))
   var traits = List.filled(size, u8(0))
   parallel.each_index(size.ceil_div(part_blocks), part => {
+    invariant every block in 0..min(part * part_blocks, size) {
+      are_extremes(highs[block], lows[block], surplus, block_minutes, block)
+    }
+
+    invariant every block in 0..min(part * part_blocks, size) {
+      are_traits(traits[block], covered.marks, cycle, block_minutes, block)
+    }
+
     edit own_highs = highs.chunk_up_to(part, part_blocks)
     edit own_lows = lows.chunk_up_to(part, part_blocks)
     edit own_traits = traits.chunk_up_to(part, part_blocks)
@@ -76,16 +122,56 @@ fn Level.finest(covered: Coverage, average: Average, cycle: Cycle?) -> Level {
     find_traits(edit own_traits, part * part_blocks, covered, cycle)
   })
 
-  Level { block_size: block_minutes, blocks, average, highs, lows, traits }
+  Level {
+    block_size: block_minutes,
+    blocks,
+    average,
+    highs,
+    lows,
+    traits,
+    marks: covered.marks,
+    cycle: proof_only(cycle),
+  }
 }
 
 simd fn find_traits(edit traits: [u8], first_block: Size, covered: Coverage, cycle: Cycle?) {
+  claim every i in 0..traits.size {
+    are_traits(traits[i], covered.marks, cycle, block_minutes, first_block + i)
+  }
+
   bits = covered.bits[8 * block_words * first_block..][..8 * block_words * traits.size]
   var earlier = if first_block > 0 { covered.word(block_words * first_block - 1) } else { 0 }
   for i, edit own in traits {
+    spec minute = (first_block + i) * block_minutes
+
+    invariant every done in 0..i {
+      are_traits(traits[done], covered.marks, cycle, block_minutes, first_block + done)
+    }
+
+    invariant if minute > 0 {
+      holds_marks(earlier, 64, covered.marks, minute - 64)
+    } else {
+      earlier == 0
+    }
+
     var starts = u64(0)
     for k in 0..block_words {
+      invariant if minute + 64 * k > 0 {
+        holds_marks(earlier, 64, covered.marks, minute + 64 * k - 64)
+      } else {
+        earlier == 0
+      }
+
+      invariant if starts == 0 { has_no_start(covered.marks, minute, minute + 64 * k) }
+
       word = bits.load_le64(8 * (block_words * i + k))
+      proof coverage.loaded_word(
+        bits,
+        8 * (block_words * i + k),
+        covered.marks,
+        first_block * block_minutes,
+      )
+      proof word_without_start(word, earlier, covered.marks, minute + 64 * k)
       starts |= coverage.starts(word, earlier)
       earlier = word
     }
@@ -93,6 +179,7 @@ simd fn find_traits(edit traits: [u8], first_block: Size, covered: Coverage, cyc
     first_word = (first_block + i) * block_words
     is_regular = cycle is some(known) and known.is_followed(covered, first_word, block_words)
     own = (has_start * u8(Int(starts != 0))) | (if is_regular { 0 } else { is_irregular })
+    proof unfold are_traits(own, covered.marks, cycle, block_minutes, first_block + i)
   }
 }
 
@@ -104,53 +191,167 @@ simd fn find_extremes(
   average: Average,
 ) {
   require lows.size == highs.size
+  proved require highs.size % group_blocks == 0
+  spec surplus = Surplus { marks: covered.marks, average }
+  claim every i in 0..highs.size {
+    are_extremes(highs[i], lows[i], surplus, block_minutes, first_block + i)
+  }
 
-  (rise, fall) = (i16(ticks_per_minute - average), i16(-average))
   for group in 0..highs.size / group_blocks {
+    invariant every i in 0..group * group_blocks {
+      are_extremes(highs[i], lows[i], surplus, block_minutes, first_block + i)
+    }
+
     first_lane = (first_block + group * group_blocks) * block_lanes
-    bytes = covered.bits[2 * first_lane..2 * (first_lane + group_lanes)]
     counts = covered.low_counts[first_lane..first_lane + group_lanes]
-
-    // Each lane follows the surplus through its minutes, in ticks from the start of its block.
-    var bits = [u16(0); group_lanes]
-    var own_counts = [u16(0); group_lanes]
-    var now = [i16(0); group_lanes]
-    for k in 0..group_lanes { bits[k] = bytes.load_le16(2 * k) }
-    for k in 0..group_lanes { own_counts[k] = counts[k] }
-    for k in 0..group_lanes {
-      count = i16.wrap(own_counts[k] -% own_counts[k / block_lanes * block_lanes])
-      now[k] = count *% ticks_per_minute +% i16(k % block_lanes * lane_minutes) *% fall
-    }
-
-    var high = now, low = now
-    for minute in 0..lane_minutes - 1 {
-      for k in 0..group_lanes {
-        now[k] +%= if bits[k] & (u16(1) << minute) != 0 { rise } else { fall }
-        high[k] = max(high[k], now[k])
-        low[k] = min(low[k], now[k])
-      }
-    }
-
-    // Three rounds of pairing give each of a block's eight lanes the extremes of them all.
-    for round in 0..3 {
-      var higher = high, lower = low
-      for k in 0..group_lanes { higher[k] = max(high[k], high[k ^ (1 << round)]) }
-      for k in 0..group_lanes { lower[k] = min(low[k], low[k ^ (1 << round)]) }
-      (high, low) = (higher, lower)
-    }
+    (high, low) = group_extremes(covered, first_lane, average)
 
     // The low 16 bits of a count are enough for those of a surplus.
     for i in 0..group_blocks {
+      invariant every done in 0..group * group_blocks + i {
+        are_extremes(highs[done], lows[done], surplus, block_minutes, first_block + done)
+      }
+
       lane = i * block_lanes
       first = Int(counts[lane]) * ticks_per_minute - (first_lane + lane) * lane_minutes * average
       highs[group * group_blocks + i] = i16.wrap((first + high[lane]).floor_div(ticks_per_unit))
       lows[group * group_blocks + i] = i16.wrap((first + low[lane]).floor_div(ticks_per_unit))
+      proof unfold spans_lanes(
+        high[lane],
+        low[lane],
+        surplus,
+        first_lane * lane_minutes,
+        lane,
+        block_lanes,
+      )
+      proof finest_extremes(
+        highs[group * group_blocks + i],
+        lows[group * group_blocks + i],
+        surplus,
+        first_block + group * group_blocks + i,
+        counts[lane],
+        first,
+        high[lane],
+        low[lane],
+      )
     }
   }
 }
 
+// Gives each lane of a group its block's highest and lowest surplus, in ticks from the block's
+// start.
+inline fn group_extremes(
+  covered: Coverage,
+  first_lane: Size,
+  average: Average,
+) -> ([i16; group_lanes], [i16; group_lanes]) {
+  spec surplus = Surplus { marks: covered.marks, average }
+  spec first = first_lane * lane_minutes
+  claim every k in 0..group_lanes {
+    spans_lanes(result.0[k], result.1[k], surplus, first, k, block_lanes)
+  }
+
+  (rise, fall) = (i16(ticks_per_minute - average), i16(-average))
+  bytes = covered.bits[2 * first_lane..2 * (first_lane + group_lanes)]
+  counts = covered.low_counts[first_lane..first_lane + group_lanes]
+
+  // Each lane follows the surplus through its minutes.
+  var bits = [u16(0); group_lanes]
+  var own_counts = [u16(0); group_lanes]
+  var now = [i16(0); group_lanes]
+  for k in 0..group_lanes { bits[k] = bytes.load_le16(2 * k) }
+  for k in 0..group_lanes { own_counts[k] = counts[k] }
+  for k in 0..group_lanes {
+    invariant every done in 0..k {
+      follows_lane(now[done], now[done], now[done], surplus, first, done, 0)
+    }
+
+    count = i16.wrap(own_counts[k] -% own_counts[k / block_lanes * block_lanes])
+    now[k] = count *% ticks_per_minute +% i16(k % block_lanes * lane_minutes) *% fall
+    proof lane_begins(
+      now[k],
+      surplus,
+      first,
+      k,
+      own_counts[k],
+      own_counts[k / block_lanes * block_lanes],
+      fall,
+    )
+  }
+
+  prove every k in 0..group_lanes {
+    holds_marks(bits[k], 16, covered.marks, first + k * lane_minutes)
+  } by {
+    coverage.loaded_lane(bytes, 2 * k, covered.marks, first)
+  }
+
+  var high = now, low = now
+  for minute in 0..lane_minutes - 1 {
+    invariant every k in 0..group_lanes {
+      follows_lane(now[k], high[k], low[k], surplus, first, k, minute)
+    }
+
+    for k in 0..group_lanes {
+      invariant every each in 0..group_lanes {
+        follows_lane(
+          now[each],
+          high[each],
+          low[each],
+          surplus,
+          first,
+          each,
+          if each < k { minute + 1 } else { minute },
+        )
+      }
+
+      proof lane_steps(
+        now[k],
+        high[k],
+        low[k],
+        surplus,
+        first,
+        k,
+        minute,
+        bits[k],
+        if bits[k] & (u16(1) << minute) != 0 { rise } else { fall },
+      )
+      now[k] +%= if bits[k] & (u16(1) << minute) != 0 { rise } else { fall }
+      high[k] = max(high[k], now[k])
+      low[k] = min(low[k], now[k])
+    }
+  }
+
+  prove every k in 0..group_lanes { spans_lanes(high[k], low[k], surplus, first, k, 1) } by {
+    lane_ends(now[k], high[k], low[k], surplus, first, k)
+  }
+
+  // Three rounds of pairing give each of a block's eight lanes the extremes of them all.
+  for round in 0..3 {
+    invariant every k in 0..group_lanes {
+      spans_lanes(high[k], low[k], surplus, first, k, 1 << round)
+    }
+
+    var higher = high, lower = low
+    for k in 0..group_lanes { higher[k] = max(high[k], high[k ^ (1 << round)]) }
+    for k in 0..group_lanes { lower[k] = min(low[k], low[k ^ (1 << round)]) }
+    prove every k in 0..group_lanes {
+      spans_lanes(higher[k], lower[k], surplus, first, k, 1 << (round + 1))
+    } by {
+      lanes_pair(high, low, surplus, first, k, round)
+    }
+
+    (high, low) = (higher, lower)
+  }
+
+  (high, low)
+}
+
 simd fn Level.coarser(self, covered: Coverage) -> Level {
+  proved require covered.marks == @marks
+  claim result.marks == @marks and result.block_size == fan_out * @block_size
+
   average = @average
+  spec surplus = Surplus { marks: @marks, average }
   block_size = fan_out * @block_size
   blocks = @blocks.ceil_div(fan_out)
   size = blocks + row_blocks + 1
@@ -163,10 +364,48 @@ simd fn Level.coarser(self, covered: Coverage) -> Level {
   // Each block's first low is near the one before, which gives back the bits that weren't kept.
   var first = 0
   for block in 0..blocks {
+    invariant first == if block == 0 { 0 } else { surplus.low(@block_size, fan_out * (block - 1)) }
+    invariant every done in 0..block {
+      are_extremes(highs[done], lows[done], surplus, block_size, done)
+    }
+
+    invariant every done in 0..block { are_traits(traits[done], @marks, @cycle, block_size, done) }
+    invariant every later in block..size { traits[later] == is_irregular }
+
     near = finer_lows[fan_out * block]
+    proof first_low_is_near(finer_highs[fan_out * block], near, surplus, @block_size, block, first)
     first += near -% i16.wrap(first)
     var highest = i16(0), lowest = i16(0), joined = u8(0)
     for k in 0..fan_out {
+      invariant if k == 0 {
+        highest == 0 and lowest == 0 and joined == 0
+      } else {
+        joins_extremes(first + highest, first + lowest, surplus, @block_size, fan_out * block, k)
+          and joins_traits(joined, @marks, @cycle, @block_size, fan_out * block, k)
+      }
+
+      spec finer = fan_out * block + k
+      proof join_extremes(
+        highest,
+        lowest,
+        finer_highs[finer],
+        finer_lows[finer],
+        near,
+        first,
+        surplus,
+        @block_size,
+        fan_out * block,
+        k,
+      )
+      proof join_traits(
+        joined,
+        finer_traits[finer],
+        @marks,
+        @cycle,
+        @block_size,
+        fan_out * block,
+        k,
+      )
       highest = max(highest, finer_highs[fan_out * block + k] -% near)
       lowest = min(lowest, finer_lows[fan_out * block + k] -% near)
       joined |= finer_traits[fan_out * block + k]
@@ -175,21 +414,51 @@ simd fn Level.coarser(self, covered: Coverage) -> Level {
     highs[block] = i16.wrap((first + highest).floor_div(fan_out))
     lows[block] = i16.wrap((first + lowest).floor_div(fan_out))
     traits[block] = joined
+    proof coarser_extremes(
+      highs[block],
+      lows[block],
+      first + highest,
+      first + lowest,
+      surplus,
+      @block_size,
+      block,
+    )
+    proof coarser_traits(joined, @marks, @cycle, @block_size, block)
   }
 
   // Past the end of the log, the surplus only falls.
+  prove blocks * block_size >= @marks.size
   for block in blocks..size {
+    invariant every done in 0..block {
+      are_extremes(highs[done], lows[done], surplus, block_size, done)
+    }
+
     highs[block] = i16.wrap(surplus_at(covered, average, block * block_size, block_size))
     lows[block] = i16.wrap(surplus_at(covered, average, (block + 1) * block_size - 1, block_size))
+    proof extremes_past_end(highs[block], lows[block], surplus, block_size, block)
   }
 
-  Level { block_size, blocks, average, highs, lows, traits }
+  prove every block in blocks..size {
+    are_traits(traits[block], @marks, @cycle, block_size, block)
+  } by {
+    prove block * block_size >= @marks.size
+    unfold are_traits(traits[block], @marks, @cycle, block_size, block)
+  }
+
+  Level { block_size, blocks, average, highs, lows, traits, marks: @marks, cycle: @cycle }
 }
 
 // Returns a minute's surplus, in the units for blocks of this size.
 inline fn surplus_at(covered: Coverage, average: Average, minute: Size, block_size: Size) -> Int {
+  proved require block_size >= block_minutes
+  spec surplus = Surplus { marks: covered.marks, average }
+  claim result == in_units(surplus.at(minute), block_size) by {
+    unfold surplus.at(minute)
+    unfold in_units(surplus.at(minute), block_size)
+  }
+
   ticks = covered.before(minute) * ticks_per_minute - minute * average
-  ticks >> (block_size / (units_per_block / ticks_per_minute)).trailing_zeros()
+  ticks.floor_div(block_size / (units_per_block / ticks_per_minute))
 }
 
 // Returns every block that has a start.

@@ -280,3 +280,19 @@ pub proof fn lowest_of_32(mask: u32) {
     has_bit(mask & (mask - 1), k) == (has_bit(mask, k) and k != lowest)
   }
 }
+
+// `earlier` is the word before, or 0 at the start of the log.
+pub proof fn starts_of_word(word: u64, earlier: u64, marks: [Bool], first: Int) {
+  require holds_marks(word, 64, marks, first)
+  require if first > 0 { holds_marks(earlier, 64, marks, first - 64) } else { earlier == 0 }
+  claim every k in 0..64 {
+    has_bit(starts(word, earlier), k) == starts_run(marks, first + k)
+  } by {
+    mark_of_bit(word, 64, marks, first, k)
+    if k > 0 { mark_of_bit(word, 64, marks, first, k - 1) }
+    if first > 0 { mark_of_bit(earlier, 64, marks, first - 64, 63) }
+    prove has_bit(starts(word, earlier), k)
+      == (has_bit(word, k)
+        and not (if k > 0 { has_bit(word, k - 1) } else { has_bit(earlier, 63) })) by bits
+  }
+}
