@@ -4,13 +4,15 @@
 // windows of one length, the one that covers most is the one over which the surplus rises most. A
 // count grows steadily through a block, but the surplus only wanders, so its highest and lowest
 // values there give much tighter bounds.
-part proofs/levels
+part proofs/levels, proofs/pruning
 
 import masks
 import parallel
 import ./coverage { Coverage, holds_marks, lane_minutes }
 import ./cycles { Cycle }
-import ./sliding { count_before, count_grows, count_next, starts_run }
+import ./sliding {
+  count_before, count_grows, count_in, count_next, leader, leader_is_best, most_in, starts_run,
+}
 
 // The blocks of level 0 are this long, and each level joins `fan_out` blocks of the one below.
 pub const block_minutes = 128
@@ -33,8 +35,7 @@ const group_lanes = group_blocks * block_lanes
 const part_blocks = 1024
 
 // A surplus is rounded down to a unit that's this fraction of a block, and only its low 16 bits are
-// kept. That's enough to compare the rises of a row's contenders. Each was within 5 blocks of the
-// best in the level above, so none differ by over 90 of their own level's, or 23,040 units.
+// kept. That's enough to compare the rises of a row's contenders, which `are_close`.
 const units_per_block = 256
 const ticks_per_unit = block_minutes * ticks_per_minute / units_per_block  // at level 0
 
@@ -461,18 +462,106 @@ inline fn surplus_at(covered: Coverage, average: Average, minute: Size, block_si
   ticks.floor_div(block_size / (units_per_block / ticks_per_minute))
 }
 
+// A row's contenders begin it with counts that are within this many of their blocks of each other.
+pub const widest_spread = 55
+
+pub spec fn are_close(contenders: [Contender], marks: [Bool], size: Int, shortest: Int) -> Bool {
+  opaque
+
+  every one in contenders {
+    every other in contenders {
+      count_in(marks, one.block * size, shortest) - count_in(marks, other.block * size, shortest)
+        <= widest_spread * size
+    }
+  }
+}
+
+// Whether a block has the leader of some length in block `k` of the row that begins at `shortest`.
+// A leader whose windows all hang off the end of the log isn't needed.
+pub spec fn has_leader(marks: [Bool], size: Int, shortest: Int, block: Int, k: Int) -> Bool {
+  opaque
+
+  any length in shortest + k * size..shortest + (k + 1) * size + 1 {
+    is_in_block(leader(marks, length), size, block)
+      and leader(marks, length) + shortest < marks.size
+  }
+}
+
+pub spec fn is_in_block(minute: Int, size: Int, block: Int) -> Bool {
+  block * size <= minute < (block + 1) * size
+}
+
+// What a row's contenders are before they're narrowed: close, and with every leader among them.
+pub spec fn Level.can_narrow(self, contenders: [Contender], offset: Int) -> Bool {
+  are_close(contenders, @marks, @block_size, offset * @block_size)
+    and every block in 0..@marks.size {
+      every k in 0..row_blocks {
+        if has_leader(@marks, @block_size, offset * @block_size, block, k) {
+          lists(contenders, block)
+        }
+      }
+    }
+}
+
+// And afterward. Each leader's block has its win, and each win is near the best.
+pub spec fn Level.is_narrowed(self, contenders: [Contender], bar: Bar) -> Bool {
+  opaque
+
+  @has_bar(bar)
+    and are_close(contenders, @marks, @block_size, bar.offset * @block_size)
+    and (every contender in contenders { @fits(bar, contender) })
+    and has_winners(contenders, @marks, @block_size, bar.offset * @block_size)
+}
+
+pub spec fn has_winners(contenders: [Contender], marks: [Bool], size: Int, shortest: Int) -> Bool {
+  every block in 0..marks.size {
+    every k in 0..row_blocks {
+      if has_leader(marks, size, shortest, block, k) { lists_win(contenders, block, k) }
+    }
+  }
+}
+
+pub spec fn lists(contenders: [Contender], block: Int) -> Bool {
+  any contender in contenders { contender.block == block }
+}
+
+pub spec fn lists_win(contenders: [Contender], block: Int, k: Int) -> Bool {
+  any contender in contenders { contender.block == block and has_bit(contender.wins, k) }
+}
+
 // Returns every block that has a start.
 pub fn Level.all_starts(self) -> List<Contender> {
+  claim @can_narrow(result, 0)
+
   all = List.filled_by(@blocks, block => Contender { block: u32(block) })
-  all.filter(contender => @traits[contender.block] & has_start != 0)
+  started = all.filter(contender => @traits[contender.block] & has_start != 0)
+  prove every block in 0..@blocks {
+    if @may_start(block) { lists(started, block) }
+  } by {
+    prove started.has(all[block])
+  }
+
+  proof first_row(self, started)
+  started
 }
 
 // Returns the blocks with a start, within the next level's contenders that have one of these wins.
 pub fn Level.starts_within(self, coarser: [Contender], wanted: u32) -> List<Contender> {
+  claim @are_within(result, coarser, wanted)
+
   var finer = List.filled(fan_out * coarser.size, Contender { block: 0 }), size: Size = 0
-  for contender in coarser {
+  for i, contender in coarser {
+    invariant size <= finer.size and @are_within(finer[..size], coarser[..i], wanted)
+
     if contender.wins & wanted == 0 { continue }
+    spec earlier = finer[..size]
     for k, own in @traits.chunk(contender.block, fan_out) {
+      invariant earlier.size <= size <= finer.size and finer[..earlier.size] == earlier
+      invariant every at in earlier.size..size { finer[at].block / fan_out == contender.block }
+      invariant every block in fan_out * contender.block..fan_out * contender.block + k {
+        if @may_start(block) { lists(finer[..size], block) }
+      }
+
       finer[size].block = fan_out * contender.block + u32(k)
       size += Int(own & has_start != 0)
     }
@@ -483,60 +572,134 @@ pub fn Level.starts_within(self, coarser: [Contender], wanted: u32) -> List<Cont
 }
 
 // What it takes to be the best in each block of the row of lengths that begins `offset` blocks
-// long. Rises count from `zero`.
-pub type Bar { offset: Size, zero: i16, floors: [i16; row_blocks] }
+// long. Rises count from `zero`, which is the low bits of the rise from the block `first`.
+pub type Bar {
+  pub readonly offset: Size,
+  zero: i16,
+  floors: [i16; row_blocks],
+  first: ProofOnly<Int>,
+}
 
 // Keeps the contenders that may be the best somewhere in the row of lengths that begins `offset`
 // blocks long, and says where. One whose windows all hang off the end of the log is dropped.
 pub simd fn Level.narrow(self, edit contenders: List<Contender>, offset: Size) -> Bar? {
-  while contenders.last() is some(last) and last.block + offset >= @blocks { contenders.pop() }
+  proved require @can_narrow(contenders, offset)
+  claim if result is some(bar) {
+    bar.offset == offset and @is_narrowed(contenders, bar)
+  } else {
+    has_winners([], @marks, @block_size, offset * @block_size)
+  }
+
+  while contenders.last() is some(last) and last.block + offset >= @blocks {
+    invariant @can_narrow(contenders, offset)
+
+    proof late_block_is_not_needed(self, contenders, offset)
+    contenders.pop()
+  }
+
   first = (try contenders.first()).block
   zero = @lows[first + offset] -% @lows[first]
+  spec entrants = contenders
+  proof all_are_in_range(self, contenders, offset, zero)
 
   // A window from block b with a length in block k ends in block b + k or the next. Some window of
   // each such length rises by more than floors[k] - 1, counting from `zero`.
   var floors = [i16.min_value(); row_blocks]
-  for contender in contenders {
+  for i, contender in contenders {
+    invariant every k in 0..row_blocks { @is_floor_of(floors[k], contenders, i, offset, k) }
+
     from = @lows[contender.block] +% zero
     ends = @lows[contender.block + offset..contender.block + offset + row_blocks + 1]
+    spec earlier = floors
     for k in 0..row_blocks {
       floors[k] = max(floors[k], min(ends[k] -% from, ends[k + 1] -% from))
+    }
+
+    prove every k in 0..row_blocks { @is_floor_of(floors[k], contenders, i + 1, offset, k) } by {
+      raise_floor(self, earlier[k], floors[k], contenders, i, offset, k, zero)
     }
   }
 
   // Rounding may also have lowered a contender's rise by nearly 1.
+  spec rounded = floors
   for k in 0..row_blocks { floors[k] -%= 1 }
+
+  bar = Bar { offset, zero, floors, first: proof_only(first) }
+  proof bar_is_set(self, bar, rounded, contenders)
 
   var kept: Size = 0
   for i in 0..contenders.size {
+    invariant kept <= i and contenders.size == entrants.size and contenders[i..] == entrants[i..]
+    invariant every contender in contenders[..kept] {
+      @fits(bar, contender) and lists(entrants, contender.block)
+    }
+
+    invariant every done in 0..i {
+      every k in 0..row_blocks {
+        if has_leader(@marks, @block_size, offset * @block_size, entrants[done].block, k) {
+          lists_win(contenders[..kept], entrants[done].block, k)
+        }
+      }
+    }
+
     block = contenders[i].block
     var wins = @wins(block + offset, @lows[block] +% zero, floors)
 
     // A window between two regular blocks only ties with an earlier one.
     if @traits[block] & is_irregular == 0 {
       traits = @traits[block + offset..][..row_blocks + 1]
-      wins &= masks.bitmask_x32(k => (traits[k] | traits[k + 1]) & is_irregular != 0)
+      spec bounded = wins
+      irregular = masks.bitmask_x32(k => (traits[k] | traits[k + 1]) & is_irregular != 0)
+      wins &= irregular
+      proof both_bits(bounded, irregular)
     }
 
+    proof wins_are_right(self, bar, Contender { block, wins })
     contenders[kept] = Contender { block, wins }
     kept += Int(wins != 0)
   }
 
   contenders.truncate(kept)
-  Bar { offset, zero, floors }
+  proof fewer_are_close(contenders, entrants, @marks, @block_size, offset * @block_size)
+  proof unfold @is_narrowed(contenders, bar)
+  bar
 }
 
 // Returns the wins of one start in a contender of level 0, from its own surplus.
 pub inline fn Level.wins_from(self, bar: Bar, minute: Size, low_count: u16) -> u32 {
+  proved require @block_size == block_minutes and @admits(bar, minute / block_minutes)
+  proved require low_count == count_before(@marks, minute) % 65_536
+  claim every k in 0..row_blocks {
+    if is_ever_best(@marks, minute, (bar.offset + k) * block_minutes) { has_bit(result, k) }
+  }
+
   ticks = Int(low_count) * ticks_per_minute - minute * @average
-  @wins(
-    minute / block_minutes + bar.offset,
-    i16.wrap(ticks.floor_div(ticks_per_unit)) +% bar.zero,
-    bar.floors,
-  )
+  from = i16.wrap(ticks.floor_div(ticks_per_unit)) +% bar.zero
+  wins = @wins(minute / block_minutes + bar.offset, from, bar.floors)
+  prove every k in 0..row_blocks {
+    if is_ever_best(@marks, minute, (bar.offset + k) * block_minutes) { has_bit(wins, k) }
+  } by {
+    best_start_wins(self, bar, minute, low_count, ticks, from, k)
+  }
+
+  wins
+}
+
+// Whether a start has a best window at some length of the finest block from `shortest` on.
+pub spec fn is_ever_best(marks: [Bool], start: Int, shortest: Int) -> Bool {
+  opaque
+
+  any length in shortest..shortest + block_minutes + 1 {
+    count_in(marks, start, length) == most_in(marks, length)
+  }
 }
 
 inline fn Level.wins(self, first_end: Size, from: i16, floors: [i16; row_blocks]) -> u32 {
+  claim first_end + row_blocks < @highs.size
+  claim every k in 0..row_blocks {
+    has_bit(result, k) == @reaches(first_end + k, from, floors[k])
+  }
+
   ends = @highs[first_end..first_end + row_blocks + 1]
   masks.bitmask_x32(k => max(ends[k] -% from, ends[k + 1] -% from) >= floors[k])
 }

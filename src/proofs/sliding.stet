@@ -190,3 +190,61 @@ pub proof fn only_runs_matter(marks: [Bool], length: Int, allowed: Int) {
 
   some_run_is_as_good(marks, best_start(marks, length), length, allowed)
 }
+
+// The first start of a run whose window of this length is a best one, or else the end of the log.
+pub spec fn leader(marks: [Bool], length: Int) -> Int {
+  opaque
+
+  claim 0 <= result <= marks.size
+
+  leader_from(marks, length, 0)
+}
+
+spec fn leader_from(marks: [Bool], length: Int, from: Int) -> Int {
+  decreases marks.size - from
+  claim min(from, marks.size) <= result <= marks.size
+  claim result == marks.size or leads(marks, result, length)
+  claim every start in from..result { not leads(marks, start, length) }
+
+  if from >= marks.size { return marks.size }
+  if leads(marks, from, length) { from } else { leader_from(marks, length, from + 1) }
+}
+
+pub spec fn leads(marks: [Bool], start: Int, length: Int) -> Bool {
+  starts_run(marks, start) and count_in(marks, start, length) >= most_in(marks, length)
+}
+
+pub proof fn leader_is_best(marks: [Bool], length: Int) {
+  require length >= 0
+
+  spec first = leader(marks, length)
+  claim count_in(marks, first, length) == most_in(marks, length)
+  claim first == marks.size or starts_run(marks, first)
+  claim every start in 0..first { not leads(marks, start, length) }
+
+  unfold leader(marks, length)
+  at_most(marks, first, length)
+  if first == marks.size {
+    count_past_end(marks, first + length)
+    if most_in(marks, length) > 0 { only_runs_matter(marks, length, most_in(marks, length) - 1) }
+  }
+}
+
+// If the leader's window hangs off the end of the log, then the log's last minutes do as well.
+pub proof fn late_leader(marks: [Bool], shortest: Int, length: Int) {
+  require 0 <= shortest <= length
+
+  spec at_end = count_in(marks, marks.size - shortest, shortest)
+  claim at_end <= most_in(marks, length)
+  claim if leader(marks, length) + shortest >= marks.size { most_in(marks, length) == at_end }
+
+  spec first = leader(marks, length)
+  leader_is_best(marks, length)
+  at_most(marks, max(marks.size - shortest, 0), shortest)
+  count_past_end(marks, max(marks.size - shortest, 0) + shortest)
+  most_grows(marks, shortest, length)
+  if first + shortest >= marks.size {
+    count_past_end(marks, first + length)
+    count_grows(marks, marks.size - shortest, first)
+  }
+}
