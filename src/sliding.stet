@@ -33,6 +33,15 @@ spec fn most_up_to(marks: [Bool], length: Int, start: Int) -> Int {
   if start <= 0 { own } else { max(own, most_up_to(marks, length, start - 1)) }
 }
 
+// Mark i says whether a window of i + 1 minutes can count more than one of i minutes can.
+pub spec fn rises_of(marks: [Bool]) -> [Bool] {
+  opaque
+
+  claim result.size == marks.size
+
+  range_list(0, marks.size).map(length => most_in(marks, length + 1) > most_in(marks, length))
+}
+
 // Whether no window of this length that begins before `end` counts more than `allowed`.
 pub spec fn is_met_before(marks: [Bool], end: Int, length: Int, allowed: Int) -> Bool {
   every start in 0..end { count_in(marks, start, length) <= allowed }

@@ -521,6 +521,13 @@ pub spec fn has_winners(contenders: [Contender], marks: [Bool], size: Int, short
   }
 }
 
+// Whether these words have a bit for each length above `shortest`, set if the most rises there.
+pub spec fn are_rises(words: [u64], marks: [Bool], shortest: Int) -> Bool {
+  every i in 0..words.size {
+    holds_marks(words[i], 64, sliding.rises_of(marks), shortest + 64 * i)
+  }
+}
+
 pub spec fn lists(contenders: [Contender], block: Int) -> Bool {
   any contender in contenders { contender.block == block }
 }

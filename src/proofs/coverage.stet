@@ -267,6 +267,20 @@ pub proof fn lowest_of_16(mask: u16) {
   }
 }
 
+pub proof fn lowest_of_64(mask: u64) {
+  require mask != 0
+
+  spec lowest = mask.trailing_zeros()
+  claim has_bit(mask, lowest) and lowest < 64
+  claim every k in 0..64 {
+    if k < lowest { not has_bit(mask, k) }
+  }
+
+  claim every k in 0..64 {
+    has_bit(mask & (mask - 1), k) == (has_bit(mask, k) and k != lowest)
+  }
+}
+
 pub proof fn lowest_of_32(mask: u32) {
   require mask != 0
 

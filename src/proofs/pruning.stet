@@ -570,3 +570,80 @@ proof fn best_start_wins(
 
   unfold is_ever_best(level.marks, start, shortest)
 }
+
+pub proof fn narrowed_facts(level: Level, contenders: [Contender], bar: Bar) {
+  require level.is_narrowed(contenders, bar)
+  claim are_close(contenders, level.marks, level.block_size, bar.offset * level.block_size)
+  claim has_winners(contenders, level.marks, level.block_size, bar.offset * level.block_size)
+  claim every contender in contenders { level.admits(bar, contender.block) } by {
+    unfold level.fits(bar, contender)
+  }
+
+  unfold level.is_narrowed(contenders, bar)
+}
+
+// The contender that has a length's leader.
+pub proof fn leader_is_listed(
+  contenders: [Contender],
+  marks: [Bool],
+  size: Int,
+  shortest: Int,
+  k: Int,
+  length: Int,
+) {
+  require size > 0,
+    shortest >= 0,
+    has_winners(contenders, marks, size, shortest),
+    0 <= k < row_blocks
+  require shortest + k * size <= length <= shortest + (k + 1) * size,
+    leader(marks, length) + shortest < marks.size
+
+  spec block = leader(marks, length) / size
+  claim lists_win(contenders, block, k)
+
+  prove is_in_block(leader(marks, length), size, block)
+  unfold has_leader(marks, size, shortest, block, k)
+  prove has_leader(marks, size, shortest, block, k)
+}
+
+pub proof fn nothing_rises(words: [u64], marks: [Bool], from: Int, most: Int) {
+  require from >= 0, every word in words { word == 0 }
+  require every length in from..from + 64 * words.size + 1 { most_in(marks, length) == most }
+  claim are_rises(words, marks, from)
+
+  prove every i in 0..words.size {
+    holds_marks(words[i], 64, sliding.rises_of(marks), from + 64 * i)
+  } by {
+    prove every k in 0..64 {
+      not sliding.is_marked(sliding.rises_of(marks), from + 64 * i + k)
+    } by {
+      sliding.rise_at(marks, from + 64 * i + k)
+    }
+
+    unfold holds_marks(words[i], 64, sliding.rises_of(marks), from + 64 * i)
+  }
+}
+
+// With no contenders left, the log's last minutes are the best all through the row.
+pub proof fn row_without_winners(words: [u64], marks: [Bool], size: Int, shortest: Int, from: Int) {
+  require size > 0, 0 <= shortest <= from, from + 64 * words.size <= shortest + row_blocks * size
+  require has_winners([], marks, size, shortest), every word in words { word == 0 }
+  claim are_rises(words, marks, from)
+
+  spec at_end = count_in(marks, marks.size - shortest, shortest)
+  prove every length in from..from + 64 * words.size + 1 { most_in(marks, length) == at_end } by {
+    sliding.late_leader(marks, shortest, length)
+    if leader(marks, length) + shortest < marks.size {
+      leader_is_listed(
+        [],
+        marks,
+        size,
+        shortest,
+        min((length - shortest) / size, row_blocks - 1),
+        length,
+      )
+    }
+  }
+
+  nothing_rises(words, marks, from, at_end)
+}

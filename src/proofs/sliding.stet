@@ -248,3 +248,25 @@ pub proof fn late_leader(marks: [Bool], shortest: Int, length: Int) {
     count_grows(marks, marks.size - shortest, first)
   }
 }
+
+pub proof fn rise_at(marks: [Bool], length: Int) {
+  require length >= 0
+  claim most_in(marks, length + 1)
+    == most_in(marks, length) + Int(is_marked(rises_of(marks), length))
+
+  unfold rises_of(marks)
+  most_grows(marks, length, length + 1)
+  if length >= marks.size {
+    most_of_whole_log(marks, length)
+    most_of_whole_log(marks, length + 1)
+  }
+}
+
+// Sliding a window changes its count by at most one a minute.
+pub proof fn count_slides(marks: [Bool], from: Int, to: Int, length: Int) {
+  require from <= to
+  claim (count_in(marks, to, length) - count_in(marks, from, length)).abs() <= to - from
+
+  count_grows(marks, from, to)
+  count_grows(marks, from + length, to + length)
+}
