@@ -8,11 +8,16 @@
 // start is far behind the best. So the search cuts the lengths into shorter and shorter rows, and
 // at each level drops whole blocks of starts that can't win anywhere in the row (surplus.stet). The
 // few that reach a row of the finest level are compared exactly (tiles.stet).
+part proofs/busiest
+
 import ./coverage { Coverage }
 import ./cycles { Cycle }
 import ./minutes { Minutes }
-import ./staircase
-import ./surplus { Contender, Level, block_minutes, fan_out, row_blocks }
+import ./sliding { count_grows, count_in, inverted, leader, most_grows, most_in }
+import ./staircase { is_string_of, ones_before }
+import ./surplus {
+  Contender, Level, are_levels_of, are_rises, block_minutes, fan_out, has_winners, row_blocks,
+}
 import ./tiles { Tiles }
 import ./timeline { Timeline }
 
@@ -23,6 +28,13 @@ const parallel_rows = 16
 
 data Search { covered: read Coverage, levels: List<Level> }
 
+// Whether these words have just the lengths up to `longest`, and the ones before each length are
+// the most that sliding a window of that length finds.
+pub spec fn holds_most(words: [u64], marks: [Bool], longest: Int) -> Bool {
+  is_string_of(words, longest)
+    and every length in 0..longest + 1 { ones_before(words, length) == most_in(marks, length) }
+}
+
 // Returns a string of bits for the open minutes and one for the closed. Bit i is set if a window of
 // i + 1 minutes can hold more of them than one of i minutes can, for windows up to `longest`. The
 // last word is padded with zeros.
@@ -32,6 +44,8 @@ pub fn rises(
   part_rows: Int = parallel_rows,
 ) -> (List<u64>, List<u64>) {
   require longest <= hood.minutes, part_rows > 0
+  claim holds_most(result.0, hood.marks(), longest)
+    and holds_most(result.1, inverted(hood.marks()), longest)
 
   var covered = Coverage.new(hood)
   open = covered_rises(covered, Cycle.guess(hood.spans, :open), longest, part_rows)
@@ -40,13 +54,26 @@ pub fn rises(
 }
 
 fn covered_rises(covered: Coverage, cycle: Cycle?, longest: Minutes, part_rows: Int) -> List<u64> {
+  proved require longest <= covered.minutes
+  claim holds_most(result, covered.marks, longest)
+
   search = Search { covered, levels: surplus.levels(covered, cycle) }
   top = search.levels.size - 1
   var words = List.filled(longest.ceil_div(64), u64(0))
   words.parallel_chunks(part_rows * row_words, (first_word, edit part) => {
+    invariant first_word % row_words == 0
+    invariant are_rises(words[..min(first_word, words.size)], covered.marks, 0)
+    invariant every i in first_word..words.size { words[i] == 0 }
+
     var room = Tiles.new()
     search.fill(edit part, 64 * first_word, top, search.levels[top].all_starts(), edit room)
   })
+
+  prove every length in 0..longest + 1 {
+    ones_before(words, length) == most_in(covered.marks, length)
+  } by {
+    rises_add_up(words, covered.marks, length)
+  }
 
   staircase.clear_padding(edit words, longest)
   words
@@ -61,11 +88,30 @@ fn Search.fill(
   take contenders: List<Contender>,
   edit room: Tiles,
 ) {
+  spec marks = @covered.marks
+  proved require are_levels_of(@levels, marks) and height < @levels.size
+  spec size = @levels[height].block_size
+  spec row = shortest / size / row_blocks * row_blocks
+  proved require @levels[height].can_narrow(contenders, row)
+  proved require shortest % (64 * row_words) == 0
+    and shortest + 64 * words.size <= (row + row_blocks) * size
+  spec is_blank = every word in old words { word == 0 }
+  claim if is_blank { are_rises(words, marks, shortest) }
+
   level = @levels[height]
   offset = shortest / level.block_size / row_blocks * row_blocks
-  bar = level.narrow(edit contenders, offset) else return
+  prove 0 <= offset * size <= shortest
+  found = level.narrow(edit contenders, offset)
+  proof if is_blank and found is none {
+    surplus.row_without_winners(words, marks, size, offset * size, shortest)
+  }
+
+  bar = found else return
   if is_lopsided_crowd(contenders, @covered, level.block_size) {
+    spec all = contenders
+    proof surplus.narrowed_facts(level, all, bar)
     drop_hopeless(edit contenders, @covered, level.block_size, offset * level.block_size)
+    proof surplus.fewer_are_narrowed(level, contenders, all, bar)
   }
 
   if height == 0 {
@@ -77,11 +123,25 @@ fn Search.fill(
   share_lengths = share_blocks * level.block_size
   var done: Size = 0
   while done < words.size {
+    invariant done <= words.size and (done == words.size or done % row_words == 0)
+    invariant if is_blank { are_rises(words[..done], marks, shortest) }
+    invariant words[done..] == (old words)[done..]
+
     length = shortest + 64 * done
     share = length / share_lengths
+    proof share_of_row(length, offset, @levels[height - 1].block_size, share)
     end = min(((share + 1) * share_lengths - shortest) / 64, words.size)
     in_share = ((u32(1) << share_blocks) - 1) << (share % fan_out * share_blocks)
     finer = @levels[height - 1].starts_within(contenders, in_share)
+    proof surplus.share_is_a_row(
+      level,
+      @levels[height - 1],
+      bar,
+      contenders,
+      finer,
+      share % fan_out,
+      in_share,
+    )
     @fill(edit words[done..end], length, height - 1, finer, edit room)
     done = end
   }
@@ -105,19 +165,54 @@ simd fn drop_hopeless(
   block_size: Size,
   shortest: Size,
 ) {
+  proved require block_size > 0 and has_winners(contenders, covered.marks, block_size, shortest)
+  claim has_winners(contenders, covered.marks, block_size, shortest)
+  claim every contender in contenders { (old contenders).has(contender) }
+
   longest = shortest + row_blocks * block_size
   var most_covered = 0, fewest_uncovered = longest
+  proof most_grows(covered.marks, shortest, longest)
   for contender in contenders {
+    invariant most_covered <= most_in(covered.marks, shortest)
+    invariant fewest_uncovered >= longest - most_in(covered.marks, longest)
+
     first = Int(contender.block) * block_size
+    proof sliding.at_most(covered.marks, first, shortest)
+    proof sliding.at_most(covered.marks, first, longest)
     most_covered = max(most_covered, covered.in_window(first, shortest))
     fewest_uncovered = min(fewest_uncovered, longest - covered.in_window(first, longest))
   }
 
   // A block's windows all lie within one span of the log, and all include another.
   shared = max(shortest - block_size, 0)
-  contenders.retain(contender => {
-    first = Int(contender.block) * block_size
-    covered.in_window(first, block_size + longest) >= most_covered
-      and shared - covered.in_window(first + block_size, shared) <= fewest_uncovered
-  })
+  spec all = contenders
+  var kept: Size = 0
+  for i in 0..contenders.size {
+    invariant kept <= i and contenders.size == all.size and contenders[i..] == all[i..]
+    invariant every contender in contenders[..kept] { all.has(contender) }
+    invariant every done in 0..i {
+      if has_hope(
+        covered.marks,
+        block_size,
+        shortest,
+        all[done].block,
+        most_covered,
+        fewest_uncovered,
+      ) {
+        contenders[..kept].has(all[done])
+      }
+    }
+
+    first = Int(contenders[i].block) * block_size
+    if covered.in_window(first, block_size + longest) >= most_covered
+        and shared - covered.in_window(first + block_size, shared) <= fewest_uncovered {
+      contenders[kept] = contenders[i]
+      kept += 1
+    }
+  }
+
+  contenders.truncate(kept)
+  proof leaders_are_kept(
+    all, contenders, covered.marks, block_size, shortest, most_covered, fewest_uncovered,
+  )
 }

@@ -33,6 +33,17 @@ spec fn most_up_to(marks: [Bool], length: Int, start: Int) -> Int {
   if start <= 0 { own } else { max(own, most_up_to(marks, length, start - 1)) }
 }
 
+pub spec fn fewest_in(marks: [Bool], length: Int) -> Int {
+  opaque
+
+  fewest_up_to(marks, length, max(marks.size - length, 0))
+}
+
+spec fn fewest_up_to(marks: [Bool], length: Int, start: Int) -> Int {
+  own = count_in(marks, start, length)
+  if start <= 0 { own } else { min(own, fewest_up_to(marks, length, start - 1)) }
+}
+
 // Mark i says whether a window of i + 1 minutes can count more than one of i minutes can.
 pub spec fn rises_of(marks: [Bool]) -> [Bool] {
   opaque

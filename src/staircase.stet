@@ -26,11 +26,27 @@ pub simd fn Staircase.new(take words: List<u64>) -> Staircase {
   Staircase { words, block_heights }
 }
 
+// Whether these words are just enough for so many bits, and are padded with zeros.
+pub spec fn is_string_of(words: [u64], bits: Int) -> Bool {
+  bits >= 0
+    and words.size == (bits + 63) / 64
+    and (bits % 64 == 0 or words[bits / 64] >> (bits % 64) == 0)
+}
+
 // Zeroes the rest of the word that the first `steps` bits end in.
 pub fn clear_padding(edit words: [u64], steps: Size) {
   require steps <= 64 * words.size
+  claim if words.size == steps.ceil_div(64) { is_string_of(words, steps) }
+  claim every position in 0..steps + 1 {
+    ones_before(words, position) == ones_before(old words, position)
+  }
 
   if steps % 64 > 0 { words[steps / 64] &= (u64(1) << (steps % 64)) - 1 }
+  prove every position in 0..steps + 1 {
+    ones_before(words, position) == ones_before(old words, position)
+  } by {
+    same_bits_same_ones(words, old words, position, steps)
+  }
 }
 
 pub fn Staircase.steps(self) -> Int { 64 * @words.size }
@@ -87,5 +103,19 @@ proof fn counts_by_words(words: [u64], position: Int) {
   if position > 0 {
     counts_by_words(words, position - 1)
     one_more_bit(words[(position - 1) / 64], (position - 1) % 64)
+  }
+}
+
+pub proof fn same_bits_same_ones(words: [u64], other: [u64], position: Int, steps: Int) {
+  require 0 <= position <= steps <= 64 * min(words.size, other.size),
+    words[..steps / 64] == other[..steps / 64]
+  require steps % 64 == 0
+    or (words[steps / 64] ^ other[steps / 64]) & ((u64(1) << (steps % 64)) - 1) == 0
+  claim ones_before(words, position) == ones_before(other, position)
+
+  if position > 0 {
+    same_bits_same_ones(words, other, position - 1, steps)
+    prove bit_of(words[(position - 1) / 64], (position - 1) % 64)
+      == bit_of(other[(position - 1) / 64], (position - 1) % 64)
   }
 }

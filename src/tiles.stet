@@ -64,11 +64,11 @@ pub simd fn Tiles.fill(
   require shortest < covered.minutes, words.size <= row_tiles * tile_words
   proved require level.marks == covered.marks and level.block_size == block_minutes
   proved require level.is_narrowed(contenders, bar) and shortest == bar.offset * block_minutes
-  proved require every word in words { word == 0 }
-  claim surplus.are_rises(words, covered.marks, shortest)
+  spec is_blank = every word in old words { word == 0 }
+  claim if is_blank { surplus.are_rises(words, covered.marks, shortest) }
 
   proof surplus.narrowed_facts(level, contenders, bar)
-  proof if contenders.is_empty() {
+  proof if is_blank and contenders.is_empty() {
     surplus.row_without_winners(words, covered.marks, block_minutes, shortest, shortest)
   }
 
@@ -76,7 +76,7 @@ pub simd fn Tiles.fill(
   minute = Int(contenders.first()?.block else return) * block_minutes
   from_first = covered.in_window(minute, shortest)
   at_end = covered.in_window(covered.minutes - shortest, shortest)
-  proof if at_end - from_first > greatest_lead {
+  proof if is_blank and at_end - from_first > greatest_lead {
     end_is_out_of_reach(words, covered.marks, contenders, shortest)
   }
 

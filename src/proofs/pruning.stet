@@ -647,3 +647,178 @@ pub proof fn row_without_winners(words: [u64], marks: [Bool], size: Int, shortes
 
   nothing_rises(words, marks, from, at_end)
 }
+
+// Dropping contenders does no harm, as long as the leaders' stay.
+pub proof fn fewer_are_narrowed(level: Level, fewer: [Contender], all: [Contender], bar: Bar) {
+  spec shortest = bar.offset * level.block_size
+
+  require level.is_narrowed(all, bar), every contender in fewer { all.has(contender) }
+  require has_winners(fewer, level.marks, level.block_size, shortest)
+
+  claim level.is_narrowed(fewer, bar)
+
+  unfold level.is_narrowed(all, bar)
+  fewer_are_close(fewer, all, level.marks, level.block_size, shortest)
+  unfold level.is_narrowed(fewer, bar)
+}
+
+const share_blocks = row_blocks / fan_out
+
+spec fn share_mask(share: Int) -> u32 {
+  if 0 <= share < fan_out { u32(0xff) <<% (share * share_blocks) } else { 0 }
+}
+
+proof fn bits_of_share(wins: u32, share: Int) {
+  require 0 <= share < fan_out
+  claim (wins & share_mask(share) != 0)
+      == any k in share * share_blocks..(share + 1) * share_blocks { has_bit(wins, k) } by {
+    cases share
+    if wins & share_mask(share) != 0 {
+      coverage.lowest_of_32(wins & share_mask(share))
+      both_bits(wins, share_mask(share))
+    }
+  }
+}
+
+// A winner's count is within about 5 blocks of any other's at the length where it wins, which is at
+// most 7 blocks into the share.
+proof fn winner_is_near_best(
+  level: Level,
+  bar: Bar,
+  winner: Contender,
+  other: Contender,
+  share: Int,
+) {
+  require level.fits(bar, winner),
+    level.fits(bar, other),
+    0 <= share < fan_out,
+    winner.wins & share_mask(share) != 0
+
+  spec (marks, size) = (level.marks, level.block_size)
+  spec shortest = (bar.offset + share * share_blocks) * size
+  spec ahead =
+    count_in(marks, other.block * size, shortest) - count_in(marks, winner.block * size, shortest)
+  claim fan_out * ahead <= 49 * size
+
+  bits_of_share(winner.wins, share)
+  unfold level.fits(bar, winner)
+  unfold level.fits(bar, other)
+  unfold level.is_under(bar, other.block)
+  prove every k in share * share_blocks..(share + 1) * share_blocks {
+    if has_bit(winner.wins, k) { fan_out * ahead <= 49 * size }
+  } by {
+    spec length = (bar.offset + k) * size
+    rises_compare(level, bar.offset, bar.first, other.block, winner.block, k)
+    prove fan_out * (
+      count_in(marks, other.block * size, length) - count_in(marks, winner.block * size, length)
+    ) <= 21 * size
+    prove 0 <= length - shortest <= 7 * size
+    count_grows(marks, other.block * size + shortest, other.block * size + length)
+    count_grows(marks, winner.block * size + shortest, winner.block * size + length)
+  }
+}
+
+proof fn finer_blocks_are_close(
+  level: Level,
+  bar: Bar,
+  contenders: [Contender],
+  size: Int,
+  share: Int,
+  one: Int,
+  other: Int,
+) {
+  require level.is_narrowed(contenders, bar),
+    level.block_size == fan_out * size,
+    0 <= share < fan_out,
+    one >= 0,
+    other >= 0
+  require lists(contenders, one / fan_out)
+  require any winner in contenders {
+    winner.block == other / fan_out and winner.wins & share_mask(share) != 0
+  }
+
+  spec shortest = (bar.offset + share * share_blocks) * level.block_size
+  claim count_in(level.marks, one * size, shortest) - count_in(level.marks, other * size, shortest)
+    <= widest_spread * size
+
+  unfold level.is_narrowed(contenders, bar)
+  if contenders.find_where(own => own.block == one / fan_out) is some(i)
+      and contenders.find_where(
+        own => own.block == other / fan_out and own.wins & share_mask(share) != 0
+      ) is some(j) {
+    winner_is_near_best(level, bar, contenders[j], contenders[i], share)
+    prove 0 <= one * size - contenders[i].block * level.block_size <= 3 * size
+    prove 0 <= other * size - contenders[j].block * level.block_size <= 3 * size
+    sliding.count_slides(level.marks, contenders[i].block * level.block_size, one * size, shortest)
+    sliding.count_slides(
+      level.marks,
+      contenders[j].block * level.block_size,
+      other * size,
+      shortest,
+    )
+  }
+}
+
+// The blocks within a share's winners are fit to be the contenders for a row of the level below.
+pub proof fn share_is_a_row(
+  level: Level,
+  below: Level,
+  bar: Bar,
+  contenders: [Contender],
+  finer: [Contender],
+  share: Int,
+  wanted: u32,
+) {
+  require below.marks == level.marks,
+    level.block_size == fan_out * below.block_size,
+    level.is_narrowed(contenders, bar)
+  require 0 <= share < fan_out,
+    wanted == u32(0xff) <<% (share * (row_blocks / fan_out)),
+    below.are_within(finer, contenders, wanted)
+
+  spec offset = fan_out * bar.offset + share * row_blocks
+  claim below.can_narrow(finer, offset)
+
+  spec (marks, size) = (level.marks, below.block_size)
+  spec shortest = offset * size
+  prove shortest == (bar.offset + share * share_blocks) * level.block_size
+  prove every one in finer {
+    every other in finer {
+      count_in(marks, one.block * size, shortest) - count_in(marks, other.block * size, shortest)
+        <= widest_spread * size
+    }
+  } by {
+    finer_blocks_are_close(level, bar, contenders, size, share, one.block, other.block)
+  }
+
+  unfold are_close(finer, marks, size, shortest)
+
+  narrowed_facts(level, contenders, bar)
+  prove every block in 0..marks.size {
+    every k in 0..row_blocks {
+      if has_leader(marks, size, shortest, block, k) { lists(finer, block) }
+    }
+  } by {
+    spec length = led_length(marks, size, shortest, block, k)
+    spec above = share * share_blocks + k / fan_out
+    leader_starts_in_block(below, length, block)
+    prove (bar.offset + above) * level.block_size
+      <= length
+      <= (bar.offset + above + 1) * level.block_size
+    leader_is_listed(
+      contenders,
+      marks,
+      level.block_size,
+      bar.offset * level.block_size,
+      above,
+      length,
+    )
+    prove is_in_block(leader(marks, length), level.block_size, block / fan_out)
+    prove lists_win(contenders, block / fan_out, above)
+    prove every own in contenders {
+      if has_bit(own.wins, above) { own.wins & wanted != 0 }
+    } by {
+      bits_of_share(own.wins, share)
+    }
+  }
+}

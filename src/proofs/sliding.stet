@@ -270,3 +270,22 @@ pub proof fn count_slides(marks: [Bool], from: Int, to: Int, length: Int) {
   count_grows(marks, from, to)
   count_grows(marks, from + length, to + length)
 }
+
+// The fewest minutes in one state are those left over by the window with the most in the other.
+pub proof fn fewest_is_left_over(marks: [Bool], length: Int) {
+  require 0 <= length <= marks.size
+  claim fewest_in(marks, length) == length - most_in(inverted(marks), length)
+
+  left_over_up_to(marks, length, marks.size - length)
+  unfold fewest_in(marks, length)
+  unfold most_in(inverted(marks), length)
+}
+
+proof fn left_over_up_to(marks: [Bool], length: Int, start: Int) {
+  require length >= 0, 0 <= start <= marks.size - length
+  claim fewest_up_to(marks, length, start) == length - most_up_to(inverted(marks), length, start)
+
+  if start > 0 { left_over_up_to(marks, length, start - 1) }
+  count_inverted(marks, start)
+  count_inverted(marks, start + length)
+}
