@@ -14,12 +14,30 @@ pub fn Extent.of(log: HoodLog) -> Extent {
 // The index may leave out lengths that weren't asked for.
 pub data Hood { extent: Extent, index: Index }
 
+// Whether a hood answers for this log, at its lengths up to `longest`.
+pub spec fn Hood.is_of(self, log: HoodLog, longest: Int) -> Bool {
+  @extent == Extent { start: log.start, minutes: log.timeline.minutes, filled: log.filled }
+    and @index.minutes == min(log.timeline.minutes, longest)
+    and @index.is_of(log.timeline.marks())
+    and @index.has_two_bits_a_length()
+}
+
 pub fn Hood.of(log: HoodLog, longest: Minutes) -> Hood {
+  claim result.is_of(log, longest)
+
   Hood { extent: Extent.of(log), index: Index.of(log.timeline, longest) }
 }
 
 // What a file turned out to hold.
 pub type Source = log(HoodLog) | saved(Hood)
+
+// Whether this is the log itself, or its index as far as `longest`.
+pub spec fn Source.is_of(self, log: HoodLog, longest: Int) -> Bool {
+  match self {
+    :log(own) => own == log
+    :saved(hood) => hood.is_of(log, longest)
+  }
+}
 
 pub fn Source.extent(self) -> Extent {
   match self {
@@ -29,6 +47,10 @@ pub fn Source.extent(self) -> Extent {
 }
 
 pub fn Source.indexed(take self, longest: Minutes) -> Hood {
+  claim every log: HoodLog {
+    if @is_of(log, longest) { result.is_of(log, longest) }
+  }
+
   match take self {
     :log(log) => Hood.of(log, longest)
     :saved(hood) => hood
@@ -36,6 +58,14 @@ pub fn Source.indexed(take self, longest: Minutes) -> Hood {
 }
 
 pub fn Source.check(self, given: [Limit]) -> List<Finding> {
+  spec longest = given.map(limit => limit.window).max() else 0
+  claim result.size == given.size
+  claim every log: HoodLog {
+    if @is_of(log, longest) {
+      every i in 0..given.size { result[i].is_right(log.timeline.marks(), given[i]) }
+    }
+  }
+
   match self {
     :log(log) => limits.check_log(log.timeline, given)
     :saved(hood) => limits.check_index(hood.index, given)

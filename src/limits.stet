@@ -78,13 +78,34 @@ pub proof fn no_hood_is_misjudged(
 }
 
 pub fn check_index(index: Index, limits: [Limit]) -> List<Finding> {
-  limits.map(limit => {
-    Finding {
-      limit,
-      verdict: limit.judge(index),
-      most: index.most(min(limit.window, index.minutes)),
+  claim result.size == limits.size
+  claim every marks: List<Bool> {
+    every i in 0..limits.size {
+      if can_judge(index, marks, limits[i]) { result[i].is_right(marks, limits[i]) }
     }
-  })
+  }
+
+  limits.map(limit => limit.look_up(index))
+}
+
+// Whether this is a log's index, with all the lengths that a limit needs.
+pub spec fn can_judge(index: Index, marks: [Bool], limit: Limit) -> Bool {
+  index.is_of(marks) and index.minutes >= min(limit.window, marks.size)
+}
+
+fn Limit.look_up(self, index: Index) -> Finding {
+  claim every marks: List<Bool> {
+    if can_judge(index, marks, self) { result.is_right(marks, self) }
+  }
+
+  prove every marks: List<Bool> {
+    if @window >= marks.size { most_in(marks, @window) == most_in(marks, marks.size) }
+  } by {
+    sliding.most_of_whole_log(marks, @window)
+    sliding.most_of_whole_log(marks, marks.size)
+  }
+
+  Finding { limit: self, verdict: @judge(index), most: index.most(min(@window, index.minutes)) }
 }
 
 // Gives the same verdicts as the log's index would, without building it.
