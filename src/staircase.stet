@@ -119,3 +119,14 @@ pub proof fn same_bits_same_ones(words: [u64], other: [u64], position: Int, step
       == bit_of(other[(position - 1) / 64], (position - 1) % 64)
   }
 }
+
+pub proof fn ones_in_string(words: [u64], bits: Int) {
+  require is_string_of(words, bits)
+  claim ones_before(words, bits) == words.sum(word => word.count_ones())
+
+  counts_by_words(words, bits)
+  if bits % 64 > 0 {
+    prove words[bits / 64] & ((u64(1) << (bits % 64)) - 1) == words[bits / 64]
+    prove words == words[..bits / 64] + [words[bits / 64]]
+  }
+}
