@@ -218,6 +218,10 @@ pub type Decoder {
 // All the bytes that it has taken, if `rest` comes last.
 pub spec fn Decoder.bytes_with(self, rest: [u8]) -> [u8] { @header + @body + rest }
 
+pub spec fn Decoder.keeps(self, header_size: Int, longest: Int) -> Bool {
+  @header.size == header_size and @longest == longest
+}
+
 // One of the two strings, of which `missing` words are still to come and the first `wanted` are
 // kept.
 type BitString {

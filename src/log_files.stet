@@ -1,7 +1,7 @@
 // Feeds a log's text to its reader, from a stream in order or from a large file on every core.
 import cores
 import io
-import ./logs { Excerpt, Fill, HoodLog, Reader }
+import ./logs { Entry, Excerpt, Fill, HoodLog, Reader }
 
 const byte_order_mark: [u8; 3] = [0xef, 0xbb, 0xbf]
 
@@ -18,6 +18,10 @@ const overrun_bytes = 128
 pub const large_bytes = 1 << 20
 
 pub fn read_stream(take input: io.Reader, fill: Fill?) -> HoodLog {
+  claim if succeeds {
+    any entries: List<Entry> { result.is_made_of(entries, fill) }
+  }
+
   _ = input.fill(byte_order_mark.size)
   if input.buffered().starts_with(byte_order_mark) { input.skip(byte_order_mark.size) }
 
@@ -33,6 +37,10 @@ pub fn read_stream(take input: io.Reader, fill: Fill?) -> HoodLog {
 
 // As with any reader, lines that are added after `size` was taken are left out.
 pub fn read_large(file: io.File, size: Size, fill: Fill?) -> HoodLog {
+  claim if succeeds {
+    any entries: List<Entry> { result.is_made_of(entries, fill) }
+  }
+
   read_in_parts(file, size, fill, max(size.ceil_div(usual_parts), smallest_part), buffer_bytes)
 }
 
@@ -46,6 +54,10 @@ fn read_in_parts(
   part_size: Size,
   buffer_size: Size,
 ) -> HoodLog {
+  claim if succeeds {
+    any entries: List<Entry> { result.is_made_of(entries, fill) }
+  }
+
   parts = List.filled_by(size.ceil_div(part_size), i => {
     Part { start: i * part_size, end: min((i + 1) * part_size, size), file_size: size }
   })

@@ -3,6 +3,7 @@ import cli
 import cores
 import io
 import printf
+import system
 import ./hoods { Hood, Source }
 import ./index_file
 import ./limits { Limit }
@@ -85,6 +86,8 @@ fn run(options: Options) -> Outcome {
 }
 
 fn save_index(file: cli.FileOrDash, out: Path, fill: Fill?) -> Outcome {
+  claim before io.save_with(path) { holds_other_data(path) returned false }
+
   if holds_other_data(out) {
     fail Refusal { message: "--out names a file that isn't an index, so it was left alone" }
   }
@@ -246,10 +249,39 @@ fn read_stream(take input: io.Reader, fill: Fill?, longest: Minutes) -> Source {
 }
 
 fn read_index(take input: io.Reader, longest: Minutes) -> Hood {
+  // However the input arrives, a saved index is read back, unless a read fails.
+  claim never uses files except [files.read]
+  spec name = (old input).name
+  spec is_unread = (old input).position() == 0 and (old input).end == system.no_limit
+  claim every contents: List<u8> {
+    every saved: Hood {
+      if is_unread
+          and io.holds(name, contents)
+          and index_file.is_saved_form(contents, saved)
+          and index_file.can_be_saved(saved) {
+        fails io.Error or (succeeds and index_file.is_read_from(result, saved, longest))
+      }
+    }
+  }
+
   header_size = min(input.fill(index_file.header_bytes), index_file.header_bytes)
   var decoder = index_file.Decoder.new(input.buffered()[..header_size], longest)
   input.skip(header_size)
-  while input.fill(8) >= 8 { input.skip(decoder.add(input.buffered())) }
+  while input.fill(8) >= 8 {
+    invariant input.name == name
+      and input.end == (old input).end
+      and decoder.keeps(header_size, longest)
+    invariant every contents: List<u8> {
+      if is_unread and io.holds(name, contents) {
+        input.position() <= contents.size
+          and decoder.bytes_with([]) == contents[..input.position()]
+          and header_size == min(contents.size, index_file.header_bytes)
+      }
+    }
+
+    input.skip(decoder.add(input.buffered()))
+  }
+
   decoder.finish(input.buffered())
 }
 
