@@ -83,6 +83,20 @@ test "impossible contents are refused, even with a good checksum" {
   panic("it was accepted")
 }
 
+test "a bit that's moved into the padding is refused, though the totals still agree" {
+  var contents = sample()
+  contents.truncate(contents.size - 4)
+  string = each(31, 39)
+  contents[string] ^= 1
+  contents[string + 1] = 1
+  expect decode(with_checksum(contents), each(1, longest_log)) fails :damaged
+}
+
+test "a missing string is refused, even with a good checksum and totals" {
+  bytes = encoded(hood_of([true, true], Timestamp { time: 0, has_zone: false }))
+  expect decode(with_checksum(bytes[..header_bytes + 8]), each(0, longest_log)) fails :damaged
+}
+
 test "extra bytes are refused, even with a good checksum" {
   expect decode(with_checksum(sample())) fails :damaged
   expect decode(with_checksum(with_checksum(sample()))) fails :damaged

@@ -2,6 +2,8 @@
 import server/scenarios {
   CommandResult, check_all_or_nothing, read_file, read_file_bytes, run_command, write_file,
 }
+import ./minutes { Timestamp, length_text }
+import ./model { StretchLength, slide }
 
 const morning = """
   2027-01-04T08:00Z,2027-01-04T08:30Z,open
@@ -138,12 +140,47 @@ test "a damaged index is refused" with scenarios {
   with_logs(() => {
     _ = run_command("index morning -o saved")
     var bytes = read_file_bytes("saved") else panic("it wasn't saved")
-    bytes[40] ^= 1
+    bytes[each(4, 40, bytes.size - 1)] ^= 1
     write_file("saved", bytes)
     expect run_command("query saved") == CommandResult {
       exit_code: 2,
       stderr: "busiest: saved: the index is damaged, so build it again from its log\n",
     }
+  })
+}
+
+test "an index whose first bytes are damaged isn't accepted as a log" with scenarios {
+  with_logs(() => {
+    _ = run_command("index morning -o saved")
+    var bytes = read_file_bytes("saved") else panic("it wasn't saved")
+    bytes[each(0..4)] = each(u8('#'), u8('\n'), u8(0))
+    write_file("saved", bytes)
+    refused = run_command("check saved -l 1h/1h")
+    expect refused.exit_code == 2 and refused.stdout == ""
+  })
+}
+
+test "a log that's empty or out of order is refused" with scenarios {
+  (input, message) = each(
+    ("time,state\n", "the log has no entries"),
+    (
+      "2027-01-04T08:00,2027-01-04T08:30,1\n2027-01-04T08:29,0\n",
+      "line 2: this is out of order, since earlier lines cover the time through 2027-01-04T08:29",
+    ),
+  )
+  with_logs(() => {
+    expect run_command("table - --fill open", input: input)
+      == CommandResult { exit_code: 2, stderr: "busiest: -: {message}\n" }
+  })
+}
+
+test "an index replaces an empty file, but not a short one" with scenarios {
+  with_logs(() => {
+    write_file("empty", "")
+    write_file("short", "ok")
+    expect run_command("index morning -o empty").exit_code == 0
+    expect run_command("table empty") == run_command("table morning")
+    expect run_command("index morning -o short").exit_code == 2 and read_file("short") == "ok"
   })
 }
 
@@ -163,5 +200,104 @@ test "whatever fails, a saved index is the old one or the new one" with scenario
   with_logs(() => {
     _ = run_command("index gap -o saved --fill open")
     check_all_or_nothing("index morning -o saved", reads: ["query saved 1m"])
+  })
+}
+
+type GapLength = Int where 0 <= it <= 3
+data Line { gap_before: GapLength, length: StretchLength, is_open: Bool }
+type Lines = List<Line> where 1 <= it.size <= 8
+
+fn time_at(minute: Minutes) -> Timestamp { Timestamp { time: 30_000_000 + minute, has_zone: true } }
+
+// Returns a log's text, whether the hood was open in each minute, and how many of those are filled.
+fn write_log(lines: [Line], fill: Fill) -> (Text, List<Bool>, Int) {
+  var text = "", log = List<Bool>(), filled = 0
+  for line in lines {
+    if log.last() is some(previous) {
+      log.grow_by(line.gap_before, fill == :open or (fill == :previous and previous))
+      filled += line.gap_before
+    }
+
+    text.add("{time_at(log.size)},{time_at(log.size + line.length)},{Int(line.is_open)}\n")
+    log.grow_by(line.length, line.is_open)
+  }
+
+  (text, log, filled)
+}
+
+// Returns the line that `check` should print for a limit, by trying every window.
+fn slow_verdict(log: [Bool], limit: Limit, has_times: Bool) -> Text {
+  most = length_text(slide(log, min(limit.window, log.size)).0)
+  worst = if limit.window <= log.size {
+    "{limit}: the worst {length_text(limit.window)} has {most} open"
+  } else {
+    "{limit}: the log covers only {length_text(log.size)}, with {most} open"
+  }
+
+  for length in 1..=min(limit.window, log.size) {
+    if slide(log, length).0 <= limit.allowed { continue }
+    for start in 0..=log.size - length {
+      if log[start..start + length].count(is_open => is_open) > limit.allowed {
+        when = if has_times { ", first at {time_at(start)}" } else { "" }
+        return "FAIL {worst}; the shortest failing length is {length_text(length)}{when}"
+      }
+    }
+  }
+
+  if limit.window <= log.size { "pass {worst}" } else { "undecided {worst}" }
+}
+
+// The proofs stop at entries and findings, so this covers the way from text and back to text.
+test "every command prints what sliding a window finds, from a log or its index" (
+  lines: Lines,
+  fill: Fill,
+  allowed: [StretchLength; 2],
+  spare: [u8; 2],
+) with scenarios {
+  set_time_limit(120s)
+  (text, log, filled) = write_log(lines, fill)
+  given = List.filled_by(2, i => Limit { allowed: allowed[i] - 1, window: allowed[i] + spare[i] })
+  var extent = "{length_text(log.size)} from {time_at(0)}"
+  if filled > 0 {
+    extent.add(", with {length_text(filled)} of gaps filled as {fill.name}")
+  }
+
+  var rows = "minutes,most_open,fewest_open\n"
+  for length in 1..=log.size {
+    (most, fewest) = slide(log, length)
+    rows.add("{length},{most},{fewest}\n")
+  }
+
+  scenarios.run(main, autostart: false, files: [("log", text)], () => {
+    expect run_command("index log -o saved").exit_code == if filled > 0 { 2 } else { 0 }
+    expect run_command("index log -o saved --fill {fill.name}")
+      == CommandResult { stdout: "log: {extent}\n" }
+
+    for name in ["log", "saved"] {
+      hood = "{name} --fill {fill.name}"
+      expect run_command("table {hood}").stdout == rows
+
+      answers = run_command("query {hood} {given[0].window} {given[1].window}").stdout
+        .lines()
+        .map(line => line.words().list().join(" "))
+      for i, limit in given {
+        (most, fewest) = slide(log, min(limit.window, log.size))
+        counts = if limit.window <= log.size { "{most} {fewest}" } else { "- -" }
+        expect answers[2 + i] == "{length_text(limit.window)} {limit.window} {counts}"
+      }
+
+      verdicts =
+        given.sorted_by(limit => limit.window).map(limit => slow_verdict(log, limit, name == "log"))
+      exit_code: u8 = if verdicts.any(line => line.starts_with("FAIL")) {
+        1
+      } else if verdicts.any(line => line.starts_with("undecided")) {
+        3
+      } else {
+        0
+      }
+
+      expect run_command("check {hood} -l {given[0]} -l {given[1]}")
+        == CommandResult { exit_code, stdout: "{name}: {extent}\n  {verdicts.join("\n  ")}\n" }
+    }
   })
 }
