@@ -142,3 +142,12 @@ test "a log that's seldom open, and then never closed" {
   hood.extend_to(hood.minutes + 9000, :open)
   expect_timeline_matches_plain(hood)
 }
+
+// Once the last run's windows hang off the end, the only start left is far behind them.
+test "a log whose last minutes are far ahead of every other start" {
+  var hood = Timeline.new()
+  hood.extend_to(1, :open)
+  hood.extend_to(100_000, :closed)
+  hood.extend_to(100_000 + each(11_521, 11_522, 70_000), :open)
+  expect_timeline_matches_plain(hood)
+}
