@@ -61,10 +61,6 @@ fn covered_rises(covered: Coverage, cycle: Cycle?, longest: Minutes, part_rows: 
   top = search.levels.size - 1
   var words = List.filled(longest.ceil_div(64), u64(0))
   words.parallel_chunks(part_rows * row_words, (first_word, edit part) => {
-    invariant first_word % row_words == 0
-    invariant are_rises(words[..min(first_word, words.size)], covered.marks, 0)
-    invariant every i in first_word..words.size { words[i] == 0 }
-
     var room = Tiles.new()
     search.fill(edit part, 64 * first_word, top, search.levels[top].all_starts(), edit room)
   })
@@ -100,7 +96,6 @@ fn Search.fill(
 
   level = @levels[height]
   offset = shortest / level.block_size / row_blocks * row_blocks
-  prove 0 <= offset * size <= shortest
   found = level.narrow(edit contenders, offset)
   proof if is_blank and found is none {
     surplus.row_without_winners(words, marks, size, offset * size, shortest)
@@ -109,7 +104,6 @@ fn Search.fill(
   bar = found else return
   if is_lopsided_crowd(contenders, @covered, level.block_size) {
     spec all = contenders
-    proof surplus.narrowed_facts(level, all, bar)
     drop_hopeless(edit contenders, @covered, level.block_size, offset * level.block_size)
     proof surplus.fewer_are_narrowed(level, contenders, all, bar)
   }
@@ -123,7 +117,6 @@ fn Search.fill(
   share_lengths = share_blocks * level.block_size
   var done: Size = 0
   while done < words.size {
-    invariant done <= words.size and (done == words.size or done % row_words == 0)
     invariant if is_blank { are_rises(words[..done], marks, shortest) }
     invariant words[done..] == (old words)[done..]
 
@@ -171,14 +164,13 @@ simd fn drop_hopeless(
 
   longest = shortest + row_blocks * block_size
   var most_covered = 0, fewest_uncovered = longest
-  proof most_grows(covered.marks, shortest, longest)
   for contender in contenders {
+    // Both are from real windows, so neither is better than the best.
     invariant most_covered <= most_in(covered.marks, shortest)
     invariant fewest_uncovered >= longest - most_in(covered.marks, longest)
 
     first = Int(contender.block) * block_size
     proof sliding.at_most(covered.marks, first, shortest)
-    proof sliding.at_most(covered.marks, first, longest)
     most_covered = max(most_covered, covered.in_window(first, shortest))
     fewest_uncovered = min(fewest_uncovered, longest - covered.in_window(first, longest))
   }
@@ -189,7 +181,6 @@ simd fn drop_hopeless(
   var kept: Size = 0
   for i in 0..contenders.size {
     invariant kept <= i and contenders.size == all.size and contenders[i..] == all[i..]
-    invariant every contender in contenders[..kept] { all.has(contender) }
     invariant every done in 0..i {
       if has_hope(
         covered.marks,

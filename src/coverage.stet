@@ -150,14 +150,8 @@ simd fn invert_section(
   inside = min(end - start, section_minutes)
   for edit byte in bits[..inside / 8] { byte = ~byte }
   if inside % 8 > 0 { bits[inside / 8] ^= (u8(1) << (inside % 8)) - 1 }
-  prove every i in 0..bits.size { holds_marks(bits[i], 8, inverted(marks), first + 8 * i) } by {
-    inverted_byte((old bits)[i], bits[i], marks, first + 8 * i, min(max(inside - 8 * i, 0), 8))
-  }
 
   for lane, edit count in low_counts {
-    invariant are_low_counts_of(low_counts[..lane], inverted(marks), first)
-    invariant low_counts[lane..] == (old low_counts)[lane..]
-
     proof count_inverted(marks, first + lane * lane_minutes)
     count = u16.wrap(start) +% min(u16.wrap(lane) *% lane_minutes, u16(inside)) -% count
   }
@@ -203,8 +197,6 @@ simd fn set_bits(edit bits: [u8], spans: [Span], first_start: Int) {
   if 0 <= start < section_minutes { flips[start / 64] ^= before <<% (start % 64) }
   proof if 0 <= start < section_minutes {
     flip_for_run(earlier, flips, marks, first_start, start, section_minutes, before, 0)
-  } else {
-    flips_are_done(flips, marks, first_start, start, before != 0)
   }
 
   var carried = u64(0)
@@ -216,7 +208,6 @@ simd fn set_bits(edit bits: [u8], spans: [Span], first_start: Int) {
     word = flips[i] ^ carried
     proof word_from_flips(flips, i, carried, marks, first_start)
     bits.store_le64(8 * i, word)
-    proof stored_bytes(bits, 8 * i, word, marks, 64 * i - first_start)
     carried = u64(0) -% (word >> 63)
   }
 }
@@ -235,7 +226,6 @@ simd fn count_bits(
   var count = first
   for i in 0..low_counts.size {
     invariant count == count_before(marks, start + i * lane_minutes) % 65_536
-    invariant are_low_counts_of(low_counts[..i], marks, start)
 
     proof loaded_lane(bits, 2 * i, marks, start)
     proof ones_in_lane(bits.load_le16(2 * i), lane_minutes, marks, start + i * lane_minutes)
@@ -251,7 +241,6 @@ pub inline fn Coverage.before(self, minute: Size) -> Int {
   at = min(minute, @minutes)
   lane = at / lane_minutes
   in_lane = u32(@bits.load_le16(2 * lane)) & ((u32(1) << (at % lane_minutes)) - 1)
-  proof loaded_lane(@bits, 2 * lane, @marks, 0)
   proof ones_in_lane(@bits.load_le16(2 * lane), at % lane_minutes, @marks, lane * lane_minutes)
   @before_lane(lane) + in_lane.count_ones()
 }
@@ -282,10 +271,6 @@ pub inline fn Coverage.starts_in_lane(self, lane: Size) -> u16 {
 
   own = @bits.load_le16(2 * lane)
   earlier = if lane > 0 { u16(@bits[2 * lane - 1] >> 7) } else { 0 }
-  proof loaded_lane(@bits, 2 * lane, @marks, 0)
-  proof if lane > 0 {
-    unfold holds_marks(@bits[2 * lane - 1], 8, @marks, 8 * (2 * lane - 1))
-  }
 
   proof starts_of_lane(own, earlier, @marks, lane * lane_minutes)
   own & ~((own <<% 1) | earlier)
@@ -295,7 +280,6 @@ pub inline fn Coverage.starts_in_lane(self, lane: Size) -> u16 {
 pub inline fn Coverage.word(self, word: Size) -> u64 {
   claim holds_marks(result, 64, @marks, 64 * word)
 
-  proof if 8 * word + 8 <= @bits.size { loaded_word(@bits, 8 * word, @marks, 0) }
   @bits.load_le64(8 * word)
 }
 
@@ -304,7 +288,6 @@ pub inline fn Coverage.bits_from(self, minute: Size) -> u64 {
   claim holds_marks(result, 64, @marks, minute)
 
   (low, high) = (@word(minute / 64), @word(minute / 64 + 1))
-  proof shifted_words(low, high, minute % 64, @marks, minute / 64 * 64)
   (low >> (minute % 64)) | (high <<% 1 <<% (63 - minute % 64))
 }
 

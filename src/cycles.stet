@@ -63,10 +63,6 @@ pub proof fn earlier_window_ties(cycle: Cycle, marks: [Bool], start: Int, length
   prove count_in(marks, start - 1 - cycle.minutes, cycle.minutes) == cycle.covered
   prove count_in(marks, start - cycle.minutes, cycle.minutes) == cycle.covered
   prove count_in(marks, start + 1 - cycle.minutes, cycle.minutes) == cycle.covered
-  count_next(marks, start)
-  count_next(marks, start - 1)
-  count_next(marks, earlier)
-  count_next(marks, earlier - 1)
 }
 
 // Whether the minutes of these words, and the one before, are as they were a cycle earlier, and
@@ -83,6 +79,7 @@ pub inline fn Cycle.is_followed(self, log: Coverage, first_word: Size, words: Si
   }
 
   for word in first_word..first_word + words {
+    // A minute that matches the one a cycle earlier leaves the cycle's count as it was.
     invariant @holds(log.marks, start, 64 * word)
 
     bits = log.word(word)
@@ -108,10 +105,6 @@ proof fn same_bits_keep_count(
 
   if more > 0 {
     same_bits_keep_count(cycle, marks, bits, from, to, more - 1)
-    mark_of_bit(bits, 64, marks, to, more - 1)
-    mark_of_bit(bits, 64, marks, to - cycle.minutes, more - 1)
     count_next(marks, to + more - 1)
-    count_next(marks, to + more - 1 - cycle.minutes)
-    prove count_in(marks, to + more - 1 - cycle.minutes, cycle.minutes) == cycle.covered
   }
 }

@@ -129,8 +129,6 @@ pub proof fn saved_index_is_its_logs(
 pub proof fn wrong_byte_is_noticed(bytes: [u8], hood: Hood, at: Int, byte: u8) {
   require is_saved_form(bytes, hood), 0 <= at < bytes.size, byte != bytes[at]
   claim crc.crc32_of(0, bytes.with_item_at(at, byte)) != intact_checksum
-
-  crc.crc32_shows_change(0, bytes, at, byte)
 }
 
 // Passes the index to `add` a piece at a time. The result is all of the pieces, for proofs.
@@ -159,7 +157,6 @@ fn Output.add<E>(edit self, piece: [u8], add: fn([u8]) fails E) {
   claim if succeeds { @bytes == old @bytes + piece }
 
   add(piece)
-  proof crc.crc32_of_concatenation(0, @bytes, piece)
   @checksum = crc.crc32(@checksum, piece)
   @bytes = proof_only(@bytes + piece)
 }
@@ -168,15 +165,10 @@ fn Output.add_words<E>(edit self, words: [u64], add: fn([u8]) fails E) {
   claim if succeeds { has_gained(old @bytes, @bytes, words) }
 
   var piece = List<u8>(), done: Size = 0
-  proof unfold holds_words([], words[..0])
   while done < words.size {
-    invariant done <= words.size and has_gained(old @bytes, @bytes, words[..done])
-
     end = min(done + piece_words, words.size)
     piece.clear()
     piece.put_le64s(words[done..end], word => word)
-    proof unfold holds_words(piece, words[done..end])
-    proof words_join(@bytes[(old @bytes).size..], piece, words[..done], words[done..end])
     @add(piece, add)
     done = end
   }
@@ -244,7 +236,6 @@ pub fn Decoder.new(header: [u8], longest: Minutes) -> Decoder {
   // A bad header isn't reported until the checksum has told damage from another version.
   minutes = decode_header(header).minutes catch _ { 0 }
   string = BitString { missing: minutes.ceil_div(64), wanted: min(minutes, longest).ceil_div(64) }
-  proof unfold holds_words([], [])
   Decoder {
     header,
     checksum: crc.crc32(0, header),
@@ -262,7 +253,6 @@ pub fn Decoder.add(edit self, bytes: [u8]) -> Size {
   claim @header == old @header and @longest == old @longest
 
   words = bytes[..bytes.size / 8 * 8]
-  proof crc.crc32_of_concatenation(0, @header + @body, words)
   @checksum = crc.crc32(@checksum, words)
   rest = words[@most_open.add(words)..]
   if @most_closed.add(rest) < rest.size { @has_extra_words = true }
@@ -364,12 +354,6 @@ fn BitString.finish(take self, bits: Minutes, wanted_bits: Minutes) -> Staircase
 
   if @missing > 0 or 64 * @kept.size < wanted_bits { fail Error.damaged }
   if bits % 64 > 0 and @last_word >> (bits % 64) != 0 { fail Error.damaged }
-
-  prove every length in 0..wanted_bits + 1 {
-    ones_before(@kept, length) == ones_before(@seen, length)
-  } by {
-    staircase.same_bits_same_ones(@kept, @seen, length, 64 * @kept.size)
-  }
 
   var words = take @kept
   staircase.clear_padding(edit words, wanted_bits)

@@ -67,6 +67,7 @@ pub proof fn no_hood_is_misjudged(
     }
   }
 
+  // A window's count is that of its own minutes.
   sliding.count_of_slice(marks, start, end)
   sliding.at_most(marks, start, end - start)
   if end - start <= limit.window { sliding.most_grows(marks, end - start, limit.window) }
@@ -100,9 +101,6 @@ fn Limit.look_up(self, index: Index) -> Finding {
 
   prove every marks: List<Bool> {
     if @window >= marks.size { most_in(marks, @window) == most_in(marks, marks.size) }
-  } by {
-    sliding.most_of_whole_log(marks, @window)
-    sliding.most_of_whole_log(marks, marks.size)
   }
 
   Finding { limit: self, verdict: @judge(index), most: index.most(min(@window, index.minutes)) }
@@ -146,6 +144,16 @@ pub fn Limit.judge(self, index: Index) -> Verdict {
   }
 
   longest = min(@window, index.minutes)
+
+  // A length that meets the limit shows that all shorter ones do.
+  prove every length in 0..longest + 1 {
+    if ones_before(index.most_open.words, length) <= @allowed {
+      is_met_up_to(index, @allowed, length)
+    }
+  } by {
+    staircase.never_falls(index.most_open.words, length)
+  }
+
   if index.most(longest) <= @allowed {
     return if longest == @window { :passed } else { :undecided }
   }

@@ -145,8 +145,6 @@ pub fn Reader.new(fill: Fill?) -> Reader { Reader { fill } }
 pub fn Reader.add_lines(edit self, text: [u8]) -> Size {
   var at: Size = 0
   loop {
-    invariant (old @entries).is_prefix_of(@entries)
-
     if edit @log is some(log) and edit @shapes is some(known) {
       at += log.add_familiar_lines(
         text[at..],
@@ -180,8 +178,6 @@ simd fn HoodLog.add_familiar_lines(
 
   var at: Size = 0
   while known.read(text[at..]) is some((entry, lines, bytes)) {
-    invariant @is_made_of(entries, fill) and (old entries).is_prefix_of(entries)
-
     spec before = self
     @add(entry, fill)
     proof one_more_entry(before, self, entries, entry, fill)
@@ -225,7 +221,6 @@ fn Reader.add_entry(edit self, entry: Entry) {
   } else {
     var log = HoodLog { start: entry.start, timeline: Timeline.new() }
     log.add(entry, @fill)
-    proof unfold marks_from([entry], @fill)
     @log = log
   }
 

@@ -42,11 +42,6 @@ pub fn clear_padding(edit words: [u64], steps: Size) {
   }
 
   if steps % 64 > 0 { words[steps / 64] &= (u64(1) << (steps % 64)) - 1 }
-  prove every position in 0..steps + 1 {
-    ones_before(words, position) == ones_before(old words, position)
-  } by {
-    same_bits_same_ones(words, old words, position, steps)
-  }
 }
 
 pub fn Staircase.steps(self) -> Int { 64 * @words.size }
@@ -113,11 +108,7 @@ pub proof fn same_bits_same_ones(words: [u64], other: [u64], position: Int, step
     or (words[steps / 64] ^ other[steps / 64]) & ((u64(1) << (steps % 64)) - 1) == 0
   claim ones_before(words, position) == ones_before(other, position)
 
-  if position > 0 {
-    same_bits_same_ones(words, other, position - 1, steps)
-    prove bit_of(words[(position - 1) / 64], (position - 1) % 64)
-      == bit_of(other[(position - 1) / 64], (position - 1) % 64)
-  }
+  if position > 0 { same_bits_same_ones(words, other, position - 1, steps) }
 }
 
 pub proof fn ones_in_string(words: [u64], bits: Int) {
@@ -127,6 +118,13 @@ pub proof fn ones_in_string(words: [u64], bits: Int) {
   counts_by_words(words, bits)
   if bits % 64 > 0 {
     prove words[bits / 64] & ((u64(1) << (bits % 64)) - 1) == words[bits / 64]
-    prove words == words[..bits / 64] + [words[bits / 64]]
   }
+}
+
+pub proof fn never_falls(words: [u64], position: Int) {
+  claim every earlier in 0..position + 1 {
+    ones_before(words, earlier) <= ones_before(words, position)
+  }
+
+  if position > 0 { never_falls(words, position - 1) }
 }

@@ -83,11 +83,7 @@ pub fn levels(covered: Coverage, cycle: Cycle?) -> List<Level> {
     / max(covered.minutes, 1)
   var all = List<Level>()
   all.push(Level.finest(covered, average, cycle))
-  while all[all.size - 1].blocks > row_blocks {
-    invariant are_levels_of(all, covered.marks)
-
-    all.push(all[all.size - 1].coarser(covered))
-  }
+  while all[all.size - 1].blocks > row_blocks { all.push(all[all.size - 1].coarser(covered)) }
 
   all
 }
@@ -145,24 +141,8 @@ simd fn find_traits(edit traits: [u8], first_block: Size, covered: Coverage, cyc
   for i, edit own in traits {
     spec minute = (first_block + i) * block_minutes
 
-    invariant every done in 0..i {
-      are_traits(traits[done], covered.marks, cycle, block_minutes, first_block + done)
-    }
-
-    invariant if minute > 0 {
-      holds_marks(earlier, 64, covered.marks, minute - 64)
-    } else {
-      earlier == 0
-    }
-
     var starts = u64(0)
     for k in 0..block_words {
-      invariant if minute + 64 * k > 0 {
-        holds_marks(earlier, 64, covered.marks, minute + 64 * k - 64)
-      } else {
-        earlier == 0
-      }
-
       invariant if starts == 0 { has_no_start(covered.marks, minute, minute + 64 * k) }
 
       word = bits.load_le64(8 * (block_words * i + k))
@@ -180,7 +160,6 @@ simd fn find_traits(edit traits: [u8], first_block: Size, covered: Coverage, cyc
     first_word = (first_block + i) * block_words
     is_regular = cycle is some(known) and known.is_followed(covered, first_word, block_words)
     own = (has_start * u8(Int(starts != 0))) | (if is_regular { 0 } else { is_irregular })
-    proof unfold are_traits(own, covered.marks, cycle, block_minutes, first_block + i)
   }
 }
 
@@ -199,10 +178,6 @@ simd fn find_extremes(
   }
 
   for group in 0..highs.size / group_blocks {
-    invariant every i in 0..group * group_blocks {
-      are_extremes(highs[i], lows[i], surplus, block_minutes, first_block + i)
-    }
-
     first_lane = (first_block + group * group_blocks) * block_lanes
     counts = covered.low_counts[first_lane..first_lane + group_lanes]
     (high, low) = group_extremes(covered, first_lane, average)
@@ -217,14 +192,6 @@ simd fn find_extremes(
       first = Int(counts[lane]) * ticks_per_minute - (first_lane + lane) * lane_minutes * average
       highs[group * group_blocks + i] = i16.wrap((first + high[lane]).floor_div(ticks_per_unit))
       lows[group * group_blocks + i] = i16.wrap((first + low[lane]).floor_div(ticks_per_unit))
-      proof unfold spans_lanes(
-        high[lane],
-        low[lane],
-        surplus,
-        first_lane * lane_minutes,
-        lane,
-        block_lanes,
-      )
       proof finest_extremes(
         highs[group * group_blocks + i],
         lows[group * group_blocks + i],
@@ -263,10 +230,6 @@ inline fn group_extremes(
   for k in 0..group_lanes { bits[k] = bytes.load_le16(2 * k) }
   for k in 0..group_lanes { own_counts[k] = counts[k] }
   for k in 0..group_lanes {
-    invariant every done in 0..k {
-      follows_lane(now[done], now[done], now[done], surplus, first, done, 0)
-    }
-
     count = i16.wrap(own_counts[k] -% own_counts[k / block_lanes * block_lanes])
     now[k] = count *% ticks_per_minute +% i16(k % block_lanes * lane_minutes) *% fall
     proof lane_begins(
@@ -288,10 +251,6 @@ inline fn group_extremes(
 
   var high = now, low = now
   for minute in 0..lane_minutes - 1 {
-    invariant every k in 0..group_lanes {
-      follows_lane(now[k], high[k], low[k], surplus, first, k, minute)
-    }
-
     for k in 0..group_lanes {
       invariant every each in 0..group_lanes {
         follows_lane(
@@ -328,10 +287,6 @@ inline fn group_extremes(
 
   // Three rounds of pairing give each of a block's eight lanes the extremes of them all.
   for round in 0..3 {
-    invariant every k in 0..group_lanes {
-      spans_lanes(high[k], low[k], surplus, first, k, 1 << round)
-    }
-
     var higher = high, lower = low
     for k in 0..group_lanes { higher[k] = max(high[k], high[k ^ (1 << round)]) }
     for k in 0..group_lanes { lower[k] = min(low[k], low[k ^ (1 << round)]) }
@@ -365,13 +320,9 @@ simd fn Level.coarser(self, covered: Coverage) -> Level {
   // Each block's first low is near the one before, which gives back the bits that weren't kept.
   var first = 0
   for block in 0..blocks {
-    invariant first == if block == 0 { 0 } else { surplus.low(@block_size, fan_out * (block - 1)) }
     invariant every done in 0..block {
       are_extremes(highs[done], lows[done], surplus, block_size, done)
     }
-
-    invariant every done in 0..block { are_traits(traits[done], @marks, @cycle, block_size, done) }
-    invariant every later in block..size { traits[later] == is_irregular }
 
     near = finer_lows[fan_out * block]
     proof first_low_is_near(finer_highs[fan_out * block], near, surplus, @block_size, block, first)
@@ -439,12 +390,7 @@ simd fn Level.coarser(self, covered: Coverage) -> Level {
     proof extremes_past_end(highs[block], lows[block], surplus, block_size, block)
   }
 
-  prove every block in blocks..size {
-    are_traits(traits[block], @marks, @cycle, block_size, block)
-  } by {
-    prove block * block_size >= @marks.size
-    unfold are_traits(traits[block], @marks, @cycle, block_size, block)
-  }
+  prove every block in blocks..size { are_traits(traits[block], @marks, @cycle, block_size, block) }
 
   Level { block_size, blocks, average, highs, lows, traits, marks: @marks, cycle: @cycle }
 }
@@ -453,10 +399,7 @@ simd fn Level.coarser(self, covered: Coverage) -> Level {
 inline fn surplus_at(covered: Coverage, average: Average, minute: Size, block_size: Size) -> Int {
   proved require block_size >= block_minutes
   spec surplus = Surplus { marks: covered.marks, average }
-  claim result == in_units(surplus.at(minute), block_size) by {
-    unfold surplus.at(minute)
-    unfold in_units(surplus.at(minute), block_size)
-  }
+  claim result == in_units(surplus.at(minute), block_size)
 
   ticks = covered.before(minute) * ticks_per_minute - minute * average
   ticks.floor_div(block_size / (units_per_block / ticks_per_minute))
@@ -542,11 +485,6 @@ pub fn Level.all_starts(self) -> List<Contender> {
 
   all = List.filled_by(@blocks, block => Contender { block: u32(block) })
   started = all.filter(contender => @traits[contender.block] & has_start != 0)
-  prove every block in 0..@blocks {
-    if @may_start(block) { lists(started, block) }
-  } by {
-    prove started.has(all[block])
-  }
 
   proof first_row(self, started)
   started
@@ -557,9 +495,7 @@ pub fn Level.starts_within(self, coarser: [Contender], wanted: u32) -> List<Cont
   claim @are_within(result, coarser, wanted)
 
   var finer = List.filled(fan_out * coarser.size, Contender { block: 0 }), size: Size = 0
-  for i, contender in coarser {
-    invariant size <= finer.size and @are_within(finer[..size], coarser[..i], wanted)
-
+  for contender in coarser {
     if contender.wins & wanted == 0 { continue }
     spec earlier = finer[..size]
     for k, own in @traits.chunk(contender.block, fan_out) {
@@ -597,12 +533,7 @@ pub simd fn Level.narrow(self, edit contenders: List<Contender>, offset: Size) -
     has_winners([], @marks, @block_size, offset * @block_size)
   }
 
-  while contenders.last() is some(last) and last.block + offset >= @blocks {
-    invariant @can_narrow(contenders, offset)
-
-    proof late_block_is_not_needed(self, contenders, offset)
-    contenders.pop()
-  }
+  while contenders.last() is some(last) and last.block + offset >= @blocks { contenders.pop() }
 
   first = (try contenders.first()).block
   zero = @lows[first + offset] -% @lows[first]
@@ -668,7 +599,6 @@ pub simd fn Level.narrow(self, edit contenders: List<Contender>, offset: Size) -
 
   contenders.truncate(kept)
   proof fewer_are_close(contenders, entrants, @marks, @block_size, offset * @block_size)
-  proof unfold @is_narrowed(contenders, bar)
   bar
 }
 

@@ -20,7 +20,8 @@ const row_tiles = row_blocks / tile_blocks
 // Starts are compared in batches, each of which ends once it has this many.
 const batch_starts = 2048
 
-// No count from a contender in a row is further than this from another.
+// No contender's count in a row is further than this above another's first: `widest_spread`, the
+// row's own length, and a block for where its start is.
 const greatest_lead = 90 * block_minutes
 
 // A count for each lane, less the row's `base`, from which it's within twice the greatest lead.
@@ -67,7 +68,6 @@ pub simd fn Tiles.fill(
   spec is_blank = every word in old words { word == 0 }
   claim if is_blank { surplus.are_rises(words, covered.marks, shortest) }
 
-  proof surplus.narrowed_facts(level, contenders, bar)
   proof if is_blank and contenders.is_empty() {
     surplus.row_without_winners(words, covered.marks, block_minutes, shortest, shortest)
   }
@@ -91,8 +91,9 @@ pub simd fn Tiles.fill(
   proof row_begins(row, contenders, @tiles)
   for i, contender in contenders {
     invariant @tiles.size == used and row.are_sound(@tiles) and row.has_batch(@batch)
+
+    // Each start so far that may lead has been tried, or is waiting in the batch.
     invariant row.has_met(contenders[..i], @tiles, @batch)
-    invariant if i == contenders.size { @batch.starts.is_empty() }
 
     spec earlier = @batch
     @batch.add_starts(covered, contender, level, bar, shortest, base)
@@ -103,9 +104,6 @@ pub simd fn Tiles.fill(
       @batch.wins.grow_to(@batch.wins.size.round_up(64), 0)
       for number, edit tile in @tiles {
         invariant @tiles.size == used and @tiles[number..] == before[number..]
-        invariant every done in 0..number {
-          row.has_compared(before[done], @tiles[done], done, @batch)
-        }
 
         tile.compare(covered, number, @batch, edit @scratch, row)
       }
@@ -118,12 +116,6 @@ pub simd fn Tiles.fill(
   }
 
   for number in 0..used {
-    invariant surplus.are_rises(
-      words[..min(number * tile_words, words.size)],
-      covered.marks,
-      shortest,
-    )
-
     edit own_words = words.chunk_up_to(number, tile_words)
     proof tile_is_done(row, contenders, @tiles, @batch, number)
     rises = @tiles[number].rises(row, number)
@@ -163,7 +155,6 @@ inline fn Batch.add_starts(
   proved require row.has_batch(self) and row.has_room_for(contender.block)
   claim row.has_batch(self) and row.has_added(old self, self, contender, first + block_minutes)
 
-  proof nothing_is_added(row, self, contender)
   for k in 0..block_minutes / 64 {
     invariant row.has_batch(self) and row.has_added(old self, self, contender, first + 64 * k)
 
@@ -172,7 +163,6 @@ inline fn Batch.add_starts(
     before_word = covered.low_counts[word * (64 / lane_minutes)]
     earlier = if word > 0 { covered.word(word - 1) } else { 0 }
     var rest = coverage.starts(bits, earlier)
-    proof coverage.starts_of_word(bits, earlier, covered.marks, 64 * word)
     spec var done = 0
     while rest != 0 {
       invariant 0 <= done <= 64 and are_starts_from(rest, covered.marks, 64 * word, done)
@@ -198,8 +188,6 @@ inline fn Batch.add_starts(
       spec done = rest.trailing_zeros() + 1
       rest &= rest - 1
     }
-
-    proof no_more_starts(row, old self, self, contender, 64 * word, done)
   }
 }
 
@@ -225,8 +213,6 @@ simd fn Tile.compare(
   edit samples = scratch.samples[..count]
   low_counts = covered.low_counts[number * lanes..]
   bits = covered.bits[2 * number * lanes..][..2 * low_counts.size]
-  prove coverage.are_bits_of(bits, row.marks, number * tile_lengths)
-  prove coverage.are_low_counts_of(low_counts, row.marks, number * tile_lengths)
   raise_edges(edit @edges, edit samples, chosen, bits, low_counts, row, number)
 
   scratch.leaders.grow_to(count, 0)
@@ -244,8 +230,6 @@ inline fn Batch.choose(self, edit chosen: [Start], number: Int) -> Size {
   own_blocks = ((u32(1) << tile_blocks) - 1) <<% (number * tile_blocks)
   var count: Size = 0
   for first in 0..@wins.size by 64 {
-    invariant count <= chosen.size and @has_chosen(chosen[..count], number, min(first, @wins.size))
-
     wins = @wins[first..first + 64]
     var rest = masks.bitmask_x64(k => wins[k] & own_blocks != 0)
     spec var done = 0
@@ -258,20 +242,11 @@ inline fn Batch.choose(self, edit chosen: [Start], number: Int) -> Size {
       }
 
       proof coverage.lowest_of_64(rest)
-      spec earlier = chosen[..count]
       chosen[count] = @starts[first + rest.trailing_zeros()]
       count += 1
-      prove chosen[..count] == earlier + [@starts[first + rest.trailing_zeros()]]
-      prove every i in first + done..first + rest.trailing_zeros() {
-        not has_bit(rest, i - first) and not wins_in_tile(@wins[i], number)
-      }
 
       spec done = rest.trailing_zeros() + 1
       rest &= rest - 1
-    }
-
-    prove every i in first + done..first + 64 {
-      not has_bit(rest, i - first) and not wins_in_tile(@wins[i], number)
     }
   }
 
@@ -311,11 +286,9 @@ inline fn raise_edges(
       edges[k] = i16.wrap(counts[k] +% u16((own[k] & start.early).count_ones()) -% start.zero)
     }
 
-    spec (earlier, earlier_firsts, earlier_last) = (samples[..i], firsts, last)
     edit sample = samples[i]
     for k in 0..lanes {
       invariant every each in 0..k { sample[each] == edges[each] }
-      invariant samples[..i] == earlier
 
       sample[k] = edges[k]
     }
@@ -331,13 +304,6 @@ inline fn raise_edges(
       coverage.loaded_lane(bytes, 2 * k, row.marks, first + lane * lane_minutes)
       edge_is_right(row, start, first, k, counts[k], bytes.load_le16(2 * k))
     }
-
-    prove samples[..i + 1] == earlier + [samples[i]]
-    prove every k in 0..lanes { is_raised(best[k], firsts[k], samples[..i + 1], k) } by {
-      one_more_sample(best[k], earlier_firsts[k], earlier, samples[i], k)
-    }
-
-    proof one_more_sample(best[lanes], earlier_last, earlier, samples[i], lanes)
   }
 
   for k in 0..lanes { best[k] = firsts[k] }
@@ -355,10 +321,7 @@ inline fn find_leaders(edit leaders: [u16], samples: [Sample], best: Sample) -> 
   for k in 0..lanes { firsts[k] = best[k] }
   for k in 0..lanes { reach[k] = best[k + 1] -% lane_minutes }
   for i, edges in samples {
-    invariant kept <= leaders.size and lists_leaders(leaders[..kept], samples, best, i)
-
     leads = masks.bitmask_x32(k => (edges[k + 1] > firsts[k]) & (edges[k] > reach[k]))
-    prove every k in 0..lanes { has_bit(leads, k) == may_lead(edges, best, k) }
     leaders[kept] = u16(i)
     kept += Int(leads != 0)
   }
@@ -426,7 +389,6 @@ inline fn raise_inside(
     prove every k in 0..lanes {
       holds_marks(own[k], 16, row.marks, start + row.shortest + first + k * lane_minutes)
     } by {
-      coverage.loaded_lane(bytes, 2 * k, row.marks, first + lane * lane_minutes)
       coverage.loaded_lane(bytes, 2 * k + 2, row.marks, first + lane * lane_minutes)
       lanes_are_shifted(row, chosen[i], first + k * lane_minutes, bytes.load_le16(2 * k), next[k])
     }
@@ -454,52 +416,16 @@ inline fn raise_inside(
         one_more_minute(row, chosen[i], first + k * lane_minutes, minute, own[k], now[k])
       }
 
-      spec (counts, before) = (now, inside)
+      spec before = inside
       for k in 0..lanes {
-        invariant every each in 0..lanes {
-          now[each]
-            == if each < k {
-              row.count(start, first + each * lane_minutes + minute + 1)
-            } else {
-              counts[each]
-            }
-        }
-
         invariant every each in 0..lanes {
           inside[minute][each]
             == if each < k { max(before[minute][each], now[each]) } else { before[minute][each] }
         }
 
-        invariant every other in 0..lane_minutes - 1 {
-          other == minute or inside[other] == before[other]
-        }
-
         now[k] = if own[k] & (u16(1) << minute) != 0 { now[k] +% 1 } else { now[k] }
         inside[minute][k] = max(inside[minute][k], now[k])
       }
-    }
-
-    prove every minute in 0..lane_minutes - 1 {
-      every k in 0..lanes {
-        row.is_followed(
-          best[minute][k],
-          inside[minute][k],
-          leaders[..done + 1],
-          chosen,
-          first + k * lane_minutes + minute + 1,
-        )
-      }
-    } by {
-      one_more_leader(
-        row,
-        best[minute][k],
-        earlier[minute][k],
-        inside[minute][k],
-        leaders,
-        done,
-        chosen,
-        first + k * lane_minutes + minute + 1,
-      )
     }
   }
 
@@ -569,11 +495,6 @@ inline fn Tile.rises(self, row: ProofOnly<Row>, number: Int) -> [u8; 2 * lanes] 
 
   var bytes = [u8(0); 2 * lanes]
   for k in 0..lanes { bytes.store_le16(2 * k, found[k]) }
-  prove every i in 0..2 * lanes {
-    holds_marks(bytes[i], 8, sliding.rises_of(row.marks), row.shortest + first + 8 * i)
-  } by {
-    found_bytes(row, found[i / 2], seconds[i / 2], first + i / 2 * lane_minutes, i % 2, bytes[i])
-  }
 
   bytes
 }

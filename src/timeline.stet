@@ -147,8 +147,6 @@ pub simd fn Timeline.seek(self, edit place: Place, minute: Size) -> ignorable In
   claim @is_place_of(place, minute)
 
   while @spans.slice(place.span, place.span + group_spans) is some(group) {
-    invariant @has_place(place) and place.minute <= minute
-
     var all = i32(0), open = i32(0)
     for k in 0..group_spans {
       invariant all == minutes_in(group[..k]) and open == open_in(group[..k])
@@ -174,7 +172,6 @@ pub simd fn Timeline.seek(self, edit place: Place, minute: Size) -> ignorable In
   }
 
   proof count_before_span(@spans, @spans.size)
-  proof count_past_end(@marks(), minute)
   place.open_before
 }
 

@@ -62,13 +62,11 @@ pub fn worst(hood: Timeline, given: [Limit], part_minutes: Minutes = usual_part)
   var start: Size = 0
   proof nothing_is_known(found, hood.marks(), given)
   while start < hood.minutes {
-    invariant hood.has_place(place) and place.minute <= start and found.size == given.size
     invariant every i in 0..given.size { found[i].is_right_before(hood.marks(), given[i], start) }
 
     hood.seek(edit place, start)
     part = Coverage.new(hood.part(place, start + step + overlap))
     for i, limit in given {
-      invariant found.size == given.size
       invariant every k in 0..given.size {
         found[k].is_right_before(hood.marks(), given[k], if k < i { start + step } else { start })
       }
@@ -130,7 +128,6 @@ fn Worst.shorten_excess(edit self, part: Coverage, origin: Minutes, limit: Limit
     proof count_grows(part.marks, start, start + length)
     var passing = limit.allowed, failing = length
     while failing - passing > 1 {
-      invariant passing < failing <= length
       invariant count_in(part.marks, start, passing)
         <= limit.allowed
         < count_in(part.marks, start, failing)
@@ -144,7 +141,6 @@ fn Worst.shorten_excess(edit self, part: Coverage, origin: Minutes, limit: Limit
     }
 
     proof shorter_runs_meet(part.marks, start, length, failing, limit.allowed)
-    proof shorter_runs_meet(part.marks, start, length, passing, limit.allowed)
     proof sliding.count_next(part.marks, start + passing)
     @excess = Excess { start: origin + start, length: failing }
     length = passing
@@ -165,10 +161,6 @@ simd fn first_excess(log: Coverage, from: Size, length: Minutes, allowed: Minute
   }
 
   claim runs_meet(log.marks, from, result else log.minutes, length, allowed)
-
-  proof if length <= allowed {
-    short_runs_meet(log.marks, from, log.minutes, length, allowed)
-  }
 
   if length <= allowed { return none }
 

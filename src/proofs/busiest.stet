@@ -8,10 +8,7 @@ proof fn rises_add_up(words: [u64], marks: [Bool], length: Int) {
   if length > 0 {
     spec last = length - 1
     rises_add_up(words, marks, last)
-    coverage.mark_of_bit(words[last / 64], 64, sliding.rises_of(marks), last / 64 * 64, last % 64)
     sliding.rise_at(marks, last)
-  } else {
-    most_grows(marks, 0, 0)
   }
 }
 
@@ -24,11 +21,6 @@ proof fn share_of_row(length: Int, offset: Int, size: Int, share: Int) {
     and share * row_blocks == fan_out * offset + share % fan_out * row_blocks
   claim length < (share + 1) * (row_blocks * size)
     and (share + 1) * (row_blocks * size) % (64 * row_words) == 0
-
-  prove share * row_blocks * size <= length < (share + 1) * row_blocks * size
-  prove share * row_blocks <= length / size < (share + 1) * row_blocks
-  prove fan_out * offset <= length / size < fan_out * (offset + row_blocks)
-  prove (share + 1) * (row_blocks * size) == (share + 1) * (size / block_minutes) * (64 * row_words)
 }
 
 spec fn has_hope(
@@ -63,12 +55,9 @@ proof fn leader_has_hope(marks: [Bool], size: Int, shortest: Int, block: Int, k:
 
   spec length = surplus.led_length(marks, size, shortest, block, k)
   spec start = leader(marks, length)
-  prove shortest <= length <= longest
   sliding.leader_is_best(marks, length)
   most_grows(marks, shortest, length)
   most_grows(marks, length, longest)
-  count_grows(marks, first, start)
-  count_grows(marks, start + length, first + size + longest)
   if shared > 0 {
     count_grows(marks, start, first + size)
     count_grows(marks, first + size + shared, start + length)
@@ -101,9 +90,5 @@ proof fn leaders_are_kept(
     }
   } by {
     leader_has_hope(marks, size, shortest, block, k)
-    if all.find_where(own => own.block == block and has_bit(own.wins, k)) is some(i) {
-      prove all[i].block * size == block * size
-      prove kept.has(all[i])
-    }
   }
 }

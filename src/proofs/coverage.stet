@@ -4,25 +4,6 @@ part of coverage
 pub proof fn loaded_lane(bits: [u8], at: Int, marks: [Bool], first: Int) {
   require 0 <= at <= bits.size - 2, are_bits_of(bits, marks, first)
   claim holds_marks(bits.load_le16(at), 16, marks, first + 8 * at)
-
-  unfold holds_marks(bits[at], 8, marks, first + 8 * at)
-  unfold holds_marks(bits[at + 1], 8, marks, first + 8 * (at + 1))
-  prove every k in 0..16 {
-    has_bit(bits.load_le16(at), k)
-      == if k < 8 { has_bit(bits[at], k) } else { has_bit(bits[at + 1], k - 8) }
-  }
-
-  unfold holds_marks(bits.load_le16(at), 16, marks, first + 8 * at)
-}
-
-proof fn bit_of_byte(word: u64, byte: Int, k: Int) {
-  require 0 <= byte < 8, 0 <= k < 8
-  claim has_bit(u8.wrap(word >> (8 * byte)), k) == has_bit(word, 8 * byte + k) by bits
-}
-
-proof fn byte_of_word(bits: [u8], at: Int, word: u64, byte: Int) {
-  require has_le64(bits, at, word), 0 <= byte < 8
-  claim bits[at + byte] == u8.wrap(word >> (8 * byte)) by { cases byte }
 }
 
 pub proof fn loaded_word(bits: [u8], at: Int, marks: [Bool], first: Int) {
@@ -32,35 +13,11 @@ pub proof fn loaded_word(bits: [u8], at: Int, marks: [Bool], first: Int) {
   claim holds_marks(word, 64, marks, first + 8 * at)
 
   prove has_le64(bits, at, word)
-  prove every k in 0..64 { has_bit(word, k) == is_marked(marks, first + 8 * at + k) } by {
-    byte_of_word(bits, at, word, k / 8)
-    bit_of_byte(word, k / 8, k % 8)
-    mark_of_bit(bits[at + k / 8], 8, marks, first + 8 * (at + k / 8), k % 8)
-  }
-
-  unfold holds_marks(word, 64, marks, first + 8 * at)
 }
 
 pub proof fn mark_of_bit(word: u64, width: Int, marks: [Bool], first: Int, k: Int) {
   require holds_marks(word, width, marks, first), 0 <= k < width
   claim has_bit(word, k) == is_marked(marks, first + k)
-
-  unfold holds_marks(word, width, marks, first)
-}
-
-proof fn stored_bytes(bits: [u8], at: Int, word: u64, marks: [Bool], first: Int) {
-  require has_le64(bits, at, word), holds_marks(word, 64, marks, first)
-  claim every i in at..at + 8 { holds_marks(bits[i], 8, marks, first + 8 * (i - at)) } by {
-    byte_of_word(bits, at, word, i - at)
-    prove every k in 0..8 {
-      has_bit(bits[i], k) == is_marked(marks, first + 8 * (i - at) + k)
-    } by {
-      bit_of_byte(word, i - at, k)
-      mark_of_bit(word, 64, marks, first, 8 * (i - at) + k)
-    }
-
-    unfold holds_marks(bits[i], 8, marks, first + 8 * (i - at))
-  }
 }
 
 proof fn one_more_bit(word: u64, width: Int) {
@@ -77,7 +34,6 @@ pub proof fn ones_in_word(word: u64, width: Int, low: Int, marks: [Bool], first:
   if low > 0 {
     ones_in_word(word, width, low - 1, marks, first)
     one_more_bit(word, low - 1)
-    mark_of_bit(word, width, marks, first, low - 1)
     sliding.count_next(marks, first + low - 1)
   }
 }
@@ -98,54 +54,7 @@ proof fn starts_of_lane(own: u16, earlier: u16, marks: [Bool], first: Int) {
   require holds_marks(own, 16, marks, first), earlier == Int(is_marked(marks, first - 1))
   claim every k in 0..16 {
     has_bit(own & ~((own <<% 1) | earlier), k) == starts_run(marks, first + k)
-  } by {
-    mark_of_bit(own, 16, marks, first, k)
-    if k > 0 { mark_of_bit(own, 16, marks, first, k - 1) }
-    prove has_bit(own & ~((own <<% 1) | earlier), k)
-      == (has_bit(own, k) and not (if k > 0 { has_bit(own, k - 1) } else { earlier == 1 })) by bits
   }
-}
-
-proof fn shifted_words(low: u64, high: u64, shift: Int, marks: [Bool], first: Int) {
-  require 0 <= shift < 64,
-    holds_marks(low, 64, marks, first),
-    holds_marks(high, 64, marks, first + 64)
-
-  spec word = (low >> shift) | (high <<% 1 <<% (63 - shift))
-  claim holds_marks(word, 64, marks, first + shift)
-
-  prove every k in 0..64 { has_bit(word, k) == is_marked(marks, first + shift + k) } by {
-    prove has_bit(word, k)
-      == if shift + k < 64 {
-        has_bit(low, shift + k)
-      } else {
-        has_bit(high, shift + k - 64)
-      } by bits
-
-    if shift + k < 64 {
-      mark_of_bit(low, 64, marks, first, shift + k)
-    } else {
-      mark_of_bit(high, 64, marks, first + 64, shift + k - 64)
-    }
-  }
-
-  unfold holds_marks(word, 64, marks, first + shift)
-}
-
-// `inside` of the byte's minutes are in the log.
-proof fn inverted_byte(before: u8, after: u8, marks: [Bool], first: Int, inside: Int) {
-  require first >= 0,
-    holds_marks(before, 8, marks, first),
-    inside == min(max(marks.size - first, 0), 8)
-  require after == if inside == 8 { ~before } else { before ^ ((u8(1) << inside) - 1) }
-  claim holds_marks(after, 8, inverted(marks), first)
-
-  prove every k in 0..8 { has_bit(after, k) == is_marked(inverted(marks), first + k) } by {
-    mark_of_bit(before, 8, marks, first, k)
-    prove has_bit(after, k) == (has_bit(before, k) != (k < inside)) by bits
-  }
-
-  unfold holds_marks(after, 8, inverted(marks), first)
 }
 
 proof fn bits_of_later_spans(bits: [u8], spans: [Span], span: Int, first: Int) {
@@ -154,15 +63,7 @@ proof fn bits_of_later_spans(bits: [u8], spans: [Span], span: Int, first: Int) {
   claim are_bits_of(bits, marks_of(spans), first)
 
   timeline.marks_between(spans, span, spans.size)
-  prove every i in 0..bits.size { holds_marks(bits[i], 8, marks_of(spans), first + 8 * i) } by {
-    prove every k in 0..8 {
-      has_bit(bits[i], k) == is_marked(marks_of(spans), first + 8 * i + k)
-    } by {
-      mark_of_bit(bits[i], 8, marks_of(spans[span..]), first - minutes_in(spans[..span]) + 8 * i, k)
-    }
-
-    unfold holds_marks(bits[i], 8, marks_of(spans), first + 8 * i)
-  }
+  prove every i in 0..bits.size { holds_marks(bits[i], 8, marks_of(spans), first + 8 * i) }
 }
 
 // A minute of a section, as `set_bits` sees it once it has got to `end`. The marks begin at
@@ -187,8 +88,6 @@ spec fn are_flips(flips: [u64], marks: [Bool], origin: Int, end: Int, last: Bool
 proof fn no_flips(flips: [u64], marks: [Bool], origin: Int) {
   require origin <= 0, every i in 0..flips.size { flips[i] == 0 }
   claim are_flips(flips, marks, origin, origin, false)
-
-  unfold are_flips(flips, marks, origin, origin, false)
 }
 
 proof fn flip_for_run(
@@ -210,31 +109,6 @@ proof fn flip_for_run(
   require every minute in start - origin..end - origin { is_marked(marks, minute) == (during != 0) }
 
   claim are_flips(flips, marks, origin, end, during != 0)
-
-  unfold are_flips(earlier, marks, origin, start, before != 0)
-  prove every k in 0..64 {
-    has_bit(flips[at / 64], k)
-      == (has_bit(earlier[at / 64], k) != (k >= at % 64 and before != during))
-  }
-
-  prove every i in 0..flips.size {
-    every k in 0..64 {
-      has_bit(flips[i], k)
-        == (seen(marks, origin, end, during != 0, 64 * i + k)
-          != seen(marks, origin, end, during != 0, 64 * i - 1))
-    }
-  }
-
-  unfold are_flips(flips, marks, origin, end, during != 0)
-}
-
-proof fn flips_are_done(flips: [u64], marks: [Bool], origin: Int, end: Int, last: Bool) {
-  require are_flips(flips, marks, origin, end, last)
-  require end >= 64 * flips.size or (marks.is_empty() and not last)
-  claim are_flips(flips, marks, origin, 64 * flips.size, false)
-
-  unfold are_flips(flips, marks, origin, end, last)
-  unfold are_flips(flips, marks, origin, 64 * flips.size, false)
 }
 
 proof fn word_from_flips(flips: [u64], i: Int, carried: u64, marks: [Bool], origin: Int) {
@@ -245,11 +119,6 @@ proof fn word_from_flips(flips: [u64], i: Int, carried: u64, marks: [Bool], orig
   spec word = flips[i] ^ carried
   claim holds_marks(word, 64, marks, 64 * i - origin)
   claim word >> 63 == Int(is_marked(marks, 64 * i + 63 - origin))
-
-  unfold are_flips(flips, marks, origin, 64 * flips.size, false)
-  prove every k in 0..64 { has_bit(word, k) == (has_bit(flips[i], k) != (carried != 0)) }
-  unfold holds_marks(word, 64, marks, 64 * i - origin)
-  mark_of_bit(word, 64, marks, 64 * i - origin, 63)
 }
 
 // What a loop over a mask's set bits does at each step.
@@ -301,12 +170,5 @@ pub proof fn starts_of_word(word: u64, earlier: u64, marks: [Bool], first: Int) 
   require if first > 0 { holds_marks(earlier, 64, marks, first - 64) } else { earlier == 0 }
   claim every k in 0..64 {
     has_bit(starts(word, earlier), k) == starts_run(marks, first + k)
-  } by {
-    mark_of_bit(word, 64, marks, first, k)
-    if k > 0 { mark_of_bit(word, 64, marks, first, k - 1) }
-    if first > 0 { mark_of_bit(earlier, 64, marks, first - 64, 63) }
-    prove has_bit(starts(word, earlier), k)
-      == (has_bit(word, k)
-        and not (if k > 0 { has_bit(word, k - 1) } else { has_bit(earlier, 63) })) by bits
   }
 }

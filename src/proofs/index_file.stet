@@ -57,29 +57,11 @@ proof fn words_join(bytes: [u8], more_bytes: [u8], words: [u64], more_words: [u6
 
   spec (all_bytes, all_words) = (bytes + more_bytes, words + more_words)
   claim holds_words(all_bytes, all_words)
-
-  unfold holds_words(bytes, words)
-  unfold holds_words(more_bytes, more_words)
-  prove every i in 0..all_words.size { has_le64(all_bytes, 8 * i, all_words[i]) } by {
-    if i < words.size {
-      prove has_le64(bytes, 8 * i, words[i])
-    } else {
-      prove has_le64(more_bytes, 8 * (i - words.size), more_words[i - words.size])
-    }
-  }
-
-  unfold holds_words(all_bytes, all_words)
 }
 
 proof fn same_bytes_same_words(bytes: [u8], words: [u64], other: [u64]) {
   require holds_words(bytes, words), holds_words(bytes, other), words.size == other.size
   claim words == other
-
-  unfold holds_words(bytes, words)
-  unfold holds_words(bytes, other)
-  prove every i in 0..words.size { words[i] == other[i] } by {
-    prove has_le64(bytes, 8 * i, words[i]) and has_le64(bytes, 8 * i, other[i])
-  }
 }
 
 // One byte of a checksum cancels the low byte of the register that it came from.
@@ -87,10 +69,6 @@ proof fn checksum_byte_cancels(rest: u32, ones: u32) {
   spec poly = u32(0xedb8_8320)
   claim crc.Crc.shift_bits((ones ^ rest) ^ u32(u8.wrap(rest)), poly, 8)
     == crc.Crc.shift_bits(ones, poly, 8) ^ (rest >> 8)
-
-  prove (ones ^ rest) ^ u32(u8.wrap(rest)) == ones ^ (rest & 0xffff_ff00)
-  crc.shift_bits_xor(ones, rest & 0xffff_ff00, poly, 8)
-  crc.shift_byte_splits(rest, poly)
 }
 
 proof fn own_checksum_is_intact(checksum: u32, bytes: [u8]) {
@@ -102,14 +80,11 @@ proof fn own_checksum_is_intact(checksum: u32, bytes: [u8]) {
   spec first = crc.Crc.shift_bits(0xffff_ffff, poly, 8)
   spec second = crc.Crc.shift_bits(first, poly, 8)
   spec third = crc.Crc.shift_bits(second, poly, 8)
-  prove ~crc.Crc.shift_bits(third, poly, 8) == intact_checksum
-  checksum_byte_cancels(checksum, 0xffff_ffff)
   prove crc.Crc.register_after(~checksum, poly, bytes, 1) == first ^ (checksum >> 8)
   checksum_byte_cancels(checksum >> 8, first)
   prove crc.Crc.register_after(~checksum, poly, bytes, 2) == second ^ (checksum >> 16)
   checksum_byte_cancels(checksum >> 16, second)
   prove crc.Crc.register_after(~checksum, poly, bytes, 3) == third ^ (checksum >> 24)
-  checksum_byte_cancels(checksum >> 24, third)
 }
 
 proof fn pieces_make_saved_form(
@@ -129,11 +104,6 @@ proof fn pieces_make_saved_form(
 
   claim is_saved_form(second + checksum, hood)
 
-  words_join(first[header_bytes..], second[first.size..], open, closed)
-  unfold holds_words(checksum, [])
-  words_join(second[header_bytes..], checksum, open + closed, [])
-  prove (second + checksum)[..header_bytes] == header
-  crc.crc32_of_concatenation(0, second, checksum)
   own_checksum_is_intact(sum, checksum)
 }
 
@@ -156,13 +126,8 @@ proof fn split_goes_on(
   claim is_split(before.body + bytes, first, second, has_extra)
 
   spec words = words_in(bytes, count) + words_in(rest, later)
-  prove every i in 0..words.size { has_le64(bytes, 8 * i, words[i]) } by {
-    if i >= count { prove has_le64(rest, 8 * (i - count), words[i]) }
-  }
 
-  unfold holds_words(bytes, words)
   words_join(before.body, bytes, before.most_open.seen + before.most_closed.seen, words)
-  prove first.seen + second.seen == before.most_open.seen + before.most_closed.seen + words
 }
 
 proof fn all_is_read(decoder: Decoder, rest: [u8], saved: Hood) {

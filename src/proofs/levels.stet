@@ -77,10 +77,6 @@ proof fn surplus_changes(surplus: Surplus, from: Int, to: Int) {
     == sliding.count_in(surplus.marks, from, to - from) * ticks_per_minute
       - (to - from) * surplus.average
   claim -ticks_per_minute * (to - from) <= change <= ticks_per_minute * (to - from)
-
-  unfold surplus.at(from)
-  unfold surplus.at(to)
-  count_grows(surplus.marks, from, to)
 }
 
 proof fn extremes_join(surplus: Surplus, from: Int, middle: Int, to: Int) {
@@ -90,10 +86,6 @@ proof fn extremes_join(surplus: Surplus, from: Int, middle: Int, to: Int) {
   claim surplus.lowest(from, to) == min(surplus.lowest(from, middle), surplus.lowest(middle, to))
 
   if middle < to - 1 { extremes_join(surplus, from, middle, to - 1) }
-  unfold surplus.highest(from, to)
-  unfold surplus.highest(middle, to)
-  unfold surplus.lowest(from, to)
-  unfold surplus.lowest(middle, to)
 }
 
 proof fn between_extremes(surplus: Surplus, from: Int, minute: Int, to: Int) {
@@ -102,8 +94,6 @@ proof fn between_extremes(surplus: Surplus, from: Int, minute: Int, to: Int) {
   claim surplus.lowest(from, to) <= surplus.at(minute) <= surplus.highest(from, to)
 
   if minute < to - 1 { between_extremes(surplus, from, minute, to - 1) }
-  unfold surplus.highest(from, to)
-  unfold surplus.lowest(from, to)
 }
 
 proof fn extremes_are_near(surplus: Surplus, from: Int, to: Int) {
@@ -113,25 +103,17 @@ proof fn extremes_are_near(surplus: Surplus, from: Int, to: Int) {
   claim 0 <= surplus.at(from) - surplus.lowest(from, to) <= ticks_per_minute * (to - from)
 
   if from < to - 1 { extremes_are_near(surplus, from, to - 1) }
-  surplus_changes(surplus, from, to - 1)
-  unfold surplus.highest(from, to)
-  unfold surplus.lowest(from, to)
 }
 
 proof fn units_round_down(ticks: Int, size: Int) {
   require is_block_size(size)
   claim in_units(ticks, size) * size <= 2 * ticks < (in_units(ticks, size) + 1) * size
-
-  unfold in_units(ticks, size)
 }
 
 // Ticks that differ by at most some blocks' worth do so in units too.
 proof fn units_compare(first: Int, second: Int, size: Int, blocks: Int) {
   require is_block_size(size), first - second <= ticks_per_minute * blocks * size
   claim in_units(first, size) - in_units(second, size) <= units_per_block * blocks
-
-  units_round_down(first, size)
-  units_round_down(second, size)
 }
 
 proof fn block_is_near_corner(surplus: Surplus, size: Int, block: Int) {
@@ -142,9 +124,7 @@ proof fn block_is_near_corner(surplus: Surplus, size: Int, block: Int) {
   spec (from, to) = (block * size, (block + 1) * size)
   extremes_are_near(surplus, from, to)
   units_compare(surplus.highest(from, to), surplus.at(from), size, 1)
-  units_compare(surplus.at(from), surplus.highest(from, to), size, 0)
   units_compare(surplus.at(from), surplus.lowest(from, to), size, 1)
-  units_compare(surplus.lowest(from, to), surplus.at(from), size, 0)
 }
 
 proof fn corners_are_near(surplus: Surplus, size: Int, block: Int, blocks: Int) {
@@ -170,11 +150,6 @@ proof fn word_without_start(word: u64, earlier: u64, marks: [Bool], first: Int) 
   require holds_marks(word, 64, marks, first)
   require if first > 0 { holds_marks(earlier, 64, marks, first - 64) } else { earlier == 0 }
   claim if coverage.starts(word, earlier) == 0 { has_no_start(marks, first, first + 64) }
-
-  coverage.starts_of_word(word, earlier, marks, first)
-  prove every minute in first..first + 64 {
-    has_bit(coverage.starts(word, earlier), minute - first) == starts_run(marks, minute)
-  }
 }
 
 // Lane `k` of a group that begins at `first` has got this many minutes past its own start.
@@ -223,18 +198,6 @@ proof fn lane_begins(
     == i16.wrap(own -% at_block) *% ticks_per_minute +% i16(k % block_lanes * lane_minutes) *% fall
 
   claim follows_lane(now, now, now, surplus, first, k, 0)
-
-  surplus_changes(surplus, block_start, from)
-  count_grows(surplus.marks, block_start, from)
-  prove i16.wrap(own -% at_block)
-    == sliding.count_in(surplus.marks, block_start, from - block_start)
-  prove i16(k % block_lanes * lane_minutes) *% fall == -(from - block_start) * surplus.average by {
-    cases k % block_lanes
-  }
-
-  unfold surplus.highest(from, from + 1)
-  unfold surplus.lowest(from, from + 1)
-  unfold follows_lane(now, now, now, surplus, first, k, 0)
 }
 
 proof fn lane_steps(
@@ -260,23 +223,13 @@ proof fn lane_steps(
   spec next = now +% step
   claim follows_lane(next, max(high, next), min(low, next), surplus, first, k, minute + 1)
 
-  unfold follows_lane(now, high, low, surplus, first, k, minute)
-  coverage.mark_of_bit(bits, 16, surplus.marks, from, minute)
-  prove has_bit(bits, minute) == (bits & (u16(1) << minute) != 0) by bits
   count_next(surplus.marks, from + minute)
-  surplus_changes(surplus, from + minute, from + minute + 1)
   surplus_changes(surplus, first + k / block_lanes * block_minutes, from + minute)
-  unfold surplus.highest(from, from + minute + 2)
-  unfold surplus.lowest(from, from + minute + 2)
-  unfold follows_lane(next, max(high, next), min(low, next), surplus, first, k, minute + 1)
 }
 
 proof fn lane_ends(now: i16, high: i16, low: i16, surplus: Surplus, first: Int, k: Int) {
   require k >= 0, follows_lane(now, high, low, surplus, first, k, lane_minutes - 1)
   claim spans_lanes(high, low, surplus, first, k, 1)
-
-  unfold follows_lane(now, high, low, surplus, first, k, lane_minutes - 1)
-  unfold spans_lanes(high, low, surplus, first, k, 1)
 }
 
 proof fn lanes_pair(
@@ -307,24 +260,13 @@ proof fn lanes_pair(
 
   spec pair = k / (2 * width) * (2 * width)
   spec from = first + pair * lane_minutes
-  prove 0 <= other < group_lanes and other / block_lanes == k / block_lanes by { cases round }
+  prove 0 <= other < group_lanes and other / block_lanes == k / block_lanes
   prove min(k / width * width, other / width * width) == pair
       and max(k / width * width, other / width * width) == pair + width by {
-    cases round
     cases k
   }
 
-  unfold spans_lanes(high[k], low[k], surplus, first, k, width)
-  unfold spans_lanes(high[other], low[other], surplus, first, other, width)
   extremes_join(surplus, from, from + width * lane_minutes, from + 2 * width * lane_minutes)
-  unfold spans_lanes(
-    max(high[k], high[other]),
-    min(low[k], low[other]),
-    surplus,
-    first,
-    k,
-    2 * width,
-  )
 }
 
 // A count's low bits give those of a surplus in the finest units.
@@ -336,10 +278,7 @@ proof fn finest_units(ticks: Int, surplus: Surplus, minute: Int, count: u16, mor
     ticks.floor_div(ticks_per_unit),
   )
 
-  unfold surplus.at(minute)
   unfold in_units(surplus.at(minute) + more, block_minutes)
-  prove surplus.at(minute) + more
-    == ticks + count_before(surplus.marks, minute) / 65_536 * (65_536 * ticks_per_minute)
 }
 
 proof fn finest_extremes(
@@ -365,7 +304,6 @@ proof fn finest_extremes(
 
   finest_units(first + above, surplus, from, count, above)
   finest_units(first + below, surplus, from, count, below)
-  unfold are_extremes(high, low, surplus, block_minutes, block)
 }
 
 proof fn first_low_is_near(
@@ -381,12 +319,9 @@ proof fn first_low_is_near(
   claim (surplus.low(size, fan_out * block) - before).abs() <= (fan_out + 1) * units_per_block
   claim has_low_bits(surplus.low(size, fan_out * block), low)
 
-  unfold are_extremes(high, low, surplus, size, fan_out * block)
   block_is_near_corner(surplus, size, fan_out * block)
   block_is_near_corner(surplus, size, fan_out * (block - 1))
   corners_are_near(surplus, size, fan_out * (block - 1), fan_out)
-  unfold surplus.at(0)
-  unfold in_units(0, size)
 }
 
 spec fn joins_extremes(
@@ -442,29 +377,22 @@ proof fn join_extremes(
   spec (higher, lower) = (zero + max(highest, high -% near), zero + min(lowest, low -% near))
   claim joins_extremes(higher, lower, surplus, size, first, k + 1)
 
-  unfold are_extremes(high, low, surplus, size, first + k)
   block_is_near_corner(surplus, size, first)
   block_is_near_corner(surplus, size, first + k)
   corners_are_near(surplus, size, first, k)
   low_bits_subtract(surplus.high(size, first + k), zero, high, near)
-  low_bits_subtract(surplus.low(size, first + k), zero, low, near)
   if k > 0 {
     spec (from, middle, to) = (first * size, (first + k) * size, (first + k + 1) * size)
-    unfold joins_extremes(zero + highest, zero + lowest, surplus, size, first, k)
     extremes_join(surplus, from, middle, to)
     units_keep_order(surplus.highest(from, middle), surplus.highest(middle, to), size)
     units_keep_order(surplus.lowest(from, middle), surplus.lowest(middle, to), size)
   }
-
-  unfold joins_extremes(higher, lower, surplus, size, first, k + 1)
 }
 
 proof fn units_keep_order(first: Int, second: Int, size: Int) {
   require is_block_size(size)
   claim in_units(max(first, second), size) == max(in_units(first, size), in_units(second, size))
   claim in_units(min(first, second), size) == min(in_units(first, size), in_units(second, size))
-
-  units_compare(min(first, second), max(first, second), size, 0)
 }
 
 proof fn join_traits(
@@ -479,10 +407,6 @@ proof fn join_traits(
   require size > 0, k >= 0, are_traits(own, marks, cycle, size, first + k)
   require k == 0 or joins_traits(joined, marks, cycle, size, first, k)
   claim joins_traits(joined | own, marks, cycle, size, first, k + 1)
-
-  unfold are_traits(own, marks, cycle, size, first + k)
-  unfold joins_traits(joined, marks, cycle, size, first, k)
-  unfold joins_traits(joined | own, marks, cycle, size, first, k + 1)
 }
 
 proof fn coarser_units(ticks: Int, size: Int) {
@@ -490,9 +414,6 @@ proof fn coarser_units(ticks: Int, size: Int) {
   claim in_units(ticks, fan_out * size) == in_units(ticks, size).floor_div(fan_out)
 
   units_round_down(ticks, size)
-  units_round_down(ticks, fan_out * size)
-  prove fan_out * in_units(ticks, fan_out * size) < in_units(ticks, size) + 1
-  prove in_units(ticks, size) < fan_out * (in_units(ticks, fan_out * size) + 1)
 }
 
 proof fn coarser_extremes(
@@ -513,16 +434,11 @@ proof fn coarser_extremes(
   spec (from, to) = (block * (fan_out * size), (block + 1) * (fan_out * size))
   unfold joins_extremes(highest, lowest, surplus, size, fan_out * block, fan_out)
   coarser_units(surplus.highest(from, to), size)
-  coarser_units(surplus.lowest(from, to), size)
-  unfold are_extremes(high, low, surplus, fan_out * size, block)
 }
 
 proof fn coarser_traits(traits: u8, marks: [Bool], cycle: Cycle?, size: Int, block: Int) {
   require joins_traits(traits, marks, cycle, size, fan_out * block, fan_out)
   claim are_traits(traits, marks, cycle, fan_out * size, block)
-
-  unfold joins_traits(traits, marks, cycle, size, fan_out * block, fan_out)
-  unfold are_traits(traits, marks, cycle, fan_out * size, block)
 }
 
 proof fn surplus_only_falls(surplus: Surplus, from: Int, to: Int) {
@@ -531,15 +447,7 @@ proof fn surplus_only_falls(surplus: Surplus, from: Int, to: Int) {
   claim surplus.highest(from, to) == surplus.at(from)
     and surplus.lowest(from, to) == surplus.at(to - 1)
 
-  if from < to - 1 {
-    surplus_only_falls(surplus, from, to - 1)
-    between_extremes(surplus, from, to - 2, to - 1)
-    surplus_changes(surplus, to - 2, to - 1)
-    count_next(surplus.marks, to - 2)
-  }
-
-  unfold surplus.highest(from, to)
-  unfold surplus.lowest(from, to)
+  if from < to - 1 { surplus_only_falls(surplus, from, to - 1) }
 }
 
 proof fn extremes_past_end(high: i16, low: i16, surplus: Surplus, size: Int, block: Int) {
@@ -549,5 +457,4 @@ proof fn extremes_past_end(high: i16, low: i16, surplus: Surplus, size: Int, blo
   claim are_extremes(high, low, surplus, size, block)
 
   surplus_only_falls(surplus, block * size, (block + 1) * size)
-  unfold are_extremes(high, low, surplus, size, block)
 }

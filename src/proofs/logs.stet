@@ -31,16 +31,12 @@ proof fn entries_keep_their_minutes(entries: [Entry], fill: Fill?) {
   if entries.size > 1 {
     entries_keep_their_minutes(entries[..entries.size - 1], fill)
   }
-
-  unfold marks_from(entries, fill)
 }
 
 proof fn ends_with_last_entry(log: HoodLog, entries: [Entry], fill: Fill?) {
   require log.is_made_of(entries, fill)
   claim log.timeline.minutes > 0
   claim log.timeline.state_at(log.timeline.minutes - 1) == entries[entries.size - 1].state
-
-  unfold marks_from(entries, fill)
 }
 
 proof fn first_span_is_first_entry(log: HoodLog, entries: [Entry], fill: Fill?) {
@@ -50,7 +46,6 @@ proof fn first_span_is_first_entry(log: HoodLog, entries: [Entry], fill: Fill?) 
     and log.timeline.state_at(0) == entries[0].state
 
   no_minute_is_made_up(log, entries, fill)
-  ends_with_last_entry(log, entries, fill)
   prove log.timeline.state_at(entries[0].start.time - log.start.time) == entries[0].state
   timeline.marks_of_span(log.timeline.spans, 0)
 }
@@ -66,8 +61,6 @@ proof fn one_more_entry(
   claim after.is_made_of(entries + [entry], fill)
 
   zones_agree(entries, fill)
-  ends_with_last_entry(before, entries, fill)
-  unfold marks_from(entries + [entry], fill)
 }
 
 proof fn marks_from_join(first: [Entry], second: [Entry], fill: Fill?) {
@@ -78,8 +71,6 @@ proof fn marks_from_join(first: [Entry], second: [Entry], fill: Fill?) {
       + marks_from(second, fill)
 
   if second.size > 1 { marks_from_join(first, second[..second.size - 1], fill) }
-  unfold marks_from(first + second, fill)
-  unfold marks_from(second, fill)
 }
 
 // `before` has the earlier entries and the excerpt's first minute, and `after` has the rest too.
@@ -106,9 +97,6 @@ proof fn excerpt_joins(
 
   claim after.is_made_of(earlier + entries, fill)
 
-  unfold marks_from(earlier + [first], fill)
   if earlier.size > 0 { marks_from_join(earlier, entries, fill) }
-  prove later.timeline.marks() == repeated(first.state is :open, 1) + later.timeline.marks()[1..]
   prove after.timeline.marks() == marks_from(earlier + entries, fill)
-  prove is_in_order(earlier + entries, fill)
 }

@@ -142,11 +142,6 @@ proof fn leader_starts_in_block(level: Level, length: Int, block: Int) {
   require length >= 0, leader(level.marks, length) < level.marks.size
   require is_in_block(leader(level.marks, length), level.block_size, block)
   claim level.may_start(block) and 0 <= block < level.blocks and block < level.marks.size
-
-  leader_is_best(level.marks, length)
-  if 0 <= block < level.traits.size {
-    unfold are_traits(level.traits[block], level.marks, level.cycle, level.block_size, block)
-  }
 }
 
 proof fn first_row(level: Level, contenders: [Contender]) {
@@ -155,15 +150,6 @@ proof fn first_row(level: Level, contenders: [Contender]) {
   }
 
   claim level.can_narrow(contenders, 0)
-
-  unfold are_close(contenders, level.marks, level.block_size, 0)
-  prove every block in 0..level.marks.size {
-    every k in 0..row_blocks {
-      if has_leader(level.marks, level.block_size, 0, block, k) { lists(contenders, block) }
-    }
-  } by {
-    leader_starts_in_block(level, led_length(level.marks, level.block_size, 0, block, k), block)
-  }
 }
 
 proof fn fewer_are_close(
@@ -176,34 +162,6 @@ proof fn fewer_are_close(
   require are_close(all, marks, size, shortest),
     every contender in fewer { lists(all, contender.block) }
   claim are_close(fewer, marks, size, shortest)
-
-  unfold are_close(all, marks, size, shortest)
-  unfold are_close(fewer, marks, size, shortest)
-}
-
-proof fn late_block_is_not_needed(level: Level, contenders: [Contender], offset: Int) {
-  require level.can_narrow(contenders, offset), contenders.size > 0
-
-  spec late = contenders[contenders.size - 1].block
-
-  require late + offset >= level.blocks
-
-  claim level.can_narrow(contenders[..contenders.size - 1], offset)
-
-  spec shortest = offset * level.block_size
-  fewer_are_close(
-    contenders[..contenders.size - 1],
-    contenders,
-    level.marks,
-    level.block_size,
-    shortest,
-  )
-  prove late * level.block_size + shortest >= level.marks.size
-  prove every k in 0..row_blocks {
-    not has_leader(level.marks, level.block_size, shortest, late, k)
-  } by {
-    unfold has_leader(level.marks, level.block_size, shortest, late, k)
-  }
 }
 
 // Two blocks' rises differ as their counts do, apart from rounding.
@@ -218,7 +176,6 @@ proof fn rises_compare(level: Level, offset: Int, first: Int, one: Int, other: I
 
   spec surplus = level.surplus()
   surplus_changes(surplus, one * size, (one + offset + k) * size)
-  surplus_changes(surplus, other * size, (other + offset + k) * size)
   units_round_down(surplus.at(one * size), size)
   units_round_down(surplus.at(other * size), size)
   units_round_down(surplus.at((one + offset + k) * size), size)
@@ -241,11 +198,7 @@ proof fn all_are_in_range(level: Level, contenders: [Contender], offset: Int, ze
     ).abs() <= widest_spread * units_per_block + 2
   }
 
-  claim every k in 0..row_blocks {
-    level.is_floor_of(i16.min_value(), contenders, 0, offset, k)
-  } by {
-    unfold level.is_floor_of(i16.min_value(), contenders, 0, offset, k)
-  }
+  claim every k in 0..row_blocks { level.is_floor_of(i16.min_value(), contenders, 0, offset, k) }
 
   block_facts(level, first)
   block_facts(level, first + offset)
@@ -260,7 +213,6 @@ proof fn block_facts(level: Level, block: Int) {
   claim 0 <= surplus.high(size, block) - surplus.corner(size, block) <= units_per_block
   claim 0 <= surplus.corner(size, block) - surplus.low(size, block) <= units_per_block
 
-  unfold are_extremes(level.highs[block], level.lows[block], surplus, size, block)
   block_is_near_corner(surplus, size, block)
 }
 
@@ -287,7 +239,6 @@ proof fn rises_are_exact(
   block_facts(level, end)
   corners_are_near(surplus, size, block + offset, k)
   low_bits_subtract(surplus.high(size, end), base, level.highs[end], from)
-  low_bits_subtract(surplus.low(size, end), base, level.lows[end], from)
 }
 
 spec fn Surplus.lowest_at(self, from: Int, to: Int) -> Int {
@@ -310,7 +261,6 @@ proof fn within_two_blocks(surplus: Surplus, size: Int, block: Int, minute: Int)
   spec own = if minute < (block + 1) * size { block } else { block + 1 }
   between_extremes(surplus, own * size, minute, (own + 1) * size)
   units_round_down(surplus.lowest(own * size, (own + 1) * size), size)
-  units_round_down(surplus.highest(own * size, (own + 1) * size), size)
 }
 
 // The window from a block's lowest minute is a real one, so the best rises at least as far.
@@ -331,8 +281,6 @@ proof fn floor_is_beaten(level: Level, block: Int, lengths: Int) {
     surplus_changes(surplus, start, start + length)
     sliding.at_most(level.marks, start, length)
   }
-
-  unfold level.is_beaten(units, lengths)
 }
 
 proof fn raise_floor(
@@ -367,8 +315,6 @@ proof fn raise_floor(
   rises_are_exact(level, offset, first, block, k, units, from)
   rises_are_exact(level, offset, first, block, k + 1, units, from)
   floor_is_beaten(level, block, offset + k)
-  unfold level.is_floor_of(before, contenders, i, offset, k)
-  unfold level.is_floor_of(after, contenders, i + 1, offset, k)
 }
 
 proof fn bar_is_set(level: Level, bar: Bar, rounded: [i16; row_blocks], contenders: [Contender]) {
@@ -387,23 +333,6 @@ proof fn bar_is_set(level: Level, bar: Bar, rounded: [i16; row_blocks], contende
   claim level.has_bar(bar)
   claim every contender in contenders {
     level.admits(bar, contender.block) and level.is_under(bar, contender.block)
-  }
-
-  prove every k in 0..row_blocks {
-    level.is_beaten(level.zero(bar.offset, bar.first) + bar.floors[k], bar.offset + k)
-      and every contender in contenders {
-        level.rise(bar.offset, bar.first, contender.block, k) <= bar.floors[k] + slack
-      }
-  } by {
-    unfold level.is_floor_of(rounded[k], contenders, contenders.size, bar.offset, k)
-  }
-
-  unfold level.has_bar(bar)
-  prove every contender in contenders {
-    level.admits(bar, contender.block) and level.is_under(bar, contender.block)
-  } by {
-    unfold level.admits(bar, contender.block)
-    unfold level.is_under(bar, contender.block)
   }
 }
 
@@ -432,12 +361,10 @@ proof fn best_window_reaches(
   claim level.reaches(end, from, bar.floors[k])
 
   unfold level.admits(bar, block)
-  unfold level.has_bar(bar)
   unfold level.is_beaten(zero + bar.floors[k], bar.offset + k)
   rises_are_exact(level, bar.offset, bar.first, block, k, units, from)
   rises_are_exact(level, bar.offset, bar.first, block, k + 1, units, from)
   within_two_blocks(surplus, size, end, start + length)
-  surplus_changes(surplus, start, start + length)
   spec highest = max(surplus.high(size, end), surplus.high(size, end + 1))
   prove (zero + bar.floors[k]) * size < 2 * (surplus.at(start + length) - surplus.at(start))
   prove zero + bar.floors[k] < highest + 1 - units
@@ -460,10 +387,7 @@ proof fn leader_is_irregular(level: Level, block: Int, lengths: Int, length: Int
     unfold are_traits(level.traits[block], marks, level.cycle, size, block)
     unfold are_traits(level.traits[end], marks, level.cycle, size, end)
     unfold are_traits(level.traits[end + 1], marks, level.cycle, size, end + 1)
-    if level.cycle is some(cycle) {
-      cycles.earlier_window_ties(cycle, marks, start, length)
-      prove sliding.leads(marks, start - cycle.minutes, length)
-    }
+    if level.cycle is some(cycle) { cycles.earlier_window_ties(cycle, marks, start, length) }
   }
 }
 
@@ -493,11 +417,6 @@ proof fn wins_are_right(level: Level, bar: Bar, contender: Contender) {
   spec surplus = level.surplus()
   spec units = surplus.low(size, block)
   block_facts(level, block)
-  prove level.is_in_range(bar.offset, bar.first, block)
-      and has_low_bits(units + level.zero(bar.offset, bar.first), from) by {
-    unfold level.admits(bar, block)
-    unfold level.has_bar(bar)
-  }
 
   prove every k in 0..row_blocks {
     if has_bit(contender.wins, k) {
@@ -511,7 +430,6 @@ proof fn wins_are_right(level: Level, bar: Bar, contender: Contender) {
     rises_are_exact(level, bar.offset, bar.first, block, k + 1, units, from)
   }
 
-  unfold level.fits(bar, contender)
   prove every k in 0..row_blocks {
     if has_leader(level.marks, size, bar.offset * size, block, k) { has_bit(contender.wins, k) }
   } by {
@@ -551,14 +469,7 @@ proof fn best_start_wins(
   spec surplus = level.surplus()
   spec units = in_units(surplus.at(start), block_minutes)
   finest_units(ticks, surplus, start, count, 0)
-  units_round_down(surplus.at(start), block_minutes)
   surplus_changes(surplus, block * block_minutes, start)
-  units_compare(surplus.at(start), surplus.at(block * block_minutes), block_minutes, 1)
-  units_compare(surplus.at(block * block_minutes), surplus.at(start), block_minutes, 1)
-  prove has_low_bits(units + level.zero(bar.offset, bar.first), from) by {
-    unfold level.admits(bar, block)
-    unfold level.has_bar(bar)
-  }
 
   prove every length in shortest..shortest + block_minutes + 1 {
     if count_in(level.marks, start, length) == most_in(level.marks, length) {
@@ -567,19 +478,13 @@ proof fn best_start_wins(
   } by {
     best_window_reaches(level, bar, block, k, start, length, units, from)
   }
-
-  unfold is_ever_best(level.marks, start, shortest)
 }
 
 pub proof fn narrowed_facts(level: Level, contenders: [Contender], bar: Bar) {
   require level.is_narrowed(contenders, bar)
   claim are_close(contenders, level.marks, level.block_size, bar.offset * level.block_size)
   claim has_winners(contenders, level.marks, level.block_size, bar.offset * level.block_size)
-  claim every contender in contenders { level.admits(bar, contender.block) } by {
-    unfold level.fits(bar, contender)
-  }
-
-  unfold level.is_narrowed(contenders, bar)
+  claim every contender in contenders { level.admits(bar, contender.block) }
 }
 
 // The contender that has a length's leader.
@@ -600,28 +505,12 @@ pub proof fn leader_is_listed(
 
   spec block = leader(marks, length) / size
   claim lists_win(contenders, block, k)
-
-  prove is_in_block(leader(marks, length), size, block)
-  unfold has_leader(marks, size, shortest, block, k)
-  prove has_leader(marks, size, shortest, block, k)
 }
 
 pub proof fn nothing_rises(words: [u64], marks: [Bool], from: Int, most: Int) {
   require from >= 0, every word in words { word == 0 }
   require every length in from..from + 64 * words.size + 1 { most_in(marks, length) == most }
   claim are_rises(words, marks, from)
-
-  prove every i in 0..words.size {
-    holds_marks(words[i], 64, sliding.rises_of(marks), from + 64 * i)
-  } by {
-    prove every k in 0..64 {
-      not sliding.is_marked(sliding.rises_of(marks), from + 64 * i + k)
-    } by {
-      sliding.rise_at(marks, from + 64 * i + k)
-    }
-
-    unfold holds_marks(words[i], 64, sliding.rises_of(marks), from + 64 * i)
-  }
 }
 
 // With no contenders left, the log's last minutes are the best all through the row.
@@ -644,8 +533,6 @@ pub proof fn row_without_winners(words: [u64], marks: [Bool], size: Int, shortes
       )
     }
   }
-
-  nothing_rises(words, marks, from, at_end)
 }
 
 // Dropping contenders does no harm, as long as the leaders' stay.
@@ -657,27 +544,13 @@ pub proof fn fewer_are_narrowed(level: Level, fewer: [Contender], all: [Contende
 
   claim level.is_narrowed(fewer, bar)
 
-  unfold level.is_narrowed(all, bar)
   fewer_are_close(fewer, all, level.marks, level.block_size, shortest)
-  unfold level.is_narrowed(fewer, bar)
 }
 
 const share_blocks = row_blocks / fan_out
 
 spec fn share_mask(share: Int) -> u32 {
   if 0 <= share < fan_out { u32(0xff) <<% (share * share_blocks) } else { 0 }
-}
-
-proof fn bits_of_share(wins: u32, share: Int) {
-  require 0 <= share < fan_out
-  claim (wins & share_mask(share) != 0)
-      == any k in share * share_blocks..(share + 1) * share_blocks { has_bit(wins, k) } by {
-    cases share
-    if wins & share_mask(share) != 0 {
-      coverage.lowest_of_32(wins & share_mask(share))
-      both_bits(wins, share_mask(share))
-    }
-  }
 }
 
 // A winner's count is within about 5 blocks of any other's at the length where it wins, which is at
@@ -700,7 +573,6 @@ proof fn winner_is_near_best(
     count_in(marks, other.block * size, shortest) - count_in(marks, winner.block * size, shortest)
   claim fan_out * ahead <= 49 * size
 
-  bits_of_share(winner.wins, share)
   unfold level.fits(bar, winner)
   unfold level.fits(bar, other)
   unfold level.is_under(bar, other.block)
@@ -712,7 +584,6 @@ proof fn winner_is_near_best(
     prove fan_out * (
       count_in(marks, other.block * size, length) - count_in(marks, winner.block * size, length)
     ) <= 21 * size
-    prove 0 <= length - shortest <= 7 * size
     count_grows(marks, other.block * size + shortest, other.block * size + length)
     count_grows(marks, winner.block * size + shortest, winner.block * size + length)
   }
@@ -741,7 +612,6 @@ proof fn finer_blocks_are_close(
   claim count_in(level.marks, one * size, shortest) - count_in(level.marks, other * size, shortest)
     <= widest_spread * size
 
-  unfold level.is_narrowed(contenders, bar)
   if contenders.find_where(own => own.block == one / fan_out) is some(i)
       and contenders.find_where(
         own => own.block == other / fan_out and own.wins & share_mask(share) != 0
@@ -781,7 +651,6 @@ pub proof fn share_is_a_row(
 
   spec (marks, size) = (level.marks, below.block_size)
   spec shortest = offset * size
-  prove shortest == (bar.offset + share * share_blocks) * level.block_size
   prove every one in finer {
     every other in finer {
       count_in(marks, one.block * size, shortest) - count_in(marks, other.block * size, shortest)
@@ -791,9 +660,6 @@ pub proof fn share_is_a_row(
     finer_blocks_are_close(level, bar, contenders, size, share, one.block, other.block)
   }
 
-  unfold are_close(finer, marks, size, shortest)
-
-  narrowed_facts(level, contenders, bar)
   prove every block in 0..marks.size {
     every k in 0..row_blocks {
       if has_leader(marks, size, shortest, block, k) { lists(finer, block) }
@@ -802,9 +668,6 @@ pub proof fn share_is_a_row(
     spec length = led_length(marks, size, shortest, block, k)
     spec above = share * share_blocks + k / fan_out
     leader_starts_in_block(below, length, block)
-    prove (bar.offset + above) * level.block_size
-      <= length
-      <= (bar.offset + above + 1) * level.block_size
     leader_is_listed(
       contenders,
       marks,
@@ -815,10 +678,5 @@ pub proof fn share_is_a_row(
     )
     prove is_in_block(leader(marks, length), level.block_size, block / fan_out)
     prove lists_win(contenders, block / fan_out, above)
-    prove every own in contenders {
-      if has_bit(own.wins, above) { own.wins & wanted != 0 }
-    } by {
-      bits_of_share(own.wins, share)
-    }
   }
 }

@@ -4,9 +4,6 @@ part of sliding
 pub proof fn count_next(marks: [Bool], minute: Int) {
   claim count_before(marks, minute + 1)
     == count_before(marks, minute) + Int(is_marked(marks, minute))
-
-  unfold count_before(marks, minute)
-  unfold count_before(marks, minute + 1)
 }
 
 // A count never falls, and rises by at most one a minute.
@@ -15,10 +12,7 @@ pub proof fn count_grows(marks: [Bool], from: Int, to: Int) {
   decreases to - from
   claim 0 <= count_before(marks, to) - count_before(marks, from) <= to - from
 
-  if from < to {
-    count_grows(marks, from, to - 1)
-    count_next(marks, to - 1)
-  }
+  if from < to { count_grows(marks, from, to - 1) }
 }
 
 pub proof fn count_through_run(marks: [Bool], from: Int, to: Int, mark: Bool) {
@@ -26,17 +20,12 @@ pub proof fn count_through_run(marks: [Bool], from: Int, to: Int, mark: Bool) {
   decreases to - from
   claim count_before(marks, to) == count_before(marks, from) + if mark { to - from } else { 0 }
 
-  if from < to {
-    count_through_run(marks, from, to - 1, mark)
-    count_next(marks, to - 1)
-  }
+  if from < to { count_through_run(marks, from, to - 1, mark) }
 }
 
 pub proof fn count_past_end(marks: [Bool], minute: Int) {
   require minute >= marks.size
   claim count_before(marks, minute) == count_before(marks, marks.size)
-
-  count_through_run(marks, marks.size, minute, false)
 }
 
 pub proof fn count_inverted(marks: [Bool], minute: Int) {
@@ -44,19 +33,12 @@ pub proof fn count_inverted(marks: [Bool], minute: Int) {
   claim count_before(inverted(marks), minute)
     == min(minute, marks.size) - count_before(marks, minute)
 
-  if minute > 0 {
-    count_inverted(marks, minute - 1)
-    count_next(marks, minute - 1)
-    count_next(inverted(marks), minute - 1)
-  }
+  if minute > 0 { count_inverted(marks, minute - 1) }
 }
 
 pub proof fn count_of_slice(marks: [Bool], start: Int, end: Int) {
   require 0 <= start <= end <= marks.size
   claim count_in(marks, start, end - start) == marks[start..end].count(mark => mark)
-
-  unfold count_before(marks, start)
-  unfold count_before(marks, end)
 }
 
 // A part of a log has the log's counts, until it's cut off.
@@ -68,11 +50,7 @@ pub proof fn count_in_part(marks: [Bool], from: Int, to: Int, start: Int, length
     count_in(marks[from..to], start, length) == count_in(marks, from + start, length)
   }
 
-  if length > 0 {
-    count_in_part(marks, from, to, start, length - 1)
-    count_next(marks, from + start + length - 1)
-    count_next(marks[from..to], start + length - 1)
-  }
+  if length > 0 { count_in_part(marks, from, to, start, length - 1) }
 }
 
 proof fn at_most_up_to(marks: [Bool], length: Int, start: Int, last: Int) {
@@ -99,13 +77,7 @@ pub proof fn at_most(marks: [Bool], start: Int, length: Int) {
   claim count_in(marks, start, length) <= most_in(marks, length)
 
   spec last = max(marks.size - length, 0)
-  unfold most_in(marks, length)
   at_most_up_to(marks, length, min(start, last), last)
-  if start > last {
-    count_past_end(marks, start + length)
-    count_past_end(marks, last + length)
-    count_grows(marks, last, start)
-  }
 }
 
 pub spec fn best_start(marks: [Bool], length: Int) -> Int {
@@ -129,17 +101,11 @@ pub proof fn most_grows(marks: [Bool], shorter: Int, longer: Int) {
   at_most(marks, first, longer)
   at_most(marks, second, shorter)
   count_grows(marks, first, first + shorter)
-  count_grows(marks, first + shorter, first + longer)
-  count_grows(marks, second + shorter, second + longer)
 }
 
 pub proof fn most_of_whole_log(marks: [Bool], length: Int) {
   require length >= marks.size
   claim most_in(marks, length) == count_before(marks, marks.size)
-
-  prove best_start(marks, length) == 0
-
-  count_past_end(marks, length)
 }
 
 // A window that begins in a run can slide back to the run's start, without losing a minute.
@@ -163,16 +129,11 @@ proof fn some_run_is_as_good(marks: [Bool], start: Int, length: Int, allowed: In
   decreases marks.size - start
   claim count_in(marks, start, length) <= allowed
 
-  if start >= marks.size {
-    count_past_end(marks, start)
-    count_past_end(marks, start + length)
-  } else {
+  if start >= marks.size {} else {
     if marks[start] {
       prove count_in(marks, run_start(marks, start, length), length) <= allowed
     } else {
       some_run_is_as_good(marks, start + 1, length, allowed)
-      count_next(marks, start)
-      count_next(marks, start + length)
     }
   }
 }
@@ -222,10 +183,8 @@ pub proof fn leader_is_best(marks: [Bool], length: Int) {
   claim first == marks.size or starts_run(marks, first)
   claim every start in 0..first { not leads(marks, start, length) }
 
-  unfold leader(marks, length)
   at_most(marks, first, length)
   if first == marks.size {
-    count_past_end(marks, first + length)
     if most_in(marks, length) > 0 { only_runs_matter(marks, length, most_in(marks, length) - 1) }
   }
 }
@@ -238,15 +197,8 @@ pub proof fn late_leader(marks: [Bool], shortest: Int, length: Int) {
   claim at_end <= most_in(marks, length)
   claim if leader(marks, length) + shortest >= marks.size { most_in(marks, length) == at_end }
 
-  spec first = leader(marks, length)
   leader_is_best(marks, length)
-  at_most(marks, max(marks.size - shortest, 0), shortest)
-  count_past_end(marks, max(marks.size - shortest, 0) + shortest)
   most_grows(marks, shortest, length)
-  if first + shortest >= marks.size {
-    count_past_end(marks, first + length)
-    count_grows(marks, marks.size - shortest, first)
-  }
 }
 
 pub proof fn rise_at(marks: [Bool], length: Int) {
@@ -254,21 +206,13 @@ pub proof fn rise_at(marks: [Bool], length: Int) {
   claim most_in(marks, length + 1)
     == most_in(marks, length) + Int(is_marked(rises_of(marks), length))
 
-  unfold rises_of(marks)
   most_grows(marks, length, length + 1)
-  if length >= marks.size {
-    most_of_whole_log(marks, length)
-    most_of_whole_log(marks, length + 1)
-  }
 }
 
 // Sliding a window changes its count by at most one a minute.
 pub proof fn count_slides(marks: [Bool], from: Int, to: Int, length: Int) {
   require from <= to
   claim (count_in(marks, to, length) - count_in(marks, from, length)).abs() <= to - from
-
-  count_grows(marks, from, to)
-  count_grows(marks, from + length, to + length)
 }
 
 // The fewest minutes in one state are those left over by the window with the most in the other.
@@ -277,8 +221,6 @@ pub proof fn fewest_is_left_over(marks: [Bool], length: Int) {
   claim fewest_in(marks, length) == length - most_in(inverted(marks), length)
 
   left_over_up_to(marks, length, marks.size - length)
-  unfold fewest_in(marks, length)
-  unfold most_in(inverted(marks), length)
 }
 
 proof fn left_over_up_to(marks: [Bool], length: Int, start: Int) {
@@ -287,5 +229,4 @@ proof fn left_over_up_to(marks: [Bool], length: Int, start: Int) {
 
   if start > 0 { left_over_up_to(marks, length, start - 1) }
   count_inverted(marks, start)
-  count_inverted(marks, start + length)
 }

@@ -220,7 +220,6 @@ proof fn end_is_out_of_reach(words: [u64], marks: [Bool], contenders: [Contender
 
   claim surplus.are_rises(words, marks, shortest)
 
-  unfold surplus.are_close(contenders, marks, block_minutes, shortest)
   prove every length in shortest..shortest + 64 * words.size + 1 {
     most_in(marks, length) == at_end
   } by {
@@ -235,13 +234,10 @@ proof fn end_is_out_of_reach(words: [u64], marks: [Bool], contenders: [Contender
         min((length - shortest) / block_minutes, row_blocks - 1),
         length,
       )
-      sliding.leader_is_best(marks, length)
       sliding.count_slides(marks, start / block_minutes * block_minutes, start, shortest)
       count_grows(marks, start + shortest, start + length)
     }
   }
-
-  surplus.nothing_rises(words, marks, shortest, at_end)
 }
 
 proof fn row_begins(row: Row, contenders: [Contender], tiles: [Tile]) {
@@ -258,24 +254,10 @@ proof fn row_begins(row: Row, contenders: [Contender], tiles: [Tile]) {
   claim row.are_sound(tiles)
   claim row.has_met(contenders[..0], tiles, Batch {})
 
-  unfold surplus.are_close(contenders, row.marks, block_minutes, row.shortest)
   sliding.at_most(row.marks, first, row.shortest)
-  sliding.late_leader(row.marks, row.shortest, row.shortest)
   prove every at in 0..tiles.size * tile_lengths + 1 { row.best(at) >= 0 } by {
     most_grows(row.marks, row.shortest, row.shortest + at)
   }
-
-  prove every number in 0..tiles.size { row.is_sound(tiles[number], number) } by {
-    unfold row.is_sound(tiles[number], number)
-  }
-
-  unfold row.has_met(contenders[..0], tiles, Batch {})
-}
-
-proof fn nothing_is_added(row: Row, batch: Batch, contender: Contender) {
-  claim row.has_added(batch, batch, contender, contender.block * block_minutes)
-
-  unfold row.has_added(batch, batch, contender, contender.block * block_minutes)
 }
 
 proof fn next_start(rest: u64, bits: u64, marks: [Bool], first: Int, done: Int) {
@@ -283,9 +265,7 @@ proof fn next_start(rest: u64, bits: u64, marks: [Bool], first: Int, done: Int) 
 
   spec at = rest.trailing_zeros()
   claim done <= at < 64 and are_starts_from(rest & (rest - 1), marks, first, at + 1)
-  claim every minute in first + max(done, 0)..first + at { not starts_run(marks, minute) } by {
-    prove not has_bit(rest, minute - first)
-  }
+  claim every minute in first + max(done, 0)..first + at { not starts_run(marks, minute) }
 
   claim (bits & ~rest & (rest - 1)).count_ones() == count_in(marks, first, at)
 
@@ -305,15 +285,6 @@ proof fn start_is_right(row: Row, start: Start, block: Int, before: u16) {
   claim row.has_start(start)
 
   sliding.count_slides(row.marks, block * block_minutes, start.minute, row.shortest)
-  unfold row.has_start(start)
-}
-
-proof fn win_is_kept(before: Batch, after: Batch, start: Int, k: Int) {
-  require before.starts.is_prefix_of(after.starts), before.wins.is_prefix_of(after.wins)
-  claim if before.has_win(start, k) { after.has_win(start, k) }
-
-  unfold before.has_win(start, k)
-  unfold after.has_win(start, k)
 }
 
 proof fn one_more_start(
@@ -334,45 +305,6 @@ proof fn one_more_start(
   }
 
   claim row.has_added(first, after, contender, own.minute + 1)
-
-  unfold row.has_added(first, before, contender, done)
-  surplus.both_bits(contender.wins, wins)
-  prove every start in contender.block * block_minutes..own.minute + 1 {
-    every k in 0..row_blocks {
-      if row.is_due(start, k) and has_bit(contender.wins, k) { after.has_win(start, k) }
-    }
-  } by {
-    if start < done {
-      win_is_kept(before, after, start, k)
-    } else {
-      prove after.starts[before.starts.size].minute == start
-        and has_bit(after.wins[before.starts.size], k)
-      unfold after.has_win(start, k)
-    }
-  }
-
-  unfold row.has_added(first, after, contender, own.minute + 1)
-}
-
-proof fn no_more_starts(
-  row: Row,
-  before: Batch,
-  after: Batch,
-  contender: Contender,
-  first: Int,
-  done: Int,
-) {
-  require done >= 0,
-    row.has_added(before, after, contender, first + done),
-    are_starts_from(0, row.marks, first, done)
-  claim row.has_added(before, after, contender, first + 64)
-
-  prove every minute in first + done..first + 64 { not starts_run(row.marks, minute) } by {
-    prove not has_bit(0, minute - first)
-  }
-
-  unfold row.has_added(before, after, contender, first + done)
-  unfold row.has_added(before, after, contender, first + 64)
 }
 
 proof fn one_more_contender(
@@ -392,26 +324,6 @@ proof fn one_more_contender(
   require row.has_added(before, after, contenders[i], end)
 
   claim row.has_met(contenders[..i + 1], tiles, after)
-
-  unfold row.has_met(contenders[..i], tiles, before)
-  unfold row.has_added(before, after, contenders[i], end)
-  prove every start in 0..row.marks.size {
-    every k in 0..tiles.size * tile_blocks {
-      if row.is_due(start, k) and surplus.lists_win(contenders[..i + 1], start / block_minutes, k) {
-        after.has_win(start, k) or row.has_tried(tiles[k / tile_blocks], k / tile_blocks, start)
-      }
-    }
-  } by {
-    win_is_kept(before, after, start, k)
-    cases surplus.lists_win(contenders[..i], start / block_minutes, k)
-  }
-
-  unfold row.has_met(contenders[..i + 1], tiles, after)
-}
-
-proof fn win_is_in_its_tile(wins: u32, k: Int) {
-  require 0 <= k < row_blocks, has_bit(wins, k)
-  claim wins_in_tile(wins, k / tile_blocks) by { cases k }
 }
 
 proof fn batch_is_done(
@@ -445,24 +357,7 @@ proof fn batch_is_done(
         row.has_tried(after[k / tile_blocks], k / tile_blocks, start)
       }
     }
-  } by {
-    spec number = k / tile_blocks
-    unfold row.has_compared(before[number], after[number], number, padded)
-    if batch.has_win(start, k) {
-      win_is_kept(batch, padded, start, k)
-      unfold padded.has_win(start, k)
-      prove every i in 0..padded.wins.size {
-        if has_bit(padded.wins[i], k) { wins_in_tile(padded.wins[i], number) }
-      } by {
-        win_is_in_its_tile(padded.wins[i], k)
-      }
-    } else {
-      unfold row.has_tried(before[number], number, start)
-      unfold row.has_tried(after[number], number, start)
-    }
   }
-
-  unfold row.has_met(contenders, after, empty)
 }
 
 proof fn tile_is_done(row: Row, contenders: [Contender], tiles: [Tile], batch: Batch, number: Int) {
@@ -479,16 +374,11 @@ proof fn tile_is_done(row: Row, contenders: [Contender], tiles: [Tile], batch: B
     if start + row.shortest < row.marks.size {
       surplus.leader_is_listed(contenders, row.marks, block_minutes, row.shortest, k, length)
       sliding.leader_is_best(row.marks, length)
-      unfold is_ever_best(row.marks, start, row.shortest + k * block_minutes)
       prove row.is_due(start, k)
       unfold row.has_met(contenders, tiles, batch)
-      unfold batch.has_win(start, k)
       prove row.has_tried(tiles[k / tile_blocks], k / tile_blocks, start)
-      unfold row.has_tried(tiles[number], number, start)
     } else {
       sliding.late_leader(row.marks, row.shortest, length)
-      sound_at(row, tiles[number], number, at)
-      unfold row.knows(tiles[number], number, at)
     }
   }
 }
@@ -500,16 +390,12 @@ proof fn sound_at(row: Row, tile: Tile, number: Int, at: Int) {
   claim 0
     <= (if minutes == 0 { tile.edges[k] } else { tile.inside[minutes - 1][k] })
     <= row.best(number * tile_lengths + at)
-
-  unfold row.is_sound(tile, number)
 }
 
 proof fn count_fits(row: Row, start: Start, at: Int) {
   require row.has_start(start), 0 <= at <= row_lengths
   claim row.count(start.minute, at).abs() < 32_768 and row.count(start.minute, at) <= row.best(at)
 
-  unfold row.has_start(start)
-  count_grows(row.marks, start.minute + row.shortest, start.minute + row.shortest + at)
   sliding.at_most(row.marks, start.minute, row.shortest + at)
 }
 
@@ -523,13 +409,7 @@ proof fn edge_is_right(row: Row, start: Start, first: Int, k: Int, count: u16, b
     == row.count(start.minute, first + k * lane_minutes)
 
   count_fits(row, start, first + k * lane_minutes)
-  unfold row.has_start(start)
   coverage.ones_in_lane(bits, (start.minute + row.shortest) % lane_minutes, row.marks, lane)
-}
-
-proof fn one_more_sample(before: i16, after: i16, samples: [Sample], sample: Sample, k: Int) {
-  require is_raised(before, after, samples, k)
-  claim is_raised(before, max(after, sample[k]), samples + [sample], k)
 }
 
 proof fn lanes_are_shifted(row: Row, start: Start, at: Int, own: u16, next: u16) {
@@ -542,30 +422,6 @@ proof fn lanes_are_shifted(row: Row, start: Start, at: Int, own: u16, next: u16)
     holds_marks(next, 16, row.marks, lane + lane_minutes)
 
   claim holds_marks(joined, 16, row.marks, start.minute + row.shortest + at)
-
-  unfold row.has_start(start)
-  prove skipped == (start.minute + row.shortest) % lane_minutes by {
-    cases (start.minute + row.shortest) % lane_minutes
-  }
-
-  prove every k in 0..16 {
-    has_bit(joined, k) == sliding.is_marked(row.marks, lane + skipped + k)
-  } by {
-    prove has_bit(joined, k)
-      == if skipped + k < 16 {
-        has_bit(own, skipped + k)
-      } else {
-        has_bit(next, skipped + k - 16)
-      } by bits
-
-    if skipped + k < 16 {
-      coverage.mark_of_bit(own, 16, row.marks, lane, skipped + k)
-    } else {
-      coverage.mark_of_bit(next, 16, row.marks, lane + lane_minutes, skipped + k - 16)
-    }
-  }
-
-  unfold holds_marks(joined, 16, row.marks, start.minute + row.shortest + at)
 }
 
 proof fn one_more_minute(row: Row, start: Start, at: Int, minute: Int, bits: u16, now: i16) {
@@ -578,31 +434,6 @@ proof fn one_more_minute(row: Row, start: Start, at: Int, minute: Int, bits: u16
     == row.count(start.minute, at + minute + 1)
 
   count_fits(row, start, at + minute + 1)
-  coverage.mark_of_bit(bits, 16, row.marks, end, minute)
-  prove has_bit(bits, minute) == (bits & (u16(1) << minute) != 0) by bits
-  sliding.count_next(row.marks, end + minute)
-}
-
-proof fn one_more_leader(
-  row: Row,
-  first: i16,
-  before: i16,
-  after: i16,
-  leaders: [u16],
-  done: Int,
-  chosen: [Start],
-  at: Int,
-) {
-  require 0 <= done < leaders.size, leaders[done] < chosen.size, 0 <= at <= row_lengths
-
-  spec start = chosen[leaders[done]]
-
-  require row.has_start(start), row.is_followed(first, before, leaders[..done], chosen, at)
-  require after == max(before, row.count(start.minute, at))
-
-  claim row.is_followed(first, after, leaders[..done + 1], chosen, at)
-
-  count_fits(row, start, at)
 }
 
 spec fn Row.is_raised_by(
@@ -633,29 +464,6 @@ spec fn Row.is_raised_by(
     }
 }
 
-proof fn tile_stays_sound(
-  row: Row,
-  before: Tile,
-  after: Tile,
-  number: Int,
-  chosen: [Start],
-  samples: [Sample],
-  leaders: [u16],
-) {
-  require row.is_raised_by(before, after, number, chosen, samples, leaders)
-  claim row.is_sound(after, number)
-
-  spec first = number * tile_lengths
-  unfold row.is_sound(before, number)
-  prove every k in 0..lanes + 1 { 0 <= after.edges[k] <= row.best(first + k * lane_minutes) } by {
-    prove every i in 0..samples.size { samples[i][k] <= row.best(first + k * lane_minutes) } by {
-      count_fits(row, chosen[i], first + k * lane_minutes)
-    }
-  }
-
-  unfold row.is_sound(after, number)
-}
-
 // A start that isn't followed inside a lane can only be best there if the lane's edges tell so.
 proof fn chosen_is_tried(
   row: Row,
@@ -681,29 +489,14 @@ proof fn chosen_is_tried(
   spec (k, minutes) = (at / lane_minutes, at % lane_minutes)
   spec edge = row.shortest + length - minutes
   sound_at(row, after, number, at)
-  prove samples[i][k] == row.count(start, length - minutes) and samples[i][k] <= after.edges[k]
   if minutes > 0 {
-    if may_lead(samples[i], after.edges, k) {
-      prove row.is_followed(
-        before.inside[minutes - 1][k],
-        after.inside[minutes - 1][k],
-        leaders,
-        chosen,
-        length,
-      )
-      prove after.inside[minutes - 1][k] >= row.count(start, length)
-    } else {
+    if may_lead(samples[i], after.edges, k) {} else {
       prove samples[i][k + 1] == row.count(start, length - minutes + lane_minutes)
-      sound_at(row, after, number, at - minutes)
-      sound_at(row, after, number, at - minutes + lane_minutes)
       count_grows(row.marks, start + edge, start + edge + minutes)
-      count_grows(row.marks, start + edge + minutes, start + edge + lane_minutes)
       most_grows(row.marks, edge, edge + minutes)
       most_grows(row.marks, edge + minutes, edge + lane_minutes)
     }
   }
-
-  unfold row.knows(after, number, at)
 }
 
 proof fn tile_is_compared(
@@ -720,15 +513,6 @@ proof fn tile_is_compared(
     batch.has_chosen(chosen, number, batch.wins.size)
   claim row.has_compared(before, after, number, batch)
 
-  tile_stays_sound(row, before, after, number, chosen, samples, leaders)
-  prove every at in 0..tile_lengths + 1 {
-    if row.knows(before, number, at) { row.knows(after, number, at) }
-  } by {
-    sound_at(row, after, number, at)
-    unfold row.knows(before, number, at)
-    unfold row.knows(after, number, at)
-  }
-
   prove every i in 0..chosen.size { row.has_tried(after, number, chosen[i].minute) } by {
     prove every at in 0..tile_lengths + 1 {
       if row.count(chosen[i].minute, number * tile_lengths + at)
@@ -738,11 +522,7 @@ proof fn tile_is_compared(
     } by {
       chosen_is_tried(row, before, after, number, chosen, samples, leaders, i, at)
     }
-
-    unfold row.has_tried(after, number, chosen[i].minute)
   }
-
-  unfold row.has_compared(before, after, number, batch)
 }
 
 proof fn lane_begins(row: Row, tile: Tile, number: Int, k: Int) {
@@ -750,10 +530,6 @@ proof fn lane_begins(row: Row, tile: Tile, number: Int, k: Int) {
 
   spec at = number * tile_lengths + k * lane_minutes
   claim tile.edges[k] == row.best(at) and row.has_found(0, tile.edges[k], at, 0)
-
-  prove row.knows(tile, number, k * lane_minutes)
-  unfold row.knows(tile, number, k * lane_minutes)
-  unfold row.has_found(0, tile.edges[k], at, 0)
 }
 
 proof fn best_inside_lane(
@@ -778,12 +554,8 @@ proof fn best_inside_lane(
     == row.best(at + minute + 1)
 
   spec edge = row.shortest + at
-  unfold row.has_found(found, most, at, minute)
   lane_begins(row, tile, number, k + 1)
-  sound_at(row, tile, number, (k + 1) * lane_minutes)
-  sound_at(row, tile, number, k * lane_minutes + minute + 1)
   prove row.knows(tile, number, k * lane_minutes + minute + 1)
-  unfold row.knows(tile, number, k * lane_minutes + minute + 1)
   most_grows(row.marks, edge, edge + minute)
   most_grows(row.marks, edge + minute, edge + minute + 1)
   most_grows(row.marks, edge + minute + 1, edge + lane_minutes)
@@ -798,22 +570,5 @@ proof fn one_more_rise(row: Row, found: u16, most: i16, next: i16, at: Int, minu
   spec more = found | (if next != most { u16(1) << minute } else { 0 })
   claim row.has_found(more, next, at, minute + 1)
 
-  unfold row.has_found(found, most, at, minute)
   sliding.rise_at(row.marks, row.shortest + at + minute)
-  prove every k in 0..lane_minutes {
-    has_bit(more, k) == (has_bit(found, k) or (k == minute and next != most))
-  }
-
-  unfold row.has_found(more, next, at, minute + 1)
-}
-
-proof fn found_bytes(row: Row, found: u16, most: i16, at: Int, half: Int, byte: u8) {
-  require row.has_found(found, most, at, lane_minutes),
-    0 <= half < 2,
-    byte == u8.wrap(found >> (8 * half))
-  claim holds_marks(byte, 8, sliding.rises_of(row.marks), row.shortest + at + 8 * half)
-
-  unfold row.has_found(found, most, at, lane_minutes)
-  prove every k in 0..8 { has_bit(byte, k) == has_bit(found, 8 * half + k) }
-  unfold holds_marks(byte, 8, sliding.rises_of(row.marks), row.shortest + at + 8 * half)
 }

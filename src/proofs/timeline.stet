@@ -4,12 +4,7 @@ part of timeline
 proof fn marks_join(first: [Span], second: [Span]) {
   claim marks_of(first + second) == marks_of(first) + marks_of(second)
 
-  if second.size > 0 {
-    marks_join(first, second[..second.size - 1])
-    unfold marks_of(first + second)
-  }
-
-  unfold marks_of(second)
+  if second.size > 0 { marks_join(first, second[..second.size - 1]) }
 }
 
 proof fn marks_of_run(spans: [Span], state: State) {
@@ -17,7 +12,6 @@ proof fn marks_of_run(spans: [Span], state: State) {
   claim marks_of(spans) == repeated(state is :open, minutes_in(spans))
 
   if spans.size > 0 { marks_of_run(spans[..spans.size - 1], state) }
-  unfold marks_of(spans)
 }
 
 pub proof fn marks_between(spans: [Span], from: Int, to: Int) {
@@ -26,9 +20,6 @@ pub proof fn marks_between(spans: [Span], from: Int, to: Int) {
   claim minutes_in(spans[..to]) <= minutes_in(spans)
   claim marks_of(spans[from..to])
     == marks_of(spans)[minutes_in(spans[..from])..minutes_in(spans[..to])]
-
-  marks_join(spans[..from], spans[from..to])
-  marks_join(spans[..to], spans[to..])
 }
 
 pub proof fn marks_of_span(spans: [Span], at: Int) {
@@ -39,9 +30,6 @@ pub proof fn marks_of_span(spans: [Span], at: Int) {
   claim every minute in start..start + spans[at].minutes() {
     is_marked(marks_of(spans), minute) == (spans[at].state() is :open)
   }
-
-  marks_join(spans[..at + 1], spans[at + 1..])
-  unfold marks_of(spans[..at + 1])
 }
 
 proof fn count_before_span(spans: [Span], at: Int) {

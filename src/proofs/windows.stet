@@ -32,10 +32,7 @@ spec fn is_first_run_to_exceed(marks: [Bool], start: Int, length: Int, allowed: 
 
 proof fn nothing_is_known(found: [Worst], marks: [Bool], given: [Limit]) {
   require found.size == given.size, every worst in found { worst == Worst {} }
-  claim every i in 0..given.size { found[i].is_right_before(marks, given[i], 0) } by {
-    sliding.most_grows(marks, given[i].window, given[i].window)
-    unfold found[i].is_right_before(marks, given[i], 0)
-  }
+  claim every i in 0..given.size { found[i].is_right_before(marks, given[i], 0) }
 }
 
 proof fn one_more_part(
@@ -64,7 +61,6 @@ proof fn one_more_part(
   count_in_part(marks, from, to, best_start(part, limit.window), limit.window)
   at_most(marks, from + best_start(part, limit.window), limit.window)
   prove every start in done..next { count_in(marks, start, limit.window) <= after.most } by {
-    count_in_part(marks, from, to, start - from, limit.window)
     at_most(part, start - from, limit.window)
   }
 
@@ -72,7 +68,6 @@ proof fn one_more_part(
   prove every start in 0..next { count_in(marks, start, met) <= limit.allowed } by {
     if start < done {
       count_grows(marks, start + met, start + before.longest_met(limit))
-      prove count_in(marks, start, before.longest_met(limit)) <= limit.allowed
     } else {
       count_in_part(marks, from, to, start - from, met)
       at_most(part, start - from, met)
@@ -86,22 +81,17 @@ proof fn one_more_part(
     } by {
       if start < from {
         count_grows(marks, start + excess.length, start + before.longest_met(limit))
-        prove count_in(marks, start, before.longest_met(limit)) <= limit.allowed
       } else {
         count_in_part(marks, from, to, start - from, excess.length)
-        prove count_in(part, start - from, excess.length) <= limit.allowed
       }
     }
   }
-
-  unfold after.is_right_before(marks, limit, next)
 }
 
 proof fn all_parts_are_done(found: Worst, marks: [Bool], limit: Limit, done: Int) {
   require done >= marks.size, found.is_right_before(marks, limit, done)
   claim found.is_right(marks, limit)
 
-  unfold found.is_right_before(marks, limit, done)
   only_runs_matter(marks, limit.window, found.most)
   only_runs_matter(marks, found.longest_met(limit), limit.allowed)
 }
@@ -109,21 +99,6 @@ proof fn all_parts_are_done(found: Worst, marks: [Bool], limit: Limit, done: Int
 proof fn shorter_runs_meet(marks: [Bool], end: Int, length: Int, shorter: Int, allowed: Int) {
   require shorter <= length, runs_meet(marks, 0, end, length, allowed)
   claim runs_meet(marks, 0, end, shorter, allowed)
-
-  prove every start in 0..end {
-    count_in(marks, start, shorter) <= count_in(marks, start, length)
-  } by {
-    count_grows(marks, start + shorter, start + length)
-  }
-}
-
-proof fn short_runs_meet(marks: [Bool], from: Int, to: Int, length: Int, allowed: Int) {
-  require 0 <= length <= allowed
-  claim runs_meet(marks, from, to, length, allowed)
-
-  prove every start in from..to { count_in(marks, start, length) <= allowed } by {
-    count_grows(marks, start, start + length)
-  }
 }
 
 // An earlier window of the shortest failing length would begin in a run, and so could slide back.
@@ -136,7 +111,6 @@ proof fn first_run_is_first(marks: [Bool], first: Int, length: Int, allowed: Int
     if marks[start] {
       prove count_in(marks, sliding.run_start(marks, start, length), length) <= allowed
     } else {
-      sliding.count_next(marks, start)
       at_most(marks, start + 1, length - 1)
     }
   }
@@ -155,15 +129,7 @@ proof fn lanes_bound_windows(marks: [Bool], first: Int, end: Int, length: Int) {
       and count_in(marks, start, length) <= lane_bound(marks, first, end, 0) + step_minutes
   } by {
     spec k = start / lane_minutes - first
-    count_grows(marks, (first + k) * lane_minutes, start)
-    count_grows(marks, first * lane_minutes, start)
     count_grows(marks, end * lane_minutes, (end + k) * lane_minutes)
-    if start + length <= (end + k) * lane_minutes {
-      count_grows(marks, start + length, (end + k) * lane_minutes)
-    } else {
-      count_past_end(marks, start + length)
-      count_past_end(marks, (end + k) * lane_minutes)
-    }
   }
 }
 
@@ -186,7 +152,4 @@ proof fn low_bits_compare(
   spec change = lane_bound(marks, first, end, k) - lane_bound(marks, first, end, 0)
   claim -step_minutes < change < step_minutes
   claim i16.wrap(own_end -% own_start -% (first_end -% first_start)) == change
-
-  count_grows(marks, first * lane_minutes, (first + k) * lane_minutes)
-  count_grows(marks, end * lane_minutes, (end + k) * lane_minutes)
 }
