@@ -61,13 +61,22 @@ The last is the worst case known, and is quadratic, since every start is within 
 - **Checking** a log builds no index, and looks only at its limits' windows (src/windows.stet).
 
 ## What's proved
-- The most open minutes that `query` reads from an index equal a bit-by-bit count of its string.
-- Going by a saved index, a hood fails a limit exactly when some length up to the limit's window has too many open minutes, and the length named is the shortest. It passes only if the index reaches the window's length. Verdicts from a log are only tested.
-- When an entry is added to a log, a gap before it is refused unless there's a way to fill it, and is then filled in that way. The entry lands on its own minutes, and earlier ones don't change. Reading entries from text, and joining the parts of a large file, are only tested.
-- No contents of a saved index can crash the code that decodes it.
+The claims are put in terms of src/sliding.stet, which says what sliding a window over a log finds. Their lemmas are in src/proofs/.
+
+- **The index matches a sliding window.** For any log and every length, it has the most and the fewest open minutes of any window (`Index.of`). That covers the whole search, with its 16-bit lanes and the starts that it skips.
+- **Verdicts are right,** from a log or from its index (`Source.check`). A hood fails a limit exactly when some window no longer than the limit's has too many open minutes, and the length named is the shortest. It passes only if the log is as long as the limit's window, and is otherwise undecided. The worst window's count is right, and from a log, so is the first time that a failure happens.
+- **No minute is made up.** A log is its entries, each on its own minutes, with the gaps between them filled as asked and those minutes counted (`Reader`). An entry is accepted exactly when it agrees with the others on having a zone, and comes straight after the last or after a gap that there's a way to fill. The same holds where the parts of a large file are joined.
+- **A saved index reads back,** in whatever pieces it arrives, with the same start, length, filling and answers (`encode`, `read_index`). It takes two bits a length, padded to whole words, and 35 bytes more.
+- **The decoder refuses** an index that has any one byte wrong, or isn't as long as its header says. No contents can crash it.
+
+The proofs stop here:
+- They begin with entries, and end with numbers and verdicts. Text, on the way in or out, is only tested.
+- They're about calls that finish. Apart from the decoder, nothing proves that the code can't panic, or how long it takes.
+- They take it that the bytes which `encode` passes on are the ones in the file, and that the file doesn't change while it's read.
 
 ## What's only tested or checked
-- **That the index matches sliding a window over the log is tested, not proved.** It's compared with a sliding window on every log of up to 9 minutes and on generated ones, with an unpruned search on logs of up to 200,000 minutes, and with a sliding window at ten lengths on four ten-year logs.
-- **So are the verdicts from a log.** They're compared with trying every window, and with the verdicts from its index. Whenever a log fails a limit, the failing window is also counted again from the log's runs before it's reported. That's checked on every call, but can't be for a saved index.
-- The quick ways of reading a log are compared with parsing each line in full and in order, and a table's rows with printing each length's answers.
-- The fewest open minutes, the wording of the answers and the exit codes are tested. So is that a saved index reads back, is refused if it's cut short or has a bit flipped, and is saved whole or not at all.
+- **Reading entries from text.** That includes times, and cutting a large file so that each line is read once and in order. The quick ways are compared with parsing each line in full.
+- **The commands:** which lengths each one keeps from an index, the wording, the table's rows and the exit codes. On generated logs, each command's output is compared with trying every window, from the log and from its saved index.
+- **The built program,** with its real vector code. It's compared with a plain search at every length on three logs of 2.2 million minutes, and with a sliding window at ten lengths on four ten-year logs.
+- **Files.** Tests show that an index is saved whole or not at all, doesn't replace a log, and is refused if its first bytes no longer mark it as an index. Damage to several bytes is caught by a CRC-32, which can miss about one case in four billion.
+- Whenever a log fails a limit, the failing window is also counted again from the log's runs before it's reported. The proof of the verdicts doesn't rest on that check.
