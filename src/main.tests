@@ -1,6 +1,7 @@
 // These tests run the real main on a simulated machine.
 import server/scenarios {
-  CommandResult, check_all_or_nothing, read_file, read_file_bytes, run_command, write_file,
+  CommandResult, check_all_or_nothing, read_file, read_file_bytes, run_command, start_command,
+  write_file,
 }
 import ./minutes { Timestamp, length_text }
 import ./model { StretchLength, slide }
@@ -193,6 +194,19 @@ test "an index doesn't overwrite a log" with scenarios {
       }
 
     expect read_file("morning") == morning
+  })
+}
+
+// As with `logger | tee log | busiest index - -o log`.
+test "an index doesn't overwrite a log that was written while it read its input" with scenarios {
+  with_logs(() => {
+    indexing = start_command("index - -o log")
+    expect indexing.wait_for_exit(1s) is none
+    write_file("log", morning)
+    indexing.type_text(morning)
+    indexing.close_input()
+    expect indexing.wait_for_exit(1s) == 2
+    expect read_file("log") == morning
   })
 }
 
