@@ -64,6 +64,9 @@ const usual_lengths: List<Minutes> = [60, 24 * 60, 7 * 24 * 60]
 // A table is printed this many rows at a time. Printing is the slow part, so more cores do no good.
 const piece_rows = 1 << 13
 
+// No other command changes a file.
+claim never uses files except [files.read, save_index]
+
 fn main() -> u8 {
   options = cli.read<Options>("busiest") catch e { return cli.report(e) }
   outcome = run(options) catch failure {
@@ -86,7 +89,12 @@ fn run(options: Options) -> Outcome {
 }
 
 fn save_index(file: cli.FileOrDash, out: Path, fill: Fill?) -> Outcome {
-  claim before io.save_with(path) { holds_other_data(path) returned false }
+  // Loading can take any amount of time, so a look at the file from before then won't do.
+  claim before io.save_with(path) {
+    load returned _ and after load returned _ { last holds_other_data(path) returned false }
+  }
+
+  claim never uses files except [files.read, io.save_with]
 
   if holds_other_data(out) {
     fail Refusal { message: "--out names a file that isn't an index, so it was left alone" }
