@@ -96,17 +96,21 @@ fn save_index(file: cli.FileOrDash, out: Path, fill: Fill?) -> Outcome {
 
   claim never uses files except [files.read, io.save_with]
 
-  if holds_other_data(out) {
-    fail Refusal { message: "--out names a file that isn't an index, so it was left alone" }
-  }
-
+  protect_other_data(out)  // This one only spares the user a wait.
   hood = load_index(file, fill, longest_log)
+  protect_other_data(out)
   io.save_with(out, add => index_file.encode(hood, add))
   Console.print(report.summary(file.text(), hood.extent))
   :done
 }
 
 // Such a file may be a log, which unlike an index can't be made again.
+fn protect_other_data(out: Path) {
+  if holds_other_data(out) {
+    fail Refusal { message: "--out names a file that isn't an index, so it was left alone" }
+  }
+}
+
 fn holds_other_data(path: Path) -> Bool {
   stat = io.stat(path) else return false
   if stat.kind is not :file or stat.size == 0 { return false }
