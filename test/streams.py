@@ -1,6 +1,7 @@
 #!/usr/bin/env python3
 """Runs the built program, $PROGRAM, on real pipes and devices."""
 import datetime
+import itertools
 import os
 import subprocess
 
@@ -18,6 +19,7 @@ def log_text(minutes):
     return "".join(f"{time.isoformat()},{int(minute < 60)}".ljust(31) + "\n" for minute, time in times)
 
 
+WHOLE = log_text(range(1000))
 WITH_GAP = log_text(minute for minute in range(1000) if minute != 100)
 
 
@@ -26,4 +28,44 @@ def rest_of_a_refused_log_does_not_pass():
     assert (done.returncode, done.stdout) == (2, ""), done
 
 
+def answer(name):
+    return (
+        f"{name}: 16h40m from 2027-01-01T00:00\n  FAIL 45m/1h: the worst 1h has 1h open; "
+        "the shortest failing length is 46m, first at 2027-01-01T00:00\n"
+    )
+
+
+def every_answer_is_for_a_whole_log():
+    """Names one pipe in every way and order, among a file, which can be read any number of times."""
+    os.symlink("/dev/stdin", "link")
+    for names in itertools.product(["-", "/dev/stdin", "/dev/fd/0", "link", "log.csv"], repeat=3):
+        first_use = next((i for i, name in enumerate(names) if name != "log.csv"), None)
+        for text in [WITH_GAP, WHOLE]:
+            answered = [
+                name for i, name in enumerate(names) if name == "log.csv" or (i == first_use and text == WHOLE)
+            ]
+            refusals = len(names) - len(answered)
+            done = run("check", *names, "-l", "45m/1h", input=text)
+            assert done.stdout == "".join(map(answer, answered)), done
+            assert (done.returncode, done.stderr.count("\n")) == (2 if refusals else 1, refusals), done
+
+
+def each_named_pipe_is_read_once():
+    writers = []
+    for name in "ab":
+        os.mkfifo(name)
+        writers.append(subprocess.Popen(["cp", "log.csv", name]))
+    try:
+        done = run("check", "a", "-", "b", "./a", "-l", "45m/1h", input=WHOLE)
+    finally:
+        for writer in writers:
+            writer.kill()
+            writer.wait()
+    assert (done.returncode, done.stdout) == (2, answer("a") + answer("-") + answer("b")), done
+
+
+with open("log.csv", "w") as log:
+    log.write(WHOLE)
 rest_of_a_refused_log_does_not_pass()
+every_answer_is_for_a_whole_log()
+each_named_pipe_is_read_once()
