@@ -18,6 +18,6 @@
 - A time may have a space in place of its `T`, and seconds if they're `:00`. Any other seconds are refused, not rounded.
 - A log's times either all have a zone or all lack one. Those with a zone are printed in UTC. A day is always 1,440 minutes.
 - A limit that allows more time than its window has is refused, since it's probably backwards. Limits are only on the most time open.
-- `check` lists limits by their windows, shortest first, and goes on past a hood that it can't read.
+- `check` lists limits by their windows, shortest first, and goes on past a hood that it can't read. It reads standard input or a pipe only once, and refuses any later mention of it, by whatever name.
 - A saved index remembers how it was filled, and is refused with a different `--fill`. `table` reports filling on standard error.
 - `index` won't replace a file that isn't an index, unless it's empty.

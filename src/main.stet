@@ -166,12 +166,33 @@ fn check_all(files: [cli.FileOrDash], given: [Limit], fill: Fill?) -> Outcome {
     )
   }
 
-  var outcome = Outcome.done
+  var outcome = Outcome.done, used = Set<Stream>()
   for file in files {
-    outcome = outcome.worse(check_one(file, shortest_first, fill).print())
+    checked = if Stream.of(file) is some(stream) and not used.add(stream) {
+      Checked.refusal("{file.text()}: this input was already given, and can be read only once")
+    } else {
+      check_one(file, shortest_first, fill)
+    }
+
+    outcome = outcome.worse(checked.print())
   }
 
   outcome
+}
+
+// An input that reading uses up, such as a pipe. A second read would begin where the first stopped,
+// and take the rest of a refused log for a whole one.
+type Stream = special_file(device: Int, inode: Int) | other_stdin
+
+fn Stream.of(file: cli.FileOrDash) -> Stream? {
+  if file.path() is some(path) { return Stream.at(path) }
+  Stream.at("/dev/stdin") else Stream.other_stdin
+}
+
+fn Stream.at(path: Path) -> Stream? {
+  // A file that can't be looked at is reported when it's read.
+  stat = try (io.stat(path) catch _ { none })
+  if stat.kind is :file | :folder { none } else { :special_file(stat.device, stat.inode) }
 }
 
 // Whether to give each core whole files. Pipes have to be read in turn, and a file that's more than

@@ -111,6 +111,16 @@ test "check goes on past a hood that it can't read" with scenarios {
   })
 }
 
+test "check reads standard input only once" with scenarios {
+  with_logs(() => {
+    expect run_command("check - - -l 1h/1h", input: morning) == CommandResult {
+      exit_code: 2,
+      stdout: "-: 2h from 2027-01-04T08:00Z\n  pass 1h/1h: the worst 1h has 50m open\n",
+      stderr: "busiest: -: this input was already given, and can be read only once\n",
+    }
+  })
+}
+
 test "a saved index answers as its log does, apart from a failure's time" with scenarios {
   with_logs(() => {
     expect run_command("index morning -o saved")
