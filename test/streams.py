@@ -64,8 +64,16 @@ def each_named_pipe_is_read_once():
     assert (done.returncode, done.stdout) == (2, answer("a") + answer("-") + answer("b")), done
 
 
+def lost_output_exits_with_2():
+    for command, *rest in [["query", "1h"], ["table"], ["check", "-l", "45m/1h"], ["index", "-o", "log.bwi"]]:
+        with open("/dev/full", "w") as full:
+            done = run(command, "log.csv", *rest, stdout=full)
+        assert (done.returncode, done.stderr) == (2, "busiest: standard output: the disk is full\n"), done
+
+
 with open("log.csv", "w") as log:
     log.write(WHOLE)
 rest_of_a_refused_log_does_not_pass()
 every_answer_is_for_a_whole_log()
 each_named_pipe_is_read_once()
+lost_output_exits_with_2()
