@@ -29,7 +29,7 @@ Build it with `stet build`, which writes tmp/main.
 - Each command takes a log, a saved index, or `-` for standard input. `check` takes any number of them. Only a log can say when a failure happened.
 - A length is written like `90`, `90m`, `1h30m`, `1d` or `2w`. With none, `query` answers for an hour, a day and a week.
 - The limit `45m/1h` allows at most 45 open minutes in any hour. Its shortest failing length is that of the shortest window with 46.
-- The exit code is 2 if anything was refused or couldn't be read or written, or else 1 if a hood failed a limit, or else 3 if a log was too short for an answer, or else 0.
+- The exit code is 2 if anything was refused or couldn't be read or written, or else 1 if a hood failed a limit, or else 3 if a log was too short for an answer, or else 0. If the output's reader leaves early, as `head` does, it's 141.
 
 ## Logs
 A log is for one hood. Each line gives a range of minutes, not including its end, or a single minute. The state is `open` or `1`, or `closed` or `0`.

@@ -100,7 +100,7 @@ fn save_index(file: cli.FileOrDash, out: Path, fill: Fill?) -> Outcome {
   hood = load_index(file, fill, longest_log)
   protect_other_data(out)
   io.save_with(out, add => index_file.encode(hood, add))
-  Console.print(report.summary(file.text(), hood.extent))
+  io.with_stdout(add => add("{report.summary(file.text(), hood.extent)}\n"))
   :done
 }
 
