@@ -111,6 +111,17 @@ test "check goes on past a hood that it can't read" with scenarios {
   })
 }
 
+test "a file's name can't act on the terminal" with scenarios {
+  with_logs(() => {
+    write_file("a\u{1b}[8m", morning)
+    expect run_command("check a\u{1b}[8m b\u{1b}[8m -l 1h/1h") == CommandResult {
+      exit_code: 2,
+      stdout: "a\u{fffd}[8m: 2h from 2027-01-04T08:00Z\n  pass 1h/1h: the worst 1h has 50m open\n",
+      stderr: "busiest: b\\u\{1b}[8m: no such file or folder\n",
+    }
+  })
+}
+
 test "check reads standard input only once" with scenarios {
   with_logs(() => {
     expect run_command("check - - -l 1h/1h", input: morning) == CommandResult {

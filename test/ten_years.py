@@ -99,6 +99,15 @@ def check_together():
     assert run("check", "hood3.csv", "-l", "45m/1h", exit_code=2, stderr=gap) == ""
     assert run("check", *names, "-l", "45m/1h", exit_code=2, stderr=gap) == expected
 
+    # The gap is in a closed stretch, so only filling it as open adds to the hood's total.
+    recorded = sum(i % 997 < 44 for i in range(60_000))
+    for fill in ["open", "closed", "previous"]:
+        options = ["--fill", fill, "-l", f"{recorded}/60000", "-l", "1h/1h"]
+        fails = [hood > 3 or (hood == 3 and fill == "open") for hood in range(10)]
+        alone = [run("check", name, *options, exit_code=int(failed)) for name, failed in zip(names, fails)]
+        assert f"with 1m of gaps filled as {fill}\n" in alone[3], alone[3]
+        assert run("check", *names, *options, exit_code=1) == "".join(alone)
+
 
 random.seed(1)
 compare(working_days)
