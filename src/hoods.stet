@@ -66,6 +66,13 @@ pub fn Source.check(self, given: [Limit]) -> List<Finding> {
     }
   }
 
+  // A right finding may lack a time, but not one from a log.
+  claim if self is :log(_) {
+    every finding in result {
+      (finding.verdict is :failed(_)) == (finding.first_at is not none)
+    }
+  }
+
   match self {
     :log(log) => limits.check_log(log.timeline, given)
     :saved(hood) => limits.check_index(hood.index, given)

@@ -56,8 +56,10 @@ pub spec fn is_saved_form(bytes: [u8], hood: Hood) -> Bool {
   bytes.size == header_bytes + 8 * words.size + checksum_bytes
     and is_header_of(bytes[..header_bytes], hood.extent)
     and holds_words(bytes[header_bytes..], words)
-    and crc.crc32_of(0, bytes) == intact_checksum
+    and is_intact(bytes)
 }
+
+pub spec fn is_intact(bytes: [u8]) -> Bool { crc.crc32_of(0, bytes) == intact_checksum }
 
 spec fn is_header_of(header: [u8], extent: Extent) -> Bool {
   header.size == header_bytes
@@ -128,7 +130,7 @@ pub proof fn saved_index_is_its_logs(
 // The decoder only accepts bytes with an intact checksum, which none have that differ in one byte.
 pub proof fn wrong_byte_is_noticed(bytes: [u8], hood: Hood, at: Int, byte: u8) {
   require is_saved_form(bytes, hood), 0 <= at < bytes.size, byte != bytes[at]
-  claim crc.crc32_of(0, bytes.with_item_at(at, byte)) != intact_checksum
+  claim not is_intact(bytes.with_item_at(at, byte))
 }
 
 // Passes the index to `add` a piece at a time. The result is all of the pieces, for proofs.
@@ -303,7 +305,7 @@ pub fn Decoder.finish(take self, rest: [u8]) -> Hood fails Error {
   }
 
   // Nothing else is accepted unless its checksum is intact, and it's as long as its header says.
-  claim if succeeds { crc.crc32_of(0, bytes) == intact_checksum }
+  claim if succeeds { is_intact(bytes) }
   claim if succeeds and @header.size == header_bytes {
     is_header_of(@header, result.extent)
       and bytes.size == header_bytes + 16 * result.extent.minutes.ceil_div(64) + checksum_bytes

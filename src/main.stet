@@ -297,6 +297,11 @@ fn read_index(take input: io.Reader, longest: Minutes) -> Hood {
     }
   }
 
+  // Nothing is accepted unless the checksum of the whole input is intact.
+  claim every contents: List<u8> {
+    if succeeds and is_unread and io.holds(name, contents) { index_file.is_intact(contents) }
+  }
+
   header_size = min(input.fill(index_file.header_bytes), index_file.header_bytes)
   var decoder = index_file.Decoder.new(input.buffered()[..header_size], longest)
   input.skip(header_size)
