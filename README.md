@@ -52,9 +52,11 @@ A building's 40 ten-year logs, 1.7 GB in all, are indexed, checked together and 
 | A timer | 0.015 s | 6 MB |
 | A coin toss each minute | 0.12 s | 15 MB |
 | Open and closed on alternate minutes | 0.15 s | 18 MB |
+| A timer of 10 minutes on and off for six years, and then of 5 | 10 s | 10 MB |
+| Alternate minutes for four years, and then alternate pairs | 75 s | 17 MB |
 | Open for a random one of each two minutes | 106 s | 19 MB |
 
-The last is the worst case known, and is quadratic, since every start is within a minute of the best and the log never repeats. A query of a ten-year index takes 1 to 2 ms, and its table 0.06 s to a file.
+The last three are quadratic, since many starts are close to the best, and the search only skips repeats of one cycle. The very last never repeats, and is the worst case known. A query of a ten-year index takes 1 to 2 ms, and its table 0.06 s to a file.
 
 - **Reading.** A line that's laid out like an earlier one has only its digits read (src/shapes.stet), and a large file is read on every core.
 - **Indexing.** The search starts windows only where a run starts, drops whole blocks of starts that can't win or only repeat earlier ones, and compares the rest at 512 lengths at once (src/busiest.stet). It needs a little over half a byte of memory a minute, and 4 bytes for each opening.
@@ -68,15 +70,16 @@ The claims are put in terms of src/sliding.stet, which says what sliding a windo
 - **No minute is made up.** A log is its entries, each on its own minutes, with the gaps between them filled as asked and those minutes counted (`Reader`). An entry is accepted exactly when it agrees with the others on having a zone, and comes straight after the last or after a gap that there's a way to fill. The same holds where the parts of a large file are joined.
 - **A saved index reads back,** in whatever pieces it arrives, with the same start, length, filling and answers (`encode`, `read_index`). It takes two bits a length, padded to whole words, and 35 bytes more.
 - **The decoder refuses** an index that has any one byte wrong, or isn't as long as its header says. No contents can crash it.
+- **Only `index` changes a file,** by one save. It saves only if a look at `--out`, made after the input was loaded, found no other data (`save_index`). Telling an index from other data is only tested, and a file that arrives during the save itself can still be replaced.
 
 The proofs stop here:
-- They begin with entries, and end with numbers and verdicts. Text, on the way in or out, is only tested.
+- They begin with entries, and end with numbers and verdicts. Text, on the way in or out, is only tested, so the claims would still hold if a line were skipped, misread or wrongly refused.
 - They're about calls that finish. Apart from the decoder, nothing proves that the code can't panic, or how long it takes.
 - They take it that the bytes which `encode` passes on are the ones in the file, and that the file doesn't change while it's read.
 
 ## What's only tested or checked
 - **Reading entries from text.** That includes times, and cutting a large file so that each line is read once and in order. The quick ways are compared with parsing each line in full.
-- **The commands:** which lengths each one keeps from an index, the wording, the table's rows and the exit codes. On generated logs, each command's output is compared with trying every window, from the log and from its saved index.
+- **The commands:** which lengths each one keeps from an index, passing `--fill` on, reading a pipe only once, the wording, the table's rows and the exit codes. On generated logs, each command's output is compared with trying every window, from the log and from its saved index.
 - **The built program,** with its real vector code. It's compared with a plain search at every length on three logs of 2.2 million minutes, and with a sliding window at ten lengths on four ten-year logs.
 - **Files.** Tests show that an index is saved whole or not at all, doesn't replace a log, and is refused if its first bytes no longer mark it as an index. Damage to several bytes is caught by a CRC-32, which can miss about one case in four billion.
 - Whenever a log fails a limit, the failing window is also counted again from the log's runs before it's reported. The proof of the verdicts doesn't rest on that check.
