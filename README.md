@@ -41,6 +41,10 @@ Lines have to be in order, and can't overlap. Times are whole minutes, and end w
 
 A log that skips any minute is refused, unless you pass `--fill open`, `--fill closed` or `--fill previous`. The last keeps the state from before the gap, which also suits a logger that writes a line only when the state changes.
 
+Two limits to know of:
+- **A log that's rewritten while it's read may not be noticed.** It can be read as part old and part new, and so pass a limit that both versions fail.
+- **Indexing can be slow on unusual logs.** Ten years of a fast timer whose period changes can take over a minute, as the table below shows.
+
 ## Speed
 A building's 40 ten-year logs, 1.7 GB in all, are indexed, checked together and queried, and four of their tables printed, in 1.0 to 1.4 s and under 10 MB. bench/ has the scripts that make and time that load. All times here are on four shared cores with AVX-512, with the logs in the system's cache.
 
