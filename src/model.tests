@@ -31,6 +31,19 @@ pub fn slide(log: [Bool], length: Int) -> (Int, Int) {
   (most, fewest)
 }
 
+// The same, where a minute can count more than once.
+pub fn slide_totals(counts: [Int], length: Int) -> (Int, Int) {
+  var total = counts[..length].sum()
+  var most = total, fewest = total
+  for end in length..counts.size {
+    total += counts[end] - counts[end - length]
+    most = max(most, total)
+    fewest = min(fewest, total)
+  }
+
+  (most, fewest)
+}
+
 // The minutes from start up to, but not including, end.
 pub data Run { start: Int, end: Int }
 
