@@ -1,4 +1,5 @@
 // The slow and obvious answers, from a list that says whether the hood was open in each minute.
+import ./tally { Tally }
 import ./timeline { State, Timeline }
 
 pub type StretchLength = Int where 1 <= it <= 40
@@ -16,6 +17,12 @@ pub fn timeline_of(log: [Bool]) -> Timeline {
   }
 
   hood
+}
+
+pub fn tally_of(counts: [Int]) -> Tally {
+  var tally = Tally.new()
+  for minute, count in counts { tally.extend_to(minute + 1, count) }
+  tally
 }
 
 // Slides a window over the whole log, and returns the most and fewest open minutes that it held.

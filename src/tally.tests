@@ -1,4 +1,4 @@
-import ./model { StretchLength, slide_totals }
+import ./model { StretchLength, slide_totals, tally_of }
 
 type Count = Int where 0 <= it <= 3
 data Stretch { count: Count, length: StretchLength }
@@ -6,12 +6,6 @@ type Stretches = List<Stretch> where 1 <= it.size <= 8
 
 fn each_minute(stretches: [Stretch]) -> List<Int> {
   stretches.flat_map(stretch => List.filled(stretch.length, Int(stretch.count)))
-}
-
-fn tally_of(counts: [Int]) -> Tally {
-  var tally = Tally.new()
-  for minute, count in counts { tally.extend_to(minute + 1, count) }
-  tally
 }
 
 test "two tallies add up minute by minute" (first: Stretches, second: Stretches) {
