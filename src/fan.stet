@@ -1,7 +1,7 @@
 // Lines up the logs of hoods that share a fan, and answers for them together.
 import ./logs { Fill, HoodLog }
 import ./minutes { Minutes, Timestamp }
-import ./tally { Tally }
+import ./tally { Extremes, Tally }
 
 pub type Problem = mixed_zones | no_overlap | starts_late(Minutes) | ends_early(Minutes)
 
@@ -76,4 +76,21 @@ fn count_one(log: HoodLog, fill: Fill?, start: Int, minutes: Minutes) -> Tally {
   is_left_open = fill == :open or (fill == :previous and log.timeline.last_state() is :open)
   open.extend_to(minutes, Int(is_left_open))
   open
+}
+
+// The extremes for each of some lengths, or none where that's longer than the span.
+pub type ByLength = List<Extremes?>
+
+// Item i of `at_least` is for the minutes with at least i + 1 hoods open, as far as the peak.
+pub data Answers { at_least: List<ByLength>, sum: ByLength }
+
+pub fn Fan.query(self, lengths: [Minutes]) -> Answers {
+  Answers {
+    at_least: List.filled_by(@open.peak().count, i => by_length(@open.at_least(i + 1), lengths)),
+    sum: by_length(@open, lengths),
+  }
+}
+
+fn by_length(counted: Tally, lengths: [Minutes]) -> ByLength {
+  lengths.map(length => if length <= counted.minutes { counted.extremes(length) } else { none })
 }

@@ -4,11 +4,12 @@ import cores
 import io
 import printf
 import system
-import ./hoods { Hood, Source }
+import ./fan { Fan }
+import ./hoods { Extent, Hood, Source }
 import ./index_file
 import ./limits { Limit }
 import ./log_files
-import ./logs { Fill }
+import ./logs { Fill, HoodLog }
 import ./minutes { Minutes, Window, longest_log }
 import ./report
 import ./rows
@@ -26,8 +27,9 @@ type Command =
   | index(log: cli.FileOrDash, Save)  // save a log's index, to answer from later
   // print the extremes for some lengths, or for 1h, 1d and 1w
   | query(hood: cli.FileOrDash, lengths: List<Window>)
-  | table(hood: cli.FileOrDash)  // print the extremes for every length, as CSV
-  | check(hoods: Files, Check)   // check hoods against limits
+  | table(hood: cli.FileOrDash)   // print the extremes for every length, as CSV
+  | check(hoods: Files, Check)    // check hoods against limits
+  | fan(logs: Files, FanOptions)  // answer for hoods that share a fan
 
 type Files = List<cli.FileOrDash> where it.size > 0
 type Limits = List<Limit> where it.size > 0, "at least one is needed"
@@ -40,8 +42,14 @@ data Check {
   limits: Limits,  // the most time open in any window, such as 45m/1h
 }
 
+data FanOptions {
+  overlap: Bool,          // answer only for the time that every log covers
+  windows: List<Window>,  // a length to answer for, in place of 1h, 1d and 1w
+}
+
 Save is cli.Cli { out as "-o --out INDEX" }
 Check is cli.Cli { limits as "-l --limit OPEN/WINDOW" }
+FanOptions is cli.Cli { windows as "-w --window LENGTH" }
 Options is cli.Cli { fill as "--fill", command as "COMMAND" }
 
 // A run with several outcomes ends with the one that's lowest here.
@@ -85,6 +93,7 @@ fn run(options: Options) -> Outcome {
     :query(file, windows) => query(file, windows, options.fill)
     :table(file) => print_table(file, options.fill)
     :check(files, check) => check_all(files, check.limits, options.fill)
+    :fan(files, asked) => answer_for_fan(files, asked, options.fill)
   }
 }
 
@@ -122,8 +131,12 @@ fn is_index(file: io.File) -> Bool {
   start.starts_with(index_file.magic)
 }
 
+fn lengths_of(windows: [Window]) -> List<Minutes> {
+  if windows.is_empty() { usual_lengths } else { windows.map(window => window.minutes) }
+}
+
 fn query(file: cli.FileOrDash, windows: [Window], fill: Fill?) -> Outcome {
-  lengths = if windows.is_empty() { usual_lengths } else { windows.map(window => window.minutes) }
+  lengths = lengths_of(windows)
   hood = load_index(file, fill, lengths.max() else 0)
   io.with_stdout(add => {
     add("{report.summary(file.text(), hood.extent)}\n")
@@ -166,9 +179,9 @@ fn check_all(files: [cli.FileOrDash], given: [Limit], fill: Fill?) -> Outcome {
     )
   }
 
-  var outcome = Outcome.done, used = Set<Stream>()
+  var outcome = Outcome.done, used = Set<Input>()
   for file in files {
-    checked = if Stream.of(file) is some(stream) and not used.add(stream) {
+    checked = if Input.stream_of(file) is some(stream) and not used.add(stream) {
       Checked.refusal("{file.text()}: this input was already given, and can be read only once")
     } else {
       check_one(file, shortest_first, fill)
@@ -180,19 +193,26 @@ fn check_all(files: [cli.FileOrDash], given: [Limit], fill: Fill?) -> Outcome {
   outcome
 }
 
-// An input that reading uses up, such as a pipe. A second read would begin where the first stopped,
-// and take the rest of a refused log for a whole one.
-type Stream = special_file(device: Int, inode: Int) | other_stdin
+// Identifies what's read, by whatever name it's given.
+type Input = file(device: Int, inode: Int) | special_file(device: Int, inode: Int) | other_stdin
 
-fn Stream.of(file: cli.FileOrDash) -> Stream? {
-  if file.path() is some(path) { return Stream.at(path) }
-  Stream.at("/dev/stdin") else Stream.other_stdin
+fn Input.of(file: cli.FileOrDash) -> Input? {
+  if file.path() is some(path) { return Input.at(path) }
+  Input.at("/dev/stdin") else Input.other_stdin
 }
 
-fn Stream.at(path: Path) -> Stream? {
+fn Input.at(path: Path) -> Input? {
   // A file that can't be looked at is reported when it's read.
   stat = try (io.stat(path) catch _ { none })
-  if stat.kind is :file | :folder { none } else { :special_file(stat.device, stat.inode) }
+  if stat.kind is :file | :folder { return :file(stat.device, stat.inode) }
+  :special_file(stat.device, stat.inode)
+}
+
+// Returns an input only if reading uses it up, as it does a pipe. A second read would begin where
+// the first stopped, and take the rest of a refused log for a whole one.
+fn Input.stream_of(file: cli.FileOrDash) -> Input? {
+  input = try Input.of(file)
+  if input is :file(_, _) and file.path() is not none { none } else { input }
 }
 
 // Whether to give each core whole files. Pipes have to be read in turn, and a file that's more than
@@ -238,21 +258,58 @@ fn Checked.print(self) -> Outcome {
   }
 }
 
+fn answer_for_fan(files: [cli.FileOrDash], asked: FanOptions, fill: Fill?) -> Outcome {
+  refuse_repeats(files)
+  given = files.map(file => load_log(file, fill))
+  together = Fan.of(given, fill, asked.overlap) catch e {
+    fail Refusal {
+      message: report.fan_refusal(e.problem, files[e.log].text(), files[e.other].text()),
+    }
+  }
+
+  io.with_stdout(add => {
+    for i, log in given { add("{report.summary(files[i].text(), Extent.of(log))}\n") }
+    add(report.fan_summary(together))
+  })
+
+  query_fan(together, lengths_of(asked.windows))
+}
+
+// This has to come before any reading, since opening a named pipe again would wait forever.
+fn refuse_repeats(files: [cli.FileOrDash]) {
+  var names = Map<Input, Text>()
+  for file in files {
+    if Input.of(file) is some(input) and names.put(input, file.text()) is some(earlier) {
+      fail Refusal {
+        message: "{file.text()}: this was already given as {earlier}, and a hood counts only once",
+      }
+    }
+  }
+}
+
+fn query_fan(together: Fan, lengths: [Minutes]) -> Outcome {
+  io.with_stdout(add => add(report.fan_extremes(together.query(lengths), lengths)))
+  if lengths.all(length => length <= together.open.minutes) { return :done }
+  warn("the span is shorter than a window, so that window has no answer")
+  :too_short
+}
+
+fn load_log(file: cli.FileOrDash, fill: Fill?) -> HoodLog {
+  match read_or_refuse(file, fill, 0) {
+    :log(log) => log
+    :saved(_) => fail Refusal {
+      message: "{file.text()}: a saved index doesn't know when its hood was open, so give its log",
+    }
+  }
+}
+
 fn load_index(file: cli.FileOrDash, fill: Fill?, longest: Minutes) -> Hood {
   load(file, fill, longest).indexed(longest)
 }
 
 // Of a saved index, it keeps only the lengths up to `longest`.
 fn load(file: cli.FileOrDash, fill: Fill?, longest: Minutes) -> Source {
-  source = read_source(file.path(), fill, longest) catch failure {
-    fail Refusal {
-      message: match failure {
-        logs.Error(e) => "{file.text()}: {e}"
-        index_file.Error(e) => "{file.text()}: {e}"
-        io.Error(e) => e.unquoted()
-      },
-    }
-  }
+  source = read_or_refuse(file, fill, longest)
 
   // A saved index can't be filled again, so its answers wouldn't be the ones that were asked for.
   if source.extent().filled is some(filled) and fill is some(method) and method != filled.method {
@@ -262,6 +319,18 @@ fn load(file: cli.FileOrDash, fill: Fill?, longest: Minutes) -> Source {
   }
 
   source
+}
+
+fn read_or_refuse(file: cli.FileOrDash, fill: Fill?, longest: Minutes) -> Source {
+  read_source(file.path(), fill, longest) catch failure {
+    fail Refusal {
+      message: match failure {
+        logs.Error(e) => "{file.text()}: {e}"
+        index_file.Error(e) => "{file.text()}: {e}"
+        io.Error(e) => e.unquoted()
+      },
+    }
+  }
 }
 
 fn read_source(path: Path?, fill: Fill?, longest: Minutes) -> Source {

@@ -336,3 +336,169 @@ test "every command prints what sliding a window finds, from a log or its index"
     }
   })
 }
+
+const hood_a = """
+  2027-01-04T08:00Z,2027-01-04T08:40Z,open
+  2027-01-04T08:40Z,2027-01-04T10:00Z,closed
+  """
+
+const hood_b = """
+  2027-01-04T09:00+01:00,2027-01-04T09:20+01:00,closed
+  2027-01-04T09:20+01:00,2027-01-04T09:50+01:00,open
+  2027-01-04T09:50+01:00,2027-01-04T10:40+01:00,closed
+  2027-01-04T10:40+01:00,2027-01-04T11:00+01:00,open
+  """
+
+const hood_c = """
+  2027-01-04T08:00Z,2027-01-04T08:45Z,closed
+  2027-01-04T08:45Z,2027-01-04T09:10Z,open
+  2027-01-04T09:10Z,2027-01-04T09:50Z,closed
+  2027-01-04T09:50Z,2027-01-04T10:00Z,open
+  """
+
+const late = """
+  2027-01-04T08:30Z,2027-01-04T08:50Z,open
+  2027-01-04T08:50Z,2027-01-04T10:30Z,closed
+  """
+
+const late_with_gap = """
+  2027-01-04T08:30Z,2027-01-04T08:50Z,open
+  2027-01-04T09:00Z,2027-01-04T10:30Z,closed
+  """
+
+fn with_fan_logs(scene: fn()) {
+  files: List<(Str, [u8])> = [
+    ("a.csv", hood_a),
+    ("b.csv", hood_b),
+    ("c.csv", hood_c),
+    ("late.csv", late),
+    ("short.csv", "2027-01-04T08:00Z,2027-01-04T09:59Z,closed\n"),
+  ]
+  scenarios.run(main, autostart: false, files: files, scene)
+}
+
+test "fan has a row for each number of hoods up to the peak, and for their sum" with scenarios {
+  stdout = """
+    a.csv: 2h from 2027-01-04T08:00Z
+    b.csv: 2h from 2027-01-04T08:00Z
+    c.csv: 2h from 2027-01-04T08:00Z
+    together: 2h from 2027-01-04T08:00Z
+    peak: 2 of 3 open, first at 2027-01-04T08:20Z
+    window  minutes  hoods  most open  fewest open
+    1h           60     1+         60           30
+    1h           60     2+         25            0
+    1h           60    sum         85           30
+    30m          30     1+         30            0
+    30m          30     2+         25            0
+    30m          30    sum         55            0
+
+    """
+  with_fan_logs(() => {
+    expect run_command("fan a.csv b.csv c.csv -w 1h --window 30m") == CommandResult { stdout }
+  })
+}
+
+test "fan fills the minutes outside the logs, and has no answer beyond the span" with scenarios {
+  stdout = """
+    a.csv: 2h from 2027-01-04T08:00Z
+    late.csv: 2h from 2027-01-04T08:30Z, with 10m of gaps filled as open
+    together: 2h30m from 2027-01-04T08:00Z, with 1h outside the logs filled as open
+    peak: 2 of 2 open, first at 2027-01-04T08:00Z
+    window  minutes  hoods  most open  fewest open
+    1h           60     1+         60            0
+    1h           60     2+         40            0
+    1h           60    sum        100            0
+    1d         1440     1+          -            -
+    1d         1440     2+          -            -
+    1d         1440    sum          -            -
+
+    """
+  stderr = "busiest: the span is shorter than a window, so that window has no answer\n"
+  with_fan_logs(() => {
+    write_file("late.csv", late_with_gap)
+    expect run_command("fan a.csv late.csv --fill open -w 1h -w 1d")
+      == CommandResult { exit_code: 3, stdout, stderr }
+  })
+}
+
+test "fan can answer for just the overlap" with scenarios {
+  stdout = """
+    a.csv: 2h from 2027-01-04T08:00Z
+    late.csv: 2h from 2027-01-04T08:30Z
+    together: 1h30m from 2027-01-04T08:30Z
+    peak: 2 of 2 open, first at 2027-01-04T08:30Z
+    window  minutes  hoods  most open  fewest open
+    1h           60     1+         20            0
+    1h           60     2+         10            0
+    1h           60    sum         30            0
+
+    """
+  with_fan_logs(() => {
+    expect run_command("fan a.csv late.csv --overlap -w 1h{each("", " --fill previous")}")
+      == CommandResult { stdout }
+  })
+}
+
+test "two files with equal contents are two hoods, whose peak may be 0" with scenarios {
+  stdout = """
+    one: 1w from 2027-01-04T08:00
+    two: 1w from 2027-01-04T08:00
+    together: 1w from 2027-01-04T08:00
+    peak: 0 of 2 open, first at 2027-01-04T08:00
+    window  minutes  hoods  most open  fewest open
+    1h           60    sum          0            0
+    1d         1440    sum          0            0
+    1w        10080    sum          0            0
+
+    """
+  with_fan_logs(() => {
+    for name in ["one", "two"] { write_file(name, "2027-01-04T08:00,2027-01-11T08:00,closed") }
+    expect run_command("fan one two") == CommandResult { stdout }
+  })
+}
+
+test "fan refuses the whole run, and names the file" with scenarios {
+  starts_late = "late.csv: this log starts 30m after a.csv does. "
+    + "Pass --overlap, or to fill the gap, --fill open or --fill closed"
+  is_saved = "saved: a saved index doesn't know when its hood was open, so give its log"
+  refusals: List<(Text, Text)> = [
+    (
+      "a.csv short.csv -w 1h",
+      "short.csv: this log ends 1m before a.csv does. "
+        + "Pass --overlap, or to fill the gap, --fill open, --fill closed or --fill previous",
+    ),
+    ("a.csv late.csv --fill previous -w 1h", starts_late),
+    ("late.csv a.csv", starts_late),
+    (
+      "a.csv next.csv --overlap --fill open",
+      "next.csv: this log doesn't start until a.csv has ended, so they have no overlap",
+    ),
+    (
+      "a.csv b.csv ./a.csv -w 1h",
+      "./a.csv: this was already given as a.csv, and a hood counts only once",
+    ),
+    ("- a.csv -", "-: this was already given as -, and a hood counts only once"),
+    (
+      "a.csv gap --fill open",
+      "gap: of this log and a.csv, one has time zones and the other doesn't",
+    ),
+    ("a.csv saved", is_saved),
+    ("saved --fill closed", is_saved),
+    ("a.csv nothing", "nothing: no such file or folder"),
+    // This gap is outside the span.
+    (
+      "- gap --overlap",
+      "gap: line 2: there's a gap of 2m from 2027-01-04T08:01. "
+        + "To fill gaps, pass --fill open, --fill closed or --fill previous",
+    ),
+  ]
+  with_fan_logs(() => {
+    write_file("next.csv", "2027-01-04T10:00Z,open")
+    write_file("gap", with_gap)
+    expect run_command("index gap -o saved --fill open").exit_code == 0
+    for (arguments, message) in refusals {
+      expect run_command("fan {arguments}", input: "2027-01-04T08:00,open")
+        == CommandResult { exit_code: 2, stderr: "busiest: {message}\n" }
+    }
+  })
+}

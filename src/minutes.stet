@@ -77,7 +77,7 @@ pub fn parse_length(text: Str) -> Minutes? {
   if rest.is_empty() { total } else { none }
 }
 
-pub fn length_text(length: Minutes) -> Text {
+pub fn length_text(length: Size) -> Text {
   if length == 0 { return "0m" }
 
   var text = "", rest: Int = length

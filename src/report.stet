@@ -1,10 +1,12 @@
 // The wording of the answers.
 import printf
 import unicode
+import ./fan { Answers, Fan }
 import ./hoods { Extent }
 import ./index { Index }
 import ./limits { Finding }
 import ./minutes { Minutes, length_text }
+import ./tally { Extremes }
 
 // Returns a line that says what time a hood's answers cover, and how much of it was filled in.
 pub fn summary(name: Str, extent: Extent) -> Text {
@@ -50,5 +52,47 @@ pub fn verdict_line(extent: Extent, finding: Finding) -> Text {
       when = finding.first_at.map(minute => ", first at {extent.start.plus(minute)}") else ""
       "FAIL {limit}: {worst}; the shortest failing length is {length_text(shortest)}{when}"
     }
+  }
+}
+
+// Returns the lines that give a fan's span and its peak.
+pub fn fan_summary(together: Fan) -> Text {
+  var text = "together: {length_text(together.open.minutes)} from {together.start}"
+  if together.outside is some(outside) {
+    text.add(
+      ", with {length_text(outside.minutes)} outside the logs filled as {outside.method.name}"
+    )
+  }
+
+  peak = together.open.peak()
+  when = together.start.plus(peak.first_at)
+  "{text}\npeak: {peak.count} of {together.hoods} open, first at {when}\n"
+}
+
+// Returns a table with each length's rows: one for each number of hoods, and one for their sum.
+pub fn fan_extremes(answers: Answers, lengths: [Minutes]) -> Text {
+  var rows: List<List<Text>> = [["window", "minutes", "hoods", "most open", "fewest open"]]
+  for at, length in lengths {
+    for i, found in answers.at_least { rows.push(fan_row(length, "{i + 1}+", found[at])) }
+    rows.push(fan_row(length, "sum", answers.sum[at]))
+  }
+
+  unicode.format_table(rows, [:left, :right, :right, :right, :right])
+}
+
+fn fan_row(length: Minutes, label: Str, answer: Extremes?) -> List<Text> {
+  (most, fewest) = answer.map(found => ("{found.most}", "{found.fewest}")) else ("-", "-")
+  [length_text(length), "{length}", label, most, fewest]
+}
+
+// Names both logs, since the mistake may be in either.
+pub fn fan_refusal(problem: fan.Problem, name: Str, other: Str) -> Text {
+  "{name}: " + match problem {
+    :mixed_zones => "of this log and {other}, one has time zones and the other doesn't"
+    :no_overlap => "this log doesn't start until {other} has ended, so they have no overlap"
+    :starts_late(gap) => "this log starts {length_text(gap)} after {other} does. "
+      + "Pass --overlap, or to fill the gap, --fill open or --fill closed"
+    :ends_early(gap) => "this log ends {length_text(gap)} before {other} does. "
+      + "Pass --overlap, or to fill the gap, --fill open, --fill closed or --fill previous"
   }
 }

@@ -33,6 +33,13 @@ pub fn Tally.plus(self, other: Tally) -> Tally {
   both
 }
 
+// Returns a tally of 1 for each minute whose count is at least this high, and 0 for the rest.
+pub fn Tally.at_least(self, lowest: Size) -> Tally {
+  var reached = Tally.new()
+  for run in @runs { reached.extend_to(run.end, Int(run.count >= lowest)) }
+  reached
+}
+
 // The highest count, and the first minute that has it.
 pub data Peak { count: Size, first_at: Minutes }
 
