@@ -1,4 +1,5 @@
 // Lines up the logs of hoods that share a fan, and answers for them together.
+import ./limits { Finding, Limit }
 import ./logs { Fill, HoodLog }
 import ./minutes { Minutes, Timestamp }
 import ./tally { Extremes, Tally }
@@ -93,4 +94,12 @@ pub fn Fan.query(self, lengths: [Minutes]) -> Answers {
 
 fn by_length(counted: Tally, lengths: [Minutes]) -> ByLength {
   lengths.map(length => if length <= counted.minutes { counted.extremes(length) } else { none })
+}
+
+// How many open hoods a fan can serve.
+pub type Capacity = Int where it >= 0
+
+// Judges the overloaded minutes as a hood's open ones are judged.
+pub fn Fan.check(self, capacity: Capacity, given: [Limit]) -> List<Finding> {
+  limits.check_log(@open.above(capacity), given)
 }

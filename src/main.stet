@@ -4,10 +4,10 @@ import cores
 import io
 import printf
 import system
-import ./fan { Fan }
+import ./fan { Capacity, Fan }
 import ./hoods { Extent, Hood, Source }
 import ./index_file
-import ./limits { Limit }
+import ./limits { Finding, Limit }
 import ./log_files
 import ./logs { Fill, HoodLog }
 import ./minutes { Minutes, Window, longest_log }
@@ -45,11 +45,19 @@ data Check {
 data FanOptions {
   overlap: Bool,          // answer only for the time that every log covers
   windows: List<Window>,  // a length to answer for, in place of 1h, 1d and 1w
+  capacity: Capacity?,    // how many open hoods the fan can serve
+  limits: List<Limit>,    // the most time overloaded in any window, such as 10m/1h
 }
+  where (capacity is none) == limits.is_empty(), "--capacity and --limit have to be given together",
+    windows.is_empty() or limits.is_empty(), "--window can't be given with --capacity and --limit"
 
 Save is cli.Cli { out as "-o --out INDEX" }
 Check is cli.Cli { limits as "-l --limit OPEN/WINDOW" }
-FanOptions is cli.Cli { windows as "-w --window LENGTH" }
+
+FanOptions is cli.Cli {
+  windows as "-w --window LENGTH", limits as "-l --limit OVERLOADED/WINDOW"
+}
+
 Options is cli.Cli { fill as "--fill", command as "COMMAND" }
 
 // A run with several outcomes ends with the one that's lowest here.
@@ -62,6 +70,19 @@ table Outcome | exit_code: u8 {
 
 fn Outcome.worse(self, other: Outcome) -> Outcome {
   if Int(other) > Int(self) { other } else { self }
+}
+
+fn Outcome.of(findings: [Finding]) -> Outcome {
+  var outcome = Outcome.done
+  for finding in findings {
+    outcome = outcome.worse(match finding.verdict {
+      :passed => :done
+      :undecided => :too_short
+      :failed(_) => :failed
+    })
+  }
+
+  outcome
 }
 
 // Holds the message for the user.
@@ -235,17 +256,9 @@ fn can_share_out(files: [cli.FileOrDash]) -> Bool {
 fn check_one(file: cli.FileOrDash, given: [Limit], fill: Fill?) -> Checked {
   longest = given.map(limit => limit.window).max() else 0
   source = load(file, fill, longest) catch Refusal(refusal) { return :refusal(refusal.message) }
-  var outcome = Outcome.done, text = "{report.summary(file.text(), source.extent())}\n"
-  for finding in source.check(given) {
-    text.add("  {report.verdict_line(source.extent(), finding)}\n")
-    outcome = outcome.worse(match finding.verdict {
-      :passed => :done
-      :undecided => :too_short
-      :failed(_) => :failed
-    })
-  }
-
-  :answer(outcome, text)
+  (extent, findings) = (source.extent(), source.check(given))
+  verdicts = report.verdicts(:hood, extent.start, extent.minutes, findings)
+  :answer(Outcome.of(findings), "{report.summary(file.text(), extent)}\n{verdicts}")
 }
 
 fn Checked.print(self) -> Outcome {
@@ -272,7 +285,10 @@ fn answer_for_fan(files: [cli.FileOrDash], asked: FanOptions, fill: Fill?) -> Ou
     add(report.fan_summary(together))
   })
 
-  query_fan(together, lengths_of(asked.windows))
+  match asked.capacity {
+    some(capacity) => check_fan(together, capacity, asked.limits)
+    none => query_fan(together, lengths_of(asked.windows))
+  }
 }
 
 // This has to come before any reading, since opening a named pipe again would wait forever.
@@ -292,6 +308,12 @@ fn query_fan(together: Fan, lengths: [Minutes]) -> Outcome {
   if lengths.all(length => length <= together.open.minutes) { return :done }
   warn("the span is shorter than a window, so that window has no answer")
   :too_short
+}
+
+fn check_fan(together: Fan, capacity: Capacity, given: [Limit]) -> Outcome {
+  findings = together.check(capacity, given.sorted_by(limit => limit.window))
+  io.with_stdout(add => add(report.verdicts(:fan, together.start, together.open.minutes, findings)))
+  Outcome.of(findings)
 }
 
 fn load_log(file: cli.FileOrDash, fill: Fill?) -> HoodLog {

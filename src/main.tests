@@ -502,3 +502,74 @@ test "fan refuses the whole run, and names the file" with scenarios {
     }
   })
 }
+
+test "fan judges the overloaded minutes, shortest window first" with scenarios {
+  input = """
+    2027-01-04T08:00Z,2027-01-04T08:20Z,closed
+    2027-01-04T08:20Z,2027-01-04T08:50Z,open
+    2027-01-04T08:50Z,2027-01-04T09:40Z,closed
+    2027-01-04T09:40Z,2027-01-04T10:00Z,open
+    """
+  stdout = """
+    c.csv: 2h from 2027-01-04T08:00Z
+    -: 2h from 2027-01-04T08:00Z
+    a.csv: 2h from 2027-01-04T08:00Z
+    together: 2h from 2027-01-04T08:00Z
+    peak: 2 of 3 open, first at 2027-01-04T08:20Z
+      FAIL 20m/30m: the worst 30m has 25m overloaded; the shortest failing length is 26m, first at 2027-01-04T08:20Z
+      pass 25m/1h: the worst 1h has 25m overloaded
+      undecided 2h/1d: the span covers only 2h, with 35m overloaded
+
+    """
+  with_fan_logs(() => {
+    arguments = "c.csv - a.csv --capacity 1 -l 2h/1d -l 25m/1h --limit 20m/30m"
+    expect run_command("fan {arguments}", input: input) == CommandResult { exit_code: 1, stdout }
+  })
+}
+
+test "fan can carry a log's last state on" with scenarios {
+  stdout = """
+    p.csv: 51m from 2027-01-04T08:00Z, with 48m of gaps filled as previous
+    q.csv: 1h30m from 2027-01-04T08:00Z, with 1h27m of gaps filled as previous
+    together: 1h30m from 2027-01-04T08:00Z, with 39m outside the logs filled as previous
+    peak: 2 of 2 open, first at 2027-01-04T08:20Z
+      FAIL 45m/1h30m: the worst 1h30m has 49m overloaded; the shortest failing length is 1h6m, first at 2027-01-04T08:20Z
+
+    """
+  with_fan_logs(() => {
+    write_file(
+      "p.csv",
+      "2027-01-04T08:00Z,open\n2027-01-04T08:30Z,closed\n2027-01-04T08:50Z,open\n",
+    )
+    write_file(
+      "q.csv",
+      "2027-01-04T08:00Z,closed\n2027-01-04T08:20Z,open\n2027-01-04T09:29Z,closed\n",
+    )
+    expect run_command("fan p.csv q.csv --fill previous --capacity 1 -l 45m/90m")
+      == CommandResult { exit_code: 1, stdout }
+  })
+}
+
+test "fan takes a capacity and limits together, and not with windows" with scenarios {
+  (options, reason) = each(
+    ("--capacity 1", "together"),
+    ("-l 1m/1h", "together"),
+    ("--capacity 1 -w 1h", "together"),
+    ("-l 1m/1h -w 1h", "together"),
+    ("--capacity 1 -l 1m/1h -w 1h", "--window can't"),
+    ("--capacity -1 -l 1m/1h", "--capacity must"),
+    ("--capacity 1.5 -l 1m/1h", "--capacity has to be an integer"),
+  )
+  with_fan_logs(() => {
+    refused = run_command("fan a.csv {options}")
+    expect refused.exit_code == 2 and refused.stdout == "" and refused.stderr.contains(reason)
+  })
+}
+
+test "a capacity can be any whole number" with scenarios {
+  (capacity, most) = each((0, "40m"), (1, "0m"), (Int.max_value(), "0m"))
+  with_fan_logs(() => {
+    done = run_command("fan a.csv --capacity {capacity} -l 40m/1h")
+    expect done.exit_code == 0 and done.stdout.ends_with("the worst 1h has {most} overloaded\n")
+  })
+}

@@ -5,7 +5,7 @@ import ./fan { Answers, Fan }
 import ./hoods { Extent }
 import ./index { Index }
 import ./limits { Finding }
-import ./minutes { Minutes, length_text }
+import ./minutes { Minutes, Timestamp, length_text }
 import ./tally { Extremes }
 
 // Returns a line that says what time a hood's answers cover, and how much of it was filled in.
@@ -35,21 +35,31 @@ pub fn extremes(index: Index, lengths: [Minutes]) -> Text {
   unicode.format_table(rows, [:left, :right, :right, :right])
 }
 
-// Returns a line that gives a verdict and the reason for it.
-pub fn verdict_line(extent: Extent, finding: Finding) -> Text {
+// What's judged against a limit.
+pub table Subject | state: Str   | period: Str {
+  hood            | "open"       | "the log"
+  fan             | "overloaded" | "the span"
+}
+
+// Returns a line for each finding, with its verdict and the reason for it.
+pub fn verdicts(subject: Subject, start: Timestamp, minutes: Minutes, findings: [Finding]) -> Text {
+  findings.map(finding => "  {verdict_line(subject, start, minutes, finding)}\n").join("")
+}
+
+fn verdict_line(subject: Subject, start: Timestamp, minutes: Minutes, finding: Finding) -> Text {
   limit = finding.limit
   most = length_text(finding.most)
-  worst = if limit.window <= extent.minutes {
-    "the worst {length_text(limit.window)} has {most} open"
+  worst = if limit.window <= minutes {
+    "the worst {length_text(limit.window)} has {most} {subject.state}"
   } else {
-    "the log covers only {length_text(extent.minutes)}, with {most} open"
+    "{subject.period} covers only {length_text(minutes)}, with {most} {subject.state}"
   }
 
   match finding.verdict {
     :passed => "pass {limit}: {worst}"
     :undecided => "undecided {limit}: {worst}"
     :failed(shortest) => {
-      when = finding.first_at.map(minute => ", first at {extent.start.plus(minute)}") else ""
+      when = finding.first_at.map(minute => ", first at {start.plus(minute)}") else ""
       "FAIL {limit}: {worst}; the shortest failing length is {length_text(shortest)}{when}"
     }
   }

@@ -1,6 +1,7 @@
 // A count for each minute, such as how many hoods were open, kept as its runs. So the time and
 // memory that it takes depend on how often the count changes, and not on its length.
 import ./minutes { Minutes }
+import ./timeline { Timeline }
 
 // A run begins where the one before it ends.
 data Run { end: Minutes, count: Size }
@@ -38,6 +39,16 @@ pub fn Tally.at_least(self, lowest: Size) -> Tally {
   var reached = Tally.new()
   for run in @runs { reached.extend_to(run.end, Int(run.count >= lowest)) }
   reached
+}
+
+// Returns a timeline that's open in just the minutes whose counts are higher than this.
+pub fn Tally.above(self, highest: Int) -> Timeline {
+  var over = Timeline.new()
+  for run in @runs {
+    over.extend_to(run.end, if run.count > highest { :open } else { :closed })
+  }
+
+  over
 }
 
 // The highest count, and the first minute that has it.
