@@ -3,8 +3,9 @@ import server/scenarios {
   CommandResult, check_all_or_nothing, read_file, read_file_bytes, run_command, start_command,
   write_file,
 }
+import ./fan_model { PlainLog, line_up }
 import ./minutes { Timestamp, length_text }
-import ./model { StretchLength, slide }
+import ./model { StretchLength, slide, slide_totals }
 
 const morning = """
   2027-01-04T08:00Z,2027-01-04T08:30Z,open
@@ -245,7 +246,7 @@ type Lines = List<Line> where 1 <= it.size <= 8
 fn time_at(minute: Minutes) -> Timestamp { Timestamp { time: 30_000_000 + minute, has_zone: true } }
 
 // Returns a log's text, whether the hood was open in each minute, and how many of those are filled.
-fn write_log(lines: [Line], fill: Fill) -> (Text, List<Bool>, Int) {
+fn write_log(lines: [Line], fill: Fill, start: Minutes = 0) -> (Text, List<Bool>, Int) {
   var text = "", log = List<Bool>(), filled = 0
   for line in lines {
     if log.last() is some(previous) {
@@ -253,7 +254,8 @@ fn write_log(lines: [Line], fill: Fill) -> (Text, List<Bool>, Int) {
       filled += line.gap_before
     }
 
-    text.add("{time_at(log.size)},{time_at(log.size + line.length)},{Int(line.is_open)}\n")
+    minute = start + log.size
+    text.add("{time_at(minute)},{time_at(minute + line.length)},{Int(line.is_open)}\n")
     log.grow_by(line.length, line.is_open)
   }
 
@@ -261,7 +263,7 @@ fn write_log(lines: [Line], fill: Fill) -> (Text, List<Bool>, Int) {
 }
 
 // Returns the line that `check` should print for a limit, by trying every window.
-fn slow_verdict(log: [Bool], limit: Limit, has_times: Bool) -> Text {
+fn slow_verdict(log: [Bool], limit: Limit, has_times: Bool, origin: Minutes = 0) -> Text {
   most = length_text(slide(log, min(limit.window, log.size)).0)
   worst = if limit.window <= log.size {
     "{limit}: the worst {length_text(limit.window)} has {most} open"
@@ -273,13 +275,18 @@ fn slow_verdict(log: [Bool], limit: Limit, has_times: Bool) -> Text {
     if slide(log, length).0 <= limit.allowed { continue }
     for start in 0..=log.size - length {
       if log[start..start + length].count(is_open => is_open) > limit.allowed {
-        when = if has_times { ", first at {time_at(start)}" } else { "" }
+        when = if has_times { ", first at {time_at(origin + start)}" } else { "" }
         return "FAIL {worst}; the shortest failing length is {length_text(length)}{when}"
       }
     }
   }
 
   if limit.window <= log.size { "pass {worst}" } else { "undecided {worst}" }
+}
+
+fn exit_code_for(verdicts: [Text]) -> u8 {
+  if verdicts.any(line => line.starts_with("FAIL")) { return 1 }
+  if verdicts.any(line => line.starts_with("undecided")) { 3 } else { 0 }
 }
 
 // The proofs stop at entries and findings, so this covers the way from text and back to text.
@@ -323,14 +330,7 @@ test "every command prints what sliding a window finds, from a log or its index"
 
       verdicts =
         given.sorted_by(limit => limit.window).map(limit => slow_verdict(log, limit, name == "log"))
-      exit_code: u8 = if verdicts.any(line => line.starts_with("FAIL")) {
-        1
-      } else if verdicts.any(line => line.starts_with("undecided")) {
-        3
-      } else {
-        0
-      }
-
+      exit_code = exit_code_for(verdicts)
       expect run_command("check {hood} -l {given[0]} -l {given[1]}")
         == CommandResult { exit_code, stdout: "{name}: {extent}\n  {verdicts.join("\n  ")}\n" }
     }
@@ -571,5 +571,95 @@ test "a capacity can be any whole number" with scenarios {
   with_fan_logs(() => {
     done = run_command("fan a.csv --capacity {capacity} -l 40m/1h")
     expect done.exit_code == 0 and done.stdout.ends_with("the worst 1h has {most} overloaded\n")
+  })
+}
+
+// Returns the rows that `fan` should print for a window, with one space between columns.
+fn slow_fan_rows(counts: [Int], peak: Int, length: Minutes) -> List<Text> {
+  List.filled_by(peak + 1, i => {
+    (label, counted) = if i < peak {
+      ("{i + 1}+", counts.map(count => Int(count > i)))
+    } else {
+      ("sum", counts.list())
+    }
+
+    (most, fewest) = slide_totals(counted, min(length, counts.size))
+    cells = if length <= counts.size { "{most} {fewest}" } else { "- -" }
+    "{length_text(length)} {length} {label} {cells}"
+  })
+}
+
+data HoodLines { start: GapLength, lines: Lines }
+type FanLines = List<HoodLines> where 1 <= it.size <= 4
+type SmallCapacity = Int where 0 <= it <= 3
+
+test "fan prints what counting each minute and sliding a window finds" (
+  hood_lines: FanLines,
+  fill: Fill,
+  overlap: Bool,
+  capacity: SmallCapacity,
+  needed: StretchLength,
+  spare: u8,
+) with scenarios {
+  set_time_limit(120s)
+  limit = Limit { allowed: needed - 1, window: needed + spare }
+  scenarios.run(main, autostart: false, () => {
+    var given = List<PlainLog>(), command = "fan --fill {fill.name}"
+    if overlap { command.add(" --overlap") }
+    for i, hood in hood_lines {
+      (text, states, _) = write_log(hood.lines, fill, hood.start)
+      write_file("log{i}", text)
+      command.add(" log{i}")
+      given.push(PlainLog { start: hood.start, states })
+    }
+
+    queried = run_command("{command} -w {limit.window} -w {needed}")
+    checked = run_command("{command} --capacity {capacity} -l {limit}")
+    plain = line_up(given, fill, overlap) else {
+      for done in [queried, checked] { expect done.exit_code == 2 and done.stdout == "" }
+      return
+    }
+
+    counts = plain.counts
+    first = counts.find_max_by(count => count) else panic("the span has a minute")
+    var span = "together: {length_text(counts.size)} from {time_at(plain.start)}"
+    if plain.outside > 0 {
+      span.add(", with {length_text(plain.outside)} outside the logs filled as {fill.name}")
+    }
+
+    peak = "peak: {counts[first]} of {given.size} open, first at {time_at(plain.start + first)}"
+    var table_lines: List<Text> = [span, peak, "window minutes hoods most open fewest open"]
+    for length in [limit.window, needed] {
+      table_lines += slow_fan_rows(counts, counts[first], length)
+    }
+
+    expect queried.stdout.lines()[given.size..].map(line => line.words().list().join(" "))
+      == table_lines
+    expect queried.exit_code == if limit.window <= counts.size { 0 } else { 3 }
+
+    verdict = slow_verdict(counts.map(count => count > capacity), limit, true, plain.start)
+      .replace("open", "overloaded")
+      .replace("the log", "the span")
+    expect checked.stdout.lines()[given.size..].join("\n") == "{span}\n{peak}\n  {verdict}"
+    expect checked.exit_code == exit_code_for([verdict])
+  })
+}
+
+test "fan's totals can be more than the calendar has" with scenarios {
+  stdout = """
+    first: 1m from 0000-01-01T00:00
+    last: 1m from 9999-12-31T23:59
+    together: 521775w from 0000-01-01T00:00, with 1043549w6d23h58m outside the logs filled as open
+    peak: 2 of 2 open, first at 0000-01-01T00:01
+    window      minutes  hoods    most open  fewest open
+    521775w  5259492000     1+   5259492000   5259492000
+    521775w  5259492000     2+   5259491999   5259491999
+    521775w  5259492000    sum  10518983999  10518983999
+
+    """
+  with_fan_logs(() => {
+    write_file("first", "0000-01-01T00:00,closed")
+    write_file("last", "9999-12-31T23:59,open")
+    expect run_command("fan first last --fill open -w 521775w") == CommandResult { stdout }
   })
 }
