@@ -64,8 +64,38 @@ def each_named_pipe_is_read_once():
     assert (done.returncode, done.stdout) == (2, answer("a") + answer("-") + answer("b")), done
 
 
+def fan_refuses_a_hood_that_is_named_twice():
+    os.symlink("log.csv", "soft")
+    os.link("log.csv", "hard")
+    os.mkfifo("idle")  # It has no writer, so opening it would hang.
+
+    def expect_refused(first, second, **streams):
+        done = run("fan", first, second, **streams)
+        message = f"busiest: {second}: this was already given as {first}, and a hood counts only once\n"
+        assert (done.returncode, done.stdout, done.stderr) == (2, "", message), done
+
+    stdin_names = ["-", "/dev/stdin", "/dev/fd/0"]
+    for names in itertools.product(stdin_names, repeat=2):
+        expect_refused(*names, input=WHOLE)
+    for names in itertools.product([*stdin_names, "log.csv", "soft", "hard"], repeat=2):
+        with open("log.csv") as redirected:
+            expect_refused(*names, stdin=redirected)
+    expect_refused("idle", "./idle")
+
+    done = run("fan", "-", "log.csv", "-w", "1h", input=WHOLE)
+    assert done.returncode == 0 and "peak: 2 of 2 open" in done.stdout, done
+
+
+def check_can_name_the_file_that_is_its_input():
+    with open("log.csv") as redirected:
+        done = run("check", "log.csv", "-", "log.csv", "-", "-l", "45m/1h", stdin=redirected)
+    assert (done.returncode, done.stdout) == (2, answer("log.csv") + answer("-") + answer("log.csv")), done
+    assert done.stderr == "busiest: -: this input was already given, and can be read only once\n", done
+
+
 def lost_output_exits_with_2():
-    for command, *rest in [["query", "1h"], ["table"], ["check", "-l", "45m/1h"], ["index", "-o", "log.bwi"]]:
+    commands = [["query", "1h"], ["table"], ["check", "-l", "45m/1h"], ["index", "-o", "log.bwi"], ["fan"]]
+    for command, *rest in commands:
         with open("/dev/full", "w") as full:
             done = run(command, "log.csv", *rest, stdout=full)
         assert (done.returncode, done.stderr) == (2, "busiest: standard output: the disk is full\n"), done
@@ -76,4 +106,6 @@ with open("log.csv", "w") as log:
 rest_of_a_refused_log_does_not_pass()
 every_answer_is_for_a_whole_log()
 each_named_pipe_is_read_once()
+fan_refuses_a_hood_that_is_named_twice()
+check_can_name_the_file_that_is_its_input()
 lost_output_exits_with_2()
