@@ -77,6 +77,13 @@ pub spec fn inverted(marks: [Bool]) -> [Bool] {
   marks.map(mark => not mark)
 }
 
+// Where a minute can count more than once, a window has the total of its minutes' counts.
+pub spec fn total_in(counts: [Int], start: Int, length: Int) -> Int {
+  opaque
+
+  if 0 <= start <= start + length <= counts.size { counts[start..start + length].sum() } else { 0 }
+}
+
 pub spec fn starts_run(marks: [Bool], minute: Int) -> Bool {
   is_marked(marks, minute) and not is_marked(marks, minute - 1)
 }
