@@ -2,7 +2,8 @@
 import ./limits { Finding, Limit }
 import ./logs { Fill, HoodLog }
 import ./minutes { Minutes, Timestamp }
-import ./tally { Extremes, Tally }
+import ./tally { Extremes, Tally, marks_above, ones_from }
+import ./timeline { marks_of_span, minutes_in }
 
 pub type Problem = mixed_zones | no_overlap | starts_late(Minutes) | ends_early(Minutes)
 
@@ -17,8 +18,84 @@ pub data Fan { hoods: Size, start: Timestamp, open: Tally, outside: Outside? }
 
 fn end_of(log: HoodLog) -> Int { log.start.time + log.timeline.minutes }
 
+spec fn is_span(given: [HoodLog], overlap: Bool, start: Int, end: Int) -> Bool {
+  (any log in given { log.start.time == start })
+    and (any log in given { log.start.time + log.timeline.minutes == end })
+    and every log in given {
+      if overlap {
+        log.start.time <= start and end <= log.start.time + log.timeline.minutes
+      } else {
+        start <= log.start.time and log.start.time + log.timeline.minutes <= end
+      }
+    }
+}
+
+// Whether a hood was open, or none if neither its log nor the way to fill gaps says.
+spec fn was_open(log: HoodLog, time: Int, fill: Fill?) -> Bool? {
+  (minute, last) = (time - log.start.time, log.timeline.minutes - 1)
+  if 0 <= minute <= last { return log.timeline.state_at(minute) is :open }
+  match try fill {
+    :open => true
+    :closed => false
+    :previous => if minute < 0 { none } else { log.timeline.state_at(last) is :open }
+  }
+}
+
+spec fn open_at(given: [HoodLog], time: Int, fill: Fill?) -> Int {
+  given.count(log => was_open(log, time, fill) == true)
+}
+
+spec fn can_line_up(given: [HoodLog], fill: Fill?, start: Int, end: Int) -> Bool {
+  start < end and every log in given {
+    log.start.has_zone == given[0].start.has_zone
+      and every time in start..end { was_open(log, time, fill) is not none }
+  }
+}
+
+// Whether a fan has these logs' span, counts each hood once a minute, and says how much it filled.
+pub spec fn Fan.is_of(self, given: [HoodLog], fill: Fill?, overlap: Bool) -> Bool {
+  unlogged = if overlap { 0 } else { given.sum(log => @open.minutes - log.timeline.minutes) }
+  @hoods == given.size
+    and is_span(given, overlap, @start.time, @start.time + @open.minutes)
+    and (every log in given { log.start.has_zone == @start.has_zone })
+    and (every minute in 0..@open.minutes {
+      @open.counts()[minute] == open_at(given, @start.time + minute, fill)
+    })
+    and match @outside {
+      some(outside) => fill == outside.method and outside.minutes == unlogged and unlogged > 0
+      none => unlogged == 0
+    }
+}
+
+pub proof fn order_does_not_matter(
+  one: Fan,
+  other: Fan,
+  given: [HoodLog],
+  reordered: [HoodLog],
+  fill: Fill?,
+  overlap: Bool,
+) {
+  require is_permutation(given, reordered)
+  require one.is_of(given, fill, overlap), other.is_of(reordered, fill, overlap)
+  claim one.hoods == other.hoods and one.start == other.start and one.outside == other.outside
+  claim one.open.counts() == other.open.counts()
+}
+
 pub fn Fan.of(given: [HoodLog], fill: Fill?, overlap: Bool) -> Fan {
   require given.size > 0
+  claim if succeeds { result.is_of(given, fill, overlap) }
+  claim every start: Int {
+    every end: Int {
+      if is_span(given, overlap, start, end) { succeeds == can_line_up(given, fill, start, end) }
+    }
+  }
+
+  // With no way to fill, every minute that's answered for is in every log.
+  claim if succeeds and fill is none {
+    every log in given {
+      0 <= result.start.time - log.start.time <= log.timeline.minutes - result.open.minutes
+    }
+  }
 
   if given.find_where(log => log.start.has_zone != given[0].start.has_zone) is some(log) {
     fail Error { log, other: 0, problem: :mixed_zones }
@@ -30,6 +107,19 @@ pub fn Fan.of(given: [HoodLog], fill: Fill?, overlap: Bool) -> Fan {
 
   var outside: Outside? = none
   for i, log in given {
+    invariant every earlier in given[..i] {
+      every time in start..end { was_open(earlier, time, fill) is not none }
+    }
+
+    invariant (outside?.minutes else 0)
+      == if overlap {
+        0
+      } else {
+        given[..i].sum(earlier => end - start - earlier.timeline.minutes)
+      }
+
+    invariant if outside is some(filled) { fill == filled.method and filled.minutes > 0 }
+
     (late, early) = (max(log.start.time - start, 0), max(end - end_of(log), 0))
     if late > 0 and (fill is none or fill == :previous) {
       fail Error { log: i, other: first, problem: :starts_late(late) }
@@ -59,6 +149,10 @@ fn span_setters(given: [HoodLog], overlap: Bool) -> (Size, Size) {
 // Adding by halves copies each run only a few times, however many hoods there are.
 fn count_open(given: [HoodLog], fill: Fill?, start: Int, minutes: Minutes) -> Tally {
   require given.size > 0
+  claim result.minutes == minutes
+  claim every minute in 0..minutes {
+    result.counts()[minute] == open_at(given, start + minute, fill)
+  }
 
   if given.size == 1 { return count_one(given[0], fill, start, minutes) }
   half = given.size / 2
@@ -67,9 +161,21 @@ fn count_open(given: [HoodLog], fill: Fill?, start: Int, minutes: Minutes) -> Ta
 }
 
 fn count_one(log: HoodLog, fill: Fill?, start: Int, minutes: Minutes) -> Tally {
+  claim result.minutes == minutes
+  claim every minute in 0..minutes {
+    result.counts()[minute] == Int(was_open(log, start + minute, fill) == true)
+  }
+
   var open = Tally.new(), end = log.start.time - start
   open.extend_to(min(end, minutes), Int(fill == :open))
-  for run in log.timeline.spans {
+  for at, run in log.timeline.spans {
+    invariant end == log.start.time - start + minutes_in(log.timeline.spans[..at])
+    invariant open.minutes == max(min(end, minutes), 0)
+    invariant every minute in 0..open.minutes {
+      open.counts()[minute] == Int(was_open(log, start + minute, fill) == true)
+    }
+
+    proof marks_of_span(log.timeline.spans, at)
     end += run.minutes()
     open.extend_to(min(end, minutes), Int(run.state() is :open))
   }
@@ -85,7 +191,23 @@ pub type ByLength = List<Extremes?>
 // Item i of `at_least` is for the minutes with at least i + 1 hoods open, as far as the peak.
 pub data Answers { at_least: List<ByLength>, sum: ByLength }
 
+spec fn are_extremes_of(found: [Extremes?], counts: [Int], lengths: [Minutes]) -> Bool {
+  found.size == lengths.size and every i, length in lengths {
+    match found[i] {
+      some(extremes) => extremes.is_of(counts, length, counts.size - length)
+      none => length > counts.size
+    }
+  }
+}
+
 pub fn Fan.query(self, lengths: [Minutes]) -> Answers {
+  claim @open.counts().max() == result.at_least.size
+  claim every i, found in result.at_least {
+    are_extremes_of(found, ones_from(@open.counts(), i + 1), lengths)
+  }
+
+  claim are_extremes_of(result.sum, @open.counts(), lengths)
+
   Answers {
     at_least: List.filled_by(@open.peak().count, i => by_length(@open.at_least(i + 1), lengths)),
     sum: by_length(@open, lengths),
@@ -93,6 +215,8 @@ pub fn Fan.query(self, lengths: [Minutes]) -> Answers {
 }
 
 fn by_length(counted: Tally, lengths: [Minutes]) -> ByLength {
+  claim are_extremes_of(result, counted.counts(), lengths)
+
   lengths.map(length => if length <= counted.minutes { counted.extremes(length) } else { none })
 }
 
@@ -101,5 +225,11 @@ pub type Capacity = Int where it >= 0
 
 // Judges the overloaded minutes as a hood's open ones are judged.
 pub fn Fan.check(self, capacity: Capacity, given: [Limit]) -> List<Finding> {
+  claim result.size == given.size
+  claim every i, finding in result {
+    finding.is_right(marks_above(@open.counts(), capacity), given[i])
+      and (finding.verdict is :failed(_)) == (finding.first_at is not none)
+  }
+
   limits.check_log(@open.above(capacity), given)
 }
