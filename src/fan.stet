@@ -107,6 +107,7 @@ pub fn Fan.of(given: [HoodLog], fill: Fill?, overlap: Bool) -> Fan {
 
   var outside: Outside? = none
   for i, log in given {
+    // Each hood so far has a state in every minute of the span.
     invariant every earlier in given[..i] {
       every time in start..end { was_open(earlier, time, fill) is not none }
     }

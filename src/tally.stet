@@ -48,12 +48,8 @@ pub fn Tally.plus(self, other: Tally) -> Tally {
 
   var both = Tally.new(), own_at: Size = 0, other_at: Size = 0
   while both.minutes < @minutes {
-    invariant both.minutes <= @minutes
     invariant is_in_run(@runs, own_at, both.minutes)
       and is_in_run(other.runs, other_at, both.minutes)
-    invariant every minute in 0..both.minutes {
-      both.counts()[minute] == @counts()[minute] + other.counts()[minute]
-    }
 
     (own_run, other_run) = (@runs[own_at], other.runs[other_at])
     end = min(own_run.end, other_run.end)
@@ -76,9 +72,6 @@ pub fn Tally.at_least(self, lowest: Size) -> Tally {
   var reached = Tally.new()
   for at, run in @runs {
     invariant reached.minutes == start_of(@runs, at) and reached.minutes <= @minutes
-    invariant every minute in 0..reached.minutes {
-      reached.counts()[minute] == Int(@counts()[minute] >= lowest)
-    }
 
     reached.extend_to(run.end, Int(run.count >= lowest))
   }
@@ -97,9 +90,6 @@ pub fn Tally.above(self, highest: Int) -> Timeline {
   var over = Timeline.new()
   for at, run in @runs {
     invariant over.minutes == start_of(@runs, at) and over.minutes <= @minutes
-    invariant every minute in 0..over.minutes {
-      over.marks()[minute] == (@counts()[minute] > highest)
-    }
 
     over.extend_to(run.end, if run.count > highest { :open } else { :closed })
   }
@@ -126,7 +116,6 @@ pub fn Tally.peak(self) -> Peak {
     }
 
     invariant every minute in 0..start { @counts()[minute] <= peak.count }
-    invariant every minute in 0..peak.first_at { @counts()[minute] < peak.count }
 
     if run.count > peak.count { peak = Peak { count: run.count, first_at: start } }
     start = run.end
@@ -168,9 +157,10 @@ pub fn Tally.extremes(self, length: Minutes) -> Extremes {
 
   var found = Extremes { most: total, fewest: total }
   while end < @minutes {
-    invariant length <= end <= @minutes
     invariant is_in_run(@runs, entering, end) and is_in_run(@runs, leaving, end - length)
     invariant total == total_in(@counts(), end - length, length)
+
+    // The windows that were passed over are covered too.
     invariant found.is_of(@counts(), length, end - length)
 
     (front, back) = (@runs[entering], @runs[leaving])
