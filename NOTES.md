@@ -1,16 +1,17 @@
 # Notes
 
 ## Open questions
-None.
+- **What should a period that reaches outside a hood's log do?** The ticket doesn't say. Shortening it wouldn't be "exactly that period", and rule 4 forbids making minutes up. So those minutes are a gap, as they are for `fan`: the hood is refused unless `--fill` can fill them, even if the whole period is outside its log.
 
 ## Rules that must always hold
-1. The most and fewest open minutes for a length are what I'd get by sliding a window over the whole log.
-2. My hood fails a limit only if a window in its log exceeds it, and never passes if one does.
+1. The most and fewest open minutes for a length are what I'd get by sliding a window over the whole log, or over just the period's minutes if I choose one.
+2. My hood fails a limit only if a window in its log, and in the period if I choose one, exceeds it, and never passes if one does.
 3. The failing length that I'm told is the shortest there is.
 4. No minute is made up: a log with a gap is refused unless I say how to fill it, and filling never changes a recorded minute.
 5. A saved index takes two bits a length, and gives the same answers as its log. A damaged one is refused.
 6. Every number and verdict from `fan` is what I'd get by counting the open hoods in each minute and sliding a window over the span.
 7. Each hood counts exactly once in every minute of the span, whatever order I name them in, and no minute is made up unless I said how.
+8. With `--from` or `--until`, every hood is answered for exactly that period or refused, and every number, verdict and time comes from just the period's minutes.
 
 ## Other rules
 - A log runs from its first entry to the end of its last, so a final `TIME,STATE` line adds just one minute. Windows lie wholly inside it.
@@ -18,7 +19,7 @@ None.
 - A time may have a space in place of its `T`, and seconds if they're `:00`. Any other seconds are refused, not rounded.
 - A log's times either all have a zone or all lack one. Those with a zone are printed in UTC. A day is always 1,440 minutes.
 - A limit that allows more time than its window has is refused, since it's probably backwards. Limits are only on the most time open.
-- A log that's shorter than a limit's window fails if it already has too many open minutes. Otherwise the limit is undecided.
+- A log or a period that's shorter than a limit's window fails if it already has too many open minutes. Otherwise the limit is undecided.
 - Filled minutes count as recorded ones do, so `--fill open` can fail a limit on minutes that nobody recorded. Every answer says how much was filled.
 - `check` lists limits by their windows, shortest first, and goes on past a hood that it can't read. It reads standard input or a pipe only once, and refuses any later mention of it, by whatever name.
 - A saved index remembers how it was filled, and is refused with a different `--fill`. `table` reports filling on standard error.
@@ -27,3 +28,6 @@ None.
 - `fan` takes logs without zones to be on the same clock.
 - A hood's minutes outside its own log are a gap, which `--fill previous` can fill only after the log. `--overlap` leaves no such minutes, but a gap within a log is still refused or filled, even outside the span.
 - `fan` takes `--capacity` and `--limit` together or not at all, and never with `--window`. Its verdicts follow `check`'s rules.
+- A period includes `--from` and not `--until`, and an end that's left out is the hood's own. Only `query`, `table` and `check` take one. A TIME that can't be read refuses the run.
+- With a period, a hood is refused by name if the period is empty or backwards, if a TIME and the log disagree on having a zone, or if it's a saved index. A fault anywhere in its log refuses it too, and is the one that's reported.
+- A period's minutes outside a hood's log are a gap, which `--fill previous` can fill only after the log. The summary counts all the filled minutes in the period, those included, and no others. If there are none, `table` reports no filling.
