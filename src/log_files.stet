@@ -2,6 +2,7 @@
 import cores
 import io
 import ./logs { Entry, Excerpt, Fill, HoodLog, Reader }
+import ./periods { Period }
 
 const byte_order_mark: [u8; 3] = [0xef, 0xbb, 0xbf]
 
@@ -17,15 +18,15 @@ const overrun_bytes = 128
 // Any less input than this is read sooner than the other cores can start.
 pub const large_bytes = 1 << 20
 
-pub fn read_stream(take input: io.Reader, fill: Fill?) -> HoodLog {
+pub fn read_stream(take input: io.Reader, fill: Fill?, period: Period) -> HoodLog {
   claim if succeeds {
-    any entries: List<Entry> { result.is_made_of(entries, fill) }
+    any entries: List<Entry> { result.is_made_of(entries, fill, period) }
   }
 
   _ = input.fill(byte_order_mark.size)
   if input.buffered().starts_with(byte_order_mark) { input.skip(byte_order_mark.size) }
 
-  var reader = Reader.new(fill), unfinished: Size = 0
+  var reader = Reader.new(fill, period), unfinished: Size = 0
   while input.fill(unfinished + 1) > unfinished {
     if input.buffered()[unfinished..].has('\n') { input.skip(reader.add_lines(input.buffered())) }
     unfinished = input.buffered().size
@@ -36,12 +37,19 @@ pub fn read_stream(take input: io.Reader, fill: Fill?) -> HoodLog {
 }
 
 // As with any reader, lines that are added after `size` was taken are left out.
-pub fn read_large(file: io.File, size: Size, fill: Fill?) -> HoodLog {
+pub fn read_large(file: io.File, size: Size, fill: Fill?, period: Period) -> HoodLog {
   claim if succeeds {
-    any entries: List<Entry> { result.is_made_of(entries, fill) }
+    any entries: List<Entry> { result.is_made_of(entries, fill, period) }
   }
 
-  read_in_parts(file, size, fill, max(size.ceil_div(usual_parts), smallest_part), buffer_bytes)
+  read_in_parts(
+    file,
+    size,
+    fill,
+    period,
+    max(size.ceil_div(usual_parts), smallest_part),
+    buffer_bytes,
+  )
 }
 
 // The lines that begin from `start` up to `end`, in a file of `file_size` bytes.
@@ -51,11 +59,12 @@ fn read_in_parts(
   file: io.File,
   size: Size,
   fill: Fill?,
+  period: Period,
   part_size: Size,
   buffer_size: Size,
 ) -> HoodLog {
   claim if succeeds {
-    any entries: List<Entry> { result.is_made_of(entries, fill) }
+    any entries: List<Entry> { result.is_made_of(entries, fill, period) }
   }
 
   parts = List.filled_by(size.ceil_div(part_size), i => {
@@ -65,8 +74,8 @@ fn read_in_parts(
   whole = cores.fold(
     parts,
     :in_order,
-    Reader.new(fill),
-    part => (part, part.read_alone(file, fill, buffer_size)),
+    Reader.new(fill, period),
+    part => (part, part.read_alone(file, fill, period, buffer_size)),
     (edit reader, take done) => {
       (part, excerpt) = done
 
@@ -79,8 +88,14 @@ fn read_in_parts(
   whole.finish()
 }
 
-fn Part.read_alone(self, file: io.File, fill: Fill?, buffer_size: Size) -> Excerpt? {
-  var reader = Reader.midway(fill)
+fn Part.read_alone(
+  self,
+  file: io.File,
+  fill: Fill?,
+  period: Period,
+  buffer_size: Size,
+) -> Excerpt? {
+  var reader = Reader.midway(fill, period)
   @add_to(edit reader, file, buffer_size) catch logs.Error(_) { return none }
   reader.into_excerpt()
 }

@@ -1,4 +1,6 @@
 import system { FakeDisk }
+import ./minutes { Timestamp }
+import ./periods { whole_log }
 import ./sample_logs { any_log, outcome, plain_read }
 
 with Fs, Disk, FileInfo, FileControl = FakeDisk.new()
@@ -9,15 +11,18 @@ fn expect_reads_plainly(
   has_mark: Bool,
   part_size: Size,
   buffer_size: Size,
+  period: Period = whole_log,
 ) {
   bytes = if has_mark { concat([byte_order_mark, text]) } else { text.list() }
   io.save("log", bytes)
   file = io.open("log")
-  expected = outcome(() => plain_read(text, fill))
+  expected = outcome(() => plain_read(text, fill, period))
   expect expected
-    == outcome(() => read_stream(file.reader(), fill) catch io.Error(e) { panic("{e}") })
+    == outcome(() => read_stream(file.reader(), fill, period) catch io.Error(e) { panic("{e}") })
   expect expected == outcome(() => {
-    read_in_parts(file, bytes.size, fill, part_size, buffer_size) catch io.Error(e) { panic("{e}") }
+    read_in_parts(file, bytes.size, fill, period, part_size, buffer_size) catch io.Error(e) {
+      panic("{e}")
+    }
   })
 }
 
@@ -38,7 +43,20 @@ test "a part can begin at any byte" {
   for part_size in 1..=text.size { expect_reads_plainly(text, fill, has_mark, part_size, 16) }
 }
 
+test "a period's filled minutes are counted once, wherever the parts are joined" {
+  text = List.filled_by(10, i => "2027-01-04T08:{i * 5 + 10},{i % 2}\n").join("")
+  period = Period {
+    from: Timestamp.parse("2027-01-04T08:17"),
+    until: Timestamp.parse("2027-01-04T08:43"),
+  }
+
+  expect plain_read(text, :previous, period).filled?.minutes == 21
+  for part_size in 1..=text.size {
+    expect_reads_plainly(text, :previous, false, part_size, 256, period)
+  }
+}
+
 test "a file that has shrunk isn't taken for a shorter log" {
   io.save("log", "2027-01-04T08:00,1\n")
-  expect read_large(io.open("log"), 38, none) fails io.Error { reason: :busy, .. }
+  expect read_large(io.open("log"), 38, none, whole_log) fails io.Error { reason: :busy, .. }
 }

@@ -3,6 +3,7 @@
 part proofs/logs
 
 import ./minutes { Minutes, Timestamp, length_text }
+import ./periods { Period, whole_log }
 import ./shapes { Shapes }
 import ./sliding { repeated }
 import ./timeline { State, Timeline }
@@ -12,6 +13,7 @@ pub type Fill = open | closed | previous
 
 pub data Filled { method: Fill, minutes: Minutes }
 
+// If the log was read for a period, `filled` counts only the minutes inside that.
 pub data HoodLog { start: Timestamp, timeline: Timeline, filled: Filled? = none }
 
 pub type Problem =
@@ -75,9 +77,16 @@ spec fn marks_from(entries: [Entry], fill: Fill?) -> [Bool] {
     + own
 }
 
-// Whether a log is just these entries with their gaps filled, and says how much that added.
-pub spec fn HoodLog.is_made_of(self, entries: [Entry], fill: Fill?) -> Bool {
-  unrecorded = @timeline.minutes - entries.sum(entry => entry.minutes)
+// How many of a period's minutes these entries record.
+pub spec fn recorded_in(entries: [Entry], period: Period) -> Int {
+  entries.sum(entry => period.minutes_within(entry.start.time, entry.end()))
+}
+
+// Whether a log is just these entries with their gaps filled, and says how much that added to the
+// period.
+pub spec fn HoodLog.is_made_of(self, entries: [Entry], fill: Fill?, period: Period) -> Bool {
+  unrecorded = period.minutes_within(@start.time, @start.time + @timeline.minutes)
+    - recorded_in(entries, period)
   entries.size > 0
     and @start == entries[0].start
     and @start.time + @timeline.minutes == entries[entries.size - 1].end()
@@ -90,8 +99,8 @@ pub spec fn HoodLog.is_made_of(self, entries: [Entry], fill: Fill?) -> Bool {
 }
 
 // Filling never changes a recorded minute, and with no way to fill, every minute is a recorded one.
-pub proof fn no_minute_is_made_up(log: HoodLog, entries: [Entry], fill: Fill?) {
-  require log.is_made_of(entries, fill)
+pub proof fn no_minute_is_made_up(log: HoodLog, entries: [Entry], fill: Fill?, period: Period) {
+  require log.is_made_of(entries, fill, period)
   claim every entry in entries {
     every time in entry.start.time..entry.end() {
       log.timeline.state_at(time - log.start.time) == entry.state
@@ -130,16 +139,23 @@ fn parse_state(word: [u8]) -> State {
 // Takes a log some lines at a time, and keeps only its runs.
 pub type Reader {
   fill: Fill?,
+  period: Period,
   line_number: Int = 0,
   has_content: Bool = false,
   log: HoodLog? = none,
   shapes: Shapes? = none,
   entries: ProofOnly<List<Entry>> = proof_only([]),  // all that have been accepted
 }
-  claim if @log is some(log) { log.is_made_of(@entries, @fill) } else { @entries.is_empty() }
-  claim every method { @fill == old @fill and (old @entries).is_prefix_of(@entries) }
+  claim if @log is some(log) {
+    log.is_made_of(@entries, @fill, @period)
+  } else {
+    @entries.is_empty()
+  }
+  claim every method {
+    @fill == old @fill and @period == old @period and (old @entries).is_prefix_of(@entries)
+  }
 
-pub fn Reader.new(fill: Fill?) -> Reader { Reader { fill } }
+pub fn Reader.new(fill: Fill?, period: Period = whole_log) -> Reader { Reader { fill, period } }
 
 // Adds each line that ends with a line feed, and returns how many bytes they take.
 pub fn Reader.add_lines(edit self, text: [u8]) -> Size {
@@ -150,6 +166,7 @@ pub fn Reader.add_lines(edit self, text: [u8]) -> Size {
         text[at..],
         edit known,
         @fill,
+        @period,
         edit @line_number,
         edit @entries,
       ) catch problem {
@@ -170,17 +187,18 @@ simd fn HoodLog.add_familiar_lines(
   text: [u8],
   edit known: Shapes,
   fill: Fill?,
+  period: Period,
   edit line_count: Int,
   edit entries: ProofOnly<List<Entry>>,
 ) -> Size {
-  proved require @is_made_of(entries, fill)
-  claim @is_made_of(entries, fill) and (old entries).is_prefix_of(entries)
+  proved require @is_made_of(entries, fill, period)
+  claim @is_made_of(entries, fill, period) and (old entries).is_prefix_of(entries)
 
   var at: Size = 0
   while known.read(text[at..]) is some((entry, lines, bytes)) {
     spec before = self
-    @add(entry, fill)
-    proof one_more_entry(before, self, entries, entry, fill)
+    @add(entry, fill, period)
+    proof one_more_entry(before, self, entries, entry, fill, period)
     entries = proof_only(entries + [entry])
     line_count += lines
     at += bytes
@@ -216,11 +234,11 @@ fn Reader.add_entry(edit self, entry: Entry) {
   if edit @log is some(log) {
     spec before = log
     proof zones_agree(@entries, @fill)
-    log.add(entry, @fill)
-    proof one_more_entry(before, log, @entries, entry, @fill)
+    log.add(entry, @fill, @period)
+    proof one_more_entry(before, log, @entries, entry, @fill, @period)
   } else {
     var log = HoodLog { start: entry.start, timeline: Timeline.new() }
-    log.add(entry, @fill)
+    log.add(entry, @fill, @period)
     @log = log
   }
 
@@ -228,21 +246,33 @@ fn Reader.add_entry(edit self, entry: Entry) {
 }
 
 // What some lines from the middle of a log hold, read without those before them.
-pub type Excerpt { lines: Int, log: HoodLog?, fill: Fill?, entries: ProofOnly<List<Entry>> }
-  claim if @log is some(log) { log.is_made_of(@entries, @fill) } else { @entries.is_empty() }
+pub type Excerpt {
+  lines: Int,
+  log: HoodLog?,
+  fill: Fill?,
+  period: Period,
+  entries: ProofOnly<List<Entry>>,
+}
+  claim if @log is some(log) {
+    log.is_made_of(@entries, @fill, @period)
+  } else {
+    @entries.is_empty()
+  }
 
 // Returns a reader for an excerpt, in which no line is a heading.
-pub fn Reader.midway(fill: Fill?) -> Reader { Reader { fill, has_content: true } }
+pub fn Reader.midway(fill: Fill?, period: Period) -> Reader {
+  Reader { fill, period, has_content: true }
+}
 
 pub fn Reader.into_excerpt(take self) -> Excerpt {
-  claim result.entries == @entries and result.fill == @fill
+  claim result.entries == @entries and result.fill == @fill and result.period == @period
 
-  Excerpt { lines: @line_number, log: take @log, fill: @fill, entries: @entries }
+  Excerpt { lines: @line_number, log: take @log, fill: @fill, period: @period, entries: @entries }
 }
 
 // Does the same as adding the excerpt's lines. If they'd be refused, it only returns false.
 pub fn Reader.add_excerpt(edit self, excerpt: Excerpt) -> Bool {
-  require excerpt.fill == @fill
+  require excerpt.fill == @fill and excerpt.period == @period
   spec earlier = old @entries
   claim result
     == (earlier.is_empty()
@@ -251,20 +281,20 @@ pub fn Reader.add_excerpt(edit self, excerpt: Excerpt) -> Bool {
   claim @entries == if result { earlier + excerpt.entries } else { earlier }
 
   if excerpt.log is some(later) {
-    proof first_span_is_first_entry(later, excerpt.entries, @fill)
+    proof first_span_is_first_entry(later, excerpt.entries, @fill, @period)
     first = Entry { start: later.start, minutes: 1, state: later.timeline.spans[0].state() }
     @add_entry(first) catch _ { return false }
     @has_content = true
 
     edit log = @log else panic("it has an entry")
     spec before = log
-    proof ends_with_last_entry(log, @entries, @fill)
+    proof ends_with_last_entry(log, @entries, @fill, @period)
     log.timeline.carry_on(later.timeline)
     if later.filled is some(more) {
       log.filled = Filled { ..more, minutes: (log.filled?.minutes else 0) + more.minutes }
     }
 
-    proof excerpt_joins(before, later, log, earlier, first, excerpt.entries, @fill)
+    proof excerpt_joins(before, later, log, earlier, first, excerpt.entries, @fill, @period)
     @entries = proof_only(earlier + excerpt.entries)
   }
 
@@ -273,12 +303,16 @@ pub fn Reader.add_excerpt(edit self, excerpt: Excerpt) -> Bool {
 }
 
 pub fn Reader.finish(take self) -> HoodLog {
-  claim if @entries.is_empty() { fails } else { succeeds and result.is_made_of(@entries, @fill) }
+  claim if @entries.is_empty() {
+    fails
+  } else {
+    succeeds and result.is_made_of(@entries, @fill, @period)
+  }
 
   (take @log) else fail Error.empty
 }
 
-inline fn HoodLog.add(edit self, entry: Entry, fill: Fill?) {
+inline fn HoodLog.add(edit self, entry: Entry, fill: Fill?, period: Period) {
   spec known = (old @timeline).minutes
   spec offset = entry.start.time - (old @start).time
 
@@ -289,8 +323,8 @@ inline fn HoodLog.add(edit self, entry: Entry, fill: Fill?) {
   claim @start == old @start
   claim if fails { self == old self }
 
-  // The filled minutes are counted too.
-  claim if succeeds { has_added(old self, self, entry, fill) }
+  // The period's filled minutes are counted too.
+  claim if succeeds { has_added(old self, self, entry, fill, period) }
 
   // Earlier minutes stay as they were, a gap is filled as asked, and the entry is at its own time.
   claim every minute in 0..known {
@@ -320,14 +354,24 @@ inline fn HoodLog.add(edit self, entry: Entry, fill: Fill?) {
   if first > covered {
     method = fill else fail Problem.gap(@start.plus(covered), first - covered)
     @timeline.extend_to(first, method.state_after(@timeline.last_state()))
-    @filled = Filled { method, minutes: (@filled?.minutes else 0) + first - covered }
+    added = period.minutes_within(@start.time + covered, entry.start.time)
+    if added > 0 {
+      @filled = Filled { method, minutes: (@filled?.minutes else 0) + added }
+    }
   }
 
   @timeline.extend_to(first + entry.minutes, entry.state)
 }
 
-spec fn has_added(before: HoodLog, after: HoodLog, entry: Entry, fill: Fill?) -> Bool {
+spec fn has_added(
+  before: HoodLog,
+  after: HoodLog,
+  entry: Entry,
+  fill: Fill?,
+  period: Period,
+) -> Bool {
   gap = entry.start.time - (before.start.time + before.timeline.minutes)
+  added = period.minutes_within(entry.start.time - gap, entry.start.time)
   is_gap_open = fill == :open
     or (fill == :previous and before.timeline.state_at(before.timeline.minutes - 1) is :open)
   after.start == before.start
@@ -336,13 +380,13 @@ spec fn has_added(before: HoodLog, after: HoodLog, entry: Entry, fill: Fill?) ->
       == before.timeline.marks()
         + repeated(is_gap_open, gap)
         + repeated(entry.state is :open, entry.minutes)
-    and if gap == 0 {
+    and (gap == 0 or (gap > 0 and fill is not none))
+    and if added == 0 {
       after.filled == before.filled
     } else {
-      gap > 0
-        and after.filled is some(filled)
+      after.filled is some(filled)
         and fill == filled.method
-        and filled.minutes == before.filled_minutes() + gap
+        and filled.minutes == before.filled_minutes() + added
     }
 }
 

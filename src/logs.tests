@@ -1,8 +1,8 @@
 import ./model { StretchLength, timeline_of }
 import ./sample_logs { any_log, outcome, plain_read }
 
-fn read_log(text: [u8], fill: Fill? = none) -> HoodLog {
-  var reader = Reader.new(fill)
+fn read_log(text: [u8], fill: Fill? = none, period: Period = whole_log) -> HoodLog {
+  var reader = Reader.new(fill, period)
   used = reader.add_lines(text)
   reader.add_line(text[used..])
   reader.finish()
@@ -57,6 +57,21 @@ test "a minute can't be given twice or out of order, even with a way to fill gap
 test "a gap is refused, with its place and size" {
   expect refusal("2027-01-04T08:00,open\n2027-01-04T09:31,open")
     .starts_with("line 2: there's a gap of 1h30m from 2027-01-04T08:01. To fill")
+}
+
+test "only a period's filled minutes are counted, though every gap has to be filled" {
+  text = "1970-01-01T00:00,open\n1970-01-01T00:03,closed\n1970-01-01T00:07,open\n"
+  (from, until) = (each(-1..10), each(-1..10))
+  period = Period {
+    from: Timestamp { time: from, has_zone: false },
+    until: Timestamp { time: until, has_zone: false },
+  }
+
+  minutes = [1, 2, 4, 5, 6].count(minute => from <= minute < until)
+  log = read_log(text, :open, period)
+  expect log.timeline == read_log(text, :open).timeline
+  expect log.filled == if minutes > 0 { Filled { method: :open, minutes } } else { none }
+  expect read_log(text, none, period) fails :in_line(2, :gap(_, 2))
 }
 
 test "the longest log there can be" {

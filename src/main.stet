@@ -11,6 +11,7 @@ import ./limits { Finding, Limit }
 import ./log_files
 import ./logs { Fill, HoodLog }
 import ./minutes { Minutes, Window, longest_log }
+import ./periods { whole_log }
 import ./report
 import ./rows
 
@@ -359,7 +360,7 @@ fn read_source(path: Path?, fill: Fill?, longest: Minutes) -> Source {
   file = io.open(path else return read_stream(io.stdin(), fill, longest))
   stat = file.stat()
   if stat.kind is :file and stat.size > log_files.large_bytes and not is_index(file) {
-    return :log(log_files.read_large(file, stat.size, fill))
+    return :log(log_files.read_large(file, stat.size, fill, whole_log))
   }
 
   read_stream(file.into_reader(), fill, longest)
@@ -369,7 +370,7 @@ fn read_stream(take input: io.Reader, fill: Fill?, longest: Minutes) -> Source {
   _ = input.fill(index_file.magic.size)
   if input.buffered().starts_with(index_file.magic) { return :saved(read_index(input, longest)) }
 
-  :log(log_files.read_stream(input, fill))
+  :log(log_files.read_stream(input, fill, whole_log))
 }
 
 fn read_index(take input: io.Reader, longest: Minutes) -> Hood {

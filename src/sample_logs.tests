@@ -2,10 +2,11 @@
 import random
 import ./logs { Error, Fill, HoodLog, Reader }
 import ./minutes { Timestamp }
+import ./periods { Period, whole_log }
 
 // Gives every line to the full parser.
-pub fn plain_read(text: [u8], fill: Fill?) -> HoodLog {
-  var reader = Reader.new(fill)
+pub fn plain_read(text: [u8], fill: Fill?, period: Period = whole_log) -> HoodLog {
+  var reader = Reader.new(fill, period)
   for line in text.lines() { reader.add_line(line) }
   reader.finish()
 }

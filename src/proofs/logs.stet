@@ -33,19 +33,19 @@ proof fn entries_keep_their_minutes(entries: [Entry], fill: Fill?) {
   }
 }
 
-proof fn ends_with_last_entry(log: HoodLog, entries: [Entry], fill: Fill?) {
-  require log.is_made_of(entries, fill)
+proof fn ends_with_last_entry(log: HoodLog, entries: [Entry], fill: Fill?, period: Period) {
+  require log.is_made_of(entries, fill, period)
   claim log.timeline.minutes > 0
   claim log.timeline.state_at(log.timeline.minutes - 1) == entries[entries.size - 1].state
 }
 
-proof fn first_span_is_first_entry(log: HoodLog, entries: [Entry], fill: Fill?) {
-  require log.is_made_of(entries, fill)
+proof fn first_span_is_first_entry(log: HoodLog, entries: [Entry], fill: Fill?, period: Period) {
+  require log.is_made_of(entries, fill, period)
   claim log.timeline.spans.size > 0
   claim log.timeline.spans[0].state() == entries[0].state
     and log.timeline.state_at(0) == entries[0].state
 
-  no_minute_is_made_up(log, entries, fill)
+  no_minute_is_made_up(log, entries, fill, period)
   prove log.timeline.state_at(entries[0].start.time - log.start.time) == entries[0].state
   timeline.marks_of_span(log.timeline.spans, 0)
 }
@@ -56,9 +56,10 @@ proof fn one_more_entry(
   entries: [Entry],
   entry: Entry,
   fill: Fill?,
+  period: Period,
 ) {
-  require before.is_made_of(entries, fill), has_added(before, after, entry, fill)
-  claim after.is_made_of(entries + [entry], fill)
+  require before.is_made_of(entries, fill, period), has_added(before, after, entry, fill, period)
+  claim after.is_made_of(entries + [entry], fill, period)
 
   zones_agree(entries, fill)
 }
@@ -82,8 +83,10 @@ proof fn excerpt_joins(
   first: Entry,
   entries: [Entry],
   fill: Fill?,
+  period: Period,
 ) {
-  require before.is_made_of(earlier + [first], fill), later.is_made_of(entries, fill)
+  require before.is_made_of(earlier + [first], fill, period),
+    later.is_made_of(entries, fill, period)
   require first.start == later.start, first.minutes == 1, first.state == entries[0].state
   require later.timeline.minutes > 0, later.timeline.state_at(0) == first.state
   require after.start == before.start
@@ -95,7 +98,7 @@ proof fn excerpt_joins(
     none => after.filled == before.filled
   }
 
-  claim after.is_made_of(earlier + entries, fill)
+  claim after.is_made_of(earlier + entries, fill, period)
 
   if earlier.size > 0 { marks_from_join(earlier, entries, fill) }
   prove after.timeline.marks() == marks_from(earlier + entries, fill)
