@@ -392,7 +392,7 @@ spec fn has_added(
 
 spec fn HoodLog.filled_minutes(self) -> Int { @filled?.minutes else 0 }
 
-fn Fill.state_after(self, previous: State) -> State {
+pub fn Fill.state_after(self, previous: State) -> State {
   match self {
     :open => :open
     :closed => :closed
