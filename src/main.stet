@@ -11,8 +11,8 @@ import ./limits { Finding, Limit }
 import ./log_files
 import ./logs { Fill, HoodLog }
 import ./minutes { Minutes, Window, longest_log }
-import ./periods { whole_log }
-import ./report
+import ./periods { Period, whole_log }
+import ./report { Subject }
 import ./rows
 
 // Finds the most and fewest minutes that a fume hood was open in any window of a given length.
@@ -27,10 +27,10 @@ data Options {
 type Command =
   | index(log: cli.FileOrDash, Save)  // save a log's index, to answer from later
   // print the extremes for some lengths, or for 1h, 1d and 1w
-  | query(hood: cli.FileOrDash, lengths: List<Window>)
-  | table(hood: cli.FileOrDash)   // print the extremes for every length, as CSV
-  | check(hoods: Files, Check)    // check hoods against limits
-  | fan(logs: Files, FanOptions)  // answer for hoods that share a fan
+  | query(hood: cli.FileOrDash, lengths: List<Window>, Period)
+  | table(hood: cli.FileOrDash, Period)  // print the extremes for every length, as CSV
+  | check(hoods: Files, Check, Period)   // check hoods against limits
+  | fan(logs: Files, FanOptions)         // answer for hoods that share a fan
 
 type Files = List<cli.FileOrDash> where it.size > 0
 type Limits = List<Limit> where it.size > 0, "at least one is needed"
@@ -112,9 +112,9 @@ fn main() -> u8 {
 fn run(options: Options) -> Outcome {
   match options.command {
     :index(file, save) => save_index(file, save.out.path(), options.fill)
-    :query(file, windows) => query(file, windows, options.fill)
-    :table(file) => print_table(file, options.fill)
-    :check(files, check) => check_all(files, check.limits, options.fill)
+    :query(file, windows, period) => query(file, windows, options.fill, period)
+    :table(file, period) => print_table(file, options.fill, period)
+    :check(files, check, period) => check_all(files, check.limits, options.fill, period)
     :fan(files, asked) => answer_for_fan(files, asked, options.fill)
   }
 }
@@ -128,7 +128,7 @@ fn save_index(file: cli.FileOrDash, out: Path, fill: Fill?) -> Outcome {
   claim never uses files except [files.read, io.save_with]
 
   protect_other_data(out)  // This one only spares the user a wait.
-  hood = load_index(file, fill, longest_log)
+  hood = load_index(file, fill, whole_log, longest_log)
   protect_other_data(out)
   io.save_with(out, add => index_file.encode(hood, add))
   io.with_stdout(add => add("{report.summary(file.text(), hood.extent)}\n"))
@@ -157,21 +157,22 @@ fn lengths_of(windows: [Window]) -> List<Minutes> {
   if windows.is_empty() { usual_lengths } else { windows.map(window => window.minutes) }
 }
 
-fn query(file: cli.FileOrDash, windows: [Window], fill: Fill?) -> Outcome {
+fn query(file: cli.FileOrDash, windows: [Window], fill: Fill?, period: Period) -> Outcome {
   lengths = lengths_of(windows)
-  hood = load_index(file, fill, lengths.max() else 0)
+  hood = load_index(file, fill, period, lengths.max() else 0)
   io.with_stdout(add => {
     add("{report.summary(file.text(), hood.extent)}\n")
     add(report.extremes(hood.index, lengths))
   })
 
   if lengths.all(length => length <= hood.index.minutes) { return :done }
-  warn("{file.text()}: the log is shorter than a window, so that window has no answer")
+  covered = Subject.for_hood(period).period
+  warn("{file.text()}: {covered} is shorter than a window, so that window has no answer")
   :too_short
 }
 
-fn print_table(file: cli.FileOrDash, fill: Fill?) -> Outcome {
-  hood = load_index(file, fill, longest_log)
+fn print_table(file: cli.FileOrDash, fill: Fill?, period: Period) -> Outcome {
+  hood = load_index(file, fill, period, longest_log)
   if hood.extent.filled is not none { warn(report.summary(file.text(), hood.extent)) }
   longest = hood.index.minutes
   io.with_stdout(add => {
@@ -189,14 +190,14 @@ fn print_table(file: cli.FileOrDash, fill: Fill?) -> Outcome {
 // A hood that can't be read doesn't keep the others from being checked.
 type Checked = answer(Outcome, text: Text) | refusal(message: Text)
 
-fn check_all(files: [cli.FileOrDash], given: [Limit], fill: Fill?) -> Outcome {
+fn check_all(files: [cli.FileOrDash], given: [Limit], fill: Fill?, period: Period) -> Outcome {
   shortest_first = given.sorted_by(limit => limit.window)
   if can_share_out(files) {
     return cores.fold(
       files,
       :in_order,
       Outcome.done,
-      file => check_one(file, shortest_first, fill),
+      file => check_one(file, shortest_first, fill, period),
       (edit outcome, take checked) => { outcome = outcome.worse(checked.print()) },
     )
   }
@@ -206,7 +207,7 @@ fn check_all(files: [cli.FileOrDash], given: [Limit], fill: Fill?) -> Outcome {
     checked = if Input.stream_of(file) is some(stream) and not used.add(stream) {
       Checked.refusal("{file.text()}: this input was already given, and can be read only once")
     } else {
-      check_one(file, shortest_first, fill)
+      check_one(file, shortest_first, fill, period)
     }
 
     outcome = outcome.worse(checked.print())
@@ -254,11 +255,14 @@ fn can_share_out(files: [cli.FileOrDash]) -> Bool {
   total > log_files.large_bytes and largest <= total / cores.count()
 }
 
-fn check_one(file: cli.FileOrDash, given: [Limit], fill: Fill?) -> Checked {
+fn check_one(file: cli.FileOrDash, given: [Limit], fill: Fill?, period: Period) -> Checked {
   longest = given.map(limit => limit.window).max() else 0
-  source = load(file, fill, longest) catch Refusal(refusal) { return :refusal(refusal.message) }
+  source = load(file, fill, period, longest) catch Refusal(refusal) {
+    return :refusal(refusal.message)
+  }
+
   (extent, findings) = (source.extent(), source.check(given))
-  verdicts = report.verdicts(:hood, extent.start, extent.minutes, findings)
+  verdicts = report.verdicts(Subject.for_hood(period), extent.start, extent.minutes, findings)
   :answer(Outcome.of(findings), "{report.summary(file.text(), extent)}\n{verdicts}")
 }
 
@@ -274,7 +278,7 @@ fn Checked.print(self) -> Outcome {
 
 fn answer_for_fan(files: [cli.FileOrDash], asked: FanOptions, fill: Fill?) -> Outcome {
   refuse_repeats(files)
-  given = files.map(file => load_log(file, fill))
+  given = files.map(file => load_log(file, fill, whole_log))
   together = Fan.of(given, fill, asked.overlap) catch e {
     fail Refusal {
       message: report.fan_refusal(e.problem, files[e.log].text(), files[e.other].text()),
@@ -317,8 +321,8 @@ fn check_fan(together: Fan, capacity: Capacity, given: [Limit]) -> Outcome {
   Outcome.of(findings)
 }
 
-fn load_log(file: cli.FileOrDash, fill: Fill?) -> HoodLog {
-  match read_or_refuse(file, fill, 0) {
+fn load_log(file: cli.FileOrDash, fill: Fill?, period: Period) -> HoodLog {
+  match read_or_refuse(file, fill, period, 0) {
     :log(log) => log
     :saved(_) => fail Refusal {
       message: "{file.text()}: a saved index doesn't know when its hood was open, so give its log",
@@ -326,13 +330,18 @@ fn load_log(file: cli.FileOrDash, fill: Fill?) -> HoodLog {
   }
 }
 
-fn load_index(file: cli.FileOrDash, fill: Fill?, longest: Minutes) -> Hood {
-  load(file, fill, longest).indexed(longest)
+fn load_index(file: cli.FileOrDash, fill: Fill?, period: Period, longest: Minutes) -> Hood {
+  load(file, fill, period, longest).indexed(longest)
 }
 
 // Of a saved index, it keeps only the lengths up to `longest`.
-fn load(file: cli.FileOrDash, fill: Fill?, longest: Minutes) -> Source {
-  source = read_or_refuse(file, fill, longest)
+fn load(file: cli.FileOrDash, fill: Fill?, period: Period, longest: Minutes) -> Source {
+  if period != whole_log {
+    log = load_log(file, fill, period)
+    return :log(period.cut(log, fill) catch e { fail Refusal { message: "{file.text()}: {e}" } })
+  }
+
+  source = read_or_refuse(file, fill, whole_log, longest)
 
   // A saved index can't be filled again, so its answers wouldn't be the ones that were asked for.
   if source.extent().filled is some(filled) and fill is some(method) and method != filled.method {
@@ -344,8 +353,8 @@ fn load(file: cli.FileOrDash, fill: Fill?, longest: Minutes) -> Source {
   source
 }
 
-fn read_or_refuse(file: cli.FileOrDash, fill: Fill?, longest: Minutes) -> Source {
-  read_source(file.path(), fill, longest) catch failure {
+fn read_or_refuse(file: cli.FileOrDash, fill: Fill?, period: Period, longest: Minutes) -> Source {
+  read_source(file.path(), fill, period, longest) catch failure {
     fail Refusal {
       message: match failure {
         logs.Error(e) => "{file.text()}: {e}"
@@ -356,21 +365,21 @@ fn read_or_refuse(file: cli.FileOrDash, fill: Fill?, longest: Minutes) -> Source
   }
 }
 
-fn read_source(path: Path?, fill: Fill?, longest: Minutes) -> Source {
-  file = io.open(path else return read_stream(io.stdin(), fill, longest))
+fn read_source(path: Path?, fill: Fill?, period: Period, longest: Minutes) -> Source {
+  file = io.open(path else return read_stream(io.stdin(), fill, period, longest))
   stat = file.stat()
   if stat.kind is :file and stat.size > log_files.large_bytes and not is_index(file) {
-    return :log(log_files.read_large(file, stat.size, fill, whole_log))
+    return :log(log_files.read_large(file, stat.size, fill, period))
   }
 
-  read_stream(file.into_reader(), fill, longest)
+  read_stream(file.into_reader(), fill, period, longest)
 }
 
-fn read_stream(take input: io.Reader, fill: Fill?, longest: Minutes) -> Source {
+fn read_stream(take input: io.Reader, fill: Fill?, period: Period, longest: Minutes) -> Source {
   _ = input.fill(index_file.magic.size)
   if input.buffered().starts_with(index_file.magic) { return :saved(read_index(input, longest)) }
 
-  :log(log_files.read_stream(input, fill, whole_log))
+  :log(log_files.read_stream(input, fill, period))
 }
 
 fn read_index(take input: io.Reader, longest: Minutes) -> Hood {

@@ -663,3 +663,185 @@ test "fan's totals can be more than the calendar has" with scenarios {
     expect run_command("fan first last --fill open -w 521775w") == CommandResult { stdout }
   })
 }
+
+const two_days = """
+  2027-01-04T00:00Z,2027-01-04T08:00Z,closed
+  2027-01-04T08:00Z,2027-01-04T08:30Z,open
+  2027-01-04T08:30Z,2027-01-04T08:40Z,closed
+  2027-01-04T08:40Z,2027-01-04T09:10Z,open
+  2027-01-04T09:10Z,2027-01-04T14:00Z,closed
+  2027-01-04T14:00Z,2027-01-04T14:40Z,open
+  2027-01-04T14:40Z,2027-01-05T10:00Z,closed
+  2027-01-05T10:00Z,2027-01-05T10:20Z,open
+  2027-01-05T10:20Z,2027-01-06T00:00Z,closed
+  """
+
+const other_two_days = """
+  2027-01-04T00:00Z,2027-01-04T08:20Z,closed
+  2027-01-04T08:20Z,2027-01-04T08:50Z,open
+  2027-01-04T08:50Z,2027-01-05T16:00Z,closed
+  2027-01-05T16:00Z,2027-01-05T17:00Z,open
+  2027-01-05T17:00Z,2027-01-06T00:00Z,closed
+  """
+
+const without_zones = """
+  2027-01-04T08:00,2027-01-04T08:30,open
+  2027-01-04T08:30,closed
+  2027-01-04T08:31,open
+  2027-01-04T08:32,2027-01-04T08:34,closed
+  2027-01-04T08:34,2027-01-04T10:00,open
+  """
+
+const three_gaps = """
+  2027-01-04T08:00Z,2027-01-04T08:10Z,closed
+  2027-01-04T08:15Z,2027-01-04T08:20Z,open
+  2027-01-04T08:40Z,2027-01-04T09:00Z,closed
+  2027-01-04T09:10Z,2027-01-04T10:00Z,open
+  """
+
+fn with_period_logs(scene: fn()) {
+  files: List<(Str, [u8])> = [
+    ("a.csv", two_days),
+    ("b.csv", other_two_days),
+    ("local.csv", without_zones),
+    ("gaps.csv", three_gaps),
+  ]
+  scenarios.run(main, autostart: false, files: files, scene)
+}
+
+test "query answers for a period, and not for a window that's longer" with scenarios {
+  stdout = """
+    a.csv: 5h50m from 2027-01-04T08:20Z
+    window  minutes  most open  fewest open
+    1h           60         40            0
+    5h50m       350         50           50
+    5h51m       351          -            -
+
+    """
+  stderr = "busiest: a.csv: the period is shorter than a window, so that window has no answer\n"
+  with_period_logs(() => {
+    period = "--from 2027-01-04T08:20Z --until 2027-01-04T14:10Z"
+    expect run_command("query a.csv {period} 1h 5h50m 5h51m")
+      == CommandResult { exit_code: 3, stdout, stderr }
+  })
+}
+
+test "check judges each hood from a time on" with scenarios {
+  stdout = """
+    a.csv: 1d from 2027-01-05T00:00Z
+      pass 45m/1h: the worst 1h has 20m open
+      undecided 2h/1w: the period covers only 1d, with 20m open
+    b.csv: 1d from 2027-01-05T00:00Z
+      FAIL 45m/1h: the worst 1h has 1h open; the shortest failing length is 46m, first at 2027-01-05T16:00Z
+      undecided 2h/1w: the period covers only 1d, with 1h open
+
+    """
+  with_period_logs(() => {
+    expect run_command("check a.csv b.csv --from 2027-01-05T01:00+01:00 -l 2h/1w -l 45m/1h")
+      == CommandResult { exit_code: 1, stdout }
+  })
+}
+
+test "table has a row for each length up to the period's" with scenarios {
+  stdout = "minutes,most_open,fewest_open\n1,1,0\n2,2,0\n3,2,1\n4,3,1\n5,3,2\n6,3,3\n"
+  with_period_logs(() => {
+    period = "--from '{each("", " ")}2027-01-04 08:28:00' --until 2027-01-04T08:34"
+    expect run_command("table - {period}", input: without_zones) == CommandResult { stdout }
+  })
+}
+
+test "the summary counts only the filled minutes in the period" with scenarios {
+  stdout = """
+    gaps.csv: 50m from 2027-01-04T08:30Z, with 20m of gaps filled as previous
+      FAIL 9m/10m: the worst 10m has 10m open; the shortest failing length is 10m, first at 2027-01-04T08:30Z
+      FAIL 15m/50m: the worst 50m has 20m open; the shortest failing length is 46m, first at 2027-01-04T08:30Z
+
+    """
+  with_period_logs(() => {
+    period = "--from 2027-01-04T08:30Z --until 2027-01-04T09:20Z"
+    expect run_command("check gaps.csv --fill previous {period} -l 9m/10m -l 15m/50m")
+      == CommandResult { exit_code: 1, stdout }
+  })
+}
+
+test "check goes on past a log without zones, and one with a gap after the period" with scenarios {
+  with_period_logs(() => {
+    expect run_command("check local.csv gaps.csv a.csv --until 2027-01-04T08:10Z -l 10m/10m")
+      == CommandResult {
+        exit_code: 2,
+        stdout: "a.csv: 8h10m from 2027-01-04T00:00Z\n  pass 10m/10m: the worst 10m has 10m open\n",
+        stderr: "busiest: local.csv: this log's times have no zone, so --from and --until can't "
+          + "have one\nbusiest: gaps.csv: line 2: there's a gap of 5m from 2027-01-04T08:10Z. "
+          + "To fill gaps, pass --fill open, --fill closed or --fill previous\n",
+      }
+  })
+}
+
+test "a saved index is refused for a period, even its own" with scenarios {
+  stdout = """
+    a.csv: 3h55m from 2027-01-04T08:05Z
+      FAIL 45m/1h: the worst 1h has 50m open; the shortest failing length is 56m, first at 2027-01-04T08:05Z
+
+    """
+  stderr = "busiest: a.bwi: a saved index doesn't know when its hood was open, so give its log\n"
+  with_period_logs(() => {
+    expect run_command("index a.csv -o a.bwi")
+      == CommandResult { stdout: "a.csv: 2d from 2027-01-04T00:00Z\n" }
+    period = "--from 2027-01-04T08:05Z --until 2027-01-04T12:00Z"
+    expect run_command("check a.bwi a.csv {period} -l 45m/1h")
+      == CommandResult { exit_code: 2, stdout, stderr }
+    for arguments in ["query --from 2027-01-04T00:00Z", "table --until 2027-01-06T00:00Z"] {
+      expect run_command("{arguments} a.bwi") == CommandResult { exit_code: 2, stderr }
+    }
+  })
+}
+
+test "a hood that has no answer for the period is refused by name" with scenarios {
+  is_empty = "the period is empty or backwards. This log covers 2d from 2027-01-04T00:00Z"
+  needs_zone = "this log's times have a zone, so --from and --until need one too"
+  refusals: List<(Text, Text)> = [
+    ("--from 2027-01-04T09:00Z --until 2027-01-04T10:00+01:00", is_empty),
+    ("--from 2027-01-06T00:00Z --fill open", is_empty),
+    ("--from 2027-01-04T09:00", needs_zone),
+    ("--from 2027-01-04T09:00Z --until 2027-01-04T10:00", needs_zone),
+    (
+      "--from 2027-01-03T23:00Z --fill previous",
+      "the period starts 1h before this log does. To fill the gap, pass --fill open or --fill closed",
+    ),
+    (
+      "--until 2027-01-06T00:01Z",
+      "the period ends 1m after this log does. "
+        + "To fill the gap, pass --fill open, --fill closed or --fill previous",
+    ),
+  ]
+  with_period_logs(() => {
+    for (options, message) in refusals {
+      expect run_command("query a.csv {options}")
+        == CommandResult { exit_code: 2, stderr: "busiest: a.csv: {message}\n" }
+    }
+  })
+}
+
+test "a bad line after the period refuses its log" with scenarios {
+  with_period_logs(() => {
+    expect run_command("table - --until 2027-01-04T00:01Z", input: "{two_days}\nopen")
+      == CommandResult {
+        exit_code: 2,
+        stderr: "busiest: -: line 10: expected TIME,STATE or START,END,STATE\n",
+      }
+  })
+}
+
+test "a time that can't be read refuses the run, as a period does for index or fan" with scenarios {
+  (arguments, reason) = each(
+    ("check a.csv -l 1h/1h --from 2027-01-04", "--from must be a time"),
+    ("query a.csv --until 2027-01-04T08:30:15Z", "--until must be a time"),
+    ("table a.csv --from=", "--from must be a time"),
+    ("index a.csv -o a.bwi --from 2027-01-04T08:00Z", "unknown option --from"),
+    ("fan a.csv --until 2027-01-04T08:00Z", "unknown option --until"),
+  )
+  with_period_logs(() => {
+    refused = run_command(arguments)
+    expect refused.exit_code == 2 and refused.stdout == "" and refused.stderr.contains(reason)
+  })
+}

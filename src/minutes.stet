@@ -33,6 +33,12 @@ pub fn Timestamp.parse(text: [u8]) -> Timestamp? {
   Timestamp { time: try Time.of(shown - offset), has_zone: not zone.is_empty() }
 }
 
+pub Timestamp is FromText {
+  misfit = "must be a time in whole minutes, such as 2027-01-04T08:30Z"
+
+  fn read(text: Str) -> Timestamp? { Timestamp.parse(text.trim()) }
+}
+
 // Reads HH:MM as the minutes since midnight.
 fn parse_clock(text: [u8]) -> Int? {
   if text.size != 5 or text[2] != ':' { return none }

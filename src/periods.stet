@@ -1,10 +1,16 @@
 // The time that the user wants a hood's answers for, and cutting a log to just that time.
+import cli
 import ./logs { Fill, Filled, HoodLog }
 import ./minutes { Minutes, Timestamp, length_text }
 import ./timeline { Timeline }
 
-// It includes `from` and not `until`. An end that's left out is each hood's own.
-pub data Period { from: Timestamp? = none, until: Timestamp? = none }
+// An end that's left out is each hood's own.
+pub data Period {
+  from: Timestamp? = none,   // answer for the period from this time on
+  until: Timestamp? = none,  // answer for the period up to, but not including, this time
+}
+
+pub Period is cli.Cli { from as "--from TIME", until as "--until TIME" }
 
 pub const whole_log = Period {}
 

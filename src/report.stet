@@ -6,6 +6,7 @@ import ./hoods { Extent }
 import ./index { Index }
 import ./limits { Finding }
 import ./minutes { Minutes, Timestamp, length_text }
+import ./periods { Period, whole_log }
 import ./tally { Extremes }
 
 // Returns a line that says what time a hood's answers cover, and how much of it was filled in.
@@ -38,7 +39,12 @@ pub fn extremes(index: Index, lengths: [Minutes]) -> Text {
 // What's judged against a limit.
 pub table Subject | state: Str   | period: Str {
   hood            | "open"       | "the log"
+  hood_in_period  | "open"       | "the period"
   fan             | "overloaded" | "the span"
+}
+
+pub fn Subject.for_hood(period: Period) -> Subject {
+  if period == whole_log { :hood } else { :hood_in_period }
 }
 
 // Returns a line for each finding, with its verdict and the reason for it.
