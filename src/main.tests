@@ -845,3 +845,93 @@ test "a time that can't be read refuses the run, as a period does for index or f
     expect refused.exit_code == 2 and refused.stdout == "" and refused.stderr.contains(reason)
   })
 }
+
+// Returns whether the hood was open in each minute from `start` up to `end`, counted from its log's
+// first, and how many of those are filled. Returns none if the hood should be refused.
+fn slow_period(lines: [Line], fill: Fill?, start: Int, end: Int) -> (List<Bool>, Int)? {
+  var recorded = List<Bool?>()
+  for i, line in lines {
+    if i > 0 { recorded.grow_by(line.gap_before, none) }
+    recorded.grow_by(line.length, line.is_open)
+  }
+
+  if start >= end or (fill is none and recorded.has(none)) { return none }
+
+  var states = List<Bool>(), filled = 0
+  for minute in start..end {
+    if 0 <= minute < recorded.size and recorded[minute] is some(is_open) {
+      states.push(is_open)
+      continue
+    }
+
+    filled += 1
+    states.push(match try fill {
+      :open => true
+      :closed => false
+      :previous => try recorded.first_items(max(minute, 0)).filter_map(state => state).last()
+    })
+  }
+
+  (states, filled)
+}
+
+// How far in from a log's end a period's is, in hundredths of the log.
+type Inset = Int where -20 <= it <= 110
+
+test "for a period, every command prints what sliding a window over its minutes finds" (
+  lines: Lines,
+  fill: Fill?,
+  from: Inset?,
+  until: Inset?,
+  needed: StretchLength,
+  spare: StretchLength,
+) with scenarios {
+  set_time_limit(120s)
+  origin = 1000
+  (text, whole, _) = write_log(lines, :open, origin)
+  (start, end) = (whole.size * (from else 0) / 100, whole.size * (100 - (until else 0)) / 100)
+  limit = Limit { allowed: needed - 1, window: needed + spare - 1 }
+  var hood = "log"
+  if fill is some(method) { hood.add(" --fill {method.name}") }
+  if until is not none { hood.add(" --until {time_at(origin + end)}") }
+  if from is not none or until is none { hood.add(" --from {time_at(origin + start)}") }
+
+  scenarios.run(main, autostart: false, files: [("log", text)], () => {
+    tabled = run_command("table {hood}")
+    queried = run_command("query {hood} {limit.window}")
+    checked = run_command("check {hood} -l {limit}")
+    (log, filled) = slow_period(lines, fill, start, end) else {
+      for done in [tabled, queried, checked] {
+        expect done.exit_code == 2
+          and done.stdout == ""
+          and done.stderr.starts_with("busiest: log: ")
+      }
+
+      return
+    }
+
+    var summary = "log: {length_text(log.size)} from {time_at(origin + start)}"
+    if filled > 0 and fill is some(method) {
+      summary.add(", with {length_text(filled)} of gaps filled as {method.name}")
+    }
+
+    var rows = "minutes,most_open,fewest_open\n", counts = "- -"
+    for length in 1..=log.size {
+      (most, fewest) = slide(log, length)
+      rows.add("{length},{most},{fewest}\n")
+      if length == limit.window { counts = "{most} {fewest}" }
+    }
+
+    stderr = if filled > 0 { "busiest: {summary}\n" } else { "" }
+    expect tabled == CommandResult { stdout: rows, stderr }
+
+    answers = queried.stdout.lines().map(line => line.words().list().join(" "))
+    expect answers[0] == summary
+    expect answers[2..] == ["{length_text(limit.window)} {limit.window} {counts}"]
+    expect queried.exit_code == if limit.window <= log.size { 0 } else { 3 }
+
+    verdict = slow_verdict(log, limit, true, origin + start).replace("the log", "the period")
+    expect checked
+      == CommandResult { exit_code: exit_code_for([verdict]), stdout: "{summary}\n  {verdict}\n" }
+  })
+}

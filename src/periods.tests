@@ -60,3 +60,15 @@ test "each end has a zone just if the log does" {
     expect period.cut(log, none) fails :mixed_zones(_)
   }
 }
+
+test "a period can be as long as the calendar allows" {
+  period = Period {
+    from: Timestamp.parse("0000-01-01T00:00Z"),
+    until: Timestamp.parse("9999-12-31T23:59Z"),
+  }
+
+  cut = period.cut(log_from(10, [false, true]), :open)
+  length = minutes.longest_log - 1
+  expect cut.timeline.minutes == length and cut.timeline.open_between(0, length) == length - 1
+  expect cut.filled == Filled { method: :open, minutes: length - 2 }
+}
