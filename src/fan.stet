@@ -1,6 +1,6 @@
 // Lines up the logs of hoods that share a fan, and answers for them together.
 import ./limits { Finding, Limit }
-import ./logs { Fill, HoodLog }
+import ./logs { Fill, HoodLog, was_open }
 import ./minutes { Minutes, Timestamp }
 import ./tally { Extremes, Tally, marks_above, ones_from }
 import ./timeline { marks_of_span, minutes_in }
@@ -28,17 +28,6 @@ spec fn is_span(given: [HoodLog], overlap: Bool, start: Int, end: Int) -> Bool {
         start <= log.start.time and log.start.time + log.timeline.minutes <= end
       }
     }
-}
-
-// Whether a hood was open, or none if neither its log nor the way to fill gaps says.
-spec fn was_open(log: HoodLog, time: Int, fill: Fill?) -> Bool? {
-  (minute, last) = (time - log.start.time, log.timeline.minutes - 1)
-  if 0 <= minute <= last { return log.timeline.state_at(minute) is :open }
-  match try fill {
-    :open => true
-    :closed => false
-    :previous => if minute < 0 { none } else { log.timeline.state_at(last) is :open }
-  }
 }
 
 spec fn open_at(given: [HoodLog], time: Int, fill: Fill?) -> Int {

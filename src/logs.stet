@@ -51,7 +51,7 @@ fn explain(problem: Problem) -> Text {
 
 pub data Entry { start: Timestamp, minutes: Minutes, state: State } where minutes > 0
 
-spec fn Entry.end(self) -> Int { @start.time + @minutes }
+pub spec fn Entry.end(self) -> Int { @start.time + @minutes }
 
 // An entry may come straight after another, or later if there's a way to fill the gap.
 spec fn may_follow(earlier: Entry, entry: Entry, fill: Fill?) -> Bool {
@@ -79,14 +79,14 @@ spec fn marks_from(entries: [Entry], fill: Fill?) -> [Bool] {
 
 // How many of a period's minutes these entries record.
 pub spec fn recorded_in(entries: [Entry], period: Period) -> Int {
-  entries.sum(entry => period.minutes_within(entry.start.time, entry.end()))
+  entries.sum(entry => period.overlap(entry.start.time, entry.end()))
 }
 
 // Whether a log is just these entries with their gaps filled, and says how much that added to the
 // period.
 pub spec fn HoodLog.is_made_of(self, entries: [Entry], fill: Fill?, period: Period) -> Bool {
-  unrecorded = period.minutes_within(@start.time, @start.time + @timeline.minutes)
-    - recorded_in(entries, period)
+  unrecorded =
+    period.overlap(@start.time, @start.time + @timeline.minutes) - recorded_in(entries, period)
   entries.size > 0
     and @start == entries[0].start
     and @start.time + @timeline.minutes == entries[entries.size - 1].end()
@@ -103,13 +103,32 @@ pub proof fn no_minute_is_made_up(log: HoodLog, entries: [Entry], fill: Fill?, p
   require log.is_made_of(entries, fill, period)
   claim every entry in entries {
     every time in entry.start.time..entry.end() {
-      log.timeline.state_at(time - log.start.time) == entry.state
+      0 <= time - log.start.time < log.timeline.minutes
+        and log.timeline.state_at(time - log.start.time) == entry.state
     }
   }
 
   claim if fill is none { log.timeline.minutes == entries.sum(entry => entry.minutes) }
 
   entries_keep_their_minutes(entries, fill)
+  entries_fit_their_span(entries, fill)
+}
+
+// Whether a hood was open, or none if neither its log nor the way to fill gaps says.
+pub spec fn was_open(log: HoodLog, time: Int, fill: Fill?) -> Bool? {
+  (minute, last) = (time - log.start.time, log.timeline.minutes - 1)
+  if 0 <= minute <= last { return log.timeline.state_at(minute) is :open }
+  match try fill {
+    :open => true
+    :closed => false
+    :previous => if minute < 0 { none } else { log.timeline.state_at(last) is :open }
+  }
+}
+
+// Read for no period, a log counts all of its filled minutes.
+pub proof fn whole_log_counts_every_gap(log: HoodLog, entries: [Entry], fill: Fill?) {
+  require log.is_made_of(entries, fill, whole_log)
+  claim (log.filled?.minutes else 0) == log.timeline.minutes - entries.sum(entry => entry.minutes)
 }
 
 fn parse_entry(line: [u8]) -> Entry {
@@ -309,6 +328,7 @@ pub fn Reader.finish(take self) -> HoodLog {
     succeeds and result.is_made_of(@entries, @fill, @period)
   }
 
+  proof if @entries.size > 0 { entries_fit_their_span(@entries, @fill) }
   (take @log) else fail Error.empty
 }
 
@@ -371,7 +391,7 @@ spec fn has_added(
   period: Period,
 ) -> Bool {
   gap = entry.start.time - (before.start.time + before.timeline.minutes)
-  added = period.minutes_within(entry.start.time - gap, entry.start.time)
+  added = period.overlap(entry.start.time - gap, entry.start.time)
   is_gap_open = fill == :open
     or (fill == :previous and before.timeline.state_at(before.timeline.minutes - 1) is :open)
   after.start == before.start

@@ -336,6 +336,17 @@ fn load_index(file: cli.FileOrDash, fill: Fill?, period: Period, longest: Minute
 
 // Of a saved index, it keeps only the lengths up to `longest`.
 fn load(file: cli.FileOrDash, fill: Fill?, period: Period, longest: Minutes) -> Source {
+  // With a period, the commands get a log that was read for it and cut to it, and never an index.
+  claim if succeeds and period != whole_log {
+    result is :log(part) and any log: HoodLog {
+      any entries: List<logs.Entry> {
+        log.is_made_of(entries, fill, period)
+          and period.is_cut(part, log, fill)
+          and period.counts_filled(part, entries, fill)
+      }
+    }
+  }
+
   if period != whole_log {
     log = load_log(file, fill, period)
     return :log(period.cut(log, fill) catch e { fail Refusal { message: "{file.text()}: {e}" } })

@@ -1,8 +1,8 @@
 // The time that the user wants a hood's answers for, and cutting a log to just that time.
 import cli
-import ./logs { Fill, Filled, HoodLog }
+import ./logs { Entry, Fill, Filled, HoodLog, recorded_in, was_open }
 import ./minutes { Minutes, Timestamp, length_text }
-import ./timeline { Timeline }
+import ./timeline { Timeline, marks_of_span, minutes_in }
 
 // An end that's left out is each hood's own.
 pub data Period {
@@ -14,9 +14,28 @@ pub Period is cli.Cli { from as "--from TIME", until as "--until TIME" }
 
 pub const whole_log = Period {}
 
-// Counts the minutes from `start` up to `end` that are in the period.
+spec fn Period.has(self, time: Int) -> Bool {
+  (if @from is some(from) { from.time <= time }) and if @until is some(until) { time < until.time }
+}
+
+// How many of the minutes from `start` up to `end` are in the period.
+pub spec fn Period.overlap(self, start: Int, end: Int) -> Int {
+  first = if @from is some(from) and from.time > start { from.time } else { start }
+  stop = if @until is some(until) and until.time < end { until.time } else { end }
+  if first < stop { stop - first } else { 0 }
+}
+
 pub inline fn Period.minutes_within(self, start: Int, end: Int) -> Int {
+  claim result == @overlap(start, end)
+
   max(min(end, @until?.time else end) - max(start, @from?.time else start), 0)
+}
+
+pub proof fn overlap_counts_each_minute(period: Period, start: Int, end: Int) {
+  claim period.overlap(start, end) == range_list(start, end).count(time => period.has(time))
+  decreases max(end - start, 0)
+
+  if start < end { overlap_counts_each_minute(period, start, end - 1) }
 }
 
 pub type Error =
@@ -40,9 +59,75 @@ pub Error is Shown {
   }
 }
 
+spec fn Period.start_for(self, log: HoodLog) -> Int { @from?.time else log.start.time }
+
+spec fn Period.end_for(self, log: HoodLog) -> Int {
+  @until?.time else (log.start.time + log.timeline.minutes)
+}
+
+spec fn Period.can_cut(self, log: HoodLog, fill: Fill?) -> Bool {
+  (if @from is some(from) { from.has_zone == log.start.has_zone })
+    and (if @until is some(until) { until.has_zone == log.start.has_zone })
+    and @start_for(log) < @end_for(log)
+    and every time in @start_for(log)..@end_for(log) { was_open(log, time, fill) is not none }
+}
+
+// Whether `part` has just the period's minutes, each as the log or the way to fill gaps says.
+pub spec fn Period.is_cut(self, part: HoodLog, log: HoodLog, fill: Fill?) -> Bool {
+  part.start.time == @start_for(log)
+    and part.start.has_zone == log.start.has_zone
+    and part.start.time + part.timeline.minutes == @end_for(log)
+    and every minute in 0..part.timeline.minutes {
+      was_open(log, part.start.time + minute, fill) == (part.timeline.state_at(minute) is :open)
+    }
+}
+
+// Whether `part` says how many of its minutes these entries don't record.
+pub spec fn Period.counts_filled(self, part: HoodLog, entries: [Entry], fill: Fill?) -> Bool {
+  unrecorded = part.timeline.minutes - recorded_in(entries, self)
+  match part.filled {
+    some(filled) => fill == filled.method and filled.minutes == unrecorded and unrecorded > 0
+    none => unrecorded == 0
+  }
+}
+
 // Returns a log of exactly the period, given one that was read for it. Minutes outside that log are
 // a gap.
 pub fn Period.cut(self, log: HoodLog, fill: Fill?) -> HoodLog {
+  require log.timeline.minutes > 0
+  claim succeeds == @can_cut(log, fill)
+  claim if succeeds { @is_cut(result, log, fill) }
+  claim every entries: List<Entry> {
+    if succeeds and log.is_made_of(entries, fill, self) { @counts_filled(result, entries, fill) }
+  }
+
+  // No recorded minute in the period is lost, moved or changed.
+  claim every entries: List<Entry> {
+    if succeeds and log.is_made_of(entries, fill, self) {
+      every entry in entries {
+        every time in entry.start.time..entry.end() {
+          if @has(time) {
+            0 <= time - result.start.time < result.timeline.minutes
+              and result.timeline.state_at(time - result.start.time) == entry.state
+          }
+        }
+      }
+    }
+  }
+
+  prove every entries: List<Entry> {
+    if log.is_made_of(entries, fill, self) {
+      every entry in entries {
+        every time in entry.start.time..entry.end() {
+          0 <= time - log.start.time < log.timeline.minutes
+            and log.timeline.state_at(time - log.start.time) == entry.state
+        }
+      }
+    }
+  } by {
+    logs.no_minute_is_made_up(log, entries, fill, self)
+  }
+
   has_zone = log.start.has_zone
   if (@from?.has_zone else has_zone) != has_zone or (@until?.has_zone else has_zone) != has_zone {
     fail Error.mixed_zones(has_zone)
@@ -67,12 +152,27 @@ pub fn Period.cut(self, log: HoodLog, fill: Fill?) -> HoodLog {
 }
 
 fn timeline_from(log: HoodLog, fill: Fill?, start: Int, minutes: Minutes) -> Timeline {
+  claim if fill is not none or start + minutes <= log.start.time + log.timeline.minutes {
+    result.minutes == minutes
+  }
+
+  claim every minute in 0..result.minutes {
+    (result.state_at(minute) is :open) == (was_open(log, start + minute, fill) == true)
+  }
+
   var part = Timeline.new(), end = log.start.time - start
   if min(end, minutes) > 0 {
     part.extend_to(min(end, minutes), if fill == :open { :open } else { :closed })
   }
 
-  for run in log.timeline.spans {
+  for at, run in log.timeline.spans {
+    invariant end == log.start.time - start + minutes_in(log.timeline.spans[..at])
+    invariant part.minutes == max(min(end, minutes), 0)
+    invariant every minute in 0..part.minutes {
+      (part.state_at(minute) is :open) == (was_open(log, start + minute, fill) == true)
+    }
+
+    proof marks_of_span(log.timeline.spans, at)
     end += run.minutes()
     if min(end, minutes) > part.minutes { part.extend_to(min(end, minutes), run.state()) }
   }

@@ -33,6 +33,16 @@ proof fn entries_keep_their_minutes(entries: [Entry], fill: Fill?) {
   }
 }
 
+proof fn entries_fit_their_span(entries: [Entry], fill: Fill?) {
+  require entries.size > 0, is_in_order(entries, fill)
+
+  spec span = entries[entries.size - 1].end() - entries[0].start.time
+  claim entries.size <= span
+  claim if fill is none { entries.sum(entry => entry.minutes) == span }
+
+  if entries.size > 1 { entries_fit_their_span(entries[..entries.size - 1], fill) }
+}
+
 proof fn ends_with_last_entry(log: HoodLog, entries: [Entry], fill: Fill?, period: Period) {
   require log.is_made_of(entries, fill, period)
   claim log.timeline.minutes > 0
