@@ -168,6 +168,8 @@ fn timeline_from(log: HoodLog, fill: Fill?, start: Int, minutes: Minutes) -> Tim
   for at, run in log.timeline.spans {
     invariant end == log.start.time - start + minutes_in(log.timeline.spans[..at])
     invariant part.minutes == max(min(end, minutes), 0)
+
+    // Each minute so far is the log's own, or filled as asked.
     invariant every minute in 0..part.minutes {
       (part.state_at(minute) is :open) == (was_open(log, start + minute, fill) == true)
     }
