@@ -29,7 +29,7 @@ Build it with `stet build`, which writes tmp/main.
 - Each of these commands takes a log, a saved index, or `-` for standard input. `check` takes any number of them. Only a log can say when a failure happened.
 - A length is written like `90`, `90m`, `1h30m`, `1d` or `2w`. With none, `query` answers for an hour, a day and a week.
 - The limit `45m/1h` allows at most 45 open minutes in any hour. Its shortest failing length is that of the shortest window with 46.
-- The exit code is 2 if anything was refused or couldn't be read or written, or else 1 if a hood or a fan failed a limit, or else 3 if a log or a span was too short for an answer, or else 0. If the output's reader leaves early, as `head` does, it's 141.
+- The exit code is 2 if anything was refused or couldn't be read or written, or else 1 if a hood or a fan failed a limit, or else 3 if a log, a period or a span was too short for an answer, or else 0. If the output's reader leaves early, as `head` does, it's 141.
 
 ## Logs
 A log is for one hood. Each line gives a range of minutes, not including its end, or a single minute. The state is `open` or `1`, or `closed` or `0`.
@@ -44,6 +44,19 @@ A log that skips any minute is refused, unless you pass `--fill open`, `--fill c
 Two limits to know of:
 - **A log that's rewritten while it's read may not be noticed.** It can be read as part old and part new, and so pass a limit that both versions fail.
 - **Indexing can be slow on unusual logs.** Ten years of a fast timer whose period changes can take over a minute, as the table below shows.
+
+## Answering for a period
+`query`, `table` and `check` take `--from TIME` and `--until TIME`, together or alone, and then answer for exactly that period of every hood.
+
+    $ tmp/main check examples/hood3.csv --from 2027-01-05T00:00Z --limit 45m/1h --limit 2h/1w
+    examples/hood3.csv: 1d from 2027-01-05T00:00Z
+      pass 45m/1h: the worst 1h has 20m open
+      undecided 2h/1w: the period covers only 1d, with 20m open
+
+- The period includes `--from` and not `--until`. An end that's left out is the hood's own. A TIME is written as in a log, and has a zone just if the log's times do.
+- Windows lie wholly inside the period, and the summary counts only the filled minutes inside it.
+- Minutes of the period that are outside a hood's log are a gap, which needs `--fill`. `previous` can't fill those before the log.
+- A log is still read whole, so a bad line or an unfilled gap anywhere refuses it. A hood is also refused if its period is empty or backwards, or if it's a saved index.
 
 ## Hoods that share a fan
 `fan` lines up one or more logs by their times, and answers for them together. One may be `-`. It refuses a saved index, a file or pipe that's given twice, and a mix of logs with and without zones.
@@ -86,7 +99,7 @@ A building's 40 ten-year logs, 1.7 GB in all, are indexed, checked together and 
 
 The last three are quadratic, since many starts are close to the best, and the search only skips repeats of one cycle. The very last never repeats, and is the worst case known. A query of a ten-year index takes 1 to 2 ms, and its table 0.06 s to a file.
 
-`fan` takes 1.4 s and 100 MB for the building's 40 logs, or 0.6 s with limits.
+`fan` takes 1.4 s and 100 MB for the building's 40 logs, or 0.6 s with limits. Checking them all for one quarter takes about as long as checking them whole.
 
 - **Reading.** A line that's laid out like an earlier one has only its digits read (src/shapes.stet), and a large file is read on every core.
 - **Indexing.** The search starts windows only where a run starts, drops whole blocks of starts that can't win or only repeat earlier ones, and compares the rest at 512 lengths at once (src/busiest.stet). It needs a little over half a byte of memory a minute, and 4 bytes for each opening.
@@ -99,6 +112,7 @@ The claims are put in terms of src/sliding.stet, which says what sliding a windo
 - **The index matches a sliding window.** For any log and every length, it has the most and the fewest open minutes of any window (`Index.of`). That covers the whole search, with its 16-bit lanes and the starts that it skips.
 - **Verdicts are right,** from a log or from its index (`Source.check`). A hood fails a limit exactly when some window no longer than the limit's has too many open minutes, and the length named is the shortest. It passes only if the log is as long as the limit's window, and is otherwise undecided. The worst window's count is right, and from a log, so is the first time that a failure happens.
 - **No minute is made up.** A log is its entries, each on its own minutes, with the gaps between them filled as asked and those minutes counted (`Reader`). An entry is accepted exactly when it agrees with the others on having a zone, and comes straight after the last or after a gap that there's a way to fill. The same holds where the parts of a large file are joined.
+- **A period has exactly its own minutes** (`Period.cut`). Each recorded one keeps its time and its state, the rest are filled as asked, and the filled total counts just those. A log that was read is refused exactly when it disagrees with the period on having zones, the period is empty or backwards, or a minute has no way to be filled. The index and the verdicts are then worked out from those minutes alone, as for any log, and never from a saved index (`load`).
 - **A fan counts each hood once in every minute of its span,** in whatever order the logs come (`Fan.of`). Minutes outside a log are filled as asked, and counted. The logs are refused exactly when they disagree on having zones, the span is empty, or a minute has no way to be filled. Noticing that two names are one file is only tested.
 - **A fan's answers match a sliding window** over those counts. That covers the peak and its first minute (`Tally.peak`), the numbers in every row (`Fan.query`), and the verdicts on overloaded minutes, as for a hood (`Fan.check`).
 - **A saved index reads back,** in whatever pieces it arrives, with the same start, length, filling and answers (`encode`, `read_index`). It takes two bits a length, padded to whole words, and 35 bytes more.
@@ -112,7 +126,7 @@ The proofs stop here:
 
 ## What's only tested or checked
 - **Reading entries from text.** That includes times, and cutting a large file so that each line is read once and in order. The quick ways are compared with parsing each line in full.
-- **The commands for single hoods:** which lengths each one keeps from an index, passing `--fill` on, reading a pipe only once, the wording, the table's rows and the exit codes. On generated logs, each command's output is compared with trying every window, from the log and from its saved index.
+- **The commands for single hoods:** which lengths each one keeps from an index, passing `--fill`, `--from` and `--until` on, reading a pipe only once, the wording, the table's rows and the exit codes. On generated logs, each command's output is compared with trying every window, from the log, from its saved index and for a period. Periods of a ten-year log are also compared with copies that were cut up beforehand.
 - **`fan`:** passing its logs and options on, refusing a saved index or a repeated file, the wording and the exit codes. Its output is compared with counting each minute, on generated logs and for some rows and limits on forty ten-year ones.
 - **The built program,** with its real vector code. It's compared with a plain search at every length on three logs of 2.2 million minutes, and with a sliding window at ten lengths on four ten-year logs.
 - **Files.** Tests show that an index is saved whole or not at all, doesn't replace a log, and is refused if its first bytes no longer mark it as an index. Damage to several bytes is caught by a CRC-32, which can miss about one case in four billion.
