@@ -109,18 +109,20 @@ The last three are quadratic, since many starts are close to the best, and the s
 ## What's proved
 The claims are put in terms of src/sliding.stet, which says what sliding a window over a log finds. Their lemmas are in src/proofs/.
 
-- **The index matches a sliding window.** For any log and every length, it has the most and the fewest open minutes of any window (`Index.of`). That covers the whole search, with its 16-bit lanes and the starts that it skips.
-- **Verdicts are right,** from a log or from its index (`Source.check`). A hood fails a limit exactly when some window no longer than the limit's has too many open minutes, and the length named is the shortest. It passes only if the log is as long as the limit's window, and is otherwise undecided. The worst window's count is right, and from a log, so is the first time that a failure happens.
-- **No minute is made up.** A log is its entries, each on its own minutes, with the gaps between them filled as asked and those minutes counted (`Reader`). An entry is accepted exactly when it agrees with the others on having a zone, and comes straight after the last or after a gap that there's a way to fill. The same holds where the parts of a large file are joined.
-- **A period has exactly its own minutes** (`Period.cut`). Each recorded one keeps its time and its state, the rest are filled as asked, and the filled total counts just those. A log that was read is refused exactly when it disagrees with the period on having zones, the period is empty or backwards, or a minute has no way to be filled. The index and the verdicts are then worked out from those minutes alone, as for any log, and never from a saved index (`load`).
+- **The index matches a sliding window.** For any log and every length, it has the most and the fewest open minutes of any window (`Index.of`). That covers the whole search, with all of its shortcuts.
+- **Verdicts are right,** from a log or from its index (`Source.check`). A hood fails a limit exactly when some window no longer than the limit's has too many open minutes, and the length named is the shortest. A hood that doesn't fail passes if its log is at least as long as the limit's window, and is otherwise undecided. The worst window's count is right, and from a log, so is the minute where the first failure begins.
+- **No minute is made up.** Each entry, which is the time and state read from a line, keeps its own minutes. Gaps between entries are filled as asked, and counted (`Reader`). An entry is refused exactly when it starts before the last one ends, follows a gap with no `--fill`, or disagrees with the others on having a zone. The same holds when a large file is read in parts.
+- **A period has exactly its own minutes** (`Period.cut`). Each recorded one keeps its time and its state, the rest are filled as asked, and the filled total counts just those. Cutting a log to a period is refused exactly when they disagree on having zones, the period is empty or backwards, or a minute has no way to be filled. Loading a hood for a period gives just those minutes, and never a saved index (`load`).
 - **A fan counts each hood once in every minute of its span,** in whatever order the logs come (`Fan.of`). Minutes outside a log are filled as asked, and counted. The logs are refused exactly when they disagree on having zones, the span is empty, or a minute has no way to be filled. Noticing that two names are one file is only tested.
 - **A fan's answers match a sliding window** over those counts. That covers the peak and its first minute (`Tally.peak`), the numbers in every row (`Fan.query`), and the verdicts on overloaded minutes, as for a hood (`Fan.check`).
 - **A saved index reads back,** in whatever pieces it arrives, with the same start, length, filling and answers (`encode`, `read_index`). It takes two bits a length, padded to whole words, and 35 bytes more.
-- **The decoder refuses** an index that has any one byte wrong, or isn't as long as its header says. No contents can crash it.
-- **Only `index` changes a file,** by one save. It saves only if a look at `--out`, made after the input was loaded, found no other data (`save_index`). Telling an index from other data is only tested, and a file that arrives during the save itself can still be replaced.
+- **An index is refused** if it has any one byte wrong, or isn't as long as its header says, and no contents can crash its decoder (`Decoder`).
+- **Only `index` changes a file.** After reading its input it looks at `--out`, and doesn't save if it finds something other than an index there (`save_index`). A file that arrives during the save itself can still be replaced.
 
 The proofs stop here:
-- They begin with entries, and end with numbers and verdicts. Text, on the way in or out, is only tested, so the claims would still hold if a line were skipped, misread or wrongly refused.
+- They begin with entries, and end with numbers and verdicts. Text, on the way in or out, is only tested. So they'd still hold if a line were skipped, misread or wrongly refused, if a zone's offset were misapplied, or if the right minute were printed as the wrong date.
+- They cover each step, and not a whole command. It's only tested that a command passes on your period, `--fill` and limits, and reports what came back.
+- Telling a saved index from a log or any other file is only tested, both for reading it and for replacing it.
 - They're about calls that finish. Apart from the decoder, nothing proves that the code can't panic, or how long it takes.
 - They take it that the bytes which `encode` passes on are the ones in the file, and that the file doesn't change while it's read.
 
