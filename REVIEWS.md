@@ -8,7 +8,7 @@
 - 600 damaged copies of a large log, half of them where its parts meet, read in parts, as a stream and by the full parser alone. All three agreed each time.
 - An index cut short at each byte, with each byte changed, and doubled. All were refused.
 - Links, one input under several names, the program's output piped back in, `--out` naming the log by several routes, a full or closed output, and a large log renamed over, emptied or appended to while it was read.
-- The whole calendar, a 200 MB comment, 3,000 hoods in one run, and sixteen kinds of ten-year log for speed.
+- The whole calendar, a 200 MB comment, 3,000 hoods in one run, and fifteen kinds of ten-year log for speed.
 
 ### For the owner to decide
 README.md or NOTES.md names each of these gaps. I saw each one, and the likeliest to hurt come first.
