@@ -110,7 +110,7 @@ The last three are quadratic, since many starts are close to the best, and the s
 The claims are put in terms of src/sliding.stet, which says what sliding a window over a log finds. Their lemmas are in src/proofs/.
 
 - **The index matches a sliding window.** For any log and every length, it has the most and the fewest open minutes of any window (`Index.of`). That covers the whole search, with all of its shortcuts.
-- **Verdicts are right,** from a log or from its index (`Source.check`). A hood fails a limit exactly when some window no longer than the limit's has too many open minutes, and the length named is the shortest. A hood that doesn't fail passes if its log is at least as long as the limit's window, and is otherwise undecided. The worst window's count is right, and from a log, so is the minute where the first failure begins.
+- **Verdicts are right,** from a log or from its index (`Source.check`). A hood fails a limit exactly when some window no longer than the limit's has too many open minutes, and the length named is the shortest. A hood that doesn't fail passes if its log is at least as long as the limit's window, and is otherwise undecided. The worst window's count is right. From a log, "first at" is where the first failing window of that shortest length begins, and a longer one may have failed earlier.
 - **No minute is made up.** Each entry, which is the time and state read from a line, keeps its own minutes. Gaps between entries are filled as asked, and counted (`Reader`). An entry is refused exactly when it starts before the last one ends, follows a gap with no `--fill`, or disagrees with the others on having a zone. The same holds when a large file is read in parts.
 - **A period has exactly its own minutes** (`Period.cut`). Each recorded one keeps its time and its state, the rest are filled as asked, and the filled total counts just those. Cutting a log to a period is refused exactly when they disagree on having zones, the period is empty or backwards, or a minute has no way to be filled. Loading a hood for a period gives just those minutes, and never a saved index (`load`).
 - **A fan counts each hood once in every minute of its span,** in whatever order the logs come (`Fan.of`). Minutes outside a log are filled as asked, and counted. The logs are refused exactly when they disagree on having zones, the span is empty, or a minute has no way to be filled. Noticing that two names are one file is only tested.
