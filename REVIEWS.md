@@ -20,3 +20,25 @@ README.md or NOTES.md names each of these gaps. I saw each one, and the likelies
 5. **A log that's rewritten in place while it's read can pass a limit that both versions fail.** I moved the one open hour of a 30 MB log from its end to its start during `check -l 45m/1h`. Two runs of 40 printed "pass … 0m open" and exited 0. Replacing the file by a rename was safe.
 6. **A file that's created at `--out` during the save is lost,** and `index` exits 0. It happened in 20 runs of 20 when I waited for the save to begin, but is unlikely by chance.
 7. **A first entry that has lost its time is skipped as a heading.** The log `,open`, `2027-01-04T08:30Z,2027-01-04T10:00Z,closed` passes `0/1h` with no warning. The same line is refused anywhere else.
+
+## 2027-01-08, a second review of the same code
+**No bug found.** I looked where the review above didn't.
+
+### What I tried, on the built program
+- 6,000 logs made to strain the search: timers, long cycles, changing habits and single stray minutes, with lengths and runs at and beside its block sizes. Each ran with and without AVX-512, on 1 to 16 cores (`STET_CORES`). For 5,800 of them, of up to 262,145 minutes, every row of `table` matched a plain sliding window. The other 200, of up to 3 million minutes, were compared between the two builds, and with `fan` at 100 lengths. The saved indexes, verdicts and failure times agreed for all of them.
+- Each of the 256 byte values at each position of five lines, around the end of a leap day: 44,288 logs. A separate parser found the same open minutes, or refused the same line.
+- A log and an index arriving a byte at a time, by pipe, non-blocking pipe and socket. Also a terminal, a closed standard input, pipes that stall for over a minute, and a slow reader of the output.
+- 200 rounds of three saves and a query of one index at once, with one save sent a signal to stop. The index was always whole. A save that hit a file size limit left the old index, and an interrupted `check` printed no verdict.
+- Odd file names, `--out` as a pipe, folder or dangling link, empty and overflowing option values, 40 logs with only 32 open files allowed, and UTF-16, compressed, archived and joined files.
+- 17 more ten-year timers for speed: working hours only, clock changes, holidays, drift, restarts, dropouts and seasons. The slowest to index, alternate minutes in working hours, took 7 s, and the rest under 2 s.
+
+### For the owner to decide
+The first three are further cases of gaps 2, 7 and 3 above. I saw each one, and each follows the rules as they're written.
+
+8. **`fan --overlap --fill previous` can pass an overloaded fan, if the loggers write only changes.** On 2027-01-04, one log says `closed` at 00:00Z and `open` at 08:00Z. Another says `closed` at 00:00Z, `open` at 09:00Z and `closed` at 12:00Z. With `--fill previous --capacity 1 -l 10m/1h` the fan fails. With `--overlap` as well it passes, since the span then ends at 08:01Z, as the `together` line shows.
+9. **A log whose start was overwritten with zero bytes can pass.** `(head -c 180 /dev/zero; tail -c +181 examples/hood3.csv) | tmp/main check - -l 45m/1h` exits 0, though the intact log fails. The zeros and the rest of their line have no digits, so they're skipped as a heading, however many entries they replaced. Only the summary's later start shows it. Zeroing the first 1 to 100 blocks of 4 KB of a log with a line a minute went unrefused 36 times. The fan's ticket settled that `,open` is a heading. Should a line with zero bytes be one too?
+10. **Times without zones can also give a false failure, when the clocks go forward.** `2027-03-28T00:50,2027-03-28T02:10,open`, between closed ranges, fails `45m/1h`. If the clocks skipped an hour during it, the hood was open for 20m.
+11. **"first at" can be read as when the limit was first broken.** `check examples/hood3.csv -l 30m/1d` says "first at 2027-01-04T14:00Z", yet with `--until 2027-01-04T14:00Z` it still fails, from 08:00Z. The time is that of the shortest failing window, as README.md says. Should the earliest failure be named too?
+12. **A far-off `--until` makes `query` take a lot of memory.** `query examples/hood3.csv 1h --fill previous --until 9999-12-31T23:59Z` took 1.2 GB, for a log of ten lines. `check` of a ten-year log up to that time took under 20 MB.
+
+The fan's ticket has already accepted gaps 5 and 7 above, and the slow indexing in 4.
