@@ -935,3 +935,56 @@ test "for a period, every command prints what sliding a window over its minutes 
       == CommandResult { exit_code: exit_code_for([verdict]), stdout: "{summary}\n  {verdict}\n" }
   })
 }
+
+// These two are from loggers that write only changes.
+const left_open = "2027-01-04T00:00Z,closed\n2027-01-04T08:00Z,open\n"
+const quiet = "2027-01-04T00:00Z,closed\n2027-01-04T09:00Z,open\n2027-01-04T12:00Z,closed\n"
+
+fn with_change_logs(scene: fn()) {
+  files: List<(Str, [u8])> = [("left.csv", left_open), ("quiet.csv", quiet)]
+  scenarios.run(main, autostart: false, files: files, scene)
+}
+
+fn no_record(name: Str, covered: Str) -> Text {
+  "busiest: {name}: the period has no recorded minute. "
+    + "This log covers {covered} from 2027-01-04T00:00Z\n"
+}
+
+test "a hood needs a recorded minute in the period, and one is enough" with scenarios {
+  dead = "2027-01-04T00:00Z,2027-01-05T00:00Z,closed\n"
+  stdout = """
+    live.csv: 1d from 2027-01-05T00:00Z, with 23h59m of gaps filled as closed
+      pass 45m/1h: the worst 1h has 1m open
+
+    """
+  scenarios.run(main, autostart: false, () => {
+    write_file("dead.csv", dead)
+    write_file("live.csv", "{dead}2027-01-05T00:00Z,open\n")
+    period = "--from 2027-01-05T00:00Z --until 2027-01-06T00:00Z"
+    expect run_command("check dead.csv live.csv --fill closed {period} -l 45m/1h")
+      == CommandResult { exit_code: 2, stdout, stderr: no_record("dead.csv", "1d") }
+  })
+}
+
+test "a period that's all in a gap can't be filled as open or closed" with scenarios {
+  text = "2027-01-04T00:00Z,2027-01-04T08:00Z,closed\n2027-01-04T12:00Z,2027-01-05T00:00Z,closed\n"
+  scenarios.run(main, autostart: false, files: [("gap.csv", text)], () => {
+    period = "--from 2027-01-04T08:00Z --until 2027-01-04T12:00Z"
+    expect run_command("query gap.csv 1h --fill {each("open", "closed")} {period}")
+      == CommandResult { exit_code: 2, stderr: no_record("gap.csv", "1d") }
+  })
+}
+
+test "the previous state can fill a period between two entries, but not after the last"
+    with scenarios {
+  stdout = """
+    quiet.csv: 2h from 2027-01-04T10:00Z, with 2h of gaps filled as previous
+      FAIL 45m/1h: the worst 1h has 1h open; the shortest failing length is 46m, first at 2027-01-04T10:00Z
+
+    """
+  with_change_logs(() => {
+    period = "--from 2027-01-04T10:00Z --until 2027-01-04T12:00Z"
+    expect run_command("check left.csv quiet.csv --fill previous {period} -l 45m/1h")
+      == CommandResult { exit_code: 2, stdout, stderr: no_record("left.csv", "8h1m") }
+  })
+}
