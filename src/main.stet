@@ -337,10 +337,12 @@ fn load_index(file: cli.FileOrDash, fill: Fill?, period: Period, longest: Minute
 // Of a saved index, it keeps only the lengths up to `longest`.
 fn load(file: cli.FileOrDash, fill: Fill?, period: Period, longest: Minutes) -> Source {
   // With a period, the commands get a log that was read for it and cut to it, and never an index.
+  // No hood is answered for a period that its entries say nothing about.
   claim if succeeds and period != whole_log {
     result is :log(part) and any log: HoodLog {
       any entries: List<logs.Entry> {
         log.is_made_of(entries, fill, period)
+          and period.is_on_record(entries, fill)
           and period.is_cut(part, log, fill)
           and period.counts_filled(part, entries, fill)
       }

@@ -872,6 +872,8 @@ fn slow_period(lines: [Line], fill: Fill?, start: Int, end: Int) -> (List<Bool>,
     })
   }
 
+  is_between_entries = 0 < start and end < recorded.size
+  if filled == states.size and not (fill == :previous and is_between_entries) { return none }
   (states, filled)
 }
 

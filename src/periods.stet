@@ -72,6 +72,20 @@ spec fn Period.can_cut(self, log: HoodLog, fill: Fill?) -> Bool {
     and every time in @start_for(log)..@end_for(log) { was_open(log, time, fill) is not none }
 }
 
+// Whether these entries say anything about the period. A logger that writes only changes also
+// speaks for the time between two of its entries.
+pub spec fn Period.is_on_record(self, entries: [Entry], fill: Fill?) -> Bool {
+  (any entry in entries { @overlap(entry.start.time, entry.end()) > 0 })
+    or (fill == :previous and @lies_between(entries))
+}
+
+spec fn Period.lies_between(self, entries: [Entry]) -> Bool {
+  @from is some(from)
+    and @until is some(until)
+    and (any entry in entries { entry.end() <= from.time })
+    and any entry in entries { until.time <= entry.start.time }
+}
+
 // Whether `part` has just the period's minutes, each as the log or the way to fill gaps says.
 pub spec fn Period.is_cut(self, part: HoodLog, log: HoodLog, fill: Fill?) -> Bool {
   part.start.time == @start_for(log)

@@ -1,4 +1,5 @@
 import ./model { timeline_of }
+import ./sample_logs { plain_read }
 
 fn at(time: Int, has_zone: Bool = true) -> Timestamp { Timestamp { time, has_zone } }
 
@@ -36,6 +37,26 @@ test "a minute outside the log is refused if there's no way to fill it" {
   log = log_from(10, [false, true])
   expect Period { from: at(9) }.cut(log, each(none, Fill.previous)) fails :starts_early(1)
   expect Period { until: at(13) }.cut(log, none) fails :ends_late(1)
+}
+
+test "every period of every small log needs a record, or to lie between entries" {
+  (pattern, fill) = (each(1..32), each(Fill.all))
+  recorded = [0, 1, 2, 3, 4].filter(time => (pattern >> time) & 1 == 1)
+  text = recorded.map(time => "{at(time)},open\n").join("")
+  for from in -2..7 {
+    for until in from + 1..=7 {
+      has_own = recorded.any(time => from <= time < until)
+      expected = if fill is :previous {
+        recorded[0] <= from and (has_own or recorded.any(time => time >= until))
+      } else {
+        has_own
+      }
+
+      period = Period { from: at(from), until: at(until) }
+      part: HoodLog? = period.cut(plain_read(text, fill, period), fill) catch Error(_) { none }
+      expect (from, until, part is not none) == (from, until, expected)
+    }
+  }
 }
 
 test "a period that's empty or backwards is refused, even with a way to fill" {
