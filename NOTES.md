@@ -1,7 +1,7 @@
 # Notes
 
 ## Open questions
-- **What should a period that reaches outside a hood's log do?** The ticket doesn't say. Shortening it wouldn't be "exactly that period", and rule 4 forbids making minutes up. So those minutes are a gap, as they are for `fan`: the hood is refused unless `--fill` can fill them, even if the whole period is outside its log.
+None.
 
 ## Rules that must always hold
 1. The most and fewest open minutes for a length are what I'd get by sliding a window over the whole log, or over just the period's minutes if I choose one.
@@ -12,6 +12,7 @@
 6. Every number and verdict from `fan` is what I'd get by counting the open hoods in each minute and sliding a window over the span.
 7. Each hood counts exactly once in every minute of the span, whatever order I name them in, and no minute is made up unless I said how.
 8. With `--from` or `--until`, every hood is answered for exactly that period or refused, and every number, verdict and time comes from just the period's minutes.
+9. No hood is answered for a period with no recorded minute, except between two entries with `--fill previous`.
 
 ## Other rules
 - A log runs from its first entry to the end of its last, so a final `TIME,STATE` line adds just one minute. Windows lie wholly inside it.
@@ -26,8 +27,8 @@
 - `index` won't replace a file that isn't an index, unless it's empty. It looks before reading its input, and again just before it saves.
 - `fan` refuses the whole run, and prints no answer, for a log that would be refused alone, a saved index, a file or pipe that's given twice by any name, or a mix of logs with and without zones. It reports only the first fault that it finds, and looks for repeats before it reads anything.
 - `fan` takes logs without zones to be on the same clock.
-- A hood's minutes outside its own log are a gap, which `--fill previous` can fill only after the log. `--overlap` leaves no such minutes, but a gap within a log is still refused or filled, even outside the span.
+- A hood's minutes outside its own log are a gap, which `--fill previous` can fill only after the log. `--overlap` leaves no such minutes, but a gap within a log is still refused or filled, even outside the span. A hood needn't have a recorded minute in `fan`'s span.
 - `fan` takes `--capacity` and `--limit` together or not at all, and never with `--window`. Its verdicts follow `check`'s rules.
 - A period includes `--from` and not `--until`, and an end that's left out is the hood's own. Only `query`, `table` and `check` take one. A TIME that can't be read refuses the run.
-- With a period, a hood is refused by name if the period is empty or backwards, if a TIME and the log disagree on having a zone, or if it's a saved index. A fault anywhere in its log refuses it too, and is the one that's reported.
+- With a period, a hood is refused by name if the period is empty or backwards, if rule 9 forbids an answer, if a TIME and the log disagree on having a zone, or if it's a saved index. A fault anywhere in its log refuses it too, and is the one that's reported.
 - A period's minutes outside a hood's log are a gap, which `--fill previous` can fill only after the log. The summary counts all the filled minutes in the period, those included, and no others. If there are none, `table` reports no filling.

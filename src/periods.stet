@@ -41,6 +41,7 @@ pub proof fn overlap_counts_each_minute(period: Period, start: Int, end: Int) {
 pub type Error =
   | mixed_zones(log_has_zone: Bool)
   | empty(log_start: Timestamp, log_minutes: Minutes)
+  | unrecorded(log_start: Timestamp, log_minutes: Minutes)
   | starts_early(Minutes)
   | ends_late(Minutes)
 
@@ -51,6 +52,8 @@ pub Error is Shown {
       :mixed_zones(false) => "this log's times have no zone, so --from and --until can't have one"
       :empty(start, minutes) =>
         "the period is empty or backwards. " + "This log covers {length_text(minutes)} from {start}"
+      :unrecorded(start, minutes) =>
+        "the period has no recorded minute. This log covers {length_text(minutes)} from {start}"
       :starts_early(gap) => "the period starts {length_text(gap)} before this log does. "
         + "To fill the gap, pass --fill open or --fill closed"
       :ends_late(gap) => "the period ends {length_text(gap)} after this log does. "
@@ -109,8 +112,13 @@ pub spec fn Period.counts_filled(self, part: HoodLog, entries: [Entry], fill: Fi
 // a gap.
 pub fn Period.cut(self, log: HoodLog, fill: Fill?) -> HoodLog {
   require log.timeline.minutes > 0
-  claim succeeds == @can_cut(log, fill)
-  claim if succeeds { @is_cut(result, log, fill) }
+  claim every entries: List<Entry> {
+    if log.is_made_of(entries, fill, self) {
+      succeeds == (@can_cut(log, fill) and @is_on_record(entries, fill))
+    }
+  }
+
+  claim if succeeds { @can_cut(log, fill) and @is_cut(result, log, fill) }
   claim every entries: List<Entry> {
     if succeeds and log.is_made_of(entries, fill, self) { @counts_filled(result, entries, fill) }
   }
@@ -150,12 +158,18 @@ pub fn Period.cut(self, log: HoodLog, fill: Fill?) -> HoodLog {
   log_end = log.start.time + log.timeline.minutes
   (start, end) = (@from else log.start, @until?.time else log_end)
   if end <= start.time { fail Error.empty(log.start, log.timeline.minutes) }
+
+  // This comes first, so that nobody is told to pass a --fill that wouldn't help.
+  (minutes, inside) = (end - start.time, @minutes_within(log.start.time, log_end))
+  (outside, recorded) = (minutes - inside, inside - (log.filled?.minutes else 0))
+  if recorded == 0 and not (fill == :previous and outside == 0) {
+    fail Error.unrecorded(log.start, log.timeline.minutes)
+  }
+
   if start.time < log.start.time and (fill is none or fill == :previous) {
     fail Error.starts_early(log.start.time - start.time)
   }
 
-  minutes = end - start.time
-  outside = minutes - @minutes_within(log.start.time, log_end)
   var filled = log.filled
   if outside > 0 {
     method = fill else fail Error.ends_late(end - log_end)

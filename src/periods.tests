@@ -25,9 +25,6 @@ test "minutes outside the log are filled as asked, and counted" {
     (9, 13, Fill.open, [true, false, true, true], 2),
     (8, 12, Fill.closed, [false, false, false, true], 2),
     (11, 15, Fill.previous, [true, true, true, true], 3),
-    (0, 4, Fill.open, [true, true, true, true], 4),
-    (20, 24, Fill.closed, [false, false, false, false], 4),
-    (20, 24, Fill.previous, [true, true, true, true], 4),
   )
   expect Period { from: at(from), until: at(until) }.cut(log_from(10, [false, true]), method)
     == HoodLog { ..log_from(from, states), filled: Filled { method, minutes } }
@@ -37,6 +34,14 @@ test "a minute outside the log is refused if there's no way to fill it" {
   log = log_from(10, [false, true])
   expect Period { from: at(9) }.cut(log, each(none, Fill.previous)) fails :starts_early(1)
   expect Period { until: at(13) }.cut(log, none) fails :ends_late(1)
+}
+
+test "a period that's wholly outside the log is refused, however it would be filled" {
+  (from, fill) = (each(0, 6, 12, 20), each(none, Fill.open, Fill.closed, Fill.previous))
+  expect Period { from: at(from), until: at(from + 4) }.cut(
+    log_from(10, [false, true]),
+    fill,
+  ) fails :unrecorded(_, 2)
 }
 
 test "every period of every small log needs a record, or to lie between entries" {
