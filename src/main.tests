@@ -990,3 +990,40 @@ test "the previous state can fill a period between two entries, but not after th
       == CommandResult { exit_code: 2, stdout, stderr: no_record("left.csv", "8h1m") }
   })
 }
+
+fn zero_byte_in(name: Str, line: Int) -> Text {
+  "busiest: {name}: line {line}: there's a zero byte, so the file is damaged or isn't UTF-8 text\n"
+}
+
+test "a log whose start was overwritten with zero bytes is refused" with scenarios {
+  stdout = """
+    a.csv: 2d from 2027-01-04T00:00Z
+      FAIL 45m/1h: the worst 1h has 50m open; the shortest failing length is 56m, first at 2027-01-04T08:00Z
+      FAIL 30m/1d: the worst 1d has 1h40m open; the shortest failing length is 31m, first at 2027-01-04T14:00Z
+
+    """
+  with_period_logs(() => {
+    write_file("zeroed.csv", "\u{0}".repeat(180) + "start,end,state\n{two_days}\n"[180..])
+    expect run_command("check zeroed.csv a.csv -l 45m/1h -l 30m/1d")
+      == CommandResult { exit_code: 2, stdout, stderr: zero_byte_in("zeroed.csv", 1) }
+  })
+}
+
+test "every command refuses a log that's zeroed from the middle of a comment" with scenarios {
+  text = "2027-01-04T00:00Z,2027-01-04T08:00Z,closed\n# ser" + "\u{0}".repeat(20)
+  name = each("comment.csv", "-")
+  scenarios.run(main, autostart: false, files: [("comment.csv", text)], () => {
+    for command in [
+      "index -o saved",
+      "query",
+      "table --until 2027-01-04T01:00Z",
+      "check -l 45m/1h",
+      "fan -w 1h",
+    ] {
+      expect run_command("{command} {name}", input: text)
+        == CommandResult { exit_code: 2, stderr: zero_byte_in(name, 2) }
+    }
+
+    expect read_file_bytes("saved") is none
+  })
+}
