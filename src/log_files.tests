@@ -43,6 +43,40 @@ test "a part can begin at any byte" {
   for part_size in 1..=text.size { expect_reads_plainly(text, fill, has_mark, part_size, 16) }
 }
 
+// Zeroes some bytes, and expects each way of reading to stop at their line, or an earlier bad one.
+fn expect_zeros_are_refused(text: [u8], from: Size, count: Size, part_size: Size) {
+  var damaged = text.list()
+  for at in from..min(from + count, text.size) { damaged[at] = 0 }
+  expect_reads_plainly(damaged, :previous, false, part_size, 256)
+
+  line = 1 + text[..from].count(byte => byte == '\n')
+  intact = outcome(() => plain_read(text, :previous))
+  found = outcome(() => plain_read(damaged, :previous))
+  if intact is :refused(:in_line(earlier, _)) and earlier < line {
+    expect found == intact
+  } else {
+    expect found is :refused(:in_line(number, _)) and number == line
+  }
+}
+
+test "a zero byte is refused at every place in a log, alone or with zeros to the end" {
+  entries = List.filled_by(10, minute => "2027-01-04T08:0{minute},1\r\n").join("")
+  text = "# Hood 3\ntime,state\n \n{entries}# The end"
+  count = each(1, text.size)
+  for from in 0..text.size { expect_zeros_are_refused(text, from, count, 100) }
+}
+
+test "any log is refused if any stretch of it is zeroed" (
+  seed: u32,
+  from: u16,
+  more: u8,
+  part_size: u16,
+) {
+  text = any_log(seed)
+  if text.is_empty() { return }
+  expect_zeros_are_refused(text, Int(from) % text.size, 1 + Int(more), 20 + part_size % 2000)
+}
+
 test "a period's filled minutes are counted once, wherever the parts are joined" {
   text = List.filled_by(10, i => "2027-01-04T08:{i * 5 + 10},{i % 2}\n").join("")
   period = Period {

@@ -229,6 +229,7 @@ simd fn HoodLog.add_familiar_lines(
 // Returns the line's entry, if it has one.
 pub fn Reader.add_line(edit self, raw_line: [u8]) -> ignorable Entry? {
   claim @entries == old @entries + if succeeds and result is some(entry) { [entry] } else { [] }
+  claim if raw_line.has(0) { fails }
 
   @line_number += 1
   line = raw_line.trim()
