@@ -13,6 +13,7 @@ None.
 7. Each hood counts exactly once in every minute of the span, whatever order I name them in, and no minute is made up unless I said how.
 8. With `--from` or `--until`, every hood is answered for exactly that period or refused, and every number, verdict and time comes from just the period's minutes.
 9. No hood is answered for a period with no recorded minute, except between two entries with `--fill previous`.
+10. No log that holds a zero byte gets an answer.
 
 ## Other rules
 - A log runs from its first entry to the end of its last, so a final `TIME,STATE` line adds just one minute. Windows lie wholly inside it.

@@ -37,7 +37,7 @@ A log is for one hood. Each line gives a range of minutes, not including its end
     2027-01-04T08:00Z,2027-01-04T08:30Z,open
     2027-01-04T08:30Z,closed
 
-Lines have to be in order, and can't overlap. Times are whole minutes, and end with `Z`, an offset such as `+01:00`, or nothing. Give offsets if the clocks change during the log.
+Lines have to be in order, and can't overlap. Times are whole minutes, and end with `Z`, an offset such as `+01:00`, or nothing. Give offsets if the clocks change during the log. A log that holds a zero byte is refused, even if that's in a heading or a comment.
 
 A log that skips any minute is refused, unless you pass `--fill open`, `--fill closed` or `--fill previous`. The last keeps the state from before the gap, which also suits a logger that writes a line only when the state changes.
 
@@ -128,7 +128,7 @@ The proofs stop here:
 - They take it that the bytes which `encode` passes on are the ones in the file, and that the file doesn't change while it's read.
 
 ## What's only tested or checked
-- **Reading entries from text.** That includes times, and cutting a large file so that each line is read once and in order. The quick ways are compared with parsing each line in full.
+- **Reading entries from text.** That includes times, and cutting a large file so that each line is read once and in order. The quick ways are compared with parsing each line in full. That parser is proved to refuse a line with a zero byte (`Reader.add_line`), but it's only tested that every such line reaches it.
 - **The commands for single hoods:** which lengths each one keeps from an index, passing `--fill`, `--from` and `--until` on, reading a pipe only once, the wording, the table's rows and the exit codes. On generated logs, each command's output is compared with trying every window, from the log, from its saved index and for a period. Periods of a ten-year log are also compared with copies that were cut up beforehand.
 - **`fan`:** passing its logs and options on, refusing a saved index or a repeated file, the wording and the exit codes. Its output is compared with counting each minute, on generated logs and for some rows and limits on forty ten-year ones.
 - **The built program,** with its real vector code. It's compared with a plain search at every length on three logs of 2.2 million minutes, and with a sliding window at ten lengths on four ten-year logs.

@@ -17,6 +17,7 @@ pub data Filled { method: Fill, minutes: Minutes }
 pub data HoodLog { start: Timestamp, timeline: Timeline, filled: Filled? = none }
 
 pub type Problem =
+  | zero_byte
   | bad_fields
   | bad_time
   | bad_state
@@ -38,6 +39,7 @@ pub Error is Shown {
 
 fn explain(problem: Problem) -> Text {
   match problem {
+    :zero_byte => "there's a zero byte, so the file is damaged or isn't UTF-8 text"
     :bad_fields => "expected TIME,STATE or START,END,STATE"
     :bad_time => "expected a time in whole minutes, such as 2027-01-04T08:30Z"
     :bad_state => "expected the state to be open, closed, 1 or 0"
@@ -232,6 +234,10 @@ pub fn Reader.add_line(edit self, raw_line: [u8]) -> ignorable Entry? {
   claim if raw_line.has(0) { fails }
 
   @line_number += 1
+
+  // Zeros may have replaced any number of entries, so not even a comment can be skipped with one.
+  if raw_line.has(0) { fail Error.in_line(@line_number, :zero_byte) }
+
   line = raw_line.trim()
   if line.is_empty() or line[0] == '#' { return none }
 
