@@ -289,6 +289,17 @@ fn exit_code_for(verdicts: [Text]) -> u8 {
   if verdicts.any(line => line.starts_with("undecided")) { 3 } else { 0 }
 }
 
+// Returns the warning, if one is due, for a log that ends at `log_end` and is answered up to `end`.
+fn slow_warning(name: Str, lines: [Line], fill: Fill?, log_end: Minutes, end: Minutes) -> Text {
+  is_due = fill == :previous and lines[lines.size - 1].is_open and log_end == end
+  if is_due { still_open(name, "{time_at(end)}") } else { "" }
+}
+
+fn too_short(covered: Str, minutes: Minutes, window: Minutes) -> Text {
+  if window <= minutes { return "" }
+  "busiest: {covered} is shorter than a window, so that window has no answer\n"
+}
+
 // The proofs stop at entries and findings, so this covers the way from text and back to text.
 test "every command prints what sliding a window finds, from a log or its index" (
   lines: Lines,
@@ -310,18 +321,22 @@ test "every command prints what sliding a window finds, from a log or its index"
     rows.add("{length},{most},{fewest}\n")
   }
 
+  warning = slow_warning("log", lines, fill, log.size, log.size)
   scenarios.run(main, autostart: false, files: [("log", text)], () => {
     expect run_command("index log -o saved").exit_code == if filled > 0 { 2 } else { 0 }
     expect run_command("index log -o saved --fill {fill.name}")
-      == CommandResult { stdout: "log: {extent}\n" }
+      == CommandResult { stdout: "log: {extent}\n", stderr: warning }
 
     for name in ["log", "saved"] {
       hood = "{name} --fill {fill.name}"
-      expect run_command("table {hood}").stdout == rows
+      stderr = if name == "log" { warning } else { "" }
+      filling = if filled > 0 { "busiest: {name}: {extent}\n" } else { "" }
+      expect run_command("table {hood}") == CommandResult { stdout: rows, stderr: stderr + filling }
 
-      answers = run_command("query {hood} {given[0].window} {given[1].window}").stdout
-        .lines()
-        .map(line => line.words().list().join(" "))
+      queried = run_command("query {hood} {given[0].window} {given[1].window}")
+      longest = max(given[0].window, given[1].window)
+      expect queried.stderr == stderr + too_short("{name}: the log", log.size, longest)
+      answers = queried.stdout.lines().map(line => line.words().list().join(" "))
       for i, limit in given {
         (most, fewest) = slide(log, min(limit.window, log.size))
         counts = if limit.window <= log.size { "{most} {fewest}" } else { "- -" }
@@ -331,8 +346,9 @@ test "every command prints what sliding a window finds, from a log or its index"
       verdicts =
         given.sorted_by(limit => limit.window).map(limit => slow_verdict(log, limit, name == "log"))
       exit_code = exit_code_for(verdicts)
+      stdout = "{name}: {extent}\n  {verdicts.join("\n  ")}\n"
       expect run_command("check {hood} -l {given[0]} -l {given[1]}")
-        == CommandResult { exit_code, stdout: "{name}: {extent}\n  {verdicts.join("\n  ")}\n" }
+        == CommandResult { exit_code, stdout, stderr }
     }
   })
 }
@@ -621,6 +637,15 @@ test "fan prints what counting each minute and sliding a window finds" (
     }
 
     counts = plain.counts
+    var warnings = ""
+    for i, log in given {
+      (log_end, end) = (log.start + log.states.size, plain.start + counts.size)
+      warnings.add(slow_warning("log{i}", hood_lines[i].lines, fill, log_end, end))
+    }
+
+    expect checked.stderr == warnings
+    expect queried.stderr == warnings + too_short("the span", counts.size, limit.window)
+
     first = counts.find_max_by(count => count) else panic("the span has a minute")
     var span = "together: {length_text(counts.size)} from {time_at(plain.start)}"
     if plain.outside > 0 {
@@ -907,6 +932,7 @@ test "for a period, every command prints what sliding a window over its minutes 
         expect done.exit_code == 2
           and done.stdout == ""
           and done.stderr.starts_with("busiest: log: ")
+          and done.stderr.lines().size == 1
       }
 
       return
@@ -924,17 +950,19 @@ test "for a period, every command prints what sliding a window over its minutes 
       if length == limit.window { counts = "{most} {fewest}" }
     }
 
-    stderr = if filled > 0 { "busiest: {summary}\n" } else { "" }
-    expect tabled == CommandResult { stdout: rows, stderr }
+    stderr = slow_warning("log", lines, fill, origin + whole.size, origin + end)
+    filling = if filled > 0 { "busiest: {summary}\n" } else { "" }
+    expect tabled == CommandResult { stdout: rows, stderr: stderr + filling }
 
     answers = queried.stdout.lines().map(line => line.words().list().join(" "))
     expect answers[0] == summary
     expect answers[2..] == ["{length_text(limit.window)} {limit.window} {counts}"]
     expect queried.exit_code == if limit.window <= log.size { 0 } else { 3 }
+    expect queried.stderr == stderr + too_short("log: the period", log.size, limit.window)
 
     verdict = slow_verdict(log, limit, true, origin + start).replace("the log", "the period")
-    expect checked
-      == CommandResult { exit_code: exit_code_for([verdict]), stdout: "{summary}\n  {verdict}\n" }
+    stdout = "{summary}\n  {verdict}\n"
+    expect checked == CommandResult { exit_code: exit_code_for([verdict]), stdout, stderr }
   })
 }
 
