@@ -33,3 +33,4 @@ None.
 - A period includes `--from` and not `--until`, and an end that's left out is the hood's own. Only `query`, `table` and `check` take one. A TIME that can't be read refuses the run.
 - With a period, a hood is refused by name if the period is empty or backwards, if rule 9 forbids an answer, if a TIME and the log disagree on having a zone, or if it's a saved index. A fault anywhere in its log refuses it too, and is the one that's reported.
 - A period's minutes outside a hood's log are a gap, which `--fill previous` can fill only after the log. The summary counts all the filled minutes in the period, those included, and no others. If there are none, `table` reports no filling.
+- The warning that a hood is still open comes before its answer, so a log that's named twice to `check` gets it twice. A log that fills the calendar's last minute is said to end at 10000-01-01T00:00.

@@ -41,7 +41,13 @@ Lines have to be in order, and can't overlap. Times are whole minutes, and end w
 
 A log that skips any minute is refused, unless you pass `--fill open`, `--fill closed` or `--fill previous`. The last keeps the state from before the gap, which also suits a logger that writes a line only when the state changes.
 
-Two limits to know of:
+**If your logger writes only changes, give `--until`, and avoid `fan --overlap`.** Such a log ends a minute after its last change, so it can't say how long a hood that was left open stayed open, and the hood can pass a limit that it broke. `--overlap` stops where the first log ends, and misses any later overload. `index` and `fan` take no `--until`, so for them, end the log with a line for the hood's present state.
+
+With `--fill previous`, every command warns on standard error of each log whose last minute is open and is also the last one answered for. That changes no answer or exit code, and a refused hood or a saved index gets no warning.
+
+    busiest: left.csv: still open when its log ends at 2027-01-04T08:01Z, and no later time is counted
+
+Two more limits to know of:
 - **A log that's rewritten while it's read may not be noticed.** It can be read as part old and part new, and so pass a limit that both versions fail.
 - **Indexing can be slow on unusual logs.** Ten years of a fast timer whose period changes can take over a minute, as the table below shows.
 

@@ -16,8 +16,6 @@ pub data Outside { method: Fill, minutes: Size }
 // `open` has the number of open hoods in each minute of the span, which begins at `start`.
 pub data Fan { hoods: Size, start: Timestamp, open: Tally, outside: Outside? }
 
-fn end_of(log: HoodLog) -> Int { log.start.time + log.timeline.minutes }
-
 spec fn is_span(given: [HoodLog], overlap: Bool, start: Int, end: Int) -> Bool {
   (any log in given { log.start.time == start })
     and (any log in given { log.start.time + log.timeline.minutes == end })
@@ -91,7 +89,7 @@ pub fn Fan.of(given: [HoodLog], fill: Fill?, overlap: Bool) -> Fan {
   }
 
   (first, last) = span_setters(given, overlap)
-  (start, end) = (given[first].start.time, end_of(given[last]))
+  (start, end) = (given[first].start.time, given[last].end())
   if end <= start { fail Error { log: first, other: last, problem: :no_overlap } }
 
   var outside: Outside? = none
@@ -110,7 +108,7 @@ pub fn Fan.of(given: [HoodLog], fill: Fill?, overlap: Bool) -> Fan {
 
     invariant if outside is some(filled) { fill == filled.method and filled.minutes > 0 }
 
-    (late, early) = (max(log.start.time - start, 0), max(end - end_of(log), 0))
+    (late, early) = (max(log.start.time - start, 0), max(end - log.end(), 0))
     if late > 0 and (fill is none or fill == :previous) {
       fail Error { log: i, other: first, problem: :starts_late(late) }
     }
@@ -128,9 +126,9 @@ pub fn Fan.of(given: [HoodLog], fill: Fill?, overlap: Bool) -> Fan {
 // Returns the positions of the logs that the span starts and ends with.
 fn span_setters(given: [HoodLog], overlap: Bool) -> (Size, Size) {
   (first, last) = if overlap {
-    (given.find_max_by(log => log.start.time), given.find_min_by(log => end_of(log)))
+    (given.find_max_by(log => log.start.time), given.find_min_by(log => log.end()))
   } else {
-    (given.find_min_by(log => log.start.time), given.find_max_by(log => end_of(log)))
+    (given.find_min_by(log => log.start.time), given.find_max_by(log => log.end()))
   }
 
   (first else panic("there's a log"), last else panic("there's a log"))

@@ -16,6 +16,9 @@ pub data Filled { method: Fill, minutes: Minutes }
 // If the log was read for a period, `filled` counts only the minutes inside that.
 pub data HoodLog { start: Timestamp, timeline: Timeline, filled: Filled? = none }
 
+// The time just after the log's last minute.
+pub fn HoodLog.end(self) -> Int { @start.time + @timeline.minutes }
+
 pub type Problem =
   | zero_byte
   | bad_fields

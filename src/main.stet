@@ -128,9 +128,11 @@ fn save_index(file: cli.FileOrDash, out: Path, fill: Fill?) -> Outcome {
   claim never uses files except [files.read, io.save_with]
 
   protect_other_data(out)  // This one only spares the user a wait.
-  hood = load_index(file, fill, whole_log, longest_log)
+  Loaded { source, warning } = load(file, fill, whole_log, longest_log)
+  hood = source.indexed(longest_log)
   protect_other_data(out)
   io.save_with(out, add => index_file.encode(hood, add))
+  warn_if_any(warning)
   io.with_stdout(add => add("{report.summary(file.text(), hood.extent)}\n"))
   :done
 }
@@ -159,7 +161,10 @@ fn lengths_of(windows: [Window]) -> List<Minutes> {
 
 fn query(file: cli.FileOrDash, windows: [Window], fill: Fill?, period: Period) -> Outcome {
   lengths = lengths_of(windows)
-  hood = load_index(file, fill, period, lengths.max() else 0)
+  longest = lengths.max() else 0
+  Loaded { source, warning } = load(file, fill, period, longest)
+  warn_if_any(warning)
+  hood = source.indexed(longest)
   io.with_stdout(add => {
     add("{report.summary(file.text(), hood.extent)}\n")
     add(report.extremes(hood.index, lengths))
@@ -172,7 +177,9 @@ fn query(file: cli.FileOrDash, windows: [Window], fill: Fill?, period: Period) -
 }
 
 fn print_table(file: cli.FileOrDash, fill: Fill?, period: Period) -> Outcome {
-  hood = load_index(file, fill, period, longest_log)
+  Loaded { source, warning } = load(file, fill, period, longest_log)
+  warn_if_any(warning)
+  hood = source.indexed(longest_log)
   if hood.extent.filled is not none { warn(report.summary(file.text(), hood.extent)) }
   longest = hood.index.minutes
   io.with_stdout(add => {
@@ -188,7 +195,7 @@ fn print_table(file: cli.FileOrDash, fill: Fill?, period: Period) -> Outcome {
 }
 
 // A hood that can't be read doesn't keep the others from being checked.
-type Checked = answer(Outcome, text: Text) | refusal(message: Text)
+type Checked = answer(Outcome, text: Text, warning: Text?) | refusal(message: Text)
 
 fn check_all(files: [cli.FileOrDash], given: [Limit], fill: Fill?, period: Period) -> Outcome {
   shortest_first = given.sorted_by(limit => limit.window)
@@ -257,19 +264,20 @@ fn can_share_out(files: [cli.FileOrDash]) -> Bool {
 
 fn check_one(file: cli.FileOrDash, given: [Limit], fill: Fill?, period: Period) -> Checked {
   longest = given.map(limit => limit.window).max() else 0
-  source = load(file, fill, period, longest) catch Refusal(refusal) {
+  Loaded { source, warning } = load(file, fill, period, longest) catch Refusal(refusal) {
     return :refusal(refusal.message)
   }
 
   (extent, findings) = (source.extent(), source.check(given))
   verdicts = report.verdicts(Subject.for_hood(period), extent.start, extent.minutes, findings)
-  :answer(Outcome.of(findings), "{report.summary(file.text(), extent)}\n{verdicts}")
+  :answer(Outcome.of(findings), "{report.summary(file.text(), extent)}\n{verdicts}", warning)
 }
 
 fn Checked.print(self) -> Outcome {
   match self {
     :refusal(message) => refuse(message)
-    :answer(outcome, text) => {
+    :answer(outcome, text, warning) => {
+      warn_if_any(warning)
       io.with_stdout(add => add(text))
       outcome
     }
@@ -285,6 +293,8 @@ fn answer_for_fan(files: [cli.FileOrDash], asked: FanOptions, fill: Fill?) -> Ou
     }
   }
 
+  end = together.start.time + together.open.minutes
+  for i, log in given { warn_if_any(left_open_warning(files[i], log, fill, end)) }
   io.with_stdout(add => {
     for i, log in given { add("{report.summary(files[i].text(), Extent.of(log))}\n") }
     add(report.fan_summary(together))
@@ -330,16 +340,15 @@ fn load_log(file: cli.FileOrDash, fill: Fill?, period: Period) -> HoodLog {
   }
 }
 
-fn load_index(file: cli.FileOrDash, fill: Fill?, period: Period, longest: Minutes) -> Hood {
-  load(file, fill, period, longest).indexed(longest)
-}
+// The warning goes with the hood's answer, so it isn't printed if the hood is refused after all.
+data Loaded { source: Source, warning: Text? }
 
 // Of a saved index, it keeps only the lengths up to `longest`.
-fn load(file: cli.FileOrDash, fill: Fill?, period: Period, longest: Minutes) -> Source {
+fn load(file: cli.FileOrDash, fill: Fill?, period: Period, longest: Minutes) -> Loaded {
   // With a period, the commands get a log that was read for it and cut to it, and never an index.
   // No hood is answered for a period that its entries say nothing about.
   claim if succeeds and period != whole_log {
-    result is :log(part) and any log: HoodLog {
+    result.source is :log(part) and any log: HoodLog {
       any entries: List<logs.Entry> {
         log.is_made_of(entries, fill, period)
           and period.is_on_record(entries, fill)
@@ -351,7 +360,9 @@ fn load(file: cli.FileOrDash, fill: Fill?, period: Period, longest: Minutes) -> 
 
   if period != whole_log {
     log = load_log(file, fill, period)
-    return :log(period.cut(log, fill) catch e { fail Refusal { message: "{file.text()}: {e}" } })
+    part = period.cut(log, fill) catch e { fail Refusal { message: "{file.text()}: {e}" } }
+    warning = left_open_warning(file, log, fill, part.end())
+    return Loaded { source: :log(part), warning }
   }
 
   source = read_or_refuse(file, fill, whole_log, longest)
@@ -363,7 +374,16 @@ fn load(file: cli.FileOrDash, fill: Fill?, period: Period, longest: Minutes) -> 
     }
   }
 
-  source
+  warning = if source is :log(log) { left_open_warning(file, log, fill, log.end()) } else { none }
+  Loaded { source, warning }
+}
+
+// A logger that writes only changes can't say how long its last opening lasted. That's worth a
+// warning if the time that's answered for, which runs up to `end`, stops just where the log does.
+fn left_open_warning(file: cli.FileOrDash, log: HoodLog, fill: Fill?, end: Int) -> Text? {
+  if fill != :previous or log.end() != end or log.timeline.last_state() is :closed { return none }
+  when = log.start.end_text(log.timeline.minutes)
+  "{file.text()}: still open when its log ends at {when}, and no later time is counted"
 }
 
 fn read_or_refuse(file: cli.FileOrDash, fill: Fill?, period: Period, longest: Minutes) -> Source {
@@ -440,6 +460,10 @@ fn read_index(take input: io.Reader, longest: Minutes) -> Hood {
 fn refuse(message: Str) -> Outcome {
   warn(message)
   :refused
+}
+
+fn warn_if_any(warning: Text?) {
+  if warning is some(message) { warn(message) }
 }
 
 fn warn(message: Str) {

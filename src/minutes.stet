@@ -60,6 +60,12 @@ pub Timestamp is Shown {
   }
 }
 
+// Says when this many minutes end. The end of the calendar's last minute is too late to be a Time.
+pub fn Timestamp.end_text(self, minutes: Minutes) -> Text {
+  if @time + minutes != latest + 1 { return "{@plus(minutes)}" }
+  if @has_zone { "10000-01-01T00:00Z" } else { "10000-01-01T00:00" }
+}
+
 table Unit | letter: Char | minutes: Int {
   week     | 'w'          | 7 * minutes_per_day
   day      | 'd'          | minutes_per_day
