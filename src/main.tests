@@ -751,6 +751,14 @@ test "query answers for a period, and not for a window that's longer" with scena
   })
 }
 
+// The limit is first broken at 08:40, by a longer window.
+test "a verdict says where its shortest failing window starts" with scenarios {
+  with_period_logs(() => {
+    expect run_command("check a.csv -l 30m/1d").stdout
+      .ends_with("the shortest failing length is 31m, starting at 2027-01-04T14:00Z\n")
+  })
+}
+
 test "check judges each hood from a time on" with scenarios {
   stdout = """
     a.csv: 1d from 2027-01-05T00:00Z
