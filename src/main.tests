@@ -76,10 +76,10 @@ test "a missing file or a bad length is refused" with scenarios {
 test "check gives each limit's verdict, shortest window first" with scenarios {
   stdout = """
     morning: 2h from 2027-01-04T08:00Z
-      FAIL 45m/1h: the worst 1h has 50m open; the shortest failing length is 56m, first at 2027-01-04T08:00Z
+      FAIL 45m/1h: the worst 1h has 50m open; the shortest failing length is 56m, starting at 2027-01-04T08:00Z
       pass 1h/2h: the worst 2h has 1h open
       undecided 8h/1d: the log covers only 2h, with 1h open
-      FAIL 59m/1w: the log covers only 2h, with 1h open; the shortest failing length is 1h10m, first at 2027-01-04T08:00Z
+      FAIL 59m/1w: the log covers only 2h, with 1h open; the shortest failing length is 1h10m, starting at 2027-01-04T08:00Z
 
     """
   with_logs(() => {
@@ -275,7 +275,7 @@ fn slow_verdict(log: [Bool], limit: Limit, has_times: Bool, origin: Minutes = 0)
     if slide(log, length).0 <= limit.allowed { continue }
     for start in 0..=log.size - length {
       if log[start..start + length].count(is_open => is_open) > limit.allowed {
-        when = if has_times { ", first at {time_at(origin + start)}" } else { "" }
+        when = if has_times { ", starting at {time_at(origin + start)}" } else { "" }
         return "FAIL {worst}; the shortest failing length is {length_text(length)}{when}"
       }
     }
@@ -532,7 +532,7 @@ test "fan judges the overloaded minutes, shortest window first" with scenarios {
     a.csv: 2h from 2027-01-04T08:00Z
     together: 2h from 2027-01-04T08:00Z
     peak: 2 of 3 open, first at 2027-01-04T08:20Z
-      FAIL 20m/30m: the worst 30m has 25m overloaded; the shortest failing length is 26m, first at 2027-01-04T08:20Z
+      FAIL 20m/30m: the worst 30m has 25m overloaded; the shortest failing length is 26m, starting at 2027-01-04T08:20Z
       pass 25m/1h: the worst 1h has 25m overloaded
       undecided 2h/1d: the span covers only 2h, with 35m overloaded
 
@@ -549,7 +549,7 @@ test "fan can carry a log's last state on" with scenarios {
     q.csv: 1h30m from 2027-01-04T08:00Z, with 1h27m of gaps filled as previous
     together: 1h30m from 2027-01-04T08:00Z, with 39m outside the logs filled as previous
     peak: 2 of 2 open, first at 2027-01-04T08:20Z
-      FAIL 45m/1h30m: the worst 1h30m has 49m overloaded; the shortest failing length is 1h6m, first at 2027-01-04T08:20Z
+      FAIL 45m/1h30m: the worst 1h30m has 49m overloaded; the shortest failing length is 1h6m, starting at 2027-01-04T08:20Z
 
     """
   with_fan_logs(() => {
@@ -765,7 +765,7 @@ test "check judges each hood from a time on" with scenarios {
       pass 45m/1h: the worst 1h has 20m open
       undecided 2h/1w: the period covers only 1d, with 20m open
     b.csv: 1d from 2027-01-05T00:00Z
-      FAIL 45m/1h: the worst 1h has 1h open; the shortest failing length is 46m, first at 2027-01-05T16:00Z
+      FAIL 45m/1h: the worst 1h has 1h open; the shortest failing length is 46m, starting at 2027-01-05T16:00Z
       undecided 2h/1w: the period covers only 1d, with 1h open
 
     """
@@ -786,8 +786,8 @@ test "table has a row for each length up to the period's" with scenarios {
 test "the summary counts only the filled minutes in the period" with scenarios {
   stdout = """
     gaps.csv: 50m from 2027-01-04T08:30Z, with 20m of gaps filled as previous
-      FAIL 9m/10m: the worst 10m has 10m open; the shortest failing length is 10m, first at 2027-01-04T08:30Z
-      FAIL 15m/50m: the worst 50m has 20m open; the shortest failing length is 46m, first at 2027-01-04T08:30Z
+      FAIL 9m/10m: the worst 10m has 10m open; the shortest failing length is 10m, starting at 2027-01-04T08:30Z
+      FAIL 15m/50m: the worst 50m has 20m open; the shortest failing length is 46m, starting at 2027-01-04T08:30Z
 
     """
   with_period_logs(() => {
@@ -813,7 +813,7 @@ test "check goes on past a log without zones, and one with a gap after the perio
 test "a saved index is refused for a period, even its own" with scenarios {
   stdout = """
     a.csv: 3h55m from 2027-01-04T08:05Z
-      FAIL 45m/1h: the worst 1h has 50m open; the shortest failing length is 56m, first at 2027-01-04T08:05Z
+      FAIL 45m/1h: the worst 1h has 50m open; the shortest failing length is 56m, starting at 2027-01-04T08:05Z
 
     """
   stderr = "busiest: a.bwi: a saved index doesn't know when its hood was open, so give its log\n"
@@ -1017,7 +1017,7 @@ test "the previous state can fill a period between two entries, but not after th
     with scenarios {
   stdout = """
     quiet.csv: 2h from 2027-01-04T10:00Z, with 2h of gaps filled as previous
-      FAIL 45m/1h: the worst 1h has 1h open; the shortest failing length is 46m, first at 2027-01-04T10:00Z
+      FAIL 45m/1h: the worst 1h has 1h open; the shortest failing length is 46m, starting at 2027-01-04T10:00Z
 
     """
   with_change_logs(() => {
@@ -1034,8 +1034,8 @@ fn zero_byte_in(name: Str, line: Int) -> Text {
 test "a log whose start was overwritten with zero bytes is refused" with scenarios {
   stdout = """
     a.csv: 2d from 2027-01-04T00:00Z
-      FAIL 45m/1h: the worst 1h has 50m open; the shortest failing length is 56m, first at 2027-01-04T08:00Z
-      FAIL 30m/1d: the worst 1d has 1h40m open; the shortest failing length is 31m, first at 2027-01-04T14:00Z
+      FAIL 45m/1h: the worst 1h has 50m open; the shortest failing length is 56m, starting at 2027-01-04T08:00Z
+      FAIL 30m/1d: the worst 1d has 1h40m open; the shortest failing length is 31m, starting at 2027-01-04T14:00Z
 
     """
   with_period_logs(() => {

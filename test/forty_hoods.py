@@ -71,6 +71,6 @@ shortest, first = min((last - start + 1, start) for start, last in zip(when, whe
 worst = f"the worst 1h has {most}m overloaded"
 length = "1h" if shortest == 60 else f"{shortest}m"
 assert run(*names, "--capacity", "25", f"-l{most - 1}/1h", f"-l{most}/1h", exit_code=1)[2:] == [
-    f"FAIL {most - 1}m/1h: {worst}; the shortest failing length is {length}, first at {time_text(first)}",
+    f"FAIL {most - 1}m/1h: {worst}; the shortest failing length is {length}, starting at {time_text(first)}",
     f"pass {most}m/1h: {worst}",
 ]

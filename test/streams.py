@@ -31,7 +31,7 @@ def rest_of_a_refused_log_does_not_pass():
 def answer(name):
     return (
         f"{name}: 16h40m from 2027-01-01T00:00\n  FAIL 45m/1h: the worst 1h has 1h open; "
-        "the shortest failing length is 46m, first at 2027-01-01T00:00\n"
+        "the shortest failing length is 46m, starting at 2027-01-01T00:00\n"
     )
 
 

@@ -57,7 +57,7 @@ def compare(run_length):
     assert max(slide(before, shortest - 1)) == most - 1
     first = time_text(slide(before, shortest).index(most))
     verdict = run("check", "log.csv", "--limit", f"{most - 1}/1w", exit_code=1)
-    assert verdict.endswith(f"first at {first}\n"), verdict
+    assert verdict.endswith(f"starting at {first}\n"), verdict
 
 
 def working_days(minute, is_open):
@@ -88,7 +88,7 @@ def check_together():
     expected = ""
     for hood, name in enumerate(names):
         worst = f"45m/1h: the worst 1h has {41 + hood}m open"
-        failure = f"FAIL {worst}; the shortest failing length is 46m, first at {time_text(0)}"
+        failure = f"FAIL {worst}; the shortest failing length is 46m, starting at {time_text(0)}"
         answer = f"{name}: 5w6d16h from {time_text(0)}\n  {failure if hood > 4 else 'pass ' + worst}\n"
         if hood != 3:
             assert run("check", name, "-l", "45m/1h", exit_code=int(hood > 4)) == answer
