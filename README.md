@@ -14,7 +14,7 @@ Build it with `stet build`, which writes tmp/main.
 
     $ tmp/main check examples/hood3.csv --limit 45m/1h --limit 4h/1d --limit 20h/1w
     examples/hood3.csv: 2d from 2027-01-04T00:00Z
-      FAIL 45m/1h: the worst 1h has 50m open; the shortest failing length is 56m, first at 2027-01-04T08:00Z
+      FAIL 45m/1h: the worst 1h has 50m open; the shortest failing length is 56m, starting at 2027-01-04T08:00Z
       pass 4h/1d: the worst 1d has 1h40m open
       undecided 20h/1w: the log covers only 2d, with 2h open
 
@@ -28,7 +28,7 @@ Build it with `stet build`, which writes tmp/main.
 
 - Each of these commands takes a log, a saved index, or `-` for standard input. `check` takes any number of them. Only a log can say when a failure happened.
 - A length is written like `90`, `90m`, `1h30m`, `1d` or `2w`. With none, `query` answers for an hour, a day and a week.
-- The limit `45m/1h` allows at most 45 open minutes in any hour. Its shortest failing length is that of the shortest window with 46.
+- The limit `45m/1h` allows at most 45 open minutes in any hour. Its shortest failing length is that of the shortest window with 46. "starting at" is where that window begins, the earliest if several tie. A longer window may have broken the limit before then.
 - The exit code is 2 if anything was refused or couldn't be read or written, or else 1 if a hood or a fan failed a limit, or else 3 if a log, a period or a span was too short for an answer, or else 0. If the output's reader leaves early, as `head` does, it's 141.
 
 ## Logs
@@ -83,7 +83,7 @@ Two more limits to know of:
     examples/hood4.csv: 2d from 2027-01-04T00:00Z
     together: 2d from 2027-01-04T00:00Z
     peak: 2 of 2 open, first at 2027-01-04T08:20Z
-      FAIL 10m/1h: the worst 1h has 20m overloaded; the shortest failing length is 21m, first at 2027-01-04T08:20Z
+      FAIL 10m/1h: the worst 1h has 20m overloaded; the shortest failing length is 21m, starting at 2027-01-04T08:20Z
 
 - The row `2+` counts the minutes with at least two hoods open, and `sum` adds up every hood's open minutes in the same window. `-w` can be repeated, and defaults to an hour, a day and a week.
 - A minute is overloaded if more hoods are open than `--capacity`. The limit `10m/1h` allows at most 10 such minutes in any hour.
@@ -117,7 +117,7 @@ The last three are quadratic, since many starts are close to the best, and the s
 The claims are put in terms of src/sliding.stet, which says what sliding a window over a log finds. Their lemmas are in src/proofs/.
 
 - **The index matches a sliding window.** For any log and every length, it has the most and the fewest open minutes of any window (`Index.of`). That covers the whole search, with all of its shortcuts.
-- **Verdicts are right,** from a log or from its index (`Source.check`). A hood fails a limit exactly when some window no longer than the limit's has too many open minutes, and the length named is the shortest. A hood that doesn't fail passes if its log is at least as long as the limit's window, and is otherwise undecided. The worst window's count is right. From a log, "first at" is where the first failing window of that shortest length begins, and a longer one may have failed earlier.
+- **Verdicts are right,** from a log or from its index (`Source.check`). A hood fails a limit exactly when some window no longer than the limit's has too many open minutes, and the length named is the shortest. A hood that doesn't fail passes if its log is at least as long as the limit's window, and is otherwise undecided. The worst window's count is right. From a log, "starting at" is where the first failing window of that shortest length begins, and a longer one may have failed earlier.
 - **No minute is made up.** Each entry, which is the time and state read from a line, keeps its own minutes. Gaps between entries are filled as asked, and counted (`Reader`). An entry is refused exactly when it starts before the last one ends, follows a gap with no `--fill`, or disagrees with the others on having a zone. The same holds when a large file is read in parts.
 - **A period has exactly its own minutes** (`Period.cut`). Each recorded one keeps its time and its state, the rest are filled as asked, and the filled total counts just those. Cutting a log to a period is refused exactly when they disagree on having zones, the period is empty or backwards, a minute has no way to be filled, or the period has no record. It has one if an entry covers any of its minutes, or with `--fill previous` if it lies between two entries. Loading a hood for a period gives just those minutes, never without a record, and never a saved index (`load`).
 - **A fan counts each hood once in every minute of its span,** in whatever order the logs come (`Fan.of`). Minutes outside a log are filled as asked, and counted. The logs are refused exactly when they disagree on having zones, the span is empty, or a minute has no way to be filled. Noticing that two names are one file is only tested.

@@ -65,7 +65,7 @@ fn verdict_line(subject: Subject, start: Timestamp, minutes: Minutes, finding: F
     :passed => "pass {limit}: {worst}"
     :undecided => "undecided {limit}: {worst}"
     :failed(shortest) => {
-      when = finding.first_at.map(minute => ", first at {start.plus(minute)}") else ""
+      when = finding.first_at.map(minute => ", starting at {start.plus(minute)}") else ""
       "FAIL {limit}: {worst}; the shortest failing length is {length_text(shortest)}{when}"
     }
   }
