@@ -1,0 +1,53 @@
+#!/usr/bin/env python3
+"""Runs the built program, $PROGRAM, on logs that are costly to index, and compares query with fan."""
+import datetime
+import os
+import random
+import resource
+import subprocess
+
+DAYS = 3652
+MINUTES = DAYS * 1440
+DATES = [(datetime.date(2017, 1, 1) + datetime.timedelta(days=day)).isoformat() for day in range(DAYS + 1)]
+CLOCKS = [f"T{minute // 60:02}:{minute % 60:02}Z" for minute in range(1440)]
+
+
+def run(*arguments):
+    """Returns each line's words, and the processor time taken, which other work hardly changes."""
+    before = sum(resource.getrusage(resource.RUSAGE_CHILDREN)[:2])
+    done = subprocess.run([os.environ["PROGRAM"], *arguments], capture_output=True, text=True)
+    assert (done.returncode, done.stderr) == (0, ""), done
+    seconds = sum(resource.getrusage(resource.RUSAGE_CHILDREN)[:2]) - before
+    return [line.split() for line in done.stdout.splitlines()], seconds
+
+
+def write_log(openings):
+    """Writes a line for each opening, and leaves the time between them to be filled as closed."""
+    with open("log.csv", "w") as log:
+        for start, minutes in openings:
+            times = (DATES[minute // 1440] + CLOCKS[minute % 1440] for minute in [start, start + minutes])
+            log.write(",".join(times) + ",open\n")
+
+
+def compare(lengths, fan_log="log.csv", period=()):
+    fan_lines, fan_seconds = run("fan", fan_log, "--fill", "closed", *(f"-w{length}" for length in lengths))
+    lines, seconds = run("query", "log.csv", "--fill", "closed", *period, *lengths)
+    assert lines[2:] == [words[:2] + words[3:] for words in fan_lines if words[2] == "sum"], lines
+    assert seconds < 3 * fan_seconds + 0.3, (lengths, seconds, fan_seconds)
+
+
+def late_timer():
+    write_log((start + random.randint(0, 1), 2) for start in range(0, MINUTES, 5))
+    compare(["1826d"])
+
+
+def far_off_period():
+    write_log([(480, 30), (520, 30)])
+    with open("log.csv") as log, open("long.csv", "w") as long:
+        long.write(log.read() + "9999-12-31T23:58Z,closed\n")
+    compare(["1h"], "long.csv", ["--until", "9999-12-31T23:59Z"])
+
+
+random.seed(1)
+far_off_period()
+late_timer()
