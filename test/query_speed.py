@@ -48,6 +48,31 @@ def far_off_period():
     compare(["1h"], "long.csv", ["--until", "9999-12-31T23:59Z"])
 
 
+def drawn_timer():
+    """A timer changes its cycle up to twice, and in each part may be late at random."""
+    edges = [0, *sorted(random.sample(range(MINUTES), random.randint(0, 2))), MINUTES]
+    openings = []
+    for first, end in zip(edges, edges[1:]):
+        cycle = random.randint(2, 20)
+        minutes, latest = random.randint(1, cycle - 1), random.randint(0, 1)
+        openings += [(start + random.randint(0, latest), minutes) for start in range(first, end - cycle, cycle)]
+    write_log(openings)
+    compare([str(random.randint(1, longest)) for longest in [100, 10_000, 500_000, MINUTES - 100]])
+
+
+def many_lengths_cost_about_an_index():
+    write_log((start + random.randint(0, 30), random.randint(1, 30)) for start in range(0, MINUTES, 60))
+    _, index_seconds = run("index", "log.csv", "--fill", "closed", "-o", "log.bwi")
+    lengths = [str(length) for length in range(1, 5001)]
+    saved_lines, saved_seconds = run("query", "log.bwi", *lengths)
+    lines, seconds = run("query", "log.csv", "--fill", "closed", *lengths)
+    assert lines[1:] == saved_lines[1:]
+    assert seconds < 3 * (index_seconds + saved_seconds) + 0.3, (seconds, index_seconds, saved_seconds)
+
+
 random.seed(1)
+many_lengths_cost_about_an_index()
+for _ in range(6):
+    drawn_timer()
 far_off_period()
 late_timer()
