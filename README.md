@@ -49,7 +49,7 @@ With `--fill previous`, every command warns on standard error of each log whose 
 
 Two more limits to know of:
 - **A log that's rewritten while it's read may not be noticed.** It can be read as part old and part new, and so pass a limit that both versions fail.
-- **Indexing can be slow on unusual logs.** Ten years of a fast timer whose period changes can take over a minute, as the table below shows.
+- **Indexing can be slow on unusual logs.** Ten years of a fast timer whose period changes can take over a minute, as the table below shows. That affects `index`, `table`, and a `query` of a log for more than 32 lengths.
 
 ## Answering for a period
 `query`, `table` and `check` take `--from TIME` and `--until TIME`, together or alone, and then answer for exactly that period of every hood.
@@ -106,17 +106,21 @@ A building's 40 ten-year logs, 1.7 GB in all, are indexed, checked together and 
 
 The last three are quadratic, since many starts are close to the best, and the search only skips repeats of one cycle. The very last never repeats, and is the worst case known. A query of a ten-year index takes 1 to 2 ms, and its table 0.06 s to a file.
 
+Querying a ten-year log for three lengths takes from 0.005 s for a working lab to 0.15 s for alternate minutes, however long the lengths are. A period that runs on to the year 9999 adds a few milliseconds and under 1 MB.
+
 `fan` takes 1.4 s and 100 MB for the building's 40 logs, or 0.6 s with limits. Checking them all for one quarter takes about as long as checking them whole.
 
 - **Reading.** A line that's laid out like an earlier one has only its digits read (src/shapes.stet), and a large file is read on every core.
 - **Indexing.** The search starts windows only where a run starts, drops whole blocks of starts that can't win or only repeat earlier ones, and compares the rest at 512 lengths at once (src/busiest.stet). It needs a little over half a byte of memory a minute, and 4 bytes for each opening.
 - **Checking** a log builds no index, and looks only at its limits' windows (src/windows.stet).
-- **A fan** needs no index either. Its number of open hoods is kept as runs, and a window slides a run at a time (src/tally.stet).
+- **Querying** a log slides each window over it a run at a time (src/windows.stet). It builds an index only where that's likely to be quicker, for very short lengths or many of them (src/hoods.stet).
+- **A fan** needs no index. Its number of open hoods is kept as runs, and a window slides a run at a time (src/tally.stet).
 
 ## What's proved
 The claims are put in terms of src/sliding.stet, which says what sliding a window over a log finds. Their lemmas are in src/proofs/.
 
 - **The index matches a sliding window.** For any log and every length, it has the most and the fewest open minutes of any window (`Index.of`). That covers the whole search, with all of its shortcuts.
+- **A query matches a sliding window,** from a log or from its index (`Source.query`). A length goes unanswered exactly when it's longer than the log.
 - **Verdicts are right,** from a log or from its index (`Source.check`). A hood fails a limit exactly when some window no longer than the limit's has too many open minutes, and the length named is the shortest. A hood that doesn't fail passes if its log is at least as long as the limit's window, and is otherwise undecided. The worst window's count is right. From a log, "starting at" is where the first failing window of that shortest length begins, and a longer one may have failed earlier.
 - **No minute is made up.** Each entry, which is the time and state read from a line, keeps its own minutes. Gaps between entries are filled as asked, and counted (`Reader`). An entry is refused exactly when it starts before the last one ends, follows a gap with no `--fill`, or disagrees with the others on having a zone. The same holds when a large file is read in parts.
 - **A period has exactly its own minutes** (`Period.cut`). Each recorded one keeps its time and its state, the rest are filled as asked, and the filled total counts just those. Cutting a log to a period is refused exactly when they disagree on having zones, the period is empty or backwards, a minute has no way to be filled, or the period has no record. It has one if an entry covers any of its minutes, or with `--fill previous` if it lies between two entries. Loading a hood for a period gives just those minutes, never without a record, and never a saved index (`load`).
@@ -135,8 +139,8 @@ The proofs stop here:
 
 ## What's only tested or checked
 - **Reading entries from text.** That includes times, and cutting a large file so that each line is read once and in order. The quick ways are compared with parsing each line in full. That parser is proved to refuse a line with a zero byte (`Reader.add_line`), but it's only tested that every such line reaches it.
-- **The commands for single hoods:** which lengths each one keeps from an index, passing `--fill`, `--from` and `--until` on, reading a pipe only once, the wording, the table's rows and the exit codes. On generated logs, each command's output is compared with trying every window, from the log, from its saved index and for a period. Periods of a ten-year log are also compared with copies that were cut up beforehand.
-- **`fan`:** passing its logs and options on, refusing a saved index or a repeated file, the wording and the exit codes. Its output is compared with counting each minute, on generated logs and for some rows and limits on forty ten-year ones.
-- **The built program,** with its real vector code. It's compared with a plain search at every length on three logs of 2.2 million minutes, and with a sliding window at ten lengths on four ten-year logs.
+- **The commands for single hoods:** which lengths each one keeps from an index, passing `--fill`, `--from` and `--until` on, reading a pipe only once, the wording, the warnings, the table's rows and the exit codes. On generated logs, each command's output is compared with trying every window, from the log, from its saved index and for a period. Periods of a ten-year log are also compared with copies that were cut up beforehand.
+- **`fan`:** passing its logs and options on, refusing a saved index or a repeated file, the wording, the warnings and the exit codes. Its output is compared with counting each minute, on generated logs and for some rows and limits on forty ten-year ones.
+- **The built program,** with its real vector code. It's compared with a plain search at every length on three logs of 2.2 million minutes, and with a sliding window at ten lengths on four ten-year logs. `query`'s numbers and time are compared with `fan`'s on seven ten-year timers and a far-off period. Memory is only measured by hand.
 - **Files.** Tests show that an index is saved whole or not at all, doesn't replace a log, and is refused if its first bytes no longer mark it as an index. Damage to several bytes is caught by a CRC-32, which can miss about one case in four billion.
 - Whenever a log fails a limit, the failing window is also counted again from the log's runs before it's reported. The proof of the verdicts doesn't rest on that check.

@@ -161,16 +161,15 @@ fn lengths_of(windows: [Window]) -> List<Minutes> {
 
 fn query(file: cli.FileOrDash, windows: [Window], fill: Fill?, period: Period) -> Outcome {
   lengths = lengths_of(windows)
-  longest = lengths.max() else 0
-  Loaded { source, warning } = load(file, fill, period, longest)
+  Loaded { source, warning } = load(file, fill, period, lengths.max() else 0)
   warn_if_any(warning)
-  hood = source.indexed(longest)
+  answers = source.query(lengths)
   io.with_stdout(add => {
-    add("{report.summary(file.text(), hood.extent)}\n")
-    add(report.extremes(hood.index, lengths))
+    add("{report.summary(file.text(), source.extent())}\n")
+    add(report.extremes(answers, lengths))
   })
 
-  if lengths.all(length => length <= hood.index.minutes) { return :done }
+  if not answers.has(none) { return :done }
   covered = Subject.for_hood(period).period
   warn("{file.text()}: {covered} is shorter than a window, so that window has no answer")
   :too_short

@@ -1125,3 +1125,16 @@ test "a hood can be left open in the calendar's last minute" with scenarios {
     expect done.exit_code == 0 and done.stderr == still_open("-", "10000-01-01T00:00{zone}")
   })
 }
+
+test "query answers for a period that ends far in the future" with scenarios {
+  stdout = """
+    a.csv: 416010w4d23h59m from 2027-01-04T00:00Z, with 416010w2d23h59m of gaps filled as previous
+    window  minutes  most open  fewest open
+    1h           60         50            0
+
+    """
+  with_period_logs(() => {
+    expect run_command("query a.csv 1h --fill previous --until 9999-12-31T23:59Z")
+      == CommandResult { stdout }
+  })
+}

@@ -3,7 +3,6 @@ import printf
 import unicode
 import ./fan { Answers, Fan }
 import ./hoods { Extent }
-import ./index { Index }
 import ./limits { Finding }
 import ./minutes { Minutes, Timestamp, length_text }
 import ./periods { Period, whole_log }
@@ -21,19 +20,18 @@ pub fn summary(name: Str, extent: Extent) -> Text {
 }
 
 // Returns a table of the most and fewest open minutes, with a row for each length.
-pub fn extremes(index: Index, lengths: [Minutes]) -> Text {
+pub fn extremes(answers: [Extremes?], lengths: [Minutes]) -> Text {
   var rows: List<List<Text>> = [["window", "minutes", "most open", "fewest open"]]
-  for length in lengths {
-    (most, fewest) = if length <= index.minutes {
-      ("{index.most(length)}", "{index.fewest(length)}")
-    } else {
-      ("-", "-")
-    }
-
+  for at, length in lengths {
+    (most, fewest) = cells(answers[at])
     rows.push([length_text(length), "{length}", most, fewest])
   }
 
   unicode.format_table(rows, [:left, :right, :right, :right])
+}
+
+fn cells(answer: Extremes?) -> (Text, Text) {
+  answer.map(found => ("{found.most}", "{found.fewest}")) else ("-", "-")
 }
 
 // What's judged against a limit.
@@ -97,7 +95,7 @@ pub fn fan_extremes(answers: Answers, lengths: [Minutes]) -> Text {
 }
 
 fn fan_row(length: Minutes, label: Str, answer: Extremes?) -> List<Text> {
-  (most, fewest) = answer.map(found => ("{found.most}", "{found.fewest}")) else ("-", "-")
+  (most, fewest) = cells(answer)
   [length_text(length), "{length}", label, most, fewest]
 }
 

@@ -28,7 +28,7 @@ pub spec fn most_in(marks: [Bool], length: Int) -> Int {
   most_up_to(marks, length, max(marks.size - length, 0))
 }
 
-spec fn most_up_to(marks: [Bool], length: Int, start: Int) -> Int {
+pub spec fn most_up_to(marks: [Bool], length: Int, start: Int) -> Int {
   own = count_in(marks, start, length)
   if start <= 0 { own } else { max(own, most_up_to(marks, length, start - 1)) }
 }
@@ -39,7 +39,7 @@ pub spec fn fewest_in(marks: [Bool], length: Int) -> Int {
   fewest_up_to(marks, length, max(marks.size - length, 0))
 }
 
-spec fn fewest_up_to(marks: [Bool], length: Int, start: Int) -> Int {
+pub spec fn fewest_up_to(marks: [Bool], length: Int, start: Int) -> Int {
   own = count_in(marks, start, length)
   if start <= 0 { own } else { min(own, fewest_up_to(marks, length, start - 1)) }
 }

@@ -168,7 +168,7 @@ pub simd fn Timeline.seek(self, edit place: Place, minute: Size) -> ignorable In
       return place.open_before + min(minute - place.minute, span.open_minutes())
     }
 
-    place = place.after(1, span.minutes(), span.open_minutes())
+    place = place.past(span)
   }
 
   proof count_before_span(@spans, @spans.size)
@@ -183,9 +183,14 @@ pub fn Timeline.part(self, start: Place, minute: Size) -> Timeline {
 
   var end = start
   @seek(edit end, minute)
-  if @spans.get(end.span) is some(span) { end = end.after(1, span.minutes(), span.open_minutes()) }
+  if @spans.get(end.span) is some(span) { end = end.past(span) }
   proof marks_between(@spans, start.span, end.span)
   Timeline { minutes: end.minute - start.minute, spans: @spans[start.span..end.span] }
+}
+
+// Returns the next place, given the span at this one.
+pub inline fn Place.past(self, span: Span) -> Place {
+  @after(1, span.minutes(), span.open_minutes())
 }
 
 inline fn Place.after(self, spans: Size, all: Int, open: Int) -> Place {

@@ -1,7 +1,7 @@
 // Answers for a few window lengths straight from a log, which is much quicker than an index.
 //
-// As in busiest.stet, only windows that begin with a run are tried, and one that hangs off the end
-// of the log counts the part that's inside.
+// For a limit, as in busiest.stet, only windows that begin with a run are tried, and one that hangs
+// off the end of the log counts the part that's inside.
 part proofs/windows
 
 import masks
@@ -9,10 +9,11 @@ import ./coverage { Coverage, lane_minutes, lowest_of_16, lowest_of_32 }
 import ./limits { Limit }
 import ./minutes { Minutes }
 import ./sliding {
-  at_most, best_start, count_grows, count_in, count_in_part, count_past_end, is_met_before, most_in,
-  only_runs_matter, runs_meet, starts_run,
+  at_most, best_start, count_grows, count_in, count_in_part, count_past_end, fewest_in,
+  fewest_up_to, is_met_before, most_in, most_up_to, only_runs_matter, runs_meet, starts_run,
 }
-import ./timeline { Place, Timeline }
+import ./tally { Extremes }
+import ./timeline { Place, Timeline, marks_of_span }
 
 // This many lanes of starts are bounded at once.
 const lanes = 32
@@ -213,4 +214,39 @@ simd fn first_excess(log: Coverage, from: Size, length: Minutes, allowed: Minute
   }
 
   none
+}
+
+// The window stops only where one of its ends comes to a new span. Tally.extremes does the same,
+// but a log's tally would take eight times the memory of its spans.
+pub fn extremes(hood: Timeline, length: Minutes) -> Extremes {
+  require length <= hood.minutes
+  claim result.most == most_in(hood.marks(), length)
+  claim result.fewest == fewest_in(hood.marks(), length)
+
+  // The next minutes to leave and enter the window are in these spans.
+  var back = Place {}, front = Place {}
+  var start = 0, count = hood.seek(edit front, length)
+  var found = Extremes { most: count, fewest: count }
+  while start + length < hood.minutes {
+    invariant 0 <= start <= hood.minutes - length
+    invariant hood.is_place_of(back, start) and hood.is_place_of(front, start + length)
+    invariant count == count_in(hood.marks(), start, length)
+    invariant found.most == most_up_to(hood.marks(), length, start)
+    invariant found.fewest == fewest_up_to(hood.marks(), length, start)
+
+    (leaving, entering) = (hood.spans[back.span], hood.spans[front.span])
+    (next_back, next_front) = (back.past(leaving), front.past(entering))
+    stop = min(next_back.minute, next_front.minute - length)
+    (loses, gains) = (leaving.state() is :open, entering.state() is :open)
+    proof marks_of_span(hood.spans, back.span)
+    proof marks_of_span(hood.spans, front.span)
+    proof sliding.slide_through_runs(hood.marks(), start, stop, length, loses, gains)
+    count += (stop - start) * (Int(gains) - Int(loses))
+    found = Extremes { most: max(found.most, count), fewest: min(found.fewest, count) }
+    if next_back.minute == stop { back = next_back }
+    if next_front.minute - length == stop { front = next_front }
+    start = stop
+  }
+
+  found
 }

@@ -50,3 +50,21 @@ test "a window over a run that's too long for one span" {
   expect worst(hood, given)
     == [Worst { most: length, excess: Excess { start: length, length } }, Worst { most: length }]
 }
+
+test "the extremes match sliding a window a minute at a time" (stretches: Stretches) {
+  log = each_minute(stretches)
+  hood = timeline_of(log)
+  for length in 0..=log.size {
+    (most, fewest) = slide(log, length)
+    expect (length, extremes(hood, length)) == (length, Extremes { most, fewest })
+  }
+}
+
+test "the extremes of runs that are too long for one span" {
+  log = List.filled(70_000, false) + List.filled(65_534, true) + List.filled(32_768, false)
+  hood = timeline_of(log)
+  for length in [1, 32_767, 65_534, 65_535, 70_001, 140_000, log.size] {
+    (most, fewest) = slide(log, length)
+    expect (length, extremes(hood, length)) == (length, Extremes { most, fewest })
+  }
+}

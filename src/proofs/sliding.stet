@@ -215,6 +215,32 @@ pub proof fn count_slides(marks: [Bool], from: Int, to: Int, length: Int) {
   claim (count_in(marks, to, length) - count_in(marks, from, length)).abs() <= to - from
 }
 
+// While each end of a window stays in one run, its count changes steadily, so no window on the way
+// is more extreme than both the first and the last.
+pub proof fn slide_through_runs(
+  marks: [Bool],
+  from: Int,
+  to: Int,
+  length: Int,
+  loses: Bool,
+  gains: Bool,
+) {
+  require 0 <= from <= to, every minute in from..to { is_marked(marks, minute) == loses }
+  require every minute in from + length..to + length { is_marked(marks, minute) == gains }
+  decreases to - from
+
+  spec last = count_in(marks, to, length)
+  claim last == count_in(marks, from, length) + (to - from) * (Int(gains) - Int(loses))
+  claim most_up_to(marks, length, to) == max(most_up_to(marks, length, from), last)
+  claim fewest_up_to(marks, length, to) == min(fewest_up_to(marks, length, from), last)
+
+  if from < to {
+    slide_through_runs(marks, from, to - 1, length, loses, gains)
+    count_next(marks, to - 1)
+    count_next(marks, to - 1 + length)
+  }
+}
+
 // The fewest minutes in one state are those left over by the window with the most in the other.
 pub proof fn fewest_is_left_over(marks: [Bool], length: Int) {
   require 0 <= length <= marks.size
