@@ -236,6 +236,8 @@ pub proof fn slide_through_runs(
 
   if from < to {
     slide_through_runs(marks, from, to - 1, length, loses, gains)
+
+    // In the last step, one minute leaves the window and another enters it.
     count_next(marks, to - 1)
     count_next(marks, to - 1 + length)
   }
