@@ -1,4 +1,5 @@
 # Reviews
+The ticket "Mend three misleading passes, a misleading time and a slow query" has since dealt with gaps 1, 2, 8, 9, 11 and 12, and with `query` in gap 4. The owner chose to leave the others.
 
 ## 2027-01-08, after "Answer for a chosen period"
 **No bug found.**
