@@ -1138,3 +1138,132 @@ test "query answers for a period that ends far in the future" with scenarios {
       == CommandResult { stdout }
   })
 }
+
+test "a spreadsheet's export is read, with its heading, spaces and offsets" with scenarios {
+  text = "# Hood 7\r\nStart,End,State\r\n\r\n"
+    + "2027-01-04 01:00:00+01:00, 2027-01-04 09:00:00+01:00, CLOSED\r\n"
+    + "2027-01-04T08:00Z,2027-01-04T08:30Z,1\r\n"
+    + "2027-01-04T08:30Z,2027-01-04T08:40Z,0\r\n"
+    + "2027-01-04T03:40-05:00,2027-01-04T04:10-05:00,Open\r\n"
+    + "2027-01-04T09:10Z,2027-01-05T08:00Z,closed"
+  stdout = """
+    export.csv: 1d8h from 2027-01-04T00:00Z
+    window  minutes  most open  fewest open
+    1h           60         50            0
+    1d         1440         60           60
+    1w        10080          -            -
+
+    """
+  stderr = "busiest: export.csv: the log is shorter than a window, so that window has no answer\n"
+  scenarios.run(main, autostart: false, files: [("export.csv", text)], () => {
+    expect run_command("query export.csv") == CommandResult { exit_code: 3, stdout, stderr }
+  })
+}
+
+test "a log of changes and its index agree, but for the warning and the time" with scenarios {
+  text = """
+    2027-01-04T08:00Z,open
+    2027-01-04T08:20Z,closed
+    2027-01-04T08:50Z,open
+    2027-01-04T09:00Z,open
+
+    """
+  extent = "1h1m from 2027-01-04T08:00Z, with 57m of gaps filled as previous"
+  stdout = """
+    changes.bwi: {extent}
+      FAIL 25m/1h: the worst 1h has 30m open; the shortest failing length is 56m
+      undecided 31m/1d: the log covers only 1h1m, with 31m open
+    changes.csv: {extent}
+      FAIL 25m/1h: the worst 1h has 30m open; the shortest failing length is 56m, starting at 2027-01-04T08:00Z
+      undecided 31m/1d: the log covers only 1h1m, with 31m open
+
+    """
+  stderr = still_open("changes.csv", "2027-01-04T09:01Z")
+  scenarios.run(main, autostart: false, files: [("changes.csv", text)], () => {
+    expect run_command("index changes.csv --fill previous -o changes.bwi")
+      == CommandResult { stdout: "changes.csv: {extent}\n", stderr }
+    expect run_command("check changes.bwi changes.csv --fill previous -l 31m/1d -l 25m/1h")
+      == CommandResult { exit_code: 1, stdout, stderr }
+    expect run_command("table changes.bwi --fill closed") == CommandResult {
+      exit_code: 2,
+      stderr: "busiest: changes.bwi: this index's gaps were already filled as previous\n",
+    }
+
+    expect run_command("index changes.bwi -o changes.csv") == CommandResult {
+      exit_code: 2,
+      stderr: "busiest: --out names a file that isn't an index, so it was left alone\n",
+    }
+  })
+}
+
+const brief = """
+  2027-01-04T08:00Z,2027-01-04T08:10Z,open
+  2027-01-04T08:10Z,2027-01-04T09:00Z,closed
+
+  """
+
+const patchy = """
+  2027-01-04T08:00Z,2027-01-04T08:10Z,closed
+  2027-01-04T08:20Z,2027-01-04T08:40Z,closed
+  2027-01-04T09:10Z,2027-01-04T09:30Z,closed
+
+  """
+
+test "check reads a file again, by any name, but not standard input" with scenarios {
+  answer = "1h from 2027-01-04T08:00Z\n  pass 10m/1h: the worst 1h has 10m open\n"
+  scenarios.run(main, autostart: false, files: [("brief.csv", brief)], () => {
+    expect run_command("check - brief.csv - ./brief.csv -l 10m/1h", input: brief) == CommandResult {
+      exit_code: 2,
+      stdout: "-: {answer}brief.csv: {answer}./brief.csv: {answer}",
+      stderr: "busiest: -: this input was already given, and can be read only once\n",
+    }
+  })
+}
+
+test "a period's filled minutes include those before its log" with scenarios {
+  stdout = """
+    patchy.csv: 1h from 2027-01-04T07:45Z, with 30m of gaps filled as open
+      FAIL 20m/1h: the worst 1h has 30m open; the shortest failing length is 31m, starting at 2027-01-04T07:45Z
+
+    """
+  scenarios.run(main, autostart: false, files: [("patchy.csv", patchy)], () => {
+    period = "--from 2027-01-04T07:45Z --until 2027-01-04T08:45Z"
+    expect run_command("check patchy.csv --fill open {period} -l 20m/1h")
+      == CommandResult { exit_code: 1, stdout }
+  })
+}
+
+test "a log's summary counts all its filled minutes, even outside the overlap" with scenarios {
+  stdout = """
+    brief.csv: 1h from 2027-01-04T08:00Z
+    patchy.csv: 1h30m from 2027-01-04T08:00Z, with 40m of gaps filled as open
+    together: 1h from 2027-01-04T08:00Z
+    peak: 1 of 2 open, first at 2027-01-04T08:00Z
+    window  minutes  hoods  most open  fewest open
+    30m          30     1+         20           10
+    30m          30    sum         20           10
+
+    """
+  scenarios.run(
+    main,
+    autostart: false,
+    files: [("brief.csv", brief), ("patchy.csv", patchy)],
+    () => {
+      expect run_command("fan brief.csv patchy.csv --fill open --overlap -w 30m")
+        == CommandResult { stdout }
+    },
+  )
+}
+
+test "a damaged index is called damaged, even where only a log would do" with scenarios {
+  with_logs(() => {
+    _ = run_command("index morning -o saved")
+    var bytes = read_file_bytes("saved") else panic("it wasn't saved")
+    bytes[40] ^= 1
+    write_file("saved", bytes)
+    expect run_command(each("fan saved", "query saved --from 2027-01-04T08:00Z")) == CommandResult {
+      exit_code: 2,
+      stderr: "busiest: saved: the index is damaged, so build it again from its log\n",
+    }
+  })
+}
