@@ -1,8 +1,7 @@
-// The command line, and all of the program's reading and writing but for a log's text.
+// The commands, and all of the program's reading and writing but for a log's text.
 import cli
 import cores
 import io
-import printf
 import system
 import ./fan { Capacity, Fan }
 import ./hoods { Extent, Hood, Source }
@@ -11,85 +10,14 @@ import ./limits { Finding, Limit }
 import ./log_files
 import ./logs { Fill, HoodLog }
 import ./minutes { Minutes, Window, longest_log }
+import ./options { FanOptions, Options, lengths_of }
+import ./outcomes { Outcome, refuse, warn, warn_if_any }
 import ./periods { Period, whole_log }
 import ./report { Subject }
 import ./rows
 
-// Finds the most and fewest minutes that a fume hood was open in any window of a given length.
-// Each line of a log is TIME,STATE for one minute, or START,END,STATE for a range of them, as in
-// 2027-01-04T08:00Z,2027-01-04T09:30Z,open. A HOOD is a log or a saved index, or - for
-// standard input.
-data Options {
-  fill: Fill?,  // how to fill a log's gaps, which are otherwise refused
-  command: Command,
-}
-
-type Command =
-  | index(log: cli.FileOrDash, Save)  // save a log's index, to answer from later
-  // print the extremes for some lengths, or for 1h, 1d and 1w
-  | query(hood: cli.FileOrDash, lengths: List<Window>, Period)
-  | table(hood: cli.FileOrDash, Period)  // print the extremes for every length, as CSV
-  | check(hoods: Files, Check, Period)   // check hoods against limits
-  | fan(logs: Files, FanOptions)         // answer for hoods that share a fan
-
-type Files = List<cli.FileOrDash> where it.size > 0
-type Limits = List<Limit> where it.size > 0, "at least one is needed"
-
-data Save {
-  out: cli.File,  // where to save the index
-}
-
-data Check {
-  limits: Limits,  // the most time open in any window, such as 45m/1h
-}
-
-data FanOptions {
-  overlap: Bool,          // answer only for the time that every log covers
-  windows: List<Window>,  // a length to answer for, in place of 1h, 1d and 1w
-  capacity: Capacity?,    // how many open hoods the fan can serve
-  limits: List<Limit>,    // the most time overloaded in any window, such as 10m/1h
-}
-  where (capacity is none) == limits.is_empty(), "--capacity and --limit have to be given together",
-    windows.is_empty() or limits.is_empty(), "--window can't be given with --capacity and --limit"
-
-Save is cli.Cli { out as "-o --out INDEX" }
-Check is cli.Cli { limits as "-l --limit OPEN/WINDOW" }
-
-FanOptions is cli.Cli {
-  windows as "-w --window LENGTH", limits as "-l --limit OVERLOADED/WINDOW"
-}
-
-Options is cli.Cli { fill as "--fill", command as "COMMAND" }
-
-// A run with several outcomes ends with the one that's lowest here.
-table Outcome | exit_code: u8 {
-  done        | 0
-  too_short   | 3
-  failed      | 1
-  refused     | 2
-}
-
-fn Outcome.worse(self, other: Outcome) -> Outcome {
-  if Int(other) > Int(self) { other } else { self }
-}
-
-fn Outcome.of(findings: [Finding]) -> Outcome {
-  var outcome = Outcome.done
-  for finding in findings {
-    outcome = outcome.worse(match finding.verdict {
-      :passed => :done
-      :undecided => :too_short
-      :failed(_) => :failed
-    })
-  }
-
-  outcome
-}
-
 // Holds the message for the user.
 type Refusal { message: Text }
-
-const usual_lengths: List<Minutes> = [60, 24 * 60, 7 * 24 * 60]
 
 // A table is printed this many rows at a time. Printing is the slow part, so more cores do no good.
 const piece_rows = 1 << 13
@@ -153,10 +81,6 @@ fn holds_other_data(path: Path) -> Bool {
 fn is_index(file: io.File) -> Bool {
   start = file.read_exact(0, index_file.magic.size) else return false
   start.starts_with(index_file.magic)
-}
-
-fn lengths_of(windows: [Window]) -> List<Minutes> {
-  if windows.is_empty() { usual_lengths } else { windows.map(window => window.minutes) }
 }
 
 fn query(file: cli.FileOrDash, windows: [Window], fill: Fill?, period: Period) -> Outcome {
@@ -454,17 +378,4 @@ fn read_index(take input: io.Reader, longest: Minutes) -> Hood {
   }
 
   decoder.finish(input.buffered())
-}
-
-fn refuse(message: Str) -> Outcome {
-  warn(message)
-  :refused
-}
-
-fn warn_if_any(warning: Text?) {
-  if warning is some(message) { warn(message) }
-}
-
-fn warn(message: Str) {
-  io.print_error("busiest: {printf.replace_control_chars(message)}")
 }
