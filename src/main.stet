@@ -6,6 +6,7 @@ import system
 import ./fan { Capacity, Fan }
 import ./hoods { Extent, Hood, Source }
 import ./index_file
+import ./inputs
 import ./limits { Finding, Limit }
 import ./log_files
 import ./logs { Fill, HoodLog }
@@ -132,9 +133,9 @@ fn check_all(files: [cli.FileOrDash], given: [Limit], fill: Fill?, period: Perio
     )
   }
 
-  var outcome = Outcome.done, used = Set<Input>()
+  var outcome = Outcome.done, seen = inputs.Seen.new(:streams)
   for file in files {
-    checked = if Input.stream_of(file) is some(stream) and not used.add(stream) {
+    checked = if seen.add(file) is not none {
       Checked.refusal("{file.text()}: this input was already given, and can be read only once")
     } else {
       check_one(file, shortest_first, fill, period)
@@ -144,28 +145,6 @@ fn check_all(files: [cli.FileOrDash], given: [Limit], fill: Fill?, period: Perio
   }
 
   outcome
-}
-
-// Identifies what's read, by whatever name it's given.
-type Input = file(device: Int, inode: Int) | special_file(device: Int, inode: Int) | other_stdin
-
-fn Input.of(file: cli.FileOrDash) -> Input? {
-  if file.path() is some(path) { return Input.at(path) }
-  Input.at("/dev/stdin") else Input.other_stdin
-}
-
-fn Input.at(path: Path) -> Input? {
-  // A file that can't be looked at is reported when it's read.
-  stat = try (io.stat(path) catch _ { none })
-  if stat.kind is :file | :folder { return :file(stat.device, stat.inode) }
-  :special_file(stat.device, stat.inode)
-}
-
-// Returns an input only if reading uses it up, as it does a pipe. A second read would begin where
-// the first stopped, and take the rest of a refused log for a whole one.
-fn Input.stream_of(file: cli.FileOrDash) -> Input? {
-  input = try Input.of(file)
-  if input is :file(_, _) and file.path() is not none { none } else { input }
 }
 
 // Whether to give each core whole files. Pipes have to be read in turn, and a file that's more than
@@ -231,9 +210,9 @@ fn answer_for_fan(files: [cli.FileOrDash], asked: FanOptions, fill: Fill?) -> Ou
 
 // This has to come before any reading, since opening a named pipe again would wait forever.
 fn refuse_repeats(files: [cli.FileOrDash]) {
-  var names = Map<Input, Text>()
+  var seen = inputs.Seen.new(:all_inputs)
   for file in files {
-    if Input.of(file) is some(input) and names.put(input, file.text()) is some(earlier) {
+    if seen.add(file) is some(earlier) {
       fail Refusal {
         message: "{file.text()}: this was already given as {earlier}, and a hood counts only once",
       }
