@@ -12,13 +12,10 @@ import ./log_files
 import ./logs { Fill, HoodLog }
 import ./minutes { Minutes, Window, longest_log }
 import ./options { FanOptions, Options, lengths_of }
-import ./outcomes { Outcome, refuse, warn, warn_if_any }
+import ./outcomes { Outcome, Refusal, refuse, warn, warn_if_any }
 import ./periods { Period, whole_log }
 import ./report { Subject }
 import ./rows
-
-// Holds the message for the user.
-type Refusal { message: Text }
 
 // A table is printed this many rows at a time. Printing is the slow part, so more cores do no good.
 const piece_rows = 1 << 13
@@ -68,9 +65,7 @@ fn save_index(file: cli.FileOrDash, out: Path, fill: Fill?) -> Outcome {
 
 // Such a file may be a log, which unlike an index can't be made again.
 fn protect_other_data(out: Path) {
-  if holds_other_data(out) {
-    fail Refusal { message: "--out names a file that isn't an index, so it was left alone" }
-  }
+  if holds_other_data(out) { fail Refusal { message: report.out_is_not_an_index } }
 }
 
 fn holds_other_data(path: Path) -> Bool {
@@ -95,8 +90,7 @@ fn query(file: cli.FileOrDash, windows: [Window], fill: Fill?, period: Period) -
   })
 
   if not answers.has(none) { return :done }
-  covered = Subject.for_hood(period).period
-  warn("{file.text()}: {covered} is shorter than a window, so that window has no answer")
+  warn(report.about(file.text(), report.too_short(Subject.for_hood(period))))
   :too_short
 }
 
@@ -136,7 +130,7 @@ fn check_all(files: [cli.FileOrDash], given: [Limit], fill: Fill?, period: Perio
   var outcome = Outcome.done, seen = inputs.Seen.new(:streams)
   for file in files {
     checked = if seen.add(file) is not none {
-      Checked.refusal("{file.text()}: this input was already given, and can be read only once")
+      Checked.refusal(report.already_read(file.text()))
     } else {
       check_one(file, shortest_first, fill, period)
     }
@@ -213,9 +207,7 @@ fn refuse_repeats(files: [cli.FileOrDash]) {
   var seen = inputs.Seen.new(:all_inputs)
   for file in files {
     if seen.add(file) is some(earlier) {
-      fail Refusal {
-        message: "{file.text()}: this was already given as {earlier}, and a hood counts only once",
-      }
+      fail Refusal { message: report.already_counted(file.text(), earlier) }
     }
   }
 }
@@ -223,7 +215,7 @@ fn refuse_repeats(files: [cli.FileOrDash]) {
 fn query_fan(together: Fan, lengths: [Minutes]) -> Outcome {
   io.with_stdout(add => add(report.fan_extremes(together.query(lengths), lengths)))
   if lengths.all(length => length <= together.open.minutes) { return :done }
-  warn("the span is shorter than a window, so that window has no answer")
+  warn(report.too_short(:fan))
   :too_short
 }
 
@@ -236,9 +228,7 @@ fn check_fan(together: Fan, capacity: Capacity, given: [Limit]) -> Outcome {
 fn load_log(file: cli.FileOrDash, fill: Fill?, period: Period) -> HoodLog {
   match read_or_refuse(file, fill, period, 0) {
     :log(log) => log
-    :saved(_) => fail Refusal {
-      message: "{file.text()}: a saved index doesn't know when its hood was open, so give its log",
-    }
+    :saved(_) => fail Refusal { message: report.needs_log(file.text()) }
   }
 }
 
@@ -262,7 +252,10 @@ fn load(file: cli.FileOrDash, fill: Fill?, period: Period, longest: Minutes) -> 
 
   if period != whole_log {
     log = load_log(file, fill, period)
-    part = period.cut(log, fill) catch e { fail Refusal { message: "{file.text()}: {e}" } }
+    part = period.cut(log, fill) catch e {
+      fail Refusal { message: report.about(file.text(), e.text()) }
+    }
+
     warning = left_open_warning(file, log, fill, part.end())
     return Loaded { source: :log(part), warning }
   }
@@ -271,9 +264,7 @@ fn load(file: cli.FileOrDash, fill: Fill?, period: Period, longest: Minutes) -> 
 
   // A saved index can't be filled again, so its answers wouldn't be the ones that were asked for.
   if source.extent().filled is some(filled) and fill is some(method) and method != filled.method {
-    fail Refusal {
-      message: "{file.text()}: this index's gaps were already filled as {filled.method.name}",
-    }
+    fail Refusal { message: report.already_filled(file.text(), filled.method) }
   }
 
   warning = if source is :log(log) { left_open_warning(file, log, fill, log.end()) } else { none }
@@ -284,16 +275,15 @@ fn load(file: cli.FileOrDash, fill: Fill?, period: Period, longest: Minutes) -> 
 // warning if the time that's answered for, which runs up to `end`, stops just where the log does.
 fn left_open_warning(file: cli.FileOrDash, log: HoodLog, fill: Fill?, end: Int) -> Text? {
   if fill != :previous or log.end() != end or log.timeline.last_state() is :closed { return none }
-  when = log.start.end_text(log.timeline.minutes)
-  "{file.text()}: still open when its log ends at {when}, and no later time is counted"
+  report.still_open(file.text(), log.start, log.timeline.minutes)
 }
 
 fn read_or_refuse(file: cli.FileOrDash, fill: Fill?, period: Period, longest: Minutes) -> Source {
   read_source(file.path(), fill, period, longest) catch failure {
     fail Refusal {
       message: match failure {
-        logs.Error(e) => "{file.text()}: {e}"
-        index_file.Error(e) => "{file.text()}: {e}"
+        logs.Error(e) => report.about(file.text(), e.text())
+        index_file.Error(e) => report.about(file.text(), e.text())
         io.Error(e) => e.unquoted()
       },
     }

@@ -28,6 +28,9 @@ pub fn Outcome.of(findings: [Finding]) -> Outcome {
   outcome
 }
 
+// Holds the message for the user.
+pub data Refusal { message: Text }
+
 pub fn refuse(message: Str) -> Outcome {
   warn(message)
   :refused

@@ -1,9 +1,11 @@
-// The wording of the answers.
+// The wording of the answers, the warnings and the refusals. A fault in a log, a period or an index
+// is worded beside its own type.
 import printf
 import unicode
 import ./fan { Answers, Fan }
 import ./hoods { Extent }
 import ./limits { Finding }
+import ./logs { Fill }
 import ./minutes { Minutes, Timestamp, length_text }
 import ./periods { Period, whole_log }
 import ./tally { Extremes }
@@ -97,6 +99,34 @@ pub fn fan_extremes(answers: Answers, lengths: [Minutes]) -> Text {
 fn fan_row(length: Minutes, label: Str, answer: Extremes?) -> List<Text> {
   (most, fewest) = cells(answer)
   [length_text(length), "{length}", label, most, fewest]
+}
+
+pub fn about(name: Str, message: Str) -> Text { "{name}: {message}" }
+
+pub fn too_short(subject: Subject) -> Text {
+  "{subject.period} is shorter than a window, so that window has no answer"
+}
+
+pub fn still_open(name: Str, start: Timestamp, minutes: Minutes) -> Text {
+  "{name}: still open when its log ends at {start.end_text(minutes)}, and no later time is counted"
+}
+
+pub const out_is_not_an_index = "--out names a file that isn't an index, so it was left alone"
+
+pub fn needs_log(name: Str) -> Text {
+  "{name}: a saved index doesn't know when its hood was open, so give its log"
+}
+
+pub fn already_filled(name: Str, method: Fill) -> Text {
+  "{name}: this index's gaps were already filled as {method.name}"
+}
+
+pub fn already_read(name: Str) -> Text {
+  "{name}: this input was already given, and can be read only once"
+}
+
+pub fn already_counted(name: Str, earlier: Str) -> Text {
+  "{name}: this was already given as {earlier}, and a hood counts only once"
 }
 
 // Names both logs, since the mistake may be in either.
