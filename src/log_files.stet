@@ -18,7 +18,17 @@ const overrun_bytes = 128
 // Any less input than this is read sooner than the other cores can start.
 pub const large_bytes = 1 << 20
 
-pub fn read_stream(take input: io.Reader, fill: Fill?, period: Period) -> HoodLog {
+// A log that's still to be read.
+pub type LogText = stream(io.Reader) | large_file(io.File, size: Size)
+
+pub fn LogText.read(take self, fill: Fill?, period: Period) -> HoodLog {
+  match take self {
+    :stream(input) => read_stream(input, fill, period)
+    :large_file(file, size) => read_large(file, size, fill, period)
+  }
+}
+
+fn read_stream(take input: io.Reader, fill: Fill?, period: Period) -> HoodLog {
   claim if succeeds {
     any entries: List<Entry> { result.is_made_of(entries, fill, period) }
   }
@@ -37,7 +47,7 @@ pub fn read_stream(take input: io.Reader, fill: Fill?, period: Period) -> HoodLo
 }
 
 // As with any reader, lines that are added after `size` was taken are left out.
-pub fn read_large(file: io.File, size: Size, fill: Fill?, period: Period) -> HoodLog {
+fn read_large(file: io.File, size: Size, fill: Fill?, period: Period) -> HoodLog {
   claim if succeeds {
     any entries: List<Entry> { result.is_made_of(entries, fill, period) }
   }

@@ -1,15 +1,14 @@
-// The commands, and all of the program's reading and writing but for a log's text.
+// The commands.
 import cli
 import cores
 import io
-import system
 import ./fan { Capacity, Fan }
-import ./hoods { Extent, Hood, Source }
 import ./index_file
 import ./inputs
 import ./limits { Finding, Limit }
+import ./loading { Loaded, LoadedFan, is_index, load, load_fan }
 import ./log_files
-import ./logs { Fill, HoodLog }
+import ./logs { Fill }
 import ./minutes { Minutes, Window, longest_log }
 import ./options { FanOptions, Options, lengths_of }
 import ./outcomes { Outcome, Refusal, refuse, warn, warn_if_any }
@@ -72,11 +71,6 @@ fn holds_other_data(path: Path) -> Bool {
   stat = io.stat(path) else return false
   if stat.kind is not :file or stat.size == 0 { return false }
   not is_index(io.open(path))
-}
-
-fn is_index(file: io.File) -> Bool {
-  start = file.read_exact(0, index_file.magic.size) else return false
-  start.starts_with(index_file.magic)
 }
 
 fn query(file: cli.FileOrDash, windows: [Window], fill: Fill?, period: Period) -> Outcome {
@@ -181,34 +175,16 @@ fn Checked.print(self) -> Outcome {
 }
 
 fn answer_for_fan(files: [cli.FileOrDash], asked: FanOptions, fill: Fill?) -> Outcome {
-  refuse_repeats(files)
-  given = files.map(file => load_log(file, fill, whole_log))
-  together = Fan.of(given, fill, asked.overlap) catch e {
-    fail Refusal {
-      message: report.fan_refusal(e.problem, files[e.log].text(), files[e.other].text()),
-    }
-  }
-
-  end = together.start.time + together.open.minutes
-  for i, log in given { warn_if_any(left_open_warning(files[i], log, fill, end)) }
+  LoadedFan { together, extents, warnings } = load_fan(files, fill, asked.overlap)
+  for warning in warnings { warn(warning) }
   io.with_stdout(add => {
-    for i, log in given { add("{report.summary(files[i].text(), Extent.of(log))}\n") }
+    for i, extent in extents { add("{report.summary(files[i].text(), extent)}\n") }
     add(report.fan_summary(together))
   })
 
   match asked.capacity {
     some(capacity) => check_fan(together, capacity, asked.limits)
     none => query_fan(together, lengths_of(asked.windows))
-  }
-}
-
-// This has to come before any reading, since opening a named pipe again would wait forever.
-fn refuse_repeats(files: [cli.FileOrDash]) {
-  var seen = inputs.Seen.new(:all_inputs)
-  for file in files {
-    if seen.add(file) is some(earlier) {
-      fail Refusal { message: report.already_counted(file.text(), earlier) }
-    }
   }
 }
 
@@ -223,128 +199,4 @@ fn check_fan(together: Fan, capacity: Capacity, given: [Limit]) -> Outcome {
   findings = together.check(capacity, given.sorted_by(limit => limit.window))
   io.with_stdout(add => add(report.verdicts(:fan, together.start, together.open.minutes, findings)))
   Outcome.of(findings)
-}
-
-fn load_log(file: cli.FileOrDash, fill: Fill?, period: Period) -> HoodLog {
-  match read_or_refuse(file, fill, period, 0) {
-    :log(log) => log
-    :saved(_) => fail Refusal { message: report.needs_log(file.text()) }
-  }
-}
-
-// The warning goes with the hood's answer, so it isn't printed if the hood is refused after all.
-data Loaded { source: Source, warning: Text? }
-
-// Of a saved index, it keeps only the lengths up to `longest`.
-fn load(file: cli.FileOrDash, fill: Fill?, period: Period, longest: Minutes) -> Loaded {
-  // With a period, the commands get a log that was read for it and cut to it, and never an index.
-  // No hood is answered for a period that its entries say nothing about.
-  claim if succeeds and period != whole_log {
-    result.source is :log(part) and any log: HoodLog {
-      any entries: List<logs.Entry> {
-        log.is_made_of(entries, fill, period)
-          and period.is_on_record(entries, fill)
-          and period.is_cut(part, log, fill)
-          and period.counts_filled(part, entries, fill)
-      }
-    }
-  }
-
-  if period != whole_log {
-    log = load_log(file, fill, period)
-    part = period.cut(log, fill) catch e {
-      fail Refusal { message: report.about(file.text(), e.text()) }
-    }
-
-    warning = left_open_warning(file, log, fill, part.end())
-    return Loaded { source: :log(part), warning }
-  }
-
-  source = read_or_refuse(file, fill, whole_log, longest)
-
-  // A saved index can't be filled again, so its answers wouldn't be the ones that were asked for.
-  if source.extent().filled is some(filled) and fill is some(method) and method != filled.method {
-    fail Refusal { message: report.already_filled(file.text(), filled.method) }
-  }
-
-  warning = if source is :log(log) { left_open_warning(file, log, fill, log.end()) } else { none }
-  Loaded { source, warning }
-}
-
-// A logger that writes only changes can't say how long its last opening lasted. That's worth a
-// warning if the time that's answered for, which runs up to `end`, stops just where the log does.
-fn left_open_warning(file: cli.FileOrDash, log: HoodLog, fill: Fill?, end: Int) -> Text? {
-  if fill != :previous or log.end() != end or log.timeline.last_state() is :closed { return none }
-  report.still_open(file.text(), log.start, log.timeline.minutes)
-}
-
-fn read_or_refuse(file: cli.FileOrDash, fill: Fill?, period: Period, longest: Minutes) -> Source {
-  read_source(file.path(), fill, period, longest) catch failure {
-    fail Refusal {
-      message: match failure {
-        logs.Error(e) => report.about(file.text(), e.text())
-        index_file.Error(e) => report.about(file.text(), e.text())
-        io.Error(e) => e.unquoted()
-      },
-    }
-  }
-}
-
-fn read_source(path: Path?, fill: Fill?, period: Period, longest: Minutes) -> Source {
-  file = io.open(path else return read_stream(io.stdin(), fill, period, longest))
-  stat = file.stat()
-  if stat.kind is :file and stat.size > log_files.large_bytes and not is_index(file) {
-    return :log(log_files.read_large(file, stat.size, fill, period))
-  }
-
-  read_stream(file.into_reader(), fill, period, longest)
-}
-
-fn read_stream(take input: io.Reader, fill: Fill?, period: Period, longest: Minutes) -> Source {
-  _ = input.fill(index_file.magic.size)
-  if input.buffered().starts_with(index_file.magic) { return :saved(read_index(input, longest)) }
-
-  :log(log_files.read_stream(input, fill, period))
-}
-
-fn read_index(take input: io.Reader, longest: Minutes) -> Hood {
-  // However the input arrives, a saved index is read back, unless a read fails.
-  claim never uses files except [files.read]
-  spec name = (old input).name
-  spec is_unread = (old input).position() == 0 and (old input).end == system.no_limit
-  claim every contents: List<u8> {
-    every saved: Hood {
-      if is_unread
-          and io.holds(name, contents)
-          and index_file.is_saved_form(contents, saved)
-          and index_file.can_be_saved(saved) {
-        fails io.Error or (succeeds and index_file.is_read_from(result, saved, longest))
-      }
-    }
-  }
-
-  // Nothing is accepted unless the checksum of the whole input is intact.
-  claim every contents: List<u8> {
-    if succeeds and is_unread and io.holds(name, contents) { index_file.is_intact(contents) }
-  }
-
-  header_size = min(input.fill(index_file.header_bytes), index_file.header_bytes)
-  var decoder = index_file.Decoder.new(input.buffered()[..header_size], longest)
-  input.skip(header_size)
-  while input.fill(8) >= 8 {
-    invariant input.name == name
-      and input.end == (old input).end
-      and decoder.keeps(header_size, longest)
-    invariant every contents: List<u8> {
-      if is_unread and io.holds(name, contents) {
-        input.position() <= contents.size
-          and decoder.bytes_with([]) == contents[..input.position()]
-          and header_size == min(contents.size, index_file.header_bytes)
-      }
-    }
-
-    input.skip(decoder.add(input.buffered()))
-  }
-
-  decoder.finish(input.buffered())
 }
