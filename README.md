@@ -128,7 +128,7 @@ The claims are put in terms of src/sliding.stet, which says what sliding a windo
 - **A fan's answers match a sliding window** over those counts. That covers the peak and its first minute (`Tally.peak`), the numbers in every row (`Fan.query`), and the verdicts on overloaded minutes, as for a hood (`Fan.check`).
 - **A saved index reads back,** in whatever pieces it arrives, with the same start, length, filling and answers (`encode`, `read_index`). It takes two bits a length, padded to whole words, and 35 bytes more.
 - **An index is refused** if it has any one byte wrong, or isn't as long as its header says, and no contents can crash its decoder (`Decoder`).
-- **Only `index` changes a file.** After reading its input it looks at `--out`, and doesn't save if it finds something other than an index there (`save_index`). A file that arrives during the save itself can still be replaced.
+- **Only `index` changes a file.** After reading its input it looks at `--out`, and doesn't save if it finds something other than an index there (src/commands/index.stet). A file that arrives during the save itself can still be replaced.
 
 The proofs stop here:
 - They begin with entries, and end with numbers and verdicts. Text, on the way in or out, is only tested. So they'd still hold if a line were skipped, misread or wrongly refused, if a zone's offset were misapplied, or if the right minute were printed as the wrong date.

@@ -4,4 +4,5 @@ stet 55 sha384:26ddffcae810c9e652173bd82c143449b901fbec22662ef3d37be99e9c436ea6b
 limits src/main.stet
   may read args, /dev/stdin
   may edit $--out
-  only src/main, src/inputs, src/loading, src/log_files may use files
+  only src/commands/index may use files except files.read
+  only src/commands/index, src/commands/check, src/inputs, src/loading, src/log_files may use files.read

@@ -4,7 +4,9 @@ import server/scenarios {
   write_file,
 }
 import ./fan_model { PlainLog, line_up }
-import ./minutes { Timestamp, length_text }
+import ./limits { Limit }
+import ./logs { Fill }
+import ./minutes { Minutes, Timestamp, length_text }
 import ./model { StretchLength, slide, slide_totals }
 
 const morning = """
