@@ -12,7 +12,7 @@ import ./outcomes { Outcome, Refusal, refuse }
 // No other command changes a file.
 claim never uses files except [files.read, index.run]
 
-fn main() -> u8 {
+pub fn main() -> u8 {
   options = cli.read<Options>("busiest") catch e { return cli.report(e) }
   outcome = run(options) catch failure {
     match failure {

@@ -8,19 +8,7 @@ import ./limits { Limit }
 import ./logs { Fill }
 import ./minutes { Minutes, Timestamp, length_text }
 import ./model { StretchLength, slide, slide_totals }
-
-const morning = """
-  2027-01-04T08:00Z,2027-01-04T08:30Z,open
-  2027-01-04T08:30Z,2027-01-04T08:40Z,closed
-  2027-01-04T08:40Z,2027-01-04T09:10Z,open
-  2027-01-04T09:10Z,2027-01-04T10:00Z,closed
-  """
-
-const with_gap = "2027-01-04T08:00,open\n2027-01-04T08:03,closed\n"
-
-fn with_logs(scene: fn()) {
-  scenarios.run(main, autostart: false, files: [("morning", morning), ("gap", with_gap)], scene)
-}
+import ./named_logs { log_text, with_logs }
 
 test "query answers each length" with scenarios {
   expected = """
@@ -31,7 +19,7 @@ test "query answers each length" with scenarios {
     2h          120         60           60
 
     """
-  with_logs(() => {
+  with_logs(["morning"], () => {
     expect run_command("query morning 30 1h 2h") == CommandResult { stdout: expected }
   })
 }
@@ -46,13 +34,14 @@ test "a window longer than the log has no answer" with scenarios {
 
     """
   stderr = "busiest: -: the log is shorter than a window, so that window has no answer\n"
-  with_logs(() => {
-    expect run_command("query -", input: morning) == CommandResult { exit_code: 3, stdout, stderr }
+  with_logs([], () => {
+    expect run_command("query -", input: log_text("morning"))
+      == CommandResult { exit_code: 3, stdout, stderr }
   })
 }
 
 test "a gap is refused unless it's filled, and then the answer says so" with scenarios {
-  with_logs(() => {
+  with_logs(["gap"], () => {
     expect run_command("table gap") == CommandResult {
       exit_code: 2,
       stderr: "busiest: gap: line 2: there's a gap of 2m from 2027-01-04T08:01. "
@@ -67,7 +56,7 @@ test "a gap is refused unless it's filled, and then the answer says so" with sce
 }
 
 test "a missing file or a bad length is refused" with scenarios {
-  with_logs(() => {
+  with_logs(["morning"], () => {
     expect run_command("query nothing")
       == CommandResult { exit_code: 2, stderr: "busiest: nothing: no such file or folder\n" }
     refused = run_command("query morning {each("0", "1x")}")
@@ -84,7 +73,7 @@ test "check gives each limit's verdict, shortest window first" with scenarios {
       FAIL 59m/1w: the log covers only 2h, with 1h open; the shortest failing length is 1h10m, starting at 2027-01-04T08:00Z
 
     """
-  with_logs(() => {
+  with_logs(["morning"], () => {
     expect run_command("check morning -l 8h/1d -l 59m/1w -l 45m/1h --limit 1h/2h")
       == CommandResult { exit_code: 1, stdout }
   })
@@ -99,13 +88,13 @@ test "check's exit code is that of its worst outcome" with scenarios {
     ("morning -l 1h/50m", 2),
     ("morning", 2),
   )
-  with_logs(() => {
+  with_logs(["morning", "gap"], () => {
     expect run_command("check {arguments}").exit_code == exit_code
   })
 }
 
 test "check goes on past a hood that it can't read" with scenarios {
-  with_logs(() => {
+  with_logs(["morning"], () => {
     expect run_command("check nothing morning -l 1h/1h") == CommandResult {
       exit_code: 2,
       stdout: "morning: 2h from 2027-01-04T08:00Z\n  pass 1h/1h: the worst 1h has 50m open\n",
@@ -115,8 +104,8 @@ test "check goes on past a hood that it can't read" with scenarios {
 }
 
 test "a file's name can't act on the terminal" with scenarios {
-  with_logs(() => {
-    write_file("a\u{1b}[8m", morning)
+  with_logs([], () => {
+    write_file("a\u{1b}[8m", log_text("morning"))
     expect run_command("check a\u{1b}[8m b\u{1b}[8m -l 1h/1h") == CommandResult {
       exit_code: 2,
       stdout: "a\u{fffd}[8m: 2h from 2027-01-04T08:00Z\n  pass 1h/1h: the worst 1h has 50m open\n",
@@ -126,8 +115,8 @@ test "a file's name can't act on the terminal" with scenarios {
 }
 
 test "check reads standard input only once" with scenarios {
-  with_logs(() => {
-    expect run_command("check - - -l 1h/1h", input: morning) == CommandResult {
+  with_logs([], () => {
+    expect run_command("check - - -l 1h/1h", input: log_text("morning")) == CommandResult {
       exit_code: 2,
       stdout: "-: 2h from 2027-01-04T08:00Z\n  pass 1h/1h: the worst 1h has 50m open\n",
       stderr: "busiest: -: this input was already given, and can be read only once\n",
@@ -136,7 +125,7 @@ test "check reads standard input only once" with scenarios {
 }
 
 test "a saved index answers as its log does, apart from a failure's time" with scenarios {
-  with_logs(() => {
+  with_logs(["morning"], () => {
     expect run_command("index morning -o saved")
       == CommandResult { stdout: "morning: 2h from 2027-01-04T08:00Z\n" }
     expect run_command("table saved") == run_command("table morning")
@@ -149,7 +138,7 @@ test "a saved index answers as its log does, apart from a failure's time" with s
 }
 
 test "a saved index remembers how it was filled" with scenarios {
-  with_logs(() => {
+  with_logs(["gap"], () => {
     expect run_command("index gap -o saved").exit_code == 2 and read_file_bytes("saved") is none
     expect run_command("index gap -o saved --fill closed").exit_code == 0
     expect run_command("query saved 1m{each("", " --fill closed")}").stdout
@@ -162,7 +151,7 @@ test "a saved index remembers how it was filled" with scenarios {
 }
 
 test "a damaged index is refused" with scenarios {
-  with_logs(() => {
+  with_logs(["morning"], () => {
     _ = run_command("index morning -o saved")
     var bytes = read_file_bytes("saved") else panic("it wasn't saved")
     bytes[each(4, 40, bytes.size - 1)] ^= 1
@@ -175,7 +164,7 @@ test "a damaged index is refused" with scenarios {
 }
 
 test "an index whose first bytes are damaged isn't accepted as a log" with scenarios {
-  with_logs(() => {
+  with_logs(["morning"], () => {
     _ = run_command("index morning -o saved")
     var bytes = read_file_bytes("saved") else panic("it wasn't saved")
     bytes[each(0..4)] = each(u8('#'), u8('\n'), u8(0))
@@ -193,14 +182,14 @@ test "a log that's empty or out of order is refused" with scenarios {
       "line 2: this is out of order, since earlier lines cover the time through 2027-01-04T08:29",
     ),
   )
-  with_logs(() => {
+  with_logs([], () => {
     expect run_command("table - --fill open", input: input)
       == CommandResult { exit_code: 2, stderr: "busiest: -: {message}\n" }
   })
 }
 
 test "an index replaces an empty file, but not a short one" with scenarios {
-  with_logs(() => {
+  with_logs(["morning"], () => {
     write_file("empty", "")
     write_file("short", "ok")
     expect run_command("index morning -o empty").exit_code == 0
@@ -210,32 +199,35 @@ test "an index replaces an empty file, but not a short one" with scenarios {
 }
 
 test "an index doesn't overwrite a log" with scenarios {
-  with_logs(() => {
-    expect run_command("index {each("morning", "-", "gap --fill open")} -o morning", input: morning)
+  with_logs(["morning", "gap"], () => {
+    expect run_command(
+      "index {each("morning", "-", "gap --fill open")} -o morning",
+      input: log_text("morning"),
+    )
       == CommandResult {
         exit_code: 2,
         stderr: "busiest: --out names a file that isn't an index, so it was left alone\n",
       }
 
-    expect read_file("morning") == morning
+    expect read_file("morning") == log_text("morning")
   })
 }
 
 // As with `logger | tee log | busiest index - -o log`.
 test "an index doesn't overwrite a log that was written while it read its input" with scenarios {
-  with_logs(() => {
+  with_logs([], () => {
     indexing = start_command("index - -o log")
     expect indexing.wait_for_exit(1s) is none
-    write_file("log", morning)
-    indexing.type_text(morning)
+    write_file("log", log_text("morning"))
+    indexing.type_text(log_text("morning"))
     indexing.close_input()
     expect indexing.wait_for_exit(1s) == 2
-    expect read_file("log") == morning
+    expect read_file("log") == log_text("morning")
   })
 }
 
 test "whatever fails, a saved index is the old one or the new one" with scenarios {
-  with_logs(() => {
+  with_logs(["morning", "gap"], () => {
     _ = run_command("index gap -o saved --fill open")
     check_all_or_nothing("index morning -o saved", reads: ["query saved 1m"])
   })
@@ -324,7 +316,8 @@ test "every command prints what sliding a window finds, from a log or its index"
   }
 
   warning = slow_warning("log", lines, fill, log.size, log.size)
-  scenarios.run(main, autostart: false, files: [("log", text)], () => {
+  with_logs([], () => {
+    write_file("log", text)
     expect run_command("index log -o saved").exit_code == if filled > 0 { 2 } else { 0 }
     expect run_command("index log -o saved --fill {fill.name}")
       == CommandResult { stdout: "log: {extent}\n", stderr: warning }
@@ -355,46 +348,6 @@ test "every command prints what sliding a window finds, from a log or its index"
   })
 }
 
-const hood_a = """
-  2027-01-04T08:00Z,2027-01-04T08:40Z,open
-  2027-01-04T08:40Z,2027-01-04T10:00Z,closed
-  """
-
-const hood_b = """
-  2027-01-04T09:00+01:00,2027-01-04T09:20+01:00,closed
-  2027-01-04T09:20+01:00,2027-01-04T09:50+01:00,open
-  2027-01-04T09:50+01:00,2027-01-04T10:40+01:00,closed
-  2027-01-04T10:40+01:00,2027-01-04T11:00+01:00,open
-  """
-
-const hood_c = """
-  2027-01-04T08:00Z,2027-01-04T08:45Z,closed
-  2027-01-04T08:45Z,2027-01-04T09:10Z,open
-  2027-01-04T09:10Z,2027-01-04T09:50Z,closed
-  2027-01-04T09:50Z,2027-01-04T10:00Z,open
-  """
-
-const late = """
-  2027-01-04T08:30Z,2027-01-04T08:50Z,open
-  2027-01-04T08:50Z,2027-01-04T10:30Z,closed
-  """
-
-const late_with_gap = """
-  2027-01-04T08:30Z,2027-01-04T08:50Z,open
-  2027-01-04T09:00Z,2027-01-04T10:30Z,closed
-  """
-
-fn with_fan_logs(scene: fn()) {
-  files: List<(Str, [u8])> = [
-    ("a.csv", hood_a),
-    ("b.csv", hood_b),
-    ("c.csv", hood_c),
-    ("late.csv", late),
-    ("short.csv", "2027-01-04T08:00Z,2027-01-04T09:59Z,closed\n"),
-  ]
-  scenarios.run(main, autostart: false, files: files, scene)
-}
-
 test "fan has a row for each number of hoods up to the peak, and for their sum" with scenarios {
   stdout = """
     a.csv: 2h from 2027-01-04T08:00Z
@@ -411,7 +364,7 @@ test "fan has a row for each number of hoods up to the peak, and for their sum" 
     30m          30    sum         55            0
 
     """
-  with_fan_logs(() => {
+  with_logs(["a.csv", "b.csv", "c.csv"], () => {
     expect run_command("fan a.csv b.csv c.csv -w 1h --window 30m") == CommandResult { stdout }
   })
 }
@@ -419,7 +372,7 @@ test "fan has a row for each number of hoods up to the peak, and for their sum" 
 test "fan fills the minutes outside the logs, and has no answer beyond the span" with scenarios {
   stdout = """
     a.csv: 2h from 2027-01-04T08:00Z
-    late.csv: 2h from 2027-01-04T08:30Z, with 10m of gaps filled as open
+    late_gap.csv: 2h from 2027-01-04T08:30Z, with 10m of gaps filled as open
     together: 2h30m from 2027-01-04T08:00Z, with 1h outside the logs filled as open
     peak: 2 of 2 open, first at 2027-01-04T08:00Z
     window  minutes  hoods  most open  fewest open
@@ -432,9 +385,8 @@ test "fan fills the minutes outside the logs, and has no answer beyond the span"
 
     """
   stderr = "busiest: the span is shorter than a window, so that window has no answer\n"
-  with_fan_logs(() => {
-    write_file("late.csv", late_with_gap)
-    expect run_command("fan a.csv late.csv --fill open -w 1h -w 1d")
+  with_logs(["a.csv", "late_gap.csv"], () => {
+    expect run_command("fan a.csv late_gap.csv --fill open -w 1h -w 1d")
       == CommandResult { exit_code: 3, stdout, stderr }
   })
 }
@@ -451,7 +403,7 @@ test "fan can answer for just the overlap" with scenarios {
     1h           60    sum         30            0
 
     """
-  with_fan_logs(() => {
+  with_logs(["a.csv", "late.csv"], () => {
     expect run_command("fan a.csv late.csv --overlap -w 1h{each("", " --fill previous")}")
       == CommandResult { stdout }
   })
@@ -469,7 +421,7 @@ test "two files with equal contents are two hoods, whose peak may be 0" with sce
     1w        10080    sum          0            0
 
     """
-  with_fan_logs(() => {
+  with_logs([], () => {
     for name in ["one", "two"] { write_file(name, "2027-01-04T08:00,2027-01-11T08:00,closed") }
     expect run_command("fan one two") == CommandResult { stdout }
   })
@@ -510,9 +462,8 @@ test "fan refuses the whole run, and names the file" with scenarios {
         + "To fill gaps, pass --fill open, --fill closed or --fill previous",
     ),
   ]
-  with_fan_logs(() => {
+  with_logs(["gap", "a.csv", "b.csv", "late.csv", "short.csv"], () => {
     write_file("next.csv", "2027-01-04T10:00Z,open")
-    write_file("gap", with_gap)
     expect run_command("index gap -o saved --fill open").exit_code == 0
     for (arguments, message) in refusals {
       expect run_command("fan {arguments}", input: "2027-01-04T08:00,open")
@@ -539,7 +490,7 @@ test "fan judges the overloaded minutes, shortest window first" with scenarios {
       undecided 2h/1d: the span covers only 2h, with 35m overloaded
 
     """
-  with_fan_logs(() => {
+  with_logs(["a.csv", "c.csv"], () => {
     arguments = "c.csv - a.csv --capacity 1 -l 2h/1d -l 25m/1h --limit 20m/30m"
     expect run_command("fan {arguments}", input: input) == CommandResult { exit_code: 1, stdout }
   })
@@ -554,7 +505,7 @@ test "fan can carry a log's last state on" with scenarios {
       FAIL 45m/1h30m: the worst 1h30m has 49m overloaded; the shortest failing length is 1h6m, starting at 2027-01-04T08:20Z
 
     """
-  with_fan_logs(() => {
+  with_logs([], () => {
     write_file(
       "p.csv",
       "2027-01-04T08:00Z,open\n2027-01-04T08:30Z,closed\n2027-01-04T08:50Z,open\n",
@@ -578,7 +529,7 @@ test "fan takes a capacity and limits together, and not with windows" with scena
     ("--capacity -1 -l 1m/1h", "--capacity must"),
     ("--capacity 1.5 -l 1m/1h", "--capacity has to be an integer"),
   )
-  with_fan_logs(() => {
+  with_logs(["a.csv"], () => {
     refused = run_command("fan a.csv {options}")
     expect refused.exit_code == 2 and refused.stdout == "" and refused.stderr.contains(reason)
   })
@@ -586,7 +537,7 @@ test "fan takes a capacity and limits together, and not with windows" with scena
 
 test "a capacity can be any whole number" with scenarios {
   (capacity, most) = each((0, "40m"), (1, "0m"), (Int.max_value(), "0m"))
-  with_fan_logs(() => {
+  with_logs(["a.csv"], () => {
     done = run_command("fan a.csv --capacity {capacity} -l 40m/1h")
     expect done.exit_code == 0 and done.stdout.ends_with("the worst 1h has {most} overloaded\n")
   })
@@ -621,7 +572,7 @@ test "fan prints what counting each minute and sliding a window finds" (
 ) with scenarios {
   set_time_limit(120s)
   limit = Limit { allowed: needed - 1, window: needed + spare }
-  scenarios.run(main, autostart: false, () => {
+  with_logs([], () => {
     var given = List<PlainLog>(), command = "fan --fill {fill.name}"
     if overlap { command.add(" --overlap") }
     for i, hood in hood_lines {
@@ -684,104 +635,59 @@ test "fan's totals can be more than the calendar has" with scenarios {
     521775w  5259492000    sum  10518983999  10518983999
 
     """
-  with_fan_logs(() => {
+  with_logs([], () => {
     write_file("first", "0000-01-01T00:00,closed")
     write_file("last", "9999-12-31T23:59,open")
     expect run_command("fan first last --fill open -w 521775w") == CommandResult { stdout }
   })
 }
 
-const two_days = """
-  2027-01-04T00:00Z,2027-01-04T08:00Z,closed
-  2027-01-04T08:00Z,2027-01-04T08:30Z,open
-  2027-01-04T08:30Z,2027-01-04T08:40Z,closed
-  2027-01-04T08:40Z,2027-01-04T09:10Z,open
-  2027-01-04T09:10Z,2027-01-04T14:00Z,closed
-  2027-01-04T14:00Z,2027-01-04T14:40Z,open
-  2027-01-04T14:40Z,2027-01-05T10:00Z,closed
-  2027-01-05T10:00Z,2027-01-05T10:20Z,open
-  2027-01-05T10:20Z,2027-01-06T00:00Z,closed
-  """
-
-const other_two_days = """
-  2027-01-04T00:00Z,2027-01-04T08:20Z,closed
-  2027-01-04T08:20Z,2027-01-04T08:50Z,open
-  2027-01-04T08:50Z,2027-01-05T16:00Z,closed
-  2027-01-05T16:00Z,2027-01-05T17:00Z,open
-  2027-01-05T17:00Z,2027-01-06T00:00Z,closed
-  """
-
-const without_zones = """
-  2027-01-04T08:00,2027-01-04T08:30,open
-  2027-01-04T08:30,closed
-  2027-01-04T08:31,open
-  2027-01-04T08:32,2027-01-04T08:34,closed
-  2027-01-04T08:34,2027-01-04T10:00,open
-  """
-
-const three_gaps = """
-  2027-01-04T08:00Z,2027-01-04T08:10Z,closed
-  2027-01-04T08:15Z,2027-01-04T08:20Z,open
-  2027-01-04T08:40Z,2027-01-04T09:00Z,closed
-  2027-01-04T09:10Z,2027-01-04T10:00Z,open
-  """
-
-fn with_period_logs(scene: fn()) {
-  files: List<(Str, [u8])> = [
-    ("a.csv", two_days),
-    ("b.csv", other_two_days),
-    ("local.csv", without_zones),
-    ("gaps.csv", three_gaps),
-  ]
-  scenarios.run(main, autostart: false, files: files, scene)
-}
-
 test "query answers for a period, and not for a window that's longer" with scenarios {
   stdout = """
-    a.csv: 5h50m from 2027-01-04T08:20Z
+    hood3.csv: 5h50m from 2027-01-04T08:20Z
     window  minutes  most open  fewest open
     1h           60         40            0
     5h50m       350         50           50
     5h51m       351          -            -
 
     """
-  stderr = "busiest: a.csv: the period is shorter than a window, so that window has no answer\n"
-  with_period_logs(() => {
+  stderr = "busiest: hood3.csv: the period is shorter than a window, so that window has no answer\n"
+  with_logs(["hood3.csv"], () => {
     period = "--from 2027-01-04T08:20Z --until 2027-01-04T14:10Z"
-    expect run_command("query a.csv {period} 1h 5h50m 5h51m")
+    expect run_command("query hood3.csv {period} 1h 5h50m 5h51m")
       == CommandResult { exit_code: 3, stdout, stderr }
   })
 }
 
 // The limit is first broken at 08:40, by a longer window.
 test "a verdict says where its shortest failing window starts" with scenarios {
-  with_period_logs(() => {
-    expect run_command("check a.csv -l 30m/1d").stdout
+  with_logs(["hood3.csv"], () => {
+    expect run_command("check hood3.csv -l 30m/1d").stdout
       .ends_with("the shortest failing length is 31m, starting at 2027-01-04T14:00Z\n")
   })
 }
 
 test "check judges each hood from a time on" with scenarios {
   stdout = """
-    a.csv: 1d from 2027-01-05T00:00Z
+    hood3.csv: 1d from 2027-01-05T00:00Z
       pass 45m/1h: the worst 1h has 20m open
       undecided 2h/1w: the period covers only 1d, with 20m open
-    b.csv: 1d from 2027-01-05T00:00Z
+    hood4.csv: 1d from 2027-01-05T00:00Z
       FAIL 45m/1h: the worst 1h has 1h open; the shortest failing length is 46m, starting at 2027-01-05T16:00Z
       undecided 2h/1w: the period covers only 1d, with 1h open
 
     """
-  with_period_logs(() => {
-    expect run_command("check a.csv b.csv --from 2027-01-05T01:00+01:00 -l 2h/1w -l 45m/1h")
+  with_logs(["hood3.csv", "hood4.csv"], () => {
+    expect run_command("check hood3.csv hood4.csv --from 2027-01-05T01:00+01:00 -l 2h/1w -l 45m/1h")
       == CommandResult { exit_code: 1, stdout }
   })
 }
 
 test "table has a row for each length up to the period's" with scenarios {
   stdout = "minutes,most_open,fewest_open\n1,1,0\n2,2,0\n3,2,1\n4,3,1\n5,3,2\n6,3,3\n"
-  with_period_logs(() => {
+  with_logs([], () => {
     period = "--from '{each("", " ")}2027-01-04 08:28:00' --until 2027-01-04T08:34"
-    expect run_command("table - {period}", input: without_zones) == CommandResult { stdout }
+    expect run_command("table - {period}", input: log_text("local.csv")) == CommandResult { stdout }
   })
 }
 
@@ -792,7 +698,7 @@ test "the summary counts only the filled minutes in the period" with scenarios {
       FAIL 15m/50m: the worst 50m has 20m open; the shortest failing length is 46m, starting at 2027-01-04T08:30Z
 
     """
-  with_period_logs(() => {
+  with_logs(["gaps.csv"], () => {
     period = "--from 2027-01-04T08:30Z --until 2027-01-04T09:20Z"
     expect run_command("check gaps.csv --fill previous {period} -l 9m/10m -l 15m/50m")
       == CommandResult { exit_code: 1, stdout }
@@ -800,11 +706,11 @@ test "the summary counts only the filled minutes in the period" with scenarios {
 }
 
 test "check goes on past a log without zones, and one with a gap after the period" with scenarios {
-  with_period_logs(() => {
-    expect run_command("check local.csv gaps.csv a.csv --until 2027-01-04T08:10Z -l 10m/10m")
+  with_logs(["hood3.csv", "local.csv", "gaps.csv"], () => {
+    expect run_command("check local.csv gaps.csv hood3.csv --until 2027-01-04T08:10Z -l 10m/10m")
       == CommandResult {
         exit_code: 2,
-        stdout: "a.csv: 8h10m from 2027-01-04T00:00Z\n  pass 10m/10m: the worst 10m has 10m open\n",
+        stdout: "hood3.csv: 8h10m from 2027-01-04T00:00Z\n  pass 10m/10m: the worst 10m has 10m open\n",
         stderr: "busiest: local.csv: this log's times have no zone, so --from and --until can't "
           + "have one\nbusiest: gaps.csv: line 2: there's a gap of 5m from 2027-01-04T08:10Z. "
           + "To fill gaps, pass --fill open, --fill closed or --fill previous\n",
@@ -814,19 +720,20 @@ test "check goes on past a log without zones, and one with a gap after the perio
 
 test "a saved index is refused for a period, even its own" with scenarios {
   stdout = """
-    a.csv: 3h55m from 2027-01-04T08:05Z
+    hood3.csv: 3h55m from 2027-01-04T08:05Z
       FAIL 45m/1h: the worst 1h has 50m open; the shortest failing length is 56m, starting at 2027-01-04T08:05Z
 
     """
-  stderr = "busiest: a.bwi: a saved index doesn't know when its hood was open, so give its log\n"
-  with_period_logs(() => {
-    expect run_command("index a.csv -o a.bwi")
-      == CommandResult { stdout: "a.csv: 2d from 2027-01-04T00:00Z\n" }
+  stderr =
+    "busiest: hood3.bwi: a saved index doesn't know when its hood was open, so give its log\n"
+  with_logs(["hood3.csv"], () => {
+    expect run_command("index hood3.csv -o hood3.bwi")
+      == CommandResult { stdout: "hood3.csv: 2d from 2027-01-04T00:00Z\n" }
     period = "--from 2027-01-04T08:05Z --until 2027-01-04T12:00Z"
-    expect run_command("check a.bwi a.csv {period} -l 45m/1h")
+    expect run_command("check hood3.bwi hood3.csv {period} -l 45m/1h")
       == CommandResult { exit_code: 2, stdout, stderr }
     for arguments in ["query --from 2027-01-04T00:00Z", "table --until 2027-01-06T00:00Z"] {
-      expect run_command("{arguments} a.bwi") == CommandResult { exit_code: 2, stderr }
+      expect run_command("{arguments} hood3.bwi") == CommandResult { exit_code: 2, stderr }
     }
   })
 }
@@ -849,17 +756,17 @@ test "a hood that has no answer for the period is refused by name" with scenario
         + "To fill the gap, pass --fill open, --fill closed or --fill previous",
     ),
   ]
-  with_period_logs(() => {
+  with_logs(["hood3.csv"], () => {
     for (options, message) in refusals {
-      expect run_command("query a.csv {options}")
-        == CommandResult { exit_code: 2, stderr: "busiest: a.csv: {message}\n" }
+      expect run_command("query hood3.csv {options}")
+        == CommandResult { exit_code: 2, stderr: "busiest: hood3.csv: {message}\n" }
     }
   })
 }
 
 test "a bad line after the period refuses its log" with scenarios {
-  with_period_logs(() => {
-    expect run_command("table - --until 2027-01-04T00:01Z", input: "{two_days}\nopen")
+  with_logs([], () => {
+    expect run_command("table - --until 2027-01-04T00:01Z", input: "{log_text("hood3.csv")}\nopen")
       == CommandResult {
         exit_code: 2,
         stderr: "busiest: -: line 10: expected TIME,STATE or START,END,STATE\n",
@@ -869,13 +776,13 @@ test "a bad line after the period refuses its log" with scenarios {
 
 test "a time that can't be read refuses the run, as a period does for index or fan" with scenarios {
   (arguments, reason) = each(
-    ("check a.csv -l 1h/1h --from 2027-01-04", "--from must be a time"),
-    ("query a.csv --until 2027-01-04T08:30:15Z", "--until must be a time"),
-    ("table a.csv --from=", "--from must be a time"),
-    ("index a.csv -o a.bwi --from 2027-01-04T08:00Z", "unknown option --from"),
-    ("fan a.csv --until 2027-01-04T08:00Z", "unknown option --until"),
+    ("check hood3.csv -l 1h/1h --from 2027-01-04", "--from must be a time"),
+    ("query hood3.csv --until 2027-01-04T08:30:15Z", "--until must be a time"),
+    ("table hood3.csv --from=", "--from must be a time"),
+    ("index hood3.csv -o hood3.bwi --from 2027-01-04T08:00Z", "unknown option --from"),
+    ("fan hood3.csv --until 2027-01-04T08:00Z", "unknown option --until"),
   )
-  with_period_logs(() => {
+  with_logs(["hood3.csv"], () => {
     refused = run_command(arguments)
     expect refused.exit_code == 2 and refused.stdout == "" and refused.stderr.contains(reason)
   })
@@ -933,7 +840,8 @@ test "for a period, every command prints what sliding a window over its minutes 
   if until is not none { hood.add(" --until {time_at(origin + end)}") }
   if from is not none or until is none { hood.add(" --from {time_at(origin + start)}") }
 
-  scenarios.run(main, autostart: false, files: [("log", text)], () => {
+  with_logs([], () => {
+    write_file("log", text)
     tabled = run_command("table {hood}")
     queried = run_command("query {hood} {limit.window}")
     checked = run_command("check {hood} -l {limit}")
@@ -976,15 +884,6 @@ test "for a period, every command prints what sliding a window over its minutes 
   })
 }
 
-// These two are from loggers that write only changes.
-const left_open = "2027-01-04T00:00Z,closed\n2027-01-04T08:00Z,open\n"
-const quiet = "2027-01-04T00:00Z,closed\n2027-01-04T09:00Z,open\n2027-01-04T12:00Z,closed\n"
-
-fn with_change_logs(scene: fn()) {
-  files: List<(Str, [u8])> = [("left.csv", left_open), ("quiet.csv", quiet)]
-  scenarios.run(main, autostart: false, files: files, scene)
-}
-
 fn no_record(name: Str, covered: Str) -> Text {
   "busiest: {name}: the period has no recorded minute. "
     + "This log covers {covered} from 2027-01-04T00:00Z\n"
@@ -997,7 +896,7 @@ test "a hood needs a recorded minute in the period, and one is enough" with scen
       pass 45m/1h: the worst 1h has 1m open
 
     """
-  scenarios.run(main, autostart: false, () => {
+  with_logs([], () => {
     write_file("dead.csv", dead)
     write_file("live.csv", "{dead}2027-01-05T00:00Z,open\n")
     period = "--from 2027-01-05T00:00Z --until 2027-01-06T00:00Z"
@@ -1008,7 +907,8 @@ test "a hood needs a recorded minute in the period, and one is enough" with scen
 
 test "a period that's all in a gap can't be filled as open or closed" with scenarios {
   text = "2027-01-04T00:00Z,2027-01-04T08:00Z,closed\n2027-01-04T12:00Z,2027-01-05T00:00Z,closed\n"
-  scenarios.run(main, autostart: false, files: [("gap.csv", text)], () => {
+  with_logs([], () => {
+    write_file("gap.csv", text)
     period = "--from 2027-01-04T08:00Z --until 2027-01-04T12:00Z"
     expect run_command("query gap.csv 1h --fill {each("open", "closed")} {period}")
       == CommandResult { exit_code: 2, stderr: no_record("gap.csv", "1d") }
@@ -1022,7 +922,7 @@ test "the previous state can fill a period between two entries, but not after th
       FAIL 45m/1h: the worst 1h has 1h open; the shortest failing length is 46m, starting at 2027-01-04T10:00Z
 
     """
-  with_change_logs(() => {
+  with_logs(["left.csv", "quiet.csv"], () => {
     period = "--from 2027-01-04T10:00Z --until 2027-01-04T12:00Z"
     expect run_command("check left.csv quiet.csv --fill previous {period} -l 45m/1h")
       == CommandResult { exit_code: 2, stdout, stderr: no_record("left.csv", "8h1m") }
@@ -1035,14 +935,17 @@ fn zero_byte_in(name: Str, line: Int) -> Text {
 
 test "a log whose start was overwritten with zero bytes is refused" with scenarios {
   stdout = """
-    a.csv: 2d from 2027-01-04T00:00Z
+    hood3.csv: 2d from 2027-01-04T00:00Z
       FAIL 45m/1h: the worst 1h has 50m open; the shortest failing length is 56m, starting at 2027-01-04T08:00Z
       FAIL 30m/1d: the worst 1d has 1h40m open; the shortest failing length is 31m, starting at 2027-01-04T14:00Z
 
     """
-  with_period_logs(() => {
-    write_file("zeroed.csv", "\u{0}".repeat(180) + "start,end,state\n{two_days}\n"[180..])
-    expect run_command("check zeroed.csv a.csv -l 45m/1h -l 30m/1d")
+  with_logs(["hood3.csv"], () => {
+    write_file(
+      "zeroed.csv",
+      "\u{0}".repeat(180) + "start,end,state\n{log_text("hood3.csv")}\n"[180..],
+    )
+    expect run_command("check zeroed.csv hood3.csv -l 45m/1h -l 30m/1d")
       == CommandResult { exit_code: 2, stdout, stderr: zero_byte_in("zeroed.csv", 1) }
   })
 }
@@ -1050,7 +953,8 @@ test "a log whose start was overwritten with zero bytes is refused" with scenari
 test "every command refuses a log that's zeroed from the middle of a comment" with scenarios {
   text = "2027-01-04T00:00Z,2027-01-04T08:00Z,closed\n# ser" + "\u{0}".repeat(20)
   name = each("comment.csv", "-")
-  scenarios.run(main, autostart: false, files: [("comment.csv", text)], () => {
+  with_logs([], () => {
+    write_file("comment.csv", text)
     for command in [
       "index -o saved",
       "query",
@@ -1076,7 +980,7 @@ test "check warns of a hood that was left open, and keeps its verdict" with scen
       pass 45m/1h: the worst 1h has 1m open
 
     """
-  with_change_logs(() => {
+  with_logs(["left.csv"], () => {
     expect run_command("check left.csv --fill previous -l 45m/1h")
       == CommandResult { stdout, stderr: still_open("left.csv", "2027-01-04T08:01Z") }
   })
@@ -1091,7 +995,7 @@ test "fan warns of a hood that was left open at the end of the overlap" with sce
       pass 10m/1h: the worst 1h has 0m overloaded
 
     """
-  with_change_logs(() => {
+  with_logs(["left.csv", "quiet.csv"], () => {
     expect run_command("fan left.csv quiet.csv --fill previous --overlap --capacity 1 -l 10m/1h")
       == CommandResult { stdout, stderr: still_open("left.csv", "2027-01-04T08:01Z") }
   })
@@ -1099,7 +1003,7 @@ test "fan warns of a hood that was left open at the end of the overlap" with sce
 
 test "a period gets the warning only if it ends when the log does" with scenarios {
   (until, is_warned) = each(("08:00", false), ("08:01", true), ("08:02", false))
-  with_change_logs(() => {
+  with_logs(["left.csv"], () => {
     done = run_command("query left.csv 1h --fill previous --until 2027-01-04T{until}Z")
     expect done.exit_code == 0
     expect done.stderr == if is_warned { still_open("left.csv", "2027-01-04T08:01Z") } else { "" }
@@ -1113,7 +1017,7 @@ test "a refused hood or a saved index gets no warning" with scenarios {
     ("index left.csv -o quiet.csv", 2),
     ("fan left.csv saved", 2),
   )
-  with_change_logs(() => {
+  with_logs(["left.csv", "quiet.csv"], () => {
     _ = run_command("index left.csv -o saved --fill previous")
     done = run_command("{arguments} --fill previous")
     expect done.exit_code == exit_code and not done.stderr.contains("still open")
@@ -1122,7 +1026,7 @@ test "a refused hood or a saved index gets no warning" with scenarios {
 
 test "a hood can be left open in the calendar's last minute" with scenarios {
   zone = each("", "Z")
-  with_change_logs(() => {
+  with_logs([], () => {
     done = run_command("query - 1m --fill previous", input: "9999-12-31T23:59{zone},open")
     expect done.exit_code == 0 and done.stderr == still_open("-", "10000-01-01T00:00{zone}")
   })
@@ -1130,13 +1034,13 @@ test "a hood can be left open in the calendar's last minute" with scenarios {
 
 test "query answers for a period that ends far in the future" with scenarios {
   stdout = """
-    a.csv: 416010w4d23h59m from 2027-01-04T00:00Z, with 416010w2d23h59m of gaps filled as previous
+    hood3.csv: 416010w4d23h59m from 2027-01-04T00:00Z, with 416010w2d23h59m of gaps filled as previous
     window  minutes  most open  fewest open
     1h           60         50            0
 
     """
-  with_period_logs(() => {
-    expect run_command("query a.csv 1h --fill previous --until 9999-12-31T23:59Z")
+  with_logs(["hood3.csv"], () => {
+    expect run_command("query hood3.csv 1h --fill previous --until 9999-12-31T23:59Z")
       == CommandResult { stdout }
   })
 }
@@ -1157,7 +1061,8 @@ test "a spreadsheet's export is read, with its heading, spaces and offsets" with
 
     """
   stderr = "busiest: export.csv: the log is shorter than a window, so that window has no answer\n"
-  scenarios.run(main, autostart: false, files: [("export.csv", text)], () => {
+  with_logs([], () => {
+    write_file("export.csv", text)
     expect run_command("query export.csv") == CommandResult { exit_code: 3, stdout, stderr }
   })
 }
@@ -1181,7 +1086,8 @@ test "a log of changes and its index agree, but for the warning and the time" wi
 
     """
   stderr = still_open("changes.csv", "2027-01-04T09:01Z")
-  scenarios.run(main, autostart: false, files: [("changes.csv", text)], () => {
+  with_logs([], () => {
+    write_file("changes.csv", text)
     expect run_command("index changes.csv --fill previous -o changes.bwi")
       == CommandResult { stdout: "changes.csv: {extent}\n", stderr }
     expect run_command("check changes.bwi changes.csv --fill previous -l 31m/1d -l 25m/1h")
@@ -1198,27 +1104,15 @@ test "a log of changes and its index agree, but for the warning and the time" wi
   })
 }
 
-const brief = """
-  2027-01-04T08:00Z,2027-01-04T08:10Z,open
-  2027-01-04T08:10Z,2027-01-04T09:00Z,closed
-
-  """
-
-const patchy = """
-  2027-01-04T08:00Z,2027-01-04T08:10Z,closed
-  2027-01-04T08:20Z,2027-01-04T08:40Z,closed
-  2027-01-04T09:10Z,2027-01-04T09:30Z,closed
-
-  """
-
 test "check reads a file again, by any name, but not standard input" with scenarios {
   answer = "1h from 2027-01-04T08:00Z\n  pass 10m/1h: the worst 1h has 10m open\n"
-  scenarios.run(main, autostart: false, files: [("brief.csv", brief)], () => {
-    expect run_command("check - brief.csv - ./brief.csv -l 10m/1h", input: brief) == CommandResult {
-      exit_code: 2,
-      stdout: "-: {answer}brief.csv: {answer}./brief.csv: {answer}",
-      stderr: "busiest: -: this input was already given, and can be read only once\n",
-    }
+  with_logs(["brief.csv"], () => {
+    expect run_command("check - brief.csv - ./brief.csv -l 10m/1h", input: log_text("brief.csv"))
+      == CommandResult {
+        exit_code: 2,
+        stdout: "-: {answer}brief.csv: {answer}./brief.csv: {answer}",
+        stderr: "busiest: -: this input was already given, and can be read only once\n",
+      }
   })
 }
 
@@ -1228,7 +1122,7 @@ test "a period's filled minutes include those before its log" with scenarios {
       FAIL 20m/1h: the worst 1h has 30m open; the shortest failing length is 31m, starting at 2027-01-04T07:45Z
 
     """
-  scenarios.run(main, autostart: false, files: [("patchy.csv", patchy)], () => {
+  with_logs(["patchy.csv"], () => {
     period = "--from 2027-01-04T07:45Z --until 2027-01-04T08:45Z"
     expect run_command("check patchy.csv --fill open {period} -l 20m/1h")
       == CommandResult { exit_code: 1, stdout }
@@ -1246,19 +1140,14 @@ test "a log's summary counts all its filled minutes, even outside the overlap" w
     30m          30    sum         20           10
 
     """
-  scenarios.run(
-    main,
-    autostart: false,
-    files: [("brief.csv", brief), ("patchy.csv", patchy)],
-    () => {
-      expect run_command("fan brief.csv patchy.csv --fill open --overlap -w 30m")
-        == CommandResult { stdout }
-    },
-  )
+  with_logs(["brief.csv", "patchy.csv"], () => {
+    expect run_command("fan brief.csv patchy.csv --fill open --overlap -w 30m")
+      == CommandResult { stdout }
+  })
 }
 
 test "a damaged index is called damaged, even where only a log would do" with scenarios {
-  with_logs(() => {
+  with_logs(["morning"], () => {
     _ = run_command("index morning -o saved")
     var bytes = read_file_bytes("saved") else panic("it wasn't saved")
     bytes[40] ^= 1
