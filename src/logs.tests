@@ -1,4 +1,5 @@
-import ./model { StretchLength, timeline_of }
+import ./log_model { Line }
+import ./model { timeline_of }
 import ./sample_logs { any_log, outcome, plain_read }
 
 fn read_log(text: [u8], fill: Fill? = none, period: Period = whole_log) -> HoodLog {
@@ -78,9 +79,6 @@ test "the longest log there can be" {
   log = read_log("0000-01-01T00:00,open\n9999-12-31T23:59,open", :closed)
   expect log.timeline.minutes == 3_652_425 * 24 * 60
 }
-
-type GapLength = Int where 0 <= it <= 2
-data Line { gap_before: GapLength, length: StretchLength, is_open: Bool }
 
 test "every minute is recorded, or else filled as the user said" (lines: List<Line>, fill: Fill?) {
   if lines.is_empty() { return }

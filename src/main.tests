@@ -5,10 +5,15 @@ import server/scenarios {
 }
 import ./fan_model { PlainLog, line_up }
 import ./limits { Limit }
+import ./log_model { GapLength, Lines, slow_period, time_at, write_log }
 import ./logs { Fill }
-import ./minutes { Minutes, Timestamp, length_text }
-import ./model { StretchLength, slide, slide_totals }
+import ./minutes { length_text }
+import ./model { StretchLength }
 import ./named_logs { log_text, with_logs }
+import ./output_model {
+  exit_code_for, single_spaced, slow_extent, slow_fan_rows, slow_row, slow_table, slow_verdict,
+  slow_warning, still_open, too_short,
+}
 
 test "query answers each length" with scenarios {
   expected = """
@@ -233,67 +238,6 @@ test "whatever fails, a saved index is the old one or the new one" with scenario
   })
 }
 
-type GapLength = Int where 0 <= it <= 3
-data Line { gap_before: GapLength, length: StretchLength, is_open: Bool }
-type Lines = List<Line> where 1 <= it.size <= 8
-
-fn time_at(minute: Minutes) -> Timestamp { Timestamp { time: 30_000_000 + minute, has_zone: true } }
-
-// Returns a log's text, whether the hood was open in each minute, and how many of those are filled.
-fn write_log(lines: [Line], fill: Fill, start: Minutes = 0) -> (Text, List<Bool>, Int) {
-  var text = "", log = List<Bool>(), filled = 0
-  for line in lines {
-    if log.last() is some(previous) {
-      log.grow_by(line.gap_before, fill == :open or (fill == :previous and previous))
-      filled += line.gap_before
-    }
-
-    minute = start + log.size
-    text.add("{time_at(minute)},{time_at(minute + line.length)},{Int(line.is_open)}\n")
-    log.grow_by(line.length, line.is_open)
-  }
-
-  (text, log, filled)
-}
-
-// Returns the line that `check` should print for a limit, by trying every window.
-fn slow_verdict(log: [Bool], limit: Limit, has_times: Bool, origin: Minutes = 0) -> Text {
-  most = length_text(slide(log, min(limit.window, log.size)).0)
-  worst = if limit.window <= log.size {
-    "{limit}: the worst {length_text(limit.window)} has {most} open"
-  } else {
-    "{limit}: the log covers only {length_text(log.size)}, with {most} open"
-  }
-
-  for length in 1..=min(limit.window, log.size) {
-    if slide(log, length).0 <= limit.allowed { continue }
-    for start in 0..=log.size - length {
-      if log[start..start + length].count(is_open => is_open) > limit.allowed {
-        when = if has_times { ", starting at {time_at(origin + start)}" } else { "" }
-        return "FAIL {worst}; the shortest failing length is {length_text(length)}{when}"
-      }
-    }
-  }
-
-  if limit.window <= log.size { "pass {worst}" } else { "undecided {worst}" }
-}
-
-fn exit_code_for(verdicts: [Text]) -> u8 {
-  if verdicts.any(line => line.starts_with("FAIL")) { return 1 }
-  if verdicts.any(line => line.starts_with("undecided")) { 3 } else { 0 }
-}
-
-// Returns the warning, if one is due, for a log that ends at `log_end` and is answered up to `end`.
-fn slow_warning(name: Str, lines: [Line], fill: Fill?, log_end: Minutes, end: Minutes) -> Text {
-  is_due = fill == :previous and lines[lines.size - 1].is_open and log_end == end
-  if is_due { still_open(name, "{time_at(end)}") } else { "" }
-}
-
-fn too_short(covered: Str, minutes: Minutes, window: Minutes) -> Text {
-  if window <= minutes { return "" }
-  "busiest: {covered} is shorter than a window, so that window has no answer\n"
-}
-
 // The proofs stop at entries and findings, so this covers the way from text and back to text.
 test "every command prints what sliding a window finds, from a log or its index" (
   lines: Lines,
@@ -304,17 +248,8 @@ test "every command prints what sliding a window finds, from a log or its index"
   set_time_limit(120s)
   (text, log, filled) = write_log(lines, fill)
   given = List.filled_by(2, i => Limit { allowed: allowed[i] - 1, window: allowed[i] + spare[i] })
-  var extent = "{length_text(log.size)} from {time_at(0)}"
-  if filled > 0 {
-    extent.add(", with {length_text(filled)} of gaps filled as {fill.name}")
-  }
-
-  var rows = "minutes,most_open,fewest_open\n"
-  for length in 1..=log.size {
-    (most, fewest) = slide(log, length)
-    rows.add("{length},{most},{fewest}\n")
-  }
-
+  extent = slow_extent(log, 0, filled, fill)
+  rows = slow_table(log)
   warning = slow_warning("log", lines, fill, log.size, log.size)
   with_logs([], () => {
     write_file("log", text)
@@ -331,12 +266,7 @@ test "every command prints what sliding a window finds, from a log or its index"
       queried = run_command("query {hood} {given[0].window} {given[1].window}")
       longest = max(given[0].window, given[1].window)
       expect queried.stderr == stderr + too_short("{name}: the log", log.size, longest)
-      answers = queried.stdout.lines().map(line => line.words().list().join(" "))
-      for i, limit in given {
-        (most, fewest) = slide(log, min(limit.window, log.size))
-        counts = if limit.window <= log.size { "{most} {fewest}" } else { "- -" }
-        expect answers[2 + i] == "{length_text(limit.window)} {limit.window} {counts}"
-      }
+      expect single_spaced(queried.stdout)[2..] == given.map(limit => slow_row(log, limit.window))
 
       verdicts =
         given.sorted_by(limit => limit.window).map(limit => slow_verdict(log, limit, name == "log"))
@@ -543,21 +473,6 @@ test "a capacity can be any whole number" with scenarios {
   })
 }
 
-// Returns the rows that `fan` should print for a window, with one space between columns.
-fn slow_fan_rows(counts: [Int], peak: Int, length: Minutes) -> List<Text> {
-  List.filled_by(peak + 1, i => {
-    (label, counted) = if i < peak {
-      ("{i + 1}+", counts.map(count => Int(count > i)))
-    } else {
-      ("sum", counts.list())
-    }
-
-    (most, fewest) = slide_totals(counted, min(length, counts.size))
-    cells = if length <= counts.size { "{most} {fewest}" } else { "- -" }
-    "{length_text(length)} {length} {label} {cells}"
-  })
-}
-
 data HoodLines { start: GapLength, lines: Lines }
 type FanLines = List<HoodLines> where 1 <= it.size <= 4
 type SmallCapacity = Int where 0 <= it <= 3
@@ -611,8 +526,7 @@ test "fan prints what counting each minute and sliding a window finds" (
       table_lines += slow_fan_rows(counts, counts[first], length)
     }
 
-    expect queried.stdout.lines()[given.size..].map(line => line.words().list().join(" "))
-      == table_lines
+    expect single_spaced(queried.stdout)[given.size..] == table_lines
     expect queried.exit_code == if limit.window <= counts.size { 0 } else { 3 }
 
     verdict = slow_verdict(counts.map(count => count > capacity), limit, true, plain.start)
@@ -788,37 +702,6 @@ test "a time that can't be read refuses the run, as a period does for index or f
   })
 }
 
-// Returns whether the hood was open in each minute from `start` up to `end`, counted from its log's
-// first, and how many of those are filled. Returns none if the hood should be refused.
-fn slow_period(lines: [Line], fill: Fill?, start: Int, end: Int) -> (List<Bool>, Int)? {
-  var recorded = List<Bool?>()
-  for i, line in lines {
-    if i > 0 { recorded.grow_by(line.gap_before, none) }
-    recorded.grow_by(line.length, line.is_open)
-  }
-
-  if start >= end or (fill is none and recorded.has(none)) { return none }
-
-  var states = List<Bool>(), filled = 0
-  for minute in start..end {
-    if 0 <= minute < recorded.size and recorded[minute] is some(is_open) {
-      states.push(is_open)
-      continue
-    }
-
-    filled += 1
-    states.push(match try fill {
-      :open => true
-      :closed => false
-      :previous => try recorded.first_items(max(minute, 0)).filter_map(state => state).last()
-    })
-  }
-
-  is_between_entries = 0 < start and end < recorded.size
-  if filled == states.size and not (fill == :previous and is_between_entries) { return none }
-  (states, filled)
-}
-
 // How far in from a log's end a period's is, in hundredths of the log.
 type Inset = Int where -20 <= it <= 110
 
@@ -856,25 +739,14 @@ test "for a period, every command prints what sliding a window over its minutes 
       return
     }
 
-    var summary = "log: {length_text(log.size)} from {time_at(origin + start)}"
-    if filled > 0 and fill is some(method) {
-      summary.add(", with {length_text(filled)} of gaps filled as {method.name}")
-    }
-
-    var rows = "minutes,most_open,fewest_open\n", counts = "- -"
-    for length in 1..=log.size {
-      (most, fewest) = slide(log, length)
-      rows.add("{length},{most},{fewest}\n")
-      if length == limit.window { counts = "{most} {fewest}" }
-    }
-
+    summary = "log: {slow_extent(log, origin + start, filled, fill)}"
     stderr = slow_warning("log", lines, fill, origin + whole.size, origin + end)
     filling = if filled > 0 { "busiest: {summary}\n" } else { "" }
-    expect tabled == CommandResult { stdout: rows, stderr: stderr + filling }
+    expect tabled == CommandResult { stdout: slow_table(log), stderr: stderr + filling }
 
-    answers = queried.stdout.lines().map(line => line.words().list().join(" "))
+    answers = single_spaced(queried.stdout)
     expect answers[0] == summary
-    expect answers[2..] == ["{length_text(limit.window)} {limit.window} {counts}"]
+    expect answers[2..] == [slow_row(log, limit.window)]
     expect queried.exit_code == if limit.window <= log.size { 0 } else { 3 }
     expect queried.stderr == stderr + too_short("log: the period", log.size, limit.window)
 
@@ -968,10 +840,6 @@ test "every command refuses a log that's zeroed from the middle of a comment" wi
 
     expect read_file_bytes("saved") is none
   })
-}
-
-fn still_open(name: Str, end: Str) -> Text {
-  "busiest: {name}: still open when its log ends at {end}, and no later time is counted\n"
 }
 
 test "check warns of a hood that was left open, and keeps its verdict" with scenarios {
