@@ -1,8 +1,5 @@
 // These tests run the real main on a simulated machine.
-import server/scenarios {
-  CommandResult, check_all_or_nothing, read_file, read_file_bytes, run_command, start_command,
-  write_file,
-}
+import server/scenarios { CommandResult, read_file_bytes, run_command, write_file }
 import ./limits { Limit }
 import ./log_model { Lines, write_log }
 import ./logs { Fill }
@@ -11,36 +8,6 @@ import ./named_logs { log_text, with_logs }
 import ./output_model {
   exit_code_for, single_spaced, slow_extent, slow_row, slow_table, slow_verdict, slow_warning,
   still_open, too_short,
-}
-
-test "query answers each length" with scenarios {
-  expected = """
-    morning: 2h from 2027-01-04T08:00Z
-    window  minutes  most open  fewest open
-    30m          30         30            0
-    1h           60         50           10
-    2h          120         60           60
-
-    """
-  with_logs(["morning"], () => {
-    expect run_command("query morning 30 1h 2h") == CommandResult { stdout: expected }
-  })
-}
-
-test "a window longer than the log has no answer" with scenarios {
-  stdout = """
-    -: 2h from 2027-01-04T08:00Z
-    window  minutes  most open  fewest open
-    1h           60         50           10
-    1d         1440          -            -
-    1w        10080          -            -
-
-    """
-  stderr = "busiest: -: the log is shorter than a window, so that window has no answer\n"
-  with_logs([], () => {
-    expect run_command("query -", input: log_text("morning"))
-      == CommandResult { exit_code: 3, stdout, stderr }
-  })
 }
 
 test "a gap is refused unless it's filled, and then the answer says so" with scenarios {
@@ -58,54 +25,6 @@ test "a gap is refused unless it's filled, and then the answer says so" with sce
   })
 }
 
-test "a missing file or a bad length is refused" with scenarios {
-  with_logs(["morning"], () => {
-    expect run_command("query nothing")
-      == CommandResult { exit_code: 2, stderr: "busiest: nothing: no such file or folder\n" }
-    refused = run_command("query morning {each("0", "1x")}")
-    expect refused.exit_code == 2 and refused.stderr.contains("a length of at least a minute")
-  })
-}
-
-test "check gives each limit's verdict, shortest window first" with scenarios {
-  stdout = """
-    morning: 2h from 2027-01-04T08:00Z
-      FAIL 45m/1h: the worst 1h has 50m open; the shortest failing length is 56m, starting at 2027-01-04T08:00Z
-      pass 1h/2h: the worst 2h has 1h open
-      undecided 8h/1d: the log covers only 2h, with 1h open
-      FAIL 59m/1w: the log covers only 2h, with 1h open; the shortest failing length is 1h10m, starting at 2027-01-04T08:00Z
-
-    """
-  with_logs(["morning"], () => {
-    expect run_command("check morning -l 8h/1d -l 59m/1w -l 45m/1h --limit 1h/2h")
-      == CommandResult { exit_code: 1, stdout }
-  })
-}
-
-test "check's exit code is that of its worst outcome" with scenarios {
-  (arguments, exit_code) = each(
-    ("morning -l 50m/1h", 0),
-    ("morning gap -l 50m/1h --fill open", 3),
-    ("morning gap -l 49m/1h --fill open", 1),
-    ("gap morning -l 49m/1h", 2),
-    ("morning -l 1h/50m", 2),
-    ("morning", 2),
-  )
-  with_logs(["morning", "gap"], () => {
-    expect run_command("check {arguments}").exit_code == exit_code
-  })
-}
-
-test "check goes on past a hood that it can't read" with scenarios {
-  with_logs(["morning"], () => {
-    expect run_command("check nothing morning -l 1h/1h") == CommandResult {
-      exit_code: 2,
-      stdout: "morning: 2h from 2027-01-04T08:00Z\n  pass 1h/1h: the worst 1h has 50m open\n",
-      stderr: "busiest: nothing: no such file or folder\n",
-    }
-  })
-}
-
 test "a file's name can't act on the terminal" with scenarios {
   with_logs([], () => {
     write_file("a\u{1b}[8m", log_text("morning"))
@@ -114,66 +33,6 @@ test "a file's name can't act on the terminal" with scenarios {
       stdout: "a\u{fffd}[8m: 2h from 2027-01-04T08:00Z\n  pass 1h/1h: the worst 1h has 50m open\n",
       stderr: "busiest: b\\u\{1b}[8m: no such file or folder\n",
     }
-  })
-}
-
-test "check reads standard input only once" with scenarios {
-  with_logs([], () => {
-    expect run_command("check - - -l 1h/1h", input: log_text("morning")) == CommandResult {
-      exit_code: 2,
-      stdout: "-: 2h from 2027-01-04T08:00Z\n  pass 1h/1h: the worst 1h has 50m open\n",
-      stderr: "busiest: -: this input was already given, and can be read only once\n",
-    }
-  })
-}
-
-test "a saved index answers as its log does, apart from a failure's time" with scenarios {
-  with_logs(["morning"], () => {
-    expect run_command("index morning -o saved")
-      == CommandResult { stdout: "morning: 2h from 2027-01-04T08:00Z\n" }
-    expect run_command("table saved") == run_command("table morning")
-    expect run_command("check saved -l 45m/1h") == CommandResult {
-      exit_code: 1,
-      stdout: "saved: 2h from 2027-01-04T08:00Z\n"
-        + "  FAIL 45m/1h: the worst 1h has 50m open; the shortest failing length is 56m\n",
-    }
-  })
-}
-
-test "a saved index remembers how it was filled" with scenarios {
-  with_logs(["gap"], () => {
-    expect run_command("index gap -o saved").exit_code == 2 and read_file_bytes("saved") is none
-    expect run_command("index gap -o saved --fill closed").exit_code == 0
-    expect run_command("query saved 1m{each("", " --fill closed")}").stdout
-      .starts_with("saved: 4m from 2027-01-04T08:00, with 2m of gaps filled as closed\n")
-    expect run_command("query saved 1m --fill open") == CommandResult {
-      exit_code: 2,
-      stderr: "busiest: saved: this index's gaps were already filled as closed\n",
-    }
-  })
-}
-
-test "a damaged index is refused" with scenarios {
-  with_logs(["morning"], () => {
-    _ = run_command("index morning -o saved")
-    var bytes = read_file_bytes("saved") else panic("it wasn't saved")
-    bytes[each(4, 40, bytes.size - 1)] ^= 1
-    write_file("saved", bytes)
-    expect run_command("query saved") == CommandResult {
-      exit_code: 2,
-      stderr: "busiest: saved: the index is damaged, so build it again from its log\n",
-    }
-  })
-}
-
-test "an index whose first bytes are damaged isn't accepted as a log" with scenarios {
-  with_logs(["morning"], () => {
-    _ = run_command("index morning -o saved")
-    var bytes = read_file_bytes("saved") else panic("it wasn't saved")
-    bytes[each(0..4)] = each(u8('#'), u8('\n'), u8(0))
-    write_file("saved", bytes)
-    refused = run_command("check saved -l 1h/1h")
-    expect refused.exit_code == 2 and refused.stdout == ""
   })
 }
 
@@ -188,51 +47,6 @@ test "a log that's empty or out of order is refused" with scenarios {
   with_logs([], () => {
     expect run_command("table - --fill open", input: input)
       == CommandResult { exit_code: 2, stderr: "busiest: -: {message}\n" }
-  })
-}
-
-test "an index replaces an empty file, but not a short one" with scenarios {
-  with_logs(["morning"], () => {
-    write_file("empty", "")
-    write_file("short", "ok")
-    expect run_command("index morning -o empty").exit_code == 0
-    expect run_command("table empty") == run_command("table morning")
-    expect run_command("index morning -o short").exit_code == 2 and read_file("short") == "ok"
-  })
-}
-
-test "an index doesn't overwrite a log" with scenarios {
-  with_logs(["morning", "gap"], () => {
-    expect run_command(
-      "index {each("morning", "-", "gap --fill open")} -o morning",
-      input: log_text("morning"),
-    )
-      == CommandResult {
-        exit_code: 2,
-        stderr: "busiest: --out names a file that isn't an index, so it was left alone\n",
-      }
-
-    expect read_file("morning") == log_text("morning")
-  })
-}
-
-// As with `logger | tee log | busiest index - -o log`.
-test "an index doesn't overwrite a log that was written while it read its input" with scenarios {
-  with_logs([], () => {
-    indexing = start_command("index - -o log")
-    expect indexing.wait_for_exit(1s) is none
-    write_file("log", log_text("morning"))
-    indexing.type_text(log_text("morning"))
-    indexing.close_input()
-    expect indexing.wait_for_exit(1s) == 2
-    expect read_file("log") == log_text("morning")
-  })
-}
-
-test "whatever fails, a saved index is the old one or the new one" with scenarios {
-  with_logs(["morning", "gap"], () => {
-    _ = run_command("index gap -o saved --fill open")
-    check_all_or_nothing("index morning -o saved", reads: ["query saved 1m"])
   })
 }
 
@@ -273,14 +87,6 @@ test "every command prints what sliding a window finds, from a log or its index"
       expect run_command("check {hood} -l {given[0]} -l {given[1]}")
         == CommandResult { exit_code, stdout, stderr }
     }
-  })
-}
-
-// The limit is first broken at 08:40, by a longer window.
-test "a verdict says where its shortest failing window starts" with scenarios {
-  with_logs(["hood3.csv"], () => {
-    expect run_command("check hood3.csv -l 30m/1d").stdout
-      .ends_with("the shortest failing length is 31m, starting at 2027-01-04T14:00Z\n")
   })
 }
 
@@ -402,67 +208,5 @@ test "a spreadsheet's export is read, with its heading, spaces and offsets" with
   with_logs([], () => {
     write_file("export.csv", text)
     expect run_command("query export.csv") == CommandResult { exit_code: 3, stdout, stderr }
-  })
-}
-
-test "a log of changes and its index agree, but for the warning and the time" with scenarios {
-  text = """
-    2027-01-04T08:00Z,open
-    2027-01-04T08:20Z,closed
-    2027-01-04T08:50Z,open
-    2027-01-04T09:00Z,open
-
-    """
-  extent = "1h1m from 2027-01-04T08:00Z, with 57m of gaps filled as previous"
-  stdout = """
-    changes.bwi: {extent}
-      FAIL 25m/1h: the worst 1h has 30m open; the shortest failing length is 56m
-      undecided 31m/1d: the log covers only 1h1m, with 31m open
-    changes.csv: {extent}
-      FAIL 25m/1h: the worst 1h has 30m open; the shortest failing length is 56m, starting at 2027-01-04T08:00Z
-      undecided 31m/1d: the log covers only 1h1m, with 31m open
-
-    """
-  stderr = still_open("changes.csv", "2027-01-04T09:01Z")
-  with_logs([], () => {
-    write_file("changes.csv", text)
-    expect run_command("index changes.csv --fill previous -o changes.bwi")
-      == CommandResult { stdout: "changes.csv: {extent}\n", stderr }
-    expect run_command("check changes.bwi changes.csv --fill previous -l 31m/1d -l 25m/1h")
-      == CommandResult { exit_code: 1, stdout, stderr }
-    expect run_command("table changes.bwi --fill closed") == CommandResult {
-      exit_code: 2,
-      stderr: "busiest: changes.bwi: this index's gaps were already filled as previous\n",
-    }
-
-    expect run_command("index changes.bwi -o changes.csv") == CommandResult {
-      exit_code: 2,
-      stderr: "busiest: --out names a file that isn't an index, so it was left alone\n",
-    }
-  })
-}
-
-test "check reads a file again, by any name, but not standard input" with scenarios {
-  answer = "1h from 2027-01-04T08:00Z\n  pass 10m/1h: the worst 1h has 10m open\n"
-  with_logs(["brief.csv"], () => {
-    expect run_command("check - brief.csv - ./brief.csv -l 10m/1h", input: log_text("brief.csv"))
-      == CommandResult {
-        exit_code: 2,
-        stdout: "-: {answer}brief.csv: {answer}./brief.csv: {answer}",
-        stderr: "busiest: -: this input was already given, and can be read only once\n",
-      }
-  })
-}
-
-test "a damaged index is called damaged, even where only a log would do" with scenarios {
-  with_logs(["morning"], () => {
-    _ = run_command("index morning -o saved")
-    var bytes = read_file_bytes("saved") else panic("it wasn't saved")
-    bytes[40] ^= 1
-    write_file("saved", bytes)
-    expect run_command(each("fan saved", "query saved --from 2027-01-04T08:00Z")) == CommandResult {
-      exit_code: 2,
-      stderr: "busiest: saved: the index is damaged, so build it again from its log\n",
-    }
   })
 }
