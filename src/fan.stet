@@ -3,7 +3,7 @@ import ./limits { Finding, Limit }
 import ./logs { Fill, HoodLog, was_open }
 import ./minutes { Minutes, Timestamp }
 import ./tally { Extremes, Tally, marks_above, ones_from }
-import ./timeline { marks_of_span, minutes_in }
+import ./walks { Walk }
 
 pub type Problem = mixed_zones | no_overlap | starts_late(Minutes) | ends_early(Minutes)
 
@@ -154,22 +154,16 @@ fn count_one(log: HoodLog, fill: Fill?, start: Int, minutes: Minutes) -> Tally {
     result.counts()[minute] == Int(was_open(log, start + minute, fill) == true)
   }
 
-  var open = Tally.new(), end = log.start.time - start
-  open.extend_to(min(end, minutes), Int(fill == :open))
-  for at, run in log.timeline.spans {
-    invariant end == log.start.time - start + minutes_in(log.timeline.spans[..at])
-    invariant open.minutes == max(min(end, minutes), 0)
+  var open = Tally.new(), walk = Walk.new(log, fill, start, minutes)
+  while walk.next() is some((end, state)) {
+    invariant open.minutes == walk.done
     invariant every minute in 0..open.minutes {
       open.counts()[minute] == Int(was_open(log, start + minute, fill) == true)
     }
 
-    proof marks_of_span(log.timeline.spans, at)
-    end += run.minutes()
-    open.extend_to(min(end, minutes), Int(run.state() is :open))
+    open.extend_to(end, Int(state is :open))
   }
 
-  is_left_open = fill == :open or (fill == :previous and log.timeline.last_state() is :open)
-  open.extend_to(minutes, Int(is_left_open))
   open
 }
 

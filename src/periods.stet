@@ -2,7 +2,8 @@
 import cli
 import ./logs { Entry, Fill, Filled, HoodLog, recorded_in, was_open }
 import ./minutes { Minutes, Timestamp, length_text }
-import ./timeline { Timeline, marks_of_span, minutes_in }
+import ./timeline { Timeline }
+import ./walks { Walk }
 
 // An end that's left out is each hood's own.
 pub data Period {
@@ -180,35 +181,19 @@ pub fn Period.cut(self, log: HoodLog, fill: Fill?) -> HoodLog {
 }
 
 fn timeline_from(log: HoodLog, fill: Fill?, start: Int, minutes: Minutes) -> Timeline {
-  claim if fill is not none or start + minutes <= log.start.time + log.timeline.minutes {
-    result.minutes == minutes
-  }
-
+  claim result.minutes == minutes
   claim every minute in 0..result.minutes {
     (result.state_at(minute) is :open) == (was_open(log, start + minute, fill) == true)
   }
 
-  var part = Timeline.new(), end = log.start.time - start
-  if min(end, minutes) > 0 {
-    part.extend_to(min(end, minutes), if fill == :open { :open } else { :closed })
-  }
-
-  for at, run in log.timeline.spans {
-    invariant end == log.start.time - start + minutes_in(log.timeline.spans[..at])
-    invariant part.minutes == max(min(end, minutes), 0)
-
-    // Each minute so far is the log's own, or filled as asked.
+  var part = Timeline.new(), walk = Walk.new(log, fill, start, minutes)
+  while walk.next() is some((end, state)) {
+    invariant part.minutes == walk.done
     invariant every minute in 0..part.minutes {
       (part.state_at(minute) is :open) == (was_open(log, start + minute, fill) == true)
     }
 
-    proof marks_of_span(log.timeline.spans, at)
-    end += run.minutes()
-    if min(end, minutes) > part.minutes { part.extend_to(min(end, minutes), run.state()) }
-  }
-
-  if minutes > part.minutes and fill is some(method) {
-    part.extend_to(minutes, method.state_after(log.timeline.last_state()))
+    part.extend_to(end, state)
   }
 
   part
