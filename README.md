@@ -123,7 +123,7 @@ The claims are put in terms of src/sliding.stet, which says what sliding a windo
 - **A query matches a sliding window,** from a log or from its index (`Source.query`). A length goes unanswered exactly when it's longer than the log.
 - **Verdicts are right,** from a log or from its index (`Source.check`). A hood fails a limit exactly when some window no longer than the limit's has too many open minutes, and the length named is the shortest. A hood that doesn't fail passes if its log is at least as long as the limit's window, and is otherwise undecided. The worst window's count is right. From a log, "starting at" is where the first failing window of that shortest length begins, and a longer one may have failed earlier.
 - **No minute is made up.** Each entry, which is the time and state read from a line, keeps its own minutes. Gaps between entries are filled as asked, and counted (`Reader`). An entry is refused exactly when it starts before the last one ends, follows a gap with no `--fill`, or disagrees with the others on having a zone. The same holds when a large file is read in parts.
-- **A period has exactly its own minutes** (`Period.cut`). Each recorded one keeps its time and its state, the rest are filled as asked, and the filled total counts just those. Cutting a log to a period is refused exactly when they disagree on having zones, the period is empty or backwards, a minute has no way to be filled, or the period has no record. It has one if an entry covers any of its minutes, or with `--fill previous` if it lies between two entries. Loading a hood for a period gives just those minutes, never without a record, and never a saved index (`load`).
+- **A period has exactly its own minutes** (`Reading.cut`). Each recorded one keeps its time and its state, the rest are filled as asked, and the filled total counts just those. Cutting a log to a period is refused exactly when they disagree on having zones, the period is empty or backwards, a minute has no way to be filled, or the period has no record. It has one if an entry covers any of its minutes, or with `--fill previous` if it lies between two entries. Loading a hood for a period gives just those minutes, never without a record, and never a saved index (`load`).
 - **A fan counts each hood once in every minute of its span,** in whatever order the logs come (`Fan.of`). Minutes outside a log are filled as asked, and counted. The logs are refused exactly when they disagree on having zones, the span is empty, or a minute has no way to be filled. Noticing that two names are one file is only tested.
 - **A fan's answers match a sliding window** over those counts. That covers the peak and its first minute (`Tally.peak`), the numbers in every row (`Fan.query`), and the verdicts on overloaded minutes, as for a hood (`Fan.check`).
 - **A saved index reads back,** in whatever pieces it arrives, with the same start, length, filling and answers (`encode`, `read_index`). It takes two bits a length, padded to whole words, and 35 bytes more.

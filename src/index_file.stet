@@ -18,7 +18,6 @@ import cursor
 import ./hoods { Extent, Hood }
 import ./index { Index }
 import ./logs { Entry, Fill, Filled, HoodLog }
-import ./periods
 import ./minutes { Minutes, Time, Timestamp, longest_log }
 import ./sliding
 import ./staircase { Staircase, ones_before }
@@ -116,7 +115,7 @@ pub proof fn saved_index_is_its_logs(
   back: Hood,
   longest: Int,
 ) {
-  require log.is_made_of(entries, fill, periods.whole_log), saved.is_of(log, longest_log)
+  require log.is_made_of(entries, fill), saved.is_of(log, longest_log)
   claim can_be_saved(saved)
   claim if is_read_from(back, saved, longest) { back.is_of(log, longest) }
 

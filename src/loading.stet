@@ -18,12 +18,12 @@ pub data Loaded { source: Source, warning: Text? }
 
 // Of a saved index, it keeps only the lengths up to `longest`.
 pub fn load(file: cli.FileOrDash, fill: Fill?, period: Period, longest: Minutes) -> Loaded {
-  // With a period, the commands get a log that was read for it and cut to it, and never an index.
+  // With a period, the commands get a log that was cut to it, and never an index.
   // No hood is answered for a period that its entries say nothing about.
   claim if succeeds and period != whole_log {
     result.source is :log(part) and any log: HoodLog {
       any entries: List<logs.Entry> {
-        log.is_made_of(entries, fill, period)
+        log.is_made_of(entries, fill)
           and period.is_on_record(entries, fill)
           and period.is_cut(part, log, fill)
           and period.counts_filled(part, entries, fill)
@@ -34,12 +34,9 @@ pub fn load(file: cli.FileOrDash, fill: Fill?, period: Period, longest: Minutes)
   name = file.text()
   refusing(name, () => match open(file.path()) {
     :log(text) => {
-      log = text.read(fill, period)
-      warning = still_open_warning(name, log, fill, period.until?.time else log.end())
-      Loaded {
-        source: :log(if period == whole_log { log } else { period.cut(log, fill) }),
-        warning,
-      }
+      reading = text.read(fill, period)
+      warning = still_open_warning(name, reading.log, fill, reading.period_end())
+      Loaded { source: :log(reading.cut()), warning }
     }
     :index(input) if period != whole_log => fail needs_log(name, input)
     :index(input) => {
@@ -80,7 +77,7 @@ fn refuse_repeats(files: [cli.FileOrDash]) {
 
 fn load_log(file: cli.FileOrDash, fill: Fill?) -> HoodLog {
   refusing(file.text(), () => match open(file.path()) {
-    :log(text) => text.read(fill, whole_log)
+    :log(text) => text.read(fill, whole_log).log
     :index(input) => fail needs_log(file.text(), input)
   })
 }

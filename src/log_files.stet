@@ -1,8 +1,8 @@
 // Feeds a log's text to its reader, from a stream in order or from a large file on every core.
 import cores
 import io
-import ./logs { Entry, Excerpt, Fill, HoodLog, Reader }
-import ./periods { Period }
+import ./logs { Excerpt, Fill, Reader }
+import ./periods { Period, Reading }
 
 const byte_order_mark: [u8; 3] = [0xef, 0xbb, 0xbf]
 
@@ -21,17 +21,15 @@ pub const large_bytes = 1 << 20
 // A log that's still to be read.
 pub type LogText = stream(io.Reader) | large_file(io.File, size: Size)
 
-pub fn LogText.read(take self, fill: Fill?, period: Period) -> HoodLog {
+pub fn LogText.read(take self, fill: Fill?, period: Period) -> Reading {
   match take self {
     :stream(input) => read_stream(input, fill, period)
     :large_file(file, size) => read_large(file, size, fill, period)
   }
 }
 
-fn read_stream(take input: io.Reader, fill: Fill?, period: Period) -> HoodLog {
-  claim if succeeds {
-    any entries: List<Entry> { result.is_made_of(entries, fill, period) }
-  }
+fn read_stream(take input: io.Reader, fill: Fill?, period: Period) -> Reading {
+  claim if succeeds { result.fill == fill and result.period == period }
 
   _ = input.fill(byte_order_mark.size)
   if input.buffered().starts_with(byte_order_mark) { input.skip(byte_order_mark.size) }
@@ -47,10 +45,8 @@ fn read_stream(take input: io.Reader, fill: Fill?, period: Period) -> HoodLog {
 }
 
 // As with any reader, lines that are added after `size` was taken are left out.
-fn read_large(file: io.File, size: Size, fill: Fill?, period: Period) -> HoodLog {
-  claim if succeeds {
-    any entries: List<Entry> { result.is_made_of(entries, fill, period) }
-  }
+fn read_large(file: io.File, size: Size, fill: Fill?, period: Period) -> Reading {
+  claim if succeeds { result.fill == fill and result.period == period }
 
   read_in_parts(
     file,
@@ -72,10 +68,8 @@ fn read_in_parts(
   period: Period,
   part_size: Size,
   buffer_size: Size,
-) -> HoodLog {
-  claim if succeeds {
-    any entries: List<Entry> { result.is_made_of(entries, fill, period) }
-  }
+) -> Reading {
+  claim if succeeds { result.fill == fill and result.period == period }
 
   parts = List.filled_by(size.ceil_div(part_size), i => {
     Part { start: i * part_size, end: min((i + 1) * part_size, size), file_size: size }

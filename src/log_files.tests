@@ -84,7 +84,7 @@ test "a period's filled minutes are counted once, wherever the parts are joined"
     until: Timestamp.parse("2027-01-04T08:43"),
   }
 
-  expect plain_read(text, :previous, period).filled?.minutes == 21
+  expect plain_read(text, :previous, period).filled_in_period == 21
   for part_size in 1..=text.size {
     expect_reads_plainly(text, :previous, false, part_size, 256, period)
   }

@@ -3,17 +3,17 @@
 part proofs/logs
 
 import ./minutes { Minutes, Timestamp, length_text }
-import ./periods { Period, whole_log }
+import ./periods { Period, Reading, whole_log }
 import ./shapes { Shapes }
 import ./sliding { repeated }
-import ./timeline { State, Timeline }
+import ./timeline { State, Timeline, marks_of_span }
 
 // What a gap is filled with. `previous` is the state of the minute before it.
 pub type Fill = open | closed | previous
 
 pub data Filled { method: Fill, minutes: Minutes }
 
-// If the log was read for a period, `filled` counts only the minutes inside that.
+// `filled` counts all of the log's minutes that no entry records.
 pub data HoodLog { start: Timestamp, timeline: Timeline, filled: Filled? = none }
 
 // The time just after the log's last minute.
@@ -59,7 +59,7 @@ pub data Entry { start: Timestamp, minutes: Minutes, state: State } where minute
 pub spec fn Entry.end(self) -> Int { @start.time + @minutes }
 
 // An entry may come straight after another, or later if there's a way to fill the gap.
-spec fn may_follow(earlier: Entry, entry: Entry, fill: Fill?) -> Bool {
+pub spec fn may_follow(earlier: Entry, entry: Entry, fill: Fill?) -> Bool {
   entry.start.has_zone == earlier.start.has_zone
     and (entry.start.time == earlier.end()
       or (entry.start.time > earlier.end() and fill is not none))
@@ -82,16 +82,9 @@ spec fn marks_from(entries: [Entry], fill: Fill?) -> [Bool] {
     + own
 }
 
-// How many of a period's minutes these entries record.
-pub spec fn recorded_in(entries: [Entry], period: Period) -> Int {
-  entries.sum(entry => period.overlap(entry.start.time, entry.end()))
-}
-
-// Whether a log is just these entries with their gaps filled, and says how much that added to the
-// period.
-pub spec fn HoodLog.is_made_of(self, entries: [Entry], fill: Fill?, period: Period) -> Bool {
-  unrecorded =
-    period.overlap(@start.time, @start.time + @timeline.minutes) - recorded_in(entries, period)
+// Whether a log is just these entries with their gaps filled, and says how much that added.
+pub spec fn HoodLog.is_made_of(self, entries: [Entry], fill: Fill?) -> Bool {
+  unrecorded = @timeline.minutes - entries.sum(entry => entry.minutes)
   entries.size > 0
     and @start == entries[0].start
     and @start.time + @timeline.minutes == entries[entries.size - 1].end()
@@ -104,8 +97,8 @@ pub spec fn HoodLog.is_made_of(self, entries: [Entry], fill: Fill?, period: Peri
 }
 
 // Filling never changes a recorded minute, and with no way to fill, every minute is a recorded one.
-pub proof fn no_minute_is_made_up(log: HoodLog, entries: [Entry], fill: Fill?, period: Period) {
-  require log.is_made_of(entries, fill, period)
+pub proof fn no_minute_is_made_up(log: HoodLog, entries: [Entry], fill: Fill?) {
+  require log.is_made_of(entries, fill)
   claim every entry in entries {
     every time in entry.start.time..entry.end() {
       0 <= time - log.start.time < log.timeline.minutes
@@ -130,9 +123,9 @@ pub spec fn was_open(log: HoodLog, time: Int, fill: Fill?) -> Bool? {
   }
 }
 
-// Read for no period, a log counts all of its filled minutes.
+// A log counts all of its filled minutes.
 pub proof fn whole_log_counts_every_gap(log: HoodLog, entries: [Entry], fill: Fill?) {
-  require log.is_made_of(entries, fill, whole_log)
+  require log.is_made_of(entries, fill)
   claim (log.filled?.minutes else 0) == log.timeline.minutes - entries.sum(entry => entry.minutes)
 }
 
@@ -166,18 +159,20 @@ pub type Reader {
   period: Period,
   line_number: Int = 0,
   has_content: Bool = false,
-  log: HoodLog? = none,
+  reading: Reading? = none,
   shapes: Shapes? = none,
-  entries: ProofOnly<List<Entry>> = proof_only([]),  // all that have been accepted
 }
-  claim if @log is some(log) {
-    log.is_made_of(@entries, @fill, @period)
-  } else {
-    @entries.is_empty()
-  }
+  claim if @reading is some(reading) { reading.fill == @fill and reading.period == @period }
   claim every method {
-    @fill == old @fill and @period == old @period and (old @entries).is_prefix_of(@entries)
+    @fill == old @fill and @period == old @period and (old self).entries().is_prefix_of(@entries())
   }
+
+// All that have been accepted.
+spec fn Reader.entries(self) -> [Entry] { entries_of(@reading) }
+
+spec fn entries_of(reading: Reading?) -> [Entry] {
+  if reading is some(begun) { begun.entries } else { [] }
+}
 
 pub fn Reader.new(fill: Fill?, period: Period = whole_log) -> Reader { Reader { fill, period } }
 
@@ -185,14 +180,12 @@ pub fn Reader.new(fill: Fill?, period: Period = whole_log) -> Reader { Reader { 
 pub fn Reader.add_lines(edit self, text: [u8]) -> Size {
   var at: Size = 0
   loop {
-    if edit @log is some(log) and edit @shapes is some(known) {
-      at += log.add_familiar_lines(
+    if edit @reading is some(reading) and edit @shapes is some(known) {
+      at += add_familiar_lines(
+        edit reading,
         text[at..],
         edit known,
-        @fill,
-        @period,
         edit @line_number,
-        edit @entries,
       ) catch problem {
         fail Error.in_line(@line_number + 1, problem)
       }
@@ -206,24 +199,18 @@ pub fn Reader.add_lines(edit self, text: [u8]) -> Size {
 }
 
 // Adds lines for as long as their shapes are known, and returns how many bytes they take.
-simd fn HoodLog.add_familiar_lines(
-  edit self,
+simd fn add_familiar_lines(
+  edit reading: Reading,
   text: [u8],
   edit known: Shapes,
-  fill: Fill?,
-  period: Period,
   edit line_count: Int,
-  edit entries: ProofOnly<List<Entry>>,
 ) -> Size {
-  proved require @is_made_of(entries, fill, period)
-  claim @is_made_of(entries, fill, period) and (old entries).is_prefix_of(entries)
+  claim reading.fill == old reading.fill and reading.period == old reading.period
+  claim (old reading.entries).is_prefix_of(reading.entries)
 
   var at: Size = 0
   while known.read(text[at..]) is some((entry, lines, bytes)) {
-    spec before = self
-    @add(entry, fill, period)
-    proof one_more_entry(before, self, entries, entry, fill, period)
-    entries = proof_only(entries + [entry])
+    reading.add(entry)
     line_count += lines
     at += bytes
   }
@@ -233,7 +220,8 @@ simd fn HoodLog.add_familiar_lines(
 
 // Returns the line's entry, if it has one.
 pub fn Reader.add_line(edit self, raw_line: [u8]) -> ignorable Entry? {
-  claim @entries == old @entries + if succeeds and result is some(entry) { [entry] } else { [] }
+  claim @entries()
+    == (old self).entries() + if succeeds and result is some(entry) { [entry] } else { [] }
   claim if raw_line.has(0) { fails }
 
   @line_number += 1
@@ -255,38 +243,19 @@ pub fn Reader.add_line(edit self, raw_line: [u8]) -> ignorable Entry? {
 }
 
 fn Reader.add_entry(edit self, entry: Entry) {
-  claim succeeds
-    == ((old @entries).is_empty()
-      or may_follow((old @entries)[(old @entries).size - 1], entry, @fill))
-  claim @entries == if succeeds { old @entries + [entry] } else { old @entries }
+  spec earlier = (old self).entries()
+  claim succeeds == (earlier.is_empty() or may_follow(earlier[earlier.size - 1], entry, @fill))
+  claim @entries() == if succeeds { earlier + [entry] } else { earlier }
 
-  if edit @log is some(log) {
-    spec before = log
-    proof zones_agree(@entries, @fill)
-    log.add(entry, @fill, @period)
-    proof one_more_entry(before, log, @entries, entry, @fill, @period)
+  if edit @reading is some(reading) {
+    reading.add(entry)
   } else {
-    var log = HoodLog { start: entry.start, timeline: Timeline.new() }
-    log.add(entry, @fill, @period)
-    @log = log
+    @reading = Reading.new(entry, @fill, @period)
   }
-
-  @entries = proof_only(@entries + [entry])
 }
 
 // What some lines from the middle of a log hold, read without those before them.
-pub type Excerpt {
-  lines: Int,
-  log: HoodLog?,
-  fill: Fill?,
-  period: Period,
-  entries: ProofOnly<List<Entry>>,
-}
-  claim if @log is some(log) {
-    log.is_made_of(@entries, @fill, @period)
-  } else {
-    @entries.is_empty()
-  }
+pub type Excerpt { lines: Int, reading: Reading? }
 
 // Returns a reader for an excerpt, in which no line is a heading.
 pub fn Reader.midway(fill: Fill?, period: Period) -> Reader {
@@ -294,55 +263,56 @@ pub fn Reader.midway(fill: Fill?, period: Period) -> Reader {
 }
 
 pub fn Reader.into_excerpt(take self) -> Excerpt {
-  claim result.entries == @entries and result.fill == @fill and result.period == @period
+  claim result.reading == @reading
 
-  Excerpt { lines: @line_number, log: take @log, fill: @fill, period: @period, entries: @entries }
+  Excerpt { lines: @line_number, reading: take @reading }
 }
 
 // Does the same as adding the excerpt's lines. If they'd be refused, it only returns false.
 pub fn Reader.add_excerpt(edit self, excerpt: Excerpt) -> Bool {
-  require excerpt.fill == @fill and excerpt.period == @period
-  spec earlier = old @entries
+  require if excerpt.reading is some(later) { later.fill == @fill and later.period == @period }
+  spec earlier = (old self).entries()
+  spec added = entries_of(excerpt.reading)
   claim result
     == (earlier.is_empty()
-      or excerpt.entries.is_empty()
-      or may_follow(earlier[earlier.size - 1], excerpt.entries[0], @fill))
-  claim @entries == if result { earlier + excerpt.entries } else { earlier }
+      or added.is_empty()
+      or may_follow(earlier[earlier.size - 1], added[0], @fill))
+  claim @entries() == if result { earlier + added } else { earlier }
 
-  if excerpt.log is some(later) {
-    proof first_span_is_first_entry(later, excerpt.entries, @fill, @period)
-    first = Entry { start: later.start, minutes: 1, state: later.timeline.spans[0].state() }
-    @add_entry(first) catch _ { return false }
-    @has_content = true
-
-    edit log = @log else panic("it has an entry")
-    spec before = log
-    proof ends_with_last_entry(log, @entries, @fill, @period)
-    log.timeline.carry_on(later.timeline)
-    if later.filled is some(more) {
-      log.filled = Filled { ..more, minutes: (log.filled?.minutes else 0) + more.minutes }
+  if excerpt.reading is some(later) {
+    if edit @reading is some(reading) {
+      reading.append(later) catch _ { return false }
+    } else {
+      @reading = later
     }
 
-    proof excerpt_joins(before, later, log, earlier, first, excerpt.entries, @fill, @period)
-    @entries = proof_only(earlier + excerpt.entries)
+    @has_content = true
   }
 
   @line_number += excerpt.lines
   true
 }
 
-pub fn Reader.finish(take self) -> HoodLog {
-  claim if @entries.is_empty() {
+pub fn Reader.finish(take self) -> Reading {
+  claim if @entries().is_empty() {
     fails
   } else {
-    succeeds and result.is_made_of(@entries, @fill, @period)
+    succeeds and result.entries == @entries() and result.fill == @fill and result.period == @period
   }
 
-  proof if @entries.size > 0 { entries_fit_their_span(@entries, @fill) }
-  (take @log) else fail Error.empty
+  (take @reading) else fail Error.empty
 }
 
-inline fn HoodLog.add(edit self, entry: Entry, fill: Fill?, period: Period) {
+pub fn HoodLog.of(entry: Entry) -> HoodLog {
+  claim every fill: Fill? { result.is_made_of([entry], fill) }
+
+  var timeline = Timeline.new()
+  timeline.extend_to(entry.minutes, entry.state)
+  HoodLog { start: entry.start, timeline }
+}
+
+// Returns how many minutes it had to fill.
+pub inline fn HoodLog.add(edit self, entry: Entry, fill: Fill?) -> ignorable Int {
   spec known = (old @timeline).minutes
   spec offset = entry.start.time - (old @start).time
 
@@ -353,8 +323,10 @@ inline fn HoodLog.add(edit self, entry: Entry, fill: Fill?, period: Period) {
   claim @start == old @start
   claim if fails { self == old self }
 
-  // The period's filled minutes are counted too.
-  claim if succeeds { has_added(old self, self, entry, fill, period) }
+  // The filled minutes are counted too.
+  claim if succeeds {
+    has_added(old self, self, entry, fill) and result == offset - known
+  }
 
   // Earlier minutes stay as they were, a gap is filled as asked, and the entry is at its own time.
   claim every minute in 0..known {
@@ -384,24 +356,57 @@ inline fn HoodLog.add(edit self, entry: Entry, fill: Fill?, period: Period) {
   if first > covered {
     method = fill else fail Problem.gap(@start.plus(covered), first - covered)
     @timeline.extend_to(first, method.state_after(@timeline.last_state()))
-    added = period.minutes_within(@start.time + covered, entry.start.time)
-    if added > 0 {
-      @filled = Filled { method, minutes: (@filled?.minutes else 0) + added }
-    }
+    @filled = Filled { method, minutes: (@filled?.minutes else 0) + first - covered }
   }
 
   @timeline.extend_to(first + entry.minutes, entry.state)
+  first - covered
 }
 
-spec fn has_added(
-  before: HoodLog,
-  after: HoodLog,
-  entry: Entry,
-  fill: Fill?,
-  period: Period,
-) -> Bool {
+// Adds a later log's entries, or fails as adding the first of them would.
+pub fn HoodLog.append(edit self, later: HoodLog, fill: Fill?) {
+  require later.timeline.minutes > 0
+  claim if fails { self == old self }
+  claim every earlier: List<Entry> {
+    every entries: List<Entry> {
+      if (old self).is_made_of(earlier, fill) and later.is_made_of(entries, fill) {
+        succeeds == may_follow(earlier[earlier.size - 1], entries[0], fill)
+          and if succeeds { @is_made_of(earlier + entries, fill) }
+      }
+    }
+  }
+
+  prove every earlier: List<Entry> {
+    if @is_made_of(earlier, fill) { earlier[earlier.size - 1].start.has_zone == @start.has_zone }
+  } by {
+    zones_agree(earlier, fill)
+  }
+
+  spec original = self
+  first = Entry { start: later.start, minutes: 1, state: later.timeline.spans[0].state() }
+  @add(first, fill)
+  spec begun = self
+  proof marks_of_span(later.timeline.spans, 0)
+  @timeline.carry_on(later.timeline)
+  if later.filled is some(more) {
+    @filled = Filled { ..more, minutes: (@filled?.minutes else 0) + more.minutes }
+  }
+
+  prove every earlier: List<Entry> {
+    every entries: List<Entry> {
+      if original.is_made_of(earlier, fill) and later.is_made_of(entries, fill) {
+        @is_made_of(earlier + entries, fill)
+      }
+    }
+  } by {
+    first_span_is_first_entry(later, entries, fill)
+    one_more_entry(original, begun, earlier, first, fill)
+    logs_join(begun, later, self, earlier, first, entries, fill)
+  }
+}
+
+pub spec fn has_added(before: HoodLog, after: HoodLog, entry: Entry, fill: Fill?) -> Bool {
   gap = entry.start.time - (before.start.time + before.timeline.minutes)
-  added = period.overlap(entry.start.time - gap, entry.start.time)
   is_gap_open = fill == :open
     or (fill == :previous and before.timeline.state_at(before.timeline.minutes - 1) is :open)
   after.start == before.start
@@ -411,12 +416,12 @@ spec fn has_added(
         + repeated(is_gap_open, gap)
         + repeated(entry.state is :open, entry.minutes)
     and (gap == 0 or (gap > 0 and fill is not none))
-    and if added == 0 {
+    and if gap == 0 {
       after.filled == before.filled
     } else {
       after.filled is some(filled)
         and fill == filled.method
-        and filled.minutes == before.filled_minutes() + added
+        and filled.minutes == before.filled_minutes() + gap
     }
 }
 

@@ -2,7 +2,7 @@ import ./log_model { Line }
 import ./model { timeline_of }
 import ./sample_logs { any_log, outcome, plain_read }
 
-fn read_log(text: [u8], fill: Fill? = none, period: Period = whole_log) -> HoodLog {
+fn read_log(text: [u8], fill: Fill? = none, period: Period = whole_log) -> Reading {
   var reader = Reader.new(fill, period)
   used = reader.add_lines(text)
   reader.add_line(text[used..])
@@ -22,7 +22,7 @@ test "minutes and ranges can be mixed, among comments and below a heading" {
 
     2027-01-04T09:02+01:00,1
     2027-01-04T08:03Z,closed
-    """)
+    """).log
   expect "{log.start}" == "2027-01-04T08:00Z"
   expect log.timeline == timeline_of([true, true, true, false]) and log.filled is none
 }
@@ -60,7 +60,7 @@ test "a gap is refused, with its place and size" {
     .starts_with("line 2: there's a gap of 1h30m from 2027-01-04T08:01. To fill")
 }
 
-test "only a period's filled minutes are counted, though every gap has to be filled" {
+test "a period's filled minutes are counted apart, and every gap has to be filled" {
   text = "1970-01-01T00:00,open\n1970-01-01T00:03,closed\n1970-01-01T00:07,open\n"
   (from, until) = (each(-1..10), each(-1..10))
   period = Period {
@@ -69,14 +69,15 @@ test "only a period's filled minutes are counted, though every gap has to be fil
   }
 
   minutes = [1, 2, 4, 5, 6].count(minute => from <= minute < until)
-  log = read_log(text, :open, period)
-  expect log.timeline == read_log(text, :open).timeline
-  expect log.filled == if minutes > 0 { Filled { method: :open, minutes } } else { none }
+  reading = read_log(text, :open, period)
+  expect reading.filled_in_period == minutes
+  expect reading.log == read_log(text, :open).log
+  expect reading.log.filled == Filled { method: :open, minutes: 5 }
   expect read_log(text, none, period) fails :in_line(2, :gap(_, 2))
 }
 
 test "the longest log there can be" {
-  log = read_log("0000-01-01T00:00,open\n9999-12-31T23:59,open", :closed)
+  log = read_log("0000-01-01T00:00,open\n9999-12-31T23:59,open", :closed).log
   expect log.timeline.minutes == 3_652_425 * 24 * 60
 }
 
@@ -100,7 +101,7 @@ test "every minute is recorded, or else filled as the user said" (lines: List<Li
   if missing > 0 and fill is none {
     expect read_log(text, fill) fails :in_line(_, :gap(_, _))
   } else {
-    log = read_log(text, fill)
+    log = read_log(text, fill).log
     expect log.timeline == timeline_of(expected)
     expect (log.filled?.minutes else 0) == missing
   }

@@ -1,6 +1,6 @@
 // The time that the user wants a hood's answers for, and cutting a log to just that time.
 import cli
-import ./logs { Entry, Fill, Filled, HoodLog, recorded_in, was_open }
+import ./logs { Entry, Fill, Filled, HoodLog, may_follow, was_open }
 import ./minutes { Minutes, Timestamp, length_text }
 import ./timeline { Timeline }
 import ./walks { Walk }
@@ -26,7 +26,7 @@ pub spec fn Period.overlap(self, start: Int, end: Int) -> Int {
   if first < stop { stop - first } else { 0 }
 }
 
-pub inline fn Period.minutes_within(self, start: Int, end: Int) -> Int {
+inline fn Period.minutes_within(self, start: Int, end: Int) -> Int {
   claim result == @overlap(start, end)
 
   max(min(end, @until?.time else end) - max(start, @from?.time else start), 0)
@@ -37,6 +37,11 @@ pub proof fn overlap_counts_each_minute(period: Period, start: Int, end: Int) {
   decreases max(end - start, 0)
 
   if start < end { overlap_counts_each_minute(period, start, end - 1) }
+}
+
+// How many of a period's minutes these entries record.
+pub spec fn recorded_in(entries: [Entry], period: Period) -> Int {
+  entries.sum(entry => period.overlap(entry.start.time, entry.end()))
 }
 
 pub type Error =
@@ -109,61 +114,102 @@ pub spec fn Period.counts_filled(self, part: HoodLog, entries: [Entry], fill: Fi
   }
 }
 
-// Returns a log of exactly the period, given one that was read for it. Minutes outside that log are
-// a gap.
-pub fn Period.cut(self, log: HoodLog, fill: Fill?) -> HoodLog {
-  require log.timeline.minutes > 0
-  claim every entries: List<Entry> {
-    if log.is_made_of(entries, fill, self) {
-      succeeds == (@can_cut(log, fill) and @is_on_record(entries, fill))
-    }
+// A whole log, read for a period. A log doesn't keep which of its minutes were filled, so those in
+// the period are counted here as its entries arrive.
+pub type Reading {
+  pub readonly log: HoodLog,
+  pub readonly fill: Fill?,
+  pub readonly period: Period,
+  pub readonly filled_in_period: Minutes = 0,
+  pub readonly entries: ProofOnly<List<Entry>>,
+}
+  claim @log.is_made_of(@entries, @fill)
+  claim @filled_in_period
+    == @period.overlap(@log.start.time, @log.start.time + @log.timeline.minutes)
+      - recorded_in(@entries, @period)
+  claim if @fill is none { @filled_in_period == 0 }
+  claim every method { @fill == old @fill and @period == old @period }
+
+pub fn Reading.new(first: Entry, fill: Fill?, period: Period) -> Reading {
+  claim result.entries == [first] and result.fill == fill and result.period == period
+
+  Reading { log: HoodLog.of(first), fill, period, entries: proof_only([first]) }
+}
+
+pub inline fn Reading.add(edit self, entry: Entry) {
+  spec earlier = old @entries
+  claim succeeds == may_follow(earlier[earlier.size - 1], entry, @fill)
+  claim @entries == if succeeds { earlier + [entry] } else { earlier }
+
+  spec before = @log
+  proof logs.zones_agree(@entries, @fill)
+  gap = @log.add(entry, @fill)
+  proof logs.one_more_entry(before, @log, @entries, entry, @fill)
+  if gap > 0 {
+    @filled_in_period += @period.minutes_within(entry.start.time - gap, entry.start.time)
   }
 
-  claim if succeeds { @can_cut(log, fill) and @is_cut(result, log, fill) }
-  claim every entries: List<Entry> {
-    if succeeds and log.is_made_of(entries, fill, self) { @counts_filled(result, entries, fill) }
+  @entries = proof_only(@entries + [entry])
+}
+
+// Adds the entries of a later part of the same log.
+pub fn Reading.append(edit self, later: Reading) {
+  require later.fill == @fill and later.period == @period
+  spec earlier = old @entries
+  claim succeeds == may_follow(earlier[earlier.size - 1], later.entries[0], @fill)
+  claim @entries == if succeeds { earlier + later.entries } else { earlier }
+
+  gap_start = @log.end()
+  @log.append(later.log, @fill)
+  @filled_in_period += @period.minutes_within(gap_start, later.log.start.time)
+    + later.filled_in_period
+  @entries = proof_only(@entries + later.entries)
+}
+
+// The time just after the period's last minute.
+pub fn Reading.period_end(self) -> Int { @period.until?.time else @log.end() }
+
+// Returns a log of exactly the period. Minutes outside the whole log are a gap.
+pub fn Reading.cut(take self) -> HoodLog {
+  claim succeeds == (@period.can_cut(@log, @fill) and @period.is_on_record(@entries, @fill))
+  claim if succeeds {
+    @period.is_cut(result, @log, @fill) and @period.counts_filled(result, @entries, @fill)
   }
 
   // No recorded minute in the period is lost, moved or changed.
-  claim every entries: List<Entry> {
-    if succeeds and log.is_made_of(entries, fill, self) {
-      every entry in entries {
-        every time in entry.start.time..entry.end() {
-          if @has(time) {
-            0 <= time - result.start.time < result.timeline.minutes
-              and result.timeline.state_at(time - result.start.time) == entry.state
-          }
+  claim if succeeds {
+    every entry in @entries {
+      every time in entry.start.time..entry.end() {
+        if @period.has(time) {
+          0 <= time - result.start.time < result.timeline.minutes
+            and result.timeline.state_at(time - result.start.time) == entry.state
         }
       }
     }
   }
 
-  prove every entries: List<Entry> {
-    if log.is_made_of(entries, fill, self) {
-      every entry in entries {
-        every time in entry.start.time..entry.end() {
-          0 <= time - log.start.time < log.timeline.minutes
-            and log.timeline.state_at(time - log.start.time) == entry.state
-        }
-      }
-    }
-  } by {
-    logs.no_minute_is_made_up(log, entries, fill, self)
-  }
+  proof logs.no_minute_is_made_up(@log, @entries, @fill)
+  if @period == whole_log { return take @log }
 
+  (log, fill, period) = (@log, @fill, @period)
   has_zone = log.start.has_zone
-  if (@from?.has_zone else has_zone) != has_zone or (@until?.has_zone else has_zone) != has_zone {
+  if (period.from?.has_zone else has_zone) != has_zone
+      or (period.until?.has_zone else has_zone) != has_zone {
     fail Error.mixed_zones(has_zone)
   }
 
-  log_end = log.start.time + log.timeline.minutes
-  (start, end) = (@from else log.start, @until?.time else log_end)
+  (start, end) = (period.from else log.start, @period_end())
   if end <= start.time { fail Error.empty(log.start, log.timeline.minutes) }
 
+  (minutes, inside) = (end - start.time, period.minutes_within(log.start.time, log.end()))
+  recorded = inside - @filled_in_period
+
+  // A period that's inside the log and has no recorded minute lies between two entries. A logger
+  // that writes only changes can be quiet that long, so `previous` may still fill it.
+  is_between_entries = recorded == 0 and inside == minutes
+
   // This comes first, so that nobody is told to pass a --fill that wouldn't help.
-  (minutes, inside) = (end - start.time, @minutes_within(log.start.time, log_end))
-  (outside, recorded) = (minutes - inside, inside - (log.filled?.minutes else 0))
-  if recorded == 0 and not (fill == :previous and outside == 0) {
+  if recorded == 0 and not (is_between_entries and fill == :previous) {
     fail Error.unrecorded(log.start, log.timeline.minutes)
   }
 
@@ -171,10 +217,12 @@ pub fn Period.cut(self, log: HoodLog, fill: Fill?) -> HoodLog {
     fail Error.starts_early(log.start.time - start.time)
   }
 
-  var filled = log.filled
-  if outside > 0 {
-    method = fill else fail Error.ends_late(end - log_end)
-    filled = Filled { method, minutes: (filled?.minutes else 0) + outside }
+  if end > log.end() and fill is none { fail Error.ends_late(end - log.end()) }
+
+  filled = if recorded < minutes {
+    fill.map(method => Filled { method, minutes: minutes - recorded })
+  } else {
+    none
   }
 
   HoodLog { start, timeline: timeline_from(log, fill, start.time, minutes), filled }

@@ -7,6 +7,19 @@ fn log_from(start: Int, states: [Bool]) -> HoodLog {
   HoodLog { start: at(start), timeline: timeline_of(states) }
 }
 
+// Reads a log with no gaps for this period, and cuts it.
+fn Period.cut(self, log: HoodLog, fill: Fill?) -> HoodLog {
+  var text = "", minute = 0
+  for span in log.timeline.spans {
+    end = minute + span.minutes()
+    text.add("{log.start.plus(minute)},{log.start.plus(end)},{span.state().name}\n")
+    minute = end
+  }
+
+  reading = plain_read(text, fill, self) catch e { panic("{e}") }
+  reading.cut()
+}
+
 test "a period can begin and end anywhere in a log, and an end that's left out is the log's" {
   states = [true, true, true, false, false, true]
   log = log_from(10, states)
@@ -58,7 +71,7 @@ test "every period of every small log needs a record, or to lie between entries"
       }
 
       period = Period { from: at(from), until: at(until) }
-      part: HoodLog? = period.cut(plain_read(text, fill, period), fill) catch Error(_) { none }
+      part: HoodLog? = plain_read(text, fill, period).cut() catch Error(_) { none }
       expect (from, until, part is not none) == (from, until, expected)
     }
   }

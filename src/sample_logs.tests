@@ -2,19 +2,20 @@
 import random
 import ./logs { Error, Fill, HoodLog, Reader }
 import ./minutes { Timestamp }
-import ./periods { Period, whole_log }
+import ./periods { Period, Reading, whole_log }
 
 // Gives every line to the full parser.
-pub fn plain_read(text: [u8], fill: Fill?, period: Period = whole_log) -> HoodLog {
+pub fn plain_read(text: [u8], fill: Fill?, period: Period = whole_log) -> Reading {
   var reader = Reader.new(fill, period)
   for line in text.lines() { reader.add_line(line) }
   reader.finish()
 }
 
-pub type Outcome = accepted(HoodLog) | refused(Error)
+pub type Outcome = accepted(HoodLog, filled_in_period: Int) | refused(Error)
 
-pub fn outcome(attempt: fn() -> HoodLog fails Error) -> Outcome {
-  Outcome.accepted(attempt()) catch e { :refused(e) }
+pub fn outcome(attempt: fn() -> Reading fails Error) -> Outcome {
+  reading = attempt() catch e { return :refused(e) }
+  :accepted(reading.log, reading.filled_in_period)
 }
 
 data Style { between: Str, zone: Str, offset: Int, pad: Str, states: [Str; 2], ending: Str }

@@ -1,11 +1,11 @@
-// Why a log stays made of its entries, as one is added or an excerpt is joined on.
+// Why a log stays made of its entries, as one is added or a later log is joined on.
 part of logs
 
 spec fn is_in_order(entries: [Entry], fill: Fill?) -> Bool {
   every i in 1..entries.size { may_follow(entries[i - 1], entries[i], fill) }
 }
 
-proof fn zones_agree(entries: [Entry], fill: Fill?) {
+pub proof fn zones_agree(entries: [Entry], fill: Fill?) {
   require entries.size > 0, is_in_order(entries, fill)
   claim entries[entries.size - 1].start.has_zone == entries[0].start.has_zone
 
@@ -43,33 +43,26 @@ proof fn entries_fit_their_span(entries: [Entry], fill: Fill?) {
   if entries.size > 1 { entries_fit_their_span(entries[..entries.size - 1], fill) }
 }
 
-proof fn ends_with_last_entry(log: HoodLog, entries: [Entry], fill: Fill?, period: Period) {
-  require log.is_made_of(entries, fill, period)
-  claim log.timeline.minutes > 0
-  claim log.timeline.state_at(log.timeline.minutes - 1) == entries[entries.size - 1].state
-}
-
-proof fn first_span_is_first_entry(log: HoodLog, entries: [Entry], fill: Fill?, period: Period) {
-  require log.is_made_of(entries, fill, period)
+proof fn first_span_is_first_entry(log: HoodLog, entries: [Entry], fill: Fill?) {
+  require log.is_made_of(entries, fill)
   claim log.timeline.spans.size > 0
   claim log.timeline.spans[0].state() == entries[0].state
     and log.timeline.state_at(0) == entries[0].state
 
-  no_minute_is_made_up(log, entries, fill, period)
+  no_minute_is_made_up(log, entries, fill)
   prove log.timeline.state_at(entries[0].start.time - log.start.time) == entries[0].state
-  timeline.marks_of_span(log.timeline.spans, 0)
+  marks_of_span(log.timeline.spans, 0)
 }
 
-proof fn one_more_entry(
+pub proof fn one_more_entry(
   before: HoodLog,
   after: HoodLog,
   entries: [Entry],
   entry: Entry,
   fill: Fill?,
-  period: Period,
 ) {
-  require before.is_made_of(entries, fill, period), has_added(before, after, entry, fill, period)
-  claim after.is_made_of(entries + [entry], fill, period)
+  require before.is_made_of(entries, fill), has_added(before, after, entry, fill)
+  claim after.is_made_of(entries + [entry], fill)
 
   zones_agree(entries, fill)
 }
@@ -84,8 +77,8 @@ proof fn marks_from_join(first: [Entry], second: [Entry], fill: Fill?) {
   if second.size > 1 { marks_from_join(first, second[..second.size - 1], fill) }
 }
 
-// `before` has the earlier entries and the excerpt's first minute, and `after` has the rest too.
-proof fn excerpt_joins(
+// `before` has the earlier entries and the later log's first minute, and `after` has the rest too.
+proof fn logs_join(
   before: HoodLog,
   later: HoodLog,
   after: HoodLog,
@@ -93,10 +86,8 @@ proof fn excerpt_joins(
   first: Entry,
   entries: [Entry],
   fill: Fill?,
-  period: Period,
 ) {
-  require before.is_made_of(earlier + [first], fill, period),
-    later.is_made_of(entries, fill, period)
+  require before.is_made_of(earlier + [first], fill), later.is_made_of(entries, fill)
   require first.start == later.start, first.minutes == 1, first.state == entries[0].state
   require later.timeline.minutes > 0, later.timeline.state_at(0) == first.state
   require after.start == before.start
@@ -108,7 +99,7 @@ proof fn excerpt_joins(
     none => after.filled == before.filled
   }
 
-  claim after.is_made_of(earlier + entries, fill, period)
+  claim after.is_made_of(earlier + entries, fill)
 
   if earlier.size > 0 { marks_from_join(earlier, entries, fill) }
   prove after.timeline.marks() == marks_from(earlier + entries, fill)
