@@ -7,6 +7,7 @@ import ./hoods { Extent, Hood, Source }
 import ./index_file
 import ./inputs
 import ./log_files { LogText }
+import ./log_reader
 import ./logs { Fill, HoodLog }
 import ./minutes { Minutes }
 import ./outcomes { Refusal }
@@ -106,13 +107,13 @@ fn refuse_other_fill(name: Str, saved: Extent, fill: Fill?) {
 // Turns whatever goes wrong with an input into a refusal that names it.
 fn refusing<T>(
   name: Str,
-  work: fn() -> T fails Refusal | logs.Error | periods.Error | index_file.Error | io.Error,
+  work: fn() -> T fails Refusal | log_reader.Error | periods.Error | index_file.Error | io.Error,
 ) -> T {
   work() catch failure {
     fail Refusal {
       message: match failure {
         Refusal(refusal) => refusal.message
-        logs.Error(e) => report.about(name, e.text())
+        log_reader.Error(e) => report.about(name, e.text())
         periods.Error(e) => report.about(name, e.text())
         index_file.Error(e) => report.about(name, e.text())
         io.Error(e) => e.unquoted()

@@ -1,7 +1,8 @@
 // Feeds a log's text to its reader, from a stream in order or from a large file on every core.
 import cores
 import io
-import ./logs { Excerpt, Fill, Reader }
+import ./log_reader { Excerpt, Reader }
+import ./logs { Fill }
 import ./periods { Period, Reading }
 
 const byte_order_mark: [u8; 3] = [0xef, 0xbb, 0xbf]
@@ -100,7 +101,7 @@ fn Part.read_alone(
   buffer_size: Size,
 ) -> Excerpt? {
   var reader = Reader.midway(fill, period)
-  @add_to(edit reader, file, buffer_size) catch logs.Error(_) { return none }
+  @add_to(edit reader, file, buffer_size) catch log_reader.Error(_) { return none }
   reader.into_excerpt()
 }
 

@@ -1,6 +1,7 @@
 // Generated logs as text, and the plain way to read them, which the faster ways have to match.
 import random
-import ./logs { Error, Fill, HoodLog, Reader }
+import ./log_reader { Error, Reader }
+import ./logs { Fill, HoodLog }
 import ./minutes { Timestamp }
 import ./periods { Period, Reading, whole_log }
 

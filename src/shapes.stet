@@ -2,7 +2,7 @@
 //
 // A line that differs from an accepted one only in its dates and clocks has the same fields, zones
 // and state, so just those digits need reading. Nothing is refused here. A line that isn't
-// recognized is left to the full parser in logs.stet.
+// recognized is left to the full parser in log_reader.stet.
 import masks
 import time
 import ./logs { Entry }

@@ -1,4 +1,5 @@
 import ./log_model { Line }
+import ./logs { Filled }
 import ./model { timeline_of }
 import ./sample_logs { any_log, outcome, plain_read }
 
