@@ -1,8 +1,9 @@
 // Lines up the logs of hoods that share a fan, and answers for them together.
+import ./extremes { Extremes }
 import ./limits { Finding, Limit }
 import ./logs { Fill, HoodLog, was_open }
 import ./minutes { Minutes, Timestamp }
-import ./tally { Extremes, Tally, marks_above, ones_from }
+import ./tally { Tally, marks_above, ones_from }
 import ./walks { Walk }
 
 pub type Problem = mixed_zones | no_overlap | starts_late(Minutes) | ends_early(Minutes)
@@ -210,7 +211,7 @@ pub fn Fan.check(self, capacity: Capacity, given: [Limit]) -> List<Finding> {
   claim result.size == given.size
   claim every i, finding in result {
     finding.is_right(marks_above(@open.counts(), capacity), given[i])
-      and (finding.verdict is :failed(_)) == (finding.first_at is not none)
+      and (finding.verdict is :failed(_)) == (finding.starting_at is not none)
   }
 
   limits.check_log(@open.above(capacity), given)

@@ -1,10 +1,10 @@
 // What's known about one hood, which is all that the commands answer from.
+import ./extremes { Extremes }
 import ./index { Index }
 import ./limits { Finding, Limit }
 import ./logs { Filled, HoodLog }
 import ./minutes { Minutes, Timestamp }
 import ./sliding { fewest_in, most_in }
-import ./tally { Extremes }
 import ./timeline { Timeline }
 import ./windows
 
@@ -128,7 +128,7 @@ pub fn Source.check(self, given: [Limit]) -> List<Finding> {
   // A right finding may lack a time, but not one from a log.
   claim if self is :log(_) {
     every finding in result {
-      (finding.verdict is :failed(_)) == (finding.first_at is not none)
+      (finding.verdict is :failed(_)) == (finding.starting_at is not none)
     }
   }
 

@@ -26,9 +26,9 @@ pub Limit is FromText {
 // A limit is undecided if the log is shorter than its window and doesn't exceed it yet.
 pub type Verdict = passed | failed(shortest: Minutes) | undecided
 
-// `most` is for the limit's window, or all of a shorter log. Only a log can give `first_at`, where
-// the first window of the shortest failing length begins.
-pub data Finding { limit: Limit, verdict: Verdict, most: Minutes, first_at: Minutes? = none }
+// `most` is for the limit's window, or all of a shorter log. Only a log can give `starting_at`,
+// where the first window of the shortest failing length begins.
+pub data Finding { limit: Limit, verdict: Verdict, most: Minutes, starting_at: Minutes? = none }
 
 // Whether a finding is what sliding windows over a log gives.
 pub spec fn Finding.is_right(self, marks: [Bool], limit: Limit) -> Bool {
@@ -36,11 +36,11 @@ pub spec fn Finding.is_right(self, marks: [Bool], limit: Limit) -> Bool {
     :failed(shortest) => 0 < shortest <= min(limit.window, marks.size)
       and most_in(marks, shortest) > limit.allowed
       and most_in(marks, shortest - 1) <= limit.allowed
-      and if @first_at is some(start) {
+      and if @starting_at is some(start) {
         windows.is_first_excess(marks, start, shortest, limit.allowed)
       }
-    :passed => @most <= limit.allowed and limit.window <= marks.size and @first_at is none
-    :undecided => @most <= limit.allowed and limit.window > marks.size and @first_at is none
+    :passed => @most <= limit.allowed and limit.window <= marks.size and @starting_at is none
+    :undecided => @most <= limit.allowed and limit.window > marks.size and @starting_at is none
   }
 }
 
@@ -111,7 +111,7 @@ pub fn check_log(hood: Timeline, limits: [Limit]) -> List<Finding> {
   claim result.size == limits.size
   claim every i, finding in result { finding.is_right(hood.marks(), limits[i]) }
   claim every finding in result {
-    (finding.verdict is :failed(_)) == (finding.first_at is not none)
+    (finding.verdict is :failed(_)) == (finding.starting_at is not none)
   }
 
   found = windows.worst(hood, limits)
@@ -128,7 +128,7 @@ pub fn check_log(hood: Timeline, limits: [Limit]) -> List<Finding> {
       panic("the search found a window that the log doesn't have")
     }
 
-    Finding { limit, verdict: :failed(excess.length), most, first_at: excess.start }
+    Finding { limit, verdict: :failed(excess.length), most, starting_at: excess.start }
   })
 }
 

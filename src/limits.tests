@@ -34,5 +34,5 @@ test "verdicts match trying every window" (stretches: Stretches, allowed: u8, sp
 
   hood = timeline_of(log)
   from_log = check_log(hood, [limit])[0]
-  expect Finding { ..from_log, first_at: none } == check_index(Index.of(hood), [limit])[0]
+  expect Finding { ..from_log, starting_at: none } == check_index(Index.of(hood), [limit])[0]
 }

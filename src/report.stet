@@ -2,13 +2,13 @@
 // is worded beside its own type.
 import printf
 import unicode
+import ./extremes { Extremes }
 import ./fan { Answers, Fan }
 import ./hoods { Extent }
 import ./limits { Finding }
 import ./logs { Fill }
 import ./minutes { Minutes, Timestamp, length_text }
 import ./periods { Period, whole_log }
-import ./tally { Extremes }
 
 // Returns a line that says what time a hood's answers cover, and how much of it was filled in.
 pub fn summary(name: Str, extent: Extent) -> Text {
@@ -65,7 +65,7 @@ fn verdict_line(subject: Subject, start: Timestamp, minutes: Minutes, finding: F
     :passed => "pass {limit}: {worst}"
     :undecided => "undecided {limit}: {worst}"
     :failed(shortest) => {
-      when = finding.first_at.map(minute => ", starting at {start.plus(minute)}") else ""
+      when = finding.starting_at.map(minute => ", starting at {start.plus(minute)}") else ""
       "FAIL {limit}: {worst}; the shortest failing length is {length_text(shortest)}{when}"
     }
   }

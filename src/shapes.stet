@@ -13,12 +13,12 @@ import ./timeline { State }
 const row_bytes = 64
 
 // Where a time such as 2027-01-04T08:30 begins in its line, and which of its bytes are digits.
-type Place = Int where 0 <= it <= row_bytes - 16
+type Column = Int where 0 <= it <= row_bytes - 16
 const time_digits: u64 = 0b1101_1011_0110_1111
 const minute_digits_at = 14
 
 // `offset` is how far the clock is ahead of UTC.
-data Field { place: Place, offset: i16 }
+data Field { column: Column, offset: i16 }
 
 data Shape {
   bytes: [u8; row_bytes],
@@ -61,10 +61,10 @@ fn Shape.of(line: [u8], entry: Entry) -> Shape {
   second_field = line.find_or_end(',') + 1
   start = Field.of(line, 0, entry.start.time)
   var end: Field? = none
-  var fixed = (u64.max_value() >> (row_bytes - line.size)) & ~(time_digits << start.place)
+  var fixed = (u64.max_value() >> (row_bytes - line.size)) & ~(time_digits << start.column)
   if line[second_field..].has(',') {
     field = Field.of(line, second_field, entry.start.time + entry.minutes)
-    fixed &= ~(time_digits << field.place)
+    fixed &= ~(time_digits << field.column)
     end = field
   }
 
@@ -82,9 +82,9 @@ fn Shape.of(line: [u8], entry: Entry) -> Shape {
 }
 
 fn Field.of(line: [u8], from: Size, utc: Time) -> Field {
-  place = line.size - line[from..].trim_start().size
-  shown = Timestamp.parse(line[place..place + 16]) else panic("the line was accepted")
-  Field { place, offset: i16(shown.time - utc) }
+  column = line.size - line[from..].trim_start().size
+  shown = Timestamp.parse(line[column..column + 16]) else panic("the line was accepted")
+  Field { column, offset: i16(shown.time - utc) }
 }
 
 // Returns the entry that the text begins with, and how many lines and bytes it takes. Lines that
@@ -100,10 +100,10 @@ pub inline fn Shapes.read(edit self, text: [u8]) -> (Entry, Size, Size)? {
   }
 
   shape = @known[@last]
-  shown = try @recent.read(text, shape.start.place)
+  shown = try @recent.read(text, shape.start.column)
   start = Timestamp { time: try Time.of(shown - shape.start.offset), has_zone: shape.has_zone }
   if shape.end is some(field) {
-    end = try Time.of((try @recent.read(text, field.place)) - field.offset)
+    end = try Time.of((try @recent.read(text, field.column)) - field.offset)
     if end <= start.time { return none }
     return (Entry { start, minutes: end - start.time, state: shape.state }, 1, shape.size)
   }
@@ -120,16 +120,16 @@ inline fn Shape.fits(self, text: [u8]) -> Bool {
 }
 
 // Reads a date and a clock whose separators are known to be right.
-inline fn Recent.read(edit self, text: [u8], place: Place) -> Time? {
+inline fn Recent.read(edit self, text: [u8], column: Column) -> Time? {
   require text.size >= row_bytes
 
-  year_and_month = text.load_le64(place)
-  day_and_clock = text.load_le64(place + 8)
+  year_and_month = text.load_le64(column)
+  day_and_clock = text.load_le64(column + 8)
   changes = day_and_clock ^ @day_and_clock
   if year_and_month != @year_and_month or changes & 0xffff != 0 {
     // Nothing is remembered from a time that turns out to be wrong.
     _ = try read_clock(day_and_clock >> 24)
-    @midnight = try read_midnight(text[place..place + 10])
+    @midnight = try read_midnight(text[column..column + 10])
     @year_and_month = year_and_month
   } else if changes == 0 {
     return @shown
@@ -170,7 +170,7 @@ inline fn Shape.count_following(self, text: [u8], minute: Int) -> Size {
   if size <= 0 { return 0 }
 
   reach = size + row_bytes
-  first_step = row_bytes + minute * @size - (@start.place + minute_digits_at)
+  first_step = row_bytes + minute * @size - (@start.column + minute_digits_at)
   steps = minute_steps[@size][first_step..][..reach]
   (earlier, later) = (text[..reach], text[@size..][..reach])
   for at in 0..size by row_bytes {

@@ -2,6 +2,7 @@
 // memory that it takes depend on how often the count changes, and not on its length.
 part proofs/tally
 
+import ./extremes { Extremes }
 import ./minutes { Minutes }
 import ./sliding { total_in }
 import ./timeline { Timeline }
@@ -124,52 +125,49 @@ pub fn Tally.peak(self) -> Peak {
   peak
 }
 
-// The highest and lowest totals of a window's counts.
-pub data Extremes { most: Int, fewest: Int }
-
-// Whether these are the extremes of the windows that start from minute 0 through `last`.
-pub spec fn Extremes.is_of(self, counts: [Int], length: Int, last: Int) -> Bool {
-  (every start in 0..=last { @fewest <= total_in(counts, start, length) <= @most })
-    and (any start in 0..=last { total_in(counts, start, length) == @most })
-    and (any start in 0..=last { total_in(counts, start, length) == @fewest })
-}
-
 // A sliding window's total changes steadily until one of its ends comes to a new run, so the window
 // only has to stop there.
 pub fn Tally.extremes(self, length: Minutes) -> Extremes {
   require 0 < length <= @minutes
   claim result.is_of(@counts(), length, @minutes - length)
 
-  // The window ends at `end`. The next minutes to enter and leave it are in these runs.
-  var end: Minutes = 0, entering: Size = 0, leaving: Size = 0, total = 0
+  // The window ends at `end`. `front` and `back` say which runs have the next minutes to enter and
+  // leave it.
+  var end: Minutes = 0, front: Size = 0, back: Size = 0, total = 0
   while end < length {
     invariant end <= length
-      and is_in_run(@runs, entering, end)
+      and is_in_run(@runs, front, end)
       and total == total_in(@counts(), 0, end)
 
-    run = @runs[entering]
+    run = @runs[front]
     stop = min(run.end, length)
     proof grows_steadily(@counts(), end, stop, run.count)
     total += (stop - end) * run.count
-    entering += Int(run.end == stop)
+    front += Int(run.end == stop)
     end = stop
   }
 
   var found = Extremes { most: total, fewest: total }
   while end < @minutes {
-    invariant is_in_run(@runs, entering, end) and is_in_run(@runs, leaving, end - length)
+    invariant is_in_run(@runs, front, end) and is_in_run(@runs, back, end - length)
     invariant total == total_in(@counts(), end - length, length)
 
     // The windows that were passed over are covered too.
     invariant found.is_of(@counts(), length, end - length)
 
-    (front, back) = (@runs[entering], @runs[leaving])
-    stop = min(front.end, back.end + length)
-    proof slides_steadily(@counts(), end - length, stop - length, length, front.count - back.count)
-    total += (stop - end) * (front.count - back.count)
+    (entering, leaving) = (@runs[front], @runs[back])
+    stop = min(entering.end, leaving.end + length)
+    proof slides_steadily(
+      @counts(),
+      end - length,
+      stop - length,
+      length,
+      entering.count - leaving.count,
+    )
+    total += (stop - end) * (entering.count - leaving.count)
     found = Extremes { most: max(found.most, total), fewest: min(found.fewest, total) }
-    entering += Int(front.end == stop)
-    leaving += Int(back.end + length == stop)
+    front += Int(entering.end == stop)
+    back += Int(leaving.end + length == stop)
     end = stop
   }
 

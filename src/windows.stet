@@ -6,13 +6,13 @@ part proofs/windows
 
 import masks
 import ./coverage { Coverage, lane_minutes, lowest_of_16, lowest_of_32 }
+import ./extremes { Extremes }
 import ./limits { Limit }
 import ./minutes { Minutes }
 import ./sliding {
   at_most, best_start, count_grows, count_in, count_in_part, count_past_end, fewest_in,
   fewest_up_to, is_met_before, most_in, most_up_to, only_runs_matter, runs_meet, starts_run,
 }
-import ./tally { Extremes }
 import ./timeline { Place, Timeline, marks_of_span }
 
 // This many lanes of starts are bounded at once.
