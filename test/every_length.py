@@ -4,18 +4,12 @@
 The proofs are about the source. This covers the vector code that it's compiled to, and each row of
 a long table.
 """
-import datetime
 import itertools
-import os
 import random
-import subprocess
+
+from helpers import output_of, time_text
 
 MINUTES = 2_200_000  # The search has six levels, and the table has numbers of seven digits.
-START = datetime.datetime(2021, 1, 1)
-
-
-def time_text(minute):
-    return (START + datetime.timedelta(minutes=minute)).isoformat(timespec="minutes")
 
 
 def most_for_each_length(runs):
@@ -37,13 +31,10 @@ def compare(run_length):
     while start < MINUTES:
         end = min(start + run_length(start, is_open), MINUTES)
         runs[is_open].append((start, end))
-        lines.append(f"{time_text(start)},{time_text(end)},{is_open}\n")
+        lines.append(f"{time_text(start, zone='')},{time_text(end, zone='')},{is_open}\n")
         start, is_open = end, 1 - is_open
 
-    table = subprocess.run(
-        [os.environ["PROGRAM"], "table", "-"], input="".join(lines), text=True, capture_output=True, check=True
-    )
-    rows = table.stdout.splitlines()
+    rows = output_of("table", "-", input="".join(lines)).splitlines()
     assert len(rows) == MINUTES + 1
     most_closed, most_open = map(most_for_each_length, runs)
     for length in range(1, MINUTES + 1):

@@ -1,24 +1,12 @@
 #!/usr/bin/env python3
 """Runs the built program, $PROGRAM, on periods of a ten-year log, and on copies cut up by hand."""
-import datetime
 import itertools
-import os
 import random
-import subprocess
+
+from helpers import output_of, run, time_text
 
 MINUTES = 10 * 365 * 1440
 QUARTER = 91 * 1440
-START = datetime.datetime(2017, 1, 1)
-
-
-def run(*arguments, stdin=None):
-    done = subprocess.run([os.environ["PROGRAM"], *arguments], input=stdin, capture_output=True)
-    assert done.returncode in (0, 1), (arguments, done.returncode, done.stderr)
-    return done.returncode, done.stdout.decode()
-
-
-def time_text(minute):
-    return (START + datetime.timedelta(minutes=minute)).isoformat(timespec="minutes") + "Z"
 
 
 def length_text(minutes):
@@ -46,19 +34,22 @@ def compare(start, end, fill):
     summary += f"with {length_text(states.count(None))} of gaps filled as {fill}\n"
     period = ["--from", time_text(start), "--until", time_text(end), "--fill", fill]
 
-    assert run("table", "log.csv", *period) == run("table", "cut.csv")
+    rows = output_of("table", "log.csv", *period, stderr="busiest: log.csv: " + summary)
+    assert rows == output_of("table", "cut.csv")
 
-    code, answers = run("query", "cut.csv")
-    with open("log.csv", "rb") as log:
-        piped = run("query", "-", *period, stdin=log.read())
-    assert piped == (code, "-: " + summary + answers.split("\n", 1)[1]), piped
+    answers = output_of("query", "cut.csv")
+    with open("log.csv") as log:
+        piped = output_of("query", "-", *period, input=log.read())
+    assert piped == "-: " + summary + answers.split("\n", 1)[1], piped
 
     # One large log is read in parts, and many are shared out among the cores.
     limits = ["-l", "55m/1h", "-l", "13h/1d", "-l", "6d/1w"]
-    code, verdicts = run("check", "cut.csv", *limits)
-    expected = "log.csv: " + summary + verdicts.split("\n", 1)[1]
+    cut = run("check", "cut.csv", *limits)
+    assert cut.returncode in (0, 1), cut
+    expected = "log.csv: " + summary + cut.stdout.split("\n", 1)[1]
     for copies in [1, 40]:
-        assert run("check", *["log.csv"] * copies, *limits, *period) == (code, expected * copies)
+        verdicts = output_of("check", *["log.csv"] * copies, *limits, *period, exit_code=cut.returncode)
+        assert verdicts == expected * copies
 
 
 random.seed(1)

@@ -1,37 +1,31 @@
 #!/usr/bin/env python3
 """Runs the built program, $PROGRAM, on logs that are costly to index, and compares query with fan."""
-import datetime
-import os
 import random
 import resource
-import subprocess
 
-DAYS = 3652
-MINUTES = DAYS * 1440
-DATES = [(datetime.date(2017, 1, 1) + datetime.timedelta(days=day)).isoformat() for day in range(DAYS + 1)]
-CLOCKS = [f"T{minute // 60:02}:{minute % 60:02}Z" for minute in range(1440)]
+from helpers import output_of, time_text
+
+MINUTES = 3652 * 1440
 
 
-def run(*arguments):
+def timed(*arguments):
     """Returns each line's words, and the processor time taken, which other work hardly changes."""
     before = sum(resource.getrusage(resource.RUSAGE_CHILDREN)[:2])
-    done = subprocess.run([os.environ["PROGRAM"], *arguments], capture_output=True, text=True)
-    assert (done.returncode, done.stderr) == (0, ""), done
+    output = output_of(*arguments)
     seconds = sum(resource.getrusage(resource.RUSAGE_CHILDREN)[:2]) - before
-    return [line.split() for line in done.stdout.splitlines()], seconds
+    return [line.split() for line in output.splitlines()], seconds
 
 
 def write_log(openings):
     """Writes a line for each opening, and leaves the time between them to be filled as closed."""
     with open("log.csv", "w") as log:
         for start, minutes in openings:
-            times = (DATES[minute // 1440] + CLOCKS[minute % 1440] for minute in [start, start + minutes])
-            log.write(",".join(times) + ",open\n")
+            log.write(f"{time_text(start)},{time_text(start + minutes)},open\n")
 
 
 def compare(lengths, fan_log="log.csv", period=()):
-    fan_lines, fan_seconds = run("fan", fan_log, "--fill", "closed", *(f"-w{length}" for length in lengths))
-    lines, seconds = run("query", "log.csv", "--fill", "closed", *period, *lengths)
+    fan_lines, fan_seconds = timed("fan", fan_log, "--fill", "closed", *(f"-w{length}" for length in lengths))
+    lines, seconds = timed("query", "log.csv", "--fill", "closed", *period, *lengths)
     assert lines[2:] == [words[:2] + words[3:] for words in fan_lines if words[2] == "sum"], lines
     assert seconds < 3 * fan_seconds + 0.3, (lengths, seconds, fan_seconds)
 
@@ -62,10 +56,10 @@ def drawn_timer():
 
 def many_lengths_cost_about_an_index():
     write_log((start + random.randint(0, 30), random.randint(1, 30)) for start in range(0, MINUTES, 60))
-    _, index_seconds = run("index", "log.csv", "--fill", "closed", "-o", "log.bwi")
+    _, index_seconds = timed("index", "log.csv", "--fill", "closed", "-o", "log.bwi")
     lengths = [str(length) for length in range(1, 5001)]
-    saved_lines, saved_seconds = run("query", "log.bwi", *lengths)
-    lines, seconds = run("query", "log.csv", "--fill", "closed", *lengths)
+    saved_lines, saved_seconds = timed("query", "log.bwi", *lengths)
+    lines, seconds = timed("query", "log.csv", "--fill", "closed", *lengths)
     assert lines[1:] == saved_lines[1:]
     assert seconds < 3 * (index_seconds + saved_seconds) + 0.3, (seconds, index_seconds, saved_seconds)
 

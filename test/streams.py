@@ -5,12 +5,9 @@ import itertools
 import os
 import subprocess
 
+from helpers import run
+
 START = datetime.datetime(2027, 1, 1)
-
-
-def run(*arguments, **streams):
-    streams = {"stdout": subprocess.PIPE, "stderr": subprocess.PIPE, **streams}
-    return subprocess.run([os.environ["PROGRAM"], *arguments], text=True, timeout=60, **streams)
 
 
 def log_text(minutes):

@@ -1,25 +1,11 @@
 #!/usr/bin/env python3
 """Runs the built program, $PROGRAM, on ten-year logs, and compares it with a sliding window."""
-import datetime
-import itertools
-import operator
 import os
 import random
-import subprocess
+
+from helpers import output_of, slide, time_text, totals_before
 
 MINUTES = 10 * 365 * 1440
-START = datetime.datetime(2017, 1, 1)
-
-
-def run(*arguments, exit_code=0, stdin=None, stderr=""):
-    done = subprocess.run([os.environ["PROGRAM"], *arguments], input=stdin, capture_output=True)
-    assert done.returncode == exit_code, (arguments, done.returncode, done.stderr)
-    assert done.stderr.decode() == stderr, (arguments, done.stderr)
-    return done.stdout.decode()
-
-
-def time_text(minute):
-    return (START + datetime.timedelta(minutes=minute)).isoformat(timespec="minutes") + "Z"
 
 
 def write_log(run_length):
@@ -32,31 +18,27 @@ def write_log(run_length):
             states += bytes([is_open]) * min(run_length(start, is_open), MINUTES - start)
             log.write(f"{time_text(start)},{time_text(len(states))},{is_open}\n")
             is_open = 1 - is_open
-    return list(itertools.accumulate(states, initial=0))
-
-
-def slide(before, length):
-    return list(map(operator.sub, before[length:], before))
+    return totals_before(states)
 
 
 def compare(run_length):
     before = write_log(run_length)
-    run("index", "log.csv", "-o", "log.bwi")
+    output_of("index", "log.csv", "-o", "log.bwi")
     assert os.path.getsize("log.bwi") == 35 + MINUTES // 4
 
     with open("log.bwi", "rb") as saved:
-        rows = run("table", "-", stdin=saved.read()).splitlines()
+        rows = output_of("table", "-", input=saved.read()).splitlines()
     assert len(rows) == MINUTES + 1
     for length in [1, 60, 1440, 10080, MINUTES, *random.sample(range(1, MINUTES), 5)]:
         counts = slide(before, length)
         assert rows[length] == f"{length},{max(counts)},{min(counts)}", rows[length]
 
     most = max(slide(before, 10080))
-    run("check", "log.bwi", "--limit", f"{most}/1w")
+    output_of("check", "log.bwi", "--limit", f"{most}/1w")
     shortest = next(n for n in range(1, 10081) if int(rows[n].split(",")[1]) == most)
     assert max(slide(before, shortest - 1)) == most - 1
     first = time_text(slide(before, shortest).index(most))
-    verdict = run("check", "log.csv", "--limit", f"{most - 1}/1w", exit_code=1)
+    verdict = output_of("check", "log.csv", "--limit", f"{most - 1}/1w", exit_code=1)
     assert verdict.endswith(f"starting at {first}\n"), verdict
 
 
@@ -91,22 +73,22 @@ def check_together():
         failure = f"FAIL {worst}; the shortest failing length is 46m, starting at {time_text(0)}"
         answer = f"{name}: 5w6d16h from {time_text(0)}\n  {failure if hood > 4 else 'pass ' + worst}\n"
         if hood != 3:
-            assert run("check", name, "-l", "45m/1h", exit_code=int(hood > 4)) == answer
+            assert output_of("check", name, "-l", "45m/1h", exit_code=int(hood > 4)) == answer
             expected += answer
 
     gap = f"busiest: hood3.csv: line 54322: there's a gap of 1m from {time_text(54_321)}. "
     gap += "To fill gaps, pass --fill open, --fill closed or --fill previous\n"
-    assert run("check", "hood3.csv", "-l", "45m/1h", exit_code=2, stderr=gap) == ""
-    assert run("check", *names, "-l", "45m/1h", exit_code=2, stderr=gap) == expected
+    assert output_of("check", "hood3.csv", "-l", "45m/1h", exit_code=2, stderr=gap) == ""
+    assert output_of("check", *names, "-l", "45m/1h", exit_code=2, stderr=gap) == expected
 
     # The gap is in a closed stretch, so only filling it as open adds to the hood's total.
     recorded = sum(i % 997 < 44 for i in range(60_000))
     for fill in ["open", "closed", "previous"]:
         options = ["--fill", fill, "-l", f"{recorded}/60000", "-l", "1h/1h"]
         fails = [hood > 3 or (hood == 3 and fill == "open") for hood in range(10)]
-        alone = [run("check", name, *options, exit_code=int(failed)) for name, failed in zip(names, fails)]
+        alone = [output_of("check", name, *options, exit_code=int(failed)) for name, failed in zip(names, fails)]
         assert f"with 1m of gaps filled as {fill}\n" in alone[3], alone[3]
-        assert run("check", *names, *options, exit_code=1) == "".join(alone)
+        assert output_of("check", *names, *options, exit_code=1) == "".join(alone)
 
 
 random.seed(1)
