@@ -163,12 +163,3 @@ pub proof fn lowest_of_32(mask: u32) {
     has_bit(mask & (mask - 1), k) == (has_bit(mask, k) and k != lowest)
   }
 }
-
-// `earlier` is the word before, or 0 at the start of the log.
-pub proof fn starts_of_word(word: u64, earlier: u64, marks: [Bool], first: Int) {
-  require holds_marks(word, 64, marks, first)
-  require if first > 0 { holds_marks(earlier, 64, marks, first - 64) } else { earlier == 0 }
-  claim every k in 0..64 {
-    has_bit(starts(word, earlier), k) == starts_run(marks, first + k)
-  }
-}

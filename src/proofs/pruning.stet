@@ -480,13 +480,6 @@ proof fn best_start_wins(
   }
 }
 
-pub proof fn narrowed_facts(level: Level, contenders: [Contender], bar: Bar) {
-  require level.is_narrowed(contenders, bar)
-  claim are_close(contenders, level.marks, level.block_size, bar.offset * level.block_size)
-  claim has_winners(contenders, level.marks, level.block_size, bar.offset * level.block_size)
-  claim every contender in contenders { level.admits(bar, contender.block) }
-}
-
 // The contender that has a length's leader.
 pub proof fn leader_is_listed(
   contenders: [Contender],
@@ -505,12 +498,6 @@ pub proof fn leader_is_listed(
 
   spec block = leader(marks, length) / size
   claim lists_win(contenders, block, k)
-}
-
-pub proof fn nothing_rises(words: [u64], marks: [Bool], from: Int, most: Int) {
-  require from >= 0, every word in words { word == 0 }
-  require every length in from..from + 64 * words.size + 1 { most_in(marks, length) == most }
-  claim are_rises(words, marks, from)
 }
 
 // With no contenders left, the log's last minutes are the best all through the row.
