@@ -167,7 +167,7 @@ simd fn drop_hopeless(
   for contender in contenders {
     // Both are from real windows, so neither is better than the best.
     invariant most_covered <= most_in(covered.marks, shortest)
-    invariant fewest_uncovered >= longest - most_in(covered.marks, longest)
+      and fewest_uncovered >= longest - most_in(covered.marks, longest)
 
     first = Int(contender.block) * block_size
     proof sliding.at_most(covered.marks, first, shortest)

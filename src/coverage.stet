@@ -166,7 +166,6 @@ simd fn set_bits(edit bits: [u8], spans: [Span], first_start: Int) {
 
   spec marks = marks_of(spans)
   var flips = [u64(0); section_minutes / 64], start = first_start, before = u64(0)
-  proof no_flips(flips, marks, first_start)
   for i, span in spans {
     invariant start == first_start + minutes_in(spans[..i])
       and (before == 0 or before == u64.max_value())
@@ -201,10 +200,6 @@ simd fn set_bits(edit bits: [u8], spans: [Span], first_start: Int) {
 
   var carried = u64(0)
   for i in 0..bits.size / 8 {
-    invariant carried
-      == if i > 0 and is_marked(marks, 64 * i - 1 - first_start) { u64.max_value() } else { 0 }
-    invariant are_bits_of(bits[..8 * i], marks, -first_start)
-
     word = flips[i] ^ carried
     proof word_from_flips(flips, i, carried, marks, first_start)
     bits.store_le64(8 * i, word)

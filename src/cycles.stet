@@ -3,7 +3,7 @@
 // In such a log nearly every start ties with the best, so no bound can drop it. But a window that
 // starts and ends where the log is repeating covers just as much as the one a cycle earlier, which
 // also starts a run. So only the earliest of them has to be tried.
-import ./coverage { Coverage, holds_marks, mark_of_bit }
+import ./coverage { Coverage, holds_marks }
 import ./minutes { Minutes }
 import ./sliding { count_in, count_next, starts_run }
 import ./timeline { Span, State }

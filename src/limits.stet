@@ -151,6 +151,7 @@ pub fn Limit.judge(self, index: Index) -> Verdict {
       is_met_up_to(index, @allowed, length)
     }
   } by {
+    // The count of ones only grows with the length.
     staircase.never_falls(index.most_open.words, length)
   }
 

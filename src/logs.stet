@@ -90,7 +90,6 @@ pub proof fn no_minute_is_made_up(log: HoodLog, entries: [Entry], fill: Fill?) {
   claim if fill is none { log.timeline.minutes == entries.sum(entry => entry.minutes) }
 
   entries_keep_their_minutes(entries, fill)
-  entries_fit_their_span(entries, fill)
 }
 
 // Whether a hood was open, or none if neither its log nor the way to fill gaps says.

@@ -237,6 +237,8 @@ fn timeline_from(log: HoodLog, fill: Fill?, start: Int, minutes: Minutes) -> Tim
   var part = Timeline.new(), walk = Walk.new(log, fill, start, minutes)
   while walk.next() is some((end, state)) {
     invariant part.minutes == walk.done
+
+    // Each minute so far is the log's own, or filled as asked.
     invariant every minute in 0..part.minutes {
       (part.state_at(minute) is :open) == (was_open(log, start + minute, fill) == true)
     }

@@ -11,7 +11,7 @@ import parallel
 import ./coverage { Coverage, holds_marks, lane_minutes }
 import ./cycles { Cycle }
 import ./sliding {
-  count_before, count_grows, count_in, count_next, leader, leader_is_best, most_in, starts_run,
+  count_before, count_grows, count_in, leader, leader_is_best, most_in, starts_run,
 }
 
 // The blocks of level 0 are this long, and each level joins `fan_out` blocks of the one below.
@@ -184,10 +184,6 @@ simd fn find_extremes(
 
     // The low 16 bits of a count are enough for those of a surplus.
     for i in 0..group_blocks {
-      invariant every done in 0..group * group_blocks + i {
-        are_extremes(highs[done], lows[done], surplus, block_minutes, first_block + done)
-      }
-
       lane = i * block_lanes
       first = Int(counts[lane]) * ticks_per_minute - (first_lane + lane) * lane_minutes * average
       highs[group * group_blocks + i] = i16.wrap((first + high[lane]).floor_div(ticks_per_unit))
@@ -381,10 +377,6 @@ simd fn Level.coarser(self, covered: Coverage) -> Level {
   // Past the end of the log, the surplus only falls.
   prove blocks * block_size >= @marks.size
   for block in blocks..size {
-    invariant every done in 0..block {
-      are_extremes(highs[done], lows[done], surplus, block_size, done)
-    }
-
     highs[block] = i16.wrap(surplus_at(covered, average, block * block_size, block_size))
     lows[block] = i16.wrap(surplus_at(covered, average, (block + 1) * block_size - 1, block_size))
     proof extremes_past_end(highs[block], lows[block], surplus, block_size, block)

@@ -90,8 +90,6 @@ pub simd fn Tiles.fill(
   @tiles.grow_to(used, blank)
   proof row_begins(row, contenders, @tiles)
   for i, contender in contenders {
-    invariant @tiles.size == used and row.are_sound(@tiles) and row.has_batch(@batch)
-
     // Each start so far that may lead has been tried, or is waiting in the batch.
     invariant row.has_met(contenders[..i], @tiles, @batch)
 
@@ -156,8 +154,6 @@ inline fn Batch.add_starts(
   claim row.has_batch(self) and row.has_added(old self, self, contender, first + block_minutes)
 
   for k in 0..block_minutes / 64 {
-    invariant row.has_batch(self) and row.has_added(old self, self, contender, first + 64 * k)
-
     word = Int(contender.block) * (block_minutes / 64) + k
     bits = covered.word(word)
     before_word = covered.low_counts[word * (64 / lane_minutes)]
@@ -272,7 +268,6 @@ inline fn raise_edges(
   var firsts = [i16(0); lanes], last = best[lanes]
   for k in 0..lanes { firsts[k] = best[k] }
   for i, start in chosen {
-    invariant row.are_samples(samples[..i], chosen[..i], number)
     invariant every k in 0..lanes { is_raised(best[k], firsts[k], samples[..i], k) }
     invariant is_raised(best[lanes], last, samples[..i], lanes)
 
@@ -443,11 +438,6 @@ inline fn Tile.rises(self, row: ProofOnly<Row>, number: Int) -> [u8; 2 * lanes] 
   var most = [i16(0); lanes], seconds = [i16(0); lanes], found = [u16(0); lanes]
   for k in 0..lanes { most[k] = @edges[k] }
   for k in 0..lanes { seconds[k] = @edges[k + 1] }
-  prove every k in 0..lanes {
-    row.has_found(found[k], most[k], first + k * lane_minutes, 0)
-  } by {
-    lane_begins(row, self, number, k)
-  }
 
   for minute in 0..lane_minutes - 1 {
     invariant every k in 0..lanes {
@@ -482,14 +472,6 @@ inline fn Tile.rises(self, row: ProofOnly<Row>, number: Int) -> [u8; 2 * lanes] 
     }
 
     proof lane_begins(row, self, number, k + 1)
-    proof one_more_rise(
-      row,
-      found[k],
-      most[k],
-      seconds[k],
-      first + k * lane_minutes,
-      lane_minutes - 1,
-    )
     found[k] |= if seconds[k] != most[k] { u16(1) << (lane_minutes - 1) } else { 0 }
   }
 

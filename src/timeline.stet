@@ -3,7 +3,7 @@
 part proofs/timeline
 
 import ./minutes { Minutes }
-import ./sliding { count_before, count_in, count_past_end, count_through_run, is_marked, repeated }
+import ./sliding { count_before, count_in, count_through_run, is_marked, repeated }
 
 pub type State = open | closed
 

@@ -10,8 +10,8 @@ import ./extremes { Extremes }
 import ./limits { Limit }
 import ./minutes { Minutes }
 import ./sliding {
-  at_most, best_start, count_grows, count_in, count_in_part, count_past_end, fewest_in,
-  fewest_up_to, is_met_before, most_in, most_up_to, only_runs_matter, runs_meet, starts_run,
+  at_most, best_start, count_grows, count_in, count_in_part, fewest_in, fewest_up_to, is_met_before,
+  most_in, most_up_to, only_runs_matter, runs_meet, starts_run,
 }
 import ./timeline { Place, Timeline, marks_of_span }
 
@@ -125,7 +125,6 @@ fn Worst.shorten_excess(edit self, part: Coverage, origin: Minutes, limit: Limit
         and best.length <= (old self).longest_met(limit)
         and is_first_run_to_exceed(part.marks, best.start - origin, best.length, limit.allowed))
 
-    proof count_grows(part.marks, start, start + limit.allowed)
     proof count_grows(part.marks, start, start + length)
     var passing = limit.allowed, failing = length
     while failing - passing > 1 {

@@ -85,11 +85,6 @@ spec fn are_flips(flips: [u64], marks: [Bool], origin: Int, end: Int, last: Bool
   }
 }
 
-proof fn no_flips(flips: [u64], marks: [Bool], origin: Int) {
-  require origin <= 0, every i in 0..flips.size { flips[i] == 0 }
-  claim are_flips(flips, marks, origin, origin, false)
-}
-
 proof fn flip_for_run(
   earlier: [u64],
   flips: [u64],

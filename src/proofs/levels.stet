@@ -133,17 +133,8 @@ proof fn corners_are_near(surplus: Surplus, size: Int, block: Int, blocks: Int) 
     <= units_per_block * blocks
 
   spec (from, to) = (block * size, (block + blocks) * size)
-  surplus_changes(surplus, from, to)
   units_compare(surplus.at(from), surplus.at(to), size, blocks)
   units_compare(surplus.at(to), surplus.at(from), size, blocks)
-}
-
-// A difference that fits in 16 bits is given by the low bits alone.
-proof fn low_bits_subtract(first: Int, second: Int, first_bits: i16, second_bits: i16) {
-  require has_low_bits(first, first_bits),
-    has_low_bits(second, second_bits),
-    (first - second).abs() < 32_768
-  claim first_bits -% second_bits == first - second
 }
 
 proof fn word_without_start(word: u64, earlier: u64, marks: [Bool], first: Int) {
@@ -223,7 +214,6 @@ proof fn lane_steps(
   spec next = now +% step
   claim follows_lane(next, max(high, next), min(low, next), surplus, first, k, minute + 1)
 
-  count_next(surplus.marks, from + minute)
   surplus_changes(surplus, first + k / block_lanes * block_minutes, from + minute)
 }
 
@@ -277,8 +267,6 @@ proof fn finest_units(ticks: Int, surplus: Surplus, minute: Int, count: u16, mor
     in_units(surplus.at(minute) + more, block_minutes),
     ticks.floor_div(ticks_per_unit),
   )
-
-  unfold in_units(surplus.at(minute) + more, block_minutes)
 }
 
 proof fn finest_extremes(
@@ -380,7 +368,6 @@ proof fn join_extremes(
   block_is_near_corner(surplus, size, first)
   block_is_near_corner(surplus, size, first + k)
   corners_are_near(surplus, size, first, k)
-  low_bits_subtract(surplus.high(size, first + k), zero, high, near)
   if k > 0 {
     spec (from, middle, to) = (first * size, (first + k) * size, (first + k + 1) * size)
     extremes_join(surplus, from, middle, to)

@@ -33,16 +33,6 @@ proof fn entries_keep_their_minutes(entries: [Entry], fill: Fill?) {
   }
 }
 
-proof fn entries_fit_their_span(entries: [Entry], fill: Fill?) {
-  require entries.size > 0, is_in_order(entries, fill)
-
-  spec span = entries[entries.size - 1].end() - entries[0].start.time
-  claim entries.size <= span
-  claim if fill is none { entries.sum(entry => entry.minutes) == span }
-
-  if entries.size > 1 { entries_fit_their_span(entries[..entries.size - 1], fill) }
-}
-
 proof fn first_span_is_first_entry(log: HoodLog, entries: [Entry], fill: Fill?) {
   require log.is_made_of(entries, fill)
   claim log.timeline.spans.size > 0

@@ -176,7 +176,6 @@ proof fn rises_compare(level: Level, offset: Int, first: Int, one: Int, other: I
 
   spec surplus = level.surplus()
   surplus_changes(surplus, one * size, (one + offset + k) * size)
-  units_round_down(surplus.at(one * size), size)
   units_round_down(surplus.at(other * size), size)
   units_round_down(surplus.at((one + offset + k) * size), size)
   units_round_down(surplus.at((other + offset + k) * size), size)
@@ -238,7 +237,6 @@ proof fn rises_are_exact(
 
   block_facts(level, end)
   corners_are_near(surplus, size, block + offset, k)
-  low_bits_subtract(surplus.high(size, end), base, level.highs[end], from)
 }
 
 spec fn Surplus.lowest_at(self, from: Int, to: Int) -> Int {
@@ -365,9 +363,7 @@ proof fn best_window_reaches(
   rises_are_exact(level, bar.offset, bar.first, block, k, units, from)
   rises_are_exact(level, bar.offset, bar.first, block, k + 1, units, from)
   within_two_blocks(surplus, size, end, start + length)
-  spec highest = max(surplus.high(size, end), surplus.high(size, end + 1))
   prove (zero + bar.floors[k]) * size < 2 * (surplus.at(start + length) - surplus.at(start))
-  prove zero + bar.floors[k] < highest + 1 - units
 }
 
 // A leader is the first of the starts that tie, so its window isn't a repeat of an earlier one.
@@ -561,7 +557,6 @@ proof fn winner_is_near_best(
   claim fan_out * ahead <= 49 * size
 
   unfold level.fits(bar, winner)
-  unfold level.fits(bar, other)
   unfold level.is_under(bar, other.block)
   prove every k in share * share_blocks..(share + 1) * share_blocks {
     if has_bit(winner.wins, k) { fan_out * ahead <= 49 * size }

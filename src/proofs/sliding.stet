@@ -100,7 +100,6 @@ pub proof fn most_grows(marks: [Bool], shorter: Int, longer: Int) {
   spec second = best_start(marks, longer)
   at_most(marks, first, longer)
   at_most(marks, second, shorter)
-  count_grows(marks, first, first + shorter)
 }
 
 pub proof fn most_of_whole_log(marks: [Bool], length: Int) {
@@ -237,8 +236,10 @@ pub proof fn slide_through_runs(
   if from < to {
     slide_through_runs(marks, from, to - 1, length, loses, gains)
 
-    // In the last step, one minute leaves the window and another enters it.
+    // In the last step, one minute leaves the window.
     count_next(marks, to - 1)
+
+    // Another enters it.
     count_next(marks, to - 1 + length)
   }
 }

@@ -345,19 +345,6 @@ proof fn batch_is_done(
 
   claim row.has_met(contenders, after, empty)
   claim row.are_sound(after)
-
-  prove every number in 0..after.size { row.is_sound(after[number], number) } by {
-    unfold row.has_compared(before[number], after[number], number, padded)
-  }
-
-  unfold row.has_met(contenders, before, batch)
-  prove every start in 0..row.marks.size {
-    every k in 0..after.size * tile_blocks {
-      if row.is_due(start, k) and surplus.lists_win(contenders, start / block_minutes, k) {
-        row.has_tried(after[k / tile_blocks], k / tile_blocks, start)
-      }
-    }
-  }
 }
 
 proof fn tile_is_done(row: Row, contenders: [Contender], tiles: [Tile], batch: Batch, number: Int) {
@@ -374,22 +361,11 @@ proof fn tile_is_done(row: Row, contenders: [Contender], tiles: [Tile], batch: B
     if start + row.shortest < row.marks.size {
       surplus.leader_is_listed(contenders, row.marks, block_minutes, row.shortest, k, length)
       sliding.leader_is_best(row.marks, length)
-      prove row.is_due(start, k)
-      unfold row.has_met(contenders, tiles, batch)
       prove row.has_tried(tiles[k / tile_blocks], k / tile_blocks, start)
     } else {
       sliding.late_leader(row.marks, row.shortest, length)
     }
   }
-}
-
-proof fn sound_at(row: Row, tile: Tile, number: Int, at: Int) {
-  require row.is_sound(tile, number), 0 <= at <= tile_lengths
-
-  spec (k, minutes) = (at / lane_minutes, at % lane_minutes)
-  claim 0
-    <= (if minutes == 0 { tile.edges[k] } else { tile.inside[minutes - 1][k] })
-    <= row.best(number * tile_lengths + at)
 }
 
 proof fn count_fits(row: Row, start: Start, at: Int) {
@@ -488,7 +464,6 @@ proof fn chosen_is_tried(
 
   spec (k, minutes) = (at / lane_minutes, at % lane_minutes)
   spec edge = row.shortest + length - minutes
-  sound_at(row, after, number, at)
   if minutes > 0 {
     if may_lead(samples[i], after.edges, k) {} else {
       prove samples[i][k + 1] == row.count(start, length - minutes + lane_minutes)
@@ -554,7 +529,6 @@ proof fn best_inside_lane(
     == row.best(at + minute + 1)
 
   spec edge = row.shortest + at
-  lane_begins(row, tile, number, k + 1)
   prove row.knows(tile, number, k * lane_minutes + minute + 1)
   most_grows(row.marks, edge, edge + minute)
   most_grows(row.marks, edge + minute, edge + minute + 1)

@@ -59,7 +59,6 @@ proof fn one_more_part(
 
   unfold before.is_right_before(marks, limit, done)
   count_in_part(marks, from, to, best_start(part, limit.window), limit.window)
-  at_most(marks, from + best_start(part, limit.window), limit.window)
   prove every start in done..next { count_in(marks, start, limit.window) <= after.most } by {
     at_most(part, start - from, limit.window)
   }
@@ -69,7 +68,6 @@ proof fn one_more_part(
     if start < done {
       count_grows(marks, start + met, start + before.longest_met(limit))
     } else {
-      count_in_part(marks, from, to, start - from, met)
       at_most(part, start - from, met)
     }
   }
@@ -109,6 +107,7 @@ proof fn first_run_is_first(marks: [Bool], first: Int, length: Int, allowed: Int
 
   prove every start in 0..first { count_in(marks, start, length) <= allowed } by {
     if marks[start] {
+      // A window loses nothing by moving back to the start of its run.
       prove count_in(marks, sliding.run_start(marks, start, length), length) <= allowed
     } else {
       at_most(marks, start + 1, length - 1)
