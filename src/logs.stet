@@ -158,11 +158,20 @@ pub inline fn HoodLog.add(edit self, entry: Entry, fill: Fill?) -> ignorable Int
 
   covered = @timeline.minutes
   first = entry.start.time - @start.time
+
+  // Most entries have no gap, and reading is quicker if they have a path of their own.
+  if first == covered {
+    @timeline.extend_to(first + entry.minutes, entry.state)
+    return 0
+  }
+
   if first < covered { fail Problem.overlap(@start.plus(covered - 1)) }
-  if first > covered {
-    method = fill else fail Problem.gap(@start.plus(covered), first - covered)
-    @timeline.extend_to(first, method.state_after(@timeline.last_state()))
-    @filled = Filled { method, minutes: (@filled?.minutes else 0) + first - covered }
+  method = fill else fail Problem.gap(@start.plus(covered), first - covered)
+  @timeline.extend_to(first, method.state_after(@timeline.last_state()))
+  if edit @filled is some(filled) {
+    filled = Filled { method, minutes: filled.minutes + first - covered }
+  } else {
+    @filled = Filled { method, minutes: first - covered }
   }
 
   @timeline.extend_to(first + entry.minutes, entry.state)
