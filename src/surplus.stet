@@ -277,9 +277,7 @@ inline fn group_extremes(
     }
   }
 
-  prove every k in 0..group_lanes { spans_lanes(high[k], low[k], surplus, first, k, 1) } by {
-    lane_ends(now[k], high[k], low[k], surplus, first, k)
-  }
+  prove every k in 0..group_lanes { spans_lanes(high[k], low[k], surplus, first, k, 1) }
 
   // Three rounds of pairing give each of a block's eight lanes the extremes of them all.
   for round in 0..3 {

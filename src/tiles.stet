@@ -100,11 +100,7 @@ pub simd fn Tiles.fill(
     if @batch.starts.size >= batch_starts or i == contenders.size - 1 {
       spec (batch, before) = (@batch, @tiles)
       @batch.wins.grow_to(@batch.wins.size.round_up(64), 0)
-      for number, edit tile in @tiles {
-        invariant @tiles.size == used and @tiles[number..] == before[number..]
-
-        tile.compare(covered, number, @batch, edit @scratch, row)
-      }
+      for number, edit tile in @tiles { tile.compare(covered, number, @batch, edit @scratch, row) }
 
       spec padded = @batch
       @batch.starts.clear()

@@ -125,7 +125,6 @@ fn Worst.shorten_excess(edit self, part: Coverage, origin: Minutes, limit: Limit
         and best.length <= (old self).longest_met(limit)
         and is_first_run_to_exceed(part.marks, best.start - origin, best.length, limit.allowed))
 
-    proof count_grows(part.marks, start, start + length)
     var passing = limit.allowed, failing = length
     while failing - passing > 1 {
       invariant count_in(part.marks, start, passing)

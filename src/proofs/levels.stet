@@ -217,11 +217,6 @@ proof fn lane_steps(
   surplus_changes(surplus, first + k / block_lanes * block_minutes, from + minute)
 }
 
-proof fn lane_ends(now: i16, high: i16, low: i16, surplus: Surplus, first: Int, k: Int) {
-  require k >= 0, follows_lane(now, high, low, surplus, first, k, lane_minutes - 1)
-  claim spans_lanes(high, low, surplus, first, k, 1)
-}
-
 proof fn lanes_pair(
   high: [i16; group_lanes],
   low: [i16; group_lanes],

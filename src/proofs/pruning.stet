@@ -178,7 +178,6 @@ proof fn rises_compare(level: Level, offset: Int, first: Int, one: Int, other: I
   surplus_changes(surplus, one * size, (one + offset + k) * size)
   units_round_down(surplus.at(other * size), size)
   units_round_down(surplus.at((one + offset + k) * size), size)
-  units_round_down(surplus.at((other + offset + k) * size), size)
 }
 
 proof fn all_are_in_range(level: Level, contenders: [Contender], offset: Int, zero: i16) {
@@ -566,7 +565,6 @@ proof fn winner_is_near_best(
     prove fan_out * (
       count_in(marks, other.block * size, length) - count_in(marks, winner.block * size, length)
     ) <= 21 * size
-    count_grows(marks, other.block * size + shortest, other.block * size + length)
     count_grows(marks, winner.block * size + shortest, winner.block * size + length)
   }
 }

@@ -529,7 +529,6 @@ proof fn best_inside_lane(
     == row.best(at + minute + 1)
 
   spec edge = row.shortest + at
-  prove row.knows(tile, number, k * lane_minutes + minute + 1)
   most_grows(row.marks, edge, edge + minute)
   most_grows(row.marks, edge + minute, edge + minute + 1)
   most_grows(row.marks, edge + minute + 1, edge + lane_minutes)
