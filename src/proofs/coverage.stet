@@ -15,11 +15,6 @@ pub proof fn loaded_word(bits: [u8], at: Int, marks: [Bool], first: Int) {
   prove has_le64(bits, at, word)
 }
 
-pub proof fn mark_of_bit(word: u64, width: Int, marks: [Bool], first: Int, k: Int) {
-  require holds_marks(word, width, marks, first), 0 <= k < width
-  claim has_bit(word, k) == is_marked(marks, first + k)
-}
-
 proof fn one_more_bit(word: u64, width: Int) {
   require 0 <= width < 63
   claim (word & ((u64(1) << (width + 1)) - 1)).count_ones()
